@@ -1,0 +1,35 @@
+import ./samples { ChunkName, Sample, catalog_of, piece_named }
+
+test "a release counts once for a chunk that it repeats" {
+  catalog = catalog_of([
+    Sample { downloads: 100, chunks: [0, 1, 0] },
+    Sample { downloads: 20, chunks: [] },
+    Sample { downloads: 3, chunks: [2, 0, 2] },
+  ])
+
+  expect catalog.weights() == [103, 100, 3]
+  expect catalog.dependent_counts() == [2, 1, 1]
+  expect catalog.releases.map(release => release.size) == [17, 0, 13]
+  expect catalog.stored_bytes() == 22
+}
+
+test "chunks, counts and weights match a plain search of the releases" (samples: List<Sample>) {
+  var names = List<ChunkName>()
+  for sample in samples {
+    for name in sample.chunks { _ = names.push_unique(name) }
+  }
+
+  catalog = catalog_of(samples)
+  expect catalog.chunks.map(chunk => Piece { digest: chunk.digest, size: chunk.size })
+    == names.map(name => piece_named(name))
+  for at, name in names {
+    dependents = samples.filter(sample => sample.chunks.has(name))
+    expect catalog.dependent_counts()[at] == dependents.size
+    expect catalog.weights()[at] == dependents.sum(sample => Int(sample.downloads))
+  }
+}
+
+test "releases with the same chunks take one link each" {
+  sample = Sample { downloads: 1, chunks: [0, 1, 2, 3, 4, 5, 6, 7, 7] }
+  expect catalog_of(List.filled(50, sample)).lists.links.size == 50
+}

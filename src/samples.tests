@@ -1,0 +1,21 @@
+// Made-up releases for tests, in which a chunk is just a small number.
+import ./catalog { Builder, Catalog, Piece }
+
+// There are few of these, so that generated releases often share one.
+pub type ChunkName = Int where 0 <= it < 12
+
+pub data Sample { downloads: u16, chunks: List<ChunkName> }
+
+pub fn piece_named(name: ChunkName) -> Piece {
+  Piece { digest: [u8(name); 32], size: 1 + name * 37 % 23 }
+}
+
+// The releases are named r0, r1 and so on.
+pub fn catalog_of(samples: [Sample]) -> Catalog {
+  var builder = Builder.new()
+  for at, sample in samples {
+    builder.add_release("r{at}", sample.downloads, sample.chunks.map(name => piece_named(name)))
+  }
+
+  builder.finish()
+}
