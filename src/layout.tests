@@ -1,0 +1,51 @@
+type Small = Int where 1 <= it <= 6
+
+fn demands_of(pairs: [(ChunkSize, Int)]) -> List<Demand> {
+  pairs.map(((size, weight)) => Demand { size, weight })
+}
+
+test "a layout worked by hand" {
+  demands = demands_of([(10, 1), (30, 90), (20, 5), (25, 80), (10, 1), (40, 5), (7, 5)])
+  policy = Policy {
+    floor: 0,
+    bars: [Bar { weight: 5, position: 5 }, Bar { weight: 80, position: 3 }],
+  }
+
+  placements = place(demands, 4, policy)
+  expect placements.map(chunk => chunk.strength) == [0, 2, 1, 2, 0, 1, 0]
+  expect placements.map(chunk => chunk.drive) == [0, 0, 0, 1, 2, 2, 3]
+
+  found = classes(placements, 4)
+  expect found.map(class => class.parity()) == [0, 40, 60, 0]
+  expect found.map(class => class.padding()) == [0, 60, 5, 0]
+  expect overhead(placements, 4) == 165
+}
+
+test "the strongest class is a copy on every drive" {
+  placements = place(demands_of([(10, 1), (5, 1)]), 256, Policy { floor: 255 })
+  expect placements.all(chunk => chunk.drive == 0)
+  expect overhead(placements, 256) == 255 * 15
+}
+
+test "even bars that are out of order never favor a lighter chunk" (
+  weights: List<Small>,
+  bars: [(Small, Small); 3],
+) {
+  policy = Policy { floor: 1, bars: bars.map(((weight, position)) => Bar { weight, position }) }
+  placements = place(weights.map(weight => Demand { size: 1, weight }), 5, policy)
+  for a in placements {
+    for b in placements { expect a.weight <= b.weight or a.strength >= b.strength }
+  }
+}
+
+test "no drive's share is more than one chunk above the average" (
+  sizes: List<ChunkSize>,
+  data_drives: Small,
+) {
+  drives = data_drives + 2
+  placements = place(sizes.map(size => Demand { size, weight: 1 }), drives, Policy { floor: 2 })
+  class = classes(placements, drives)[2]
+  expect class.height() <= class.bytes.ceil_div(data_drives) + (sizes.max() else 0)
+  expect class.loads[data_drives..] == [0, 0] and class.padding() >= 0
+  expect placements.map(chunk => chunk.drive).is_sorted()
+}
