@@ -1,0 +1,101 @@
+// Works out how an allowance of parity would best be spent if there were no padding.
+//
+// Raising a chunk's strength by one is a *step*. Heavier chunks have to go first, so each step is
+// bought for a prefix of the chunks in order of weight. A step is bought wherever the risk that it
+// removes for each byte of parity is above some price, and that price is found by bisection.
+import ./layout { Bar, Demand, DriveCount, Policy }
+
+// Each further drive being down at the same time is taken to be this many times rarer.
+const rarity = 10.0
+
+// These are beyond the least and the most that any step can be worth.
+const lowest_price = 1e-280
+const highest_price = 1e30
+
+// Chunks that are next to each other in rank, ending before `end`, and are best bought together.
+data Run { end: Size, stake: F64, bytes: Size }
+
+pub type Ranking {
+  drives: DriveCount,
+  bars: List<Bar>,           // For each rank, the bar that just lets that chunk through.
+  bytes_before: List<Size>,  // For each rank and for the end, the size of all the earlier chunks.
+  runs: List<Run>,           // Each has less at stake for its size than the one before.
+}
+
+// A chunk that nobody has downloaded yet is still worth protecting, so it counts as one download.
+pub fn stake(weight: Int) -> F64 { F64(max(weight, 1)) }
+
+// How likely a chunk of this strength is to be lost, relative to one with no parity.
+pub fn exposure(strength: u8) -> F64 { rarity.powi(-Int(strength)) }
+
+fn Run.density(self) -> F64 { @stake / F64(@bytes) }
+
+pub fn Ranking.new(demands: [Demand], drives: DriveCount) -> Ranking {
+  var bars = List.filled_by(demands.size, at => Bar { weight: demands[at].weight, position: at })
+  bars.sort_by_int(bar => -bar.weight)
+
+  var bytes_before: List<Size> = [0], runs = List<Run>()
+  for rank, bar in bars {
+    size = demands[bar.position].size
+    bytes_before.push(bytes_before[rank] + size)
+
+    // A small chunk can be a better buy than a heavier one, but can only be reached through it.
+    var run = Run { end: rank + 1, stake: stake(bar.weight), bytes: size }
+    while runs.last() is some(previous) and previous.density() <= run.density() {
+      run.stake += previous.stake
+      run.bytes += previous.bytes
+      _ = runs.pop()
+    }
+
+    runs.push(run)
+  }
+
+  Ranking { drives, bars, bytes_before, runs }
+}
+
+// Returns the best policy that has no class stronger than `top`, and needs about `allowance` bytes
+// of parity at most.
+pub fn Ranking.policy_for(self, allowance: Size, top: u8) -> Policy {
+  require top < @drives
+
+  var too_low = lowest_price, price = highest_price
+  for _ in 0..64 {
+    middle = too_low.sqrt() * price.sqrt()
+    if @cost(@counts_at(middle, top)) <= F64(allowance) { price = middle } else { too_low = middle }
+  }
+
+  // What's left buys a part of the run that was only just out of reach.
+  var counts = @counts_at(price, top), limit = @bars.size
+  for from, wanted in @counts_at(too_low, top) {
+    spare_bytes = (F64(allowance) - @cost(counts)) / @step_cost(from)
+    reach = F64(@bytes_before[counts[from]]) + spare_bytes
+    further = @bytes_before[counts[from] + 1..min(wanted, limit) + 1]
+    counts[from] += further.partition_point(bytes => F64(bytes) <= reach)
+    limit = counts[from]
+  }
+
+  Policy {
+    floor: u8(counts.count(count => count > 0 and count == @bars.size)),
+    bars: counts.filter(count => 0 < count < @bars.size).map(count => @bars[count - 1]),
+  }
+}
+
+// The parity that it takes to raise one byte from this strength to the next.
+fn Ranking.step_cost(self, from: Size) -> F64 {
+  F64(@drives) / F64((@drives - from) * (@drives - from - 1))
+}
+
+// Returns, for each strength below `top`, how many chunks are worth raising above it.
+fn Ranking.counts_at(self, price: F64, top: u8) -> List<Size> {
+  List.filled_by(top, from => {
+    worth = exposure(u8(from)) / @step_cost(from)
+    bought = @runs.partition_point(run => run.density() * worth >= price)
+    if bought == 0 { 0 } else { @runs[bought - 1].end }
+  })
+}
+
+fn Ranking.cost(self, counts: [Size]) -> F64 {
+  var total = 0.0
+  for from, count in counts { total += F64(@bytes_before[count]) * @step_cost(from) }
+  total
+}
