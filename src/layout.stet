@@ -48,7 +48,13 @@ pub spec fn load(placements: [Placement], strength: Int, drive: Int) -> Int {
 
 // The largest load that a class puts on any drive.
 pub spec fn tallest(placements: [Placement], strength: Int, drives: Int) -> Int {
-  range_list(0, drives).map(drive => load(placements, strength, drive)).max() else 0
+  claim every drive in 0..drives { load(placements, strength, drive) <= result }
+  claim result == 0 or any drive in 0..drives { load(placements, strength, drive) == result }
+  claim result >= 0
+  decreases max(drives, 0)
+
+  if drives <= 0 { return 0 }
+  max(tallest(placements, strength, drives - 1), load(placements, strength, drives - 1))
 }
 
 // The space in a class's stripe that isn't a chunk, and so is parity or padding.
@@ -60,8 +66,11 @@ pub spec fn extra_space(placements: [Placement], drives: Int) -> Int {
   range_list(1, drives).sum(strength => extra_in_class(placements, strength, drives))
 }
 
+// The strength of a chunk that clears every bar.
+pub fn Policy.top(self) -> Int { Int(@floor) + @bars.size }
+
 // Whether the strongest class would leave a drive for its chunks.
-pub fn Policy.suits(self, drives: DriveCount) -> Bool { Int(@floor) + @bars.size < drives }
+pub fn Policy.suits(self, drives: DriveCount) -> Bool { @top() < drives }
 
 fn Bar.is_cleared(self, weight: Int, position: Size) -> Bool {
   weight > @weight or (weight == @weight and position <= @position)
@@ -84,6 +93,7 @@ pub fn place(demands: [Demand], drives: DriveCount, policy: Policy) -> List<Plac
   }
 
   claim heavier_is_never_weaker(result)
+  claim every chunk in result { chunk.strength <= policy.top() }
 
   // No chunk is on a drive that holds its parity.
   claim every chunk in result { chunk.drive + chunk.strength < drives }
@@ -170,8 +180,20 @@ pub fn overhead(placements: [Placement], drives: DriveCount) -> Int {
       == range_list(1, max(strength, 1)).sum(s => extra_in_class(placements, s, drives))
 
     prove class.loads == range_list(0, drives).map(drive => load(placements, strength, drive))
+    prove class.height() == tallest(placements, strength, drives)
     total += class.parity() + class.padding()
   }
 
   total
+}
+
+pub proof fn no_parity_takes_no_space(placements: [Placement], drives: Int) {
+  require every chunk in placements { chunk.strength == 0 }
+  claim extra_space(placements, drives) == 0
+
+  prove every strength in 1..drives { extra_in_class(placements, strength, drives) == 0 } by {
+    prove class_bytes(placements, strength) == 0
+    prove every drive in 0..drives { load(placements, strength, drive) == 0 }
+    prove tallest(placements, strength, drives) == 0
+  }
 }

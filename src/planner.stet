@@ -1,0 +1,93 @@
+// Chooses the parity classes that leave the least at risk within a budget.
+//
+// The ranking proposes policies, in floating point and without regard to padding. Each is then laid
+// out, and only its exact overhead decides whether it fits.
+import parallel
+import ./layout { Demand, DriveCount, Placement, Policy, extra_space }
+import ./ranking { Ranking }
+
+// This finds the allowance to within 1/4096 of the budget.
+const bisections = 12
+
+const no_parity = Policy { floor: 0 }
+
+pub fn choose_policy(demands: [Demand], drives: DriveCount, budget: Size) -> Policy {
+  claim result.suits(drives)
+  claim extra_space(layout.place(demands, drives, result), drives) <= budget
+
+  unprotected = layout.place(demands, drives, no_parity)
+  proof layout.no_parity_takes_no_space(unprotected, drives)
+
+  var best = no_parity, least_risk = risk(unprotected)
+  for policy in proposals(demands, drives, budget) {
+    invariant best.suits(drives)
+    invariant extra_space(layout.place(demands, drives, best), drives) <= budget
+
+    if risk_if_affordable(demands, drives, budget, policy) is some(left) and left < least_risk {
+      best = policy
+      least_risk = left
+    }
+  }
+
+  best
+}
+
+// The downloads that each chunk's loss would break, times how likely that loss is.
+fn risk(placements: [Placement]) -> F64 {
+  var stakes = [0.0; 256], total = 0.0
+  for chunk in placements { stakes[chunk.strength] += ranking.stake(chunk.weight) }
+  for strength, stake in stakes { total += stake * ranking.exposure(u8(strength)) }
+  total
+}
+
+fn risk_if_affordable(demands: [Demand], drives: DriveCount, budget: Size, policy: Policy) -> F64? {
+  claim if result is not none {
+    policy.suits(drives) and extra_space(layout.place(demands, drives, policy), drives) <= budget
+  }
+
+  placements = layout.place(demands, drives, policy)
+  if layout.overhead(placements, drives) <= budget { risk(placements) } else { none }
+}
+
+// Each class has its own padding, so a plan with fewer classes can be the better one. This proposes
+// the best plan with a single class, and then one for each stronger class that could be on top.
+fn proposals(demands: [Demand], drives: DriveCount, budget: Size) -> List<Policy> {
+  ranked = Ranking.new(demands, drives)
+  ideal = ranked.policy_for(budget, u8(drives - 1))
+
+  // The ranking's rounding may have just missed a single class that fits exactly.
+  var even = Policy { floor: u8(min(Int(ideal.floor) + 1, drives - 1)) }
+  while risk_if_affordable(demands, drives, budget, even) is none { even.floor -= 1 }
+
+  stronger = parallel.filled_by(max(ideal.top() - even.floor, 0), above => {
+    best_with_top(demands, drives, budget, ranked, u8(even.floor + above + 1))
+  })
+
+  [even] + stronger
+}
+
+// Lowers the allowance for parity until the padding fits in the budget too.
+fn best_with_top(
+  demands: [Demand],
+  drives: DriveCount,
+  budget: Size,
+  ranked: Ranking,
+  top: u8,
+) -> Policy {
+  var best = no_parity, least_risk = F64.infinity()
+  var fits = 0, too_much = budget, allowance = budget
+  for _ in 0..=bisections {
+    policy = ranked.policy_for(allowance, top)
+    if risk_if_affordable(demands, drives, budget, policy) is some(left) {
+      if left < least_risk { (best, least_risk) = (policy, left) }
+      fits = allowance
+    } else {
+      too_much = allowance
+    }
+
+    if too_much - fits <= 1 { break }
+    allowance = (fits + too_much) / 2
+  }
+
+  best
+}

@@ -1,0 +1,86 @@
+import random
+import ./layout { Bar }
+
+type Drives = Int where 1 <= it <= 7
+type SmallSize = Int where 1 <= it <= 50
+type SmallBudget = Int where 0 <= it <= 3000
+
+fn planned(demands: [Demand], drives: DriveCount, budget: Size) -> List<Placement> {
+  layout.place(demands, drives, choose_policy(demands, drives, budget))
+}
+
+// Chunks of the usual sizes, of which a few are far heavier than the rest.
+fn long_tail(seed: Int, count: Size) -> List<Demand> {
+  var rng = random.new(seed)
+  List.filled_by(count, _ => {
+    Demand { size: rng.between(2000, 16_000), weight: 1_000_000 / rng.between(1, 1000).pow(2) }
+  })
+}
+
+test "a budget of nothing buys nothing, and one that's large enough buys a copy on every drive" {
+  demands = long_tail(1, 50)
+  copies = 3 * demands.sum(demand => demand.size)
+  expect planned(demands, 4, 0).all(chunk => chunk.strength == 0)
+  expect planned(demands, 4, copies).all(chunk => chunk.strength == 3)
+  expect planned(demands, 4, copies - 1).any(chunk => chunk.strength < 3)
+  expect planned(demands, 4, 1 << 56).all(chunk => chunk.strength == 3)
+}
+
+test "padding is paid for, to the byte" {
+  // On three drives, one chunk takes its size in parity, and as much again to pad the other drive.
+  demands = [Demand { size: 100, weight: 5 }]
+  expect planned(demands, 3, 199)[0].strength == 0
+  expect planned(demands, 3, 200)[0].strength == 2
+}
+
+test "chunks with no downloads get what's left over" {
+  demands = List.filled(3, Demand { size: 100, weight: 0 })
+  expect planned(demands, 4, 100).all(chunk => chunk.strength == 1)
+}
+
+test "a plan fits, is in order, and is no worse than any single class that fits" (
+  pairs: List<(SmallSize, u16)>,
+  drives: Drives,
+  budget: SmallBudget,
+) {
+  demands = pairs.map(((size, weight)) => Demand { size, weight })
+  placements = planned(demands, drives, budget)
+  expect layout.overhead(placements, drives) <= budget
+  expect placements.all(a => placements.all(b => a.weight <= b.weight or a.strength >= b.strength))
+  for floor in 0..drives {
+    if risk_if_affordable(demands, drives, budget, Policy { floor: u8(floor) }) is some(even) {
+      expect risk(placements) <= even
+    }
+  }
+}
+
+// Chunks stay whole, so one more in a class can raise its height by a chunk on every drive.
+test "less than one chunk for each drive is left unspent" {
+  demands = long_tail(2, 3000)
+  budget = demands.sum(demand => demand.size) * each(5, 20, 60) / 100
+  expect layout.overhead(planned(demands, 8, budget), 8) > budget - 8 * 16_000
+}
+
+// Tries every way of dividing the ranking among strengths 0 to 2.
+fn least_possible_risk(demands: [Demand], budget: Size) -> F64 {
+  var bars = List.filled_by(demands.size, at => Bar { weight: demands[at].weight, position: at })
+  bars.sort_by(bar => -bar.weight)
+  bars.insert(0, Bar { weight: Int.max_value(), position: 0 })
+
+  var least = F64.infinity()
+  for at, first in bars {
+    for second in bars[..at + 1] {
+      policy = Policy { floor: 0, bars: [first, second] }
+      if risk_if_affordable(demands, 3, budget, policy) is some(left) { least = min(least, left) }
+    }
+  }
+
+  least
+}
+
+test "the risk is close to the least that trying every division finds" {
+  set_time_limit(120s)
+  demands = long_tail(each(0..4), 80)
+  budget = demands.sum(demand => demand.size) * each(15, 50, 120) / 100
+  expect risk(planned(demands, 3, budget)) <= 1.1 * least_possible_risk(demands, budget)
+}
