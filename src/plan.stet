@@ -1,0 +1,92 @@
+// A catalog with a place for each chunk, and what survives in it when drives fail.
+import ./catalog { Catalog }
+import ./layout { Demand, DriveCount, Placement, Policy, extra_space, heavier_is_never_weaker }
+import ./planner
+import ./references { members }
+
+pub type Plan {
+  pub readonly catalog: Catalog,
+  pub readonly drives: DriveCount,
+  pub readonly budget: Size,
+  pub readonly policy: Policy,
+  pub readonly placements: List<Placement>,  // There's one for each of the catalog's chunks.
+}
+  claim @placements.size == @catalog.chunks.size and every at, chunk in @catalog.chunks {
+    @placements[at].size == chunk.size and @placements[at].weight == @catalog.weight(chunk)
+  }
+  claim every chunk in @placements { chunk.drive + chunk.strength < @drives }
+  claim extra_space(@placements, @drives) <= @budget
+  claim heavier_is_never_weaker(@placements)
+
+fn demands_of(catalog: Catalog) -> List<Demand> {
+  claim result.size == catalog.chunks.size
+  claim every at, chunk in catalog.chunks {
+    result[at].size == chunk.size and result[at].weight == catalog.weight(chunk)
+  }
+
+  weights = catalog.weights()
+  List.filled_by(weights.size, at => Demand { size: catalog.chunks[at].size, weight: weights[at] })
+}
+
+pub fn Plan.new(take catalog: Catalog, drives: DriveCount, budget: Size) -> Plan {
+  claim result.budget == budget and result.drives == drives
+
+  demands = demands_of(catalog)
+  policy = planner.choose_policy(demands, drives, budget)
+  placements = layout.place(demands, drives, policy)
+  Plan { catalog, drives, budget, policy, placements }
+}
+
+// A chunk can be read if its drive works. It can be rebuilt if as many drives work as its stripe
+// has drives of data, since any that many determine the rest.
+pub spec fn can_be_read_or_rebuilt(chunk: Placement, is_down: [Bool]) -> Bool {
+  is_down.get(chunk.drive) == false
+    or is_down.count(down => not down) >= is_down.size - chunk.strength
+}
+
+// Returns, for each release, whether it survives the failure of the drives that are down.
+pub fn Plan.survivors(self, is_down: [Bool]) -> List<Bool> {
+  require is_down.size == @drives
+  claim result.size == @catalog.releases.size
+  claim every release, survives in result {
+    survives == every at, chunk in @catalog.chunks {
+      if members(@catalog.lists.links, chunk.dependents).has(release) {
+        can_be_read_or_rebuilt(@placements[at], is_down)
+      }
+    }
+  }
+
+  // No release is given up for lost while all the drives work.
+  claim if not is_down.has(true) { result.all(survives => survives) }
+
+  lost = @lists_of_lost_chunks(is_down)
+  broken = @catalog.lists.union(lost, @catalog.releases.size)
+  broken.map(is_broken => not is_broken)
+}
+
+// Returns, for each reference list, whether it belongs to a chunk that's lost.
+fn Plan.lists_of_lost_chunks(self, is_down: [Bool]) -> List<Bool> {
+  require is_down.size == @drives
+  claim result.size == @catalog.lists.links.size + 1
+  claim every at, chunk in @catalog.chunks {
+    can_be_read_or_rebuilt(@placements[at], is_down) or result.get(chunk.dependents) == true
+  }
+
+  claim every list, is_marked in result {
+    not is_marked or any at, chunk in @catalog.chunks {
+      chunk.dependents == list and not can_be_read_or_rebuilt(@placements[at], is_down)
+    }
+  }
+
+  failures = is_down.count(down => down)
+  prove is_down.count(down => not down) == is_down.size - failures
+
+  var marked = List.filled(@catalog.lists.links.size + 1, false)
+  for at, chunk in @placements {
+    if is_down[chunk.drive] and failures > chunk.strength {
+      marked[@catalog.chunks[at].dependents] = true
+    }
+  }
+
+  marked
+}
