@@ -1,0 +1,51 @@
+// What the commands print.
+import unicode
+import ./layout
+import ./plan { Plan }
+
+// The sample, the spending and a row for each class, strongest first.
+pub fn summary(plan: Plan) -> Text {
+  releases = plan.catalog.releases
+  classes = layout.classes(plan.placements, plan.drives)
+  parity = classes.sum(class => class.parity())
+  padding = classes.sum(class => class.padding())
+
+  totals: List<List<Text>> = [
+    ["releases", releases.size.with_commas()],
+    ["downloads", releases.sum(release => release.downloads).with_commas()],
+    ["bytes in releases", releases.sum(release => release.size).with_commas()],
+    ["distinct chunks", plan.placements.size.with_commas()],
+    ["bytes in distinct chunks", plan.catalog.stored_bytes().with_commas()],
+    ["drives", plan.drives.with_commas()],
+    ["budget", plan.budget.with_commas()],
+    ["  parity", parity.with_commas()],
+    ["  padding", padding.with_commas()],
+    ["  unspent", (plan.budget - parity - padding).with_commas()],
+  ]
+
+  var rows: List<List<Text>> = [
+    ["strength", "data+parity", "chunks", "lightest", "heaviest", "bytes", "parity", "padding"],
+  ]
+
+  for class in reverse classes {
+    if class.bytes > 0 { rows.push(class_row(plan, class)) }
+  }
+
+  unicode.format_table(totals, [:left, :right])
+    + "\n"
+    + unicode.format_table(rows, List.filled(8, unicode.Align.right))
+}
+
+fn class_row(plan: Plan, class: layout.Class) -> List<Text> {
+  var count = 0, lightest = Int.max_value(), heaviest = 0
+  for chunk in plan.placements {
+    if chunk.strength != class.strength { continue }
+    count += 1
+    lightest = min(lightest, chunk.weight)
+    heaviest = max(heaviest, chunk.weight)
+  }
+
+  numbers = [count, lightest, heaviest, class.bytes, class.parity(), class.padding()]
+  ["{class.strength}", "{plan.drives - class.strength}+{class.strength}"]
+    + numbers.map(number => number.with_commas())
+}
