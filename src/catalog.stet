@@ -1,6 +1,6 @@
 // The distinct chunks of a set of releases, and which releases depend on each.
 import ./chunker { ChunkSize }
-import ./references { ListId, ReferenceLists, members }
+import ./references { Link, ListId, ReferenceLists, members }
 
 pub type Digest = [u8; 32]
 pub type Downloads = Int where it >= 0
@@ -15,6 +15,20 @@ pub type Catalog {
   pub readonly releases: List<Release> = [],
   pub readonly chunks: List<Chunk> = [],  // They're in the order that they were first seen.
   pub readonly lists: ReferenceLists = ReferenceLists.new(),
+}
+
+// Returns none if the parts don't fit together.
+pub fn Catalog.restore(
+  take releases: List<Release>,
+  take chunks: List<Chunk>,
+  take links: List<Link>,
+) -> Catalog? {
+  var downloads = 0
+  for release in releases { downloads = try downloads.checked_add(release.downloads) }
+  if chunks.any(chunk => not 0 < chunk.dependents <= links.size) { return none }
+
+  lists = try ReferenceLists.restore(links, releases.size)
+  Catalog { releases, chunks, lists }
 }
 
 // The downloads that losing this chunk would break.

@@ -6,6 +6,7 @@ import ./budget { Budget }
 import ./layout { DriveCount }
 import ./manifest
 import ./plan { Plan }
+import ./plan_file
 import ./reports
 import ./scanning
 
@@ -17,10 +18,14 @@ data PlanOptions {
   downloads: cli.File,  // a CSV file with the columns release and downloads
   drives: DriveCount,   // how many drives hold the chunks
   budget: Budget,       // space for parity and padding, as a size or a percentage
+  out: cli.File,        // where to save the plan
 }
 
 Command is cli.Cli
-PlanOptions is cli.Cli { downloads as "--downloads CSV", budget as "--budget SIZE" }
+
+PlanOptions is cli.Cli {
+  downloads as "--downloads CSV", budget as "--budget SIZE", out as "-o --out PLAN"
+}
 
 // Each case holds the message for the user.
 type Failure = bad_content(Text) | bad_argument(Text)
@@ -30,13 +35,28 @@ fn make_plan(folder: Path, options: PlanOptions) -> Text {
     fail Failure.bad_content("{options.downloads}: {problem}")
   }
 
+  if is_input(options.out.path(), folder, options.downloads.path(), entries) {
+    fail Failure.bad_argument("--out would replace one of the inputs")
+  }
+
   catalog = scanning.scan(folder, entries) catch scanning.NameOutsideFolder { release } {
     fail Failure.bad_content("{options.downloads}: \"{release}\" isn't a name inside the folder")
   }
 
   budget = options.budget.in_bytes(catalog.stored_bytes())
     else fail Failure.bad_argument("--budget is too large")
-  reports.summary(Plan.new(catalog, options.drives, budget))
+  plan = Plan.new(catalog, options.drives, budget)
+  io.save(options.out.path(), plan_file.encode(plan))
+  reports.summary(plan)
+}
+
+fn is_input(out: Path, folder: Path, downloads: Path, entries: [manifest.Entry]) -> Bool {
+  if not io.exists(out) { return false }
+
+  io.is_same_file(out, downloads)
+    or entries.any(
+      entry => folder.inside(entry.release) is some(path) and io.is_same_file(out, path)
+    )
 }
 
 fn run(command: Command) -> Text {

@@ -1,5 +1,7 @@
 // These tests run the real main on a simulated machine.
-import server/scenarios { CommandResult, run_command, start_command, write_file }
+import server/scenarios {
+  CommandResult, check_all_or_nothing, check_concurrent, run_command, start_command, write_file,
+}
 
 // Each of these releases is a single chunk, and the two versions of "app" are the same one.
 fn with_tool(scene: fn()) {
@@ -15,7 +17,7 @@ fn with_tool(scene: fn()) {
   scenarios.run(main, autostart: false, files: files.map(x => (x.0, x.1.bytes)), scene)
 }
 
-const plan_command = "plan in --downloads d.csv --drives 3 --budget 12"
+const plan_command = "plan in --downloads d.csv --drives 3 --budget 12 -o p"
 
 fn refusal(exit_code: u8, message: Str) -> CommandResult {
   CommandResult { exit_code, stderr: "chunkguard: {message}\n" }
@@ -72,6 +74,24 @@ test "an option that's out of range is refused" with scenarios {
     result = run_command(plan_command.replace(right, wrong))
     expect result.exit_code == 2 and result.stdout == "" and result.stderr.contains("must be")
   })
+}
+
+test "the plan can't replace an input" with scenarios {
+  with_tool(() => {
+    expect run_command(plan_command.replace("-o p", each("-o d.csv", "-o in/../in/cli")))
+      == refusal(2, "--out would replace one of the inputs")
+  })
+}
+
+test "whatever fails, the saved plan is the old one or the new one" with scenarios {
+  with_tool(() => {
+    expect run_command(plan_command.replace("12", "0")).exit_code == 0
+    check_all_or_nothing(plan_command)
+  })
+}
+
+test "two runs that save the same plan act as if one ran after the other" with scenarios {
+  with_tool(() => check_concurrent(plan_command, plan_command.replace("12", "0")))
 }
 
 test "a reader that goes away ends the tool with 141" with scenarios {

@@ -37,6 +37,20 @@ pub fn Plan.new(take catalog: Catalog, drives: DriveCount, budget: Size) -> Plan
   Plan { catalog, drives, budget, policy, placements }
 }
 
+// Lays out a saved policy again. Returns none if it doesn't fit the drives and the budget.
+pub fn Plan.restore(
+  take catalog: Catalog,
+  drives: DriveCount,
+  budget: Size,
+  take policy: Policy,
+) -> Plan? {
+  if not policy.suits(drives) { return none }
+  placements = layout.place(demands_of(catalog), drives, policy)
+  if layout.overhead(placements, drives) > budget { return none }
+
+  Plan { catalog, drives, budget, policy, placements }
+}
+
 // A chunk can be read if its drive works. It can be rebuilt if as many drives work as its stripe
 // has drives of data, since any that many determine the rest.
 pub spec fn can_be_read_or_rebuilt(chunk: Placement, is_down: [Bool]) -> Bool {

@@ -37,6 +37,16 @@ pub spec fn is_in_marked(links: [Link], marked: [Bool], limit: Int, release: Int
 
 pub fn ReferenceLists.new() -> ReferenceLists { ReferenceLists {} }
 
+// Returns none unless the links make ascending lists of releases that exist.
+pub fn ReferenceLists.restore(take links: List<Link>, release_count: Size) -> ReferenceLists? {
+  for at, link in links {
+    if link.rest > at or link.last >= release_count { return none }
+    if link.rest != empty and links[link.rest - 1].last >= link.last { return none }
+  }
+
+  ReferenceLists { links }
+}
+
 // Returns a list of the releases in `list` and `release`, which can't be earlier than any of them.
 pub fn ReferenceLists.extended(edit self, list: ListId, release: ReleaseId) -> ListId {
   require list <= @links.size, list == empty or @links[list - 1].last <= release

@@ -7,7 +7,7 @@ seq 1 100000 > in/a
 seq 1000 120000 > in/b
 printf 'release,downloads\na,900\nb,100\n' > downloads.csv
 
-"$PROGRAM" plan in --downloads downloads.csv --drives 4 --budget 40% > summary
+"$PROGRAM" plan in --downloads downloads.csv --drives 4 --budget 40% -o plan > summary
 grep -Eq '^downloads +1,000$' summary
 grep -Eq '^ +1 +3\+1 ' summary
 
