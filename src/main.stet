@@ -13,6 +13,7 @@ import ./scanning
 // Spends a parity budget on the chunks whose loss would break the most downloads.
 type Command =
   | plan(folder: cli.File, PlanOptions)  // divide the releases in a folder into parity classes
+  | survivors(plan: cli.File, drives: List<Int>)  // list what survives when these drives fail
 
 data PlanOptions {
   downloads: cli.File,  // a CSV file with the columns release and downloads
@@ -59,9 +60,29 @@ fn is_input(out: Path, folder: Path, downloads: Path, entries: [manifest.Entry])
     )
 }
 
+fn load_plan(file: cli.File) -> Plan {
+  plan_file.decode(io.read(file.path())) catch plan_file.Unreadable(reason) {
+    fail Failure.bad_content("{file}: {reason.message}")
+  }
+}
+
+fn report_survivors(plan: Plan, failed_drives: [Int]) -> Text {
+  var is_down = List.filled(plan.drives, false)
+  for drive in failed_drives {
+    if not 0 <= drive < plan.drives {
+      fail Failure.bad_argument("there's no drive {drive}: the plan has 0 to {plan.drives - 1}")
+    }
+
+    is_down[drive] = true
+  }
+
+  reports.survival(plan.catalog.releases, plan.survivors(is_down))
+}
+
 fn run(command: Command) -> Text {
   match command {
     :plan(folder, options) => make_plan(folder.path(), options)
+    :survivors(file, drives) => report_survivors(load_plan(file), drives)
   }
 }
 

@@ -48,6 +48,44 @@ test "plan spends the budget on the heaviest chunks" with scenarios {
   })
 }
 
+test "survivors lists what's broken first" with scenarios {
+  report = """
+    surviving releases: 1 of 5
+    broken downloads: 1,103 of 1,803
+
+    status    downloads  release
+    broken          600  app-1
+    broken          500  app-2
+    broken            3  toy
+    broken            0  old
+    survives        700  cli
+
+    """
+
+  with_tool(() => {
+    expect run_command(plan_command).exit_code == 0
+    expect run_command("survivors p").stdout.starts_with("surviving releases: 5 of 5\n")
+
+    // Drive 0 has app, which parity saves, and toy. With drive 2 goes that parity, and old.
+    expect run_command("survivors p 0").stdout.contains("broken downloads: 3 of")
+    expect run_command("survivors p 0 0") == run_command("survivors p 0")
+    expect run_command("survivors p 2 0") == CommandResult { stdout: report }
+  })
+}
+
+test "survivors refuses a drive that doesn't exist, and a file that isn't a plan" with scenarios {
+  with_tool(() => {
+    expect run_command(plan_command).exit_code == 0
+    drive = each(3, -1)
+    expect run_command("survivors p {drive}")
+      == refusal(2, "there's no drive {drive}: the plan has 0 to 2")
+    expect run_command("survivors d.csv 0")
+      == refusal(1, "d.csv: it isn't a plan that this version can read")
+    write_file("p", "chunkguard plan 1\nand then nonsense")
+    expect run_command("survivors p 0") == refusal(1, "p: the plan is damaged")
+  })
+}
+
 test "a sample may have no releases" with scenarios {
   with_tool(() => {
     write_file("d.csv", "release,downloads\n")

@@ -1,5 +1,6 @@
 // What the commands print.
 import unicode
+import ./catalog { Release }
 import ./layout
 import ./plan { Plan }
 
@@ -48,4 +49,25 @@ fn class_row(plan: Plan, class: layout.Class) -> List<Text> {
   numbers = [count, lightest, heaviest, class.bytes, class.parity(), class.padding()]
   ["{class.strength}", "{plan.drives - class.strength}+{class.strength}"]
     + numbers.map(number => number.with_commas())
+}
+
+// The totals, and then the broken releases and the survivors, each with the most downloaded
+// first.
+pub fn survival(releases: [Release], survives: [Bool]) -> Text {
+  var order = List.filled_by(releases.size, at => at)
+  order.sort_by(at => (survives[at], -releases[at].downloads))
+
+  var rows: List<List<Text>> = [["status", "downloads", "release"]], lost_downloads = 0
+  for at in order {
+    release = releases[at]
+    if not survives[at] { lost_downloads += release.downloads }
+    status = if survives[at] { "survives" } else { "broken" }
+    rows.push([status, release.downloads.with_commas(), release.name])
+  }
+
+  survivors = survives.count(does_survive => does_survive)
+  downloads = releases.sum(release => release.downloads)
+  "surviving releases: {survivors.with_commas()} of {releases.size.with_commas()}\n"
+    + "broken downloads: {lost_downloads.with_commas()} of {downloads.with_commas()}\n\n"
+    + unicode.format_table(rows, [:left, :right, :left])
 }

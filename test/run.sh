@@ -11,4 +11,7 @@ printf 'release,downloads\na,900\nb,100\n' > downloads.csv
 grep -Eq '^downloads +1,000$' summary
 grep -Eq '^ +1 +3\+1 ' summary
 
+"$PROGRAM" survivors plan 2 | grep -q '^surviving releases: 2 of 2$'
+"$PROGRAM" survivors plan 0 1 2 3 | grep -q '^surviving releases: 0 of 2$'
+
 "$PROGRAM" --help | grep -q usage
