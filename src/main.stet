@@ -14,6 +14,7 @@ import ./scanning
 type Command =
   | plan(folder: cli.File, PlanOptions)  // divide the releases in a folder into parity classes
   | survivors(plan: cli.File, drives: List<Int>)  // list what survives when these drives fail
+  | chunks(plan: cli.File)  // list each chunk as CSV, heaviest first
 
 data PlanOptions {
   downloads: cli.File,  // a CSV file with the columns release and downloads
@@ -29,7 +30,7 @@ PlanOptions is cli.Cli {
 }
 
 // Each case holds the message for the user.
-type Failure = bad_content(Text) | bad_argument(Text)
+type Failure = bad_content(Text) | bad_argument(Text) | lost_output(Text)
 
 fn make_plan(folder: Path, options: PlanOptions) -> Text {
   entries = manifest.parse(io.read(options.downloads.path())) catch manifest.Problem(problem) {
@@ -79,10 +80,20 @@ fn report_survivors(plan: Plan, failed_drives: [Int]) -> Text {
   reports.survival(plan.catalog.releases, plan.survivors(is_down))
 }
 
-fn run(command: Command) -> Text {
+fn print_with(fill: fn(fn([u8]) fails io.Error) fails io.Error) {
+  io.with_stdout(fill) catch e { fail Failure.lost_output("the output is incomplete: {e}") }
+}
+
+fn print(text: Str) { print_with(add => add(text)) }
+
+fn run(command: Command) {
   match command {
-    :plan(folder, options) => make_plan(folder.path(), options)
-    :survivors(file, drives) => report_survivors(load_plan(file), drives)
+    :plan(folder, options) => print(make_plan(folder.path(), options))
+    :survivors(file, drives) => print(report_survivors(load_plan(file), drives))
+    :chunks(file) => {
+      plan = load_plan(file)
+      print_with(add => reports.list_chunks(plan, add))
+    }
   }
 }
 
@@ -92,16 +103,13 @@ fn report_error(exit_code: u8, message: Str) -> u8 {
 
 fn main() -> u8 {
   command = cli.read<Command>("chunkguard") catch e { return cli.report(e) }
-  output = run(command) catch e {
+  run(command) catch e {
     return match e {
       Failure(:bad_content(message)) => report_error(1, message)
       Failure(:bad_argument(message)) => report_error(2, message)
+      Failure(:lost_output(message)) => report_error(3, message)
       io.Error(reason) => report_error(2, "{reason}")
     }
-  }
-
-  io.with_stdout(add => add(output)) catch e {
-    return report_error(3, "the output is incomplete: {e}")
   }
 
   0

@@ -48,6 +48,22 @@ test "plan spends the budget on the heaviest chunks" with scenarios {
   })
 }
 
+test "chunks lists the heaviest first" with scenarios {
+  listing = """
+    sha256,bytes,releases,weight,strength,drive
+    84d89877f0d4041efb6bf91a16f0248f2fd573e6af05c19f96bedb9f882f7882,10,2,1100,1,0
+    72399361da6a7754fec986dca5b7cbaf1c810a28ded4abaf56b2106d06cb78b0,10,1,700,1,1
+    261305762671a58cae5b74990bcfc236c2336fb04a0fbac626166d9491d2884c,10,1,3,0,0
+    e683456c3fca63fe2cc7655a7f574e8b22a1ec23d98a55495cfbe8e7c6adfa15,10,1,0,0,2
+
+    """
+
+  with_tool(() => {
+    expect run_command(plan_command).exit_code == 0
+    expect run_command("chunks p") == CommandResult { stdout: listing }
+  })
+}
+
 test "survivors lists what's broken first" with scenarios {
   report = """
     surviving releases: 1 of 5

@@ -1,4 +1,5 @@
 // What the commands print.
+import codec
 import unicode
 import ./catalog { Release }
 import ./layout
@@ -70,4 +71,18 @@ pub fn survival(releases: [Release], survives: [Bool]) -> Text {
   "surviving releases: {survivors.with_commas()} of {releases.size.with_commas()}\n"
     + "broken downloads: {lost_downloads.with_commas()} of {downloads.with_commas()}\n\n"
     + unicode.format_table(rows, [:left, :right, :left])
+}
+
+// There can be millions of rows, so each is passed on as it's made.
+pub fn list_chunks<E>(plan: Plan, add: fn([u8]) fails E) {
+  dependents = plan.catalog.dependent_counts()
+  var order = List.filled_by(plan.placements.size, at => at)
+  order.sort_by_int(at => -plan.placements[at].weight)
+
+  add("sha256,bytes,releases,weight,strength,drive\n")
+  for at in order {
+    digest = codec.hex(plan.catalog.chunks[at].digest)
+    chunk = plan.placements[at]
+    add("{digest},{chunk.size},{dependents[at]},{chunk.weight},{chunk.strength},{chunk.drive}\n")
+  }
 }

@@ -14,4 +14,13 @@ grep -Eq '^ +1 +3\+1 ' summary
 "$PROGRAM" survivors plan 2 | grep -q '^surviving releases: 2 of 2$'
 "$PROGRAM" survivors plan 0 1 2 3 | grep -q '^surviving releases: 0 of 2$'
 
+"$PROGRAM" chunks plan | sed -n 2p | grep -q ',2,1000,'
+
+# Output that can't be written has its own exit code.
+if [ -w /dev/full ]; then
+  code=0
+  "$PROGRAM" chunks plan > /dev/full 2> errors || code=$?
+  [ "$code" = 3 ]
+fi
+
 "$PROGRAM" --help | grep -q usage
