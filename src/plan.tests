@@ -1,4 +1,6 @@
-import ./samples { Sample, catalog_of, piece_named }
+import random
+import ./erasure
+import ./samples { ChunkName, Sample, catalog_of, piece_named }
 
 type SmallBudget = Int where 0 <= it <= 400
 
@@ -33,4 +35,84 @@ test "survivors match a walk over each release's own chunks" (
   }))
 
   expect plan.survivors(is_down) == expected
+}
+
+fn content_of(name: ChunkName) -> List<u8> {
+  var rng = random.new(name)
+  rng.bytes(piece_named(name).size)
+}
+
+// What a store that followed the plan would hold: a stripe for each strength, and for each chunk
+// its place and its offset there.
+data Store { stripes: List<List<List<u8>>>, index: Map<Int, (Placement, Size)> }
+
+fn Store.new(plan: Plan) -> Store {
+  var store = Store { stripes: [], index: Map() }
+  for strength in 0..plan.drives {
+    var shares = List.filled(plan.drives - strength, List<u8>())
+    for at, chunk in plan.placements {
+      if chunk.strength != strength { continue }
+      name = Int(plan.catalog.chunks[at].digest[0])
+      store.index[name] = (chunk, shares[chunk.drive].size)
+      shares[chunk.drive].extend(content_of(name))
+    }
+
+    // With no parity, there's nothing to line the shares up for.
+    store.stripes.push(
+      if strength == 0 { shares } else { erasure.encode_stripe(shares, plan.drives) }
+    )
+  }
+
+  store
+}
+
+fn Store.fetch(self, name: ChunkName, is_down: [Bool]) -> List<u8>? {
+  (chunk, offset) = @index.get(name) else panic("every chunk is stored")
+  stripe = @stripes[chunk.strength]
+  share = if chunk.strength == 0 {
+    if is_down[chunk.drive] { return none }
+    copy stripe[chunk.drive]
+  } else {
+    try erasure.recover(stripe, stripe.size - chunk.strength, is_down, chunk.drive)
+  }
+
+  copy share[offset..offset + chunk.size]
+}
+
+// Fills the drives, measures them, and then tries to fetch each release after every possible
+// failure.
+fn drill(samples: [Sample], plan: Plan) {
+  store = Store.new(plan)
+  written = store.stripes.sum(stripe => stripe.sum(held => held.size))
+  extra = written - plan.catalog.stored_bytes()
+  expect extra <= plan.budget and extra == layout.overhead(plan.placements, plan.drives)
+
+  for failure in 0..1 << plan.drives {
+    is_down = List.filled_by(plan.drives, drive => (failure >> drive) & 1 == 1)
+    var is_intact = Map<Int, Bool>()
+    for name, _ in store.index {
+      is_intact[name] = store.fetch(name, is_down) == content_of(name)
+    }
+
+    expect plan.survivors(is_down)
+      == samples.map(sample => sample.chunks.all(name => is_intact.get(name) == true))
+  }
+}
+
+type FewDrives = Int where 1 <= it <= 4
+
+test "the survivors are the releases that real parity brings back" (
+  samples: List<Sample>,
+  drives: FewDrives,
+  budget: SmallBudget,
+) {
+  drill(samples, Plan.new(catalog_of(samples), drives, budget))
+}
+
+test "so they are with a class of every strength" {
+  samples = List.filled_by(6, at => Sample { downloads: u16(6 - at), chunks: [2 * at, 2 * at + 1] })
+  bars = List.filled_by(5, at => layout.Bar { weight: at + 2, position: 12 })
+  plan = Plan.restore(catalog_of(samples), 6, 1000, Policy { floor: 0, bars }) else panic("it fits")
+  expect plan.placements.map(chunk => chunk.strength) == [5, 5, 4, 4, 3, 3, 2, 2, 1, 1, 0, 0]
+  drill(samples, plan)
 }
