@@ -16,6 +16,9 @@ const window = 64
 const strict_limit: u64 = 1 << 49
 const lenient_limit: u64 = 1 << 53
 
+// The search is unrolled over this many bytes.
+const group_size = 16
+
 const gear: [u64; 256] = gear_table()
 
 pub type ChunkSize = Int where 1 <= it <= max_size
@@ -56,10 +59,33 @@ inline fn roll(hash: u64, byte: u8) -> u64 { (hash <<% 1) +% gear[Int(byte)] }
 
 // Rolls bytes into the hash until it's below the limit, and returns how many that took.
 inline fn find_boundary(content: [u8], limit: u64, edit hash: u64) -> Size? {
-  for at, byte in content {
-    if hash < limit { return at }
+  // Each step has to wait for the one before, so this takes two at once, and works out the hash
+  // between them on the side. The plain loop below finds the boundary within the last group.
+  var start: Size = 0
+  while start + group_size <= content.size {
+    var ahead = hash
+    if has_boundary(content[start..start + group_size], limit, edit ahead) { break }
+    hash = ahead
+    start += group_size
+  }
+
+  for at, byte in content[start..] {
+    if hash < limit { return start + at }
     hash = roll(hash, byte)
   }
 
   none
+}
+
+inline fn has_boundary(group: [u8], limit: u64, edit hash: u64) -> Bool {
+  require group.size == group_size
+
+  for pair in 0..group_size / 2 {
+    first = gear[Int(group[2 * pair])]
+    second = gear[Int(group[2 * pair + 1])]
+    if hash < limit or (hash <<% 1) +% first < limit { return true }
+    hash = (hash <<% 2) +% ((first <<% 1) +% second)
+  }
+
+  false
 }
