@@ -1,0 +1,42 @@
+#!/bin/sh
+# Plans 1.3 GB of releases, and checks the rules from the program's output alone.
+set -eu
+
+# There are 2,000 releases with the same library at different offsets, and one very large one.
+mkdir in
+head -c 400000 /dev/urandom > library
+echo release,downloads > downloads.csv
+for n in $(seq 2000); do
+  head -c $((100000 + n)) /dev/urandom | cat - library > "in/r$n"
+  echo "r$n,$((2000000 / n))" >> downloads.csv
+done
+
+head -c 300000000 /dev/urandom > in/large
+echo large,7 >> downloads.csv
+
+budget=30000000
+"$PROGRAM" plan in --downloads downloads.csv --drives 12 --budget $budget -o plan > summary
+"$PROGRAM" chunks plan > chunks.csv
+
+tail -n +2 chunks.csv | awk -F, -v budget=$budget -v total="$(cat in/* | wc -c)" '
+  function stop(why) { print why; failed = 1; exit 1 }
+  NR == 1 && $3 != 2000 { stop("the library was not found in every release") }
+  NR > 1 && ($4 > weight || $5 > strength) { stop("out of order: " $0) }
+  {
+    weight = $4; strength = $5
+    referenced += $2 * $3
+    bytes[$5] += $2
+    load[$5, $6] += $2
+    if (load[$5, $6] > height[$5]) height[$5] = load[$5, $6]
+  }
+  END {
+    if (failed) exit 1
+    if (referenced != total) stop("the chunks have " referenced " of " total " bytes")
+    for (s in bytes) if (s > 0) spent += 12 * height[s] - bytes[s]
+    if (spent > budget || spent < budget - 12 * 65536) stop("spent " spent " of " budget)
+  }'
+
+# The budget doesn't stretch to the large release, but it does to the most downloaded.
+"$PROGRAM" survivors plan 5 > report
+grep -Eq '^broken +7  large$' report
+grep -Eq '^survives +2,000,000  r1$' report
