@@ -73,6 +73,15 @@ pub fn Plan.survivors(self, is_down: [Bool]) -> List<Bool> {
   // No release is given up for lost while all the drives work.
   claim if not is_down.has(true) { result.all(survives => survives) }
 
+  // When every drive is gone, no release that has a chunk is said to survive.
+  claim if not is_down.has(false) {
+    every release, survives in result {
+      every chunk in @catalog.chunks {
+        not (survives and members(@catalog.lists.links, chunk.dependents).has(release))
+      }
+    }
+  }
+
   lost = @lists_of_lost_chunks(is_down)
   broken = @catalog.lists.union(lost, @catalog.releases.size)
   broken.map(is_broken => not is_broken)
