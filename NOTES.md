@@ -14,3 +14,26 @@
 4. A chunk's weight is the downloads of the releases that contain it, each counted once.
 5. Content that releases share is found wherever it sits in them, and no byte is left out.
 6. A damaged plan is refused, and never gives me a wrong report.
+
+## Other rules
+- Chunks are 2 to 64 KiB, and about 9 KiB on average. A release's last chunk may be smaller.
+- A chunk's protection is its class's strength: how many drives can fail without losing it. A
+  lighter chunk can still outlast a heavier one by being on a drive that didn't fail.
+- There are 1 to 256 drives, the most that a Reed-Solomon code over bytes can span. They're taken
+  to be large enough.
+- The budget goes where it most lowers the sum of each chunk's weight times its chance of being
+  lost. Each further drive being down at once is taken to be ten times rarer. So the heaviest chunks
+  may get several drives of parity while the lightest get none.
+- In sharing out the budget, a chunk with no downloads counts as having one.
+- Chunks of equal weight may be in different classes. The one that was seen first gets the stronger.
+- Each chunk lies whole on one drive, so every protected class has some padding. A class with fewer
+  chunks than drives pads the empty drives too, and a tiny budget may buy nothing.
+- A class's chunks are dealt to the drives in the order that they were first seen. Listing a
+  package's versions together in the CSV file keeps them on few drives.
+- `M` and `MB` are powers of 1,000, and `MiB` of 1,024. A percentage is rounded down.
+- A release's name may have folders in it, but can't lead out of the folder of samples. It can be
+  listed only once, and files that aren't listed are ignored. An empty release always survives.
+- The downloads of all the releases have to add up to less than 2^63.
+- `plan` fails if a release changes while it's being read, or if `--out` is one of its inputs. It
+  replaces an earlier plan whole or not at all.
+- A drive that's named twice to `survivors` counts as one failure.
