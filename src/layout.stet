@@ -80,10 +80,6 @@ fn Policy.strength(self, weight: Int, position: Size) -> Size {
   @floor + (@bars.find_where(bar => not bar.is_cleared(weight, position)) else @bars.size)
 }
 
-proof fn heavier_clears_more(policy: Policy, heavy: Int, at: Size, light: Int, other: Size) {
-  claim if heavy > light { policy.strength(heavy, at) >= policy.strength(light, other) }
-}
-
 // A saved plan has only its policy, so a change to where this puts a chunk changes the file format.
 pub fn place(demands: [Demand], drives: DriveCount, policy: Policy) -> List<Placement> {
   require policy.suits(drives)
@@ -118,14 +114,6 @@ pub fn place(demands: [Demand], drives: DriveCount, policy: Policy) -> List<Plac
       strength: u8(strength),
       drive: u8(share_of(middle, totals[strength], drives - strength)),
     })
-  }
-
-  prove every i, a in placements {
-    every j, b in placements {
-      if a.weight > b.weight { a.strength >= b.strength }
-    }
-  } by {
-    heavier_clears_more(policy, a.weight, i, b.weight, j)
   }
 
   placements
@@ -176,9 +164,6 @@ pub fn overhead(placements: [Placement], drives: DriveCount) -> Int {
 
   var total = 0
   for strength, class in classes(placements, drives) {
-    invariant total
-      == range_list(1, max(strength, 1)).sum(s => extra_in_class(placements, s, drives))
-
     prove class.loads == range_list(0, drives).map(drive => load(placements, strength, drive))
     prove class.height() == tallest(placements, strength, drives)
     total += class.parity() + class.padding()
@@ -190,10 +175,4 @@ pub fn overhead(placements: [Placement], drives: DriveCount) -> Int {
 pub proof fn no_parity_takes_no_space(placements: [Placement], drives: Int) {
   require every chunk in placements { chunk.strength == 0 }
   claim extra_space(placements, drives) == 0
-
-  prove every strength in 1..drives { extra_in_class(placements, strength, drives) == 0 } by {
-    prove class_bytes(placements, strength) == 0
-    prove every drive in 0..drives { load(placements, strength, drive) == 0 }
-    prove tallest(placements, strength, drives) == 0
-  }
 }

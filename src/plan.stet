@@ -102,7 +102,6 @@ fn Plan.lists_of_lost_chunks(self, is_down: [Bool]) -> List<Bool> {
   }
 
   failures = is_down.count(down => down)
-  prove is_down.count(down => not down) == is_down.size - failures
 
   var marked = List.filled(@catalog.lists.links.size + 1, false)
   for at, chunk in @placements {

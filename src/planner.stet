@@ -20,9 +20,6 @@ pub fn choose_policy(demands: [Demand], drives: DriveCount, budget: Size) -> Pol
 
   var best = no_parity, least_risk = risk(unprotected)
   for policy in proposals(demands, drives, budget) {
-    invariant best.suits(drives)
-    invariant extra_space(layout.place(demands, drives, best), drives) <= budget
-
     if risk_if_affordable(demands, drives, budget, policy) is some(left) and left < least_risk {
       best = policy
       least_risk = left

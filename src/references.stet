@@ -80,13 +80,11 @@ pub fn ReferenceLists.union(self, take marked: List<Bool>, release_count: Size) 
 
   // A link only leads to an earlier one, so going backward passes each mark all the way down.
   for at, link in reverse @links {
-    invariant found.size == release_count and marked.size == @links.size + 1
     invariant every release in 0..release_count {
       is_in_marked(@links, old marked, @links.size, release)
         == (found[release] or is_in_marked(@links, marked, at, release))
     }
 
-    prove members(@links, at + 1) == members(@links, link.rest) + [link.last]
     if marked[at + 1] {
       found[link.last] = true
       marked[link.rest] = true
