@@ -82,4 +82,5 @@ The proofs are about calls that return, so they don't rule out a panic.
   giving all chunks one strength, and within 10% of an exhaustive search on small samples.
 - Reading the CSV file and the budget, saving and reading a plan, and printing the reports.
 
-A plan's checksum, and that its parts fit together, are checked each time it's read.
+Each time a plan is read, it's checked against its checksum and its budget, and refused if it fails
+or if its parts don't fit together.
