@@ -3,6 +3,7 @@
 // A chunk ends where a rolling hash of the last 64 bytes is small, so an insertion moves only the
 // boundaries near it. As in FastCDC, the test is strict until the chunk reaches its normal size and
 // lenient afterward, which keeps most chunks close to that size.
+import hint
 import splitmix
 
 const min_size = 2 * 1024
@@ -19,13 +20,20 @@ const lenient_limit: u64 = 1 << 53
 // The search is unrolled over this many bytes.
 const group_size = 16
 
-const gear: [u64; 256] = gear_table()
+// The strict test's range is searched as three stretches side by side, four bytes at a time.
+const stretch = (normal_size - min_size) / 3
+const stride = 4
+
+const gear: [u64; 256] = gear_table(0)
+
+// What each of a stride's bytes adds to the hash, once the whole stride has been rolled in.
+const stride_gear: [[u64; 256]; stride] = [gear_table(3), gear_table(2), gear_table(1), gear]
 
 pub type ChunkSize = Int where 1 <= it <= max_size
 
-fn gear_table() -> [u64; 256] {
+fn gear_table(shift: u8) -> [u64; 256] {
   var entries = [u64(0); 256], state = u64(0)
-  for edit entry in entries { entry = splitmix.next(edit state) }
+  for edit entry in entries { entry = splitmix.next(edit state) <<% shift }
   entries
 }
 
@@ -37,22 +45,90 @@ pub fn first_chunk_size(content: [u8]) -> ChunkSize {
   claim result >= min_size or result == content.size
 
   if content.size <= min_size { return content.size }
-  normal = min(normal_size, content.size)
+  if content.size <= normal_size {
+    return first_boundary(content, min_size, content.size, strict_limit) else content.size
+  }
+
   end = min(max_size, content.size)
+  strict_boundary(content) else first_boundary(content, normal_size, end, lenient_limit) else end
+}
 
-  // No chunk ends before `min_size`, so hashing starts just one window earlier.
+// Each step of a hash has to wait for the one before, so this runs three hashes at once.
+//
+// It also shifts them only once in a stride. Partway through one, a hash is then too far to the
+// left, and has lost its top bits. What's left of it rules out nearly every position, and the few
+// others are tested from scratch.
+fn strict_boundary(content: [u8]) -> Size? {
+  require content.size >= normal_size
+  claim if result is some(size) { min_size <= size < normal_size }
+
+  // The first position that a hash tests is the one after the next byte that it takes.
+  var hashes = [u64(0); 3]
+  for part in 0..3 {
+    hashes[part] = hash_before(content, min_size + part * stretch - 1)
+  }
+
+  for start in 0..stretch by 2 * stride {
+    for step in 0..2 * stride {
+      for part in 0..3 {
+        offset = min_size + part * stretch + step
+        if step % stride == 0 { hashes[part] = hashes[part] <<% stride }
+        hashes[part] =
+          hashes[part] +% stride_gear[step % stride][Int(content[start + (offset - 1)])]
+        if hashes[part] < strict_limit << (stride - 1) {
+          hint.cold_path()
+          if confirm_boundary(content, start, offset) is some(first) { return first }
+        }
+      }
+    }
+  }
+
+  none
+}
+
+// If there's a strict boundary at `start + offset`, returns the first one, which may be in what's
+// left of an earlier stretch. Adding the two here keeps that out of the caller's loop.
+fn confirm_boundary(content: [u8], start: Size, offset: Size) -> Size? {
+  require min_size <= start + offset < normal_size <= content.size
+  claim if result is some(first) { min_size <= first <= start + offset }
+
+  hint.no_inline()
+  size = start + offset
+  if hash_before(content, size) >= strict_limit { return none }
+
+  searched = (size - min_size) % stretch
+  for earlier in min_size..size - searched by stretch {
+    if first_boundary(content, earlier + searched, earlier + stretch, strict_limit) is some(first) {
+      return first
+    }
+  }
+
+  size
+}
+
+// Returns the first position from `start` up to `end` where the hash is below the limit.
+fn first_boundary(content: [u8], start: Size, end: Size, limit: u64) -> Size? {
+  require window <= start <= end <= content.size
+  claim if result is some(size) { start <= size < end }
+
+  var hash = hash_before(content, start)
+  start + try find_boundary(content[start..end], limit, edit hash)
+}
+
+inline fn hash_before(content: [u8], end: Size) -> u64 {
+  require window <= end <= content.size
+
   var hash = u64(0)
-  for byte in content[min_size - window..min_size] { hash = roll(hash, byte) }
+  for start in end - window..end by stride {
+    var added = u64(0)
+    for step in 0..stride {
+      added = added +% stride_gear[step][Int(content[start + step])]
+    }
 
-  if find_boundary(content[min_size..normal], strict_limit, edit hash) is some(at) {
-    return min_size + at
+    hash = (hash <<% stride) +% added
   }
 
-  if find_boundary(content[normal..end], lenient_limit, edit hash) is some(at) {
-    return normal + at
-  }
-
-  end
+  hash
 }
 
 inline fn roll(hash: u64, byte: u8) -> u64 { (hash <<% 1) +% gear[Int(byte)] }

@@ -32,6 +32,43 @@ test "the rolling hash finds the plain version's boundaries" {
   expect first_chunk_size(content) == plain_first_chunk_size(content)
 }
 
+// Returns a window of bytes whose hash is below the strict limit.
+fn strict_ending() -> List<u8> {
+  content = noise(0, 200_000)
+  for end in window..content.size {
+    if hash_before(content, end) < strict_limit { return copy content[end - window..end] }
+  }
+
+  panic("one in 2^15 is")
+}
+
+const ending: List<u8> = strict_ending()
+
+// These are at the ends of the stretches and at each step of a stride, in both orders of finding.
+const planted = [2047, 2048, 2049, 3002, 3003, 4095, 4096, 4200, 6143, 6144, 6150, 8191, 8192]
+
+test "of two boundaries, the first is found, whichever stretches they're in" {
+  var content = List.filled(each(8192, 9000), u8(0))
+  (first, second) = (planted[each(0..planted.size)], planted[each(0..planted.size)])
+  if second < first + window and second != first { return }
+  for end in [first, second] { content[end - window..end].copy_from(ending) }
+
+  expected = if first >= min_size {
+    first
+  } else if second >= min_size {
+    second
+  } else {
+    content.size
+  }
+
+  expect first_chunk_size(content) == expected
+}
+
+test "generated content is cut where the plain version cuts it" (seed: u32, size: u16) {
+  content = noise(seed, 1 + size % 12_000)
+  expect first_chunk_size(content) == plain_first_chunk_size(content)
+}
+
 test "content may end at or beside any of the limits" {
   content = noise(1, each(1, 64, 2047, 2048, 2049, 8191, 8192, 8193))
   expect first_chunk_size(content) == plain_first_chunk_size(content)
