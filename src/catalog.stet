@@ -5,8 +5,8 @@ import ./references { Link, ListId, ReferenceLists, members }
 pub type Digest = [u8; 32]
 pub type Downloads = Int where it >= 0
 
-// A chunk as it's found in a release.
-pub data Piece { digest: Digest, size: ChunkSize }
+// A chunk as it's found in a release. The same chunk always has the same id, which is small.
+pub data Piece { id: u32, size: ChunkSize }
 
 pub data Release { name: Text, downloads: Downloads, size: Size }
 pub data Chunk { digest: Digest, size: ChunkSize, dependents: ListId }
@@ -55,7 +55,7 @@ pub fn Catalog.dependent_counts(self) -> List<Int> {
 // The space that the chunks take when each is stored once.
 pub fn Catalog.stored_bytes(self) -> Size { @chunks.sum(chunk => chunk.size) }
 
-pub type Builder { catalog: Catalog = Catalog {}, positions: Map<Digest, Size> = Map() }
+pub type Builder { catalog: Catalog = Catalog {}, positions: List<Size?> = [] }
 
 pub fn Builder.new() -> Builder { Builder {} }
 
@@ -66,10 +66,12 @@ pub fn Builder.add_release(edit self, name: Str, downloads: Downloads, pieces: [
   // Chunks that had the same dependents before this release go on sharing one list.
   var extensions = Map<ListId, ListId>()
   for piece in pieces {
-    position = copy @positions.get_or_insert(piece.digest, @catalog.chunks.size)
+    @positions.grow_to(Int(piece.id) + 1, none)
+    position = @positions[piece.id] else @catalog.chunks.size
     if position == @catalog.chunks.size {
+      @positions[piece.id] = position
       @catalog.chunks.push(Chunk {
-        digest: piece.digest,
+        digest: [0; 32],
         size: piece.size,
         dependents: references.empty,
       })
@@ -81,4 +83,11 @@ pub fn Builder.add_release(edit self, name: Str, downloads: Downloads, pieces: [
   }
 }
 
-pub fn Builder.finish(take self) -> Catalog { take @catalog }
+// `digests` has the digest for each id.
+pub fn Builder.finish(take self, digests: [Digest]) -> Catalog {
+  for id, position in @positions {
+    if position is some(at) { @catalog.chunks[at].digest = digests[id] }
+  }
+
+  take @catalog
+}

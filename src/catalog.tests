@@ -20,7 +20,7 @@ test "chunks, counts and weights match a plain search of the releases" (samples:
   }
 
   catalog = catalog_of(samples)
-  expect catalog.chunks.map(chunk => Piece { digest: chunk.digest, size: chunk.size })
+  expect catalog.chunks.map(chunk => Piece { id: chunk.digest[0], size: chunk.size })
     == names.map(name => piece_named(name))
   for at, name in names {
     dependents = samples.filter(sample => sample.chunks.has(name))

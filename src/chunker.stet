@@ -53,6 +53,15 @@ pub fn first_chunk_size(content: [u8]) -> ChunkSize {
   strict_boundary(content) else first_boundary(content, normal_size, end, lenient_limit) else end
 }
 
+// Whether the first chunk of `content` has this size, supposing that it isn't shorter.
+pub fn can_end_at(content: [u8], size: Size) -> Bool {
+  if size > min(max_size, content.size) { return false }
+  if size == min(max_size, content.size) { return true }
+
+  limit = if size < normal_size { strict_limit } else { lenient_limit }
+  size >= min_size and hash_before(content, size) < limit
+}
+
 // Each step of a hash has to wait for the one before, so this runs three hashes at once.
 //
 // It also shifts them only once in a stride. Partway through one, a hash is then too far to the

@@ -37,11 +37,12 @@ fn make_plan(folder: Path, options: PlanOptions) -> Text {
     fail Failure.bad_content("{options.downloads}: {problem}")
   }
 
-  if is_input(options.out.path(), folder, options.downloads.path(), entries) {
+  files = scanning.survey(folder, entries)
+  if is_input(options.out.path(), options.downloads.path(), files) {
     fail Failure.bad_argument("--out would replace one of the inputs")
   }
 
-  catalog = scanning.scan(folder, entries) catch scanning.NameOutsideFolder { release } {
+  catalog = scanning.scan(folder, entries, files) catch scanning.NameOutsideFolder { release } {
     fail Failure.bad_content("{options.downloads}: \"{release}\" isn't a name inside the folder")
   }
 
@@ -52,13 +53,10 @@ fn make_plan(folder: Path, options: PlanOptions) -> Text {
   reports.summary(plan)
 }
 
-fn is_input(out: Path, folder: Path, downloads: Path, entries: [manifest.Entry]) -> Bool {
-  if not io.exists(out) { return false }
-
+fn is_input(out: Path, downloads: Path, releases: [io.Stat?]) -> Bool {
+  existing = io.stat(out) else return false
   io.is_same_file(out, downloads)
-    or entries.any(
-      entry => folder.inside(entry.release) is some(path) and io.is_same_file(out, path)
-    )
+    or releases.any(release => release is some(file) and file.is_same_file(existing))
 }
 
 fn load_plan(file: cli.File) -> Plan {

@@ -28,7 +28,7 @@ test "survivors match a walk over each release's own chunks" (
 ) {
   plan = Plan.new(catalog_of(samples), 4, budget)
   expected = samples.map(sample => sample.chunks.all(name => {
-    at = plan.catalog.chunks.find_where(chunk => chunk.digest == piece_named(name).digest)
+    at = plan.catalog.chunks.find_where(chunk => chunk.digest[0] == name)
       else panic("every chunk is in the catalog")
     chunk = plan.placements[at]
     not is_down[chunk.drive] or is_down.count(down => down) <= chunk.strength

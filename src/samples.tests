@@ -6,9 +6,7 @@ pub type ChunkName = Int where 0 <= it < 12
 
 pub data Sample { downloads: u16, chunks: List<ChunkName> }
 
-pub fn piece_named(name: ChunkName) -> Piece {
-  Piece { digest: [u8(name); 32], size: 1 + name * 37 % 23 }
-}
+pub fn piece_named(name: ChunkName) -> Piece { Piece { id: u32(name), size: 1 + name * 37 % 23 } }
 
 // The releases are named r0, r1 and so on.
 pub fn catalog_of(samples: [Sample]) -> Catalog {
@@ -17,5 +15,5 @@ pub fn catalog_of(samples: [Sample]) -> Catalog {
     builder.add_release("r{at}", sample.downloads, sample.chunks.map(name => piece_named(name)))
   }
 
-  builder.finish()
+  builder.finish(List.filled_by(12, name => [u8(name); 32]))
 }
