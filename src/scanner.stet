@@ -35,19 +35,22 @@ pub fn Scanner.new(take fingerprinter: Fingerprinter, uses_lanes: Bool) -> Scann
   }
 }
 
-// Returns the chunks of a file of this size.
-pub fn Scanner.pieces(edit self, file: io.File, size: Size) -> List<Piece> {
+// Takes `start` to be a boundary in a file of this size, and returns the chunks from there until
+// one reaches `end`.
+pub fn Scanner.pieces(edit self, file: io.File, size: Size, start: Size, end: Size) -> List<Piece> {
+  require end <= size
+
   // The block starts with the `held` bytes of the file from `offset` on.
-  var pieces = List<Piece>(), offset = 0, held = 0
-  while offset < size {
-    wanted = min(block_size, size - offset)
+  var pieces = List<Piece>(), offset = start, held = 0
+  while offset < end {
+    wanted = min(min(block_size, size - offset), end - offset + chunker.max_size)
     if file.read_at(offset + held, edit @block[held..wanted]) < wanted - held {
       fail file.error(:changed)
     }
 
     // A boundary mustn't depend on where a block ends.
     stop = if offset + wanted == size { wanted } else { wanted - chunker.max_size + 1 }
-    used = @recognizer.add_pieces(edit pieces, @block[..wanted], stop)
+    used = @recognizer.add_pieces(edit pieces, @block[..wanted], min(stop, end - offset))
     held = wanted - used
     @block.copy_items(used, 0, held)
     offset += used

@@ -8,17 +8,24 @@ import ./hasher
 import ./manifest { Entry }
 import ./scanner { Scanner }
 
-// A core is given about this many bytes of neighboring releases at a time. They tend to be versions
-// of one package, and so to have the chunks that it has just seen.
-const job_size = 8 * 1024 * 1024
+// A core is given about this many bytes at a time. They're part of a large release, or else
+// neighboring releases, which tend to be versions of one package and to have the same chunks.
+const usual_job_size = 8 * 1024 * 1024
 
 // Opening a file takes about as long as scanning this many bytes.
 const cost_of_opening = 16 * 1024
 
 pub data NameOutsideFolder { release: Text }
 
-// The releases from `first` up to `end`.
-data Job { first: Size, end: Size }
+// What every job needs.
+data Sample { folder: read Path, entries: [Entry], fingerprinter: Fingerprinter, uses_lanes: Bool }
+
+data Part { release: Size, file: io.Stat, start: Size, end: Size }
+
+type Job = whole(first: Size, end: Size) | part(Part)
+
+// While a large release's parts are being joined, `pieces` has its chunks up to `offset`.
+data Progress { builder: Builder, pieces: List<Piece> = [], offset: Size = 0 }
 
 // The scanners that no job is using. A core usually gets back the one that it has just put here.
 locked port Idle = IdleScanners
@@ -40,31 +47,28 @@ pub fn survey(folder: Path, entries: [Entry]) -> List<io.Stat?> {
   )
 }
 
-// `files` is from `survey`.
-pub fn scan(folder: Path, entries: [Entry], take files: List<io.Stat?>) -> Catalog {
-  jobs = jobs_for(files)
-  fingerprinter = Fingerprinter.new()
-  uses_lanes = hasher.lanes_are_faster()
+// `files` is from `survey`. The result doesn't depend on `job_size`, or on the number of cores.
+pub fn scan(
+  folder: Path,
+  entries: [Entry],
+  take files: List<io.Stat?>,
+  job_size: Size = usual_job_size,
+) -> Catalog {
+  jobs = jobs_for(files, job_size)
+  sample = Sample {
+    folder,
+    entries,
+    fingerprinter: Fingerprinter.new(),
+    uses_lanes: hasher.lanes_are_faster(),
+  }
 
   with Index = ChunkIndex.new(), Idle = IdleScanners {} {
-    // Taking them in order gives the same plan on any number of cores.
-    builder = cores.fold(
+    progress = cores.fold(
       jobs,
       :in_order,
-      Builder.new(),
-      job => {
-        var scanner = Idle.take_one() else Scanner.new(fingerprinter, uses_lanes)
-        found =
-          entries[job.first..job.end].map(entry => read_pieces(edit scanner, folder, entry.release))
-        Idle.give_back(scanner)
-        (job, found)
-      },
-      (edit builder, take done) => {
-        for at, pieces in done.1 {
-          entry = entries[done.0.first + at]
-          builder.add_release(entry.release, entry.downloads, pieces)
-        }
-      },
+      Progress { builder: Builder.new() },
+      job => (copy job, sample.run(job)),
+      (edit progress, take done) => progress.add_job(sample, done.0, done.1),
     )
 
     while Idle.take_one() is some(idle) {
@@ -72,24 +76,99 @@ pub fn scan(folder: Path, entries: [Entry], take files: List<io.Stat?>) -> Catal
       scanner.finish()
     }
 
-    builder.finish(Index.finish())
+    progress.builder.finish(Index.finish())
   }
 }
 
-fn jobs_for(files: [io.Stat?]) -> List<Job> {
-  var jobs = List<Job>(), first = 0, cost = 0
-  for release, file in files {
-    cost += cost_of_opening + min(file?.size else 0, job_size)
-    if cost >= job_size or release == files.size - 1 {
-      jobs.push(Job { first, end: release + 1 })
-      (first, cost) = (release + 1, 0)
+fn jobs_for(take files: List<io.Stat?>, job_size: Size) -> List<Job> {
+  var jobs = List<Job>(), cost = 0
+  for release, found in files {
+    if found is some(file) and file.size > job_size {
+      for start in 0..file.size by job_size {
+        jobs.push(:part(Part { release, file, start, end: min(start + job_size, file.size) }))
+      }
+
+      continue
     }
+
+    if cost < job_size and jobs.last() is some(:whole(first, _)) {
+      jobs[jobs.size - 1] = :whole(first, release + 1)
+    } else {
+      jobs.push(:whole(release, release + 1))
+      cost = 0
+    }
+
+    cost += cost_of_opening + (found?.size else 0)
   }
 
   jobs
 }
 
-fn read_pieces(edit scanner: Scanner, folder: Path, release: Str) -> List<Piece> {
-  file = io.open(folder.inside(release) else fail NameOutsideFolder { release })
-  file.fail_if_changed(() => scanner.pieces(file, file.size()))
+// Returns the pieces of each release in the job.
+fn Sample.run(self, job: Job) -> List<List<Piece>> {
+  match job {
+    :whole(first, end) => @with_scanner((edit scanner) => @entries[first..end].map(entry => {
+      file = @open(entry.release)
+      file.fail_if_changed(() => {
+        size = file.size()
+        scanner.pieces(file, size, 0, size)
+      })
+    }))
+    :part(part) => [@read_part(part)]
+  }
+}
+
+// The parts of a release are read separately, so each checks that it's still the same file.
+fn Sample.read_part(self, part: Part) -> List<Piece> {
+  file = @open(@entries[part.release].release)
+  file.fail_if_changed(() => {
+    if file.stat() != part.file { fail file.error(:changed) }
+    @with_scanner((edit scanner) => scanner.pieces(file, part.file.size, part.start, part.end))
+  })
+}
+
+fn Sample.open(self, release: Str) -> io.File {
+  io.open(@folder.inside(release) else fail NameOutsideFolder { release })
+}
+
+fn Sample.with_scanner<T: Owned, E>(self, use: fn(edit Scanner) -> T fails E) -> T {
+  var scanner = Idle.take_one() else Scanner.new(@fingerprinter, @uses_lanes)
+  result = use(edit scanner)
+  Idle.give_back(scanner)
+  result
+}
+
+fn Progress.add_job(edit self, sample: Sample, job: Job, found: [List<Piece>]) {
+  match job {
+    :whole(first, _) => for at, pieces in found {
+      entry = sample.entries[first + at]
+      @builder.add_release(entry.release, entry.downloads, pieces)
+    }
+    :part(part) => {
+      @add_part(sample, part, found[0])
+      if part.end < part.file.size { return }
+
+      entry = sample.entries[part.release]
+      @builder.add_release(entry.release, entry.downloads, replace(edit @pieces, []))
+      @offset = 0
+    }
+  }
+}
+
+// A part was scanned as if a chunk began at its start, so its first few pieces are usually wrong.
+// The real chunks are followed until one ends where a piece begins, and the rest are then right.
+fn Progress.add_part(edit self, sample: Sample, part: Part, pieces: [Piece]) {
+  var start = part.start
+  for piece in pieces {
+    if @offset == start { @add_piece(piece) }
+    start += piece.size
+    if @offset < start {
+      for real in sample.read_part(Part { ..part, start: @offset, end: start }) { @add_piece(real) }
+    }
+  }
+}
+
+fn Progress.add_piece(edit self, piece: Piece) {
+  @pieces.push(piece)
+  @offset += piece.size
 }

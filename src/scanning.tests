@@ -11,7 +11,9 @@ fn noise(seed: Int, size: Size) -> List<u8> {
   rng.bytes(size)
 }
 
-fn scanned(entries: [Entry]) -> Catalog { scan("samples", entries, survey("samples", entries)) }
+fn scanned(entries: [Entry], job_size: Size = usual_job_size) -> Catalog {
+  scan("samples", entries, survey("samples", entries), job_size)
+}
 
 data Row { digest: Digest, size: Int, weight: Int }
 
@@ -32,11 +34,11 @@ fn plain_rows(releases: [List<u8>]) -> List<Row> {
   rows.values()
 }
 
-fn check_against_plain(releases: [List<u8>]) {
+fn check_against_plain(releases: [List<u8>], job_size: Size = usual_job_size) {
   for at, content in releases { Fs.files["samples/r{at}"] = content }
   entries = List.filled_by(releases.size, at => Entry { release: "r{at}", downloads: 1 << at })
 
-  catalog = scanned(entries)
+  catalog = scanned(entries, job_size)
   weights = catalog.weights()
   rows = List.filled_by(weights.size, at => {
     Row { digest: catalog.chunks[at].digest, size: catalog.chunks[at].size, weight: weights[at] }
@@ -50,6 +52,31 @@ test "reading in blocks gives the chunks of the whole file" {
   set_time_limit(120s)
   block = scanner.block_size
   check_against_plain([noise(1, each(0, 1, block, block + 1, 2 * block + 12_345))])
+}
+
+test "a release that's read in parts has the same chunks, even if they never get in step" {
+  set_time_limit(120s)
+  blank = List.filled(200_000, u8(0))
+  content = each(noise(7, 200_000), concat([noise(8, 20_000), blank, noise(9, 40_000)]))
+  small = noise(10, 900)
+  check_against_plain([small, content, small, content], job_size: each(30_000, 100_000, 199_999))
+}
+
+test "parts may be smaller than a chunk" {
+  check_against_plain([noise(11, 25_000)], job_size: 1000)
+}
+
+test "a release that changes between its parts is refused" {
+  Fs.files["samples/a"] = noise(12, 5000)
+  entries = [Entry { release: "a", downloads: 1 }]
+  files = survey("samples", entries)
+  Fs.files["samples/a"] = noise(12, each(4999, 5001))
+  expect scan("samples", entries, files, job_size: 3000) fails io.Error { reason: :changed, .. }
+}
+
+test "of several releases that can't be read, the first is named" {
+  entries = ["b", "../c", "a"].map(release => Entry { release, downloads: 1 })
+  expect scanned(entries, job_size: 1) fails io.Error { path: "samples/b", .. }
 }
 
 test "a release's last chunk isn't taken for a whole one where more follows it" {
@@ -70,7 +97,7 @@ test "chunks that differ only in the middle, or only in size, are told apart" {
 // It replaces some bytes of the last version with others, or with a run of zeros.
 data Edit { at: u16, removed: u8, added: u8, is_blank: Bool }
 
-test "generated versions get the plain scan's chunks" (seed: u8, edits: [Edit; 4]) {
+test "generated versions get the plain scan's chunks" (seed: u8, edits: [Edit; 4], job_size: u16) {
   var versions: List<List<u8>> = [noise(seed, 30_000)]
   for at, change in edits {
     last = versions[at]
@@ -84,7 +111,7 @@ test "generated versions get the plain scan's chunks" (seed: u8, edits: [Edit; 4
     versions.push(concat([last[..start], added, last[min(start + change.removed, last.size)..]]))
   }
 
-  check_against_plain(versions)
+  check_against_plain(versions, 5000 + Int(job_size))
 }
 
 test "shared content is found at any offset, and its weight is the sum of the downloads" {
