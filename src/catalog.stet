@@ -1,93 +1,125 @@
 // The distinct chunks of a set of releases, and which releases depend on each.
-import ./chunker { ChunkSize }
-import ./references { Link, ListId, ReferenceLists, members }
+import ./chunker { ChunkSize, max_size }
+import ./references { ListId, ReferenceLists, Span }
 
-pub type Digest = [u8; 32]
 pub type Downloads = Int where it >= 0
 
 // A chunk as it's found in a release. The same chunk always has the same id, which is small.
 pub data Piece { id: u32, size: ChunkSize }
 
-pub data Release { name: Text, downloads: Downloads, size: Size }
-pub data Chunk { digest: Digest, size: ChunkSize, dependents: ListId }
+// Its name starts where the last release's ends.
+pub data Release { name_end: Size, downloads: Downloads, size: Size }
+
+pub type NarrowSize = u32 where 1 <= it <= max_size
+pub data Chunk { size: NarrowSize, dependents: ListId }
 
 pub type Catalog {
-  pub readonly releases: List<Release> = [],
-  pub readonly chunks: List<Chunk> = [],  // They're in the order that they were first seen.
-  pub readonly lists: ReferenceLists = ReferenceLists.new(),
+  names: Text,
+  pub readonly releases: List<Release>,
+  pub readonly chunks: List<Chunk>,  // They're in the order that they were first seen.
+  pub readonly lists: ReferenceLists,
+  pub readonly list_weights: List<Int>,  // The downloads of each list's releases.
+}
+  tested claim every chunk in @chunks {
+    if chunk.dependents < @list_weights.size { @list_weights[chunk.dependents] == @weight(chunk) }
+  }
+
+fn Catalog.new(
+  take names: Text,
+  take releases: List<Release>,
+  take chunks: List<Chunk>,
+  take lists: ReferenceLists,
+) -> Catalog {
+  list_weights = lists.totals(releases.map(release => release.downloads))
+  Catalog { names, releases, chunks, lists, list_weights }
 }
 
 // Returns none if the parts don't fit together.
 pub fn Catalog.restore(
+  take names: Text,
   take releases: List<Release>,
   take chunks: List<Chunk>,
-  take links: List<Link>,
+  take spans: List<Span>,
+  take starts: List<Size>,
 ) -> Catalog? {
-  var downloads = 0
-  for release in releases { downloads = try downloads.checked_add(release.downloads) }
-  if chunks.any(chunk => not 0 < chunk.dependents <= links.size) { return none }
+  var downloads = 0, name_start = 0
+  for release in releases {
+    downloads = try downloads.checked_add(release.downloads)
+    _ = try names.slice(name_start, release.name_end)
+    name_start = release.name_end
+  }
 
-  lists = try ReferenceLists.restore(links, releases.size)
-  Catalog { releases, chunks, lists }
+  lists = try ReferenceLists.restore(spans, starts, releases.size)
+  if chunks.any(chunk => chunk.dependents >= lists.count()) { return none }
+  Catalog.new(names, releases, chunks, lists)
+}
+
+// All the releases' names, end to end.
+pub fn Catalog.all_names(self) -> Str { @names }
+
+pub fn Catalog.name(self, release: Size) -> Str {
+  start = if release == 0 { 0 } else { @releases[release - 1].name_end }
+  @names[start..@releases[release].name_end]
 }
 
 // The downloads that losing this chunk would break.
 pub spec fn Catalog.weight(self, chunk: Chunk) -> Int {
   downloads = @releases.map(release => release.downloads)
-  members(@lists.links, chunk.dependents).sum(release => downloads.get(release) else 0)
+  @lists.members(chunk.dependents).sum(release => downloads.get(release) else 0)
 }
 
 // Returns each chunk's download weight.
 pub fn Catalog.weights(self) -> List<Int> {
   claim result.size == @chunks.size
-  claim every at, chunk in @chunks { result[at] == @weight(chunk) }
+  tested claim every at, chunk in @chunks { result[at] == @weight(chunk) }
 
-  totals = @lists.totals(@releases.map(release => release.downloads))
-  @chunks.map(chunk => totals[chunk.dependents])
+  @chunks.map(chunk => @list_weights[chunk.dependents])
 }
 
-// Returns how many releases depend on each chunk.
-pub fn Catalog.dependent_counts(self) -> List<Int> {
-  totals = @lists.totals(List.filled(@releases.size, 1))
-  @chunks.map(chunk => totals[chunk.dependents])
-}
+// Returns how many releases each list has.
+pub fn Catalog.list_sizes(self) -> List<Int> { @lists.totals(List.filled(@releases.size, 1)) }
 
 // The space that the chunks take when each is stored once.
-pub fn Catalog.stored_bytes(self) -> Size { @chunks.sum(chunk => chunk.size) }
+pub fn Catalog.stored_bytes(self) -> Size { @chunks.sum(chunk => Int(chunk.size)) }
 
-pub type Builder { catalog: Catalog = Catalog {}, positions: List<Size?> = [] }
+pub type Builder {
+  names: Text = "",
+  releases: List<Release> = [],
+  chunks: List<Chunk> = [],
+  lists: references.Builder = references.Builder.new(),
+  ids: List<u32> = [],     // Each chunk's id.
+  counts: List<u32> = [],  // For each id, how many chunks there were once it was added, or else 0.
+}
 
 pub fn Builder.new() -> Builder { Builder {} }
 
 pub fn Builder.add_release(edit self, name: Str, downloads: Downloads, pieces: [Piece]) {
-  release = @catalog.releases.size
-  @catalog.releases.push(Release { name, downloads, size: pieces.sum(piece => piece.size) })
+  release = u32(@releases.size)
+  @names.add(name)
+  @releases.push(Release {
+    name_end: @names.size,
+    downloads,
+    size: pieces.sum(piece => piece.size),
+  })
 
-  // Chunks that had the same dependents before this release go on sharing one list.
-  var extensions = Map<ListId, ListId>()
   for piece in pieces {
-    @positions.grow_to(Int(piece.id) + 1, none)
-    position = @positions[piece.id] else @catalog.chunks.size
-    if position == @catalog.chunks.size {
-      @positions[piece.id] = position
-      @catalog.chunks.push(Chunk {
-        digest: [0; 32],
-        size: piece.size,
-        dependents: references.empty,
-      })
+    @counts.grow_to(Int(piece.id) + 1, 0)
+    if @counts[piece.id] == 0 {
+      @chunks.push(Chunk { size: u32(piece.size), dependents: 0 })
+      @ids.push(piece.id)
+      @counts[piece.id] = u32(@chunks.size)
     }
 
-    before = @catalog.chunks[position].dependents
-    after = copy extensions.get_or_insert_by(before, () => @catalog.lists.extended(before, release))
-    @catalog.chunks[position].dependents = after
+    @lists.add(@counts[piece.id] - 1, release)
   }
 }
 
-// `digests` has the digest for each id.
-pub fn Builder.finish(take self, digests: [Digest]) -> Catalog {
-  for id, position in @positions {
-    if position is some(at) { @catalog.chunks[at].digest = digests[id] }
-  }
+// Returns each chunk's id too.
+pub fn Builder.finish(take self) -> (Catalog, List<u32>) {
+  Builder { names, releases, chunks, lists, ids, .. } = take self
+  (finished, dependents) = lists.finish(releases.size)
 
-  take @catalog
+  var linked = chunks
+  for at, list in dependents { linked[at].dependents = list }
+  (Catalog.new(names, releases, linked, finished), ids)
 }

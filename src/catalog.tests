@@ -1,4 +1,9 @@
-import ./samples { ChunkName, Sample, catalog_of, piece_named }
+import ./samples { Sample, catalog_of, names_in, piece_named }
+
+fn Catalog.dependent_counts(self) -> List<Int> {
+  sizes = @list_sizes()
+  @chunks.map(chunk => sizes[chunk.dependents])
+}
 
 test "a release counts once for a chunk that it repeats" {
   catalog = catalog_of([
@@ -14,14 +19,10 @@ test "a release counts once for a chunk that it repeats" {
 }
 
 test "chunks, counts and weights match a plain search of the releases" (samples: List<Sample>) {
-  var names = List<ChunkName>()
-  for sample in samples {
-    for name in sample.chunks { _ = names.push_unique(name) }
-  }
-
+  names = names_in(samples)
   catalog = catalog_of(samples)
-  expect catalog.chunks.map(chunk => Piece { id: chunk.digest[0], size: chunk.size })
-    == names.map(name => piece_named(name))
+  expect catalog.chunks.map(chunk => Int(chunk.size)) == names.map(name => piece_named(name).size)
+  for at in 0..samples.size { expect catalog.name(at) == "r{at}" }
   for at, name in names {
     dependents = samples.filter(sample => sample.chunks.has(name))
     expect catalog.dependent_counts()[at] == dependents.size
@@ -29,7 +30,7 @@ test "chunks, counts and weights match a plain search of the releases" (samples:
   }
 }
 
-test "releases with the same chunks take one link each" {
+test "releases with the same chunks take one span in all" {
   sample = Sample { downloads: 1, chunks: [0, 1, 2, 3, 4, 5, 6, 7, 7] }
-  expect catalog_of(List.filled(50, sample)).lists.links.size == 50
+  expect catalog_of(List.filled(50, sample)).lists.spans.size == 1
 }

@@ -3,6 +3,7 @@ import cli
 import io
 import system
 import ./budget { Budget }
+import ./hasher { Digest }
 import ./layout { DriveCount }
 import ./manifest
 import ./plan { Plan }
@@ -42,14 +43,16 @@ fn make_plan(folder: Path, options: PlanOptions) -> Text {
     fail Failure.bad_argument("--out would replace one of the inputs")
   }
 
-  catalog = scanning.scan(folder, entries, files) catch scanning.NameOutsideFolder { release } {
+  (catalog, digests) = scanning.scan(
+    folder, entries, files,
+  ) catch scanning.NameOutsideFolder { release } {
     fail Failure.bad_content("{options.downloads}: \"{release}\" isn't a name inside the folder")
   }
 
   budget = options.budget.in_bytes(catalog.stored_bytes())
     else fail Failure.bad_argument("--budget is too large")
   plan = Plan.new(catalog, options.drives, budget)
-  io.save(options.out.path(), plan_file.encode(plan))
+  plan_file.save(options.out.path(), plan, at => digests.of(at))
   reports.summary(plan)
 }
 
@@ -59,8 +62,11 @@ fn is_input(out: Path, downloads: Path, releases: [io.Stat?]) -> Bool {
     or releases.any(release => release is some(file) and file.is_same_file(existing))
 }
 
-fn load_plan(file: cli.File) -> Plan {
-  plan_file.decode(io.read(file.path())) catch plan_file.Unreadable(reason) {
+fn load_plan(file: cli.File, wants_digests: Bool) -> (Plan, List<Digest>) {
+  plan_file.decode(
+    plan_file.Source.open(file.path()),
+    wants_digests,
+  ) catch plan_file.Unreadable(reason) {
     fail Failure.bad_content("{file}: {reason.message}")
   }
 }
@@ -75,7 +81,7 @@ fn report_survivors(plan: Plan, failed_drives: [Int]) -> Text {
     is_down[drive] = true
   }
 
-  reports.survival(plan.catalog.releases, plan.survivors(is_down))
+  reports.survival(plan.catalog, plan.survivors(is_down))
 }
 
 fn print_with(fill: fn(fn([u8]) fails io.Error) fails io.Error) {
@@ -87,10 +93,11 @@ fn print(text: Str) { print_with(add => add(text)) }
 fn run(command: Command) {
   match command {
     :plan(folder, options) => print(make_plan(folder.path(), options))
-    :survivors(file, drives) => print(report_survivors(load_plan(file), drives))
+    :survivors(file, drives) =>
+      print(report_survivors(load_plan(file, wants_digests: false).0, drives))
     :chunks(file) => {
-      plan = load_plan(file)
-      print_with(add => reports.list_chunks(plan, add))
+      (plan, digests) = load_plan(file, wants_digests: true)
+      print_with(add => reports.list_chunks(plan, digests, add))
     }
   }
 }

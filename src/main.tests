@@ -97,8 +97,44 @@ test "survivors refuses a drive that doesn't exist, and a file that isn't a plan
       == refusal(2, "there's no drive {drive}: the plan has 0 to 2")
     expect run_command("survivors d.csv 0")
       == refusal(1, "d.csv: it isn't a plan that this version can read")
-    write_file("p", "chunkguard plan 1\nand then nonsense")
+    write_file("p", "chunkguard plan {each(1, 2)}\nand then nonsense")
     expect run_command("survivors p 0") == refusal(1, "p: the plan is damaged")
+  })
+}
+
+const first_format_plan: [u8] = embed "fixtures/first-format.plan"
+
+test "a plan in the first format gives the reports that it always did" with scenarios {
+  listing = """
+    sha256,bytes,releases,weight,strength,drive
+    329127fdde5281e1529f82a0a0a43102bbf2742fa36f1d64e5e12fe0dbee2db5,13569,3,2200,2,0
+    81f47f6554cbafc15d967bc64e01a06272cf8671e4c571bdbbda2ad4eed5aa26,9019,2,2100,2,0
+    37266efab292a24bafb3184228b09d29e6113ed6a0cde0e808647cc094f12528,1305,2,2100,2,0
+    6663d8cf10df0469b08a67bd66d68d3e6c182ba0464486dc26b49c15c6cde7c5,9021,1,100,1,0
+    3fd5ac48ec0d4746ec0038f623e49371e7780c7e939fcc3ab523d7a5f7295274,3541,1,100,1,1
+    47b23f9eb87bcb3fdd4ca522ee00eda313c34d66c6f8998432889a1de203d021,2764,1,100,1,1
+    39251c658b79ef986ed6cd0b6c60d4f42fb54e9c813eccf6c9e20138d2c4c957,5694,1,0,0,0
+    effe97a918e931b28ad4a6f6aeb8c8631138edf92d4ffa066d143c43803a907d,4311,1,0,0,2
+
+    """
+
+  report = """
+    surviving releases: 3 of 5
+    broken downloads: 100 of 2,205
+
+    status    downloads  release
+    broken          100  b
+    broken            0  c
+    survives      1,200  é
+    survives        900  a
+    survives          5  empty
+
+    """
+
+  with_tool(() => {
+    write_file("p", first_format_plan)
+    expect run_command("chunks p") == CommandResult { stdout: listing }
+    expect run_command("survivors p 0 2") == CommandResult { stdout: report }
   })
 }
 

@@ -2,7 +2,6 @@
 import ./catalog { Catalog }
 import ./layout { Demand, DriveCount, Placement, Policy, extra_space, heavier_is_never_weaker }
 import ./planner
-import ./references { members }
 
 pub type Plan {
   pub readonly catalog: Catalog,
@@ -64,7 +63,7 @@ pub fn Plan.survivors(self, is_down: [Bool]) -> List<Bool> {
   claim result.size == @catalog.releases.size
   claim every release, survives in result {
     survives == every at, chunk in @catalog.chunks {
-      if members(@catalog.lists.links, chunk.dependents).has(release) {
+      if @catalog.lists.members(chunk.dependents).has(release) {
         can_be_read_or_rebuilt(@placements[at], is_down)
       }
     }
@@ -77,7 +76,7 @@ pub fn Plan.survivors(self, is_down: [Bool]) -> List<Bool> {
   claim if not is_down.has(false) {
     every release, survives in result {
       every chunk in @catalog.chunks {
-        not (survives and members(@catalog.lists.links, chunk.dependents).has(release))
+        not (survives and @catalog.lists.members(chunk.dependents).has(release))
       }
     }
   }
@@ -90,7 +89,7 @@ pub fn Plan.survivors(self, is_down: [Bool]) -> List<Bool> {
 // Returns, for each reference list, whether it belongs to a chunk that's lost.
 fn Plan.lists_of_lost_chunks(self, is_down: [Bool]) -> List<Bool> {
   require is_down.size == @drives
-  claim result.size == @catalog.lists.links.size + 1
+  claim result.size == @catalog.lists.count()
   claim every at, chunk in @catalog.chunks {
     can_be_read_or_rebuilt(@placements[at], is_down) or result.get(chunk.dependents) == true
   }
@@ -103,7 +102,7 @@ fn Plan.lists_of_lost_chunks(self, is_down: [Bool]) -> List<Bool> {
 
   failures = is_down.count(down => down)
 
-  var marked = List.filled(@catalog.lists.links.size + 1, false)
+  var marked = List.filled(@catalog.lists.count(), false)
   for at, chunk in @placements {
     if is_down[chunk.drive] and failures > chunk.strength {
       marked[@catalog.chunks[at].dependents] = true

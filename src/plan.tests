@@ -1,6 +1,6 @@
 import random
 import ./erasure
-import ./samples { ChunkName, Sample, catalog_of, piece_named }
+import ./samples { ChunkName, Sample, catalog_of, names_in, piece_named }
 
 type SmallBudget = Int where 0 <= it <= 400
 
@@ -28,8 +28,7 @@ test "survivors match a walk over each release's own chunks" (
 ) {
   plan = Plan.new(catalog_of(samples), 4, budget)
   expected = samples.map(sample => sample.chunks.all(name => {
-    at = plan.catalog.chunks.find_where(chunk => chunk.digest[0] == name)
-      else panic("every chunk is in the catalog")
+    at = names_in(samples).find(name) else panic("every chunk is in the catalog")
     chunk = plan.placements[at]
     not is_down[chunk.drive] or is_down.count(down => down) <= chunk.strength
   }))
@@ -46,13 +45,13 @@ fn content_of(name: ChunkName) -> List<u8> {
 // its place and its offset there.
 data Store { stripes: List<List<List<u8>>>, index: Map<Int, (Placement, Size)> }
 
-fn Store.new(plan: Plan) -> Store {
+fn Store.new(plan: Plan, names: [ChunkName]) -> Store {
   var store = Store { stripes: [], index: Map() }
   for strength in 0..plan.drives {
     var shares = List.filled(plan.drives - strength, List<u8>())
     for at, chunk in plan.placements {
       if chunk.strength != strength { continue }
-      name = Int(plan.catalog.chunks[at].digest[0])
+      name = names[at]
       store.index[name] = (chunk, shares[chunk.drive].size)
       shares[chunk.drive].extend(content_of(name))
     }
@@ -82,7 +81,7 @@ fn Store.fetch(self, name: ChunkName, is_down: [Bool]) -> List<u8>? {
 // Fills the drives, measures them, and then tries to fetch each release after every possible
 // failure.
 fn drill(samples: [Sample], plan: Plan) {
-  store = Store.new(plan)
+  store = Store.new(plan, names_in(samples))
   written = store.stripes.sum(stripe => stripe.sum(held => held.size))
   extra = written - plan.catalog.stored_bytes()
   expect extra <= plan.budget and extra == layout.overhead(plan.placements, plan.drives)

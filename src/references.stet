@@ -1,95 +1,165 @@
 // Compact lists of the releases that refer to each chunk.
 //
-// A list is its last release and a link to the list of those before it, so lists that begin alike
-// share their storage, and any number of chunks can share one list. A question about all the lists
-// takes one pass over the links, however many references they stand for.
+// A chunk tends to last through consecutive versions of a package, so a list is made of spans of
+// releases, and any number of chunks can share one list. A question about all the lists takes one
+// pass over the spans, however many references they stand for.
+import splitmix
 
-// Releases are numbered from 0, in the order that they're added.
-pub type ReleaseId = Size
+// Releases are numbered from 0, in the order that they're added. So are lists.
+pub type ReleaseId = u32
+pub type ListId = u32
 
-// The empty list is 0, and any other list n ends with link n - 1.
-pub type ListId = Size
+// The releases from `first` to `last`, including both.
+pub data Span { first: ReleaseId, last: ReleaseId }
 
-pub const empty: ListId = 0
+// List n has the spans from `starts[n]` up to `starts[n + 1]`.
+pub type ReferenceLists { pub readonly spans: List<Span>, pub readonly starts: List<Size> }
+  tested claim @starts.size > 0 and every list in 0..@starts.size - 1 {
+    @starts[list] < @starts[list + 1] <= @spans.size
+      and is_ascending(@spans[@starts[list]..@starts[list + 1]])
+  }
 
-pub data Link { rest: ListId, last: ReleaseId }
-
-pub type ReferenceLists { pub readonly links: List<Link> = [] }
-  claim every at, link in @links { link.rest <= at }
-
-  // Each list ascends, so none has a release twice.
-  claim every link in @links { link.rest == empty or @links[link.rest - 1].last < link.last }
+// A list that ascends has no release twice.
+pub spec fn is_ascending(spans: [Span]) -> Bool {
+  every at, span in spans {
+    span.first <= span.last and (at == 0 or spans[at - 1].last < span.first)
+  }
+}
 
 // The releases in a list.
-pub spec fn members(links: [Link], list: Int) -> [ReleaseId] {
-  decreases max(list, 0)
-
-  if not 0 < list <= links.size or links[list - 1].rest >= list { return [] }
-  members(links, links[list - 1].rest) + [links[list - 1].last]
+pub spec fn ReferenceLists.members(self, list: Int) -> [Int] {
+  if not 0 <= list < @starts.size - 1 { return [] }
+  @spans[@starts[list]..@starts[list + 1]].flat_map(span => range_list(span.first, span.last + 1))
 }
 
-// Whether the release is in a marked list whose id is at most `limit`.
-pub spec fn is_in_marked(links: [Link], marked: [Bool], limit: Int, release: Int) -> Bool {
-  any list, is_marked in marked {
-    list <= limit and is_marked and members(links, list).has(release)
+pub fn ReferenceLists.count(self) -> Size { @starts.size - 1 }
+
+inline fn ReferenceLists.spans_of(self, list: Size) -> [Span] {
+  @spans[@starts[list]..@starts[list + 1]]
+}
+
+// Returns none unless each list ascends, and has at least one release and only ones that exist.
+pub fn ReferenceLists.restore(
+  take spans: List<Span>,
+  take starts: List<Size>,
+  release_count: Size,
+) -> ReferenceLists? {
+  if starts.first() != 0 or starts.last() != spans.size { return none }
+  for list in 0..starts.size - 1 {
+    if not starts[list] < starts[list + 1] <= spans.size { return none }
+
+    var next = 0
+    for span in spans[starts[list]..starts[list + 1]] {
+      if not next <= span.first <= span.last < release_count { return none }
+      next = Int(span.last) + 1
+    }
   }
-}
 
-pub fn ReferenceLists.new() -> ReferenceLists { ReferenceLists {} }
-
-// Returns none unless the links make ascending lists of releases that exist.
-pub fn ReferenceLists.restore(take links: List<Link>, release_count: Size) -> ReferenceLists? {
-  for at, link in links {
-    if link.rest > at or link.last >= release_count { return none }
-    if link.rest != empty and links[link.rest - 1].last >= link.last { return none }
-  }
-
-  ReferenceLists { links }
-}
-
-// Returns a list of the releases in `list` and `release`, which can't be earlier than any of them.
-pub fn ReferenceLists.extended(edit self, list: ListId, release: ReleaseId) -> ListId {
-  require list <= @links.size, list == empty or @links[list - 1].last <= release
-
-  if list != empty and @links[list - 1].last == release { return list }
-  @links.push(Link { rest: list, last: release })
-  @links.size
+  ReferenceLists { spans, starts }
 }
 
 // Returns, for each list, the sum of its releases' amounts.
 pub fn ReferenceLists.totals(self, amounts: [Int]) -> List<Int> {
-  claim result.size == @links.size + 1
-  claim every list, total in result {
-    total == members(@links, list).sum(release => amounts.get(release) else 0)
+  tested claim result.size == @count()
+  tested claim every list, total in result {
+    total == @members(list).sum(release => amounts.get(release) else 0)
   }
 
-  var totals: List<Int> = [0]
-  for link in @links { totals.push(totals[link.rest] + amounts[link.last]) }
-  totals
+  var before = List.filled(amounts.size + 1, 0)
+  for release, amount in amounts { before[release + 1] = before[release] + amount }
+
+  List.filled_by(@count(), list => {
+    @spans_of(list).sum(span => before[Int(span.last) + 1] - before[span.first])
+  })
 }
 
 // Returns, for each release, whether it's in any of the marked lists.
-pub fn ReferenceLists.union(self, take marked: List<Bool>, release_count: Size) -> List<Bool> {
-  require marked.size == @links.size + 1
-  claim result.size == release_count
-  claim every release, is_found in result {
-    is_found == is_in_marked(@links, old marked, @links.size, release)
+pub fn ReferenceLists.union(self, marked: [Bool], release_count: Size) -> List<Bool> {
+  require marked.size == @count()
+  tested claim result.size == release_count
+  tested claim every release, is_found in result {
+    is_found == any list, is_marked in marked { is_marked and @members(list).has(release) }
   }
 
-  var found = List.filled(release_count, false)
+  // For each release, this has the end of the longest marked span that starts there.
+  var ends = List.filled(release_count, 0)
+  for list, is_marked in marked {
+    if not is_marked { continue }
+    for span in @spans_of(list) { ends[span.first] = max(ends[span.first], Int(span.last) + 1) }
+  }
 
-  // A link only leads to an earlier one, so going backward passes each mark all the way down.
-  for at, link in reverse @links {
-    invariant every release in 0..release_count {
-      is_in_marked(@links, old marked, @links.size, release)
-        == (found[release] or is_in_marked(@links, marked, at, release))
-    }
-
-    if marked[at + 1] {
-      found[link.last] = true
-      marked[link.rest] = true
-    }
+  var found = List.filled(release_count, false), covered = 0
+  for release, end in ends {
+    covered = max(covered, end)
+    found[release] = release < covered
   }
 
   found
+}
+
+// Collects a list for each of some *owners*, which are numbered from 0 as they first appear.
+pub type Builder { latest: List<Span> = [], earlier: List<Owned> = [] }
+
+data Owned { owner: u32, span: Span }
+
+// Chunks with the same list first appear in the same release, so only recent lists are compared.
+const recent_count = 4096
+
+pub fn Builder.new() -> Builder { Builder {} }
+
+// `release` can't be earlier than any that's in the owner's list.
+pub fn Builder.add(edit self, owner: u32, release: ReleaseId) {
+  require owner <= @latest.size
+
+  if owner == @latest.size {
+    @latest.push(Span { first: release, last: release })
+    return
+  }
+
+  edit span = @latest[owner]
+  if release - span.last > 1 {
+    @earlier.push(Owned { owner, span })
+    span.first = release
+  }
+
+  span.last = release
+}
+
+// Returns the lists, and which one each owner has.
+pub fn Builder.finish(take self, release_count: Size) -> (ReferenceLists, List<ListId>) {
+  @earlier.sort_by_int(owned => owned.owner)
+
+  var spans = List<Span>(), starts: List<Size> = [0], ids = List<ListId>()
+  var recent = List.filled(recent_count, 0), next = 0
+  ids.reserve(@latest.size)
+  for owner, latest in @latest {
+    start = spans.size
+    while next < @earlier.size and @earlier[next].owner == owner {
+      spans.push(@earlier[next].span)
+      next += 1
+    }
+
+    spans.push(latest)
+
+    edit id = recent[Int(hash(spans[start..]) % recent_count)]
+    if owner > 0 and spans[starts[id]..starts[id + 1]] == spans[start..] {
+      spans.truncate(start)
+    } else {
+      id = starts.size - 1
+      starts.push(spans.size)
+    }
+
+    ids.push(u32(id))
+  }
+
+  (ReferenceLists.restore(spans, starts, release_count) else panic("each list ascends"), ids)
+}
+
+fn hash(spans: [Span]) -> u64 {
+  var mixed = u64(0)
+  for span in spans {
+    mixed = splitmix.mix(mixed ^ (u64(span.first) << 32) ^ u64(span.last))
+  }
+
+  mixed
 }

@@ -1,7 +1,8 @@
 // What the commands print.
 import codec
 import unicode
-import ./catalog { Release }
+import ./catalog { Catalog }
+import ./hasher { Digest }
 import ./layout
 import ./plan { Plan }
 
@@ -54,7 +55,8 @@ fn class_row(plan: Plan, class: layout.Class) -> List<Text> {
 
 // The totals, and then the broken releases and the survivors, each with the most downloaded
 // first.
-pub fn survival(releases: [Release], survives: [Bool]) -> Text {
+pub fn survival(catalog: Catalog, survives: [Bool]) -> Text {
+  releases = catalog.releases
   var order = List.filled_by(releases.size, at => at)
   order.sort_by(at => (survives[at], -releases[at].downloads))
 
@@ -63,7 +65,7 @@ pub fn survival(releases: [Release], survives: [Bool]) -> Text {
     release = releases[at]
     if not survives[at] { lost_downloads += release.downloads }
     status = if survives[at] { "survives" } else { "broken" }
-    rows.push([status, release.downloads.with_commas(), release.name])
+    rows.push([status, release.downloads.with_commas(), catalog.name(at)])
   }
 
   survivors = survives.count(does_survive => does_survive)
@@ -74,15 +76,16 @@ pub fn survival(releases: [Release], survives: [Bool]) -> Text {
 }
 
 // There can be millions of rows, so each is passed on as it's made.
-pub fn list_chunks<E>(plan: Plan, add: fn([u8]) fails E) {
-  dependents = plan.catalog.dependent_counts()
+pub fn list_chunks<E>(plan: Plan, digests: [Digest], add: fn([u8]) fails E) {
+  list_sizes = plan.catalog.list_sizes()
   var order = List.filled_by(plan.placements.size, at => at)
   order.sort_by_int(at => -plan.placements[at].weight)
 
   add("sha256,bytes,releases,weight,strength,drive\n")
   for at in order {
-    digest = codec.hex(plan.catalog.chunks[at].digest)
+    digest = codec.hex(digests[at])
+    dependents = list_sizes[plan.catalog.chunks[at].dependents]
     chunk = plan.placements[at]
-    add("{digest},{chunk.size},{dependents[at]},{chunk.weight},{chunk.strength},{chunk.drive}\n")
+    add("{digest},{chunk.size},{dependents},{chunk.weight},{chunk.strength},{chunk.drive}\n")
   }
 }

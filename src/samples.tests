@@ -15,5 +15,15 @@ pub fn catalog_of(samples: [Sample]) -> Catalog {
     builder.add_release("r{at}", sample.downloads, sample.chunks.map(name => piece_named(name)))
   }
 
-  builder.finish(List.filled_by(12, name => [u8(name); 32]))
+  builder.finish().0
+}
+
+// The chunks in the order that they're first seen, which is the catalog's.
+pub fn names_in(samples: [Sample]) -> List<ChunkName> {
+  var names = List<ChunkName>()
+  for sample in samples {
+    for name in sample.chunks { names.push_unique(name) }
+  }
+
+  names
 }

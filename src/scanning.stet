@@ -4,7 +4,7 @@ import io
 import ./catalog { Builder, Catalog, Piece }
 import ./chunk_index { ChunkIndex, Index }
 import ./fingerprints { Fingerprinter }
-import ./hasher
+import ./hasher { Digest }
 import ./manifest { Entry }
 import ./scanner { Scanner }
 
@@ -16,6 +16,11 @@ const usual_job_size = 8 * 1024 * 1024
 const cost_of_opening = 16 * 1024
 
 pub data NameOutsideFolder { release: Text }
+
+pub type Digests { by_id: List<Digest>, ids: List<u32> }
+
+// Takes a chunk's position in the catalog.
+pub fn Digests.of(self, position: Size) -> Digest { @by_id[@ids[position]] }
 
 // What every job needs.
 data Sample { folder: read Path, entries: [Entry], fingerprinter: Fingerprinter, uses_lanes: Bool }
@@ -53,7 +58,7 @@ pub fn scan(
   entries: [Entry],
   take files: List<io.Stat?>,
   job_size: Size = usual_job_size,
-) -> Catalog {
+) -> (Catalog, Digests) {
   jobs = jobs_for(files, job_size)
   sample = Sample {
     folder,
@@ -76,7 +81,9 @@ pub fn scan(
       scanner.finish()
     }
 
-    progress.builder.finish(Index.finish())
+    by_id = Index.finish()
+    (catalog, ids) = progress.builder.finish()
+    (catalog, Digests { by_id, ids })
   }
 }
 

@@ -12,7 +12,7 @@ fn noise(seed: Int, size: Size) -> List<u8> {
 }
 
 fn scanned(entries: [Entry], job_size: Size = usual_job_size) -> Catalog {
-  scan("samples", entries, survey("samples", entries), job_size)
+  scan("samples", entries, survey("samples", entries), job_size).0
 }
 
 data Row { digest: Digest, size: Int, weight: Int }
@@ -38,10 +38,10 @@ fn check_against_plain(releases: [List<u8>], job_size: Size = usual_job_size) {
   for at, content in releases { Fs.files["samples/r{at}"] = content }
   entries = List.filled_by(releases.size, at => Entry { release: "r{at}", downloads: 1 << at })
 
-  catalog = scanned(entries, job_size)
+  (catalog, digests) = scan("samples", entries, survey("samples", entries), job_size)
   weights = catalog.weights()
   rows = List.filled_by(weights.size, at => {
-    Row { digest: catalog.chunks[at].digest, size: catalog.chunks[at].size, weight: weights[at] }
+    Row { digest: digests.of(at), size: catalog.chunks[at].size, weight: weights[at] }
   })
 
   expect rows == plain_rows(releases)
