@@ -68,12 +68,34 @@ pub spec fn Catalog.weight(self, chunk: Chunk) -> Int {
   @lists.members(chunk.dependents).sum(release => downloads.get(release) else 0)
 }
 
-// Returns each chunk's download weight.
-pub fn Catalog.weights(self) -> List<Int> {
-  claim result.size == @chunks.size
-  tested claim every at, chunk in @chunks { result[at] == @weight(chunk) }
+pub fn Catalog.weight_at(self, position: Size) -> Int {
+  @list_weights[@chunks[position].dependents]
+}
 
-  @chunks.map(chunk => @list_weights[chunk.dependents])
+// Returns the chunks' positions with the heaviest first, and those of equal weight in order.
+pub fn Catalog.heaviest_first(self) -> List<u32> {
+  var lists = List.filled_by(@list_weights.size, list => u32(list))
+  lists.sort_by_int(list => -@list_weights[list])
+
+  // Lists of equal weight form a tier, and the chunks are then sorted by counting each tier's.
+  var tiers = List.filled(lists.size, u32(0)), tier = u32(0)
+  for at, list in lists {
+    if at > 0 and @list_weights[list] != @list_weights[lists[at - 1]] { tier += 1 }
+    tiers[list] = tier
+  }
+
+  var next = List.filled(Int(tier) + 1, u32(0)), taken = u32(0)
+  for chunk in @chunks { next[tiers[chunk.dependents]] += 1 }
+  for edit count in next { (count, taken) = (taken, taken + count) }
+
+  var order = List.filled(@chunks.size, u32(0))
+  for position, chunk in @chunks {
+    edit rank = next[tiers[chunk.dependents]]
+    order[rank] = u32(position)
+    rank += 1
+  }
+
+  order
 }
 
 // Returns how many releases each list has.

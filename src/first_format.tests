@@ -1,3 +1,5 @@
+import ./samples { weights_of }
+
 // The program wrote this before there was a second format. It has 5 releases and 8 chunks.
 const old_plan: [u8] = embed "fixtures/first-format.plan"
 
@@ -54,7 +56,7 @@ test "any list of links keeps its releases" (memberships: List<[Bool; 6]>) {
     weights.grow_by(2, weight)
   }
 
-  expect saved.catalog()?.weights() == weights
+  expect saved.catalog().map(catalog => weights_of(catalog)) == weights
 }
 
 test "a forged plan is refused or can be used" (position: u8, byte: u8, is_down: [Bool; 256]) {

@@ -9,13 +9,12 @@
 //   strength 2   aabb   ccc.   ddde   PPPP   PPPP       P is parity, and . is padding
 //   strength 1   fffgg  hhhh.  iijjj  kkk..  PPPPP
 //   strength 0   llmmm  nnnn   ooopp  qqqqq  rrrs       no parity, and so no padding
+import hint
+import ./catalog { Catalog, Chunk }
 import ./chunker { ChunkSize }
 
 // A Reed-Solomon code over bytes can't span more drives than this.
 pub type DriveCount = Int where 1 <= it <= 256
-
-// What has to be known of a chunk to protect it.
-pub data Demand { size: ChunkSize, weight: Int }
 
 // A chunk clears a bar if it's heavier, or is as heavy and comes no later in the catalog.
 pub data Bar { weight: Int, position: Size }
@@ -23,10 +22,24 @@ pub data Bar { weight: Int, position: Size }
 // Every chunk gets the strength `floor`, and one more for each bar that it clears in turn.
 pub data Policy { floor: u8, bars: List<Bar> = [] }
 
+// All that the rules say about a chunk.
 pub data Placement { size: ChunkSize, weight: Int, strength: u8, drive: u8 }
 
 // `loads` has the bytes of this class's chunks on each drive.
 pub data Class { strength: u8, bytes: Size, loads: List<Size> }
+
+// Each of the catalog's chunks has a strength and a drive. There's a class for each strength from 0
+// up to the policy's top, even if it's empty.
+pub data Layout { strengths: List<u8>, drives: List<u8>, classes: List<Class> }
+
+pub spec fn Layout.placements(self, catalog: Catalog) -> [Placement] {
+  range_list(0, min(catalog.chunks.size, min(@strengths.size, @drives.size))).map(at => Placement {
+    size: catalog.chunks[at].size,
+    weight: catalog.weight(catalog.chunks[at]),
+    strength: @strengths[at],
+    drive: @drives[at],
+  })
+}
 
 pub spec fn heavier_is_never_weaker(placements: [Placement]) -> Bool {
   every a in placements {
@@ -81,42 +94,90 @@ fn Policy.strength(self, weight: Int, position: Size) -> Size {
 }
 
 // A saved plan has only its policy, so a change to where this puts a chunk changes the file format.
-pub fn place(demands: [Demand], drives: DriveCount, policy: Policy) -> List<Placement> {
+pub fn place(catalog: Catalog, drives: DriveCount, policy: Policy) -> Layout {
   require policy.suits(drives)
-  claim result.size == demands.size
-  claim every at, chunk in result {
-    chunk.size == demands[at].size and chunk.weight == demands[at].weight
-  }
-
-  claim heavier_is_never_weaker(result)
-  claim every chunk in result { chunk.strength <= policy.top() }
+  tested claim result.strengths.size == catalog.chunks.size
+    and result.drives.size == catalog.chunks.size
+  tested claim heavier_is_never_weaker(result.placements(catalog))
+  tested claim every strength in result.strengths { strength <= policy.top() }
+  tested claim result.overhead() == extra_space(result.placements(catalog), drives)
 
   // No chunk is on a drive that holds its parity.
-  claim every chunk in result { chunk.drive + chunk.strength < drives }
+  tested claim every chunk in result.placements(catalog) { chunk.drive + chunk.strength < drives }
 
-  var totals = [0; 256]
-  for at, demand in demands { totals[policy.strength(demand.weight, at)] += demand.size }
+  by_list = policy.strengths_by_weight(catalog.list_weights)
+  var strengths = List.filled(catalog.chunks.size, u8(0)), totals = [0; 256]
+  for at, chunk in catalog.chunks {
+    var strength = by_list[chunk.dependents]
+    if strength == undecided {
+      hint.cold_path()
+      strength = u8(policy.strength(catalog.list_weights[chunk.dependents], at))
+    }
 
-  // Each class is dealt out in equal runs, in the catalog's order. That keeps a release's chunks
-  // together, so a failed drive takes much of a few releases and not a little of all of them.
-  var placements = List<Placement>(), dealt = [0; 256]
-  placements.reserve(demands.size)
-  for at, demand in demands {
-    invariant placements.size == at
-    invariant every i, chunk in placements { chunk.strength == policy.strength(chunk.weight, i) }
-
-    strength = policy.strength(demand.weight, at)
-    middle = dealt[strength] + demand.size / 2
-    dealt[strength] += demand.size
-    placements.push(Placement {
-      size: demand.size,
-      weight: demand.weight,
-      strength: u8(strength),
-      drive: u8(share_of(middle, totals[strength], drives - strength)),
-    })
+    strengths[at] = strength
+    totals[strength] += chunk.size
   }
 
-  placements
+  deal(catalog.chunks, strengths, totals[..policy.top() + 1], drives)
+}
+
+// This says to work a chunk's strength out from the bars, so it's harmless that it's also a
+// strength.
+const undecided: u8 = 255
+
+// Returns the strength for each weight, except where a tie with a bar leaves it to the position.
+simd fn Policy.strengths_by_weight(self, weights: [Int]) -> List<u8> {
+  var strengths = List.filled(weights.size, @floor), highest = Int.min_value()
+  for passed, bar in @bars {
+    highest = max(highest, bar.weight)
+    above = u8(@floor + passed + 1)
+    for at, weight in weights {
+      strengths[at] = if weight > highest {
+        above
+      } else if weight == highest {
+        undecided
+      } else {
+        strengths[at]
+      }
+    }
+  }
+
+  strengths
+}
+
+// Each class is dealt out in equal runs, in the catalog's order. That keeps a release's chunks
+// together, so a failed drive takes much of a few releases and not a little of all of them. A chunk
+// goes to the drive whose share has its middle byte.
+fn deal(chunks: [Chunk], take strengths: List<u8>, totals: [Int], drives: DriveCount) -> Layout {
+  require strengths.size == chunks.size
+
+  // Until a class moves on, its current drive's load counts all the bytes that are left.
+  var classes = List.filled_by(totals.size, strength => {
+    var loads: List<Size> = List.filled(drives, 0)
+    loads[0] = totals[strength]
+    Class { strength: u8(strength), bytes: totals[strength], loads }
+  })
+
+  var placed = List.filled(chunks.size, u8(0))
+  var dealt = [0; 256], current = [u8(0); 256], share_ends = [0; 256]
+  for at, chunk in chunks {
+    strength = strengths[at]
+    middle = dealt[strength] + chunk.size / 2
+    if middle >= share_ends[strength] {
+      hint.cold_path()
+      edit class = classes[strength]
+      drive = share_of(middle, class.bytes, drives - strength)
+      class.loads[current[strength]] -= class.bytes - dealt[strength]
+      class.loads[drive] += class.bytes - dealt[strength]
+      current[strength] = u8(drive)
+      share_ends[strength] = ((drive + 1) * class.bytes).ceil_div(drives - strength)
+    }
+
+    dealt[strength] += chunk.size
+    placed[at] = current[strength]
+  }
+
+  Layout { strengths, drives: placed, classes }
 }
 
 // Returns which of the equal shares of `total` bytes has the byte at `offset`.
@@ -125,29 +186,6 @@ fn share_of(offset: Size, total: Size, shares: DriveCount) -> Size {
   claim result < shares
 
   offset * shares / total
-}
-
-// Returns the class of each strength from 0 up, even if it's empty.
-pub fn classes(placements: [Placement], drives: DriveCount) -> List<Class> {
-  claim result.size == drives
-  claim every strength, class in result {
-    class.strength == strength
-      and class.bytes == class_bytes(placements, strength)
-      and class.loads.size == drives
-      and every drive, bytes in class.loads { bytes == load(placements, strength, drive) }
-  }
-
-  var found = List.filled_by(drives, strength => {
-    Class { strength: u8(strength), bytes: 0, loads: List.filled(drives, 0) }
-  })
-
-  for chunk in placements {
-    edit class = found[chunk.strength]
-    class.bytes += chunk.size
-    class.loads[chunk.drive] += chunk.size
-  }
-
-  found
 }
 
 fn Class.height(self) -> Size { @loads.max() else 0 }
@@ -159,20 +197,4 @@ pub fn Class.padding(self) -> Int {
 }
 
 // Returns the bytes of parity and padding in all the classes.
-pub fn overhead(placements: [Placement], drives: DriveCount) -> Int {
-  claim result == extra_space(placements, drives)
-
-  var total = 0
-  for strength, class in classes(placements, drives) {
-    prove class.loads == range_list(0, drives).map(drive => load(placements, strength, drive))
-    prove class.height() == tallest(placements, strength, drives)
-    total += class.parity() + class.padding()
-  }
-
-  total
-}
-
-pub proof fn no_parity_takes_no_space(placements: [Placement], drives: Int) {
-  require every chunk in placements { chunk.strength == 0 }
-  claim extra_space(placements, drives) == 0
-}
+pub fn Layout.overhead(self) -> Int { @classes.sum(class => class.parity() + class.padding()) }

@@ -1,7 +1,39 @@
+import ./plain { Demand }
+import ./samples { catalog_with, placements_in }
+
 type Small = Int where 1 <= it <= 6
 
 fn demands_of(pairs: [(ChunkSize, Int)]) -> List<Demand> {
   pairs.map(((size, weight)) => Demand { size, weight })
+}
+
+// Checks that the layout is the plain one, class for class.
+fn placed(demands: [Demand], drives: DriveCount, policy: Policy) -> List<Placement> {
+  catalog = catalog_with(demands)
+  found = place(catalog, drives, policy)
+  placements = placements_in(catalog, found)
+  expect placements == plain.place(demands, drives, policy)
+  expect found.classes == plain.classes(placements, drives)[..policy.top() + 1]
+  expect found.overhead() == plain.overhead(placements, drives)
+  placements
+}
+
+test "generated chunks and bars get the plain layout" (
+  pairs: List<(ChunkSize, Small)>,
+  bars: [(Small, Small); 3],
+  data_drives: Small,
+  floor: u8,
+) {
+  policy = Policy {
+    floor: if floor < 128 { 0 } else { 253 - u8(data_drives) },
+    bars: bars.map(((weight, position)) => Bar { weight, position }),
+  }
+
+  _ = placed(
+    pairs.map(((size, weight)) => Demand { size, weight }),
+    policy.top() + data_drives,
+    policy,
+  )
 }
 
 test "a layout worked by hand" {
@@ -11,20 +43,20 @@ test "a layout worked by hand" {
     bars: [Bar { weight: 5, position: 5 }, Bar { weight: 80, position: 3 }],
   }
 
-  placements = place(demands, 4, policy)
+  placements = placed(demands, 4, policy)
   expect placements.map(chunk => chunk.strength) == [0, 2, 1, 2, 0, 1, 0]
   expect placements.map(chunk => chunk.drive) == [0, 0, 0, 1, 2, 2, 3]
 
-  found = classes(placements, 4)
+  found = plain.classes(placements, 4)
   expect found.map(class => class.parity()) == [0, 40, 60, 0]
   expect found.map(class => class.padding()) == [0, 60, 5, 0]
-  expect overhead(placements, 4) == 165
+  expect plain.overhead(placements, 4) == 165
 }
 
 test "the strongest class is a copy on every drive" {
-  placements = place(demands_of([(10, 1), (5, 1)]), 256, Policy { floor: 255 })
+  placements = placed(demands_of([(10, 1), (5, 1)]), 256, Policy { floor: 255 })
   expect placements.all(chunk => chunk.drive == 0)
-  expect overhead(placements, 256) == 255 * 15
+  expect plain.overhead(placements, 256) == 255 * 15
 }
 
 test "even bars that are out of order never favor a lighter chunk" (
@@ -32,7 +64,7 @@ test "even bars that are out of order never favor a lighter chunk" (
   bars: [(Small, Small); 3],
 ) {
   policy = Policy { floor: 1, bars: bars.map(((weight, position)) => Bar { weight, position }) }
-  placements = place(weights.map(weight => Demand { size: 1, weight }), 5, policy)
+  placements = placed(weights.map(weight => Demand { size: 1, weight }), 5, policy)
   for a in placements {
     for b in placements { expect a.weight <= b.weight or a.strength >= b.strength }
   }
@@ -43,8 +75,8 @@ test "no drive's share is more than one chunk above the average" (
   data_drives: Small,
 ) {
   drives = data_drives + 2
-  placements = place(sizes.map(size => Demand { size, weight: 1 }), drives, Policy { floor: 2 })
-  class = classes(placements, drives)[2]
+  placements = placed(sizes.map(size => Demand { size, weight: 1 }), drives, Policy { floor: 2 })
+  class = plain.classes(placements, drives)[2]
   expect class.height() <= class.bytes.ceil_div(data_drives) + (sizes.max() else 0)
   expect class.loads[data_drives..] == [0, 0] and class.padding() >= 0
   expect placements.map(chunk => chunk.drive).is_sorted()

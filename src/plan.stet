@@ -1,6 +1,6 @@
 // A catalog with a place for each chunk, and what survives in it when drives fail.
 import ./catalog { Catalog }
-import ./layout { Demand, DriveCount, Placement, Policy, extra_space, heavier_is_never_weaker }
+import ./layout { DriveCount, Layout, Placement, Policy, extra_space, heavier_is_never_weaker }
 import ./planner
 
 pub type Plan {
@@ -8,32 +8,22 @@ pub type Plan {
   pub readonly drives: DriveCount,
   pub readonly budget: Size,
   pub readonly policy: Policy,
-  pub readonly placements: List<Placement>,  // There's one for each of the catalog's chunks.
+  pub readonly layout: Layout,
 }
-  claim @placements.size == @catalog.chunks.size and every at, chunk in @catalog.chunks {
-    @placements[at].size == chunk.size and @placements[at].weight == @catalog.weight(chunk)
+  tested claim @layout.strengths.size == @catalog.chunks.size
+    and @layout.drives.size == @catalog.chunks.size
+  tested claim every chunk in @layout.placements(@catalog) {
+    chunk.drive + chunk.strength < @drives
   }
-  claim every chunk in @placements { chunk.drive + chunk.strength < @drives }
-  claim extra_space(@placements, @drives) <= @budget
-  claim heavier_is_never_weaker(@placements)
-
-fn demands_of(catalog: Catalog) -> List<Demand> {
-  claim result.size == catalog.chunks.size
-  claim every at, chunk in catalog.chunks {
-    result[at].size == chunk.size and result[at].weight == catalog.weight(chunk)
-  }
-
-  weights = catalog.weights()
-  List.filled_by(weights.size, at => Demand { size: catalog.chunks[at].size, weight: weights[at] })
-}
+  tested claim extra_space(@layout.placements(@catalog), @drives) <= @budget
+  tested claim heavier_is_never_weaker(@layout.placements(@catalog))
 
 pub fn Plan.new(take catalog: Catalog, drives: DriveCount, budget: Size) -> Plan {
   claim result.budget == budget and result.drives == drives
 
-  demands = demands_of(catalog)
-  policy = planner.choose_policy(demands, drives, budget)
-  placements = layout.place(demands, drives, policy)
-  Plan { catalog, drives, budget, policy, placements }
+  policy = planner.choose_policy(catalog, drives, budget)
+  placed = layout.place(catalog, drives, policy)
+  Plan { catalog, drives, budget, policy, layout: placed }
 }
 
 // Lays out a saved policy again. Returns none if it doesn't fit the drives and the budget.
@@ -44,10 +34,10 @@ pub fn Plan.restore(
   take policy: Policy,
 ) -> Plan? {
   if not policy.suits(drives) { return none }
-  placements = layout.place(demands_of(catalog), drives, policy)
-  if layout.overhead(placements, drives) > budget { return none }
+  placed = layout.place(catalog, drives, policy)
+  if placed.overhead() > budget { return none }
 
-  Plan { catalog, drives, budget, policy, placements }
+  Plan { catalog, drives, budget, policy, layout: placed }
 }
 
 // A chunk can be read if its drive works. It can be rebuilt if as many drives work as its stripe
@@ -60,20 +50,20 @@ pub spec fn can_be_read_or_rebuilt(chunk: Placement, is_down: [Bool]) -> Bool {
 // Returns, for each release, whether it survives the failure of the drives that are down.
 pub fn Plan.survivors(self, is_down: [Bool]) -> List<Bool> {
   require is_down.size == @drives
-  claim result.size == @catalog.releases.size
-  claim every release, survives in result {
+  tested claim result.size == @catalog.releases.size
+  tested claim every release, survives in result {
     survives == every at, chunk in @catalog.chunks {
       if @catalog.lists.members(chunk.dependents).has(release) {
-        can_be_read_or_rebuilt(@placements[at], is_down)
+        can_be_read_or_rebuilt(@layout.placements(@catalog)[at], is_down)
       }
     }
   }
 
   // No release is given up for lost while all the drives work.
-  claim if not is_down.has(true) { result.all(survives => survives) }
+  tested claim if not is_down.has(true) { result.all(survives => survives) }
 
   // When every drive is gone, no release that has a chunk is said to survive.
-  claim if not is_down.has(false) {
+  tested claim if not is_down.has(false) {
     every release, survives in result {
       every chunk in @catalog.chunks {
         not (survives and @catalog.lists.members(chunk.dependents).has(release))
@@ -89,23 +79,25 @@ pub fn Plan.survivors(self, is_down: [Bool]) -> List<Bool> {
 // Returns, for each reference list, whether it belongs to a chunk that's lost.
 fn Plan.lists_of_lost_chunks(self, is_down: [Bool]) -> List<Bool> {
   require is_down.size == @drives
-  claim result.size == @catalog.lists.count()
-  claim every at, chunk in @catalog.chunks {
-    can_be_read_or_rebuilt(@placements[at], is_down) or result.get(chunk.dependents) == true
+  tested claim result.size == @catalog.lists.count()
+  tested claim every at, chunk in @catalog.chunks {
+    can_be_read_or_rebuilt(@layout.placements(@catalog)[at], is_down)
+      or result.get(chunk.dependents) == true
   }
 
-  claim every list, is_marked in result {
+  tested claim every list, is_marked in result {
     not is_marked or any at, chunk in @catalog.chunks {
-      chunk.dependents == list and not can_be_read_or_rebuilt(@placements[at], is_down)
+      chunk.dependents == list
+        and not can_be_read_or_rebuilt(@layout.placements(@catalog)[at], is_down)
     }
   }
 
   failures = is_down.count(down => down)
 
   var marked = List.filled(@catalog.lists.count(), false)
-  for at, chunk in @placements {
-    if is_down[chunk.drive] and failures > chunk.strength {
-      marked[@catalog.chunks[at].dependents] = true
+  for at, chunk in @catalog.chunks {
+    if is_down[@layout.drives[at]] & (failures > @layout.strengths[at]) {
+      marked[chunk.dependents] = true
     }
   }
 

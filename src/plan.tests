@@ -1,6 +1,6 @@
 import random
 import ./erasure
-import ./samples { ChunkName, Sample, catalog_of, names_in, piece_named }
+import ./samples { ChunkName, Sample, catalog_of, names_in, piece_named, placements_of }
 
 type SmallBudget = Int where 0 <= it <= 400
 
@@ -14,7 +14,7 @@ test "the shared chunk outlives a drive, and a private one doesn't" {
   ])
 
   plan = Plan.new(catalog, 2, 1)
-  expect plan.placements.map(chunk => (chunk.strength, chunk.drive)) == [(1, 0), (0, 0), (0, 1)]
+  expect placements_of(plan).map(chunk => (chunk.strength, chunk.drive)) == [(1, 0), (0, 0), (0, 1)]
   expect plan.survivors([false, false]) == [true, true, true, true]
   expect plan.survivors([true, false]) == [true, false, true, true]
   expect plan.survivors([false, true]) == [true, true, false, true]
@@ -29,7 +29,7 @@ test "survivors match a walk over each release's own chunks" (
   plan = Plan.new(catalog_of(samples), 4, budget)
   expected = samples.map(sample => sample.chunks.all(name => {
     at = names_in(samples).find(name) else panic("every chunk is in the catalog")
-    chunk = plan.placements[at]
+    chunk = placements_of(plan)[at]
     not is_down[chunk.drive] or is_down.count(down => down) <= chunk.strength
   }))
 
@@ -49,7 +49,7 @@ fn Store.new(plan: Plan, names: [ChunkName]) -> Store {
   var store = Store { stripes: [], index: Map() }
   for strength in 0..plan.drives {
     var shares = List.filled(plan.drives - strength, List<u8>())
-    for at, chunk in plan.placements {
+    for at, chunk in placements_of(plan) {
       if chunk.strength != strength { continue }
       name = names[at]
       store.index[name] = (chunk, shares[chunk.drive].size)
@@ -84,7 +84,7 @@ fn drill(samples: [Sample], plan: Plan) {
   store = Store.new(plan, names_in(samples))
   written = store.stripes.sum(stripe => stripe.sum(held => held.size))
   extra = written - plan.catalog.stored_bytes()
-  expect extra <= plan.budget and extra == layout.overhead(plan.placements, plan.drives)
+  expect extra <= plan.budget and extra == plan.layout.overhead()
 
   for failure in 0..1 << plan.drives {
     is_down = List.filled_by(plan.drives, drive => (failure >> drive) & 1 == 1)
@@ -112,6 +112,6 @@ test "so they are with a class of every strength" {
   samples = List.filled_by(6, at => Sample { downloads: u16(6 - at), chunks: [2 * at, 2 * at + 1] })
   bars = List.filled_by(5, at => layout.Bar { weight: at + 2, position: 12 })
   plan = Plan.restore(catalog_of(samples), 6, 1000, Policy { floor: 0, bars }) else panic("it fits")
-  expect plan.placements.map(chunk => chunk.strength) == [5, 5, 4, 4, 3, 3, 2, 2, 1, 1, 0, 0]
+  expect placements_of(plan).map(chunk => chunk.strength) == [5, 5, 4, 4, 3, 3, 2, 2, 1, 1, 0, 0]
   drill(samples, plan)
 }

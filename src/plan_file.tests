@@ -1,6 +1,6 @@
 import system { FakeDisk }
 import ./catalog { Builder, Piece }
-import ./samples { Sample, catalog_of }
+import ./samples { Sample, catalog_of, placements_of }
 
 with Fs, Disk, FileInfo, FileControl = FakeDisk.new()
 
@@ -61,7 +61,7 @@ fn offset_of(holds: Table) -> Size {
 test "a plan reads back the same" (samples: List<Sample>, drives: DriveCount, budget: u8) {
   plan = Plan.new(catalog_of(samples), drives, budget)
   (restored, digests) = decode(:memory(content_of(plan)), wants_digests: true)
-  expect restored.placements == plan.placements
+  expect placements_of(restored) == placements_of(plan)
   expect restored.catalog.releases == plan.catalog.releases
   expect encoded(restored, at => digests[at]) == content_of(plan)
 }

@@ -1,12 +1,17 @@
 import random
-import ./layout { Bar }
+import ./layout { Bar, Placement }
+import ./plain { Demand }
+import ./samples { catalog_with, placements_in }
 
 type Drives = Int where 1 <= it <= 7
 type SmallSize = Int where 1 <= it <= 50
 type SmallBudget = Int where 0 <= it <= 3000
 
 fn planned(demands: [Demand], drives: DriveCount, budget: Size) -> List<Placement> {
-  layout.place(demands, drives, choose_policy(demands, drives, budget))
+  catalog = catalog_with(demands)
+  policy = choose_policy(catalog, drives, budget)
+  expect policy == plain.choose_policy(demands, drives, budget)
+  placements_in(catalog, layout.place(catalog, drives, policy))
 }
 
 // Chunks of the usual sizes, of which a few are far heavier than the rest.
@@ -45,11 +50,12 @@ test "a plan fits, is in order, and is no worse than any single class that fits"
 ) {
   demands = pairs.map(((size, weight)) => Demand { size, weight })
   placements = planned(demands, drives, budget)
-  expect layout.overhead(placements, drives) <= budget
+  expect plain.overhead(placements, drives) <= budget
   expect placements.all(a => placements.all(b => a.weight <= b.weight or a.strength >= b.strength))
   for floor in 0..drives {
-    if risk_if_affordable(demands, drives, budget, Policy { floor: u8(floor) }) is some(even) {
-      expect risk(placements) <= even
+    if plain.risk_if_affordable(demands, drives, budget, Policy { floor: u8(floor) })
+        is some(even) {
+      expect plain.risk(placements) <= even
     }
   }
 }
@@ -58,7 +64,7 @@ test "a plan fits, is in order, and is no worse than any single class that fits"
 test "less than one chunk for each drive is left unspent" {
   demands = long_tail(2, 3000)
   budget = demands.sum(demand => demand.size) * each(5, 20, 60) / 100
-  expect layout.overhead(planned(demands, 8, budget), 8) > budget - 8 * 16_000
+  expect plain.overhead(planned(demands, 8, budget), 8) > budget - 8 * 16_000
 }
 
 // Tries every way of dividing the ranking among strengths 0 to 2.
@@ -71,7 +77,9 @@ fn least_possible_risk(demands: [Demand], budget: Size) -> F64 {
   for at, first in bars {
     for second in bars[..at + 1] {
       policy = Policy { floor: 0, bars: [first, second] }
-      if risk_if_affordable(demands, 3, budget, policy) is some(left) { least = min(least, left) }
+      if plain.risk_if_affordable(demands, 3, budget, policy) is some(left) {
+        least = min(least, left)
+      }
     }
   }
 
@@ -82,5 +90,13 @@ test "the risk is close to the least that trying every division finds" {
   set_time_limit(120s)
   demands = long_tail(each(0..4), 80)
   budget = demands.sum(demand => demand.size) * each(15, 50, 120) / 100
-  expect risk(planned(demands, 3, budget)) <= 1.1 * least_possible_risk(demands, budget)
+  expect plain.risk(planned(demands, 3, budget)) <= 1.1 * least_possible_risk(demands, budget)
+}
+
+test "the choice is the plain one's even where adding up the weights rounds them" (
+  pairs: [(SmallSize, u64); 12],
+  drives: Drives,
+  budget: SmallBudget,
+) {
+  _ = planned(pairs.map(((size, bits)) => Demand { size, weight: Int(bits >> 5) }), drives, budget)
 }

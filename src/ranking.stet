@@ -3,7 +3,8 @@
 // Raising a chunk's strength by one is a *step*. Heavier chunks have to go first, so each step is
 // bought for a prefix of the chunks in order of weight. A step is bought wherever the risk that it
 // removes for each byte of parity is above some price, and that price is found by bisection.
-import ./layout { Bar, Demand, DriveCount, Policy }
+import ./catalog { Catalog }
+import ./layout { Bar, DriveCount, Policy }
 
 // Each further drive being down at the same time is taken to be this many times rarer.
 const rarity = 10.0
@@ -17,7 +18,8 @@ data Run { end: Size, stake: F64, bytes: Size }
 
 pub type Ranking {
   drives: DriveCount,
-  bars: List<Bar>,           // For each rank, the bar that just lets that chunk through.
+  catalog: read Catalog,
+  positions: List<u32>,      // For each rank, where that chunk is in the catalog.
   bytes_before: List<Size>,  // For each rank and for the end, the size of all the earlier chunks.
   runs: List<Run>,           // Each has less at stake for its size than the one before.
 }
@@ -30,17 +32,17 @@ pub fn exposure(strength: u8) -> F64 { rarity.powi(-Int(strength)) }
 
 fn Run.density(self) -> F64 { @stake / F64(@bytes) }
 
-pub fn Ranking.new(demands: [Demand], drives: DriveCount) -> Ranking {
-  var bars = List.filled_by(demands.size, at => Bar { weight: demands[at].weight, position: at })
-  bars.sort_by_int(bar => -bar.weight)
+pub fn Ranking.new(catalog: Catalog, drives: DriveCount) -> Ranking {
+  positions = catalog.heaviest_first()
 
   var bytes_before: List<Size> = [0], runs = List<Run>()
-  for rank, bar in bars {
-    size = demands[bar.position].size
+  bytes_before.reserve(positions.size)
+  for rank, position in positions {
+    size = Int(catalog.chunks[position].size)
     bytes_before.push(bytes_before[rank] + size)
 
     // A small chunk can be a better buy than a heavier one, but can only be reached through it.
-    var run = Run { end: rank + 1, stake: stake(bar.weight), bytes: size }
+    var run = Run { end: rank + 1, stake: stake(catalog.weight_at(position)), bytes: size }
     while runs.last() is some(previous) and previous.density() <= run.density() {
       run.stake += previous.stake
       run.bytes += previous.bytes
@@ -50,7 +52,7 @@ pub fn Ranking.new(demands: [Demand], drives: DriveCount) -> Ranking {
     runs.push(run)
   }
 
-  Ranking { drives, bars, bytes_before, runs }
+  Ranking { drives, catalog, positions, bytes_before, runs }
 }
 
 // Returns the best policy that has no class stronger than `top`, and needs about `allowance` bytes
@@ -65,7 +67,7 @@ pub fn Ranking.policy_for(self, allowance: Size, top: u8) -> Policy {
   }
 
   // What's left buys a part of the run that was only just out of reach.
-  var counts = @counts_at(price, top), limit = @bars.size
+  var counts = @counts_at(price, top), limit = @positions.size
   for from, wanted in @counts_at(too_low, top) {
     spare_bytes = (F64(allowance) - @cost(counts)) / @step_cost(from)
     reach = F64(@bytes_before[counts[from]]) + spare_bytes
@@ -75,9 +77,15 @@ pub fn Ranking.policy_for(self, allowance: Size, top: u8) -> Policy {
   }
 
   Policy {
-    floor: u8(counts.count(count => count > 0 and count == @bars.size)),
-    bars: counts.filter(count => 0 < count < @bars.size).map(count => @bars[count - 1]),
+    floor: u8(counts.count(count => count > 0 and count == @positions.size)),
+    bars: counts.filter(count => 0 < count < @positions.size).map(count => @bar_for(count - 1)),
   }
+}
+
+// The bar that just lets the chunk of this rank through.
+fn Ranking.bar_for(self, rank: Size) -> Bar {
+  position = @positions[rank]
+  Bar { weight: @catalog.weight_at(position), position }
 }
 
 // The parity that it takes to raise one byte from this strength to the next.

@@ -1,9 +1,11 @@
 import ./chunker { ChunkSize }
+import ./plain { Demand }
+import ./samples { catalog_with }
 
 fn strengths(pairs: [(Int, Int)], drives: DriveCount, allowance: Size, top: u8) -> List<u8> {
-  demands = pairs.map(((size, weight)) => Demand { size, weight })
-  policy = Ranking.new(demands, drives).policy_for(allowance, top)
-  layout.place(demands, drives, policy).map(chunk => chunk.strength)
+  catalog = catalog_with(pairs.map(((size, weight)) => Demand { size, weight }))
+  policy = Ranking.new(catalog, drives).policy_for(allowance, top)
+  layout.place(catalog, drives, policy).strengths
 }
 
 // On four drives, the three steps for 60 bytes cost 20, 40 and 120 bytes of parity.

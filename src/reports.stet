@@ -9,7 +9,7 @@ import ./plan { Plan }
 // The sample, the spending and a row for each class, strongest first.
 pub fn summary(plan: Plan) -> Text {
   releases = plan.catalog.releases
-  classes = layout.classes(plan.placements, plan.drives)
+  classes = plan.layout.classes
   parity = classes.sum(class => class.parity())
   padding = classes.sum(class => class.padding())
 
@@ -17,7 +17,7 @@ pub fn summary(plan: Plan) -> Text {
     ["releases", releases.size.with_commas()],
     ["downloads", releases.sum(release => release.downloads).with_commas()],
     ["bytes in releases", releases.sum(release => release.size).with_commas()],
-    ["distinct chunks", plan.placements.size.with_commas()],
+    ["distinct chunks", plan.catalog.chunks.size.with_commas()],
     ["bytes in distinct chunks", plan.catalog.stored_bytes().with_commas()],
     ["drives", plan.drives.with_commas()],
     ["budget", plan.budget.with_commas()],
@@ -41,11 +41,11 @@ pub fn summary(plan: Plan) -> Text {
 
 fn class_row(plan: Plan, class: layout.Class) -> List<Text> {
   var count = 0, lightest = Int.max_value(), heaviest = 0
-  for chunk in plan.placements {
-    if chunk.strength != class.strength { continue }
+  for at, strength in plan.layout.strengths {
+    if strength != class.strength { continue }
     count += 1
-    lightest = min(lightest, chunk.weight)
-    heaviest = max(heaviest, chunk.weight)
+    lightest = min(lightest, plan.catalog.weight_at(at))
+    heaviest = max(heaviest, plan.catalog.weight_at(at))
   }
 
   numbers = [count, lightest, heaviest, class.bytes, class.parity(), class.padding()]
@@ -78,14 +78,11 @@ pub fn survival(catalog: Catalog, survives: [Bool]) -> Text {
 // There can be millions of rows, so each is passed on as it's made.
 pub fn list_chunks<E>(plan: Plan, digests: [Digest], add: fn([u8]) fails E) {
   list_sizes = plan.catalog.list_sizes()
-  var order = List.filled_by(plan.placements.size, at => at)
-  order.sort_by_int(at => -plan.placements[at].weight)
 
   add("sha256,bytes,releases,weight,strength,drive\n")
-  for at in order {
-    digest = codec.hex(digests[at])
-    dependents = list_sizes[plan.catalog.chunks[at].dependents]
-    chunk = plan.placements[at]
-    add("{digest},{chunk.size},{dependents},{chunk.weight},{chunk.strength},{chunk.drive}\n")
+  for at in plan.catalog.heaviest_first() {
+    chunk = plan.catalog.chunks[at]
+    counts = "{chunk.size},{list_sizes[chunk.dependents]},{plan.catalog.weight_at(at)}"
+    add("{codec.hex(digests[at])},{counts},{plan.layout.strengths[at]},{plan.layout.drives[at]}\n")
   }
 }

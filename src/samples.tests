@@ -1,5 +1,8 @@
 // Made-up releases for tests, in which a chunk is just a small number.
 import ./catalog { Builder, Catalog, Piece }
+import ./layout { Layout, Placement }
+import ./plain { Demand }
+import ./plan { Plan }
 
 // There are few of these, so that generated releases often share one.
 pub type ChunkName = Int where 0 <= it < 12
@@ -27,3 +30,30 @@ pub fn names_in(samples: [Sample]) -> List<ChunkName> {
 
   names
 }
+
+// Each chunk is in a release of its own, except that neighbors of equal weight share one.
+pub fn catalog_with(demands: [Demand]) -> Catalog {
+  var builder = Builder.new(), pieces = List<Piece>()
+  for at, demand in demands {
+    pieces.push(Piece { id: u32(at), size: demand.size })
+    if demands.get(at + 1)?.weight == demand.weight { continue }
+    builder.add_release("r{at}", demand.weight, replace(edit pieces, []))
+  }
+
+  builder.finish().0
+}
+
+pub fn weights_of(catalog: Catalog) -> List<Int> {
+  List.filled_by(catalog.chunks.size, at => catalog.weight_at(at))
+}
+
+pub fn placements_in(catalog: Catalog, placed: Layout) -> List<Placement> {
+  List.filled_by(catalog.chunks.size, at => Placement {
+    size: catalog.chunks[at].size,
+    weight: catalog.weight_at(at),
+    strength: placed.strengths[at],
+    drive: placed.drives[at],
+  })
+}
+
+pub fn placements_of(plan: Plan) -> List<Placement> { placements_in(plan.catalog, plan.layout) }

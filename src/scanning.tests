@@ -3,6 +3,7 @@ import sha256
 import system { FakeDisk }
 import ./chunker
 import ./hasher { Digest }
+import ./samples { weights_of }
 
 with Fs, Disk, FileInfo, FileControl = FakeDisk.new()
 
@@ -39,7 +40,7 @@ fn check_against_plain(releases: [List<u8>], job_size: Size = usual_job_size) {
   entries = List.filled_by(releases.size, at => Entry { release: "r{at}", downloads: 1 << at })
 
   (catalog, digests) = scan("samples", entries, survey("samples", entries), job_size)
-  weights = catalog.weights()
+  weights = weights_of(catalog)
   rows = List.filled_by(weights.size, at => {
     Row { digest: digests.of(at), size: catalog.chunks[at].size, weight: weights[at] }
   })
@@ -123,7 +124,7 @@ test "shared content is found at any offset, and its weight is the sum of the do
     scanned([Entry { release: "a", downloads: 700 }, Entry { release: "nested/b", downloads: 50 }])
 
   expect catalog.releases.map(release => release.size) == [230_000, 212_345]
-  expect Set.of(catalog.weights()) == Set.of([700, 750, 50])
+  expect Set.of(weights_of(catalog)) == Set.of([700, 750, 50])
   expect catalog.stored_bytes() < 242_345 + 30_000
 }
 

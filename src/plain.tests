@@ -1,0 +1,199 @@
+// The plain way to lay chunks out and to choose a policy, which takes each chunk by itself. The
+// program has to give exactly these answers.
+import ./chunker { ChunkSize }
+import ./layout { Bar, Class, DriveCount, Placement, Policy }
+
+// What has to be known of a chunk to protect it.
+pub data Demand { size: ChunkSize, weight: Int }
+
+fn strength_of(policy: Policy, weight: Int, position: Size) -> Size {
+  missed = policy.bars.find_where(bar => {
+    weight < bar.weight or (weight == bar.weight and position > bar.position)
+  })
+
+  policy.floor + (missed else policy.bars.size)
+}
+
+pub fn place(demands: [Demand], drives: DriveCount, policy: Policy) -> List<Placement> {
+  var totals = [0; 256]
+  for at, demand in demands {
+    totals[strength_of(policy, demand.weight, at)] += demand.size
+  }
+
+  var placements = List<Placement>(), dealt = [0; 256]
+  for at, demand in demands {
+    strength = strength_of(policy, demand.weight, at)
+    middle = dealt[strength] + demand.size / 2
+    dealt[strength] += demand.size
+    placements.push(Placement {
+      size: demand.size,
+      weight: demand.weight,
+      strength: u8(strength),
+      drive: u8(middle * (drives - strength) / totals[strength]),
+    })
+  }
+
+  placements
+}
+
+pub fn classes(placements: [Placement], drives: DriveCount) -> List<Class> {
+  var found = List.filled_by(drives, strength => {
+    Class { strength: u8(strength), bytes: 0, loads: List.filled(drives, 0) }
+  })
+
+  for chunk in placements {
+    edit class = found[chunk.strength]
+    class.bytes += chunk.size
+    class.loads[chunk.drive] += chunk.size
+  }
+
+  found
+}
+
+pub fn overhead(placements: [Placement], drives: DriveCount) -> Int {
+  classes(placements, drives)[1..].sum(class => drives * (class.loads.max() else 0) - class.bytes)
+}
+
+const no_parity = Policy { floor: 0 }
+
+pub fn choose_policy(demands: [Demand], drives: DriveCount, budget: Size) -> Policy {
+  unprotected = place(demands, drives, no_parity)
+
+  var best = no_parity, least_risk = risk(unprotected)
+  for policy in proposals(demands, drives, budget) {
+    if risk_if_affordable(demands, drives, budget, policy) is some(left) and left < least_risk {
+      best = policy
+      least_risk = left
+    }
+  }
+
+  best
+}
+
+pub fn risk(placements: [Placement]) -> F64 {
+  var stakes = [0.0; 256], total = 0.0
+  for chunk in placements { stakes[chunk.strength] += stake(chunk.weight) }
+  for strength, stake in stakes { total += stake * exposure(u8(strength)) }
+  total
+}
+
+pub fn risk_if_affordable(
+  demands: [Demand],
+  drives: DriveCount,
+  budget: Size,
+  policy: Policy,
+) -> F64? {
+  placements = place(demands, drives, policy)
+  if overhead(placements, drives) <= budget { risk(placements) } else { none }
+}
+
+fn proposals(demands: [Demand], drives: DriveCount, budget: Size) -> List<Policy> {
+  ranked = Ranking.new(demands, drives)
+  ideal = ranked.policy_for(budget, u8(drives - 1))
+
+  var even = Policy { floor: u8(min(Int(ideal.floor) + 1, drives - 1)) }
+  while risk_if_affordable(demands, drives, budget, even) is none { even.floor -= 1 }
+
+  stronger = List.filled_by(max(ideal.top() - even.floor, 0), above => {
+    best_with_top(demands, drives, budget, ranked, u8(even.floor + above + 1))
+  })
+
+  [even] + stronger
+}
+
+fn best_with_top(
+  demands: [Demand],
+  drives: DriveCount,
+  budget: Size,
+  ranked: Ranking,
+  top: u8,
+) -> Policy {
+  var best = no_parity, least_risk = F64.infinity()
+  var fits = 0, too_much = budget, allowance = budget
+  for _ in 0..=12 {
+    policy = ranked.policy_for(allowance, top)
+    if risk_if_affordable(demands, drives, budget, policy) is some(left) {
+      if left < least_risk { (best, least_risk) = (policy, left) }
+      fits = allowance
+    } else {
+      too_much = allowance
+    }
+
+    if too_much - fits <= 1 { break }
+    allowance = (fits + too_much) / 2
+  }
+
+  best
+}
+
+data Run { end: Size, stake: F64, bytes: Size }
+
+type Ranking { drives: DriveCount, bars: List<Bar>, bytes_before: List<Size>, runs: List<Run> }
+
+fn stake(weight: Int) -> F64 { F64(max(weight, 1)) }
+
+fn exposure(strength: u8) -> F64 { 10.0.powi(-Int(strength)) }
+
+fn Run.density(self) -> F64 { @stake / F64(@bytes) }
+
+fn Ranking.new(demands: [Demand], drives: DriveCount) -> Ranking {
+  var bars = List.filled_by(demands.size, at => Bar { weight: demands[at].weight, position: at })
+  bars.sort_by_int(bar => -bar.weight)
+
+  var bytes_before: List<Size> = [0], runs = List<Run>()
+  for rank, bar in bars {
+    size = demands[bar.position].size
+    bytes_before.push(bytes_before[rank] + size)
+
+    var run = Run { end: rank + 1, stake: stake(bar.weight), bytes: size }
+    while runs.last() is some(previous) and previous.density() <= run.density() {
+      run.stake += previous.stake
+      run.bytes += previous.bytes
+      _ = runs.pop()
+    }
+
+    runs.push(run)
+  }
+
+  Ranking { drives, bars, bytes_before, runs }
+}
+
+fn Ranking.policy_for(self, allowance: Size, top: u8) -> Policy {
+  var too_low = 1e-280, price = 1e30
+  for _ in 0..64 {
+    middle = too_low.sqrt() * price.sqrt()
+    if @cost(@counts_at(middle, top)) <= F64(allowance) { price = middle } else { too_low = middle }
+  }
+
+  var counts = @counts_at(price, top), limit = @bars.size
+  for from, wanted in @counts_at(too_low, top) {
+    spare_bytes = (F64(allowance) - @cost(counts)) / @step_cost(from)
+    reach = F64(@bytes_before[counts[from]]) + spare_bytes
+    further = @bytes_before[counts[from] + 1..min(wanted, limit) + 1]
+    counts[from] += further.partition_point(bytes => F64(bytes) <= reach)
+    limit = counts[from]
+  }
+
+  Policy {
+    floor: u8(counts.count(count => count > 0 and count == @bars.size)),
+    bars: counts.filter(count => 0 < count < @bars.size).map(count => @bars[count - 1]),
+  }
+}
+
+fn Ranking.step_cost(self, from: Size) -> F64 {
+  F64(@drives) / F64((@drives - from) * (@drives - from - 1))
+}
+
+fn Ranking.counts_at(self, price: F64, top: u8) -> List<Size> {
+  List.filled_by(top, from => {
+    worth = exposure(u8(from)) / @step_cost(from)
+    bought = @runs.partition_point(run => run.density() * worth >= price)
+    if bought == 0 { 0 } else { @runs[bought - 1].end }
+  })
+}
+
+fn Ranking.cost(self, counts: [Size]) -> F64 {
+  var total = 0.0
+  for from, count in counts { total += F64(@bytes_before[count]) * @step_cost(from) }
+  total
+}
