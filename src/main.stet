@@ -1,6 +1,7 @@
 // The command line, and the files that it names.
 import cli
 import io
+import parallel
 import system
 import ./budget { Budget }
 import ./hasher { Digest }
@@ -71,7 +72,7 @@ fn load_plan(file: cli.File, wants_digests: Bool) -> (Plan, List<Digest>) {
   }
 }
 
-fn report_survivors(plan: Plan, failed_drives: [Int]) -> Text {
+fn print_survivors(plan: Plan, failed_drives: [Int]) {
   var is_down = List.filled(plan.drives, false)
   for drive in failed_drives {
     if not 0 <= drive < plan.drives {
@@ -81,7 +82,9 @@ fn report_survivors(plan: Plan, failed_drives: [Int]) -> Text {
     is_down[drive] = true
   }
 
-  reports.survival(plan.catalog, plan.survivors(is_down))
+  (roster, survives) =
+    parallel.both_complete(() => reports.Roster.new(plan.catalog), () => plan.survivors(is_down))
+  print_with(add => reports.survival(plan.catalog.releases, roster, survives, add))
 }
 
 fn print_with(fill: fn(fn([u8]) fails io.Error) fails io.Error) {
@@ -93,8 +96,7 @@ fn print(text: Str) { print_with(add => add(text)) }
 fn run(command: Command) {
   match command {
     :plan(folder, options) => print(make_plan(folder.path(), options))
-    :survivors(file, drives) =>
-      print(report_survivors(load_plan(file, wants_digests: false).0, drives))
+    :survivors(file, drives) => print_survivors(load_plan(file, wants_digests: false).0, drives)
     :chunks(file) => {
       (plan, digests) = load_plan(file, wants_digests: true)
       print_with(add => reports.list_chunks(plan, digests, add))

@@ -1,7 +1,7 @@
 // What the commands print.
-import codec
+import parallel
 import unicode
-import ./catalog { Catalog }
+import ./catalog { Catalog, Downloads, Release }
 import ./hasher { Digest }
 import ./layout
 import ./plan { Plan }
@@ -53,36 +53,159 @@ fn class_row(plan: Plan, class: layout.Class) -> List<Text> {
     + numbers.map(number => number.with_commas())
 }
 
-// The totals, and then the broken releases and the survivors, each with the most downloaded
-// first.
-pub fn survival(catalog: Catalog, survives: [Bool]) -> Text {
-  releases = catalog.releases
-  var order = List.filled_by(releases.size, at => at)
-  order.sort_by(at => (survives[at], -releases[at].downloads))
+// Long reports are passed on in pieces of about this size.
+const piece_size = 64 * 1024
 
-  var rows: List<List<Text>> = [["status", "downloads", "release"]], lost_downloads = 0
-  for at in order {
-    release = releases[at]
-    if not survives[at] { lost_downloads += release.downloads }
-    status = if survives[at] { "survives" } else { "broken" }
-    rows.push([status, release.downloads.with_commas(), catalog.name(at)])
+// The rows of `survival` without their statuses, with the most downloaded first. Most of the work
+// is in these, and they don't depend on which drives have failed.
+pub type Roster { width: Size, text: List<u8>, rows: List<Row> }
+
+data Row { release: Size, end: Size }
+
+const downloads_title = "downloads"
+
+pub fn Roster.new(catalog: Catalog) -> Roster {
+  releases = catalog.releases
+  var order = List.filled_by(releases.size, release => u32(release))
+  order.sort_by_int(release => -releases[release].downloads)
+
+  most = if order.is_empty() { 0 } else { releases[order[0]].downloads }
+  width = max(downloads_title.size, most.with_commas().size)
+  are_all_plain = is_plain(catalog.all_names())
+
+  var text = List<u8>(), rows = List<Row>()
+  text.reserve(catalog.all_names().size + (width + 3) * releases.size)
+  rows.reserve(releases.size)
+  for release in order {
+    name = catalog.name(release)
+    text.grow_by(width, ' ')
+    write_with_commas(edit text, releases[release].downloads)
+    if not name.is_empty() and (are_all_plain or is_plain(name)) {
+      text.extend("  ")
+      text.extend(name)
+      text.push('\n')
+    } else {
+      text.extend(unicode.format_table([["|", name]], []).bytes[1..])
+    }
+
+    rows.push(Row { release, end: text.size })
   }
 
-  survivors = survives.count(does_survive => does_survive)
-  downloads = releases.sum(release => release.downloads)
-  "surviving releases: {survivors.with_commas()} of {releases.size.with_commas()}\n"
-    + "broken downloads: {lost_downloads.with_commas()} of {downloads.with_commas()}\n\n"
-    + unicode.format_table(rows, [:left, :right, :left])
+  Roster { width, text, rows }
 }
 
-// There can be millions of rows, so each is passed on as it's made.
+// Whether a table would show this text as it is.
+simd fn is_plain(text: Str) -> Bool { text.bytes.count(byte => not '!' <= byte <= '~') == 0 }
+
+// Writes over the end of `field`.
+fn write_with_commas(edit field: [u8], number: Downloads) {
+  var rest = u64(number), end = field.size
+  while rest >= 1000 {
+    field[end - 4..end].copy_from(groups[Int(rest % 1000)])
+    (rest, end) = (rest / 1000, end - 4)
+  }
+
+  digits = 1 + Int(rest >= 10) + Int(rest >= 100)
+  for back in 1..=digits { field[end - back] = groups[Int(rest)][4 - back] }
+}
+
+// From ",000" to ",999".
+const groups: List<[u8; 4]> = List.filled_by(1000, n => {
+  [',', '0' + u8(n / 100), '0' + u8(n / 10 % 10), '0' + u8(n % 10)]
+})
+
+// The totals, and then the broken releases and the survivors, each with the most downloaded
+// first.
+pub fn survival<E>(releases: [Release], roster: Roster, survives: [Bool], add: fn([u8]) fails E) {
+  var survivors = 0, downloads = 0, lost_downloads = 0
+  for at, release in releases {
+    survivors += Int(survives[at])
+    downloads += release.downloads
+    lost_downloads += if survives[at] { 0 } else { release.downloads }
+  }
+
+  status_width = if survivors > 0 { "survives  ".size } else { "broken  ".size }
+  var piece = concat([
+    "surviving releases: {survivors.with_commas()} of {releases.size.with_commas()}\n",
+    "broken downloads: {lost_downloads.with_commas()} of {downloads.with_commas()}\n\n",
+    "{"status".pad_end(status_width)}{downloads_title.pad_start(roster.width)}  release\n",
+  ])
+
+  for does_survive in [false, true] {
+    status = (if does_survive { "survives" } else { "broken" }).pad_end(status_width)
+    var start = 0
+    for row in roster.rows {
+      if survives[row.release] == does_survive {
+        piece.extend(status)
+        piece.extend(roster.text[start..row.end])
+        if piece.size >= piece_size {
+          add(piece)
+          piece.clear()
+        }
+      }
+
+      start = row.end
+    }
+  }
+
+  add(piece)
+}
+
+// There can be millions of rows, so the cores make this many pieces at a time.
+const pieces_at_once = 32
+const rows_in_piece = 512
+
 pub fn list_chunks<E>(plan: Plan, digests: [Digest], add: fn([u8]) fails E) {
   list_sizes = plan.catalog.list_sizes()
+  order = plan.catalog.heaviest_first()
 
   add("sha256,bytes,releases,weight,strength,drive\n")
-  for at in plan.catalog.heaviest_first() {
-    chunk = plan.catalog.chunks[at]
-    counts = "{chunk.size},{list_sizes[chunk.dependents]},{plan.catalog.weight_at(at)}"
-    add("{codec.hex(digests[at])},{counts},{plan.layout.strengths[at]},{plan.layout.drives[at]}\n")
+  for batch in order.chunks(pieces_at_once * rows_in_piece) {
+    pieces = batch.chunks(rows_in_piece).list()
+    for piece in parallel.map(
+      pieces,
+      positions => chunk_rows(plan, digests, list_sizes, positions),
+    ) {
+      add(piece)
+    }
   }
+}
+
+simd fn chunk_rows(plan: Plan, digests: [Digest], list_sizes: [Int], positions: [u32]) -> List<u8> {
+  for at in positions { digests.prefetch(at) }
+
+  var rows = List<u8>()
+  rows.reserve(100 * positions.size)
+  for at in positions {
+    var hex = [u8(0); 64]
+    for place, byte in digests[at] {
+      hex[2 * place] = hex_digit(byte >> 4)
+      hex[2 * place + 1] = hex_digit(byte & 15)
+    }
+
+    rows.extend(hex)
+    chunk = plan.catalog.chunks[at]
+    numbers: [Int; 5] = [
+      chunk.size,
+      list_sizes[chunk.dependents],
+      plan.catalog.weight_at(at),
+      plan.layout.strengths[at],
+      plan.layout.drives[at],
+    ]
+
+    for number in numbers {
+      rows.push(',')
+      rows.extend_number(number, 10)
+    }
+
+    rows.push('\n')
+  }
+
+  rows
+}
+
+inline fn hex_digit(value: u8) -> u8 {
+  require value < 16
+
+  if value < 10 { '0' + value } else { 'a' - 10 + value }
 }
