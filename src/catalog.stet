@@ -1,22 +1,18 @@
 // The distinct chunks of a set of releases, and which releases depend on each.
 import ./chunker { ChunkSize, max_size }
-import ./references { ListId, ReferenceLists, Span }
+import ./references { Amount, ListId, ReferenceLists, RunningTotals, Span }
 
-pub type Downloads = Int where it >= 0
+pub type Downloads = Amount
 
 // A chunk as it's found in a release. The same chunk always has the same id, which is small.
 pub data Piece { id: u32, size: ChunkSize }
-
-// Its name starts where the last release's ends.
-pub data Release { name_end: Size, downloads: Downloads, size: Size }
 
 pub type NarrowSize = u32 where 1 <= it <= max_size
 pub data Chunk { size: NarrowSize, dependents: ListId }
 
 pub type Catalog {
-  names: Text,
-  pub readonly releases: List<Release>,
-  pub readonly chunks: List<Chunk>,  // They're in the order that they were first seen.
+  pub readonly downloads: List<Downloads>,  // There's one for each release.
+  pub readonly chunks: List<Chunk>,         // They're in the order that they were first seen.
   pub readonly lists: ReferenceLists,
   pub readonly list_weights: List<Int>,  // The downloads of each list's releases.
 }
@@ -24,48 +20,37 @@ pub type Catalog {
     if chunk.dependents < @list_weights.size { @list_weights[chunk.dependents] == @weight(chunk) }
   }
 
+// Returns none if the downloads add up to more than an Int.
 fn Catalog.new(
-  take names: Text,
-  take releases: List<Release>,
+  take downloads: List<Downloads>,
   take chunks: List<Chunk>,
   take lists: ReferenceLists,
-) -> Catalog {
-  list_weights = lists.totals(releases.map(release => release.downloads))
-  Catalog { names, releases, chunks, lists, list_weights }
+) -> Catalog? {
+  list_weights = lists.totals(try RunningTotals.of(downloads))
+  Catalog { downloads, chunks, lists, list_weights }
 }
 
 // Returns none if the parts don't fit together.
 pub fn Catalog.restore(
-  take names: Text,
-  take releases: List<Release>,
+  take downloads: List<Downloads>,
   take chunks: List<Chunk>,
   take spans: List<Span>,
   take starts: List<Size>,
 ) -> Catalog? {
-  var downloads = 0, name_start = 0
-  for release in releases {
-    downloads = try downloads.checked_add(release.downloads)
-    _ = try names.slice(name_start, release.name_end)
-    name_start = release.name_end
-  }
-
-  lists = try ReferenceLists.restore(spans, starts, releases.size)
-  if chunks.any(chunk => chunk.dependents >= lists.count()) { return none }
-  Catalog.new(names, releases, chunks, lists)
+  lists = try ReferenceLists.restore(spans, starts, downloads.size)
+  if have_lists(chunks, lists) { Catalog.new(downloads, chunks, lists) } else { none }
 }
 
-// All the releases' names, end to end.
-pub fn Catalog.all_names(self) -> Str { @names }
-
-pub fn Catalog.name(self, release: Size) -> Str {
-  start = if release == 0 { 0 } else { @releases[release - 1].name_end }
-  @names[start..@releases[release].name_end]
+// Whether every chunk's list exists.
+pub simd fn have_lists(chunks: [Chunk], lists: ReferenceLists) -> Bool {
+  var highest = u32(0)
+  for chunk in chunks { highest = max(highest, chunk.dependents) }
+  chunks.is_empty() or highest < lists.count()
 }
 
 // The downloads that losing this chunk would break.
 pub spec fn Catalog.weight(self, chunk: Chunk) -> Int {
-  downloads = @releases.map(release => release.downloads)
-  @lists.members(chunk.dependents).sum(release => downloads.get(release) else 0)
+  @lists.members(chunk.dependents).sum(release => @downloads.get(release) else 0)
 }
 
 pub fn Catalog.weight_at(self, position: Size) -> Int {
@@ -99,14 +84,15 @@ pub fn Catalog.heaviest_first(self) -> List<u32> {
 }
 
 // Returns how many releases each list has.
-pub fn Catalog.list_sizes(self) -> List<Int> { @lists.totals(List.filled(@releases.size, 1)) }
+pub fn Catalog.list_sizes(self) -> List<Int> {
+  @lists.totals(RunningTotals.of(List.filled(@downloads.size, 1)) else panic("it's a size"))
+}
 
 // The space that the chunks take when each is stored once.
 pub fn Catalog.stored_bytes(self) -> Size { @chunks.sum(chunk => Int(chunk.size)) }
 
 pub type Builder {
-  names: Text = "",
-  releases: List<Release> = [],
+  downloads: List<Downloads> = [],
   chunks: List<Chunk> = [],
   lists: references.Builder = references.Builder.new(),
   ids: List<u32> = [],     // Each chunk's id.
@@ -115,14 +101,9 @@ pub type Builder {
 
 pub fn Builder.new() -> Builder { Builder {} }
 
-pub fn Builder.add_release(edit self, name: Str, downloads: Downloads, pieces: [Piece]) {
-  release = u32(@releases.size)
-  @names.add(name)
-  @releases.push(Release {
-    name_end: @names.size,
-    downloads,
-    size: pieces.sum(piece => piece.size),
-  })
+pub fn Builder.add_release(edit self, downloads: Downloads, pieces: [Piece]) {
+  release = u32(@downloads.size)
+  @downloads.push(downloads)
 
   for piece in pieces {
     @counts.grow_to(Int(piece.id) + 1, 0)
@@ -138,10 +119,13 @@ pub fn Builder.add_release(edit self, name: Str, downloads: Downloads, pieces: [
 
 // Returns each chunk's id too.
 pub fn Builder.finish(take self) -> (Catalog, List<u32>) {
-  Builder { names, releases, chunks, lists, ids, .. } = take self
-  (finished, dependents) = lists.finish(releases.size)
+  Builder { downloads, chunks, lists, ids, .. } = take self
+  (finished, dependents) = lists.finish(downloads.size)
 
   var linked = chunks
   for at, list in dependents { linked[at].dependents = list }
-  (Catalog.new(names, releases, linked, finished), ids)
+  (
+    Catalog.new(downloads, linked, finished) else panic("the downloads were added up when read"),
+    ids,
+  )
 }

@@ -14,7 +14,6 @@ test "a release counts once for a chunk that it repeats" {
 
   expect weights_of(catalog) == [103, 100, 3]
   expect catalog.dependent_counts() == [2, 1, 1]
-  expect catalog.releases.map(release => release.size) == [17, 0, 13]
   expect catalog.stored_bytes() == 22
 }
 
@@ -22,7 +21,6 @@ test "chunks, counts and weights match a plain search of the releases" (samples:
   names = names_in(samples)
   catalog = catalog_of(samples)
   expect catalog.chunks.map(chunk => Int(chunk.size)) == names.map(name => piece_named(name).size)
-  for at in 0..samples.size { expect catalog.name(at) == "r{at}" }
   for at, name in names {
     dependents = samples.filter(sample => sample.chunks.has(name))
     expect catalog.dependent_counts()[at] == dependents.size

@@ -8,6 +8,7 @@ import ./hasher { Digest }
 import ./layout { DriveCount, Policy }
 import ./plan { Plan }
 import ./references { ListId, Span }
+import ./roster { Roster }
 
 pub const heading = "chunkguard plan 1\n"
 const checksum_size = 8
@@ -30,30 +31,21 @@ data SavedPlan {
 
 SavedPlan is Bytes { is_saved = true }
 
-// Returns the plan and its chunks' digests, or none if it's damaged.
-pub fn decode(content: [u8]) -> (Plan, List<Digest>)? {
+// Returns the plan, its releases' names and its chunks' digests, or none if it's damaged.
+pub fn decode(content: [u8]) -> (Plan, Roster, List<Digest>)? {
   end = content.size - checksum_size
   if end < heading.size or content.le64(end) != crc.crc64(0, content[..end]) { return none }
 
   saved = try bytes.try_decode<SavedPlan>(content[heading.size..end])
   plan = try Plan.restore(try saved.catalog(), saved.drives, saved.budget, saved.policy)
-  (plan, saved.chunks.map(chunk => chunk.digest))
+  roster = Roster.new(saved.releases.map(release => release.name[..]), plan.catalog.downloads)
+  (plan, roster, saved.chunks.map(chunk => chunk.digest))
 }
 
 fn SavedPlan.catalog(self) -> Catalog? {
   for at, link in @links {
     if link.rest > at or link.last >= @releases.size { return none }
     if link.rest > 0 and @links[link.rest - 1].last >= link.last { return none }
-  }
-
-  var names = "", releases = List<catalog.Release>()
-  for release in @releases {
-    names.add(release.name)
-    releases.push(catalog.Release {
-      name_end: names.size,
-      downloads: release.downloads,
-      size: release.size,
-    })
   }
 
   var spans = List<Span>(), starts: List<Size> = [0], chunks = List<catalog.Chunk>()
@@ -71,7 +63,7 @@ fn SavedPlan.catalog(self) -> Catalog? {
     chunks.push(catalog.Chunk { size: u32(chunk.size), dependents })
   }
 
-  Catalog.restore(names, releases, chunks, spans, starts)
+  Catalog.restore(@releases.map(release => release.downloads), chunks, spans, starts)
 }
 
 fn SavedPlan.add_spans(self, edit spans: List<Span>, list: Size) {

@@ -65,6 +65,6 @@ test "a forged plan is refused or can be used" (position: u8, byte: u8, is_down:
   content[at] = byte
   content.put_le64(crc.crc64(0, content))
 
-  (plan, _) = decode(content) else return
-  expect plan.survivors(is_down[..plan.drives]).size == plan.catalog.releases.size
+  (plan, _, _) = decode(content) else return
+  expect plan.survivors(is_down[..plan.drives]).size == plan.catalog.downloads.size
 }

@@ -100,25 +100,45 @@ pub fn place(catalog: Catalog, drives: DriveCount, policy: Policy) -> Layout {
     and result.drives.size == catalog.chunks.size
   tested claim heavier_is_never_weaker(result.placements(catalog))
   tested claim every strength in result.strengths { strength <= policy.top() }
-  tested claim result.overhead() == extra_space(result.placements(catalog), drives)
+  tested claim overhead(result.classes) == extra_space(result.placements(catalog), drives)
 
   // No chunk is on a drive that holds its parity.
   tested claim every chunk in result.placements(catalog) { chunk.drive + chunk.strength < drives }
 
-  by_list = policy.strengths_by_weight(catalog.list_weights)
-  var strengths = List.filled(catalog.chunks.size, u8(0)), totals = [0; 256]
-  for at, chunk in catalog.chunks {
+  (strengths, totals) = policy.classify(catalog.chunks, catalog.list_weights, 0)
+  dealt: List<Size> = List.filled(totals.size, 0)
+  placed = deal(catalog.chunks, strengths, dealt, totals, drives, (_, _, _) => {})
+
+  var classes = List.filled_by(totals.size, strength => {
+    Class { strength: u8(strength), bytes: totals[strength], loads: List.filled(drives, 0) }
+  })
+
+  for at, chunk in catalog.chunks { classes[strengths[at]].loads[placed[at]] += chunk.size }
+  Layout { strengths, drives: placed, classes }
+}
+
+// Returns the strength of each chunk, and their bytes in each class. `first` is the position of the
+// first chunk in the catalog, and `weights` has each list's.
+pub fn Policy.classify(
+  self,
+  chunks: [Chunk],
+  weights: [Int],
+  first: Size,
+) -> (List<u8>, List<Size>) {
+  by_list = @strengths_by_weight(weights)
+  var strengths = List.filled(chunks.size, u8(0)), totals = [0; 256]
+  for at, chunk in chunks {
     var strength = by_list[chunk.dependents]
     if strength == undecided {
       hint.cold_path()
-      strength = u8(policy.strength(catalog.list_weights[chunk.dependents], at))
+      strength = u8(@strength(weights[chunk.dependents], first + at))
     }
 
     strengths[at] = strength
     totals[strength] += chunk.size
   }
 
-  deal(catalog.chunks, strengths, totals[..policy.top() + 1], drives)
+  (strengths, totals[..@top() + 1].map(total => Size(total)))
 }
 
 // This says to work a chunk's strength out from the bars, so it's harmless that it's also a
@@ -148,36 +168,39 @@ simd fn Policy.strengths_by_weight(self, weights: [Int]) -> List<u8> {
 // Each class is dealt out in equal runs, in the catalog's order. That keeps a release's chunks
 // together, so a failed drive takes much of a few releases and not a little of all of them. A chunk
 // goes to the drive whose share has its middle byte.
-fn deal(chunks: [Chunk], take strengths: List<u8>, totals: [Int], drives: DriveCount) -> Layout {
+//
+// This returns the drives of some of the catalog's chunks, given each class's bytes before them and
+// in all. Whenever a class comes to a drive, `on_cut` gets its strength, the drive and the offset.
+pub fn deal(
+  chunks: [Chunk],
+  strengths: [u8],
+  before: [Size],
+  totals: [Size],
+  drives: DriveCount,
+  on_cut: fn(u8, u8, Size),
+) -> List<u8> {
   require strengths.size == chunks.size
-
-  // Until a class moves on, its current drive's load counts all the bytes that are left.
-  var classes = List.filled_by(totals.size, strength => {
-    var loads: List<Size> = List.filled(drives, 0)
-    loads[0] = totals[strength]
-    Class { strength: u8(strength), bytes: totals[strength], loads }
-  })
 
   var placed = List.filled(chunks.size, u8(0))
   var dealt = [0; 256], current = [u8(0); 256], share_ends = [0; 256]
+  for strength, bytes in before { dealt[strength] = bytes }
+
   for at, chunk in chunks {
     strength = strengths[at]
     middle = dealt[strength] + chunk.size / 2
     if middle >= share_ends[strength] {
       hint.cold_path()
-      edit class = classes[strength]
-      drive = share_of(middle, class.bytes, drives - strength)
-      class.loads[current[strength]] -= class.bytes - dealt[strength]
-      class.loads[drive] += class.bytes - dealt[strength]
+      drive = share_of(middle, totals[strength], drives - strength)
       current[strength] = u8(drive)
-      share_ends[strength] = ((drive + 1) * class.bytes).ceil_div(drives - strength)
+      share_ends[strength] = ((drive + 1) * totals[strength]).ceil_div(drives - strength)
+      on_cut(strength, u8(drive), dealt[strength])
     }
 
     dealt[strength] += chunk.size
     placed[at] = current[strength]
   }
 
-  Layout { strengths, drives: placed, classes }
+  placed
 }
 
 // Returns which of the equal shares of `total` bytes has the byte at `offset`.
@@ -197,4 +220,4 @@ pub fn Class.padding(self) -> Int {
 }
 
 // Returns the bytes of parity and padding in all the classes.
-pub fn Layout.overhead(self) -> Int { @classes.sum(class => class.parity() + class.padding()) }
+pub fn overhead(classes: [Class]) -> Int { classes.sum(class => class.parity() + class.padding()) }

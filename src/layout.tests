@@ -14,7 +14,7 @@ fn placed(demands: [Demand], drives: DriveCount, policy: Policy) -> List<Placeme
   placements = placements_in(catalog, found)
   expect placements == plain.place(demands, drives, policy)
   expect found.classes == plain.classes(placements, drives)[..policy.top() + 1]
-  expect found.overhead() == plain.overhead(placements, drives)
+  expect overhead(found.classes) == plain.overhead(placements, drives)
   placements
 }
 

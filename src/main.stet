@@ -1,16 +1,15 @@
 // The command line, and the files that it names.
 import cli
 import io
-import parallel
 import system
 import ./budget { Budget }
-import ./hasher { Digest }
 import ./layout { DriveCount }
 import ./manifest
 import ./plan { Plan }
-import ./plan_file
+import ./plan_file { Source }
 import ./reports
-import ./scanning
+import ./roster { Roster }
+import ./scanning { Scanned }
 
 // Spends a parity budget on the chunks whose loss would break the most downloads.
 type Command =
@@ -44,7 +43,7 @@ fn make_plan(folder: Path, options: PlanOptions) -> Text {
     fail Failure.bad_argument("--out would replace one of the inputs")
   }
 
-  (catalog, digests) = scanning.scan(
+  Scanned { catalog, digests, bytes } = scanning.scan(
     folder, entries, files,
   ) catch scanning.NameOutsideFolder { release } {
     fail Failure.bad_content("{options.downloads}: \"{release}\" isn't a name inside the folder")
@@ -52,9 +51,10 @@ fn make_plan(folder: Path, options: PlanOptions) -> Text {
 
   budget = options.budget.in_bytes(catalog.stored_bytes())
     else fail Failure.bad_argument("--budget is too large")
+  roster = Roster.new(entries.map(entry => entry.release[..]), catalog.downloads)
   plan = Plan.new(catalog, options.drives, budget)
-  plan_file.save(options.out.path(), plan, at => digests.of(at))
-  reports.summary(plan)
+  plan_file.save(options.out.path(), plan, roster, at => digests.of(at))
+  reports.summary(plan, bytes)
 }
 
 fn is_input(out: Path, downloads: Path, releases: [io.Stat?]) -> Bool {
@@ -63,28 +63,22 @@ fn is_input(out: Path, downloads: Path, releases: [io.Stat?]) -> Bool {
     or releases.any(release => release is some(file) and file.is_same_file(existing))
 }
 
-fn load_plan(file: cli.File, wants_digests: Bool) -> (Plan, List<Digest>) {
-  plan_file.decode(
-    plan_file.Source.open(file.path()),
-    wants_digests,
-  ) catch plan_file.Unreadable(reason) {
+fn read_plan<T: Owned>(
+  file: cli.File,
+  read_with: fn(Source) -> T fails plan_file.Unreadable | io.Error,
+) -> T {
+  read_with(Source.open(file.path())) catch plan_file.Unreadable(reason) {
     fail Failure.bad_content("{file}: {reason.message}")
   }
 }
 
-fn print_survivors(plan: Plan, failed_drives: [Int]) {
-  var is_down = List.filled(plan.drives, false)
-  for drive in failed_drives {
-    if not 0 <= drive < plan.drives {
-      fail Failure.bad_argument("there's no drive {drive}: the plan has 0 to {plan.drives - 1}")
-    }
-
-    is_down[drive] = true
+fn print_survivors(file: cli.File, failed_drives: [Int]) {
+  found = read_plan(file, source => plan_file.read_survival(source, failed_drives))
+  if failed_drives.first_where(drive => not 0 <= drive < found.drives) is some(drive) {
+    fail Failure.bad_argument("there's no drive {drive}: the plan has 0 to {found.drives - 1}")
   }
 
-  (roster, survives) =
-    parallel.both_complete(() => reports.Roster.new(plan.catalog), () => plan.survivors(is_down))
-  print_with(add => reports.survival(plan.catalog.releases, roster, survives, add))
+  print_with(add => reports.survival(found.roster, found.downloads, found.survives, add))
 }
 
 fn print_with(fill: fn(fn([u8]) fails io.Error) fails io.Error) {
@@ -96,10 +90,10 @@ fn print(text: Str) { print_with(add => add(text)) }
 fn run(command: Command) {
   match command {
     :plan(folder, options) => print(make_plan(folder.path(), options))
-    :survivors(file, drives) => print_survivors(load_plan(file, wants_digests: false).0, drives)
+    :survivors(file, drives) => print_survivors(file, drives)
     :chunks(file) => {
-      (plan, digests) = load_plan(file, wants_digests: true)
-      print_with(add => reports.list_chunks(plan, digests, add))
+      contents = read_plan(file, plan_file.read_contents)
+      print_with(add => reports.list_chunks(contents.plan, contents.digests, add))
     }
   }
 }

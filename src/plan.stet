@@ -1,5 +1,5 @@
 // A catalog with a place for each chunk, and what survives in it when drives fail.
-import ./catalog { Catalog }
+import ./catalog { Catalog, Chunk }
 import ./layout { DriveCount, Layout, Placement, Policy, extra_space, heavier_is_never_weaker }
 import ./planner
 
@@ -35,26 +35,25 @@ pub fn Plan.restore(
 ) -> Plan? {
   if not policy.suits(drives) { return none }
   placed = layout.place(catalog, drives, policy)
-  if placed.overhead() > budget { return none }
+  if layout.overhead(placed.classes) > budget { return none }
 
   Plan { catalog, drives, budget, policy, layout: placed }
 }
 
 // A chunk can be read if its drive works. It can be rebuilt if as many drives work as its stripe
 // has drives of data, since any that many determine the rest.
-pub spec fn can_be_read_or_rebuilt(chunk: Placement, is_down: [Bool]) -> Bool {
-  is_down.get(chunk.drive) == false
-    or is_down.count(down => not down) >= is_down.size - chunk.strength
+pub spec fn can_be_read_or_rebuilt(strength: Int, drive: Int, is_down: [Bool]) -> Bool {
+  is_down.get(drive) == false or is_down.count(down => not down) >= is_down.size - strength
 }
 
 // Returns, for each release, whether it survives the failure of the drives that are down.
 pub fn Plan.survivors(self, is_down: [Bool]) -> List<Bool> {
   require is_down.size == @drives
-  tested claim result.size == @catalog.releases.size
+  tested claim result.size == @catalog.downloads.size
   tested claim every release, survives in result {
     survives == every at, chunk in @catalog.chunks {
       if @catalog.lists.members(chunk.dependents).has(release) {
-        can_be_read_or_rebuilt(@layout.placements(@catalog)[at], is_down)
+        can_be_read_or_rebuilt(@layout.strengths[at], @layout.drives[at], is_down)
       }
     }
   }
@@ -71,34 +70,43 @@ pub fn Plan.survivors(self, is_down: [Bool]) -> List<Bool> {
     }
   }
 
-  lost = @lists_of_lost_chunks(is_down)
-  broken = @catalog.lists.union(lost, @catalog.releases.size)
+  lost = lists_of_lost_chunks(
+    @catalog.chunks,
+    @layout.strengths,
+    @layout.drives,
+    @catalog.lists.count(),
+    is_down,
+  )
+  broken = @catalog.lists.union(lost, @catalog.downloads.size)
   broken.map(is_broken => not is_broken)
 }
 
 // Returns, for each reference list, whether it belongs to a chunk that's lost.
-fn Plan.lists_of_lost_chunks(self, is_down: [Bool]) -> List<Bool> {
-  require is_down.size == @drives
-  tested claim result.size == @catalog.lists.count()
-  tested claim every at, chunk in @catalog.chunks {
-    can_be_read_or_rebuilt(@layout.placements(@catalog)[at], is_down)
+pub fn lists_of_lost_chunks(
+  chunks: [Chunk],
+  strengths: [u8],
+  drives: [u8],
+  list_count: Size,
+  is_down: [Bool],
+) -> List<Bool> {
+  require strengths.size == chunks.size, drives.size == chunks.size
+  tested claim result.size == list_count
+  tested claim every at, chunk in chunks {
+    can_be_read_or_rebuilt(strengths[at], drives[at], is_down)
       or result.get(chunk.dependents) == true
   }
 
   tested claim every list, is_marked in result {
-    not is_marked or any at, chunk in @catalog.chunks {
-      chunk.dependents == list
-        and not can_be_read_or_rebuilt(@layout.placements(@catalog)[at], is_down)
+    not is_marked or any at, chunk in chunks {
+      chunk.dependents == list and not can_be_read_or_rebuilt(strengths[at], drives[at], is_down)
     }
   }
 
   failures = is_down.count(down => down)
 
-  var marked = List.filled(@catalog.lists.count(), false)
-  for at, chunk in @catalog.chunks {
-    if is_down[@layout.drives[at]] & (failures > @layout.strengths[at]) {
-      marked[chunk.dependents] = true
-    }
+  var marked = List.filled(list_count, false)
+  for at, chunk in chunks {
+    marked[chunk.dependents] |= is_down[drives[at]] & (failures > strengths[at])
   }
 
   marked

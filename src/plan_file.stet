@@ -1,160 +1,193 @@
-// A plan as it's saved: a line that names the format, a header of 64-bit numbers, tables whose rows
-// each have a fixed size, and a checksum. Numbers are little-endian.
+// A plan as it's saved. Its numbers are little-endian, and it has these sections:
 //
-// The checksum is the CRC-64 of the sections' CRC-64s, so the sections can be read on all cores.
-// The digests are most of the file, and a command that doesn't need them checks them and keeps
-// none.
+//   front    a line that names the format, and then 64-bit numbers:
+//              the counts of releases, bytes of names, chunks and bars, the drives, budget and floor
+//              each bar's weight and position
+//              each release's downloads
+//              each page's counts of lists and spans, and its bytes in each class
+//   roster   each row's release and size of name, in 32 bits each, and then the names
+//   pages    each chunk's size less one and its list, in 16 bits each
+//            each list's count of spans, and each span's first and last release, in 32 bits each
+//            each chunk's digest
+//
+// It ends with the CRC-64 of the sections' CRC-64s, so that they can be checked on all cores.
 //
 // Weights and places aren't saved. They're worked out again from the reference lists and the
 // policy, so a plan that's read keeps the same rules as one that was just made.
 import cores
 import crc
 import io
-import ./catalog { Catalog, Chunk, Downloads, Release }
+import ./catalog { Catalog, Chunk, Downloads }
+import ./chunker
 import ./first_format
 import ./hasher { Digest }
 import ./layout { Bar, DriveCount, Policy }
+import ./pages { Findings, Outline, Page }
 import ./plan { Plan }
-import ./references { Span }
+import ./references { RunningTotals, Span }
+import ./roster { Roster, Row }
 
 const heading = "chunkguard plan 2\n"
+const header_size = heading.size + 7 * 8
 const checksum_size = 8
+const digest_size = 32
 
-// The header has the number of rows in each table, and then the drives, the budget and the floor.
-const header_size = heading.size + 8 * (Table.all.size + 3)
-
-// The tables are in this order. Each is one section, except that the digests are several.
-table Table | row_size: Size {
-  bars      | 16  // weight, position
-  names     | 1
-  releases  | 24  // end of name, downloads, size
-  lists     | 4   // number of spans
-  spans     | 8   // first, last
-  chunks    | 6   // size less one, list
-  digests   | 32
-}
-
-const digests_in_section = 32 * 1024
-
-// Rows are read and written this many bytes at a time. Every size of row divides it.
-const buffer_size = 96 * 1024
-
-// Below this size, starting other cores takes longer than reading the plan.
-const worth_sharing = 1024 * 1024
-
-data Section { holds: Table, offset: Size, rows: Size }
+// With fewer pages, starting other cores takes longer than reading the plan.
+const pages_worth_sharing = 8
 
 pub table Unreadable | message: Str {
   not_a_plan         | "it isn't a plan that this version can read"
   damaged            | "the plan is damaged"
 }
 
-// `counts` has the number of rows in each table.
-fn sections_for(counts: [Size]) -> List<Section> {
-  var sections = List<Section>(), offset = header_size
-  for holds in Table.all {
-    count = counts[Int(holds)]
-    most = if holds is :digests { digests_in_section } else { max(count, 1) }
-    for first in 0..count by most {
-      rows = min(most, count - first)
-      sections.push(Section { holds, offset, rows })
-      offset += rows * holds.row_size
-    }
-  }
-
-  sections
-}
-
 // `digest_of` takes a chunk's position in the catalog.
-pub fn save(path: Path, plan: Plan, digest_of: fn(Size) -> Digest) {
-  io.save_with(path, add => encode(plan, digest_of, add)) catch io.Error { reason: :invalid, .. } {
+pub fn save(path: Path, plan: Plan, roster: Roster, digest_of: fn(Size) -> Digest) {
+  io.save_with(
+    path,
+    add => encode(plan, roster, digest_of, add),
+  ) catch io.Error { reason: :invalid, .. } {
     // A device only takes a whole file at once.
-    io.save(path, encoded(plan, digest_of))
+    io.save(path, encoded(plan, roster, digest_of))
   }
 }
 
-fn encoded(plan: Plan, digest_of: fn(Size) -> Digest) -> List<u8> {
+fn encoded(plan: Plan, roster: Roster, digest_of: fn(Size) -> Digest) -> List<u8> {
   var content = List<u8>()
-  encode(plan, digest_of, bytes => content.extend(bytes))
+  encode(plan, roster, digest_of, bytes => content.extend(bytes))
   content
 }
 
 // Passes the file's bytes to `add`.
-fn encode<E>(plan: Plan, digest_of: fn(Size) -> Digest, add: fn([u8]) fails E) {
-  counts = Table.all.map(holds => row_count(plan, holds))
-  var header = copy heading.bytes
-  for number in counts { header.put_le64(u64(number)) }
-  for number in [plan.drives, plan.budget, plan.policy.floor] { header.put_le64(u64(number)) }
-  add(header)
-
-  var checksums = List<u8>(), buffer = List.filled(buffer_size, u8(0))
-  var rows_done = List.filled(counts.size, 0)
-  checksums.put_le64(crc.crc64(0, header))
-  for section in sections_for(counts) {
-    size = section.holds.row_size
-    var checksum = u64(0)
-    for first in 0..section.rows by buffer_size / size {
-      edit rows = buffer[..min(buffer_size, (section.rows - first) * size)]
-      write_rows(plan, digest_of, section.holds, rows_done[Int(section.holds)] + first, edit rows)
-      checksum = crc.crc64(checksum, rows)
-      add(rows)
+fn encode<E>(plan: Plan, roster: Roster, digest_of: fn(Size) -> Digest, add: fn([u8]) fails E) {
+  var checksums = List<u64>()
+  for section in 0..2 + pages.page_count(plan.catalog.chunks.size) {
+    content = match section {
+      0 => encode_front(plan, roster)
+      1 => encode_roster(roster)
+      else => encode_page(plan.catalog, section - 2, digest_of)
     }
 
-    rows_done[Int(section.holds)] += section.rows
-    checksums.put_le64(checksum)
+    checksums.push(crc.crc64(0, content))
+    add(content)
   }
 
-  add(crc.crc64(0, checksums).le_bytes())
+  add(combine(checksums))
 }
 
-fn row_count(plan: Plan, holds: Table) -> Size {
-  match holds {
-    :bars => plan.policy.bars.size
-    :names => plan.catalog.all_names().size
-    :releases => plan.catalog.releases.size
-    :lists => plan.catalog.lists.count()
-    :spans => plan.catalog.lists.spans.size
-    :chunks | :digests => plan.catalog.chunks.size
-  }
+fn combine(checksums: [u64]) -> [u8; checksum_size] {
+  var combined = u64(0)
+  for checksum in checksums { combined = crc.crc64(combined, checksum.le_bytes()) }
+  combined.le_bytes()
 }
 
-// Fills `out` with a table's rows from `first` on.
-fn write_rows(
-  plan: Plan,
-  digest_of: fn(Size) -> Digest,
-  holds: Table,
-  first: Size,
-  edit out: [u8],
-) {
+fn encode_front(plan: Plan, roster: Roster) -> List<u8> {
   catalog = plan.catalog
-  end = first + out.size / holds.row_size
-  match holds {
-    :bars => for at, bar in plan.policy.bars[first..end] {
-      out.store_le64(16 * at, u64(bar.weight))
-      out.store_le64(16 * at + 8, u64(bar.position))
-    }
-    :names => out.copy_from(catalog.all_names().bytes[first..end])
-    :releases => for at, release in catalog.releases[first..end] {
-      out.store_le64(24 * at, u64(release.name_end))
-      out.store_le64(24 * at + 8, u64(release.downloads))
-      out.store_le64(24 * at + 16, u64(release.size))
-    }
-    :lists => for list in first..end {
-      spans = catalog.lists.starts[list + 1] - catalog.lists.starts[list]
-      out.store_le32(4 * (list - first), u32(spans))
-    }
-    :spans => for at, span in catalog.lists.spans[first..end] {
-      out.store_le32(8 * at, span.first)
-      out.store_le32(8 * at + 4, span.last)
-    }
-    :chunks => for at, chunk in catalog.chunks[first..end] {
-      out.store_le16(6 * at, u16(chunk.size - 1))
-      out.store_le32(6 * at + 2, chunk.dependents)
-    }
-    :digests => for at in 0..end - first {
-      out[32 * at..32 * at + 32].copy_from(digest_of(first + at))
+  var numbers: List<Int> = [
+    catalog.downloads.size,
+    roster.names.size,
+    catalog.chunks.size,
+    plan.policy.bars.size,
+  ]
+  numbers.extend([plan.drives, plan.budget, plan.policy.floor])
+  for bar in plan.policy.bars { numbers.extend([bar.weight, bar.position]) }
+  for count in catalog.downloads { numbers.push(count) }
+  for number in 0..pages.page_count(catalog.chunks.size) {
+    page = Page.of(catalog, number)
+    numbers.extend([page.starts.size - 1, page.spans.size])
+    for bytes in pages.class_bytes(plan, number) { numbers.push(bytes) }
+  }
+
+  var content = copy heading.bytes
+  for number in numbers { content.put_le64(u64(number)) }
+  content
+}
+
+fn encode_roster(roster: Roster) -> List<u8> {
+  var content = List<u8>()
+  for row in roster.rows {
+    content.put_le32(row.release)
+    content.put_le32(row.name_size)
+  }
+
+  content.extend(roster.names)
+  content
+}
+
+fn encode_page(catalog: Catalog, number: Size, digest_of: fn(Size) -> Digest) -> List<u8> {
+  page = Page.of(catalog, number)
+  var content = List<u8>()
+  for chunk in page.chunks {
+    content.put_le16(u16(chunk.size - 1))
+    content.put_le16(u16(chunk.dependents))
+  }
+
+  for list in 1..page.starts.size {
+    content.put_le32(u32(page.starts[list] - page.starts[list - 1]))
+  }
+
+  for span in page.spans {
+    content.put_le32(span.first)
+    content.put_le32(span.last)
+  }
+
+  (first, end) = pages.bounds_of(number, catalog.chunks.size)
+  for position in first..end { content.extend(digest_of(position)) }
+  content
+}
+
+// What `survivors` reports.
+pub data Survival {
+  drives: DriveCount,
+  downloads: List<Downloads>,
+  roster: Roster,
+  survives: List<Bool>,
+}
+
+// Numbers that aren't those of drives are ignored.
+pub fn read_survival(source: Source, failed_drives: [Int]) -> Survival {
+  if source.is_in_first_format() {
+    (plan, roster, _) = source.read_first_format()
+    survives = plan.survivors(drives_down(plan.drives, failed_drives))
+    return Survival { drives: plan.drives, downloads: plan.catalog.downloads, roster, survives }
+  }
+
+  front = Front.read(source)
+  body =
+    front.read_body(source, drives_down(front.outline.drives, failed_drives), keeps_pages: false)
+  survives = front.outline.survivors(body.findings)
+  Survival {
+    drives: front.outline.drives,
+    downloads: take front.downloads,
+    roster: take body.roster,
+    survives,
+  }
+}
+
+fn drives_down(drives: DriveCount, failed_drives: [Int]) -> List<Bool> {
+  List.filled_by(drives, drive => failed_drives.has(drive))
+}
+
+// The digests are a list for each page.
+pub data Contents { plan: Plan, roster: Roster, digests: List<List<Digest>> }
+
+pub fn read_contents(source: Source) -> Contents {
+  if source.is_in_first_format() {
+    (plan, roster, digests) = source.read_first_format()
+    return Contents {
+      plan,
+      roster,
+      digests: digests.chunks(pages.page_size).map(page => copy page),
     }
   }
+
+  front = Front.read(source)
+  Body { roster, kept, digests, .. } =
+    front.read_body(source, drives_down(front.outline.drives, []), keeps_pages: true)
+  Page { chunks, spans, starts } = pages.join(kept)
+  catalog = Catalog.restore(front.downloads, chunks, spans, starts) else fail Unreadable.damaged
+  plan = Plan.restore(catalog, front.outline.drives, front.budget, front.outline.policy)
+    else fail Unreadable.damaged
+  Contents { plan, roster, digests }
 }
 
 // A pipe can't be read in sections, so its bytes are kept.
@@ -171,162 +204,205 @@ fn Source.size(self) -> Size {
   }
 }
 
-fn Source.read_at(self, offset: Size, edit into: [u8]) {
-  match self {
-    :file(file) => if file.read_at(offset, edit into) < into.size { fail Unreadable.damaged }
-    :memory(content) => into.copy_from(content[offset..offset + into.size])
-  }
-}
-
 fn Source.read(self, offset: Size, size: Size) -> List<u8> {
-  var content = List.filled(size, u8(0))
-  @read_at(offset, edit content)
-  content
+  match self {
+    :file(file) => file.read_exact(offset, size) else fail Unreadable.damaged
+    :memory(content) => copy content[offset..offset + size]
+  }
 }
 
-// The rows of one section, or of them all.
-data Rows {
-  bars: List<Bar> = [],
-  names: List<u8> = [],
-  releases: List<Release> = [],
-  starts: List<Size> = [0],
-  spans: List<Span> = [],
-  chunks: List<Chunk> = [],
-  digests: List<Digest> = [],
+fn Source.is_in_first_format(self) -> Bool {
+  @read(0, min(@size(), first_format.heading.size)) == first_format.heading.bytes
 }
 
-// Returns the plan, and its chunks' digests if they're wanted.
-pub fn decode(source: Source, wants_digests: Bool) -> (Plan, List<Digest>) {
-  size = source.size()
-  header = source.read(0, min(size, header_size))
-  if header.starts_with(first_format.heading) {
-    return first_format.decode(source.read(0, size)) else fail Unreadable.damaged
+fn Source.read_first_format(self) -> (Plan, Roster, List<Digest>) {
+  first_format.decode(@read(0, @size())) else fail Unreadable.damaged
+}
+
+data Front {
+  outline: Outline,
+  budget: Size,
+  downloads: List<Downloads>,
+  sections: List<Section>,  // They're the ones that follow, and take up the rest of the file.
+  checksum: u64,
+}
+
+data Section { offset: Size, size: Size, holds: Holds }
+type Holds = roster | page(number: Size, chunks: Size, lists: Size, spans: Size)
+
+fn Front.read(source: Source) -> Front {
+  file_size = source.size()
+  header = source.read(0, min(file_size, header_size))
+  if not header.starts_with(heading) { fail Unreadable.not_a_plan }
+  if header.size < header_size { fail Unreadable.damaged }
+
+  var numbers = Numbers { rest: header[heading.size..] }
+  (releases, name_bytes, chunks) = (numbers.size(), numbers.size(), numbers.size())
+  bar_count = numbers.size()
+  drives = DriveCount.of(numbers.size()) else fail Unreadable.damaged
+  (budget, floor) = (numbers.size(), numbers.size())
+  if floor + bar_count >= drives { fail Unreadable.damaged }
+
+  // No count is trusted with memory until the file is known to be long enough for it.
+  (page_count, class_count) = (pages.page_count(chunks), floor + bar_count + 1)
+  size = header_size + 8 * (2 * bar_count + releases + page_count * (2 + class_count))
+  if size > file_size { fail Unreadable.damaged }
+  content = source.read(header_size, size - header_size)
+  numbers = Numbers { rest: content }
+
+  bars = List.filled_by(bar_count, _ => Bar { weight: numbers.count(), position: numbers.size() })
+  downloads = List.filled_by(releases, _ => numbers.count())
+
+  var sections = List<Section>(), dealt: List<List<Size>> = [List.filled(class_count, 0)]
+  var end = add_section(edit sections, size, 8 * releases + name_bytes, :roster, file_size)
+  for number in 0..page_count {
+    (lists, spans) = (numbers.size(), numbers.size())
+    count = pages.bounds_of(number, chunks).1 - number * pages.page_size
+    page_bytes = (4 + digest_size) * count + 4 * lists + 8 * spans
+    end = add_section(edit sections, end, page_bytes, :page(number, count, lists, spans), file_size)
+    dealt.push(dealt[number].map(before => {
+      bytes = numbers.size()
+      if bytes > count * chunker.max_size { fail Unreadable.damaged }
+      Size(before + bytes)
+    }))
   }
 
-  if not header.starts_with(heading) { fail Unreadable.not_a_plan }
-  if size < header_size + checksum_size { fail Unreadable.damaged }
+  if end + checksum_size != file_size { fail Unreadable.damaged }
+  outline = Outline {
+    drives,
+    policy: Policy { floor: u8(floor), bars },
+    downloads: RunningTotals.of(downloads) else fail Unreadable.damaged,
+    dealt,
+  }
 
-  numbers = header[heading.size..].chunks(8).map(number => size_at(number, 0))
-  [.., drives, budget, floor] = numbers else panic("the header has them")
-  counts = numbers[..Table.all.size]
-  if Table.all.sum(holds => i128(counts[Int(holds)]) * holds.row_size)
-        != size - header_size - checksum_size
-      or counts[Int(Table.digests)] != counts[Int(Table.chunks)] {
+  Front { outline, budget, downloads, sections, checksum: crc.crc64(crc.crc64(0, header), content) }
+}
+
+// Returns where the section ends.
+fn add_section(
+  edit sections: List<Section>,
+  offset: Size,
+  size: Int,
+  holds: Holds,
+  file_size: Size,
+) -> Size {
+  if size > file_size - offset { fail Unreadable.damaged }
+  sections.push(Section { offset, size, holds })
+  offset + size
+}
+
+// The front's numbers that haven't been read yet.
+type Numbers { rest: [u8] }
+
+inline fn Numbers.count(edit self) -> Downloads {
+  number = @rest.load_le64(0)
+  @rest = @rest[8..]
+  Int.of(number) else fail Unreadable.damaged
+}
+
+fn Numbers.size(edit self) -> Size { Size.of(@count()) else fail Unreadable.damaged }
+
+// The last two are empty unless the pages are kept.
+data Body {
+  roster: Roster,
+  findings: List<Findings>,
+  kept: List<Page>,
+  digests: List<List<Digest>>,
+}
+
+type Decoded = roster(Roster) | page(Findings, kept: (Page, List<Digest>)?)
+
+// Checks every section, the checksum and the budget.
+fn Front.read_body(self, source: Source, is_down: [Bool], keeps_pages: Bool) -> Body {
+  results = if @sections.size < pages_worth_sharing {
+    @sections.map(section => @read_section(source, section, is_down, keeps_pages))
+  } else {
+    cores.map(@sections, section => @read_section(source, section, is_down, keeps_pages))
+  }
+
+  checksums = [@checksum] + results.map(result => result.1)
+  if source.read(source.size() - checksum_size, checksum_size) != combine(checksums) {
     fail Unreadable.damaged
   }
 
-  Rows { bars, names, releases, starts, spans, chunks, digests } =
-    read_tables(source, header, sections_for(counts), wants_digests)
-  text = names.into_text() else fail Unreadable.damaged
-  catalog = Catalog.restore(text, releases, chunks, spans, starts) else fail Unreadable.damaged
-  policy = Policy { floor: u8.of(floor) else fail Unreadable.damaged, bars }
-  drive_count = DriveCount.of(drives) else fail Unreadable.damaged
-  (Plan.restore(catalog, drive_count, budget, policy) else fail Unreadable.damaged, digests)
-}
-
-fn read_tables(source: Source, header: [u8], sections: [Section], wants_digests: Bool) -> Rows {
-  size = source.size()
-  found = if size < worth_sharing {
-    sections.map(section => read_section(source, section, wants_digests))
-  } else {
-    cores.map(sections, section => read_section(source, section, wants_digests))
-  }
-
-  var checksums = List<u8>(), all = Rows {}
-  checksums.put_le64(crc.crc64(0, header))
-  for at, (rows, checksum) in take found {
-    checksums.put_le64(checksum)
-    match sections[at].holds {
-      :bars => all.bars = take rows.bars
-      :names => all.names = take rows.names
-      :releases => all.releases = take rows.releases
-      :lists => all.starts = take rows.starts
-      :spans => all.spans = take rows.spans
-      :chunks => all.chunks = take rows.chunks
-      :digests => all.digests.extend(rows.digests)
+  var body = Body { roster: Roster.new([], []), findings: [], kept: [], digests: [] }
+  for (decoded, _) in take results {
+    match take decoded {
+      :roster(roster) => body.roster = roster
+      :page(findings, kept) => {
+        body.findings.push(findings)
+        (page, digests) = take kept else continue
+        body.kept.push(page)
+        body.digests.push(digests)
+      }
     }
   }
 
-  if source.read(size - checksum_size, checksum_size) != crc.crc64(0, checksums).le_bytes() {
-    fail Unreadable.damaged
-  }
-
-  all
+  if layout.overhead(@outline.classes(body.findings)) > @budget { fail Unreadable.damaged }
+  body
 }
 
 // Returns its checksum too.
-fn read_section(source: Source, section: Section, wants_digests: Bool) -> (Rows, u64) {
-  size = section.rows * section.holds.row_size
-  var rows = Rows {}, checksum = u64(0), buffer = List.filled(min(size, buffer_size), u8(0))
-  is_kept = wants_digests or section.holds is not :digests
-  if is_kept { rows.reserve(section) }
+fn Front.read_section(
+  self,
+  source: Source,
+  section: Section,
+  is_down: [Bool],
+  keeps_pages: Bool,
+) -> (Decoded, u64) {
+  var content = source.read(section.offset, section.size)
+  checksum = crc.crc64(0, content)
+  :page(number, chunks, lists, spans) = section.holds
+    else return (:roster(decode_roster(content, @downloads) else fail Unreadable.damaged), checksum)
 
-  for start in 0..size by buffer_size {
-    edit content = buffer[..min(buffer_size, size - start)]
-    source.read_at(section.offset + start, edit content)
-    checksum = crc.crc64(checksum, content)
-    if is_kept { rows.add(section.holds, content) }
+  page = decode_page(content, chunks, lists, spans)
+  kept = if keeps_pages {
+    (copy page, decode_digests(content.last_items(digest_size * chunks)))
+  } else {
+    none
   }
 
-  (rows, checksum)
+  findings = page.inspect(@outline, number, is_down) else fail Unreadable.damaged
+  (:page(findings, kept), checksum)
 }
 
-fn Rows.reserve(edit self, section: Section) {
-  match section.holds {
-    :bars => @bars.reserve(section.rows)
-    :names => @names.reserve(section.rows)
-    :releases => @releases.reserve(section.rows)
-    :lists => @starts.reserve(section.rows)
-    :spans => @spans.reserve(section.rows)
-    :chunks => @chunks.reserve(section.rows)
-    :digests => @digests.reserve(section.rows)
+fn decode_roster(take content: List<u8>, downloads: [Downloads]) -> Roster? {
+  rows = List.filled_by(downloads.size, at => {
+    Row { release: content.load_le32(8 * at), name_size: content.load_le32(8 * at + 4) }
+  })
+
+  content.remove_range(0, 8 * rows.size)
+  Roster.restore(rows, try content.into_text(), downloads)
+}
+
+simd fn decode_page(content: [u8], chunk_count: Size, list_count: Size, span_count: Size) -> Page {
+  chunk_rows = content[..4 * chunk_count]
+  list_rows = content[chunk_rows.size..][..4 * list_count]
+  span_rows = content[chunk_rows.size + list_rows.size..][..8 * span_count]
+
+  chunks = List.filled_by(chunk_count, at => {
+    both = chunk_rows.load_le32(4 * at)
+    Chunk { size: (both & 0xffff) + 1, dependents: both >> 16 }
+  })
+
+  var starts: List<Size> = List.filled(list_count + 1, 0), end = 0
+  for list in 0..list_count {
+    end += list_rows.load_le32(4 * list)
+    if end > span_count { fail Unreadable.damaged }
+    starts[list + 1] = end
   }
+
+  spans = List.filled_by(span_count, at => {
+    Span { first: span_rows.load_le32(8 * at), last: span_rows.load_le32(8 * at + 4) }
+  })
+
+  Page { chunks, spans, starts }
 }
 
-fn Rows.add(edit self, holds: Table, content: [u8]) {
-  match holds {
-    :bars => for at in 0..content.size / 16 {
-      @bars.push(Bar {
-        weight: count_at(content, 16 * at),
-        position: size_at(content, 16 * at + 8),
-      })
-    }
-    :names => @names.extend(content)
-    :releases => for at in 0..content.size / 24 {
-      @releases.push(Release {
-        name_end: size_at(content, 24 * at),
-        downloads: count_at(content, 24 * at + 8),
-        size: size_at(content, 24 * at + 16),
-      })
-    }
-    :lists => {
-      var end = @starts[@starts.size - 1]
-      for at in 0..content.size / 4 {
-        end = Size.of(end + content.load_le32(4 * at)) else fail Unreadable.damaged
-        @starts.push(end)
-      }
-    }
-    :spans => for at in 0..content.size / 8 {
-      @spans.push(Span { first: content.load_le32(8 * at), last: content.load_le32(8 * at + 4) })
-    }
-    :chunks => for at in 0..content.size / 6 {
-      @chunks.push(Chunk {
-        size: u32(content.load_le16(6 * at)) + 1,
-        dependents: content.load_le32(6 * at + 2),
-      })
-    }
-    :digests => for at in 0..content.size / 32 {
-      var digest = [u8(0); 32]
-      digest.copy_from(content[32 * at..32 * at + 32])
-      @digests.push(digest)
-    }
-  }
-}
-
-inline fn count_at(content: [u8], offset: Size) -> Downloads {
-  Int.of(content.load_le64(offset)) else fail Unreadable.damaged
-}
-
-inline fn size_at(content: [u8], offset: Size) -> Size {
-  Size.of(count_at(content, offset)) else fail Unreadable.damaged
+fn decode_digests(content: [u8]) -> List<Digest> {
+  List.filled_by(content.size / digest_size, at => {
+    var digest = [u8(0); digest_size]
+    digest.copy_from(content[digest_size * at..][..digest_size])
+    digest
+  })
 }

@@ -14,7 +14,7 @@ const no_parity = Policy { floor: 0 }
 
 pub fn choose_policy(catalog: Catalog, drives: DriveCount, budget: Size) -> Policy {
   tested claim result.suits(drives)
-  tested claim layout.place(catalog, drives, result).overhead() <= budget
+  tested claim layout.overhead(layout.place(catalog, drives, result).classes) <= budget
 
   var best = no_parity, least_risk = risk(catalog, layout.place(catalog, drives, no_parity))
   for policy in proposals(catalog, drives, budget) {
@@ -37,11 +37,12 @@ fn risk(catalog: Catalog, placed: Layout) -> F64 {
 
 fn risk_if_affordable(catalog: Catalog, drives: DriveCount, budget: Size, policy: Policy) -> F64? {
   tested claim if result is not none {
-    policy.suits(drives) and layout.place(catalog, drives, policy).overhead() <= budget
+    policy.suits(drives)
+      and layout.overhead(layout.place(catalog, drives, policy).classes) <= budget
   }
 
   placed = layout.place(catalog, drives, policy)
-  if placed.overhead() <= budget { risk(catalog, placed) } else { none }
+  if layout.overhead(placed.classes) <= budget { risk(catalog, placed) } else { none }
 }
 
 // Each class has its own padding, so a plan with fewer classes can be the better one. This proposes

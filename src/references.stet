@@ -9,6 +9,8 @@ import splitmix
 pub type ReleaseId = u32
 pub type ListId = u32
 
+pub type Amount = Int where it >= 0
+
 // The releases from `first` to `last`, including both.
 pub data Span { first: ReleaseId, last: ReleaseId }
 
@@ -34,7 +36,7 @@ pub spec fn ReferenceLists.members(self, list: Int) -> [Int] {
 
 pub fn ReferenceLists.count(self) -> Size { @starts.size - 1 }
 
-inline fn ReferenceLists.spans_of(self, list: Size) -> [Span] {
+pub inline fn ReferenceLists.spans_of(self, list: Size) -> [Span] {
   @spans[@starts[list]..@starts[list + 1]]
 }
 
@@ -58,18 +60,35 @@ pub fn ReferenceLists.restore(
   ReferenceLists { spans, starts }
 }
 
-// Returns, for each list, the sum of its releases' amounts.
-pub fn ReferenceLists.totals(self, amounts: [Int]) -> List<Int> {
-  tested claim result.size == @count()
-  tested claim every list, total in result {
-    total == @members(list).sum(release => amounts.get(release) else 0)
+// An amount for each release, kept so that a span's total takes one subtraction.
+pub type RunningTotals { pub readonly before: List<Int> }
+
+// Returns none if they add up to more than an Int.
+pub fn RunningTotals.of(amounts: [Amount]) -> RunningTotals? {
+  var before = List.filled(amounts.size + 1, 0), total = 0
+  for release, amount in amounts {
+    total = try total.checked_add(amount)
+    before[release + 1] = total
   }
 
-  var before = List.filled(amounts.size + 1, 0)
-  for release, amount in amounts { before[release + 1] = before[release] + amount }
+  RunningTotals { before }
+}
+
+pub fn RunningTotals.count(self) -> Size { @before.size - 1 }
+
+pub spec fn RunningTotals.amount(self, release: Int) -> Int {
+  if 0 <= release < @before.size - 1 { @before[release + 1] - @before[release] } else { 0 }
+}
+
+// Returns, for each list, the sum of its releases' amounts.
+pub fn ReferenceLists.totals(self, amounts: RunningTotals) -> List<Int> {
+  tested claim result.size == @count()
+  tested claim every list, total in result {
+    total == @members(list).sum(release => amounts.amount(release))
+  }
 
   List.filled_by(@count(), list => {
-    @spans_of(list).sum(span => before[Int(span.last) + 1] - before[span.first])
+    @spans_of(list).sum(span => amounts.before[Int(span.last) + 1] - amounts.before[span.first])
   })
 }
 
@@ -81,17 +100,24 @@ pub fn ReferenceLists.union(self, marked: [Bool], release_count: Size) -> List<B
     is_found == any list, is_marked in marked { is_marked and @members(list).has(release) }
   }
 
-  // For each release, this has the end of the longest marked span that starts there.
-  var ends = List.filled(release_count, 0)
+  var spans = List<Span>()
   for list, is_marked in marked {
-    if not is_marked { continue }
-    for span in @spans_of(list) { ends[span.first] = max(ends[span.first], Int(span.last) + 1) }
+    if is_marked { spans.extend(@spans_of(list)) }
   }
 
-  var found = List.filled(release_count, false), covered = 0
+  covered(spans, release_count)
+}
+
+// Returns, for each release, whether it's in any of the spans.
+pub fn covered(spans: [Span], release_count: Size) -> List<Bool> {
+  // For each release, this has the end of the longest span that starts there.
+  var ends = List.filled(release_count, u32(0))
+  for span in spans { ends[span.first] = max(ends[span.first], span.last + 1) }
+
+  var found = List.filled(release_count, false), reach = u32(0)
   for release, end in ends {
-    covered = max(covered, end)
-    found[release] = release < covered
+    reach = max(reach, end)
+    found[release] = release < reach
   }
 
   found

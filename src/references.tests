@@ -1,7 +1,11 @@
 // Which of five releases a list has. One with none of the first four is given the last.
 type Membership = [Bool; 5]
 
-const amounts = [1, 10, 100, 1000, 10_000]
+const amounts: List<Amount> = [1, 10, 100, 1000, 10_000]
+
+fn running(each_release: [Amount]) -> RunningTotals {
+  RunningTotals.of(each_release) else panic("they're small")
+}
 
 fn has(membership: Membership, release: Size) -> Bool {
   membership[release] or (release == 4 and not membership.has(true))
@@ -27,7 +31,7 @@ fn build(memberships: [Membership]) -> (ReferenceLists, List<ListId>) {
 
 test "a list's total counts each of its releases" (memberships: List<Membership>) {
   (lists, ids) = build(memberships)
-  totals = lists.totals(amounts)
+  totals = lists.totals(running(amounts))
   for at, membership in memberships {
     var expected = 0
     for release in 0..5 {
@@ -61,7 +65,7 @@ test "consecutive releases take one span, and equal lists are stored once" {
   gapped = [true, true, true, false, true]
   (lists, ids) = build([gapped, [true; 5], gapped])
   expect ids == [0, 1, 0] and lists.spans.size == 3
-  expect lists.totals(amounts) == [10_111, 11_111]
+  expect lists.totals(running(amounts)) == [10_111, 11_111]
 }
 
 test "lists that share a slot in the cache stay apart" {
@@ -70,7 +74,7 @@ test "lists that share a slot in the cache stay apart" {
   for owner in 0..count { builder.add(u32(owner), u32(owner)) }
 
   (lists, ids) = builder.finish(count)
-  totals = lists.totals(List.filled_by(count, release => release))
+  totals = lists.totals(running(List.filled_by(count, release => release)))
   for owner, id in ids { expect totals[id] == owner }
 }
 

@@ -1,22 +1,24 @@
 // What the commands print.
 import parallel
 import unicode
-import ./catalog { Catalog, Downloads, Release }
+import ./catalog { Downloads }
 import ./hasher { Digest }
 import ./layout
+import ./pages { page_size }
 import ./plan { Plan }
+import ./roster { Roster }
 
 // The sample, the spending and a row for each class, strongest first.
-pub fn summary(plan: Plan) -> Text {
-  releases = plan.catalog.releases
+pub fn summary(plan: Plan, release_bytes: Size) -> Text {
+  downloads = plan.catalog.downloads
   classes = plan.layout.classes
   parity = classes.sum(class => class.parity())
   padding = classes.sum(class => class.padding())
 
   totals: List<List<Text>> = [
-    ["releases", releases.size.with_commas()],
-    ["downloads", releases.sum(release => release.downloads).with_commas()],
-    ["bytes in releases", releases.sum(release => release.size).with_commas()],
+    ["releases", downloads.size.with_commas()],
+    ["downloads", downloads.sum().with_commas()],
+    ["bytes in releases", release_bytes.with_commas()],
     ["distinct chunks", plan.catalog.chunks.size.with_commas()],
     ["bytes in distinct chunks", plan.catalog.stored_bytes().with_commas()],
     ["drives", plan.drives.with_commas()],
@@ -56,42 +58,59 @@ fn class_row(plan: Plan, class: layout.Class) -> List<Text> {
 // Long reports are passed on in pieces of about this size.
 const piece_size = 64 * 1024
 
-// The rows of `survival` without their statuses, with the most downloaded first. Most of the work
-// is in these, and they don't depend on which drives have failed.
-pub type Roster { width: Size, text: List<u8>, rows: List<Row> }
-
-data Row { release: Size, end: Size }
-
 const downloads_title = "downloads"
 
-pub fn Roster.new(catalog: Catalog) -> Roster {
-  releases = catalog.releases
-  var order = List.filled_by(releases.size, release => u32(release))
-  order.sort_by_int(release => -releases[release].downloads)
-
-  most = if order.is_empty() { 0 } else { releases[order[0]].downloads }
-  width = max(downloads_title.size, most.with_commas().size)
-  are_all_plain = is_plain(catalog.all_names())
-
-  var text = List<u8>(), rows = List<Row>()
-  text.reserve(catalog.all_names().size + (width + 3) * releases.size)
-  rows.reserve(releases.size)
-  for release in order {
-    name = catalog.name(release)
-    text.grow_by(width, ' ')
-    write_with_commas(edit text, releases[release].downloads)
-    if not name.is_empty() and (are_all_plain or is_plain(name)) {
-      text.extend("  ")
-      text.extend(name)
-      text.push('\n')
-    } else {
-      text.extend(unicode.format_table([["|", name]], []).bytes[1..])
-    }
-
-    rows.push(Row { release, end: text.size })
+// The totals, and then the broken releases and the survivors, each with the most downloaded
+// first.
+pub fn survival<E>(
+  roster: Roster,
+  downloads: [Downloads],
+  survives: [Bool],
+  add: fn([u8]) fails E,
+) {
+  var survivors = 0, total = 0, lost = 0, most = 0
+  for release, count in downloads {
+    survivors += Int(survives[release])
+    total += count
+    lost += count * Int(not survives[release])
+    most = max(most, count)
   }
 
-  Roster { width, text, rows }
+  status_width = if survivors > 0 { "survives  ".size } else { "broken  ".size }
+  width = max(downloads_title.size, most.with_commas().size)
+  var piece = concat([
+    "surviving releases: {survivors.with_commas()} of {downloads.size.with_commas()}\n",
+    "broken downloads: {lost.with_commas()} of {total.with_commas()}\n\n",
+    "{"status".pad_end(status_width)}{downloads_title.pad_start(width)}  release\n",
+  ])
+
+  are_all_plain = is_plain(roster.names)
+  for does_survive in [false, true] {
+    blank_row = (if does_survive { "survives" } else { "broken" }).pad_end(status_width + width + 2)
+    var name_end = 0
+    for row in roster.rows {
+      name_end += row.name_size
+      if survives[row.release] != does_survive { continue }
+
+      piece.extend(blank_row)
+      write_with_commas(edit piece[..piece.size - 2], downloads[row.release])
+      name = roster.names[name_end - row.name_size..name_end]
+      if not name.is_empty() and (are_all_plain or is_plain(name)) {
+        piece.extend(name)
+        piece.push('\n')
+      } else {
+        piece.truncate(piece.size - 2)
+        piece.extend(unicode.format_table([["|", name]], []).bytes[1..])
+      }
+
+      if piece.size >= piece_size {
+        add(piece)
+        piece.clear()
+      }
+    }
+  }
+
+  add(piece)
 }
 
 // Whether a table would show this text as it is.
@@ -114,48 +133,12 @@ const groups: List<[u8; 4]> = List.filled_by(1000, n => {
   [',', '0' + u8(n / 100), '0' + u8(n / 10 % 10), '0' + u8(n % 10)]
 })
 
-// The totals, and then the broken releases and the survivors, each with the most downloaded
-// first.
-pub fn survival<E>(releases: [Release], roster: Roster, survives: [Bool], add: fn([u8]) fails E) {
-  var survivors = 0, downloads = 0, lost_downloads = 0
-  for at, release in releases {
-    survivors += Int(survives[at])
-    downloads += release.downloads
-    lost_downloads += if survives[at] { 0 } else { release.downloads }
-  }
-
-  status_width = if survivors > 0 { "survives  ".size } else { "broken  ".size }
-  var piece = concat([
-    "surviving releases: {survivors.with_commas()} of {releases.size.with_commas()}\n",
-    "broken downloads: {lost_downloads.with_commas()} of {downloads.with_commas()}\n\n",
-    "{"status".pad_end(status_width)}{downloads_title.pad_start(roster.width)}  release\n",
-  ])
-
-  for does_survive in [false, true] {
-    status = (if does_survive { "survives" } else { "broken" }).pad_end(status_width)
-    var start = 0
-    for row in roster.rows {
-      if survives[row.release] == does_survive {
-        piece.extend(status)
-        piece.extend(roster.text[start..row.end])
-        if piece.size >= piece_size {
-          add(piece)
-          piece.clear()
-        }
-      }
-
-      start = row.end
-    }
-  }
-
-  add(piece)
-}
-
 // There can be millions of rows, so the cores make this many pieces at a time.
 const pieces_at_once = 32
 const rows_in_piece = 512
 
-pub fn list_chunks<E>(plan: Plan, digests: [Digest], add: fn([u8]) fails E) {
+// `digests` has a list for each page of chunks.
+pub fn list_chunks<E>(plan: Plan, digests: [List<Digest>], add: fn([u8]) fails E) {
   list_sizes = plan.catalog.list_sizes()
   order = plan.catalog.heaviest_first()
 
@@ -171,14 +154,19 @@ pub fn list_chunks<E>(plan: Plan, digests: [Digest], add: fn([u8]) fails E) {
   }
 }
 
-simd fn chunk_rows(plan: Plan, digests: [Digest], list_sizes: [Int], positions: [u32]) -> List<u8> {
-  for at in positions { digests.prefetch(at) }
+simd fn chunk_rows(
+  plan: Plan,
+  digests: [List<Digest>],
+  list_sizes: [Int],
+  positions: [u32],
+) -> List<u8> {
+  for at in positions { digests[at / page_size].prefetch(at % page_size) }
 
   var rows = List<u8>()
   rows.reserve(100 * positions.size)
   for at in positions {
     var hex = [u8(0); 64]
-    for place, byte in digests[at] {
+    for place, byte in digests[at / page_size][at % page_size] {
       hex[2 * place] = hex_digit(byte >> 4)
       hex[2 * place + 1] = hex_digit(byte & 15)
     }

@@ -4,34 +4,27 @@ import ./catalog { Builder, Piece }
 import ./samples { placements_of }
 
 // This leaves the widths and the unprintable characters to the library's table.
-fn plain_survival(catalog: Catalog, survives: [Bool]) -> Text {
-  releases = catalog.releases
-  var order = List.filled_by(releases.size, at => at)
-  order.sort_by(at => (survives[at], -releases[at].downloads))
-
+fn plain_survival(releases: [(Text, Downloads, Bool)]) -> Text {
   var rows: List<List<Text>> = [["status", "downloads", "release"]], lost_downloads = 0
-  for at in order {
-    release = releases[at]
-    if not survives[at] { lost_downloads += release.downloads }
-    status = if survives[at] { "survives" } else { "broken" }
-    rows.push([status, release.downloads.with_commas(), catalog.name(at)])
+  for (name, downloads, survives) in releases.sorted_by(release => (release.2, -release.1)) {
+    if not survives { lost_downloads += downloads }
+    rows.push([if survives { "survives" } else { "broken" }, downloads.with_commas(), name])
   }
 
-  survivors = survives.count(does_survive => does_survive)
-  downloads = releases.sum(release => release.downloads)
+  survivors = releases.count(release => release.2)
+  downloads = releases.sum(release => Int(release.1))
   "surviving releases: {survivors.with_commas()} of {releases.size.with_commas()}\n"
     + "broken downloads: {lost_downloads.with_commas()} of {downloads.with_commas()}\n\n"
     + unicode.format_table(rows, [:left, :right, :left])
 }
 
-fn check_survival(rows: [(Text, Downloads, Bool)]) {
-  var builder = Builder.new(), printed = List<u8>()
-  for (name, downloads, _) in rows { builder.add_release(name, downloads, []) }
-  catalog = builder.finish().0
-  survives = rows.map(row => row.2)
+fn check_survival(releases: [(Text, Downloads, Bool)]) {
+  downloads: List<Downloads> = releases.map(release => release.1)
+  roster = Roster.new(releases.map(release => release.0[..]), downloads)
 
-  survival(catalog.releases, Roster.new(catalog), survives, piece => printed.extend(piece))
-  expect printed.utf8() == plain_survival(catalog, survives)
+  var printed = List<u8>()
+  survival(roster, downloads, releases.map(release => release.2), piece => printed.extend(piece))
+  expect printed.utf8() == plain_survival(releases)
 }
 
 test "generated releases get the plain table" (rows: List<(Text, u32, Bool)>) {
@@ -56,8 +49,8 @@ test "a listing of several pieces is the plain one" {
   set_time_limit(120s)
   var builder = Builder.new(), rng = random.new(1)
   for release in 0..3 {
-    pieces = List.filled_by(500, at => Piece { id: u32(400 * release + at), size: 1 + 131 * at })
-    builder.add_release("r", 70.pow(release), pieces)
+    pieces = List.filled_by(900, at => Piece { id: u32(800 * release + at), size: 1 + 71 * at })
+    builder.add_release(70.pow(release), pieces)
   }
 
   plan =
@@ -78,6 +71,10 @@ test "a listing of several pieces is the plain one" {
     )
   }
 
-  list_chunks(plan, digests, piece => printed.extend(piece))
+  list_chunks(
+    plan,
+    digests.chunks(page_size).map(page => copy page),
+    piece => printed.extend(piece),
+  )
   expect printed.utf8() == expected
 }

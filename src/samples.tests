@@ -11,11 +11,10 @@ pub data Sample { downloads: u16, chunks: List<ChunkName> }
 
 pub fn piece_named(name: ChunkName) -> Piece { Piece { id: u32(name), size: 1 + name * 37 % 23 } }
 
-// The releases are named r0, r1 and so on.
 pub fn catalog_of(samples: [Sample]) -> Catalog {
   var builder = Builder.new()
-  for at, sample in samples {
-    builder.add_release("r{at}", sample.downloads, sample.chunks.map(name => piece_named(name)))
+  for sample in samples {
+    builder.add_release(sample.downloads, sample.chunks.map(name => piece_named(name)))
   }
 
   builder.finish().0
@@ -37,7 +36,7 @@ pub fn catalog_with(demands: [Demand]) -> Catalog {
   for at, demand in demands {
     pieces.push(Piece { id: u32(at), size: demand.size })
     if demands.get(at + 1)?.weight == demand.weight { continue }
-    builder.add_release("r{at}", demand.weight, replace(edit pieces, []))
+    builder.add_release(demand.weight, replace(edit pieces, []))
   }
 
   builder.finish().0

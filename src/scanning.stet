@@ -17,6 +17,9 @@ const cost_of_opening = 16 * 1024
 
 pub data NameOutsideFolder { release: Text }
 
+// `bytes` is the size of all the releases.
+pub data Scanned { catalog: Catalog, digests: Digests, bytes: Size }
+
 pub type Digests { by_id: List<Digest>, ids: List<u32> }
 
 // Takes a chunk's position in the catalog.
@@ -30,7 +33,7 @@ data Part { release: Size, file: io.Stat, start: Size, end: Size }
 type Job = whole(first: Size, end: Size) | part(Part)
 
 // While a large release's parts are being joined, `pieces` has its chunks up to `offset`.
-data Progress { builder: Builder, pieces: List<Piece> = [], offset: Size = 0 }
+data Progress { builder: Builder, bytes: Size = 0, pieces: List<Piece> = [], offset: Size = 0 }
 
 // The scanners that no job is using. A core usually gets back the one that it has just put here.
 locked port Idle = IdleScanners
@@ -58,7 +61,7 @@ pub fn scan(
   entries: [Entry],
   take files: List<io.Stat?>,
   job_size: Size = usual_job_size,
-) -> (Catalog, Digests) {
+) -> Scanned {
   jobs = jobs_for(files, job_size)
   sample = Sample {
     folder,
@@ -82,8 +85,8 @@ pub fn scan(
     }
 
     by_id = Index.finish()
-    (catalog, ids) = progress.builder.finish()
-    (catalog, Digests { by_id, ids })
+    (catalog, ids) = (take progress.builder).finish()
+    Scanned { catalog, digests: Digests { by_id, ids }, bytes: progress.bytes }
   }
 }
 
@@ -147,19 +150,21 @@ fn Sample.with_scanner<T: Owned, E>(self, use: fn(edit Scanner) -> T fails E) ->
 
 fn Progress.add_job(edit self, sample: Sample, job: Job, found: [List<Piece>]) {
   match job {
-    :whole(first, _) => for at, pieces in found {
-      entry = sample.entries[first + at]
-      @builder.add_release(entry.release, entry.downloads, pieces)
-    }
+    :whole(first, _) => for at, pieces in found { @add_release(sample.entries[first + at], pieces) }
     :part(part) => {
       @add_part(sample, part, found[0])
       if part.end < part.file.size { return }
 
-      entry = sample.entries[part.release]
-      @builder.add_release(entry.release, entry.downloads, replace(edit @pieces, []))
+      pieces = replace(edit @pieces, [])
+      @add_release(sample.entries[part.release], pieces)
       @offset = 0
     }
   }
+}
+
+fn Progress.add_release(edit self, entry: Entry, pieces: [Piece]) {
+  @builder.add_release(entry.downloads, pieces)
+  @bytes += pieces.sum(piece => piece.size)
 }
 
 // A part was scanned as if a chunk began at its start, so its first few pieces are usually wrong.

@@ -13,7 +13,7 @@ fn noise(seed: Int, size: Size) -> List<u8> {
 }
 
 fn scanned(entries: [Entry], job_size: Size = usual_job_size) -> Catalog {
-  scan("samples", entries, survey("samples", entries), job_size).0
+  scan("samples", entries, survey("samples", entries), job_size).catalog
 }
 
 data Row { digest: Digest, size: Int, weight: Int }
@@ -39,14 +39,15 @@ fn check_against_plain(releases: [List<u8>], job_size: Size = usual_job_size) {
   for at, content in releases { Fs.files["samples/r{at}"] = content }
   entries = List.filled_by(releases.size, at => Entry { release: "r{at}", downloads: 1 << at })
 
-  (catalog, digests) = scan("samples", entries, survey("samples", entries), job_size)
+  Scanned { catalog, digests, bytes } =
+    scan("samples", entries, survey("samples", entries), job_size)
   weights = weights_of(catalog)
   rows = List.filled_by(weights.size, at => {
     Row { digest: digests.of(at), size: catalog.chunks[at].size, weight: weights[at] }
   })
 
   expect rows == plain_rows(releases)
-  expect catalog.releases.map(release => release.size) == releases.map(content => content.size)
+  expect bytes == releases.sum(content => content.size)
 }
 
 test "reading in blocks gives the chunks of the whole file" {
@@ -123,7 +124,6 @@ test "shared content is found at any offset, and its weight is the sum of the do
   catalog =
     scanned([Entry { release: "a", downloads: 700 }, Entry { release: "nested/b", downloads: 50 }])
 
-  expect catalog.releases.map(release => release.size) == [230_000, 212_345]
   expect Set.of(weights_of(catalog)) == Set.of([700, 750, 50])
   expect catalog.stored_bytes() < 242_345 + 30_000
 }
