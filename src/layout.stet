@@ -192,7 +192,7 @@ pub fn deal(
       hint.cold_path()
       drive = share_of(middle, totals[strength], drives - strength)
       current[strength] = u8(drive)
-      share_ends[strength] = ((drive + 1) * totals[strength]).ceil_div(drives - strength)
+      share_ends[strength] = end_of_share(drive, totals[strength], drives - strength)
       on_cut(strength, u8(drive), dealt[strength])
     }
 
@@ -204,11 +204,16 @@ pub fn deal(
 }
 
 // Returns which of the equal shares of `total` bytes has the byte at `offset`.
-fn share_of(offset: Size, total: Size, shares: DriveCount) -> Size {
+pub fn share_of(offset: Size, total: Size, shares: DriveCount) -> Size {
   require offset < total
   claim result < shares
 
   offset * shares / total
+}
+
+// Returns the offset of the first byte that's in a later share.
+pub fn end_of_share(share: Size, total: Size, shares: DriveCount) -> Size {
+  ((share + 1) * total).ceil_div(shares)
 }
 
 fn Class.height(self) -> Size { @loads.max() else 0 }

@@ -21,8 +21,7 @@ pub type Plan {
 pub fn Plan.new(take catalog: Catalog, drives: DriveCount, budget: Size) -> Plan {
   claim result.budget == budget and result.drives == drives
 
-  policy = planner.choose_policy(catalog, drives, budget)
-  placed = layout.place(catalog, drives, policy)
+  (policy, placed) = planner.choose(catalog, drives, budget)
   Plan { catalog, drives, budget, policy, layout: placed }
 }
 

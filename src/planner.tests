@@ -9,9 +9,9 @@ type SmallBudget = Int where 0 <= it <= 3000
 
 fn planned(demands: [Demand], drives: DriveCount, budget: Size) -> List<Placement> {
   catalog = catalog_with(demands)
-  policy = choose_policy(catalog, drives, budget)
+  (policy, placed) = choose(catalog, drives, budget)
   expect policy == plain.choose_policy(demands, drives, budget)
-  placements_in(catalog, layout.place(catalog, drives, policy))
+  placements_in(catalog, placed)
 }
 
 // Chunks of the usual sizes, of which a few are far heavier than the rest.

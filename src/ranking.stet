@@ -19,9 +19,10 @@ data Run { end: Size, stake: F64, bytes: Size }
 pub type Ranking {
   drives: DriveCount,
   catalog: read Catalog,
-  positions: List<u32>,      // For each rank, where that chunk is in the catalog.
-  bytes_before: List<Size>,  // For each rank and for the end, the size of all the earlier chunks.
-  runs: List<Run>,           // Each has less at stake for its size than the one before.
+  pub readonly positions: List<u32>,  // For each rank, where that chunk is in the catalog.
+  // For each rank and for the end, the size of all the earlier chunks.
+  pub readonly bytes_before: List<Size>,
+  runs: List<Run>,  // Each has less at stake for its size than the one before.
 }
 
 // A chunk that nobody has downloaded yet is still worth protecting, so it counts as one download.

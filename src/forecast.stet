@@ -1,0 +1,121 @@
+// Works out a policy's overhead and risk without laying its chunks out.
+//
+// The planner tries dozens of policies. Each of a policy's classes is a range of ranks, so its
+// bytes and its stake take a subtraction, and its height takes one quick pass over the ranks.
+import ./catalog { Catalog }
+import ./layout { DriveCount, Policy }
+import ./ranking { Ranking }
+
+// Chunks are passed over this many at a time, unless a drive's share ends among them.
+const block_size = 128
+
+// Up to here a float holds every whole number, so the order of adding them makes no difference.
+const exact_floats = 1 << 53
+
+// The first two lists are in the catalog's order.
+pub type Forecast {
+  ranks: List<u32>,
+  sizes: List<u32>,
+  stakes_before: List<F64>,  // For each rank and for the end, the stake of all the earlier chunks.
+  ranked: read Ranking,
+  catalog: read Catalog,
+}
+
+pub fn Forecast.new(catalog: Catalog, ranked: Ranking) -> Forecast {
+  var ranks = List.filled(catalog.chunks.size, u32(0))
+  var stakes_before = List.filled(ranks.size + 1, 0.0), stake = 0.0
+  for rank, position in ranked.positions {
+    ranks[position] = u32(rank)
+    stake += ranking.stake(catalog.weight_at(position))
+    stakes_before[rank + 1] = stake
+  }
+
+  Forecast {
+    ranks,
+    sizes: catalog.chunks.map(chunk => u32(chunk.size)),
+    stakes_before,
+    ranked,
+    catalog,
+  }
+}
+
+// Class n has the ranks from item n + 1 up to item n. The policy has to be from this ranking.
+fn Forecast.class_ends(self, policy: Policy) -> List<Size> {
+  var ends: List<Size> = List.filled(Int(policy.floor) + 1, @ranks.size)
+  for bar in policy.bars { ends.push(Int(@ranks[bar.position]) + 1) }
+  ends.push(0)
+  ends
+}
+
+// The downloads that each chunk's loss would break, times how likely that loss is.
+pub fn Forecast.risk(self, policy: Policy) -> F64 {
+  ends = @class_ends(policy)
+  var stakes = List.filled(ends.size - 1, 0.0), total = 0.0
+  if @stakes_before[@ranks.size] < F64(exact_floats) {
+    for strength in 0..stakes.size {
+      stakes[strength] = @stakes_before[ends[strength]] - @stakes_before[ends[strength + 1]]
+    }
+  } else {
+    for position, rank in @ranks {
+      stakes[ends.partition_point(end => rank < end) - 1] += ranking.stake(
+        @catalog.weight_at(position)
+      )
+    }
+  }
+
+  for strength, stake in stakes { total += stake * ranking.exposure(u8(strength)) }
+  total
+}
+
+// The bytes of parity and padding.
+pub fn Forecast.overhead(self, policy: Policy, drives: DriveCount) -> Int {
+  ends = @class_ends(policy)
+  var total = 0
+  for strength in 1..ends.size - 1 {
+    (first, end) = (ends[strength + 1], ends[strength])
+    bytes = @ranked.bytes_before[end] - @ranked.bytes_before[first]
+    if bytes > 0 {
+      total += drives * @height(u32(first), u32(end), bytes, drives - strength) - bytes
+    }
+  }
+
+  total
+}
+
+// Deals out the chunks with these ranks as `layout.deal` would, and returns the largest share.
+simd fn Forecast.height(self, first: u32, end: u32, bytes: Size, shares: DriveCount) -> Size {
+  var dealt = 0, share_start = 0, share_end = 0, tallest = 0
+  for start in 0..@ranks.size by block_size {
+    ranks = @ranks[start..].first_items(block_size)
+    sizes = @sizes[start..][..ranks.size]
+    in_block = bytes_between(ranks, sizes, first, end)
+    if dealt + in_block <= share_end {
+      dealt += in_block
+      continue
+    }
+
+    for at, rank in ranks {
+      if not first <= rank < end { continue }
+      middle = dealt + sizes[at] / 2
+      if middle >= share_end {
+        (tallest, share_start) = (max(tallest, dealt - share_start), dealt)
+        share_end = layout.end_of_share(layout.share_of(middle, bytes, shares), bytes, shares)
+      }
+
+      dealt += sizes[at]
+    }
+  }
+
+  max(tallest, dealt - share_start)
+}
+
+inline fn bytes_between(ranks: [u32], sizes: [u32], first: u32, end: u32) -> u32 {
+  require ranks.size == sizes.size
+
+  var bytes = u32(0)
+  for at, rank in ranks {
+    bytes += if (rank >= first) & (rank < end) { sizes[at] } else { 0 }
+  }
+
+  bytes
+}
