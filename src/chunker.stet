@@ -17,6 +17,9 @@ const window = 64
 const strict_limit: u64 = 1 << 49
 const lenient_limit: u64 = 1 << 53
 
+// An edited chunk's end is looked for this far from where it was.
+const longest_move = 2 * 1024
+
 // The search is unrolled over this many bytes.
 const group_size = 16
 
@@ -51,6 +54,45 @@ pub fn first_chunk_size(content: [u8]) -> ChunkSize {
 
   end = min(max_size, content.size)
   strict_boundary(content) else first_boundary(content, normal_size, end, lenient_limit) else end
+}
+
+// Returns what `first_chunk_size` would, for content that's probably an edit of `original`. That
+// has to be a chunk, so it has no boundary inside it, and the parts that are unchanged can be
+// skipped.
+pub fn edited_chunk_size(content: [u8], original: [u8]) -> ChunkSize {
+  require content.size > 0
+
+  usable = content.first_items(max_size)
+  start = max(min_size, min(usable.common_prefix(original).size + 1, original.size))
+
+  // The original's end has probably moved a little. Any place will do, as the bytes are compared.
+  nearby = max(original.size - longest_move, 0)
+  ending = original.last_items(16)
+  found = usable.slice(nearby, min(original.size + longest_move, usable.size))?.find_bytes(ending)
+    else return first_chunk_size(content)
+  end = nearby + found + ending.size
+  moved = end - original.size
+
+  // From here to `end`, each hash is one that the original passed.
+  unchanged = max(end - usable[..end].common_suffix(original).size + window, min_size + moved)
+
+  // It passed only the strict test before its normal size, which may not be enough after a move.
+  boundary_between(usable, start, min(unchanged, end))
+    else boundary_between(usable, max(start, normal_size), min(normal_size + moved, end))
+    else boundary_between(usable, max(start, end), usable.size)
+    else usable.size
+}
+
+// Returns the first boundary from `start` up to `end`, by whichever test applies.
+fn boundary_between(content: [u8], start: Int, end: Int) -> Size? {
+  require start >= min_size, end <= content.size
+
+  middle = max(start, min(normal_size, end))
+  if start < middle and first_boundary(content, start, middle, strict_limit) is some(size) {
+    return size
+  }
+
+  if middle < end { first_boundary(content, middle, end, lenient_limit) } else { none }
 }
 
 // Whether the first chunk of `content` has this size, supposing that it isn't shorter.

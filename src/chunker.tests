@@ -92,3 +92,65 @@ test "an insertion changes only the chunks near it" {
   edited = split(concat([content[..at], "an insertion", content[at..]]))
   expect 1 <= edited.count(chunk => not known.has(chunk)) <= 2
 }
+
+fn check_edit(original: [u8], content: [u8]) {
+  if content.is_empty() { return }
+  expect edited_chunk_size(content, original) == first_chunk_size(content)
+}
+
+// The original may be a release's last chunk, and the edit may bring a boundary of its own.
+test "skipping what an edit left alone finds the same boundary" (
+  seed: u8,
+  cut: u16,
+  at: u16,
+  removed: u8,
+  added: u8,
+  brings_boundary: Bool,
+) {
+  before = noise(seed, 24_000)
+  original = before[..min(first_chunk_size(before), 1 + Int(cut))]
+  start = at % original.size
+  inserted = noise(added, 9 * Int(added)) + (if brings_boundary { ending[..] } else { [] })
+  check_edit(original, concat([before[..start], inserted, before[start + 9 * Int(removed)..]]))
+}
+
+// Returns a window whose hash passes the lenient test and not the strict one.
+fn weak_ending() -> List<u8> {
+  content = noise(0, 20_000)
+  for end in window..content.size {
+    if strict_limit <= hash_before(content, end) < lenient_limit {
+      return copy content[end - window..end]
+    }
+  }
+
+  panic("one in 2^11 is")
+}
+
+const lenient_ending: List<u8> = weak_ending()
+
+test "a move can bring a boundary past the least size or the normal size" {
+  (limit, planted_ending) = each((min_size, ending), (normal_size, lenient_ending))
+  var before = List.filled(14_000, u8(0))
+  before[limit - 10 - window..limit - 10].copy_from(planted_ending)
+  before[12_000 - window..12_000].copy_from(ending)
+  expect first_chunk_size(before) == 12_000
+
+  moved = each(9, 10, 11, 2000, 2100)
+  content = concat([before[..600], List.filled(moved, u8(0)), before[600..]])
+  expect edited_chunk_size(content, before[..12_000])
+    == if moved < 10 { 12_009 } else { limit - 10 + moved }
+}
+
+test "a boundary is found at the very start or end of an edit, and content may be cut off" {
+  var before = List.filled(14_000, u8(0))
+  before[12_000 - window..12_000].copy_from(ending)
+
+  // The original differs from the content in just one byte of the planted window.
+  end = each(2048, 5000, 8192, 11_000)
+  var content = copy before
+  content[end - window..end].copy_from(ending)
+  var original = copy content[..12_000]
+  original[end - each(1, 2, 50)] ^= 0x55
+  expect first_chunk_size(original) == 12_000
+  check_edit(original, content[..each(end, end + 1, 11_999, 12_000, 14_000)])
+}

@@ -8,9 +8,12 @@ import ./hasher { Digest }
 import ./manifest { Entry }
 import ./scanner { Scanner }
 
-// A core is given about this many bytes at a time. They're part of a large release, or else
-// neighboring releases, which tend to be versions of one package and to have the same chunks.
-const usual_job_size = 8 * 1024 * 1024
+// A core is given a *job* at a time. That's part of a large release, or else neighboring releases,
+// which tend to be versions of one package and to have the same chunks. Large jobs keep more of
+// those together, but each core needs several, so that all finish at about the same time.
+const smallest_job = 1024 * 1024
+const largest_job = 16 * 1024 * 1024
+const jobs_for_each_core = 8
 
 // Opening a file takes about as long as scanning this many bytes.
 const cost_of_opening = 16 * 1024
@@ -60,9 +63,10 @@ pub fn scan(
   folder: Path,
   entries: [Entry],
   take files: List<io.Stat?>,
-  job_size: Size = usual_job_size,
+  job_size: Size? = none,
 ) -> Scanned {
-  jobs = jobs_for(files, job_size)
+  size = job_size else usual_job_size(files)
+  jobs = jobs_for(files, size)
   sample = Sample {
     folder,
     entries,
@@ -88,6 +92,11 @@ pub fn scan(
     (catalog, ids) = (take progress.builder).finish()
     Scanned { catalog, digests: Digests { by_id, ids }, bytes: progress.bytes }
   }
+}
+
+fn usual_job_size(files: [io.Stat?]) -> Size {
+  jobs = cores.count() * jobs_for_each_core
+  files.sum(file => (cost_of_opening + (file?.size else 0)) / jobs).clamp(smallest_job, largest_job)
 }
 
 fn jobs_for(take files: List<io.Stat?>, job_size: Size) -> List<Job> {

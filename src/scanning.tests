@@ -12,7 +12,7 @@ fn noise(seed: Int, size: Size) -> List<u8> {
   rng.bytes(size)
 }
 
-fn scanned(entries: [Entry], job_size: Size = usual_job_size) -> Catalog {
+fn scanned(entries: [Entry], job_size: Size? = none) -> Catalog {
   scan("samples", entries, survey("samples", entries), job_size).catalog
 }
 
@@ -35,7 +35,7 @@ fn plain_rows(releases: [List<u8>]) -> List<Row> {
   rows.values()
 }
 
-fn check_against_plain(releases: [List<u8>], job_size: Size = usual_job_size) {
+fn check_against_plain(releases: [List<u8>], job_size: Size? = none) {
   for at, content in releases { Fs.files["samples/r{at}"] = content }
   entries = List.filled_by(releases.size, at => Entry { release: "r{at}", downloads: 1 << at })
 
@@ -54,6 +54,13 @@ test "reading in blocks gives the chunks of the whole file" {
   set_time_limit(120s)
   block = scanner.block_size
   check_against_plain([noise(1, each(0, 1, block, block + 1, 2 * block + 12_345))])
+}
+
+test "a version that's longer than the ring is recognized by its fingerprints" {
+  set_time_limit(120s)
+  content = noise(13, scanner.ring_size + 12_345)
+  edited = concat([content[..500_000], "an insertion", content[500_000..]])
+  check_against_plain([content, edited], job_size: largest_job)
 }
 
 test "a release that's read in parts has the same chunks, even if they never get in step" {
