@@ -95,7 +95,6 @@ pub type Builder {
   downloads: List<Downloads> = [],
   chunks: List<Chunk> = [],
   lists: references.Builder = references.Builder.new(),
-  ids: List<u32> = [],     // Each chunk's id.
   counts: List<u32> = [],  // For each id, how many chunks there were once it was added, or else 0.
 }
 
@@ -109,7 +108,6 @@ pub fn Builder.add_release(edit self, downloads: Downloads, pieces: [Piece]) {
     @counts.grow_to(Int(piece.id) + 1, 0)
     if @counts[piece.id] == 0 {
       @chunks.push(Chunk { size: u32(piece.size), dependents: 0 })
-      @ids.push(piece.id)
       @counts[piece.id] = u32(@chunks.size)
     }
 
@@ -119,8 +117,13 @@ pub fn Builder.add_release(edit self, downloads: Downloads, pieces: [Piece]) {
 
 // Returns each chunk's id too.
 pub fn Builder.finish(take self) -> (Catalog, List<u32>) {
-  Builder { downloads, chunks, lists, ids, .. } = take self
+  Builder { downloads, chunks, lists, counts } = take self
   (finished, dependents) = lists.finish(downloads.size)
+
+  var ids = List.filled(chunks.size, u32(0))
+  for id, count in counts {
+    if count > 0 { ids[count - 1] = u32(id) }
+  }
 
   var linked = chunks
   for at, list in dependents { linked[at].dependents = list }

@@ -1,6 +1,7 @@
 // The distinct chunks that the cores have found so far.
 import ./fingerprints { Fingerprint }
 import ./hasher { Digest, Hashed }
+import ./shelves { Shelves }
 
 // Chunks are numbered from 0 as they're reported, in an order that differs from run to run.
 pub type ChunkId = u32
@@ -20,8 +21,8 @@ pub locked port Index = ChunkIndex
 
 // The two hash tables have the same size, which is a power of two, and are at most half full.
 pub port type ChunkIndex {
-  prints: List<Fingerprint> = [],
-  digests: List<Digest> = [],
+  prints: Shelves<Fingerprint> = Shelves.new(),
+  digests: Shelves<Digest> = Shelves.new(),
   by_print: List<u32> = [empty, empty],
   by_opening: List<u32> = [empty, empty],  // It has the last chunk that was seen with each opening.
 }
@@ -35,7 +36,7 @@ pub fn ChunkIndex.guesses(self, opening: u32) -> List<Known> {
 
   first = Int(entry) - 1
   List.filled_by(min(guesses_at_once, @prints.size - first), ahead => {
-    Known { id: u32(first + ahead), print: @prints[first + ahead] }
+    Known { id: u32(first + ahead), print: @prints.at(first + ahead) }
   })
 }
 
@@ -49,6 +50,7 @@ pub fn ChunkIndex.identify(edit self, prints: [Fingerprint]) -> List<Identity> {
     is_new = @by_print[slot] == empty
     if is_new {
       @prints.push(print)
+      @digests.push([0; 32])
       @by_print[slot] = u32(@prints.size)
     }
 
@@ -61,23 +63,22 @@ pub fn ChunkIndex.identify(edit self, prints: [Fingerprint]) -> List<Identity> {
 
 // Each one's tag is its chunk's id.
 pub fn ChunkIndex.add_digests(edit self, finished: [Hashed]) {
-  @digests.grow_to(@prints.size, [0; 32])
-  for hashed in finished { @digests[hashed.tag] = hashed.digest }
+  for hashed in finished { @digests.at(hashed.tag) = hashed.digest }
 }
 
 // Returns the digests by id, and frees the rest.
-pub fn ChunkIndex.finish(edit self) -> List<Digest> {
+pub fn ChunkIndex.finish(edit self) -> Shelves<Digest> {
   finished = replace(edit self, ChunkIndex.new())
   take finished.digests
 }
 
 // Returns the slot that has this fingerprint, or else the empty one where it belongs.
 fn ChunkIndex.print_slot(self, print: Fingerprint) -> Size {
-  find_slot(@by_print, print.remainders[1], id => @prints[id] == print)
+  find_slot(@by_print, print.remainders[1], id => @prints.at(id) == print)
 }
 
 fn ChunkIndex.opening_slot(self, opening: u32) -> Size {
-  find_slot(@by_opening, opening, id => @prints[id].opening == opening)
+  find_slot(@by_opening, opening, id => @prints.at(id).opening == opening)
 }
 
 inline fn find_slot(table: [u32], hash: u64, is_match: fn(ChunkId) -> Bool) -> Size {
@@ -104,7 +105,7 @@ fn ChunkIndex.double_tables(edit self) {
   @by_opening.grow_to(size, empty)
 
   for id in 0..@prints.size {
-    print = @prints[id]
+    print = @prints.at(id)
     @by_print[find_slot(@by_print, print.remainders[1], _ => false)] = u32(id + 1)
     @by_opening[@opening_slot(print.opening)] = u32(id + 1)
   }

@@ -29,5 +29,6 @@ test "digests may come in any order" {
   _ = index.identify([print_of((0, 0, 0)), print_of((1, 0, 0))])
   index.add_digests([Hashed { tag: 1, digest: [7; 32] }])
   index.add_digests([Hashed { tag: 0, digest: [9; 32] }])
-  expect index.finish() == [[9; 32], [7; 32]]
+  digests = index.finish()
+  expect digests.size == 2 and digests.at(0) == [9; 32] and digests.at(1) == [7; 32]
 }

@@ -7,6 +7,7 @@ import ./fingerprints { Fingerprinter }
 import ./hasher { Digest }
 import ./manifest { Entry }
 import ./scanner { Scanner }
+import ./shelves { Shelves }
 
 // A core is given a *job* at a time. That's part of a large release, or else neighboring releases,
 // which tend to be versions of one package and to have the same chunks. Large jobs keep more of
@@ -23,10 +24,10 @@ pub data NameOutsideFolder { release: Text }
 // `bytes` is the size of all the releases.
 pub data Scanned { catalog: Catalog, digests: Digests, bytes: Size }
 
-pub type Digests { by_id: List<Digest>, ids: List<u32> }
+pub type Digests { by_id: Shelves<Digest>, ids: List<u32> }
 
 // Takes a chunk's position in the catalog.
-pub fn Digests.of(self, position: Size) -> Digest { @by_id[@ids[position]] }
+pub fn Digests.of(self, position: Size) -> Digest { @by_id.at(@ids[position]) }
 
 // What every job needs.
 data Sample { folder: read Path, entries: [Entry], fingerprinter: Fingerprinter, uses_lanes: Bool }
