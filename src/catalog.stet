@@ -16,17 +16,25 @@ pub type Catalog {
   pub readonly lists: ReferenceLists,
   pub readonly list_weights: List<Int>,  // The downloads of each list's releases.
 }
-  tested claim every chunk in @chunks {
-    if chunk.dependents < @list_weights.size { @list_weights[chunk.dependents] == @weight(chunk) }
-  }
+  claim every chunk in @chunks { @list_weights.get(chunk.dependents) == @weight(chunk) }
 
-// Returns none if the downloads add up to more than an Int.
+// Returns none if a chunk's list doesn't exist, or the downloads add up to more than an Int.
 fn Catalog.new(
   take downloads: List<Downloads>,
   take chunks: List<Chunk>,
   take lists: ReferenceLists,
 ) -> Catalog? {
-  list_weights = lists.totals(try RunningTotals.of(downloads))
+  require lists.release_count == downloads.size
+
+  if not have_lists(chunks, lists) { return none }
+  running = try RunningTotals.of(downloads)
+  list_weights = lists.totals(running)
+  prove every list in 0..lists.count() {
+    list_weights[list] == lists.members(list).sum(span => downloads_in(span, downloads))
+  } by {
+    totals_are_downloads(lists.members(list), running, downloads)
+  }
+
   Catalog { downloads, chunks, lists, list_weights }
 }
 
@@ -38,11 +46,13 @@ pub fn Catalog.restore(
   take starts: List<Size>,
 ) -> Catalog? {
   lists = try ReferenceLists.restore(spans, starts, downloads.size)
-  if have_lists(chunks, lists) { Catalog.new(downloads, chunks, lists) } else { none }
+  Catalog.new(downloads, chunks, lists)
 }
 
 // Whether every chunk's list exists.
 pub simd fn have_lists(chunks: [Chunk], lists: ReferenceLists) -> Bool {
+  claim result == every chunk in chunks { chunk.dependents < lists.count() }
+
   var highest = u32(0)
   for chunk in chunks { highest = max(highest, chunk.dependents) }
   chunks.is_empty() or highest < lists.count()
@@ -50,7 +60,30 @@ pub simd fn have_lists(chunks: [Chunk], lists: ReferenceLists) -> Bool {
 
 // The downloads that losing this chunk would break.
 pub spec fn Catalog.weight(self, chunk: Chunk) -> Int {
-  @lists.members(chunk.dependents).sum(release => @downloads.get(release) else 0)
+  @lists.members(chunk.dependents).sum(span => downloads_in(span, @downloads))
+}
+
+pub spec fn downloads_in(span: Span, downloads: [Downloads]) -> Int {
+  if span.first <= span.last < downloads.size {
+    downloads[span.first..span.last + 1].sum()
+  } else {
+    0
+  }
+}
+
+proof fn totals_are_downloads(spans: [Span], running: RunningTotals, downloads: [Downloads]) {
+  require every span in spans { span.first <= span.last < downloads.size }
+  require running.before.size == downloads.size + 1
+  require every release, total in running.before { total == downloads[..release].sum() }
+  claim spans.sum(span => running.total_in(span))
+    == spans.sum(span => downloads_in(span, downloads))
+
+  if spans.last() is some(span) {
+    totals_are_downloads(spans[..spans.size - 1], running, downloads)
+    prove downloads[..span.last + 1]
+      == downloads[..span.first] + downloads[span.first..span.last + 1]
+    prove running.total_in(span) == downloads_in(span, downloads)
+  }
 }
 
 pub fn Catalog.weight_at(self, position: Size) -> Int {

@@ -28,16 +28,17 @@ pub data Placement { size: ChunkSize, weight: Int, strength: u8, drive: u8 }
 // `loads` has the bytes of this class's chunks on each drive.
 pub data Class { strength: u8, bytes: Size, loads: List<Size> }
 
-// Each of the catalog's chunks has a strength and a drive. There's a class for each strength from 0
-// up to the policy's top, even if it's empty.
-pub data Layout { strengths: List<u8>, drives: List<u8>, classes: List<Class> }
+// Each of the catalog's chunks has a strength and a drive.
+pub data Layout { strengths: List<u8>, drives: List<u8> }
 
 pub spec fn Layout.placements(self, catalog: Catalog) -> [Placement] {
-  range_list(0, min(catalog.chunks.size, min(@strengths.size, @drives.size))).map(at => Placement {
+  claim result.size == catalog.chunks.size
+
+  range_list(0, catalog.chunks.size).map(at => Placement {
     size: catalog.chunks[at].size,
-    weight: catalog.weight(catalog.chunks[at]),
-    strength: @strengths[at],
-    drive: @drives[at],
+    weight: catalog.list_weights.get(catalog.chunks[at].dependents) else 0,
+    strength: @strengths.get(at) else 0,
+    drive: @drives.get(at) else 0,
   })
 }
 
@@ -85,36 +86,28 @@ pub fn Policy.top(self) -> Int { Int(@floor) + @bars.size }
 // Whether the strongest class would leave a drive for its chunks.
 pub fn Policy.suits(self, drives: DriveCount) -> Bool { @top() < drives }
 
-fn Bar.is_cleared(self, weight: Int, position: Size) -> Bool {
+fn Bar.is_cleared(self, weight: Int, position: Int) -> Bool {
   weight > @weight or (weight == @weight and position <= @position)
 }
 
-fn Policy.strength(self, weight: Int, position: Size) -> Size {
+fn Policy.strength(self, weight: Int, position: Int) -> Size {
   @floor + (@bars.find_where(bar => not bar.is_cleared(weight, position)) else @bars.size)
 }
 
 // A saved plan has only its policy, so a change to where this puts a chunk changes the file format.
 pub fn place(catalog: Catalog, drives: DriveCount, policy: Policy) -> Layout {
   require policy.suits(drives)
-  tested claim result.strengths.size == catalog.chunks.size
-    and result.drives.size == catalog.chunks.size
-  tested claim heavier_is_never_weaker(result.placements(catalog))
-  tested claim every strength in result.strengths { strength <= policy.top() }
-  tested claim overhead(result.classes) == extra_space(result.placements(catalog), drives)
+  claim result.strengths.size == catalog.chunks.size and result.drives.size == catalog.chunks.size
+  claim heavier_is_never_weaker(result.placements(catalog))
+  claim every chunk in result.placements(catalog) { chunk.strength <= policy.top() }
 
   // No chunk is on a drive that holds its parity.
-  tested claim every chunk in result.placements(catalog) { chunk.drive + chunk.strength < drives }
+  claim every chunk in result.placements(catalog) { chunk.drive + chunk.strength < drives }
 
   (strengths, totals) = policy.classify(catalog.chunks, catalog.list_weights, 0)
   dealt: List<Size> = List.filled(totals.size, 0)
   placed = deal(catalog.chunks, strengths, dealt, totals, drives, (_, _, _) => {})
-
-  var classes = List.filled_by(totals.size, strength => {
-    Class { strength: u8(strength), bytes: totals[strength], loads: List.filled(drives, 0) }
-  })
-
-  for at, chunk in catalog.chunks { classes[strengths[at]].loads[placed[at]] += chunk.size }
-  Layout { strengths, drives: placed, classes }
+  Layout { strengths, drives: placed }
 }
 
 // Returns the strength of each chunk, and their bytes in each class. `first` is the position of the
@@ -125,6 +118,13 @@ pub fn Policy.classify(
   weights: [Int],
   first: Size,
 ) -> (List<u8>, List<Size>) {
+  require @top() < 256
+  claim result.0.size == chunks.size and result.1.size == @top() + 1
+  claim every at, chunk in chunks {
+    chunk.dependents < weights.size
+      and result.0[at] == @strength(weights[chunk.dependents], first + at)
+  }
+
   by_list = @strengths_by_weight(weights)
   var strengths = List.filled(chunks.size, u8(0)), totals = [0; 256]
   for at, chunk in chunks {
@@ -145,10 +145,32 @@ pub fn Policy.classify(
 // strength.
 const undecided: u8 = 255
 
+// Whether this many of the bars give a weight this strength, at any position.
+spec fn Policy.is_settled(self, weight: Int, strength: Int, bar_count: Int) -> Bool {
+  cleared = strength - @floor
+  0 <= cleared <= bar_count <= @bars.size
+    and (every at in 0..cleared { weight > @bars[at].weight })
+    and (cleared == bar_count or weight < @bars[cleared].weight)
+}
+
 // Returns the strength for each weight, except where a tie with a bar leaves it to the position.
 simd fn Policy.strengths_by_weight(self, weights: [Int]) -> List<u8> {
+  require @top() < 256
+  claim result.size == weights.size
+  claim every at, strength in result {
+    strength == undecided or @is_settled(weights[at], strength, @bars.size)
+  }
+
   var strengths = List.filled(weights.size, @floor), highest = Int.min_value()
   for passed, bar in @bars {
+    invariant every earlier in 0..passed { @bars[earlier].weight <= highest }
+    invariant highest == Int.min_value()
+      or any earlier in 0..passed { @bars[earlier].weight == highest }
+    invariant strengths.size == weights.size
+    invariant every at, strength in strengths {
+      strength == undecided or @is_settled(weights[at], strength, passed)
+    }
+
     highest = max(highest, bar.weight)
     above = u8(@floor + passed + 1)
     for at, weight in weights {
@@ -180,12 +202,20 @@ pub fn deal(
   on_cut: fn(u8, u8, Size),
 ) -> List<u8> {
   require strengths.size == chunks.size
+  claim result.size == chunks.size
+  claim every at, drive in result { drive + strengths[at] < drives }
 
   var placed = List.filled(chunks.size, u8(0))
   var dealt = [0; 256], current = [u8(0); 256], share_ends = [0; 256]
   for strength, bytes in before { dealt[strength] = bytes }
 
   for at, chunk in chunks {
+    invariant every strength in 0..256 {
+      share_ends[strength] == 0 or current[strength] + strength < drives
+    }
+
+    invariant every strength in 0..256 { dealt[strength] >= 0 }
+
     strength = strengths[at]
     middle = dealt[strength] + chunk.size / 2
     if middle >= share_ends[strength] {
@@ -216,6 +246,37 @@ pub fn end_of_share(share: Size, total: Size, shares: DriveCount) -> Size {
   ((share + 1) * total).ceil_div(shares)
 }
 
+// Returns the class of each strength from 0 up, even if it's empty.
+pub fn Layout.classes(self, catalog: Catalog, drives: DriveCount) -> List<Class> {
+  claim result.size == drives
+  claim every strength, class in result {
+    class.strength == strength
+      and class.bytes == class_bytes(@placements(catalog), strength)
+      and class.loads.size == drives
+      and every drive, bytes in class.loads { bytes == load(@placements(catalog), strength, drive) }
+  }
+
+  var found = List.filled_by(drives, strength => {
+    Class { strength: u8(strength), bytes: 0, loads: List.filled(drives, 0) }
+  })
+
+  spec all = @placements(catalog)
+  for at, chunk in catalog.chunks {
+    invariant found.size == drives and every strength, class in found {
+      class.strength == strength
+        and class.bytes == class_bytes(all[..at], strength)
+        and class.loads.size == drives
+        and every drive, bytes in class.loads { bytes == load(all[..at], strength, drive) }
+    }
+
+    edit class = found[@strengths[at]]
+    class.bytes += chunk.size
+    class.loads[@drives[at]] += chunk.size
+  }
+
+  found
+}
+
 fn Class.height(self) -> Size { @loads.max() else 0 }
 
 pub fn Class.parity(self) -> Int { @strength * @height() }
@@ -225,4 +286,21 @@ pub fn Class.padding(self) -> Int {
 }
 
 // Returns the bytes of parity and padding in all the classes.
-pub fn overhead(classes: [Class]) -> Int { classes.sum(class => class.parity() + class.padding()) }
+pub fn Layout.overhead(self, catalog: Catalog, drives: DriveCount) -> Int {
+  claim result == extra_space(@placements(catalog), drives)
+
+  spec all = @placements(catalog)
+  var total = 0
+  for strength, class in @classes(catalog, drives) {
+    prove class.loads == range_list(0, drives).map(drive => load(all, strength, drive))
+    prove class.height() == tallest(all, strength, drives)
+    total += class.parity() + class.padding()
+  }
+
+  total
+}
+
+pub proof fn no_parity_takes_no_space(placements: [Placement], drives: Int) {
+  require every chunk in placements { chunk.strength == 0 }
+  claim extra_space(placements, drives) == 0
+}

@@ -13,8 +13,8 @@ fn placed(demands: [Demand], drives: DriveCount, policy: Policy) -> List<Placeme
   found = place(catalog, drives, policy)
   placements = placements_in(catalog, found)
   expect placements == plain.place(demands, drives, policy)
-  expect found.classes == plain.classes(placements, drives)[..policy.top() + 1]
-  expect overhead(found.classes) == plain.overhead(placements, drives)
+  expect found.classes(catalog, drives) == plain.classes(placements, drives)
+  expect found.overhead(catalog, drives) == plain.overhead(placements, drives)
   placements
 }
 

@@ -2,6 +2,7 @@
 import ./catalog { Catalog, Chunk }
 import ./layout { DriveCount, Layout, Placement, Policy, extra_space, heavier_is_never_weaker }
 import ./planner
+import ./references { includes }
 
 pub type Plan {
   pub readonly catalog: Catalog,
@@ -10,13 +11,11 @@ pub type Plan {
   pub readonly policy: Policy,
   pub readonly layout: Layout,
 }
-  tested claim @layout.strengths.size == @catalog.chunks.size
+  claim @layout.strengths.size == @catalog.chunks.size
     and @layout.drives.size == @catalog.chunks.size
-  tested claim every chunk in @layout.placements(@catalog) {
-    chunk.drive + chunk.strength < @drives
-  }
-  tested claim extra_space(@layout.placements(@catalog), @drives) <= @budget
-  tested claim heavier_is_never_weaker(@layout.placements(@catalog))
+  claim every chunk in @layout.placements(@catalog) { chunk.drive + chunk.strength < @drives }
+  claim extra_space(@layout.placements(@catalog), @drives) <= @budget
+  claim heavier_is_never_weaker(@layout.placements(@catalog))
 
 pub fn Plan.new(take catalog: Catalog, drives: DriveCount, budget: Size) -> Plan {
   claim result.budget == budget and result.drives == drives
@@ -34,7 +33,7 @@ pub fn Plan.restore(
 ) -> Plan? {
   if not policy.suits(drives) { return none }
   placed = layout.place(catalog, drives, policy)
-  if layout.overhead(placed.classes) > budget { return none }
+  if placed.overhead(catalog, drives) > budget { return none }
 
   Plan { catalog, drives, budget, policy, layout: placed }
 }
@@ -48,23 +47,23 @@ pub spec fn can_be_read_or_rebuilt(strength: Int, drive: Int, is_down: [Bool]) -
 // Returns, for each release, whether it survives the failure of the drives that are down.
 pub fn Plan.survivors(self, is_down: [Bool]) -> List<Bool> {
   require is_down.size == @drives
-  tested claim result.size == @catalog.downloads.size
-  tested claim every release, survives in result {
+  claim result.size == @catalog.downloads.size
+  claim every release, survives in result {
     survives == every at, chunk in @catalog.chunks {
-      if @catalog.lists.members(chunk.dependents).has(release) {
+      if includes(@catalog.lists.members(chunk.dependents), release) {
         can_be_read_or_rebuilt(@layout.strengths[at], @layout.drives[at], is_down)
       }
     }
   }
 
   // No release is given up for lost while all the drives work.
-  tested claim if not is_down.has(true) { result.all(survives => survives) }
+  claim if not is_down.has(true) { result.all(survives => survives) }
 
   // When every drive is gone, no release that has a chunk is said to survive.
-  tested claim if not is_down.has(false) {
+  claim if not is_down.has(false) {
     every release, survives in result {
       every chunk in @catalog.chunks {
-        not (survives and @catalog.lists.members(chunk.dependents).has(release))
+        not (survives and includes(@catalog.lists.members(chunk.dependents), release))
       }
     }
   }
@@ -89,13 +88,13 @@ pub fn lists_of_lost_chunks(
   is_down: [Bool],
 ) -> List<Bool> {
   require strengths.size == chunks.size, drives.size == chunks.size
-  tested claim result.size == list_count
-  tested claim every at, chunk in chunks {
+  claim result.size == list_count
+  claim every at, chunk in chunks {
     can_be_read_or_rebuilt(strengths[at], drives[at], is_down)
       or result.get(chunk.dependents) == true
   }
 
-  tested claim every list, is_marked in result {
+  claim every list, is_marked in result {
     not is_marked or any at, chunk in chunks {
       chunk.dependents == list and not can_be_read_or_rebuilt(strengths[at], drives[at], is_down)
     }

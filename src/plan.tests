@@ -84,7 +84,7 @@ fn drill(samples: [Sample], plan: Plan) {
   store = Store.new(plan, names_in(samples))
   written = store.stripes.sum(stripe => stripe.sum(held => held.size))
   extra = written - plan.catalog.stored_bytes()
-  expect extra <= plan.budget and extra == layout.overhead(plan.layout.classes)
+  expect extra <= plan.budget and extra == plan.layout.overhead(plan.catalog, plan.drives)
 
   for failure in 0..1 << plan.drives {
     is_down = List.filled_by(plan.drives, drive => (failure >> drive) & 1 == 1)

@@ -338,7 +338,8 @@ fn Front.read_body(self, source: Source, is_down: [Bool], keeps_pages: Bool) -> 
     }
   }
 
-  if layout.overhead(@outline.classes(body.findings)) > @budget { fail Unreadable.damaged }
+  overhead = @outline.classes(body.findings).sum(class => class.parity() + class.padding())
+  if overhead > @budget { fail Unreadable.damaged }
   body
 }
 

@@ -60,7 +60,8 @@ fn check_read_back(plan: Plan, source: Source, failures: [List<Int>]) {
 
   front = Front.read(source)
   findings = front.read_body(source, drives_down(plan.drives, []), keeps_pages: false).findings
-  expect front.outline.classes(findings) == plan.layout.classes
+  expect front.outline.classes(findings)
+    == plan.layout.classes(plan.catalog, plan.drives)[..plan.policy.top() + 1]
 
   for failed in failures {
     expect read_survival(source, failed).survives

@@ -5,7 +5,7 @@
 import parallel
 import ./catalog { Catalog }
 import ./forecast { Forecast }
-import ./layout { DriveCount, Layout, Policy }
+import ./layout { DriveCount, Layout, Policy, extra_space, heavier_is_never_weaker }
 import ./ranking { Ranking }
 
 // This finds the allowance to within 1/4096 of the budget.
@@ -14,15 +14,21 @@ const bisections = 12
 const no_parity = Policy { floor: 0 }
 
 pub fn choose(catalog: Catalog, drives: DriveCount, budget: Size) -> (Policy, Layout) {
-  tested claim result.0.suits(drives) and result.1 == layout.place(catalog, drives, result.0)
-  tested claim layout.overhead(result.1.classes) <= budget
+  claim result.0.suits(drives)
+  claim result.1.strengths.size == catalog.chunks.size
+    and result.1.drives.size == catalog.chunks.size
+  claim every chunk in result.1.placements(catalog) { chunk.drive + chunk.strength < drives }
+  claim heavier_is_never_weaker(result.1.placements(catalog))
+  claim extra_space(result.1.placements(catalog), drives) <= budget
 
   for policy in proposals(catalog, drives, budget) {
     placed = layout.place(catalog, drives, policy)
-    if layout.overhead(placed.classes) <= budget { return (policy, placed) }
+    if placed.overhead(catalog, drives) <= budget { return (policy, placed) }
   }
 
-  (no_parity, layout.place(catalog, drives, no_parity))
+  unprotected = layout.place(catalog, drives, no_parity)
+  proof layout.no_parity_takes_no_space(unprotected.placements(catalog), drives)
+  (no_parity, unprotected)
 }
 
 // Each class has its own padding, so a plan with fewer classes can be the better one. This proposes

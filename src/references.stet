@@ -15,23 +15,29 @@ pub type Amount = Int where it >= 0
 pub data Span { first: ReleaseId, last: ReleaseId }
 
 // List n has the spans from `starts[n]` up to `starts[n + 1]`.
-pub type ReferenceLists { pub readonly spans: List<Span>, pub readonly starts: List<Size> }
-  tested claim @starts.size > 0 and every list in 0..@starts.size - 1 {
+pub type ReferenceLists {
+  pub readonly spans: List<Span>,
+  pub readonly starts: List<Size>,
+  pub readonly release_count: Size,
+}
+  claim @starts.size > 0 and every list in 0..@starts.size - 1 {
     @starts[list] < @starts[list + 1] <= @spans.size
-      and is_ascending(@spans[@starts[list]..@starts[list + 1]])
+      and is_ascending(@spans[@starts[list]..@starts[list + 1]], @release_count)
   }
 
 // A list that ascends has no release twice.
-pub spec fn is_ascending(spans: [Span]) -> Bool {
+pub spec fn is_ascending(spans: [Span], release_count: Int) -> Bool {
   every at, span in spans {
-    span.first <= span.last and (at == 0 or spans[at - 1].last < span.first)
+    span.first <= span.last < release_count and (at == 0 or spans[at - 1].last < span.first)
   }
 }
 
-// The releases in a list.
-pub spec fn ReferenceLists.members(self, list: Int) -> [Int] {
-  if not 0 <= list < @starts.size - 1 { return [] }
-  @spans[@starts[list]..@starts[list + 1]].flat_map(span => range_list(span.first, span.last + 1))
+pub spec fn ReferenceLists.members(self, list: Int) -> [Span] {
+  if 0 <= list < @starts.size - 1 { @spans[@starts[list]..@starts[list + 1]] } else { [] }
+}
+
+pub spec fn includes(spans: [Span], release: Int) -> Bool {
+  any span in spans { span.first <= release <= span.last }
 }
 
 pub fn ReferenceLists.count(self) -> Size { @starts.size - 1 }
@@ -46,6 +52,8 @@ pub fn ReferenceLists.restore(
   take starts: List<Size>,
   release_count: Size,
 ) -> ReferenceLists? {
+  claim if result is some(lists) { lists.release_count == release_count }
+
   if starts.first() != 0 or starts.last() != spans.size { return none }
   for list in 0..starts.size - 1 {
     if not starts[list] < starts[list + 1] <= spans.size { return none }
@@ -57,7 +65,7 @@ pub fn ReferenceLists.restore(
     }
   }
 
-  ReferenceLists { spans, starts }
+  ReferenceLists { spans, starts, release_count }
 }
 
 // An amount for each release, kept so that a span's total takes one subtraction.
@@ -65,6 +73,11 @@ pub type RunningTotals { pub readonly before: List<Int> }
 
 // Returns none if they add up to more than an Int.
 pub fn RunningTotals.of(amounts: [Amount]) -> RunningTotals? {
+  claim if result is some(totals) {
+    totals.before.size == amounts.size + 1
+      and every release, total in totals.before { total == amounts[..release].sum() }
+  }
+
   var before = List.filled(amounts.size + 1, 0), total = 0
   for release, amount in amounts {
     total = try total.checked_add(amount)
@@ -76,16 +89,15 @@ pub fn RunningTotals.of(amounts: [Amount]) -> RunningTotals? {
 
 pub fn RunningTotals.count(self) -> Size { @before.size - 1 }
 
-pub spec fn RunningTotals.amount(self, release: Int) -> Int {
-  if 0 <= release < @before.size - 1 { @before[release + 1] - @before[release] } else { 0 }
+pub spec fn RunningTotals.total_in(self, span: Span) -> Int {
+  (@before.get(span.last + 1) else 0) - (@before.get(span.first) else 0)
 }
 
 // Returns, for each list, the sum of its releases' amounts.
 pub fn ReferenceLists.totals(self, amounts: RunningTotals) -> List<Int> {
-  tested claim result.size == @count()
-  tested claim every list, total in result {
-    total == @members(list).sum(release => amounts.amount(release))
-  }
+  require amounts.before.size == @release_count + 1
+  claim result.size == @count()
+  claim every list, total in result { total == @members(list).sum(span => amounts.total_in(span)) }
 
   List.filled_by(@count(), list => {
     @spans_of(list).sum(span => amounts.before[Int(span.last) + 1] - amounts.before[span.first])
@@ -95,13 +107,18 @@ pub fn ReferenceLists.totals(self, amounts: RunningTotals) -> List<Int> {
 // Returns, for each release, whether it's in any of the marked lists.
 pub fn ReferenceLists.union(self, marked: [Bool], release_count: Size) -> List<Bool> {
   require marked.size == @count()
-  tested claim result.size == release_count
-  tested claim every release, is_found in result {
-    is_found == any list, is_marked in marked { is_marked and @members(list).has(release) }
+  claim result.size == release_count
+  claim every release, is_found in result {
+    is_found == any list, is_marked in marked { is_marked and includes(@members(list), release) }
   }
 
   var spans = List<Span>()
   for list, is_marked in marked {
+    invariant every release in 0..release_count {
+      includes(spans, release)
+        == any earlier in 0..list { marked[earlier] and includes(@members(earlier), release) }
+    }
+
     if is_marked { spans.extend(@spans_of(list)) }
   }
 
@@ -110,12 +127,29 @@ pub fn ReferenceLists.union(self, marked: [Bool], release_count: Size) -> List<B
 
 // Returns, for each release, whether it's in any of the spans.
 pub fn covered(spans: [Span], release_count: Size) -> List<Bool> {
+  claim result.size == release_count
+  claim every release, is_found in result { is_found == includes(spans, release) }
+
   // For each release, this has the end of the longest span that starts there.
   var ends = List.filled(release_count, u32(0))
-  for span in spans { ends[span.first] = max(ends[span.first], span.last + 1) }
+  for at, span in spans {
+    invariant every seen in spans[..at] {
+      seen.first < release_count and seen.last < ends[seen.first]
+    }
+
+    invariant every first, end in ends {
+      end == 0 or any seen in spans[..at] { seen.first == first and seen.last + 1 == end }
+    }
+
+    ends[span.first] = max(ends[span.first], span.last + 1)
+  }
 
   var found = List.filled(release_count, false), reach = u32(0)
   for release, end in ends {
+    invariant every first in 0..release { ends[first] <= reach }
+    invariant reach == 0 or any first in 0..release { ends[first] == reach }
+    invariant every earlier in 0..release { found[earlier] == includes(spans, earlier) }
+
     reach = max(reach, end)
     found[release] = release < reach
   }

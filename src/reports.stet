@@ -11,7 +11,7 @@ import ./roster { Roster }
 // The sample, the spending and a row for each class, strongest first.
 pub fn summary(plan: Plan, release_bytes: Size) -> Text {
   downloads = plan.catalog.downloads
-  classes = plan.layout.classes
+  classes = plan.layout.classes(plan.catalog, plan.drives)
   parity = classes.sum(class => class.parity())
   padding = classes.sum(class => class.padding())
 
