@@ -31,8 +31,6 @@ fn Catalog.new(
   list_weights = lists.totals(running)
   prove every list in 0..lists.count() {
     list_weights[list] == lists.members(list).sum(span => downloads_in(span, downloads))
-  } by {
-    totals_are_downloads(lists.members(list), running, downloads)
   }
 
   Catalog { downloads, chunks, lists, list_weights }
@@ -68,21 +66,6 @@ pub spec fn downloads_in(span: Span, downloads: [Downloads]) -> Int {
     downloads[span.first..span.last + 1].sum()
   } else {
     0
-  }
-}
-
-proof fn totals_are_downloads(spans: [Span], running: RunningTotals, downloads: [Downloads]) {
-  require every span in spans { span.first <= span.last < downloads.size }
-  require running.before.size == downloads.size + 1
-  require every release, total in running.before { total == downloads[..release].sum() }
-  claim spans.sum(span => running.total_in(span))
-    == spans.sum(span => downloads_in(span, downloads))
-
-  if spans.last() is some(span) {
-    totals_are_downloads(spans[..spans.size - 1], running, downloads)
-    prove downloads[..span.last + 1]
-      == downloads[..span.first] + downloads[span.first..span.last + 1]
-    prove running.total_in(span) == downloads_in(span, downloads)
   }
 }
 

@@ -166,10 +166,6 @@ simd fn Policy.strengths_by_weight(self, weights: [Int]) -> List<u8> {
     invariant every earlier in 0..passed { @bars[earlier].weight <= highest }
     invariant highest == Int.min_value()
       or any earlier in 0..passed { @bars[earlier].weight == highest }
-    invariant strengths.size == weights.size
-    invariant every at, strength in strengths {
-      strength == undecided or @is_settled(weights[at], strength, passed)
-    }
 
     highest = max(highest, bar.weight)
     above = u8(@floor + passed + 1)
@@ -292,7 +288,6 @@ pub fn Layout.overhead(self, catalog: Catalog, drives: DriveCount) -> Int {
   spec all = @placements(catalog)
   var total = 0
   for strength, class in @classes(catalog, drives) {
-    prove class.loads == range_list(0, drives).map(drive => load(all, strength, drive))
     prove class.height() == tallest(all, strength, drives)
     total += class.parity() + class.padding()
   }

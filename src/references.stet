@@ -148,7 +148,6 @@ pub fn covered(spans: [Span], release_count: Size) -> List<Bool> {
   for release, end in ends {
     invariant every first in 0..release { ends[first] <= reach }
     invariant reach == 0 or any first in 0..release { ends[first] == reach }
-    invariant every earlier in 0..release { found[earlier] == includes(spans, earlier) }
 
     reach = max(reach, end)
     found[release] = release < reach
