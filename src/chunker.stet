@@ -3,7 +3,6 @@
 // A chunk ends where a rolling hash of the last 64 bytes is small, so an insertion moves only the
 // boundaries near it. As in FastCDC, the test is strict until the chunk reaches its normal size and
 // lenient afterward, which keeps most chunks close to that size.
-import hint
 import splitmix
 
 const min_size = 2 * 1024
@@ -26,6 +25,7 @@ const group_size = 16
 // The strict test's range is searched as three stretches side by side, four bytes at a time.
 const stretch = (normal_size - min_size) / 3
 const stride = 4
+const strict_group = 2 * stride
 
 const gear: [u64; 256] = gear_table(0)
 
@@ -105,56 +105,75 @@ pub fn can_end_at(content: [u8], size: Size) -> Bool {
 }
 
 // Each step of a hash has to wait for the one before, so this runs three hashes at once.
-//
-// It also shifts them only once in a stride. Partway through one, a hash is then too far to the
-// left, and has lost its top bits. What's left of it rules out nearly every position, and the few
-// others are tested from scratch.
 fn strict_boundary(content: [u8]) -> Size? {
   require content.size >= normal_size
   claim if result is some(size) { min_size <= size < normal_size }
 
-  // The first position that a hash tests is the one after the next byte that it takes.
-  var hashes = [u64(0); 3]
-  for part in 0..3 {
-    hashes[part] = hash_before(content, min_size + part * stretch - 1)
-  }
+  // The first position that a hash tests is the one after the next byte that it takes. An array of
+  // the three wouldn't stay in registers.
+  var first = hash_before(content, min_size - 1)
+  var second = hash_before(content, min_size + stretch - 1)
+  var third = hash_before(content, min_size + 2 * stretch - 1)
 
-  for start in 0..stretch by 2 * stride {
-    for step in 0..2 * stride {
-      for part in 0..3 {
-        offset = min_size + part * stretch + step
-        if step % stride == 0 { hashes[part] = hashes[part] <<% stride }
-        hashes[part] =
-          hashes[part] +% stride_gear[step % stride][Int(content[start + (offset - 1)])]
-        if hashes[part] < strict_limit << (stride - 1) {
-          hint.cold_path()
-          if confirm_boundary(content, start, offset) is some(first) { return first }
-        }
-      }
+  var start: Size = 0
+  while start + strict_group <= stretch {
+    var ahead = [first, second, third]
+    if not may_have_boundary(content, start, edit ahead) {
+      (first, second, third) = (ahead[0], ahead[1], ahead[2])
+    } else if boundary_in_group(content, 0, start, edit first) is some(size) {
+      return size
+    } else if boundary_in_group(content, 1, start, edit second) is some(size) {
+      return in_earlier_stretch(content, 1, start) else size
+    } else if boundary_in_group(content, 2, start, edit third) is some(size) {
+      return in_earlier_stretch(content, 2, start) else size
     }
+
+    start += strict_group
   }
 
   none
 }
 
-// If there's a strict boundary at `start + offset`, returns the first one, which may be in what's
-// left of an earlier stretch. Adding the two here keeps that out of the caller's loop.
-fn confirm_boundary(content: [u8], start: Size, offset: Size) -> Size? {
-  require min_size <= start + offset < normal_size <= content.size
-  claim if result is some(first) { min_size <= first <= start + offset }
+inline fn boundary_in_group(content: [u8], part: Size, start: Size, edit hash: u64) -> Size? {
+  position = min_size + part * stretch + start
+  for at, byte in content[position - 1..][..strict_group] {
+    hash = roll(hash, byte)
+    if hash < strict_limit { return position + at }
+  }
 
-  hint.no_inline()
-  size = start + offset
-  if hash_before(content, size) >= strict_limit { return none }
+  none
+}
 
-  searched = (size - min_size) % stretch
-  for earlier in min_size..size - searched by stretch {
-    if first_boundary(content, earlier + searched, earlier + stretch, strict_limit) is some(first) {
-      return first
+// Takes a group of bytes from each stretch, and shifts the hashes only once in a stride. Partway
+// through one, a hash is then too far to the left, and has lost its top bits. What's left of it
+// still rules out nearly every position.
+inline fn may_have_boundary(content: [u8], start: Size, edit hashes: [u64; 3]) -> Bool {
+  require start + strict_group <= stretch, content.size >= normal_size
+
+  for step in 0..strict_group {
+    for part in 0..3 {
+      byte = content[start + (min_size + part * stretch + step - 1)]
+      if step % stride == 0 { hashes[part] = hashes[part] <<% stride }
+      hashes[part] = hashes[part] +% stride_gear[step % stride][Int(byte)]
+      if hashes[part] < strict_limit << (stride - 1) { return true }
     }
   }
 
-  size
+  false
+}
+
+// Searches what's left of the stretches before this one.
+fn in_earlier_stretch(content: [u8], part: Size, searched: Size) -> Size? {
+  require part < 3, searched < stretch, content.size >= normal_size
+  claim if result is some(size) { min_size <= size < normal_size }
+
+  for start in min_size..min_size + part * stretch by stretch {
+    if first_boundary(content, start + searched, start + stretch, strict_limit) is some(size) {
+      return size
+    }
+  }
+
+  none
 }
 
 // Returns the first position from `start` up to `end` where the hash is below the limit.

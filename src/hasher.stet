@@ -2,7 +2,6 @@
 //
 // With AVX-512, that's over twice as fast as the processor's own instructions for SHA-256. A chunk
 // is copied into a free lane, and once all are full they run until the shortest has finished.
-import chip { Chip }
 import sha256
 import cpu/simd512
 import ./chunker
@@ -47,8 +46,21 @@ pub type Hasher {
   finished: List<Hashed> = [],
 }
 
-// Narrower vectors would be slower than hashing one chunk at a time.
-pub fn lanes_are_faster() -> Bool { Chip.vector_width() is :bytes64 }
+// That depends on the processor, so this times both ways, for under a millisecond. The digests are
+// the same either way. Taking each one's best time allows for interruptions and for warming up.
+pub fn lanes_are_faster() -> Bool {
+  chunk = [u8(0); 1024]
+  var hashers = [Hasher.new(false), Hasher.new(true)], best = [forever; 2]
+  for _ in 0..10 {
+    for way in 0..2 {
+      start = Clock.monotonic()
+      for lane in 0..lanes { hashers[way].add(u32(lane), chunk) }
+      best[way] = min(best[way], Clock.monotonic() - start)
+    }
+  }
+
+  best[1] < best[0]
+}
 
 pub fn Hasher.new(uses_lanes: Bool) -> Hasher {
   Hasher { uses_lanes, bytes: List.filled(if uses_lanes { lanes * lane_size } else { 0 }, u8(0)) }
@@ -110,7 +122,7 @@ fn Hasher.run_until_one_ends(edit self) {
 
 // Adds this many blocks of `bytes` to each lane's state, from where that lane starts.
 simd fn compress(edit state: [Row; 8], bytes: [u8], starts: [Size; lanes], blocks: Size) {
-  simd512.enable()
+  simd512.enable()  // Without this, each row would take two vectors.
   for block in 0..blocks {
     var by_lane = [[u32(0); 16]; lanes]
     for lane in 0..lanes {

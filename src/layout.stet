@@ -9,7 +9,6 @@
 //   strength 2   aabb   ccc.   ddde   PPPP   PPPP       P is parity, and . is padding
 //   strength 1   fffgg  hhhh.  iijjj  kkk..  PPPPP
 //   strength 0   llmmm  nnnn   ooopp  qqqqq  rrrs       no parity, and so no padding
-import hint
 import ./catalog { Catalog, Chunk }
 import ./chunker { ChunkSize }
 
@@ -130,7 +129,6 @@ pub fn Policy.classify(
   for at, chunk in chunks {
     var strength = by_list[chunk.dependents]
     if strength == undecided {
-      hint.cold_path()
       strength = u8(@strength(weights[chunk.dependents], first + at))
     }
 
@@ -215,7 +213,6 @@ pub fn deal(
     strength = strengths[at]
     middle = dealt[strength] + chunk.size / 2
     if middle >= share_ends[strength] {
-      hint.cold_path()
       drive = share_of(middle, totals[strength], drives - strength)
       current[strength] = u8(drive)
       share_ends[strength] = end_of_share(drive, totals[strength], drives - strength)

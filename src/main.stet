@@ -43,8 +43,9 @@ fn make_plan(folder: Path, options: PlanOptions) -> Text {
     fail Failure.bad_argument("--out would replace one of the inputs")
   }
 
+  tuning = scanning.Tuning.for_sample(files)
   Scanned { catalog, digests, bytes } = scanning.scan(
-    folder, entries, files,
+    folder, entries, files, tuning,
   ) catch scanning.NameOutsideFolder { release } {
     fail Failure.bad_content("{options.downloads}: \"{release}\" isn't a name inside the folder")
   }

@@ -168,26 +168,22 @@ fn drives_down(drives: DriveCount, failed_drives: [Int]) -> List<Bool> {
 }
 
 // The digests are a list for each page.
-pub data Contents { plan: Plan, roster: Roster, digests: List<List<Digest>> }
+pub data Contents { plan: Plan, digests: List<List<Digest>> }
 
 pub fn read_contents(source: Source) -> Contents {
   if source.is_in_first_format() {
-    (plan, roster, digests) = source.read_first_format()
-    return Contents {
-      plan,
-      roster,
-      digests: digests.chunks(pages.page_size).map(page => copy page),
-    }
+    (plan, _, digests) = source.read_first_format()
+    return Contents { plan, digests: digests.chunks(pages.page_size).map(page => copy page) }
   }
 
   front = Front.read(source)
-  Body { roster, kept, digests, .. } =
+  Body { kept, digests, .. } =
     front.read_body(source, drives_down(front.outline.drives, []), keeps_pages: true)
   Page { chunks, spans, starts } = pages.join(kept)
   catalog = Catalog.restore(front.downloads, chunks, spans, starts) else fail Unreadable.damaged
   plan = Plan.restore(catalog, front.outline.drives, front.budget, front.outline.policy)
     else fail Unreadable.damaged
-  Contents { plan, roster, digests }
+  Contents { plan, digests }
 }
 
 // A pipe can't be read in sections, so its bytes are kept.

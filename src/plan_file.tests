@@ -54,7 +54,7 @@ fn check_read_back(plan: Plan, source: Source, failures: [List<Int>]) {
   contents = read_contents(source)
   expect placements_of(contents.plan) == placements_of(plan)
   expect contents.plan.catalog.downloads == plan.catalog.downloads
-  expect contents.roster.names == roster_of(plan).names
+  expect read_survival(source, []).roster.names == roster_of(plan).names
   expect contents.digests.flatten() == List.filled_by(plan.catalog.chunks.size, made_up_digest)
   expect content_of(contents.plan) == content_of(plan)
 

@@ -16,6 +16,9 @@ const smallest_job = 1024 * 1024
 const largest_job = 16 * 1024 * 1024
 const jobs_for_each_core = 8
 
+// A smaller sample than this is hashed in less time than it takes to find the faster way.
+const worth_timing = 4 * 1024 * 1024
+
 // Opening a file takes about as long as scanning this many bytes.
 const cost_of_opening = 16 * 1024
 
@@ -59,20 +62,26 @@ pub fn survey(folder: Path, entries: [Entry]) -> List<io.Stat?> {
   )
 }
 
-// `files` is from `survey`. The result doesn't depend on `job_size`, or on the number of cores.
-pub fn scan(
-  folder: Path,
-  entries: [Entry],
-  take files: List<io.Stat?>,
-  job_size: Size? = none,
-) -> Scanned {
-  size = job_size else usual_job_size(files)
-  jobs = jobs_for(files, size)
+// Choices that affect only the speed.
+pub data Tuning { job_size: Size, uses_lanes: Bool }
+
+pub fn Tuning.for_sample(files: [io.Stat?]) -> Tuning {
+  jobs = cores.count() * jobs_for_each_core
+  share = files.sum(file => (cost_of_opening + (file?.size else 0)) / jobs)
+  Tuning {
+    job_size: share.clamp(smallest_job, largest_job),
+    uses_lanes: share >= worth_timing / jobs and hasher.lanes_are_faster(),
+  }
+}
+
+// `files` is from `survey`. The result doesn't depend on the tuning, or on the number of cores.
+pub fn scan(folder: Path, entries: [Entry], take files: List<io.Stat?>, tuning: Tuning) -> Scanned {
+  jobs = jobs_for(files, tuning.job_size)
   sample = Sample {
     folder,
     entries,
     fingerprinter: Fingerprinter.new(),
-    uses_lanes: hasher.lanes_are_faster(),
+    uses_lanes: tuning.uses_lanes,
   }
 
   with Index = ChunkIndex.new(), Idle = IdleScanners {} {
@@ -93,11 +102,6 @@ pub fn scan(
     (catalog, ids) = (take progress.builder).finish()
     Scanned { catalog, digests: Digests { by_id, ids }, bytes: progress.bytes }
   }
-}
-
-fn usual_job_size(files: [io.Stat?]) -> Size {
-  jobs = cores.count() * jobs_for_each_core
-  files.sum(file => (cost_of_opening + (file?.size else 0)) / jobs).clamp(smallest_job, largest_job)
 }
 
 fn jobs_for(take files: List<io.Stat?>, job_size: Size) -> List<Job> {

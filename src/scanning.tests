@@ -12,8 +12,11 @@ fn noise(seed: Int, size: Size) -> List<u8> {
   rng.bytes(size)
 }
 
-fn scanned(entries: [Entry], job_size: Size? = none) -> Catalog {
-  scan("samples", entries, survey("samples", entries), job_size).catalog
+fn scanned(entries: [Entry], job_size: Size = smallest_job) -> Catalog {
+  scan("samples", entries, survey("samples", entries), Tuning {
+    job_size,
+    uses_lanes: true,
+  }).catalog
 }
 
 data Row { digest: Digest, size: Int, weight: Int }
@@ -35,12 +38,12 @@ fn plain_rows(releases: [List<u8>]) -> List<Row> {
   rows.values()
 }
 
-fn check_against_plain(releases: [List<u8>], job_size: Size? = none) {
+fn check_against_plain(releases: [List<u8>], job_size: Size = smallest_job) {
   for at, content in releases { Fs.files["samples/r{at}"] = content }
   entries = List.filled_by(releases.size, at => Entry { release: "r{at}", downloads: 1 << at })
 
   Scanned { catalog, digests, bytes } =
-    scan("samples", entries, survey("samples", entries), job_size)
+    scan("samples", entries, survey("samples", entries), Tuning { job_size, uses_lanes: true })
   weights = weights_of(catalog)
   rows = List.filled_by(weights.size, at => {
     Row { digest: digests.of(at), size: catalog.chunks[at].size, weight: weights[at] }
@@ -80,7 +83,10 @@ test "a release that changes between its parts is refused" {
   entries = [Entry { release: "a", downloads: 1 }]
   files = survey("samples", entries)
   Fs.files["samples/a"] = noise(12, each(4999, 5001))
-  expect scan("samples", entries, files, job_size: 3000) fails io.Error { reason: :changed, .. }
+  expect scan("samples", entries, files, Tuning {
+    job_size: 3000,
+    uses_lanes: false,
+  }) fails io.Error { reason: :changed, .. }
 }
 
 test "of several releases that can't be read, the first is named" {

@@ -14,6 +14,12 @@ done
 head -c 300000000 /dev/urandom > in/large
 echo large,7 >> downloads.csv
 
+# Each of these is a single chunk, so its digest can be checked.
+for size in 1 55 56 64 2048; do
+  head -c $size /dev/urandom > "in/small$size"
+  echo "small$size,1" >> downloads.csv
+done
+
 budget=30000000
 "$PROGRAM" plan in --downloads downloads.csv --drives 12 --budget $budget -o plan > summary
 "$PROGRAM" chunks plan > chunks.csv
@@ -35,6 +41,13 @@ tail -n +2 chunks.csv | awk -F, -v budget=$budget -v total="$(cat in/* | wc -c)"
     for (s in bytes) if (s > 0) spent += 12 * height[s] - bytes[s]
     if (spent > budget || spent < budget - 12 * 65536) stop("spent " spent " of " budget)
   }'
+
+for digest in $(sha256sum in/small* | cut -d ' ' -f 1); do grep -q "^$digest," chunks.csv; done
+
+# The cores race to find shared chunks, and divide the large release, but the plan is the same.
+STET_CORES=1 "$PROGRAM" plan in --downloads downloads.csv --drives 12 --budget $budget \
+  -o alone > /dev/null
+cmp plan alone
 
 # The budget doesn't stretch to the large release, but it does to the most downloaded.
 "$PROGRAM" survivors plan 5 > report
