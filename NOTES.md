@@ -35,5 +35,9 @@
   listed only once, and files that aren't listed are ignored. An empty release always survives.
 - The downloads of all the releases have to add up to less than 2^63.
 - `plan` fails if a release changes while it's being read, or if `--out` is one of its inputs. It
-  replaces an earlier plan whole or not at all.
+  replaces an earlier plan whole or not at all. A large release is read in parts, and mustn't change
+  from when `plan` starts until its last part has been read.
+- The same sample gives the same plan, byte for byte, on any processor and any number of cores.
+- Plans are saved in the second file format, which earlier builds refuse. Those in the first format
+  still open, though `survivors` is slower on them.
 - A drive that's named twice to `survivors` counts as one failure.

@@ -58,29 +58,49 @@ The exit code is 0 for a report, even one with broken releases. It's 1 for a mis
 or a damaged plan, 2 for a wrong argument or a file that can't be read or saved, and 3 if the output
 couldn't be written.
 
-On four cores, 20,000 releases of 11 GB in all, with 600,000 distinct chunks, took 6 seconds and
-110 MB of memory to plan. `survivors` answered from their 26 MB plan in 0.06 seconds.
+## Speed
+`bench/make-load.py` makes 20,000 releases of 8.9 GB in all, with 2 GB in 210,000 distinct chunks,
+and `bench/time-load.sh` times a build on them. On four cores with AVX-512, and with the releases
+already in the system's cache:
+
+| Command | Time | Memory |
+|-|-|-|
+| `plan`, for 12 drives and 10% | 1.3 s | 38 MB |
+| `survivors`, from the 9 MB plan | 6 ms | 5 MB |
+| `chunks` | 40 ms | 22 MB |
+
+`plan` is quickest if a package's versions are listed together. With them shuffled, it takes about
+2 s.
+
+It takes the SHA-256 of each distinct chunk only once. It recognizes a repeat by comparing the
+bytes, or by a 128-bit fingerprint whose key is drawn at random for each run. Whatever the releases
+hold, the chance that it takes two given chunks for one is about 2^-90 at most.
 
 ## What's proved
-These hold for every plan, whether it was just made or read from a file:
+These hold for every plan that `plan` makes or `chunks` lists:
 - Its parity and padding together don't exceed its budget in bytes.
 - A chunk with greater download weight is never in a weaker class than one with less.
 - A chunk's weight is the sum of the downloads of the releases in its reference list, and no list
   has a release twice.
-- A release survives exactly when every chunk that lists it is on a working drive, or is in a class
-  that has enough working drives to rebuild it.
+
+For a plan that's held whole in memory, a release is found to survive exactly when every chunk that
+lists it is on a working drive, or is in a class that has enough working drives to rebuild it.
+`survivors` does that for a plan in the first file format. It reads any later one a page of chunks
+at a time. It then uses the same proved functions for a page's weights, strengths and lost chunks,
+but putting the pages together is only tested.
 
 The proofs are about calls that return, so they don't rule out a panic.
 
 ## What's only tested
-- Finding the chunks and filling in their reference lists, against plain versions. Chunks with the
-  same SHA-256 are taken to be the same.
+- Finding the chunks, their digests and their reference lists, against plain versions.
+- That reading a plan by pages gives the survivors, parity and padding of the whole plan.
 - That the rule for rebuilding is true of real parity. A test fills drives with Reed-Solomon
   stripes, measures them against the budget, and tries to recover each release after every possible
   failure of up to six drives.
-- That the budget is spent well. The choice of classes is a heuristic. Tests find it no worse than
-  giving all chunks one strength, and within 10% of an exhaustive search on small samples.
+- That the budget is spent well. The choice of classes is a heuristic. Tests find it the same as a
+  plain planner's, no worse than giving all chunks one strength, and within 10% of an exhaustive
+  search on small samples.
 - Reading the CSV file and the budget, saving and reading a plan, and printing the reports.
 
-Each time a plan is read, it's checked against its checksum and its budget, and refused if it fails
-or if its parts don't fit together.
+Each time a plan is read, all of it is checked against its checksum and its budget, and it's refused
+if it fails or if its parts don't fit together.

@@ -34,7 +34,11 @@ os.makedirs(f"{folder}/releases")
 with open(f"{folder}/downloads.csv", "w") as listing:
     print("release,downloads", file=listing)
     for package in range(packages):
-        own = rng.randbytes(large[package] * 10**6) if package in large else noise(50_000, 1_200_000)
+        if package in large:
+            own = rng.randbytes(large[package] * 10**6)
+        else:
+            own = noise(50_000, 1_200_000)
+
         bundled = rng.choices(libraries, popularity, k=rng.choice([0, 1, 1, 2, 2, 3]))
         content = bytearray(own[: len(own) // 2] + b"".join(bundled) + own[len(own) // 2 :])
         fame = 100 * rng.paretovariate(0.7)

@@ -1,7 +1,8 @@
 // A plan as it's saved. Its numbers are little-endian, and it has these sections:
 //
 //   front    a line that names the format, and then 64-bit numbers:
-//              the counts of releases, bytes of names, chunks and bars, the drives, budget and floor
+//              the counts of releases, bytes of names, chunks and bars
+//              the drives, the budget and the floor
 //              each bar's weight and position
 //              each release's downloads
 //              each page's counts of lists and spans, and its bytes in each class
