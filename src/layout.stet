@@ -9,6 +9,8 @@
 //   strength 2   aabb   ccc.   ddde   PPPP   PPPP       P is parity, and . is padding
 //   strength 1   fffgg  hhhh.  iijjj  kkk..  PPPPP
 //   strength 0   llmmm  nnnn   ooopp  qqqqq  rrrs       no parity, and so no padding
+part proofs/layout
+
 import ./catalog { Catalog, Chunk }
 import ./chunker { ChunkSize }
 
@@ -26,6 +28,9 @@ pub data Placement { size: ChunkSize, weight: Int, strength: u8, drive: u8 }
 
 // `loads` has the bytes of this class's chunks on each drive.
 pub data Class { strength: u8, bytes: Size, loads: List<Size> }
+
+// Some bytes of one class's chunks on one drive.
+pub data Share { strength: u8, drive: u8, bytes: Size }
 
 // Each of the catalog's chunks has a strength and a drive.
 pub data Layout { strengths: List<u8>, drives: List<u8> }
@@ -105,7 +110,7 @@ pub fn place(catalog: Catalog, drives: DriveCount, policy: Policy) -> Layout {
 
   (strengths, totals) = policy.classify(catalog.chunks, catalog.list_weights, 0)
   dealt: List<Size> = List.filled(totals.size, 0)
-  placed = deal(catalog.chunks, strengths, dealt, totals, drives, (_, _, _) => {})
+  (placed, _) = deal(catalog.chunks, strengths, dealt, totals, drives)
   Layout { strengths, drives: placed }
 }
 
@@ -122,6 +127,10 @@ pub fn Policy.classify(
   claim every at, chunk in chunks {
     chunk.dependents < weights.size
       and result.0[at] == @strength(weights[chunk.dependents], first + at)
+  }
+
+  claim every strength, total in result.1 {
+    total == bytes_in(chunks, result.0, chunks.size, strength)
   }
 
   by_list = @strengths_by_weight(weights)
@@ -184,46 +193,179 @@ simd fn Policy.strengths_by_weight(self, weights: [Int]) -> List<u8> {
 // Each class is dealt out in equal runs, in the catalog's order. That keeps a release's chunks
 // together, so a failed drive takes much of a few releases and not a little of all of them. A chunk
 // goes to the drive whose share has its middle byte.
-//
-// This returns the drives of some of the catalog's chunks, given each class's bytes before them and
-// in all. Whenever a class comes to a drive, `on_cut` gets its strength, the drive and the offset.
+pub spec fn drive_for(offset: Int, size: Int, total: Int, shares: Int) -> Int {
+  if total > 0 { (offset + size / 2) * shares / total } else { 0 }
+}
+
+// The bytes that a class has among the chunks before `end`.
+pub spec fn bytes_in(chunks: [Chunk], strengths: [u8], end: Int, strength: Int) -> Int {
+  claim result >= 0
+
+  if not 0 < end <= chunks.size { return 0 }
+  bytes_in(chunks, strengths, end - 1, strength)
+    + if strengths.get(end - 1) == strength { chunks[end - 1].size } else { 0 }
+}
+
+// Those of them that are on one drive.
+pub spec fn bytes_on(
+  chunks: [Chunk],
+  strengths: [u8],
+  drives: [Int],
+  end: Int,
+  strength: Int,
+  drive: Int,
+) -> Int {
+  if not 0 < end <= chunks.size { return 0 }
+  is_there = strengths.get(end - 1) == strength and drives.get(end - 1) == drive
+  bytes_on(chunks, strengths, drives, end - 1, strength, drive)
+    + if is_there { chunks[end - 1].size } else { 0 }
+}
+
+// The drives of some of the catalog's chunks, given each class's bytes before them and in all.
+pub spec fn drives_for(
+  chunks: [Chunk],
+  strengths: [u8],
+  before: [Size],
+  totals: [Size],
+  drives: Int,
+) -> [Int] {
+  claim result.size == chunks.size
+
+  range_list(0, chunks.size).map(at => {
+    strength = strengths.get(at) else 0
+    offset = (before.get(strength) else 0) + bytes_in(chunks, strengths, at, strength)
+    drive_for(offset, chunks[at].size, totals.get(strength) else 0, drives - strength)
+  })
+}
+
+pub spec fn share_bytes(shares: [Share], strength: Int, drive: Int) -> Int {
+  shares.sum(share => if share.strength == strength and share.drive == drive {
+    share.bytes
+  } else {
+    0
+  })
+}
+
+// Returns each chunk's drive, and what they all add to each drive.
 pub fn deal(
   chunks: [Chunk],
   strengths: [u8],
   before: [Size],
   totals: [Size],
   drives: DriveCount,
-  on_cut: fn(u8, u8, Size),
-) -> List<u8> {
-  require strengths.size == chunks.size
-  claim result.size == chunks.size
-  claim every at, drive in result { drive + strengths[at] < drives }
+) -> (List<u8>, List<Share>) {
+  require strengths.size == chunks.size, before.size == totals.size, totals.size <= 256
+  spec wanted = drives_for(chunks, strengths, before, totals, drives)
+  claim result.0.size == chunks.size
+  claim every at, drive in result.0 { drive == wanted[at] and drive + strengths[at] < drives }
+  claim every strength in 0..256 {
+    every drive in 0..256 {
+      share_bytes(result.1, strength, drive)
+        == bytes_on(chunks, strengths, wanted, chunks.size, strength, drive)
+    }
+  }
 
-  var placed = List.filled(chunks.size, u8(0))
+  var placed = List.filled(chunks.size, u8(0)), shares = List<Share>()
   var dealt = [0; 256], current = [u8(0); 256], share_ends = [0; 256]
   for strength, bytes in before { dealt[strength] = bytes }
 
+  // Where each class came to its current drive.
+  var share_starts = copy dealt
   for at, chunk in chunks {
     invariant every strength in 0..256 {
-      share_ends[strength] == 0 or current[strength] + strength < drives
+      0 <= share_starts[strength] <= dealt[strength]
+        and dealt[strength]
+          == (before.get(strength) else 0) + bytes_in(chunks, strengths, at, strength)
     }
 
-    invariant every strength in 0..256 { dealt[strength] >= 0 }
+    invariant every strength in 0..256 {
+      if share_ends[strength] == 0 {
+        share_starts[strength] == dealt[strength]
+      } else {
+        strength < totals.size
+          and current[strength] + strength < drives
+          and is_in_share(
+            dealt[strength],
+            share_ends[strength],
+            current[strength],
+            totals[strength],
+            drives - strength,
+          )
+      }
+    }
+
+    invariant every earlier in 0..at {
+      placed[earlier] == wanted[earlier] and placed[earlier] + strengths[earlier] < drives
+    }
+
+    invariant every strength in 0..256 {
+      every drive in 0..256 {
+        bytes_on(chunks, strengths, wanted, at, strength, drive)
+          == share_bytes(shares, strength, drive)
+            + if current[strength] == drive { dealt[strength] - share_starts[strength] } else { 0 }
+      }
+    }
 
     strength = strengths[at]
     middle = dealt[strength] + chunk.size / 2
     if middle >= share_ends[strength] {
+      shares.push(Share {
+        strength,
+        drive: current[strength],
+        bytes: dealt[strength] - share_starts[strength],
+      })
+
       drive = share_of(middle, totals[strength], drives - strength)
       current[strength] = u8(drive)
+      share_starts[strength] = dealt[strength]
       share_ends[strength] = end_of_share(drive, totals[strength], drives - strength)
-      on_cut(strength, u8(drive), dealt[strength])
     }
 
+    prove current[strength]
+        == drive_for(dealt[strength], chunk.size, totals[strength], drives - strength) by {
+      if middle < share_ends[strength] {
+        stays_in_share(
+          dealt[strength],
+          chunk.size,
+          share_ends[strength],
+          current[strength],
+          totals[strength],
+          drives - strength,
+        )
+      }
+    }
+
+    prove current[strength] == wanted[at]
     dealt[strength] += chunk.size
     placed[at] = current[strength]
   }
 
-  placed
+  for strength in 0..totals.size {
+    invariant every other in 0..256 {
+      every drive in 0..256 {
+        bytes_on(chunks, strengths, wanted, chunks.size, other, drive)
+          == share_bytes(shares, other, drive)
+            + if other >= strength and current[other] == drive {
+              dealt[other] - share_starts[other]
+            } else {
+              0
+            }
+      }
+    }
+
+    shares.push(Share {
+      strength: u8(strength),
+      drive: current[strength],
+      bytes: dealt[strength] - share_starts[strength],
+    })
+  }
+
+  (placed, shares)
+}
+
+// Whether all the bytes from `offset` up to `end` are in this share.
+spec fn is_in_share(offset: Int, end: Int, share: Int, total: Int, shares: Int) -> Bool {
+  total > 0 and share * total <= offset * shares and (end - 1) * shares < (share + 1) * total
 }
 
 // Returns which of the equal shares of `total` bytes has the byte at `offset`.
@@ -290,9 +432,4 @@ pub fn Layout.overhead(self, catalog: Catalog, drives: DriveCount) -> Int {
   }
 
   total
-}
-
-pub proof fn no_parity_takes_no_space(placements: [Placement], drives: Int) {
-  require every chunk in placements { chunk.strength == 0 }
-  claim extra_space(placements, drives) == 0
 }

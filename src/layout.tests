@@ -81,3 +81,25 @@ test "no drive's share is more than one chunk above the average" (
   expect class.loads[data_drives..] == [0, 0] and class.padding() >= 0
   expect placements.map(chunk => chunk.drive).is_sorted()
 }
+
+test "dealing in two goes gives the same drives, and shares that add up to the loads" (
+  pairs: List<(ChunkSize, Small)>,
+  cut: u8,
+) {
+  policy = Policy { floor: 0, bars: [Bar { weight: 3, position: 2 }] }
+  demands = pairs.map(((size, weight)) => Demand { size, weight })
+  expected = plain.place(demands, 4, policy)
+  chunks = catalog_with(demands).chunks
+  strengths = expected.map(chunk => chunk.strength)
+  totals = plain.classes(expected, 4).map(class => class.bytes)
+
+  middle = cut % (chunks.size + 1)
+  before = plain.classes(expected[..middle], 4).map(class => class.bytes)
+  first = deal(chunks[..middle], strengths[..middle], [0; 4], totals, 4)
+  second = deal(chunks[middle..], strengths[middle..], before, totals, 4)
+  expect first.0 + second.0 == expected.map(chunk => chunk.drive)
+
+  var loads: List<List<Size>> = List.filled(4, [0, 0, 0, 0])
+  for share in first.1 + second.1 { loads[share.strength][share.drive] += share.bytes }
+  expect loads == plain.classes(expected, 4).map(class => copy class.loads)
+}

@@ -4,7 +4,7 @@
 // each page has in each class. So any core can lay out any page, in memory that stays in its cache.
 // Each page then has to agree with what was said of it.
 import ./catalog { Catalog, Chunk }
-import ./layout { Class, DriveCount, Policy }
+import ./layout { Class, DriveCount, Policy, Share }
 import ./plan { Plan, lists_of_lost_chunks }
 import ./references { ListId, ReferenceLists, RunningTotals, Span }
 
@@ -23,11 +23,8 @@ pub data Outline {
   dealt: List<List<Size>>,
 }
 
-// From this offset in a class, its chunks go to this drive.
-pub data Cut { strength: u8, drive: u8, offset: Size }
-
 // `lost` has the releases that depend on a lost chunk.
-pub data Findings { cuts: List<Cut>, lost: List<Span> }
+pub data Findings { shares: List<Share>, lost: List<Span> }
 
 pub fn page_count(chunks: Size) -> Size { chunks.ceil_div(page_size) }
 
@@ -83,41 +80,31 @@ pub fn Page.inspect(take self, outline: Outline, number: Size, is_down: [Bool]) 
     if start + bytes[strength] != after[strength] { return none }
   }
 
-  var cuts = List<Cut>(), lost = List<Span>()
-  drives = layout.deal(
-    chunks,
-    strengths,
-    before,
-    outline.totals(),
-    outline.drives,
-    (strength, drive, offset) => { cuts.push(Cut { strength, drive, offset }) },
-  )
+  (drives, shares) = layout.deal(chunks, strengths, before, outline.totals(), outline.drives)
+
+  var lost = List<Span>()
 
   // A page is on only a few drives, so most have nothing to lose.
   failures = is_down.count(down => down)
-  if cuts.any(cut => is_down[cut.drive] and failures > cut.strength) {
+  if shares.any(share => share.bytes > 0 and is_down[share.drive] and failures > share.strength) {
     for list, is_lost in lists_of_lost_chunks(chunks, strengths, drives, lists.count(), is_down) {
       if is_lost { lost.extend(lists.spans_of(list)) }
     }
   }
 
-  Findings { cuts, lost }
+  Findings { shares, lost }
 }
 
 fn Outline.totals(self) -> [Size] { @dealt[@dealt.size - 1] }
 
 // Takes the findings of all the pages, in order.
 pub fn Outline.classes(self, findings: [Findings]) -> List<Class> {
-  var ends = copy @totals()
-  var classes = List.filled_by(ends.size, strength => {
-    Class { strength: u8(strength), bytes: ends[strength], loads: List.filled(@drives, 0) }
+  var classes = List.filled_by(@totals().size, strength => {
+    Class { strength: u8(strength), bytes: @totals()[strength], loads: List.filled(@drives, 0) }
   })
 
-  for found in reverse findings {
-    for cut in reverse found.cuts {
-      classes[cut.strength].loads[cut.drive] += ends[cut.strength] - cut.offset
-      ends[cut.strength] = cut.offset
-    }
+  for found in findings {
+    for share in found.shares { classes[share.strength].loads[share.drive] += share.bytes }
   }
 
   classes
