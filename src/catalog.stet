@@ -29,10 +29,6 @@ fn Catalog.new(
   if not have_lists(chunks, lists) { return none }
   running = try RunningTotals.of(downloads)
   list_weights = lists.totals(running)
-  prove every list in 0..lists.count() {
-    list_weights[list] == lists.members(list).sum(span => downloads_in(span, downloads))
-  }
-
   Catalog { downloads, chunks, lists, list_weights }
 }
 
@@ -58,15 +54,7 @@ pub simd fn have_lists(chunks: [Chunk], lists: ReferenceLists) -> Bool {
 
 // The downloads that losing this chunk would break.
 pub spec fn Catalog.weight(self, chunk: Chunk) -> Int {
-  @lists.members(chunk.dependents).sum(span => downloads_in(span, @downloads))
-}
-
-pub spec fn downloads_in(span: Span, downloads: [Downloads]) -> Int {
-  if span.first <= span.last < downloads.size {
-    downloads[span.first..span.last + 1].sum()
-  } else {
-    0
-  }
+  references.total_of(@lists.members(chunk.dependents), @downloads)
 }
 
 pub fn Catalog.weight_at(self, position: Size) -> Int {

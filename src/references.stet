@@ -3,6 +3,8 @@
 // A chunk tends to last through consecutive versions of a package, so a list is made of spans of
 // releases, and any number of chunks can share one list. A question about all the lists takes one
 // pass over the spans, however many references they stand for.
+part proofs/references
+
 import splitmix
 
 // Releases are numbered from 0, in the order that they're added. So are lists.
@@ -68,15 +70,26 @@ pub fn ReferenceLists.restore(
   ReferenceLists { spans, starts, release_count }
 }
 
+// The amounts of the releases that are in any of the spans, each counted once.
+pub spec fn total_of(spans: [Span], amounts: [Amount]) -> Int {
+  opaque
+
+  range_list(0, amounts.size).sum(release => {
+    if includes(spans, release) { amounts[release] } else { 0 }
+  })
+}
+
 // An amount for each release, kept so that a span's total takes one subtraction.
-pub type RunningTotals { pub readonly before: List<Int> }
+pub type RunningTotals {
+  pub readonly before: List<Int>,
+  pub readonly amounts: ProofOnly<List<Amount>>,
+}
+  claim @before.size == @amounts.size + 1
+    and every release, total in @before { total == @amounts[..release].sum() }
 
 // Returns none if they add up to more than an Int.
 pub fn RunningTotals.of(amounts: [Amount]) -> RunningTotals? {
-  claim if result is some(totals) {
-    totals.before.size == amounts.size + 1
-      and every release, total in totals.before { total == amounts[..release].sum() }
-  }
+  claim if result is some(totals) { totals.amounts == amounts }
 
   var before = List.filled(amounts.size + 1, 0), total = 0
   for release, amount in amounts {
@@ -84,23 +97,25 @@ pub fn RunningTotals.of(amounts: [Amount]) -> RunningTotals? {
     before[release + 1] = total
   }
 
-  RunningTotals { before }
+  RunningTotals { before, amounts: proof_only(amounts) }
 }
 
 pub fn RunningTotals.count(self) -> Size { @before.size - 1 }
 
-pub spec fn RunningTotals.total_in(self, span: Span) -> Int {
-  (@before.get(span.last + 1) else 0) - (@before.get(span.first) else 0)
-}
-
 // Returns, for each list, the sum of its releases' amounts.
-pub fn ReferenceLists.totals(self, amounts: RunningTotals) -> List<Int> {
-  require amounts.before.size == @release_count + 1
+pub fn ReferenceLists.totals(self, running: RunningTotals) -> List<Int> {
+  require running.before.size == @release_count + 1
   claim result.size == @count()
-  claim every list, total in result { total == @members(list).sum(span => amounts.total_in(span)) }
+  claim every list, total in result { total == total_of(@members(list), running.amounts) }
+
+  prove every list in 0..@count() {
+    @members(list).sum(span => running.total_in(span)) == total_of(@members(list), running.amounts)
+  } by {
+    spans_add_up(@members(list), running)
+  }
 
   List.filled_by(@count(), list => {
-    @spans_of(list).sum(span => amounts.before[Int(span.last) + 1] - amounts.before[span.first])
+    @spans_of(list).sum(span => running.before[Int(span.last) + 1] - running.before[span.first])
   })
 }
 

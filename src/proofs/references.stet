@@ -1,0 +1,60 @@
+// Lemmas about reference lists.
+part of references
+
+spec fn RunningTotals.total_in(self, span: Span) -> Int {
+  (@before.get(span.last + 1) else 0) - (@before.get(span.first) else 0)
+}
+
+// What `total_of` has counted by the time that it comes to `end`.
+spec fn total_before(spans: [Span], amounts: [Amount], end: Int) -> Int {
+  if not 0 < end <= amounts.size { return 0 }
+  total_before(spans, amounts, end - 1)
+    + if includes(spans, end - 1) { amounts[end - 1] } else { 0 }
+}
+
+proof fn total_before_is_a_sum(spans: [Span], amounts: [Amount], end: Int) {
+  require 0 <= end <= amounts.size
+  claim total_before(spans, amounts, end) == range_list(0, end).sum(release => {
+    if includes(spans, release) { amounts.get(release) else 0 } else { 0 }
+  })
+}
+
+proof fn earlier_spans_end_first(spans: [Span], release_count: Int, at: Int) {
+  require is_ascending(spans, release_count), 0 <= at < spans.size
+  claim every earlier in 0..at { spans[earlier].last < spans[at].first }
+
+  if at > 0 { earlier_spans_end_first(spans, release_count, at - 1) }
+}
+
+proof fn one_more_span(spans: [Span], next: Span, amounts: [Amount], end: Int) {
+  require 0 <= end <= amounts.size, next.first <= next.last
+  require every span in spans { span.last < next.first }
+  claim total_before(spans + [next], amounts, end)
+    == total_before(spans, amounts, end)
+      + amounts[..min(end, next.last + 1)].sum()
+      - amounts[..min(end, next.first)].sum()
+
+  if end > 0 {
+    one_more_span(spans, next, amounts, end - 1)
+    prove includes(spans + [next], end - 1)
+      == (includes(spans, end - 1) or next.first <= end - 1 <= next.last)
+  }
+}
+
+// Spans that ascend don't overlap, so adding up their totals counts no release twice.
+proof fn spans_add_up(spans: [Span], running: RunningTotals) {
+  require is_ascending(spans, running.amounts.size)
+  claim spans.sum(span => running.total_in(span)) == total_of(spans, running.amounts)
+  decreases spans.size
+
+  count = running.amounts.size
+  total_before_is_a_sum(spans, running.amounts, count)
+  if spans.last() is some(last) {
+    earlier = spans[..spans.size - 1]
+    earlier_spans_end_first(spans, count, earlier.size)
+    spans_add_up(earlier, running)
+    total_before_is_a_sum(earlier, running.amounts, count)
+    one_more_span(earlier, last, running.amounts, count)
+    prove earlier + [last] == spans
+  }
+}
