@@ -11,8 +11,8 @@
 //   strength 0   llmmm  nnnn   ooopp  qqqqq  rrrs       no parity, and so no padding
 part proofs/layout
 
+import ./blueprint
 import ./catalog { Catalog, Chunk }
-import ./chunker { ChunkSize }
 
 // A Reed-Solomon code over bytes can't span more drives than this.
 pub type DriveCount = Int where 1 <= it <= 256
@@ -24,7 +24,7 @@ pub data Bar { weight: Int, position: Size }
 pub data Policy { floor: u8, bars: List<Bar> = [] }
 
 // All that the rules say about a chunk.
-pub data Placement { size: ChunkSize, weight: Int, strength: u8, drive: u8 }
+pub spec data Placement { size: Int, weight: Int, strength: Int, drive: Int }
 
 // `loads` has the bytes of this class's chunks on each drive.
 pub data Class { strength: u8, bytes: Size, loads: List<Size> }
@@ -94,7 +94,18 @@ fn Bar.is_cleared(self, weight: Int, position: Int) -> Bool {
   weight > @weight or (weight == @weight and position <= @position)
 }
 
+pub spec fn strength_for(floor: Int, bars: [Bar], weight: Int, position: Int) -> Int {
+  claim floor <= result <= floor + bars.size
+
+  missed = bars.find_where(
+    bar => weight < bar.weight or (weight == bar.weight and position > bar.position)
+  )
+  floor + (missed else bars.size)
+}
+
 fn Policy.strength(self, weight: Int, position: Int) -> Size {
+  claim result == strength_for(@floor, @bars, weight, position)
+
   @floor + (@bars.find_where(bar => not bar.is_cleared(weight, position)) else @bars.size)
 }
 
@@ -102,6 +113,7 @@ fn Policy.strength(self, weight: Int, position: Int) -> Size {
 pub fn place(catalog: Catalog, drives: DriveCount, policy: Policy) -> Layout {
   require policy.suits(drives)
   claim result.strengths.size == catalog.chunks.size and result.drives.size == catalog.chunks.size
+  claim result.placements(catalog) == blueprint.of(catalog, drives, policy).placements()
   claim heavier_is_never_weaker(result.placements(catalog))
   claim every chunk in result.placements(catalog) { chunk.strength <= policy.top() }
 
@@ -111,6 +123,23 @@ pub fn place(catalog: Catalog, drives: DriveCount, policy: Policy) -> Layout {
   (strengths, totals) = policy.classify(catalog.chunks, catalog.list_weights, 0)
   dealt: List<Size> = List.filled(totals.size, 0)
   (placed, _) = deal(catalog.chunks, strengths, dealt, totals, drives)
+
+  spec whole = blueprint.of(catalog, drives, policy)
+  proof {
+    prove every at in 0..strengths.size { strengths[at] == whole.strength(at) } by {
+      unfold whole.strength(at)
+    }
+
+    prove whole.has_run(0, catalog.chunks, strengths)
+    prove every strength, total in totals {
+      total == whole.bytes_before(strengths.size, strength)
+    } by {
+      blueprint.run_has_bytes(whole, 0, catalog.chunks, strengths, strengths.size, strength)
+    }
+
+    blueprint.run_has_drives(whole, 0, catalog.chunks, strengths, dealt, totals)
+  }
+
   Layout { strengths, drives: placed }
 }
 
@@ -126,7 +155,7 @@ pub fn Policy.classify(
   claim result.0.size == chunks.size and result.1.size == @top() + 1
   claim every at, chunk in chunks {
     chunk.dependents < weights.size
-      and result.0[at] == @strength(weights[chunk.dependents], first + at)
+      and result.0[at] == strength_for(@floor, @bars, weights[chunk.dependents], first + at)
   }
 
   claim every strength, total in result.1 {

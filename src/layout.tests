@@ -1,3 +1,4 @@
+import ./chunker { ChunkSize }
 import ./plain { Demand }
 import ./samples { catalog_with, placements_in }
 
@@ -8,7 +9,7 @@ fn demands_of(pairs: [(ChunkSize, Int)]) -> List<Demand> {
 }
 
 // Checks that the layout is the plain one, class for class.
-fn placed(demands: [Demand], drives: DriveCount, policy: Policy) -> List<Placement> {
+fn placed(demands: [Demand], drives: DriveCount, policy: Policy) -> List<plain.Placement> {
   catalog = catalog_with(demands)
   found = place(catalog, drives, policy)
   placements = placements_in(catalog, found)

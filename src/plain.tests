@@ -1,10 +1,12 @@
 // The plain way to lay chunks out and to choose a policy, which takes each chunk by itself. The
 // program has to give exactly these answers.
 import ./chunker { ChunkSize }
-import ./layout { Bar, Class, DriveCount, Placement, Policy }
+import ./layout { Bar, Class, DriveCount, Policy }
 
 // What has to be known of a chunk to protect it.
 pub data Demand { size: ChunkSize, weight: Int }
+
+pub data Placement { size: ChunkSize, weight: Int, strength: u8, drive: u8 }
 
 fn strength_of(policy: Policy, weight: Int, position: Size) -> Size {
   missed = policy.bars.find_where(bar => {

@@ -1,4 +1,5 @@
 // A catalog with a place for each chunk, and what survives in it when drives fail.
+import ./blueprint { Blueprint, can_be_read_or_rebuilt }
 import ./catalog { Catalog, Chunk }
 import ./layout { DriveCount, Layout, Placement, Policy, extra_space, heavier_is_never_weaker }
 import ./planner
@@ -16,9 +17,12 @@ pub type Plan {
   claim every chunk in @layout.placements(@catalog) { chunk.drive + chunk.strength < @drives }
   claim extra_space(@layout.placements(@catalog), @drives) <= @budget
   claim heavier_is_never_weaker(@layout.placements(@catalog))
+  claim @layout.placements(@catalog) == blueprint.of(@catalog, @drives, @policy).placements()
+
+pub spec fn Plan.blueprint(self) -> Blueprint { blueprint.of(@catalog, @drives, @policy) }
 
 pub fn Plan.new(take catalog: Catalog, drives: DriveCount, budget: Size) -> Plan {
-  claim result.budget == budget and result.drives == drives
+  claim result.budget == budget and result.drives == drives and result.catalog == catalog
 
   (policy, placed) = planner.choose(catalog, drives, budget)
   Plan { catalog, drives, budget, policy, layout: placed }
@@ -31,17 +35,15 @@ pub fn Plan.restore(
   budget: Size,
   take policy: Policy,
 ) -> Plan? {
+  claim if result is some(plan) {
+    plan.blueprint() == blueprint.of(catalog, drives, policy) and plan.budget == budget
+  }
+
   if not policy.suits(drives) { return none }
   placed = layout.place(catalog, drives, policy)
   if placed.overhead(catalog, drives) > budget { return none }
 
   Plan { catalog, drives, budget, policy, layout: placed }
-}
-
-// A chunk can be read if its drive works. It can be rebuilt if as many drives work as its stripe
-// has drives of data, since any that many determine the rest.
-pub spec fn can_be_read_or_rebuilt(strength: Int, drive: Int, is_down: [Bool]) -> Bool {
-  is_down.get(drive) == false or is_down.count(down => not down) >= is_down.size - strength
 }
 
 // Returns, for each release, whether it survives the failure of the drives that are down.
@@ -55,6 +57,8 @@ pub fn Plan.survivors(self, is_down: [Bool]) -> List<Bool> {
       }
     }
   }
+
+  claim every release, survives in result { survives == @blueprint().survives(release, is_down) }
 
   // No release is given up for lost while all the drives work.
   claim if not is_down.has(true) { result.all(survives => survives) }

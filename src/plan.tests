@@ -1,5 +1,6 @@
 import random
 import ./erasure
+import ./plain
 import ./samples { ChunkName, Sample, catalog_of, names_in, piece_named, placements_of }
 
 type SmallBudget = Int where 0 <= it <= 400
@@ -43,7 +44,7 @@ fn content_of(name: ChunkName) -> List<u8> {
 
 // What a store that followed the plan would hold: a stripe for each strength, and for each chunk
 // its place and its offset there.
-data Store { stripes: List<List<List<u8>>>, index: Map<Int, (Placement, Size)> }
+data Store { stripes: List<List<List<u8>>>, index: Map<Int, (plain.Placement, Size)> }
 
 fn Store.new(plan: Plan, names: [ChunkName]) -> Store {
   var store = Store { stripes: [], index: Map() }

@@ -3,6 +3,7 @@
 // The ranking proposes policies, in floating point and without regard to padding, and the forecast
 // says which would fit. The best is then laid out, and only its real overhead decides.
 import parallel
+import ./blueprint
 import ./catalog { Catalog }
 import ./forecast { Forecast }
 import ./layout { DriveCount, Layout, Policy, extra_space, heavier_is_never_weaker }
@@ -18,6 +19,7 @@ pub fn choose(catalog: Catalog, drives: DriveCount, budget: Size) -> (Policy, La
   claim result.1.strengths.size == catalog.chunks.size
     and result.1.drives.size == catalog.chunks.size
   claim every chunk in result.1.placements(catalog) { chunk.drive + chunk.strength < drives }
+  claim result.1.placements(catalog) == blueprint.of(catalog, drives, result.0).placements()
   claim heavier_is_never_weaker(result.1.placements(catalog))
   claim extra_space(result.1.placements(catalog), drives) <= budget
 

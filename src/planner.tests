@@ -1,6 +1,6 @@
 import random
-import ./layout { Bar, Placement }
-import ./plain { Demand }
+import ./layout { Bar }
+import ./plain { Demand, Placement }
 import ./samples { catalog_with, placements_in }
 
 type Drives = Int where 1 <= it <= 7

@@ -1,7 +1,7 @@
 // Made-up releases for tests, in which a chunk is just a small number.
 import ./catalog { Builder, Catalog, Piece }
-import ./layout { Layout, Placement }
-import ./plain { Demand }
+import ./layout { Layout }
+import ./plain { Demand, Placement }
 import ./plan { Plan }
 
 // There are few of these, so that generated releases often share one.
