@@ -3,10 +3,13 @@
 // A page has its own copy of the reference lists that it needs, and the plan says how many bytes
 // each page has in each class. So any core can lay out any page, in memory that stays in its cache.
 // Each page then has to agree with what was said of it.
+part proofs/pages
+
+import ./blueprint { Blueprint, Listed, can_be_read_or_rebuilt }
 import ./catalog { Catalog, Chunk }
 import ./layout { Class, DriveCount, Policy, Share }
 import ./plan { Plan, lists_of_lost_chunks }
-import ./references { ListId, ReferenceLists, RunningTotals, Span }
+import ./references { ListId, ReferenceLists, RunningTotals, Span, includes }
 
 // Every page but the last has this many chunks.
 pub const page_size = 2048
@@ -31,6 +34,29 @@ pub fn page_count(chunks: Size) -> Size { chunks.ceil_div(page_size) }
 // The positions in the catalog at which a page starts and ends.
 pub fn bounds_of(number: Size, chunks: Size) -> (Size, Size) {
   (number * page_size, min((number + 1) * page_size, chunks))
+}
+
+// The blueprint's chunks that are on this page.
+pub spec fn page_of(whole: Blueprint, number: Int) -> [Listed] {
+  whole.chunks[start_of(whole, number)..start_of(whole, number + 1)]
+}
+
+pub spec fn start_of(whole: Blueprint, number: Int) -> Int {
+  (number * page_size).clamp(0, whole.chunks.size)
+}
+
+pub spec fn Page.listed(self) -> [Listed] { blueprint.listed(@chunks, @spans, @starts) }
+
+// This takes nothing in `dealt` on trust, apart from its shape and the zeros that it starts with.
+pub spec fn Outline.is_of(self, whole: Blueprint) -> Bool {
+  @drives == whole.drives
+    and @policy.floor == whole.floor
+    and @policy.bars == whole.bars
+    and whole.floor + whole.bars.size < whole.drives
+    and @downloads.amounts == whole.downloads
+    and @dealt.size == whole.chunks.size.ceil_div(page_size) + 1
+    and (every row in @dealt { row.size == whole.floor + whole.bars.size + 1 })
+    and every bytes in @dealt[0] { bytes == 0 }
 }
 
 pub fn Page.of(catalog: Catalog, number: Size) -> Page {
@@ -67,8 +93,54 @@ pub fn class_bytes(plan: Plan, number: Size) -> List<Size> {
   bytes
 }
 
+// Whether these are one page's findings. Its bytes in each class are as the outline says. If the
+// outline is right about the other pages too, then its shares and its losses are the blueprint's.
+pub spec fn Outline.has_found(
+  self,
+  found: Findings,
+  whole: Blueprint,
+  number: Int,
+  is_down: [Bool],
+) -> Bool {
+  opaque
+
+  if not (@is_of(whole) and 0 <= number < @dealt.size - 1) { return false }
+  (first, end) = (start_of(whole, number), start_of(whole, number + 1))
+  (before, after) = (@dealt[number], @dealt[number + 1])
+  (every strength in 0..before.size {
+    after[strength] - before[strength]
+      == whole.bytes_before(end, strength) - whole.bytes_before(first, strength)
+  })
+    and if whole.has_dealt(first, before)
+        and whole.has_dealt(whole.chunks.size, @dealt[@dealt.size - 1]) {
+          whole.has_shares(first, end, found.shares)
+            and whole.has_losses(first, end, found.lost, is_down)
+        }
+}
+
+pub spec fn Outline.has_found_all(
+  self,
+  findings: [Findings],
+  whole: Blueprint,
+  is_down: [Bool],
+) -> Bool {
+  @is_of(whole)
+    and findings.size == @dealt.size - 1
+    and every number, found in findings { @has_found(found, whole, number, is_down) }
+}
+
 // Returns none if the page's parts don't fit together, or don't fit the outline.
 pub fn Page.inspect(take self, outline: Outline, number: Size, is_down: [Bool]) -> Findings? {
+  require is_down.size == outline.drives
+  claim every whole: Blueprint {
+    if result is some(found)
+        and outline.is_of(whole)
+        and (old self).listed() == page_of(whole, number) {
+      outline.has_found(found, whole, number, is_down)
+    }
+  }
+
+  spec on_page = @listed()
   Page { chunks, spans, starts } = take self
   lists = try ReferenceLists.restore(spans, starts, outline.downloads.count())
   if not catalog.have_lists(chunks, lists) { return none }
@@ -81,18 +153,41 @@ pub fn Page.inspect(take self, outline: Outline, number: Size, is_down: [Bool]) 
   }
 
   (drives, shares) = layout.deal(chunks, strengths, before, outline.totals(), outline.drives)
-
-  var lost = List<Span>()
+  spec wanted = layout.drives_for(chunks, strengths, before, outline.totals(), outline.drives)
 
   // A page is on only a few drives, so most have nothing to lose.
   failures = is_down.count(down => down)
-  if shares.any(share => share.bytes > 0 and is_down[share.drive] and failures > share.strength) {
-    for list, is_lost in lists_of_lost_chunks(chunks, strengths, drives, lists.count(), is_down) {
-      if is_lost { lost.extend(lists.spans_of(list)) }
-    }
+  may_lose =
+    shares.any(share => share.bytes > 0 and is_down[share.drive] and failures > share.strength)
+  prove every at in 0..chunks.size {
+    may_lose or can_be_read_or_rebuilt(strengths[at], drives[at], is_down)
+  } by {
+    layout.chunk_is_in_a_share(chunks, strengths, wanted, shares, at)
   }
 
-  Findings { shares, lost }
+  lost = if may_lose {
+    lists.spans_of_marked(lists_of_lost_chunks(chunks, strengths, drives, lists.count(), is_down))
+  } else {
+    []
+  }
+
+  prove every at in 0..chunks.size {
+    on_page[at].size == chunks[at].size
+      and on_page[at].releases == lists.members(chunks[at].dependents)
+  }
+
+  prove is_what_breaks(lost, on_page, strengths, wanted, outline.downloads.count(), is_down)
+  prove is_classified(on_page, chunks, strengths, outline, number * page_size)
+  found = Findings { shares, lost }
+  prove every whole: Blueprint {
+    if outline.is_of(whole) and on_page == page_of(whole, number) {
+      outline.has_found(found, whole, number, is_down)
+    }
+  } by {
+    page_agrees(outline, found, whole, number, is_down, chunks, strengths)
+  }
+
+  found
 }
 
 fn Outline.totals(self) -> [Size] { @dealt[@dealt.size - 1] }
@@ -112,7 +207,27 @@ pub fn Outline.classes(self, findings: [Findings]) -> List<Class> {
 
 // Returns, for each release, whether it survives.
 pub fn Outline.survivors(self, findings: [Findings]) -> List<Bool> {
-  lost = findings.flat_map(found => copy found.lost)
+  claim result.size == @downloads.amounts.size
+  claim every whole: Blueprint {
+    every is_down: List<Bool> {
+      if @has_found_all(findings, whole, is_down) {
+        every release, survives in result { survives == whole.survives(release, is_down) }
+      }
+    }
+  } by {
+    losses_add_up(self, findings, whole, is_down)
+  }
+
+  var lost = List<Span>()
+  for number, found in findings {
+    invariant every release in 0..@downloads.count() {
+      includes(lost, release)
+        == any earlier in 0..number { includes(findings[earlier].lost, release) }
+    }
+
+    lost.extend(found.lost)
+  }
+
   references.covered(lost, @downloads.count()).map(is_broken => not is_broken)
 }
 

@@ -54,7 +54,9 @@ pub fn ReferenceLists.restore(
   take starts: List<Size>,
   release_count: Size,
 ) -> ReferenceLists? {
-  claim if result is some(lists) { lists.release_count == release_count }
+  claim if result is some(lists) {
+    lists.release_count == release_count and lists.spans == spans and lists.starts == starts
+  }
 
   if starts.first() != 0 or starts.last() != spans.size { return none }
   for list in 0..starts.size - 1 {
@@ -127,9 +129,19 @@ pub fn ReferenceLists.union(self, marked: [Bool], release_count: Size) -> List<B
     is_found == any list, is_marked in marked { is_marked and includes(@members(list), release) }
   }
 
+  covered(@spans_of_marked(marked), release_count)
+}
+
+pub fn ReferenceLists.spans_of_marked(self, marked: [Bool]) -> List<Span> {
+  require marked.size == @count()
+  claim every release: Int {
+    includes(result, release)
+      == any list, is_marked in marked { is_marked and includes(@members(list), release) }
+  }
+
   var spans = List<Span>()
   for list, is_marked in marked {
-    invariant every release in 0..release_count {
+    invariant every release: Int {
       includes(spans, release)
         == any earlier in 0..list { marked[earlier] and includes(@members(earlier), release) }
     }
@@ -137,7 +149,7 @@ pub fn ReferenceLists.union(self, marked: [Bool], release_count: Size) -> List<B
     if is_marked { spans.extend(@spans_of(list)) }
   }
 
-  covered(spans, release_count)
+  spans
 }
 
 // Returns, for each release, whether it's in any of the spans.

@@ -52,3 +52,62 @@ pub proof fn run_has_drives(
     unfold whole.strength(first + at)
   }
 }
+
+// Whether the chunk at this position is one of the release's, and is lost.
+pub spec fn Blueprint.breaks(self, at: Int, release: Int, is_down: [Bool]) -> Bool {
+  0 <= at < @chunks.size
+    and includes(@chunks[at].releases, release)
+    and not can_be_read_or_rebuilt(@strength(at), @drive(at), is_down)
+}
+
+// The bytes that a class has on a drive, among the chunks before `end`.
+pub spec fn Blueprint.load_before(self, end: Int, strength: Int, drive: Int) -> Int {
+  if not 0 < end <= @chunks.size { return 0 }
+  is_there = @strength(end - 1) == strength and @drive(end - 1) == drive
+  @load_before(end - 1, strength, drive) + if is_there { @chunks[end - 1].size } else { 0 }
+}
+
+pub proof fn run_has_load(
+  whole: Blueprint,
+  first: Int,
+  chunks: [Chunk],
+  strengths: [u8],
+  drives: [Int],
+  end: Int,
+  strength: Int,
+  drive: Int,
+) {
+  require whole.has_run(first, chunks, strengths), 0 <= end <= chunks.size
+  require drives.size == chunks.size,
+    every at in 0..chunks.size { drives[at] == whole.drive(first + at) }
+  claim whole.load_before(first + end, strength, drive)
+    == whole.load_before(first, strength, drive)
+      + layout.bytes_on(chunks, strengths, drives, end, strength, drive)
+
+  if end > 0 {
+    run_has_load(whole, first, chunks, strengths, drives, end - 1, strength, drive)
+  }
+}
+
+// Whether these add up to what the chunks from `first` up to `end` put on each drive.
+pub spec fn Blueprint.has_shares(self, first: Int, end: Int, shares: [layout.Share]) -> Bool {
+  every strength in 0..256 {
+    every drive in 0..256 {
+      layout.share_bytes(shares, strength, drive)
+        == @load_before(end, strength, drive) - @load_before(first, strength, drive)
+    }
+  }
+}
+
+// Whether these are just the releases that have a lost chunk from `first` up to `end`.
+pub spec fn Blueprint.has_losses(
+  self,
+  first: Int,
+  end: Int,
+  lost: [Span],
+  is_down: [Bool],
+) -> Bool {
+  every release in 0..@downloads.size {
+    includes(lost, release) == any at in first..end { @breaks(at, release, is_down) }
+  }
+}

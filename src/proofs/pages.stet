@@ -1,0 +1,204 @@
+// Lemmas that put the pages together.
+part of pages
+
+spec fn is_classified(
+  on_page: [Listed],
+  chunks: [Chunk],
+  strengths: [u8],
+  outline: Outline,
+  first: Int,
+) -> Bool {
+  chunks.size == on_page.size and strengths.size == on_page.size and every at, chunk in on_page {
+    weight = references.total_of(chunk.releases, outline.downloads.amounts)
+    chunks[at].size == chunk.size
+      and strengths[at]
+        == layout.strength_for(outline.policy.floor, outline.policy.bars, weight, first + at)
+  }
+}
+
+spec fn is_what_breaks(
+  lost: [Span],
+  on_page: [Listed],
+  strengths: [u8],
+  drives: [Int],
+  release_count: Int,
+  is_down: [Bool],
+) -> Bool {
+  strengths.size == on_page.size
+    and drives.size == on_page.size
+    and every release in 0..release_count {
+      includes(lost, release) == any at, chunk in on_page {
+        includes(chunk.releases, release)
+          and not can_be_read_or_rebuilt(strengths[at], drives[at], is_down)
+      }
+    }
+}
+
+proof fn page_agrees(
+  outline: Outline,
+  found: Findings,
+  whole: Blueprint,
+  number: Int,
+  is_down: [Bool],
+  chunks: [Chunk],
+  strengths: [u8],
+) {
+  require outline.is_of(whole), 0 <= number < outline.dealt.size - 1
+
+  spec on_page = page_of(whole, number)
+  spec before = outline.dealt[number]
+  spec totals = outline.dealt[outline.dealt.size - 1]
+  spec drives = layout.drives_for(chunks, strengths, before, totals, outline.drives)
+
+  require is_classified(on_page, chunks, strengths, outline, number * page_size)
+  require every strength, start in before {
+    start + layout.bytes_in(chunks, strengths, chunks.size, strength)
+      == outline.dealt[number + 1][strength]
+  }
+
+  require every strength in 0..256 {
+    every drive in 0..256 {
+      layout.share_bytes(found.shares, strength, drive)
+        == layout.bytes_on(chunks, strengths, drives, chunks.size, strength, drive)
+    }
+  }
+
+  require is_what_breaks(found.lost, on_page, strengths, drives, whole.downloads.size, is_down)
+
+  claim outline.has_found(found, whole, number, is_down)
+
+  (first, end) = (start_of(whole, number), start_of(whole, number + 1))
+  prove first == number * page_size and end == first + chunks.size
+  prove every at in 0..chunks.size { strengths[at] == whole.strength(first + at) } by {
+    unfold whole.strength(first + at)
+  }
+
+  prove whole.has_run(first, chunks, strengths)
+  prove every strength in 0..before.size {
+    outline.dealt[number + 1][strength] - before[strength]
+      == whole.bytes_before(end, strength) - whole.bytes_before(first, strength)
+  } by {
+    blueprint.run_has_bytes(whole, first, chunks, strengths, chunks.size, strength)
+  }
+
+  if whole.has_dealt(first, before) and whole.has_dealt(whole.chunks.size, totals) {
+    blueprint.run_has_drives(whole, first, chunks, strengths, before, totals)
+    prove every strength in 0..256 {
+      every drive in 0..256 {
+        layout.share_bytes(found.shares, strength, drive)
+          == whole.load_before(end, strength, drive) - whole.load_before(first, strength, drive)
+      }
+    } by {
+      blueprint.run_has_load(whole, first, chunks, strengths, drives, chunks.size, strength, drive)
+    }
+
+    run_has_losses(whole, first, on_page, strengths, drives, found.lost, is_down)
+  }
+
+  unfold outline.has_found(found, whole, number, is_down)
+}
+
+proof fn run_has_losses(
+  whole: Blueprint,
+  first: Int,
+  on_page: [Listed],
+  strengths: [u8],
+  drives: [Int],
+  lost: [Span],
+  is_down: [Bool],
+) {
+  spec end = first + on_page.size
+
+  require 0 <= first, end <= whole.chunks.size, on_page == whole.chunks[first..end]
+  require is_what_breaks(lost, on_page, strengths, drives, whole.downloads.size, is_down)
+  require every at in 0..on_page.size {
+    strengths[at] == whole.strength(first + at) and drives[at] == whole.drive(first + at)
+  }
+
+  claim whole.has_losses(first, end, lost, is_down)
+
+  prove every release in 0..whole.downloads.size {
+    every at, chunk in on_page {
+      whole.breaks(first + at, release, is_down)
+        == (includes(chunk.releases, release)
+          and not can_be_read_or_rebuilt(strengths[at], drives[at], is_down))
+    }
+  }
+
+  prove every release in 0..whole.downloads.size {
+    every at in first..end {
+      if whole.breaks(at, release, is_down) {
+        includes(on_page[at - first].releases, release) and includes(lost, release)
+      }
+    }
+  }
+}
+
+// Each page agrees with the outline about its own bytes, so the outline is right about them all.
+proof fn outline_is_right(
+  outline: Outline,
+  findings: [Findings],
+  whole: Blueprint,
+  is_down: [Bool],
+  number: Int,
+) {
+  require outline.has_found_all(findings, whole, is_down), 0 <= number <= findings.size
+  claim whole.has_dealt(start_of(whole, number), outline.dealt[number])
+
+  if number > 0 {
+    outline_is_right(outline, findings, whole, is_down, number - 1)
+    unfold outline.has_found(findings[number - 1], whole, number - 1, is_down)
+  }
+}
+
+proof fn page_is_right(
+  outline: Outline,
+  findings: [Findings],
+  whole: Blueprint,
+  is_down: [Bool],
+  number: Int,
+) {
+  require outline.has_found_all(findings, whole, is_down), 0 <= number < findings.size
+
+  spec first = start_of(whole, number)
+  spec end = start_of(whole, number + 1)
+  claim whole.has_shares(first, end, findings[number].shares)
+  claim whole.has_losses(first, end, findings[number].lost, is_down)
+
+  outline_is_right(outline, findings, whole, is_down, number)
+  outline_is_right(outline, findings, whole, is_down, findings.size)
+  prove start_of(whole, findings.size) == whole.chunks.size
+  unfold outline.has_found(findings[number], whole, number, is_down)
+}
+
+proof fn losses_so_far(
+  outline: Outline,
+  findings: [Findings],
+  whole: Blueprint,
+  is_down: [Bool],
+  end: Int,
+  release: Int,
+) {
+  require outline.has_found_all(findings, whole, is_down), 0 <= end <= findings.size
+  require 0 <= release < whole.downloads.size
+  claim (any number in 0..end { includes(findings[number].lost, release) })
+    == any at in 0..start_of(whole, end) { whole.breaks(at, release, is_down) }
+
+  if end > 0 {
+    losses_so_far(outline, findings, whole, is_down, end - 1, release)
+    page_is_right(outline, findings, whole, is_down, end - 1)
+  }
+}
+
+proof fn losses_add_up(outline: Outline, findings: [Findings], whole: Blueprint, is_down: [Bool]) {
+  require outline.has_found_all(findings, whole, is_down)
+  claim every release in 0..whole.downloads.size {
+    whole.survives(release, is_down)
+      == not any number in 0..findings.size { includes(findings[number].lost, release) }
+  } by {
+    losses_so_far(outline, findings, whole, is_down, findings.size, release)
+    prove start_of(whole, findings.size) == whole.chunks.size
+    prove whole.survives(release, is_down)
+      == not any at in 0..whole.chunks.size { whole.breaks(at, release, is_down) }
+  }
+}
