@@ -6,7 +6,7 @@
 part proofs/blueprint
 
 import ./catalog { Catalog, Chunk, Downloads }
-import ./layout { Bar, Placement, Policy, drive_for, extra_space, strength_for }
+import ./layout { Bar, Placement, Policy, drive_for, strength_for }
 import ./references { Span, includes, total_of }
 
 // A chunk, with its reference list spelled out.
@@ -85,6 +85,9 @@ pub spec fn Blueprint.placements(self) -> [Placement] {
     drive: @drive(at),
   })
 }
+
+// The bytes of parity and padding.
+pub spec fn Blueprint.extra_space(self) -> Int { layout.extra_space(@placements(), @drives) }
 
 // A chunk can be read if its drive works. It can be rebuilt if as many drives work as its stripe
 // has drives of data, since any that many determine the rest.

@@ -443,6 +443,10 @@ pub fn Layout.classes(self, catalog: Catalog, drives: DriveCount) -> List<Class>
 
 fn Class.height(self) -> Size { @loads.max() else 0 }
 
+pub spec fn Class.extra(self) -> Int {
+  if @strength == 0 { 0 } else { @loads.size * (@loads.max() else 0) - @bytes }
+}
+
 pub fn Class.parity(self) -> Int { @strength * @height() }
 
 pub fn Class.padding(self) -> Int {
@@ -453,10 +457,30 @@ pub fn Class.padding(self) -> Int {
 pub fn Layout.overhead(self, catalog: Catalog, drives: DriveCount) -> Int {
   claim result == extra_space(@placements(catalog), drives)
 
-  spec all = @placements(catalog)
+  classes = @classes(catalog, drives)
+  proof classes_add_up(classes, @placements(catalog), drives)
+  overhead_of(classes)
+}
+
+// Whether these are the classes of each strength from 0 up. Empty ones may be left off the end.
+pub spec fn are_classes_of(classes: [Class], placements: [Placement], drives: Int) -> Bool {
+  0 < classes.size <= drives
+    and (classes.size == drives or every chunk in placements { chunk.strength < classes.size })
+    and every strength, class in classes {
+      class.strength == strength
+        and class.bytes == class_bytes(placements, strength)
+        and class.loads.size == drives
+        and every drive, bytes in class.loads { bytes == load(placements, strength, drive) }
+    }
+}
+
+pub fn overhead_of(classes: [Class]) -> Int {
+  claim result == classes.sum(class => class.extra())
+
   var total = 0
-  for strength, class in @classes(catalog, drives) {
-    prove class.height() == tallest(all, strength, drives)
+  for at, class in classes {
+    invariant total == classes[..at].sum(each => each.extra())
+
     total += class.parity() + class.padding()
   }
 

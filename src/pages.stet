@@ -194,15 +194,72 @@ fn Outline.totals(self) -> [Size] { @dealt[@dealt.size - 1] }
 
 // Takes the findings of all the pages, in order.
 pub fn Outline.classes(self, findings: [Findings]) -> List<Class> {
+  require @totals().size <= 256
+  claim result.size == @totals().size
+  claim every strength, class in result {
+    class.strength == strength
+      and class.bytes == @totals()[strength]
+      and class.loads.size == @drives
+      and every drive, bytes in class.loads { bytes == bytes_found(findings, strength, drive) }
+  }
+
   var classes = List.filled_by(@totals().size, strength => {
     Class { strength: u8(strength), bytes: @totals()[strength], loads: List.filled(@drives, 0) }
   })
 
-  for found in findings {
-    for share in found.shares { classes[share.strength].loads[share.drive] += share.bytes }
+  for number, found in findings {
+    invariant classes.size == @totals().size and every strength, class in classes {
+      class.strength == strength
+        and class.bytes == @totals()[strength]
+        and class.loads.size == @drives
+        and every drive, bytes in class.loads {
+          bytes == bytes_found(findings[..number], strength, drive)
+        }
+    }
+
+    for at, share in found.shares {
+      invariant classes.size == @totals().size and every strength, class in classes {
+        class.strength == strength
+          and class.bytes == @totals()[strength]
+          and class.loads.size == @drives
+          and every drive, bytes in class.loads {
+            bytes
+              == bytes_found(findings[..number], strength, drive)
+                + layout.share_bytes(found.shares[..at], strength, drive)
+          }
+      }
+
+      classes[share.strength].loads[share.drive] += share.bytes
+    }
   }
 
   classes
+}
+
+spec fn bytes_found(findings: [Findings], strength: Int, drive: Int) -> Int {
+  findings.sum(found => layout.share_bytes(found.shares, strength, drive))
+}
+
+// Returns the bytes of parity and padding in all the classes.
+pub fn Outline.overhead(self, findings: [Findings]) -> Int {
+  claim every whole: Blueprint {
+    every is_down: List<Bool> {
+      if @has_found_all(findings, whole, is_down) { result == whole.extra_space() }
+    }
+  }
+
+  classes = @classes(findings)
+  prove every whole: Blueprint {
+    every is_down: List<Bool> {
+      if @has_found_all(findings, whole, is_down) {
+        classes.sum(class => class.extra()) == whole.extra_space()
+      }
+    }
+  } by {
+    shares_add_up(self, findings, whole, is_down, classes)
+  }
+
+  layout.overhead_of(classes)
 }
 
 // Returns, for each release, whether it survives.

@@ -335,8 +335,7 @@ fn Front.read_body(self, source: Source, is_down: [Bool], keeps_pages: Bool) -> 
     }
   }
 
-  overhead = @outline.classes(body.findings).sum(class => class.parity() + class.padding())
-  if overhead > @budget { fail Unreadable.damaged }
+  if @outline.overhead(body.findings) > @budget { fail Unreadable.damaged }
   body
 }
 

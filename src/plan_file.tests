@@ -63,6 +63,8 @@ fn check_read_back(plan: Plan, source: Source, failures: [List<Int>]) {
   expect front.outline.classes(findings)
     == plan.layout.classes(plan.catalog, plan.drives)[..plan.policy.top() + 1]
 
+  expect front.outline.overhead(findings) == plan.layout.overhead(plan.catalog, plan.drives)
+
   for failed in failures {
     expect read_survival(source, failed).survives
       == plan.survivors(drives_down(plan.drives, failed))

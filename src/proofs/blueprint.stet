@@ -111,3 +111,15 @@ pub spec fn Blueprint.has_losses(
     includes(lost, release) == any at in first..end { @breaks(at, release, is_down) }
   }
 }
+
+pub proof fn placements_add_up(whole: Blueprint, end: Int, strength: Int, drive: Int) {
+  require 0 <= end <= whole.chunks.size
+  claim layout.class_bytes(whole.placements()[..end], strength) == whole.bytes_before(end, strength)
+  claim layout.load(whole.placements()[..end], strength, drive)
+    == whole.load_before(end, strength, drive)
+
+  if end > 0 {
+    placements_add_up(whole, end - 1, strength, drive)
+    prove whole.placements()[..end] == whole.placements()[..end - 1] + [whole.placements()[end - 1]]
+  }
+}

@@ -39,3 +39,30 @@ proof fn chunk_adds_bytes(chunks: [Chunk], strengths: [u8], drives: [Int], end: 
 
   if end > 0 { chunk_adds_bytes(chunks, strengths, drives, end - 1, at) }
 }
+
+proof fn empty_class_takes_no_space(placements: [Placement], strength: Int, drives: Int) {
+  require every chunk in placements { chunk.strength != strength }
+  claim extra_in_class(placements, strength, drives) == 0
+}
+
+proof fn first_classes_add_up(classes: [Class], placements: [Placement], drives: Int, end: Int) {
+  require are_classes_of(classes, placements, drives), 1 <= end <= drives
+  claim classes[..min(end, classes.size)].sum(class => class.extra())
+    == range_list(1, end).sum(strength => extra_in_class(placements, strength, drives))
+
+  if end > 1 {
+    first_classes_add_up(classes, placements, drives, end - 1)
+    if end > classes.size {
+      empty_class_takes_no_space(placements, end - 1, drives)
+    } else {
+      prove (classes[end - 1].loads.max() else 0) == tallest(placements, end - 1, drives)
+    }
+  }
+}
+
+pub proof fn classes_add_up(classes: [Class], placements: [Placement], drives: Int) {
+  require are_classes_of(classes, placements, drives)
+  claim classes.sum(class => class.extra()) == extra_space(placements, drives)
+
+  first_classes_add_up(classes, placements, drives, drives)
+}

@@ -202,3 +202,62 @@ proof fn losses_add_up(outline: Outline, findings: [Findings], whole: Blueprint,
       == not any at in 0..whole.chunks.size { whole.breaks(at, release, is_down) }
   }
 }
+
+proof fn shares_so_far(
+  outline: Outline,
+  findings: [Findings],
+  whole: Blueprint,
+  is_down: [Bool],
+  end: Int,
+  strength: Int,
+  drive: Int,
+) {
+  require outline.has_found_all(findings, whole, is_down), 0 <= end <= findings.size
+  require 0 <= strength < 256, 0 <= drive < 256
+  claim bytes_found(findings[..end], strength, drive)
+    == whole.load_before(start_of(whole, end), strength, drive)
+
+  if end > 0 {
+    shares_so_far(outline, findings, whole, is_down, end - 1, strength, drive)
+    page_is_right(outline, findings, whole, is_down, end - 1)
+  }
+}
+
+proof fn shares_add_up(
+  outline: Outline,
+  findings: [Findings],
+  whole: Blueprint,
+  is_down: [Bool],
+  classes: [Class],
+) {
+  require outline.has_found_all(findings, whole, is_down)
+
+  spec totals = outline.dealt[outline.dealt.size - 1]
+
+  require classes.size == totals.size,
+    every strength, class in classes {
+      class.strength == strength
+        and class.bytes == totals[strength]
+        and class.loads.size == outline.drives
+        and every drive, bytes in class.loads { bytes == bytes_found(findings, strength, drive) }
+    }
+
+  claim classes.sum(class => class.extra()) == whole.extra_space()
+
+  all = whole.placements()
+  outline_is_right(outline, findings, whole, is_down, findings.size)
+  prove start_of(whole, findings.size) == all.size
+  prove every at, chunk in all { chunk.strength < classes.size } by { unfold whole.strength(at) }
+  prove every strength, class in classes { class.bytes == layout.class_bytes(all, strength) } by {
+    blueprint.placements_add_up(whole, all.size, strength, 0)
+  }
+
+  prove every strength, class in classes {
+    every drive, bytes in class.loads { bytes == layout.load(all, strength, drive) }
+  } by {
+    blueprint.placements_add_up(whole, all.size, strength, drive)
+    shares_so_far(outline, findings, whole, is_down, findings.size, strength, drive)
+  }
+
+  layout.classes_add_up(classes, all, whole.drives)
+}
