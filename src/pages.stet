@@ -5,8 +5,8 @@
 // Each page then has to agree with what was said of it.
 part proofs/pages
 
-import ./blueprint { Blueprint, Listed, can_be_read_or_rebuilt }
-import ./catalog { Catalog, Chunk }
+import ./blueprint { Blueprint, Listed, can_be_read_or_rebuilt, spans_in }
+import ./catalog { Chunk }
 import ./layout { Class, DriveCount, Policy, Share }
 import ./plan { Plan, lists_of_lost_chunks }
 import ./references { ListId, ReferenceLists, RunningTotals, Span, includes }
@@ -59,24 +59,65 @@ pub spec fn Outline.is_of(self, whole: Blueprint) -> Bool {
     and every bytes in @dealt[0] { bytes == 0 }
 }
 
-pub fn Page.of(catalog: Catalog, number: Size) -> Page {
-  (first, end) = bounds_of(number, catalog.chunks.size)
-  var page = Page { chunks: copy catalog.chunks[first..end], spans: [], starts: [0] }
+// Whether its lists take up all of its spans, and each of its chunks has one.
+pub spec fn Page.is_sound(self) -> Bool {
+  @starts.size > 0
+    and @starts[0] == 0
+    and @starts[@starts.size - 1] == @spans.size
+    and (every list in 0..@starts.size - 1 { @starts[list] <= @starts[list + 1] <= @spans.size })
+    and every chunk in @chunks { chunk.dependents < @starts.size - 1 }
+}
+
+pub spec fn are_pages_of(pages: [Page], whole: Blueprint) -> Bool {
+  pages.size == whole.chunks.size.ceil_div(page_size)
+    and every number, page in pages { page.is_sound() and page.listed() == page_of(whole, number) }
+}
+
+pub fn split(plan: Plan) -> List<Page> {
+  claim are_pages_of(result, plan.blueprint())
+
+  List.filled_by(page_count(plan.catalog.chunks.size), number => {
+    (first, end) = bounds_of(number, plan.catalog.chunks.size)
+    Page.of(plan.catalog.chunks[first..end], plan.catalog.lists)
+  })
+}
+
+fn Page.of(chunks: [Chunk], lists: ReferenceLists) -> Page {
+  claim result.is_sound()
+  claim result.listed() == blueprint.listed(chunks, lists.spans, lists.starts)
+
+  var page = Page { chunks: copy chunks, spans: [], starts: [0] }
 
   // Lists are numbered as they're first used, so a page's are close together.
-  lowest = page.chunks.min_by(chunk => chunk.dependents)?.dependents else 0
+  lowest = chunks.min_by(chunk => chunk.dependents)?.dependents else 0
   var renumbered = List<ListId?>()
-  for edit chunk in page.chunks {
+  for at, chunk in chunks {
+    invariant page.chunks.size == chunks.size
+      and Page { ..page, chunks: page.chunks[..at] }.is_sound()
+    invariant every slot, known in renumbered {
+      if known is some(id) {
+        id < page.starts.size - 1
+          and spans_in(page.spans, page.starts, id) == lists.members(lowest + slot)
+      }
+    }
+
+    invariant every earlier in 0..chunks.size { page.chunks[earlier].size == chunks[earlier].size }
+    invariant every earlier in 0..at {
+      spans_in(page.spans, page.starts, page.chunks[earlier].dependents)
+        == lists.members(chunks[earlier].dependents)
+    }
+
     renumbered.grow_to(Int(chunk.dependents - lowest) + 1, none)
     edit list = renumbered[chunk.dependents - lowest]
     id = list else u32(page.starts.size - 1)
     if list is none {
       list = id
-      page.spans.extend(catalog.lists.spans_of(chunk.dependents))
+      proof one_more_list(page.spans, page.starts, lists.members(chunk.dependents))
+      page.spans.extend(lists.spans_of(chunk.dependents))
       page.starts.push(page.spans.size)
     }
 
-    chunk.dependents = id
+    page.chunks[at].dependents = id
   }
 
   page
@@ -132,6 +173,7 @@ pub spec fn Outline.has_found_all(
 // Returns none if the page's parts don't fit together, or don't fit the outline.
 pub fn Page.inspect(take self, outline: Outline, number: Size, is_down: [Bool]) -> Findings? {
   require is_down.size == outline.drives
+  claim result is none or (old self).is_sound()
   claim every whole: Blueprint {
     if result is some(found)
         and outline.is_of(whole)
@@ -290,17 +332,38 @@ pub fn Outline.survivors(self, findings: [Findings]) -> List<Bool> {
 
 // Each page keeps its own lists.
 pub fn join(take pages: List<Page>) -> Page {
+  claim every whole: Blueprint {
+    if are_pages_of(old pages, whole) { result.listed() == whole.chunks }
+  }
+
+  spec given = pages
   var all = Page { chunks: [], spans: [], starts: [0] }
   all.chunks.reserve(pages.size * page_size)
-  for page in take pages {
-    (first_list, first_span) = (u32(all.starts.size - 1), all.spans.size)
-    for chunk in page.chunks {
-      all.chunks.push(Chunk { ..chunk, dependents: first_list + chunk.dependents })
+  for number, page in take pages {
+    invariant every whole: Blueprint {
+      if are_pages_of(given, whole) {
+        all.is_sound() and all.listed() == whole.chunks[..start_of(whole, number)]
+      }
     }
 
-    for start in page.starts[1..] { all.starts.push(first_span + start) }
-    all.spans.extend(page.spans)
+    all.append(page)
   }
 
   all
+}
+
+fn Page.append(edit self, page: Page) {
+  claim if (old self).is_sound() and page.is_sound() {
+    @is_sound() and @listed() == (old self).listed() + page.listed()
+  } by {
+    appending_keeps_lists(old self, page, self)
+  }
+
+  (first_list, first_span) = (u32(@starts.size - 1), @spans.size)
+  for chunk in page.chunks {
+    @chunks.push(Chunk { ..chunk, dependents: first_list + chunk.dependents })
+  }
+
+  for start in page.starts[1..] { @starts.push(first_span + start) }
+  @spans.extend(page.spans)
 }

@@ -60,12 +60,13 @@ fn encoded(plan: Plan, roster: Roster, digest_of: fn(Size) -> Digest) -> List<u8
 
 // Passes the file's bytes to `add`.
 fn encode<E>(plan: Plan, roster: Roster, digest_of: fn(Size) -> Digest, add: fn([u8]) fails E) {
+  parts = pages.split(plan)
   var checksums = List<u64>()
-  for section in 0..2 + pages.page_count(plan.catalog.chunks.size) {
+  for section in 0..2 + parts.size {
     content = match section {
-      0 => encode_front(plan, roster)
+      0 => encode_front(plan, roster, parts)
       1 => encode_roster(roster)
-      else => encode_page(plan.catalog, section - 2, digest_of)
+      else => encode_page(parts[section - 2], section - 2, digest_of)
     }
 
     checksums.push(crc.crc64(0, content))
@@ -81,7 +82,7 @@ fn combine(checksums: [u64]) -> [u8; checksum_size] {
   combined.le_bytes()
 }
 
-fn encode_front(plan: Plan, roster: Roster) -> List<u8> {
+fn encode_front(plan: Plan, roster: Roster, parts: [Page]) -> List<u8> {
   catalog = plan.catalog
   var numbers: List<Int> = [
     catalog.downloads.size,
@@ -92,8 +93,7 @@ fn encode_front(plan: Plan, roster: Roster) -> List<u8> {
   numbers.extend([plan.drives, plan.budget, plan.policy.floor])
   for bar in plan.policy.bars { numbers.extend([bar.weight, bar.position]) }
   for count in catalog.downloads { numbers.push(count) }
-  for number in 0..pages.page_count(catalog.chunks.size) {
-    page = Page.of(catalog, number)
+  for number, page in parts {
     numbers.extend([page.starts.size - 1, page.spans.size])
     for bytes in pages.class_bytes(plan, number) { numbers.push(bytes) }
   }
@@ -114,8 +114,7 @@ fn encode_roster(roster: Roster) -> List<u8> {
   content
 }
 
-fn encode_page(catalog: Catalog, number: Size, digest_of: fn(Size) -> Digest) -> List<u8> {
-  page = Page.of(catalog, number)
+fn encode_page(page: Page, number: Size, digest_of: fn(Size) -> Digest) -> List<u8> {
   var content = List<u8>()
   for chunk in page.chunks {
     content.put_le16(u16(chunk.size - 1))
@@ -131,8 +130,7 @@ fn encode_page(catalog: Catalog, number: Size, digest_of: fn(Size) -> Digest) ->
     content.put_le32(span.last)
   }
 
-  (first, end) = pages.bounds_of(number, catalog.chunks.size)
-  for position in first..end { content.extend(digest_of(position)) }
+  for at in 0..page.chunks.size { content.extend(digest_of(number * pages.page_size + at)) }
   content
 }
 

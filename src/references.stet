@@ -58,6 +58,8 @@ pub fn ReferenceLists.restore(
     lists.release_count == release_count and lists.spans == spans and lists.starts == starts
   }
 
+  claim result is none or (starts.first() == 0 and starts.last() == spans.size)
+
   if starts.first() != 0 or starts.last() != spans.size { return none }
   for list in 0..starts.size - 1 {
     if not starts[list] < starts[list + 1] <= spans.size { return none }

@@ -261,3 +261,54 @@ proof fn shares_add_up(
 
   layout.classes_add_up(classes, all, whole.drives)
 }
+
+proof fn one_more_list(spans: [Span], starts: [Size], added: [Span]) {
+  require starts.size > 0, starts[starts.size - 1] == spans.size
+  require every list in 0..starts.size - 1 { starts[list] <= starts[list + 1] <= spans.size }
+
+  spec longer = starts + [spans.size + added.size]
+  claim spans_in(spans + added, longer, starts.size - 1) == added
+  claim every list in 0..starts.size - 1 {
+    spans_in(spans + added, longer, list) == spans_in(spans, starts, list)
+  }
+}
+
+proof fn appending_keeps_lists(first: Page, second: Page, both: Page) {
+  require first.is_sound(), second.is_sound()
+
+  spec lists = first.starts.size - 1
+
+  require both.spans == first.spans + second.spans
+  require both.starts.size == lists + second.starts.size, both.starts[..lists + 1] == first.starts
+  require every list, start in second.starts {
+    both.starts[lists + list] == first.spans.size + start
+  }
+
+  require both.chunks.size == first.chunks.size + second.chunks.size,
+    both.chunks[..first.chunks.size] == first.chunks
+  require every at, chunk in second.chunks {
+    both.chunks[first.chunks.size + at].size == chunk.size
+      and both.chunks[first.chunks.size + at].dependents == lists + chunk.dependents
+  }
+
+  claim both.is_sound() and both.listed() == first.listed() + second.listed()
+
+  prove every list in lists..both.starts.size {
+    both.starts[list] == first.spans.size + second.starts[list - lists]
+  }
+
+  prove every list in 0..lists {
+    spans_in(both.spans, both.starts, list) == spans_in(first.spans, first.starts, list)
+  }
+
+  prove every list in 0..second.starts.size - 1 {
+    spans_in(both.spans, both.starts, lists + list) == spans_in(second.spans, second.starts, list)
+  }
+
+  prove every at in first.chunks.size..both.chunks.size {
+    both.chunks[at].dependents == lists + second.chunks[at - first.chunks.size].dependents
+      and both.listed()[at] == second.listed()[at - first.chunks.size]
+  }
+
+  prove every at in 0..first.chunks.size { both.listed()[at] == first.listed()[at] }
+}
