@@ -1,25 +1,10 @@
-// A plan as it's saved. Its numbers are little-endian, and it has these sections:
-//
-//   front    a line that names the format, and then 64-bit numbers:
-//              the counts of releases, bytes of names, chunks and bars
-//              the drives, the budget and the floor
-//              each bar's weight and position
-//              each release's downloads
-//              each page's counts of lists and spans, and its bytes in each class
-//   roster   each row's release and size of name, in 32 bits each, and then the names
-//   pages    each chunk's size less one and its list, in 16 bits each
-//            each list's count of spans, and each span's first and last release, in 32 bits each
-//            each chunk's digest
-//
-// It ends with the CRC-64 of the sections' CRC-64s, so that they can be checked on all cores.
-//
-// Weights and places aren't saved. They're worked out again from the reference lists and the
-// policy, so a plan that's read keeps the same rules as one that was just made.
+// Saves a plan and reads it back, in the format that file_format.stet describes.
 import cores
 import crc
 import io
 import ./catalog { Catalog, Chunk, Downloads }
 import ./chunker
+import ./file_format { checksum_size, digest_size, header_numbers, header_size, heading }
 import ./first_format
 import ./hasher { Digest }
 import ./layout { Bar, DriveCount, Policy }
@@ -27,11 +12,6 @@ import ./pages { Findings, Outline, Page }
 import ./plan { Plan }
 import ./references { RunningTotals, Span }
 import ./roster { Roster, Row }
-
-const heading = "chunkguard plan 2\n"
-const header_size = heading.size + 7 * 8
-const checksum_size = 8
-const digest_size = 32
 
 // With fewer pages, starting other cores takes longer than reading the plan.
 const pages_worth_sharing = 8
@@ -351,17 +331,19 @@ fn Front.read_section(
     else return (:roster(decode_roster(content, @downloads) else fail Unreadable.damaged), checksum)
 
   page = decode_page(content, chunks, lists, spans)
-  kept = if keeps_pages {
-    (copy page, decode_digests(content.last_items(digest_size * chunks)))
-  } else {
-    none
-  }
+  kept = if keeps_pages { (copy page, decode_digests(content, chunks)) } else { none }
 
   findings = page.inspect(@outline, number, is_down) else fail Unreadable.damaged
   (:page(findings, kept), checksum)
 }
 
 fn decode_roster(take content: List<u8>, downloads: [Downloads]) -> Roster? {
+  claim if result is some(roster) {
+    roster.rows == file_format.decoded_rows(old content, downloads.size)
+      and roster.names.bytes
+        == file_format.between(old content, 8 * downloads.size, old content.size)
+  }
+
   rows = List.filled_by(downloads.size, at => {
     Row { release: content.load_le32(8 * at), name_size: content.load_le32(8 * at + 4) }
   })
@@ -371,6 +353,10 @@ fn decode_roster(take content: List<u8>, downloads: [Downloads]) -> Roster? {
 }
 
 simd fn decode_page(content: [u8], chunk_count: Size, list_count: Size, span_count: Size) -> Page {
+  claim if succeeds {
+    result.listed() == file_format.decoded_page(content, chunk_count, list_count, span_count)
+  }
+
   chunk_rows = content[..4 * chunk_count]
   list_rows = content[chunk_rows.size..][..4 * list_count]
   span_rows = content[chunk_rows.size + list_rows.size..][..8 * span_count]
@@ -382,6 +368,10 @@ simd fn decode_page(content: [u8], chunk_count: Size, list_count: Size, span_cou
 
   var starts: List<Size> = List.filled(list_count + 1, 0), end = 0
   for list in 0..list_count {
+    invariant end == starts[list] and every earlier in 0..list + 1 {
+      starts[earlier] == file_format.spans_before(content, 4 * chunk_count, earlier)
+    }
+
     end += list_rows.load_le32(4 * list)
     if end > span_count { fail Unreadable.damaged }
     starts[list + 1] = end
@@ -391,13 +381,21 @@ simd fn decode_page(content: [u8], chunk_count: Size, list_count: Size, span_cou
     Span { first: span_rows.load_le32(8 * at), last: span_rows.load_le32(8 * at + 4) }
   })
 
+  prove chunks == file_format.decoded_chunks(content, chunk_count)
+  prove spans == file_format.decoded_spans(content, 4 * chunk_count + 4 * list_count, span_count)
+  proof unfold file_format.decoded_page(content, chunk_count, list_count, span_count)
   Page { chunks, spans, starts }
 }
 
-fn decode_digests(content: [u8]) -> List<Digest> {
-  List.filled_by(content.size / digest_size, at => {
+// They're at the end of a page's section.
+fn decode_digests(section: [u8], count: Size) -> List<Digest> {
+  claim result.size == count
+  claim every at, digest in result { digest[..] == file_format.decoded_digest(section, count, at) }
+
+  rows = section[section.size - digest_size * count..]
+  List.filled_by(count, at => {
     var digest = [u8(0); digest_size]
-    digest.copy_from(content[digest_size * at..][..digest_size])
+    digest.copy_from(rows[digest_size * at..][..digest_size])
     digest
   })
 }

@@ -22,6 +22,8 @@ pub fn Roster.new(names: [Str], downloads: [Downloads]) -> Roster {
 
 // Returns none unless it has every release once and in order, with a whole name for each.
 pub fn Roster.restore(take rows: List<Row>, take names: Text, downloads: [Downloads]) -> Roster? {
+  claim if result is some(roster) { roster.rows == rows and roster.names == names }
+
   if rows.size != downloads.size { return none }
 
   // Rows that are strictly in order are all different, so none is missing.
