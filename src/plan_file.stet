@@ -1,10 +1,15 @@
 // Saves a plan and reads it back, in the format that file_format.stet describes.
+part proofs/plan_file
+
 import cores
 import crc
 import io
 import ./catalog { Catalog, Chunk, Downloads }
 import ./chunker
-import ./file_format { checksum_size, digest_size, header_numbers, header_size, heading }
+import ./file_format as format {
+  blueprint_in, budget_in, checksum_size, digest_size, header_numbers, header_size, heading,
+  number_at,
+}
 import ./first_format
 import ./hasher { Digest }
 import ./layout { Bar, DriveCount, Policy }
@@ -179,7 +184,21 @@ fn Source.size(self) -> Size {
   }
 }
 
+// Whether all that has been read from it so far agrees with these bytes.
+pub spec fn Source.holds(self, bytes: [u8]) -> Bool {
+  match self {
+    :file(file) => io.holds(file.name, bytes)
+    :memory(content) => content == bytes
+  }
+}
+
 fn Source.read(self, offset: Size, size: Size) -> List<u8> {
+  claim every file: List<u8> {
+    if succeeds and @holds(file) {
+      result == format.between(file, offset, offset + size) and result.size == size
+    }
+  }
+
   match self {
     :file(file) => file.read_exact(offset, size) else fail Unreadable.damaged
     :memory(content) => copy content[offset..offset + size]
@@ -205,52 +224,158 @@ data Front {
 data Section { offset: Size, size: Size, holds: Holds }
 type Holds = roster | page(number: Size, chunks: Size, lists: Size, spans: Size)
 
-fn Front.read(source: Source) -> Front {
-  file_size = source.size()
-  header = source.read(0, min(file_size, header_size))
-  if not header.starts_with(heading) { fail Unreadable.not_a_plan }
-  if header.size < header_size { fail Unreadable.damaged }
+// The numbers at the start of the front, which say how long it is.
+data Header {
+  releases: Size,
+  name_bytes: Size,
+  chunks: Size,
+  bar_count: Size,
+  drives: DriveCount,
+  budget: Size,
+  floor: Size,
+}
 
-  var numbers = Numbers { rest: header[heading.size..] }
-  (releases, name_bytes, chunks) = (numbers.size(), numbers.size(), numbers.size())
-  bar_count = numbers.size()
-  drives = DriveCount.of(numbers.size()) else fail Unreadable.damaged
-  (budget, floor) = (numbers.size(), numbers.size())
-  if floor + bar_count >= drives { fail Unreadable.damaged }
+fn Header.decode(bytes: [u8]) -> Header {
+  claim if succeeds { result.is_in(bytes) and bytes.size >= header_size }
+
+  if not bytes.starts_with(heading) { fail Unreadable.not_a_plan }
+  if bytes.size < header_size { fail Unreadable.damaged }
+
+  header = Header {
+    releases: size_at(bytes, 0),
+    name_bytes: size_at(bytes, 1),
+    chunks: size_at(bytes, 2),
+    bar_count: size_at(bytes, 3),
+    drives: DriveCount.of(size_at(bytes, 4)) else fail Unreadable.damaged,
+    budget: size_at(bytes, 5),
+    floor: size_at(bytes, 6),
+  }
+
+  if header.floor + header.bar_count >= header.drives { fail Unreadable.damaged }
+  header
+}
+
+fn Header.class_count(self) -> Size { @floor + @bar_count + 1 }
+
+// The index of the first of a page's numbers.
+fn Header.page_index(self, number: Size) -> Int {
+  header_numbers + 2 * @bar_count + @releases + number * (2 + @class_count())
+}
+
+fn Header.front_size(self) -> Int { heading.size + 8 * @page_index(pages.page_count(@chunks)) }
+
+fn Front.read(source: Source) -> Front {
+  claim every file: List<u8> {
+    if succeeds and source.holds(file) { result.is_of(file) }
+  }
 
   // No count is trusted with memory until the file is known to be long enough for it.
-  (page_count, class_count) = (pages.page_count(chunks), floor + bar_count + 1)
-  size = header_size + 8 * (2 * bar_count + releases + page_count * (2 + class_count))
+  file_size = source.size()
+  size = Header.decode(source.read(0, min(file_size, header_size))).front_size()
   if size > file_size { fail Unreadable.damaged }
-  content = source.read(header_size, size - header_size)
-  numbers = Numbers { rest: content }
+  Front.decode(source.read(0, size), file_size)
+}
 
-  bars = List.filled_by(bar_count, _ => Bar { weight: numbers.count(), position: numbers.size() })
-  downloads = List.filled_by(releases, _ => numbers.count())
+fn Front.decode(bytes: [u8], file_size: Size) -> Front {
+  claim every file: List<u8> {
+    if succeeds and file.starts_with(bytes) { result.is_of(file) }
+  }
 
-  var sections = List<Section>(), dealt: List<List<Size>> = [List.filled(class_count, 0)]
-  var end = add_section(edit sections, size, 8 * releases + name_bytes, :roster, file_size)
-  for number in 0..page_count {
-    (lists, spans) = (numbers.size(), numbers.size())
-    count = pages.bounds_of(number, chunks).1 - number * pages.page_size
-    page_bytes = (4 + digest_size) * count + 4 * lists + 8 * spans
-    end = add_section(edit sections, end, page_bytes, :page(number, count, lists, spans), file_size)
-    dealt.push(dealt[number].map(before => {
-      bytes = numbers.size()
-      if bytes > count * chunker.max_size { fail Unreadable.damaged }
-      Size(before + bytes)
+  // The file may have changed since its header was first read.
+  header = Header.decode(bytes)
+  if header.front_size() != bytes.size { fail Unreadable.damaged }
+
+  prove every file: List<u8> {
+    if file.starts_with(bytes) { header.is_in(file) and has_same_numbers(file, bytes) }
+  } by {
+    prefix_has_same_numbers(file, bytes)
+  }
+
+  bars = List.filled_by(header.bar_count, at => {
+    index = header_numbers + 2 * at
+    Bar { weight: count_at(bytes, index), position: size_at(bytes, index + 1) }
+  })
+
+  first = header_numbers + 2 * header.bar_count
+  downloads = List.filled_by(header.releases, release => count_at(bytes, first + release))
+  outline = Outline {
+    drives: header.drives,
+    policy: Policy { floor: u8(header.floor), bars },
+    downloads: RunningTotals.of(downloads) else fail Unreadable.damaged,
+    dealt: header.decode_dealt(bytes),
+  }
+
+  sections = header.decode_sections(bytes, file_size)
+  prove every file: List<u8> {
+    if file.starts_with(bytes) {
+      outline.is_of(blueprint_in(file)) and downloads == format.downloads_in(file)
+    }
+  } by {
+    outline_is_in(file, bytes, header, outline)
+  }
+
+  Front { outline, budget: header.budget, downloads, sections, checksum: crc.crc64(0, bytes) }
+}
+
+// Returns each class's bytes before each page, and in all.
+fn Header.decode_dealt(self, bytes: [u8]) -> List<List<Size>> {
+  claim if succeeds {
+    result.size == pages.page_count(@chunks) + 1
+      and (every row in result { row.size == @class_count() })
+      and every before in result[0] { before == 0 }
+  }
+
+  var dealt: List<List<Size>> = [List.filled(@class_count(), 0)]
+  for number in 0..pages.page_count(@chunks) {
+    dealt.push(List.filled_by(@class_count(), strength => {
+      added = size_at(bytes, @page_index(number) + 2 + strength)
+      if added > @chunks_on(number) * chunker.max_size { fail Unreadable.damaged }
+      Size(dealt[number][strength] + added)
     }))
   }
 
-  if end + checksum_size != file_size { fail Unreadable.damaged }
-  outline = Outline {
-    drives,
-    policy: Policy { floor: u8(floor), bars },
-    downloads: RunningTotals.of(downloads) else fail Unreadable.damaged,
-    dealt,
+  dealt
+}
+
+fn Header.chunks_on(self, number: Size) -> Size {
+  (first, end) = pages.bounds_of(number, @chunks)
+  end - first
+}
+
+fn Header.decode_sections(self, bytes: [u8], file_size: Size) -> List<Section> {
+  require bytes.size == @front_size()
+  claim if succeeds { result.size == 1 + pages.page_count(@chunks) }
+  claim every file: List<u8> {
+    if succeeds and @is_in(file) and has_same_numbers(file, bytes) { are_sections_of(result, file) }
   }
 
-  Front { outline, budget, downloads, sections, checksum: crc.crc64(crc.crc64(0, header), content) }
+  var sections = List<Section>()
+  var end = add_section(edit sections, bytes.size, 8 * @releases + @name_bytes, :roster, file_size)
+  for number in 0..pages.page_count(@chunks) {
+    invariant sections.size == 1 + number
+    invariant every file: List<u8> {
+      if @is_in(file) and has_same_numbers(file, bytes) {
+        are_sections_of(sections, file) and end == format.page_offset(file, number)
+      }
+    }
+
+    index = @page_index(number)
+    (count, lists, spans) = (@chunks_on(number), size_at(bytes, index), size_at(bytes, index + 1))
+    prove every file: List<u8> {
+      if @is_in(file) and has_same_numbers(file, bytes) {
+        index == format.page_index(file, number)
+          and count == format.chunks_on(file, number)
+          and lists == format.lists_on(file, number)
+          and spans == format.spans_on(file, number)
+      }
+    }
+
+    page_bytes = (4 + digest_size) * count + 4 * lists + 8 * spans
+    end = add_section(edit sections, end, page_bytes, :page(number, count, lists, spans), file_size)
+  }
+
+  if end + checksum_size != file_size { fail Unreadable.damaged }
+  sections
 }
 
 // Returns where the section ends.
@@ -266,16 +391,18 @@ fn add_section(
   offset + size
 }
 
-// The front's numbers that haven't been read yet.
-type Numbers { rest: [u8] }
+// Returns one of the front's numbers.
+inline fn count_at(bytes: [u8], index: Size) -> Downloads {
+  claim if succeeds {
+    result == number_at(bytes, index) and heading.size + 8 * index + 8 <= bytes.size
+  }
 
-inline fn Numbers.count(edit self) -> Downloads {
-  number = @rest.load_le64(0)
-  @rest = @rest[8..]
-  Int.of(number) else fail Unreadable.damaged
+  Int.of(bytes.load_le64(heading.size + 8 * index)) else fail Unreadable.damaged
 }
 
-fn Numbers.size(edit self) -> Size { Size.of(@count()) else fail Unreadable.damaged }
+fn size_at(bytes: [u8], index: Size) -> Size {
+  Size.of(count_at(bytes, index)) else fail Unreadable.damaged
+}
 
 // The last two are empty unless the pages are kept.
 data Body {
@@ -339,9 +466,8 @@ fn Front.read_section(
 
 fn decode_roster(take content: List<u8>, downloads: [Downloads]) -> Roster? {
   claim if result is some(roster) {
-    roster.rows == file_format.decoded_rows(old content, downloads.size)
-      and roster.names.bytes
-        == file_format.between(old content, 8 * downloads.size, old content.size)
+    roster.rows == format.decoded_rows(old content, downloads.size)
+      and roster.names.bytes == format.between(old content, 8 * downloads.size, old content.size)
   }
 
   rows = List.filled_by(downloads.size, at => {
@@ -354,7 +480,7 @@ fn decode_roster(take content: List<u8>, downloads: [Downloads]) -> Roster? {
 
 simd fn decode_page(content: [u8], chunk_count: Size, list_count: Size, span_count: Size) -> Page {
   claim if succeeds {
-    result.listed() == file_format.decoded_page(content, chunk_count, list_count, span_count)
+    result.listed() == format.decoded_page(content, chunk_count, list_count, span_count)
   }
 
   chunk_rows = content[..4 * chunk_count]
@@ -369,7 +495,7 @@ simd fn decode_page(content: [u8], chunk_count: Size, list_count: Size, span_cou
   var starts: List<Size> = List.filled(list_count + 1, 0), end = 0
   for list in 0..list_count {
     invariant end == starts[list] and every earlier in 0..list + 1 {
-      starts[earlier] == file_format.spans_before(content, 4 * chunk_count, earlier)
+      starts[earlier] == format.spans_before(content, 4 * chunk_count, earlier)
     }
 
     end += list_rows.load_le32(4 * list)
@@ -381,16 +507,16 @@ simd fn decode_page(content: [u8], chunk_count: Size, list_count: Size, span_cou
     Span { first: span_rows.load_le32(8 * at), last: span_rows.load_le32(8 * at + 4) }
   })
 
-  prove chunks == file_format.decoded_chunks(content, chunk_count)
-  prove spans == file_format.decoded_spans(content, 4 * chunk_count + 4 * list_count, span_count)
-  proof unfold file_format.decoded_page(content, chunk_count, list_count, span_count)
+  prove chunks == format.decoded_chunks(content, chunk_count)
+  prove spans == format.decoded_spans(content, 4 * chunk_count + 4 * list_count, span_count)
+  proof unfold format.decoded_page(content, chunk_count, list_count, span_count)
   Page { chunks, spans, starts }
 }
 
 // They're at the end of a page's section.
 fn decode_digests(section: [u8], count: Size) -> List<Digest> {
   claim result.size == count
-  claim every at, digest in result { digest[..] == file_format.decoded_digest(section, count, at) }
+  claim every at, digest in result { digest[..] == format.decoded_digest(section, count, at) }
 
   rows = section[section.size - digest_size * count..]
   List.filled_by(count, at => {
