@@ -39,6 +39,13 @@ pub fn Catalog.restore(
   take spans: List<Span>,
   take starts: List<Size>,
 ) -> Catalog? {
+  claim if result is some(catalog) {
+    catalog.downloads == downloads
+      and catalog.chunks == chunks
+      and catalog.lists.spans == spans
+      and catalog.lists.starts == starts
+  }
+
   lists = try ReferenceLists.restore(spans, starts, downloads.size)
   Catalog.new(downloads, chunks, lists)
 }

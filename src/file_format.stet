@@ -20,10 +20,11 @@
 // plan_file.stet are each proved against them.
 import ./blueprint { Blueprint, Listed }
 import ./catalog { Chunk, Downloads }
+import ./hasher { Digest }
 import ./layout { Bar }
 import ./pages { page_size }
 import ./references { Span }
-import ./roster { Row }
+import ./roster { Roster, Row }
 
 pub const heading = "chunkguard plan 2\n"
 pub const header_numbers = 7
@@ -45,6 +46,16 @@ pub spec fn blueprint_in(file: [u8]) -> Blueprint {
 }
 
 pub spec fn budget_in(file: [u8]) -> Int { number_at(file, 5) }
+
+pub spec fn has_roster(file: [u8], roster: Roster) -> Bool {
+  roster.rows == rows_in(file) and roster.names.bytes == names_in(file)
+}
+
+// The digests are a list for each page.
+pub spec fn has_digests(file: [u8], digests: [List<Digest>]) -> Bool {
+  digests.size == page_count(file)
+    and every number, page in digests { has_page_digests(file, number, page) }
+}
 
 // ## The front
 
@@ -172,6 +183,11 @@ pub spec fn spans_before(section: [u8], offset: Int, list: Int) -> Int {
 // The digest of the chunk at this position on this page.
 pub spec fn digest_in(file: [u8], number: Int, at: Int) -> [u8] {
   decoded_digest(page_section(file, number), chunks_on(file, number), at)
+}
+
+pub spec fn has_page_digests(file: [u8], number: Int, digests: [Digest]) -> Bool {
+  digests.size == chunks_on(file, number)
+    and every at, digest in digests { digest[..] == digest_in(file, number, at) }
 }
 
 pub spec fn decoded_digest(section: [u8], chunks: Int, at: Int) -> [u8] {

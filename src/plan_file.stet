@@ -4,6 +4,7 @@ part proofs/plan_file
 import cores
 import crc
 import io
+import ./blueprint { Blueprint }
 import ./catalog { Catalog, Chunk, Downloads }
 import ./chunker
 import ./file_format as format {
@@ -127,12 +128,32 @@ pub data Survival {
   survives: List<Bool>,
 }
 
+// Whether this is what the blueprint says survives the failure of these drives.
+pub spec fn Survival.is_of(self, whole: Blueprint, failed_drives: [Int]) -> Bool {
+  is_down = range_list(0, whole.drives).map(drive => failed_drives.has(drive))
+  @drives == whole.drives
+    and @downloads == whole.downloads
+    and @survives.size == @downloads.size
+    and every release, survives in @survives { survives == whole.survives(release, is_down) }
+}
+
 // Numbers that aren't those of drives are ignored.
 pub fn read_survival(source: Source, failed_drives: [Int]) -> Survival {
+  claim never uses files except [files.read]
+
+  // Whatever the file has in it, even if it's forged, the answer is right for the plan that it
+  // holds, and that plan is within its budget.
+  claim every file: List<u8> {
+    if succeeds and source.holds(file) and not file.starts_with(first_format.heading) {
+      result.is_of(blueprint_in(file), failed_drives)
+        and format.has_roster(file, result.roster)
+        and blueprint_in(file).extra_space() <= budget_in(file)
+    }
+  }
+
   if source.is_in_first_format() {
     (plan, roster, _) = source.read_first_format()
-    survives = plan.survivors(drives_down(plan.drives, failed_drives))
-    return Survival { drives: plan.drives, downloads: plan.catalog.downloads, roster, survives }
+    return Survival.of(plan, roster, failed_drives)
   }
 
   front = Front.read(source)
@@ -147,7 +168,16 @@ pub fn read_survival(source: Source, failed_drives: [Int]) -> Survival {
   }
 }
 
+fn Survival.of(plan: Plan, take roster: Roster, failed_drives: [Int]) -> Survival {
+  claim result.is_of(plan.blueprint(), failed_drives)
+
+  survives = plan.survivors(drives_down(plan.drives, failed_drives))
+  Survival { drives: plan.drives, downloads: plan.catalog.downloads, roster, survives }
+}
+
 fn drives_down(drives: DriveCount, failed_drives: [Int]) -> List<Bool> {
+  claim result == range_list(0, drives).map(drive => failed_drives.has(drive))
+
   List.filled_by(drives, drive => failed_drives.has(drive))
 }
 
@@ -155,6 +185,15 @@ fn drives_down(drives: DriveCount, failed_drives: [Int]) -> List<Bool> {
 pub data Contents { plan: Plan, digests: List<List<Digest>> }
 
 pub fn read_contents(source: Source) -> Contents {
+  claim never uses files except [files.read]
+  claim every file: List<u8> {
+    if succeeds and source.holds(file) and not file.starts_with(first_format.heading) {
+      result.plan.blueprint() == blueprint_in(file)
+        and result.plan.budget == budget_in(file)
+        and format.has_digests(file, result.digests)
+    }
+  }
+
   if source.is_in_first_format() {
     (plan, _, digests) = source.read_first_format()
     return Contents { plan, digests: digests.chunks(pages.page_size).map(page => copy page) }
@@ -206,6 +245,10 @@ fn Source.read(self, offset: Size, size: Size) -> List<u8> {
 }
 
 fn Source.is_in_first_format(self) -> Bool {
+  claim every file: List<u8> {
+    if succeeds and @holds(file) { result == file.starts_with(first_format.heading) }
+  }
+
   @read(0, min(@size(), first_format.heading.size)) == first_format.heading.bytes
 }
 
@@ -416,32 +459,61 @@ type Decoded = roster(Roster) | page(Findings, kept: (Page, List<Digest>)?)
 
 // Checks every section, the checksum and the budget.
 fn Front.read_body(self, source: Source, is_down: [Bool], keeps_pages: Bool) -> Body {
-  results = if @sections.size < pages_worth_sharing {
-    @sections.map(section => @read_section(source, section, is_down, keeps_pages))
-  } else {
-    cores.map(@sections, section => @read_section(source, section, is_down, keeps_pages))
+  claim every file: List<u8> {
+    if succeeds and source.holds(file) and @is_of(file) {
+      @outline.has_found_all(result.findings, blueprint_in(file), is_down)
+        and blueprint_in(file).extra_space() <= @budget
+        and format.has_roster(file, result.roster)
+        and if keeps_pages {
+          pages.are_pages_of(result.kept, blueprint_in(file))
+            and format.has_digests(file, result.digests)
+        }
+    }
   }
 
+  results = @read_sections(source, is_down, keeps_pages)
   checksums = [@checksum] + results.map(result => result.1)
   if source.read(source.size() - checksum_size, checksum_size) != combine(checksums) {
     fail Unreadable.damaged
   }
 
-  var body = Body { roster: Roster.new([], []), findings: [], kept: [], digests: [] }
-  for (decoded, _) in take results {
-    match take decoded {
-      :roster(roster) => body.roster = roster
-      :page(findings, kept) => {
-        body.findings.push(findings)
-        (page, digests) = take kept else continue
-        body.kept.push(page)
-        body.digests.push(digests)
-      }
+  spec given = results
+  body = Body.of(results, proof_only(keeps_pages))
+  prove every file: List<u8> {
+    if source.holds(file) and @is_of(file) {
+      @outline.has_found_all(body.findings, blueprint_in(file), is_down)
+        and format.has_roster(file, body.roster)
+        and if keeps_pages {
+          pages.are_pages_of(body.kept, blueprint_in(file))
+            and format.has_digests(file, body.digests)
+        }
     }
+  } by {
+    body_is_in(file, @outline, given, body, is_down, keeps_pages)
   }
 
   if @outline.overhead(body.findings) > @budget { fail Unreadable.damaged }
   body
+}
+
+fn Front.read_sections(
+  self,
+  source: Source,
+  is_down: [Bool],
+  keeps_pages: Bool,
+) -> List<(Decoded, u64)> {
+  claim if succeeds { result.size == @sections.size }
+  claim every file: List<u8> {
+    if succeeds and source.holds(file) and @is_of(file) {
+      every at, done in result { done.0.is_of(@outline, file, at, is_down, keeps_pages) }
+    }
+  }
+
+  if @sections.size < pages_worth_sharing {
+    @sections.map(section => @read_section(source, section, is_down, keeps_pages))
+  } else {
+    cores.map(@sections, section => @read_section(source, section, is_down, keeps_pages))
+  }
 }
 
 // Returns its checksum too.
@@ -452,16 +524,74 @@ fn Front.read_section(
   is_down: [Bool],
   keeps_pages: Bool,
 ) -> (Decoded, u64) {
-  var content = source.read(section.offset, section.size)
+  claim every file: List<u8> {
+    if succeeds and source.holds(file) and @is_of(file) {
+      every at, each in @sections {
+        if each == section { result.0.is_of(@outline, file, at, is_down, keeps_pages) }
+      }
+    }
+  }
+
+  content = source.read(section.offset, section.size)
   checksum = crc.crc64(0, content)
+  (@decode_section(content, section, is_down, keeps_pages), checksum)
+}
+
+fn Front.decode_section(
+  self,
+  take content: List<u8>,
+  section: Section,
+  is_down: [Bool],
+  keeps_pages: Bool,
+) -> Decoded {
+  claim every file: List<u8> {
+    if succeeds
+        and @is_of(file)
+        and old content == format.between(file, section.offset, section.offset + section.size) {
+      every at, each in @sections {
+        if each == section { result.is_of(@outline, file, at, is_down, keeps_pages) }
+      }
+    }
+  }
+
   :page(number, chunks, lists, spans) = section.holds
-    else return (:roster(decode_roster(content, @downloads) else fail Unreadable.damaged), checksum)
+    else return :roster(decode_roster(content, @downloads) else fail Unreadable.damaged)
 
   page = decode_page(content, chunks, lists, spans)
-  kept = if keeps_pages { (copy page, decode_digests(content, chunks)) } else { none }
+  prove every file: List<u8> {
+    if 0 <= number < format.page_count(file) {
+      format.listed_on_page(file, number) == pages.page_of(blueprint_in(file), number)
+    }
+  } by {
+    page_is_in_blueprint(file, number)
+  }
 
-  findings = page.inspect(@outline, number, is_down) else fail Unreadable.damaged
-  (:page(findings, kept), checksum)
+  kept = if keeps_pages { (copy page, decode_digests(content, chunks)) } else { none }
+  :page(page.inspect(@outline, number, is_down) else fail Unreadable.damaged, kept)
+}
+
+fn Body.of(take results: List<(Decoded, u64)>, keeps_pages: ProofOnly<Bool>) -> Body {
+  claim if are_in_order(old results, keeps_pages) {
+    result.is_made_of(old results, (old results).size, keeps_pages)
+  }
+
+  spec given = results
+  var body = Body { roster: Roster.new([], []), findings: [], kept: [], digests: [] }
+  for at, done in take results {
+    invariant if are_in_order(given, keeps_pages) { body.is_made_of(given, at, keeps_pages) }
+
+    match take done.0 {
+      :roster(roster) => body.roster = roster
+      :page(findings, kept) => {
+        body.findings.push(findings)
+        (page, digests) = take kept else continue
+        body.kept.push(page)
+        body.digests.push(digests)
+      }
+    }
+  }
+
+  body
 }
 
 fn decode_roster(take content: List<u8>, downloads: [Downloads]) -> Roster? {
