@@ -125,6 +125,8 @@ fn Page.of(chunks: [Chunk], lists: ReferenceLists) -> Page {
 
 // The bytes that a page has in each class.
 pub fn class_bytes(plan: Plan, number: Size) -> List<Size> {
+  claim result.size == plan.policy.top() + 1
+
   (first, end) = bounds_of(number, plan.catalog.chunks.size)
   var bytes: List<Size> = List.filled(plan.policy.top() + 1, 0)
   for at in first..end {
