@@ -1,6 +1,7 @@
 // These tests run the real main on a simulated machine.
 import server/scenarios {
-  CommandResult, check_all_or_nothing, check_concurrent, run_command, start_command, write_file,
+  CommandResult, check_all_or_nothing, check_concurrent, read_file_bytes, run_command,
+  start_command, write_file,
 }
 
 // Each of these releases is a single chunk, and the two versions of "app" are the same one.
@@ -135,6 +136,60 @@ test "a plan in the first format gives the reports that it always did" with scen
     write_file("p", first_format_plan)
     expect run_command("chunks p") == CommandResult { stdout: listing }
     expect run_command("survivors p 0 2") == CommandResult { stdout: report }
+  })
+}
+
+// The proofs only tie the reader and the writer to each other, so both could change together, or
+// chunks could be cut or dealt another way. A store that followed a saved plan would be misled.
+const second_format_plan: [u8] = embed "fixtures/second-format.plan"
+
+test "a plan in the second format gives the reports that it always did" with scenarios {
+  listing = """
+    sha256,bytes,releases,weight,strength,drive
+    81f47f6554cbafc15d967bc64e01a06272cf8671e4c571bdbbda2ad4eed5aa26,9019,3,2200,2,0
+    bb6abe4316710985e99cf59e4ac09ea1128bbbebcae1c385b465226b84628bba,9874,2,2100,1,0
+    2bf94092a5572daec513aa5161044c6c8438b5f5b8ea8ba82fd9e6118ab7ce59,12374,1,100,1,1
+    39251c658b79ef986ed6cd0b6c60d4f42fb54e9c813eccf6c9e20138d2c4c957,5694,1,0,0,0
+    effe97a918e931b28ad4a6f6aeb8c8631138edf92d4ffa066d143c43803a907d,4311,1,0,0,2
+
+    """
+
+  report = """
+    surviving releases: 2 of 5
+    broken downloads: 2,100 of 2,205
+
+    status    downloads  release
+    broken        1,200  é
+    broken          900  a
+    broken            0  c
+    survives        100  b
+    survives          5  empty
+
+    """
+
+  with_tool(() => {
+    write_file("p", second_format_plan)
+    expect run_command("chunks p") == CommandResult { stdout: listing }
+    expect run_command("survivors p 0 2") == CommandResult { stdout: report }
+  })
+}
+
+fn numbered_lines(first: Int, last: Int) -> Text {
+  var text = ""
+  for number in first..=last { text.add("{number}\n") }
+  text
+}
+
+test "its sample still gives the same plan, byte for byte" with scenarios {
+  with_tool(() => {
+    write_file("in/a", numbered_lines(1, 4000))
+    write_file("in/b", numbered_lines(1, 4500))
+    write_file("in/é", numbered_lines(1, 4000))
+    write_file("in/c", numbered_lines(7000, 9000))
+    write_file("in/empty", "")
+    write_file("d.csv", "release,downloads\na,900\nb,100\né,1200\nc,0\nempty,5\n")
+    expect run_command(plan_command.replace("12", "150%")).exit_code == 0
+    expect read_file_bytes("p") == second_format_plan
   })
 }
 
