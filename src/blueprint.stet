@@ -7,12 +7,11 @@ part proofs/blueprint
 
 import ./catalog { Catalog, Chunk, Downloads }
 import ./layout { Bar, Placement, Policy, drive_for, strength_for }
-import ./references { Span, includes, total_of }
+import ./references { Span, includes, spans_in, total_of }
 
 // A chunk, with its reference list spelled out.
 pub spec data Listed { size: Int, releases: List<Span> }
 
-// List n has the spans from `starts[n]` up to `starts[n + 1]`.
 pub spec fn listed(chunks: [Chunk], spans: [Span], starts: [Size]) -> [Listed] {
   claim result.size == chunks.size
 
@@ -20,14 +19,6 @@ pub spec fn listed(chunks: [Chunk], spans: [Span], starts: [Size]) -> [Listed] {
     size: chunk.size,
     releases: spans_in(spans, starts, chunk.dependents),
   })
-}
-
-pub spec fn spans_in(spans: [Span], starts: [Size], list: Int) -> [Span] {
-  if 0 <= list < starts.size - 1 and starts[list] <= starts[list + 1] <= spans.size {
-    spans[starts[list]..starts[list + 1]]
-  } else {
-    []
-  }
 }
 
 pub spec data Blueprint {

@@ -5,11 +5,11 @@
 // Each page then has to agree with what was said of it.
 part proofs/pages
 
-import ./blueprint { Blueprint, Listed, can_be_read_or_rebuilt, spans_in }
+import ./blueprint { Blueprint, Listed, can_be_read_or_rebuilt }
 import ./catalog { Chunk }
 import ./layout { Class, DriveCount, Policy, Share }
 import ./plan { Plan, lists_of_lost_chunks }
-import ./references { ListId, ReferenceLists, RunningTotals, Span, includes }
+import ./references { ListId, ReferenceLists, RunningTotals, Span, includes, spans_in }
 
 // Every page but the last has this many chunks.
 pub const page_size = 2048
@@ -61,10 +61,7 @@ pub spec fn Outline.is_of(self, whole: Blueprint) -> Bool {
 
 // Whether its lists take up all of its spans, and each of its chunks has one.
 pub spec fn Page.is_sound(self) -> Bool {
-  @starts.size > 0
-    and @starts[0] == 0
-    and @starts[@starts.size - 1] == @spans.size
-    and (every list in 0..@starts.size - 1 { @starts[list] <= @starts[list + 1] <= @spans.size })
+  references.are_lists(@spans, @starts)
     and every chunk in @chunks { chunk.dependents < @starts.size - 1 }
 }
 
@@ -112,7 +109,7 @@ fn Page.of(chunks: [Chunk], lists: ReferenceLists) -> Page {
     id = list else u32(page.starts.size - 1)
     if list is none {
       list = id
-      proof one_more_list(page.spans, page.starts, lists.members(chunk.dependents))
+      proof references.one_more_list(page.spans, page.starts, lists.members(chunk.dependents))
       page.spans.extend(lists.spans_of(chunk.dependents))
       page.starts.push(page.spans.size)
     }

@@ -38,6 +38,23 @@ pub spec fn ReferenceLists.members(self, list: Int) -> [Span] {
   if 0 <= list < @starts.size - 1 { @spans[@starts[list]..@starts[list + 1]] } else { [] }
 }
 
+// The same, for lists that haven't been checked.
+pub spec fn spans_in(spans: [Span], starts: [Size], list: Int) -> [Span] {
+  if 0 <= list < starts.size - 1 and starts[list] <= starts[list + 1] <= spans.size {
+    spans[starts[list]..starts[list + 1]]
+  } else {
+    []
+  }
+}
+
+// Whether the lists take up all of the spans, in order.
+pub spec fn are_lists(spans: [Span], starts: [Size]) -> Bool {
+  starts.size > 0
+    and starts[0] == 0
+    and starts[starts.size - 1] == spans.size
+    and every list in 0..starts.size - 1 { starts[list] <= starts[list + 1] <= spans.size }
+}
+
 pub spec fn includes(spans: [Span], release: Int) -> Bool {
   any span in spans { span.first <= release <= span.last }
 }
@@ -187,17 +204,44 @@ pub fn covered(spans: [Span], release_count: Size) -> List<Bool> {
 
 // Collects a list for each of some *owners*, which are numbered from 0 as they first appear.
 pub type Builder { latest: List<Span> = [], earlier: List<Owned> = [] }
+  claim every span in @latest { span.first <= span.last }
+  claim every owned in @earlier { owned.owner < @latest.size }
+
+pub spec fn Builder.owner_count(self) -> Int { @latest.size }
+
+// Whether this release has been added to this owner's list.
+pub spec fn Builder.has(self, owner: Int, release: Int) -> Bool {
+  0 <= owner < @latest.size
+    and (@latest[owner].first <= release <= @latest[owner].last
+      or is_owned(@earlier, owner, release))
+}
+
+spec fn is_owned(earlier: [Owned], owner: Int, release: Int) -> Bool {
+  any owned in earlier {
+    owned.owner == owner and owned.span.first <= release <= owned.span.last
+  }
+}
 
 data Owned { owner: u32, span: Span }
 
 // Chunks with the same list first appear in the same release, so only recent lists are compared.
 const recent_count = 4096
 
-pub fn Builder.new() -> Builder { Builder {} }
+pub fn Builder.new() -> Builder {
+  claim result.owner_count() == 0
+
+  Builder {}
+}
 
 // `release` can't be earlier than any that's in the owner's list.
 pub fn Builder.add(edit self, owner: u32, release: ReleaseId) {
   require owner <= @latest.size
+  claim @owner_count() == max((old self).owner_count(), owner + 1)
+  claim every other: u32 {
+    every each: u32 {
+      @has(other, each) == ((old self).has(other, each) or (other == owner and each == release))
+    }
+  }
 
   if owner == @latest.size {
     @latest.push(Span { first: release, last: release })
@@ -215,23 +259,49 @@ pub fn Builder.add(edit self, owner: u32, release: ReleaseId) {
 
 // Returns the lists, and which one each owner has.
 pub fn Builder.finish(take self, release_count: Size) -> (ReferenceLists, List<ListId>) {
+  claim result.0.release_count == release_count and result.1.size == (old self).owner_count()
+  claim every owner, id in result.1 {
+    every release: u32 {
+      includes(result.0.members(id), release) == (old self).has(owner, release)
+    }
+  }
+
+  spec given = self
   @earlier.sort_by_int(owned => owned.owner)
+  prove every owner: u32 {
+    every release: u32 {
+      is_owned(@earlier, owner, release) == is_owned(given.earlier, owner, release)
+    }
+  }
 
   var spans = List<Span>(), starts: List<Size> = [0], ids = List<ListId>()
   var recent = List.filled(recent_count, 0), next = 0
   ids.reserve(@latest.size)
   for owner, latest in @latest {
-    start = spans.size
-    while next < @earlier.size and @earlier[next].owner == owner {
-      spans.push(@earlier[next].span)
-      next += 1
+    invariant are_lists(spans, starts) and ids.size == owner
+    invariant owner == 0 or every id in recent { 0 <= id < starts.size - 1 }
+    invariant owner > 0 or every id in recent { id == 0 }
+    invariant 0 <= next <= @earlier.size
+      and every at, owned in @earlier { (owned.owner < owner) == (at < next) }
+    invariant every done, id in ids {
+      id < starts.size - 1 and given.is_list_of(done, spans_in(spans, starts, id))
     }
 
+    spec listed = spans
+    start = spans.size
+    spec first = next
+    next = @add_earlier(edit spans, owner, next)
     spans.push(latest)
+    spec added = spans[start..]
+    proof spans_are_owned(@earlier, owner, first, next, latest, added)
+    prove spans == listed + added and given.is_list_of(owner, added)
+    proof one_more_list(listed, starts, added)
 
     edit id = recent[Int(hash(spans[start..]) % recent_count)]
     if owner > 0 and spans[starts[id]..starts[id + 1]] == spans[start..] {
+      prove spans_in(listed, starts, id) == added
       spans.truncate(start)
+      prove spans == listed
     } else {
       id = starts.size - 1
       starts.push(spans.size)
@@ -241,6 +311,24 @@ pub fn Builder.finish(take self, release_count: Size) -> (ReferenceLists, List<L
   }
 
   (ReferenceLists.restore(spans, starts, release_count) else panic("each list ascends"), ids)
+}
+
+// Adds an owner's earlier spans, which start at `first` once they're sorted. Returns where they
+// end.
+fn Builder.add_earlier(self, edit spans: List<Span>, owner: Size, first: Size) -> Size {
+  proved require first <= @earlier.size and is_sorted_by_owner(@earlier)
+  proved require every at, owned in @earlier { (owned.owner < owner) == (at < first) }
+  claim result <= @earlier.size
+    and every at, owned in @earlier { (owned.owner <= owner) == (at < result) }
+  claim first <= result and spans == old spans + @earlier[first..result].map(owned => owned.span)
+
+  var next = first
+  while next < @earlier.size and @earlier[next].owner == owner {
+    spans.push(@earlier[next].span)
+    next += 1
+  }
+
+  next
 }
 
 fn hash(spans: [Span]) -> u64 {

@@ -262,17 +262,6 @@ proof fn shares_add_up(
   layout.classes_add_up(classes, all, whole.drives)
 }
 
-proof fn one_more_list(spans: [Span], starts: [Size], added: [Span]) {
-  require starts.size > 0, starts[starts.size - 1] == spans.size
-  require every list in 0..starts.size - 1 { starts[list] <= starts[list + 1] <= spans.size }
-
-  spec longer = starts + [spans.size + added.size]
-  claim spans_in(spans + added, longer, starts.size - 1) == added
-  claim every list in 0..starts.size - 1 {
-    spans_in(spans + added, longer, list) == spans_in(spans, starts, list)
-  }
-}
-
 proof fn appending_keeps_lists(first: Page, second: Page, both: Page) {
   require first.is_sound(), second.is_sound()
 

@@ -58,3 +58,43 @@ proof fn spans_add_up(spans: [Span], running: RunningTotals) {
     prove earlier + [last] == spans
   }
 }
+
+pub proof fn one_more_list(spans: [Span], starts: [Size], added: [Span]) {
+  require are_lists(spans, starts)
+
+  spec longer = starts + [spans.size + added.size]
+  claim spans_in(spans + added, longer, starts.size - 1) == added
+  claim every list in 0..starts.size - 1 {
+    spans_in(spans + added, longer, list) == spans_in(spans, starts, list)
+  }
+}
+
+spec fn is_sorted_by_owner(earlier: [Owned]) -> Bool {
+  every later, owned in earlier {
+    every at in 0..later { earlier[at].owner <= owned.owner }
+  }
+}
+
+spec fn Builder.is_list_of(self, owner: Int, spans: [Span]) -> Bool {
+  every release: u32 { includes(spans, release) == @has(owner, release) }
+}
+
+proof fn spans_are_owned(
+  earlier: [Owned],
+  owner: Int,
+  first: Int,
+  end: Int,
+  latest: Span,
+  spans: [Span],
+) {
+  require 0 <= first <= end <= earlier.size,
+    every at, owned in earlier { (owned.owner == owner) == (first <= at < end) }
+  require spans == earlier[first..end].map(owned => owned.span) + [latest]
+  claim every release: u32 {
+    includes(spans, release)
+      == (latest.first <= release <= latest.last or is_owned(earlier, owner, release))
+  }
+
+  prove every at in first..end { spans[at - first] == earlier[at].span }
+  prove spans[end - first] == latest
+}
