@@ -5,7 +5,7 @@
 // holds a whole plan, and the code that reads one by pages, are both proved to agree with them.
 part proofs/blueprint
 
-import ./catalog { Catalog, Chunk, Downloads }
+import ./catalog { Catalog, Chunk, Downloads, Piece, has_id }
 import ./layout { Bar, Placement, Policy, drive_for, strength_for }
 import ./references { Span, includes, spans_in, total_of }
 
@@ -91,6 +91,47 @@ pub spec fn Blueprint.survives(self, release: Int, is_down: [Bool]) -> Bool {
   every at, chunk in @chunks {
     if includes(chunk.releases, release) {
       can_be_read_or_rebuilt(@strength(at), @drive(at), is_down)
+    }
+  }
+}
+
+// The rules on weight and survival, in terms of the pieces that were found in each release, and
+// not of reference lists.
+pub proof fn rules_hold_of_pieces(
+  releases: [List<Piece>],
+  catalog: Catalog,
+  ids: [u32],
+  drives: Int,
+  policy: Policy,
+  is_down: [Bool],
+) {
+  require catalog.is_of(releases, ids)
+
+  spec whole = of(catalog, drives, policy)
+
+  // A chunk's weight is the downloads of the releases that contain it, each counted once.
+  claim every at, id in ids {
+    whole.weight(at) == range_list(0, releases.size).sum(release => {
+      if has_id(releases[release], id) { catalog.downloads[release] } else { 0 }
+    })
+  } by {
+    prove every release, pieces in releases {
+      includes(whole.chunks[at].releases, release) == has_id(pieces, id)
+    }
+
+    unfold total_of(whole.chunks[at].releases, catalog.downloads)
+  }
+
+  // A release survives exactly when each of its pieces is a chunk that can be read or rebuilt.
+  claim every release, pieces in releases {
+    whole.survives(release, is_down) == every piece in pieces {
+      any at, id in ids {
+        id == piece.id and can_be_read_or_rebuilt(whole.strength(at), whole.drive(at), is_down)
+      }
+    }
+  } by {
+    prove every at, id in ids {
+      includes(whole.chunks[at].releases, release) == has_id(pieces, id)
     }
   }
 }

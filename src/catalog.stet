@@ -1,6 +1,8 @@
 // The distinct chunks of a set of releases, and which releases depend on each.
+part proofs/catalog
+
 import ./chunker { ChunkSize, max_size }
-import ./references { Amount, ListId, ReferenceLists, RunningTotals, Span }
+import ./references { Amount, ListId, ReferenceLists, ReleaseId, RunningTotals, Span, includes }
 
 pub type Downloads = Amount
 
@@ -102,44 +104,108 @@ pub fn Catalog.list_sizes(self) -> List<Int> {
 // The space that the chunks take when each is stored once.
 pub fn Catalog.stored_bytes(self) -> Size { @chunks.sum(chunk => Int(chunk.size)) }
 
+pub spec fn has_id(pieces: [Piece], id: Int) -> Bool {
+  any piece in pieces { piece.id == id }
+}
+
+// Whether this has one chunk for each id among the releases' pieces, and lists for each chunk the
+// releases that have it, and no others. `ids` has the chunks' ids.
+pub spec fn Catalog.is_of(self, releases: [List<Piece>], ids: [u32]) -> Bool {
+  @downloads.size == releases.size
+    and ids.size == @chunks.size
+    and (every later, id in ids {
+      every at in 0..later { ids[at] != id }
+    })
+    and (every pieces in releases {
+      every piece in pieces { ids.has(piece.id) }
+    })
+    and every at, chunk in @chunks {
+      has_piece(releases, ids[at], chunk.size) and every release, pieces in releases {
+        includes(@lists.members(chunk.dependents), release) == has_id(pieces, ids[at])
+      }
+    }
+}
+
+pub spec fn has_piece(releases: [List<Piece>], id: Int, size: Int) -> Bool {
+  any pieces in releases {
+    any piece in pieces { piece.id == id and piece.size == size }
+  }
+}
+
 pub type Builder {
-  downloads: List<Downloads> = [],
+  pub readonly downloads: List<Downloads> = [],
+  pub readonly releases: ProofOnly<List<List<Piece>>> = proof_only([]),
+  found: Found = Found {},
+}
+  claim @releases.size == @downloads.size <= 1 << 32 and @found.is_of(@releases)
+
+type Found {
   chunks: List<Chunk> = [],
   lists: references.Builder = references.Builder.new(),
   counts: List<u32> = [],  // For each id, how many chunks there were once it was added, or else 0.
+  ids: ProofOnly<List<u32>> = proof_only([]),
 }
 
-pub fn Builder.new() -> Builder { Builder {} }
+pub fn Builder.new() -> Builder {
+  claim result.downloads.is_empty()
+
+  Builder {}
+}
 
 pub fn Builder.add_release(edit self, downloads: Downloads, pieces: [Piece]) {
+  claim @downloads == old @downloads + [downloads] and @releases == old @releases + [pieces]
+
   release = u32(@downloads.size)
-  @downloads.push(downloads)
+  proof empty_release_adds_nothing(@found, @releases)
+  for at, piece in pieces {
+    invariant @found.is_of(@releases + [pieces[..at]])
 
-  for piece in pieces {
-    @counts.grow_to(Int(piece.id) + 1, 0)
-    if @counts[piece.id] == 0 {
-      @chunks.push(Chunk { size: u32(piece.size), dependents: 0 })
-      @counts[piece.id] = u32(@chunks.size)
-    }
-
-    @lists.add(@counts[piece.id] - 1, release)
+    spec before = @found
+    @found.add(piece, release)
+    proof one_more_piece(before, @found, @releases, pieces[..at], piece)
+    prove pieces[..at] + [piece] == pieces[..at + 1]
   }
+
+  @downloads.push(downloads)
+  @releases = proof_only(@releases + [pieces])
+}
+
+inline fn Found.add(edit self, piece: Piece, release: ReleaseId) {
+  claim if (old self).has_ids() { @follows(old self, piece, release) }
+
+  @counts.grow_to(Int(piece.id) + 1, 0)
+  if @counts[piece.id] == 0 {
+    @chunks.push(Chunk { size: u32(piece.size), dependents: 0 })
+    @counts[piece.id] = u32(@chunks.size)
+    @ids = proof_only(@ids + [piece.id])
+  }
+
+  @lists.add(@counts[piece.id] - 1, release)
 }
 
 // Returns each chunk's id too.
 pub fn Builder.finish(take self) -> (Catalog, List<u32>) {
-  Builder { downloads, chunks, lists, counts } = take self
+  claim result.0.downloads == old @downloads and result.0.is_of(old @releases, result.1)
+
+  spec given = self
+  Builder { downloads, found, .. } = take self
+  Found { chunks, lists, counts, .. } = take found
   (finished, dependents) = lists.finish(downloads.size)
 
   var ids = List.filled(chunks.size, u32(0))
   for id, count in counts {
+    invariant ids.size == chunks.size
+      and every at, wanted in given.found.ids { wanted >= id or ids[at] == wanted }
+
     if count > 0 { ids[count - 1] = u32(id) }
   }
 
   var linked = chunks
   for at, list in dependents { linked[at].dependents = list }
-  (
-    Catalog.new(downloads, linked, finished) else panic("the downloads were added up when read"),
-    ids,
-  )
+
+  prove ids == given.found.ids
+  catalog =
+    Catalog.new(downloads, linked, finished) else panic("the downloads were added up when read")
+  proof finished_catalog_is_right(given, catalog)
+  (catalog, ids)
 }
