@@ -7,7 +7,23 @@ import ./references { Amount, ListId, ReferenceLists, ReleaseId, RunningTotals, 
 pub type Downloads = Amount
 
 // A chunk as it's found in a release. The same chunk always has the same id, which is small.
-pub data Piece { id: u32, size: ChunkSize }
+// For proofs, it has its offset in the release and its bytes too.
+pub data Piece {
+  id: u32,
+  size: ChunkSize,
+  start: ProofOnly<Size> = proof_only(0),
+  bytes: ProofOnly<List<u8>> = proof_only([]),
+}
+
+// Whether these follow one another from `start` to `end`, with no gap and no overlap.
+pub spec fn cover(pieces: [Piece], start: Int, end: Int) -> Bool {
+  start_of(pieces, 0, end) == start
+    and every at, piece in pieces { piece.start + piece.size == start_of(pieces, at + 1, end) }
+}
+
+pub spec fn start_of(pieces: [Piece], at: Int, end: Int) -> Int {
+  if 0 <= at < pieces.size { pieces[at].start } else { end }
+}
 
 pub type NarrowSize = u32 where 1 <= it <= max_size
 pub data Chunk { size: NarrowSize, dependents: ListId }

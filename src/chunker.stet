@@ -5,7 +5,7 @@
 // lenient afterward, which keeps most chunks close to that size.
 import splitmix
 
-const min_size = 2 * 1024
+pub const min_size = 2 * 1024
 const normal_size = 8 * 1024
 pub const max_size = 64 * 1024
 
@@ -40,12 +40,16 @@ fn gear_table(shift: u8) -> [u64; 256] {
   entries
 }
 
+// A chunk lies within the content, and is only smaller than the least size if it takes all of it.
+pub spec fn is_allowed_size(size: Int, content: [u8]) -> Bool {
+  size <= min(content.size, max_size) and (size >= min_size or size == content.size)
+}
+
 // Returns the size of the chunk at the front of `content`, which has to be either the whole rest of
 // a release or at least `max_size` bytes of it.
 pub fn first_chunk_size(content: [u8]) -> ChunkSize {
   require content.size > 0
-  claim result <= content.size
-  claim result >= min_size or result == content.size
+  claim is_allowed_size(result, content)
 
   if content.size <= min_size { return content.size }
   if content.size <= normal_size {
@@ -61,6 +65,7 @@ pub fn first_chunk_size(content: [u8]) -> ChunkSize {
 // skipped.
 pub fn edited_chunk_size(content: [u8], original: [u8]) -> ChunkSize {
   require content.size > 0
+  claim is_allowed_size(result, content)
 
   usable = content.first_items(max_size)
   start = max(min_size, min(usable.common_prefix(original).size + 1, original.size))
@@ -97,6 +102,8 @@ fn boundary_between(content: [u8], start: Int, end: Int) -> Size? {
 
 // Whether the first chunk of `content` has this size, supposing that it isn't shorter.
 pub fn can_end_at(content: [u8], size: Size) -> Bool {
+  claim if result { is_allowed_size(size, content) }
+
   if size > min(max_size, content.size) { return false }
   if size == min(max_size, content.size) { return true }
 

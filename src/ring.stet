@@ -18,6 +18,9 @@ pub fn Ring.position(self) -> Size { @lap_position + @start }
 // `fill` has to supply the rest.
 pub fn Ring.advance<E>(edit self, held: Size, size: Size, fill: fn(edit [u8]) fails E) {
   require held <= size <= @bytes.size - cache_line, held <= @end - @start
+  claim if succeeds {
+    @block().size == size and @block()[..held] == (old self).block().last_items(held)
+  }
 
   // A read is quickest if it keeps the file's alignment.
   @start = if held == 0 { @end.round_up(cache_line) } else { @end - held }

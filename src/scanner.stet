@@ -4,8 +4,10 @@
 // comes next, and checks the guess by its bytes if it still has them, or else by its fingerprint.
 // Only where that fails does it search for a boundary, and only a chunk that no core has seen gets
 // a SHA-256.
+part proofs/scanner
+
 import io
-import ./catalog { Piece }
+import ./catalog { Piece, cover }
 import ./chunk_index { Index, Known }
 import ./chunker
 import ./fingerprints { Fingerprint, Fingerprinter }
@@ -47,22 +49,77 @@ pub fn Scanner.new(take fingerprinter: Fingerprinter, uses_lanes: Bool) -> Scann
   }
 }
 
+// Whether these cover a file of this size from `start`, and stop as soon as one reaches `end`.
+pub spec fn are_from(pieces: [Piece], start: Int, end: Int, size: Int) -> Bool {
+  last = pieces.last() else return false
+  cover(pieces, start, last.start + last.size)
+    and last.start < end <= last.start + last.size <= size
+    and every piece in pieces { is_large_enough(piece, size) }
+}
+
+// Only a file's last chunk may be smaller than the least size.
+pub spec fn is_large_enough(piece: Piece, file_size: Int) -> Bool {
+  piece.size >= chunker.min_size or piece.start + piece.size == file_size
+}
+
+// Whether the piece has the bytes at its place. These are the file's from `offset` on.
+pub spec fn is_in(piece: Piece, bytes: [u8], offset: Int) -> Bool {
+  at = piece.start - offset
+  0 <= at and at + piece.size <= bytes.size and piece.bytes == bytes[at..at + piece.size]
+}
+
 // Takes `start` to be a boundary in a file of this size, and returns the chunks from there until
 // one reaches `end`.
 pub fn Scanner.pieces(edit self, file: io.File, size: Size, start: Size, end: Size) -> List<Piece> {
   require end <= size
+  claim never uses files except [files.read]
+  claim if succeeds and start < end { are_from(result, start, end, size) }
+  claim if succeeds and start >= end { result.is_empty() }
+
+  // Each piece has the file's own bytes, whichever blocks they came in.
+  claim every contents: List<u8> {
+    if succeeds and io.holds(file.name, contents) {
+      every piece in result { is_in(piece, contents, 0) }
+    }
+  }
 
   // The last block ended with `held` bytes of the file from `offset` on.
   var pieces = List<Piece>(), offset = start, held = 0
   while offset < end {
+    invariant cover(pieces, start, offset)
+      and start <= offset
+      and (start < end or pieces.is_empty())
+    invariant start >= end or offset + held <= size
+    invariant every piece in pieces { piece.start < end and is_large_enough(piece, size) }
+    invariant every contents: List<u8> {
+      if io.holds(file.name, contents) {
+        (every piece in pieces { is_in(piece, contents, 0) })
+          and (held == 0
+            or (offset + held <= contents.size
+              and @ring.block().last_items(held) == contents[offset..offset + held]))
+      }
+    }
+
     wanted = min(min(block_size, size - offset), end - offset + chunker.max_size)
     @ring.advance(held, wanted, (edit rest) => {
       if file.read_at(offset + held, edit rest) < rest.size { fail file.error(:changed) }
     })
 
+    prove @ring.block().size == wanted
+    prove every contents: List<u8> {
+      if io.holds(file.name, contents) {
+        offset + wanted <= contents.size and @ring.block() == contents[offset..offset + wanted]
+      }
+    }
+
+    spec earlier = pieces
+
     // A boundary mustn't depend on where a block ends.
     stop = if offset + wanted == size { wanted } else { wanted - chunker.max_size + 1 }
-    used = @recognizer.add_pieces(edit pieces, @ring, min(stop, end - offset))
+    used = @recognizer.add_pieces(edit pieces, @ring, min(stop, end - offset), proof_only(offset))
+    spec added = pieces[earlier.size..]
+    prove pieces == earlier + added
+    proof catalog.covers_join(earlier, added, start, offset, offset + used)
     (offset, held) = (offset + used, wanted - used)
   }
 
@@ -76,31 +133,65 @@ pub fn Scanner.finish(edit self) {
 }
 
 // Adds the chunks of the ring's block that start before `stop`, and returns where the last ends.
-fn Recognizer.add_pieces(edit self, edit pieces: List<Piece>, ring: Ring, stop: Size) -> Size {
+// `block_start` is the block's offset in the file.
+fn Recognizer.add_pieces(
+  edit self,
+  edit pieces: List<Piece>,
+  ring: Ring,
+  stop: Size,
+  block_start: ProofOnly<Size>,
+) -> Size {
+  proved require block_start + ring.block().size <= 1 << 56
+  claim stop <= result <= ring.block().size
+  claim (old pieces).is_prefix_of(pieces)
+  claim divide(pieces[old pieces.size..], ring.block(), block_start, stop, result)
+
   block = ring.block()
+  spec first = pieces.size
   var strangers = List<Stranger>(), prints = List<Fingerprint>(), offset = 0
   while offset < stop {
+    invariant 0 <= offset <= block.size and (old pieces).is_prefix_of(pieces)
+    invariant divide(pieces[first..], block, block_start, stop, offset)
+    invariant every stranger in strangers { stranger.piece >= first }
+
     rest = block[offset..]
-    size = match @examine(rest, ring) {
-      :known(known) => {
-        @remember(known, ring.position() + offset)
-        pieces.push(Piece { id: known.id, size: known.print.size })
-        offset += known.print.size
-        continue
-      }
+    verdict = @examine(rest, ring)
+    size = match verdict {
+      :known(known) => Int(known.print.size)
       :edited(original) => chunker.edited_chunk_size(rest, original)
       :unknown => chunker.first_chunk_size(rest)
     }
 
-    strangers.push(Stranger { piece: pieces.size, offset })
-    prints.push(@fingerprinter.of(rest[..size]))
-    pieces.push(Piece { id: 0, size })
+    chunk = rest[..size]
+    var id = u32(0)
+    if verdict is :known(known) {
+      @remember(known, ring.position() + offset)
+      id = known.id
+    } else {
+      strangers.push(Stranger { piece: pieces.size, offset })
+      prints.push(@fingerprinter.of(chunk))
+    }
+
+    spec earlier = pieces[first..]
+    piece = Piece { id, size, start: proof_only(block_start + offset), bytes: proof_only(chunk) }
+    pieces.push(piece)
+    prove pieces[first..] == earlier + [piece]
+    proof catalog.covers_join(
+      earlier,
+      [piece],
+      block_start,
+      block_start + offset,
+      block_start + offset + size,
+    )
     offset += size
   }
 
   // The index has a lock, so it's asked about the whole block at once.
   if strangers.is_empty() { return offset }
+  spec unnamed = pieces
   for at, identity in Index.identify(prints) {
+    invariant (old pieces).is_prefix_of(pieces) and differ_only_in_ids(pieces, unnamed)
+
     (stranger, print) = (strangers[at], prints[at])
     pieces[stranger.piece].id = identity.id
     @remember(Known { id: identity.id, print }, ring.position() + stranger.offset)
@@ -109,6 +200,7 @@ fn Recognizer.add_pieces(edit self, edit pieces: List<Piece>, ring: Ring, stop: 
     }
   }
 
+  proof ids_make_no_difference(pieces[first..], unnamed[first..], block, block_start, stop, offset)
   finished = @hasher.take_finished()
   if not finished.is_empty() { Index.add_digests(finished) }
   offset
@@ -118,6 +210,7 @@ fn Recognizer.add_pieces(edit self, edit pieces: List<Piece>, ring: Ring, stop: 
 // chunk has no boundary inside it, so it's enough that its bytes are there and can end a chunk.
 fn Recognizer.examine(edit self, content: [u8], ring: Ring) -> Verdict {
   from ring
+  claim if result is :known(known) { chunker.is_allowed_size(known.print.size, content) }
 
   opening = @fingerprinter.opening(content)
   if @recent[opening % recent_count] is some(Sighting { known, position })

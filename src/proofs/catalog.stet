@@ -104,3 +104,8 @@ proof fn finished_catalog_is_right(builder: Builder, catalog: Catalog) {
 
   unfold builder.found.is_of(builder.releases)
 }
+
+pub proof fn covers_join(a: [Piece], b: [Piece], start: Int, middle: Int, end: Int) {
+  require cover(a, start, middle), cover(b, middle, end)
+  claim cover(a + b, start, end)
+}
