@@ -44,7 +44,7 @@ fn make_plan(folder: Path, options: PlanOptions) -> Text {
   }
 
   tuning = scanning.Tuning.for_sample(files)
-  Scanned { catalog, digests, bytes } = scanning.scan(
+  Scanned { catalog, digests, bytes, .. } = scanning.scan(
     folder, entries, files, tuning,
   ) catch scanning.NameOutsideFolder { release } {
     fail Failure.bad_content("{options.downloads}: \"{release}\" isn't a name inside the folder")

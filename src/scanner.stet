@@ -52,9 +52,18 @@ pub fn Scanner.new(take fingerprinter: Fingerprinter, uses_lanes: Bool) -> Scann
 // Whether these cover a file of this size from `start`, and stop as soon as one reaches `end`.
 pub spec fn are_from(pieces: [Piece], start: Int, end: Int, size: Int) -> Bool {
   last = pieces.last() else return false
-  cover(pieces, start, last.start + last.size)
-    and last.start < end <= last.start + last.size <= size
+  cover(pieces, start, end_of(pieces))
+    and last.start < end <= end_of(pieces) <= size
     and every piece in pieces { is_large_enough(piece, size) }
+}
+
+pub spec fn end_of(pieces: [Piece]) -> Int {
+  if pieces.last() is some(last) { last.start + last.size } else { 0 }
+}
+
+// Whether these have each byte of a file of this size once.
+pub spec fn are_all_of(pieces: [Piece], size: Int) -> Bool {
+  cover(pieces, 0, size) and every piece in pieces { is_large_enough(piece, size) }
 }
 
 // Only a file's last chunk may be smaller than the least size.

@@ -1,7 +1,7 @@
 // Reads the sample releases into a catalog, on all cores.
 import cores
 import io
-import ./catalog { Builder, Catalog, Piece }
+import ./catalog { Builder, Catalog, Piece, cover }
 import ./chunk_index { ChunkIndex, Index }
 import ./fingerprints { Fingerprinter }
 import ./hasher { Digest }
@@ -24,10 +24,16 @@ const cost_of_opening = 16 * 1024
 
 pub data NameOutsideFolder { release: Text }
 
-// `bytes` is the size of all the releases.
-pub data Scanned { catalog: Catalog, digests: Digests, bytes: Size }
+// `bytes` is the size of all the releases. For proofs, it has each one's pieces and size too.
+pub data Scanned {
+  catalog: Catalog,
+  digests: Digests,
+  bytes: Size,
+  releases: ProofOnly<List<List<Piece>>>,
+  sizes: ProofOnly<List<Size>>,
+}
 
-pub type Digests { by_id: Shelves<Digest>, ids: List<u32> }
+pub type Digests { by_id: Shelves<Digest>, pub readonly ids: List<u32> }
 
 // Takes a chunk's position in the catalog.
 pub fn Digests.of(self, position: Size) -> Digest { @by_id.at(@ids[position]) }
@@ -39,8 +45,35 @@ data Part { release: Size, file: io.Stat, start: Size, end: Size }
 
 type Job = whole(first: Size, end: Size) | part(Part)
 
-// While a large release's parts are being joined, `pieces` has its chunks up to `offset`.
-data Progress { builder: Builder, bytes: Size = 0, pieces: List<Piece> = [], offset: Size = 0 }
+type Found = whole(List<Divided>) | part(Stretch)
+
+// All the pieces of a release of this size.
+type Divided { release: Size, size: Size, pieces: List<Piece> }
+  claim scanner.are_all_of(@pieces, @size)
+
+// The pieces of a part, supposing that a chunk begins at its start.
+type Stretch { part: Part, pieces: List<Piece> }
+  claim scanner.are_from(@pieces, @part.start, @part.end, @part.file.size)
+
+// While a large release's parts are being joined, this has its chunks up to `end`.
+type Joined { release: Size = 0, size: Size = 0, pieces: List<Piece> = [], end: Size = 0 }
+  claim @end <= @size and cover(@pieces, 0, @end)
+  claim every piece in @pieces { scanner.is_large_enough(piece, @size) }
+
+// `sizes` has the size of each release's file so far.
+type Progress {
+  builder: Builder = Builder.new(),
+  sizes: ProofOnly<List<Size>> = proof_only([]),
+  bytes: Size = 0,
+  joined: Joined = Joined {},
+}
+  claim cover_files(@builder.releases, @sizes) and @bytes == @sizes.sum()
+
+// Whether each release's pieces have each of its bytes once.
+pub spec fn cover_files(releases: [List<Piece>], sizes: [Size]) -> Bool {
+  releases.size == sizes.size
+    and every release, pieces in releases { scanner.are_all_of(pieces, sizes[release]) }
+}
 
 // The scanners that no job is using. A core usually gets back the one that it has just put here.
 locked port Idle = IdleScanners
@@ -76,6 +109,12 @@ pub fn Tuning.for_sample(files: [io.Stat?]) -> Tuning {
 
 // `files` is from `survey`. The result doesn't depend on the tuning, or on the number of cores.
 pub fn scan(folder: Path, entries: [Entry], take files: List<io.Stat?>, tuning: Tuning) -> Scanned {
+  claim if succeeds {
+    cover_files(result.releases, result.sizes)
+      and result.bytes == result.sizes.sum()
+      and result.catalog.is_of(result.releases, result.digests.ids)
+  }
+
   jobs = jobs_for(files, tuning.job_size)
   sample = Sample {
     folder,
@@ -88,9 +127,9 @@ pub fn scan(folder: Path, entries: [Entry], take files: List<io.Stat?>, tuning: 
     progress = cores.fold(
       jobs,
       :in_order,
-      Progress { builder: Builder.new() },
-      job => (copy job, sample.run(job)),
-      (edit progress, take done) => progress.add_job(sample, done.0, done.1),
+      Progress {},
+      job => sample.run(job),
+      (edit progress, take found) => progress.add_job(sample, found),
     )
 
     while Idle.take_one() is some(idle) {
@@ -99,8 +138,15 @@ pub fn scan(folder: Path, entries: [Entry], take files: List<io.Stat?>, tuning: 
     }
 
     by_id = Index.finish()
+    releases = progress.builder.releases
     (catalog, ids) = (take progress.builder).finish()
-    Scanned { catalog, digests: Digests { by_id, ids }, bytes: progress.bytes }
+    Scanned {
+      catalog,
+      digests: Digests { by_id, ids },
+      bytes: progress.bytes,
+      releases,
+      sizes: progress.sizes,
+    }
   }
 }
 
@@ -128,26 +174,38 @@ fn jobs_for(take files: List<io.Stat?>, job_size: Size) -> List<Job> {
   jobs
 }
 
-// Returns the pieces of each release in the job.
-fn Sample.run(self, job: Job) -> List<List<Piece>> {
+fn Sample.run(self, job: Job) -> Found {
   match job {
-    :whole(first, end) => @with_scanner((edit scanner) => @entries[first..end].map(entry => {
-      file = @open(entry.release)
-      file.fail_if_changed(() => {
-        size = file.size()
-        scanner.pieces(file, size, 0, size)
-      })
+    :whole(first, end) => :whole(@with_scanner((edit scanner) => {
+      List.filled_by(end - first, at => @read_whole(first + at, edit scanner))
     }))
-    :part(part) => [@read_part(part)]
+    :part(part) => :part(@read_part(part))
   }
 }
 
+fn Sample.read_whole(self, release: Size, edit scanner: Scanner) -> Divided {
+  claim if succeeds {
+    result.release == release and (any io.File.size(_) returned size { size == result.size })
+  }
+
+  file = @open(@entries[release].release)
+  file.fail_if_changed(() => {
+    size = file.size()
+    Divided { release, size, pieces: scanner.pieces(file, size, 0, size) }
+  })
+}
+
 // The parts of a release are read separately, so each checks that it's still the same file.
-fn Sample.read_part(self, part: Part) -> List<Piece> {
+fn Sample.read_part(self, part: Part) -> Stretch {
+  require part.start < part.end
+  claim if succeeds { result.part == part }
+
   file = @open(@entries[part.release].release)
   file.fail_if_changed(() => {
     if file.stat() != part.file { fail file.error(:changed) }
-    @with_scanner((edit scanner) => scanner.pieces(file, part.file.size, part.start, part.end))
+    pieces =
+      @with_scanner((edit scanner) => scanner.pieces(file, part.file.size, part.start, part.end))
+    Stretch { part, pieces }
   })
 }
 
@@ -162,39 +220,70 @@ fn Sample.with_scanner<T: Owned, E>(self, use: fn(edit Scanner) -> T fails E) ->
   result
 }
 
-fn Progress.add_job(edit self, sample: Sample, job: Job, found: [List<Piece>]) {
-  match job {
-    :whole(first, _) => for at, pieces in found { @add_release(sample.entries[first + at], pieces) }
-    :part(part) => {
-      @add_part(sample, part, found[0])
+fn Progress.add_job(edit self, sample: Sample, take found: Found) {
+  match take found {
+    :whole(releases) => for divided in releases { @add_release(sample.entries, divided) }
+    :part(stretch) => {
+      part = stretch.part
+      if part.start == 0 {
+        @joined = Joined { release: part.release, size: part.file.size }
+      }
+
+      @joined.add_part(sample, stretch)
       if part.end < part.file.size { return }
 
-      pieces = replace(edit @pieces, [])
-      @add_release(sample.entries[part.release], pieces)
-      @offset = 0
+      Joined { release, size, pieces, .. } = replace(edit @joined, Joined {})
+      @add_release(sample.entries, Divided { release, size, pieces })
     }
   }
 }
 
-fn Progress.add_release(edit self, entry: Entry, pieces: [Piece]) {
-  @builder.add_release(entry.downloads, pieces)
-  @bytes += pieces.sum(piece => piece.size)
+fn Progress.add_release(edit self, entries: [Entry], divided: Divided) {
+  require divided.release == @builder.downloads.size
+  claim @builder.downloads == old @builder.downloads + [entries[divided.release].downloads]
+  claim @builder.releases == old @builder.releases + [divided.pieces]
+
+  @builder.add_release(entries[divided.release].downloads, divided.pieces)
+  @sizes = proof_only(@sizes + [divided.size])
+  @bytes += divided.size
 }
 
 // A part was scanned as if a chunk began at its start, so its first few pieces are usually wrong.
 // The real chunks are followed until one ends where a piece begins, and the rest are then right.
-fn Progress.add_part(edit self, sample: Sample, part: Part, pieces: [Piece]) {
-  var start = part.start
-  for piece in pieces {
-    if @offset == start { @add_piece(piece) }
+fn Joined.add_part(edit self, sample: Sample, stretch: Stretch) {
+  require stretch.part.release == @release, stretch.part.file.size == @size
+  claim @size == old @size and if succeeds { @end >= stretch.part.end }
+
+  var start = stretch.part.start
+  for at, piece in stretch.pieces {
+    invariant @size == old @size and (at == 0 or @end >= start)
+    invariant start
+      == if at == 0 {
+        stretch.part.start
+      } else {
+        stretch.pieces[at - 1].start + stretch.pieces[at - 1].size
+      }
+
+    proof catalog.cover_ascends(
+      stretch.pieces,
+      stretch.part.start,
+      scanner.end_of(stretch.pieces),
+      at,
+    )
+    if @end == start { @add([piece]) }
     start += piece.size
-    if @offset < start {
-      for real in sample.read_part(Part { ..part, start: @offset, end: start }) { @add_piece(real) }
+    if @end < start {
+      @add(sample.read_part(Part { ..stretch.part, start: @end, end: start }).pieces)
     }
   }
 }
 
-fn Progress.add_piece(edit self, piece: Piece) {
-  @pieces.push(piece)
-  @offset += piece.size
+fn Joined.add(edit self, pieces: [Piece]) {
+  proved require scanner.are_from(pieces, @end, scanner.end_of(pieces), @size)
+  claim @size == old @size and @end == scanner.end_of(pieces)
+
+  proof catalog.covers_join(@pieces, pieces, 0, @end, scanner.end_of(pieces))
+  proof catalog.cover_adds_up(pieces, @end, scanner.end_of(pieces))
+  @pieces.extend(pieces)
+  @end += pieces.sum(piece => piece.size)
 }

@@ -42,7 +42,7 @@ fn check_against_plain(releases: [List<u8>], job_size: Size = smallest_job) {
   for at, content in releases { Fs.files["samples/r{at}"] = content }
   entries = List.filled_by(releases.size, at => Entry { release: "r{at}", downloads: 1 << at })
 
-  Scanned { catalog, digests, bytes } =
+  Scanned { catalog, digests, bytes, .. } =
     scan("samples", entries, survey("samples", entries), Tuning { job_size, uses_lanes: true })
   weights = weights_of(catalog)
   rows = List.filled_by(weights.size, at => {
@@ -76,6 +76,46 @@ test "a release that's read in parts has the same chunks, even if they never get
 
 test "parts may be smaller than a chunk" {
   check_against_plain([noise(11, 25_000)], job_size: 1000)
+}
+
+type JobSize = Int where 1 <= it <= 50_000
+
+test "the jobs have each byte of each release once, in order" (
+  sizes: List<u16?>,
+  job_size: JobSize,
+) {
+  Fs.files["model"] = []
+  model = io.stat("model") else panic("it was written")
+  files =
+    sizes.map(size => size.map(bytes => io.Stat { ..model, size: Int(bytes) % (20 * job_size) }))
+
+  var release = 0, offset = 0
+  for job in jobs_for(files, job_size) {
+    match job {
+      :whole(first, end) => {
+        expect first == release and offset == 0 and first < end
+        release = end
+      }
+      :part(part) => {
+        expect part.release == release and part.file == files[release]
+        expect offset == part.start < part.end <= part.file.size
+        (release, offset) = if part.end == part.file.size {
+          (release + 1, 0)
+        } else {
+          (release, Int(part.end))
+        }
+      }
+    }
+  }
+
+  expect release == files.size and offset == 0
+}
+
+test "cores that race to the same chunks agree, in whatever order they run" {
+  set_time_limit(120s)
+  shared = noise(14, 14_000)
+  releases: List<List<u8>> = [shared, concat([noise(15, 3000), shared]), shared, noise(16, 100)]
+  simulate(only: [], () => check_against_plain(releases, job_size: 6000))
 }
 
 test "a release that changes between its parts is refused" {

@@ -109,3 +109,20 @@ pub proof fn covers_join(a: [Piece], b: [Piece], start: Int, middle: Int, end: I
   require cover(a, start, middle), cover(b, middle, end)
   claim cover(a + b, start, end)
 }
+
+pub proof fn cover_ascends(pieces: [Piece], start: Int, end: Int, at: Int) {
+  require cover(pieces, start, end), 0 <= at < pieces.size
+  claim pieces[at].start + pieces[at].size <= end
+  decreases pieces.size - at
+
+  if at + 1 < pieces.size { cover_ascends(pieces, start, end, at + 1) }
+}
+
+pub proof fn cover_adds_up(pieces: [Piece], start: Int, end: Int) {
+  require cover(pieces, start, end)
+  claim start + pieces.sum(piece => piece.size) == end
+
+  prove every at in 0..pieces.size + 1 {
+    start + pieces[..at].sum(piece => piece.size) == start_of(pieces, at, end)
+  }
+}
