@@ -7,16 +7,50 @@ pub data Row { release: ReleaseId, name_size: u32 }
 
 // `names` has the rows' names end to end.
 pub type Roster { pub readonly rows: List<Row>, pub readonly names: Text }
+  // With as many rows as releases, this means that each release has just one.
+  claim @rows.all_distinct(row => row.release) and every row in @rows { row.release < @rows.size }
+
+pub proof fn every_release_has_a_row(roster: Roster) {
+  claim every release in 0..roster.rows.size {
+    any row in roster.rows { row.release == release }
+  }
+
+  pigeonhole_in_range(roster.rows, row => Int(row.release), 0, roster.rows.size)
+}
+
+pub spec fn name_start(rows: [Row], at: Int) -> Int {
+  claim result >= 0
+
+  if 0 < at <= rows.size { name_start(rows, at - 1) + rows[at - 1].name_size } else { 0 }
+}
+
+// The name on the row at this position.
+pub spec fn name_on(rows: [Row], names: [u8], at: Int) -> [u8] {
+  (start, end) = (name_start(rows, at), name_start(rows, at + 1))
+  if start <= end <= names.size { names[start..end] } else { [] }
+}
 
 pub fn Roster.new(names: [Str], downloads: [Downloads]) -> Roster {
   require names.size == downloads.size
+  claim result.rows.size == names.size
+  claim every at, row in result.rows {
+    name_on(result.rows, result.names.bytes, at) == names[row.release].bytes
+  }
 
   var rows =
     List.filled_by(names.size, at => Row { release: u32(at), name_size: u32(names[at].size) })
   rows.sort_by_int(row => -downloads[row.release])
 
   var text = ""
-  for row in rows { text.add(names[row.release]) }
+  for at, row in rows {
+    invariant text.size == name_start(rows, at) and every earlier in 0..at {
+      name_start(rows, earlier + 1) <= text.size
+        and name_on(rows, text.bytes, earlier) == names[rows[earlier].release].bytes
+    }
+
+    text.add(names[row.release])
+  }
+
   Roster { rows, names: text }
 }
 
@@ -28,7 +62,17 @@ pub fn Roster.restore(take rows: List<Row>, take names: Text, downloads: [Downlo
 
   // Rows that are strictly in order are all different, so none is missing.
   var name_end = 0, last_downloads = Int.max_value(), last_release = -1
-  for row in rows {
+  for at, row in rows {
+    invariant every earlier in 0..at {
+      downloads.get(rows[earlier].release) is some(count)
+        and (count > last_downloads
+          or (count == last_downloads and rows[earlier].release <= last_release))
+    }
+
+    invariant every later in 0..at {
+      every earlier in 0..later { rows[earlier].release != rows[later].release }
+    }
+
     count = try downloads.get(row.release)
     if not ((count < last_downloads) | ((count == last_downloads) & (row.release > last_release))) {
       return none
