@@ -79,7 +79,9 @@ fn print_survivors(file: cli.File, failed_drives: [Int]) {
     fail Failure.bad_argument("there's no drive {drive}: the plan has 0 to {found.drives - 1}")
   }
 
-  print_with(add => reports.survival(found.roster, found.downloads, found.survives, add))
+  print_with(add => {
+    _ = reports.survival(found.roster, found.downloads, found.survives, add)
+  })
 }
 
 fn print_with(fill: fn(fn([u8]) fails io.Error) fails io.Error) {

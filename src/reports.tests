@@ -23,7 +23,12 @@ fn check_survival(releases: [(Text, Downloads, Bool)]) {
   roster = Roster.new(releases.map(release => release.0[..]), downloads)
 
   var printed = List<u8>()
-  survival(roster, downloads, releases.map(release => release.2), piece => printed.extend(piece))
+  _ = survival(
+    roster,
+    downloads,
+    releases.map(release => release.2),
+    piece => printed.extend(piece),
+  )
   expect printed.utf8() == plain_survival(releases)
 }
 
