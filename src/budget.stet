@@ -2,8 +2,9 @@
 import settings
 
 type Percent = Decimal(4)
+type Share = Percent where it >= 0
 
-pub type Budget = bytes(Size) | percent(Percent)
+pub type Budget = bytes(Size) | percent(Share)
 
 pub Budget is Shown {
   fn text(self) -> Text {
@@ -27,9 +28,19 @@ pub Budget is FromText {
   }
 }
 
+// A Percent's units are ten-thousandths, so the whole is a million of them.
+pub spec fn Budget.comes_to(self, size: Int, stored_bytes: Int) -> Bool {
+  match self {
+    :bytes(given) => size == given
+    :percent(share) => size * 1_000_000 <= stored_bytes * share.units < (size + 1) * 1_000_000
+  }
+}
+
 // A percentage is of the distinct chunks' size, rounded down. Returns none if it's too many bytes
 // to count.
 pub fn Budget.in_bytes(self, stored_bytes: Size) -> Size? {
+  claim if result is some(size) { @comes_to(size, stored_bytes) }
+
   match self {
     :bytes(size) => size
     :percent(share) => Size.of(try stored_bytes.mul_div(share.units, Percent(100).units, :down))

@@ -8,7 +8,7 @@ import ./manifest
 import ./plan { Plan }
 import ./plan_file { Source }
 import ./reports
-import ./roster { Roster }
+import ./roster { Roster, name_on }
 import ./scanning { Scanned }
 
 // Spends a parity budget on the chunks whose loss would break the most downloads.
@@ -34,6 +34,23 @@ PlanOptions is cli.Cli {
 type Failure = bad_content(Text) | bad_argument(Text) | lost_output(Text)
 
 fn make_plan(folder: Path, options: PlanOptions) -> Text {
+  // What's saved is a plan of the scanned releases, for the drives and the budget that were asked
+  // for, with each release's name from the CSV file.
+  claim before plan_file.save(_, plan, _, _) {
+    plan.drives == options.drives
+      and options.budget.comes_to(plan.budget, plan.catalog.stored_bytes())
+  }
+
+  claim before plan_file.save(_, plan, roster, _) {
+    any scanning.scan(_, entries, _, _) returned scanned {
+      plan.catalog == scanned.catalog
+        and roster.rows.size == entries.size
+        and every at, row in roster.rows {
+          name_on(roster.rows, roster.names.bytes, at) == entries[row.release].release.bytes
+        }
+    }
+  }
+
   entries = manifest.parse(io.read(options.downloads.path())) catch manifest.Problem(problem) {
     fail Failure.bad_content("{options.downloads}: {problem}")
   }
@@ -74,6 +91,17 @@ fn read_plan<T: Owned>(
 }
 
 fn print_survivors(file: cli.File, failed_drives: [Int]) {
+  // What's printed is what was found for these drives, and they all exist.
+  claim before reports.survival(roster, downloads, survives, _) {
+    any plan_file.read_survival(_, failed) returned found {
+      failed == failed_drives
+        and (every drive in failed { 0 <= drive < found.drives })
+        and roster == found.roster
+        and downloads == found.downloads
+        and survives == found.survives
+    }
+  }
+
   found = read_plan(file, source => plan_file.read_survival(source, failed_drives))
   if failed_drives.first_where(drive => not 0 <= drive < found.drives) is some(drive) {
     fail Failure.bad_argument("there's no drive {drive}: the plan has 0 to {found.drives - 1}")
