@@ -3,6 +3,8 @@
 // A chunk ends where a rolling hash of the last 64 bytes is small, so an insertion moves only the
 // boundaries near it. As in FastCDC, the test is strict until the chunk reaches its normal size and
 // lenient afterward, which keeps most chunks close to that size.
+part proofs/chunker
+
 import splitmix
 
 pub const min_size = 2 * 1024
@@ -45,11 +47,56 @@ pub spec fn is_allowed_size(size: Int, content: [u8]) -> Bool {
   size <= min(content.size, max_size) and (size >= min_size or size == content.size)
 }
 
+// The hash of the bytes from `start` up to `end`, with no limit on its bits.
+spec fn rolled(content: [u8], start: Int, end: Int) -> Int {
+  claim result >= 0
+  decreases max(end - start, 0)
+
+  if not 0 <= start < end <= content.size { return 0 }
+  2 * rolled(content, start, end - 1) + gear[Int(content[end - 1])]
+}
+
+spec fn hash_at(content: [u8], end: Int) -> Int {
+  opaque
+
+  claim 0 <= result < 1 << 64
+
+  rolled(content, end - window, end) % (1 << 64)
+}
+
+// Whether a chunk at the front of `content` would end here, if it hadn't already.
+spec fn is_boundary(content: [u8], size: Int) -> Bool {
+  size >= min_size
+    and hash_at(content, size) < if size < normal_size { strict_limit } else { lenient_limit }
+}
+
+pub spec fn has_no_boundary(content: [u8], start: Int, end: Int) -> Bool {
+  every size in start..end { not is_boundary(content, size) }
+}
+
+// The first chunk ends at the first boundary, or where it has to. Only one size does that.
+pub spec fn is_first_chunk(size: Int, content: [u8]) -> Bool {
+  is_allowed_size(size, content)
+    and has_no_boundary(content, 0, size)
+    and (size == min(max_size, content.size) or is_boundary(content, size))
+}
+
+// Once two releases have a boundary at the same place in some content that they share, they cut it
+// alike. The exception is a chunk that only ended because its release did.
+pub proof fn shared_content_is_cut_alike(a: [u8], b: [u8], size: Int, other: Int) {
+  require is_first_chunk(size, a), is_first_chunk(other, b)
+  require size < a.size, b.starts_with(a[..size])
+  claim other == size
+
+  same_bytes_same_hashes(a, 0, b, 0, size)
+  prove every end in 0..size + 1 { is_boundary(a, end) == is_boundary(b, end) }
+}
+
 // Returns the size of the chunk at the front of `content`, which has to be either the whole rest of
 // a release or at least `max_size` bytes of it.
 pub fn first_chunk_size(content: [u8]) -> ChunkSize {
   require content.size > 0
-  claim is_allowed_size(result, content)
+  claim is_first_chunk(result, content)
 
   if content.size <= min_size { return content.size }
   if content.size <= normal_size {
@@ -66,6 +113,7 @@ pub fn first_chunk_size(content: [u8]) -> ChunkSize {
 pub fn edited_chunk_size(content: [u8], original: [u8]) -> ChunkSize {
   require content.size > 0
   claim is_allowed_size(result, content)
+  claim if has_no_boundary(original, 0, original.size) { is_first_chunk(result, content) }
 
   usable = content.first_items(max_size)
   start = max(min_size, min(usable.common_prefix(original).size + 1, original.size))
@@ -81,6 +129,22 @@ pub fn edited_chunk_size(content: [u8], original: [u8]) -> ChunkSize {
   // From here to `end`, each hash is one that the original passed.
   unchanged = max(end - usable[..end].common_suffix(original).size + window, min_size + moved)
 
+  proof {
+    same_bytes_same_hashes(usable, 0, content, 0, usable.size)
+    same_bytes_same_hashes(usable, 0, original, 0, usable.common_prefix(original).size)
+    kept = usable[..end].common_suffix(original).size
+    same_bytes_same_hashes(usable, end - kept, original, original.size - kept, kept)
+    prove every size in 0..usable.size { is_boundary(usable, size) == is_boundary(content, size) }
+    if has_no_boundary(original, 0, original.size) {
+      prove has_no_boundary(usable, 0, start)
+      prove every size in unchanged..end {
+        hash_at(usable, size) == hash_at(original, size - moved)
+          and not is_boundary(original, size - moved)
+          and (normal_size <= size < normal_size + moved or not is_boundary(usable, size))
+      }
+    }
+  }
+
   // It passed only the strict test before its normal size, which may not be enough after a move.
   boundary_between(usable, start, min(unchanged, end))
     else boundary_between(usable, max(start, normal_size), min(normal_size + moved, end))
@@ -91,6 +155,8 @@ pub fn edited_chunk_size(content: [u8], original: [u8]) -> ChunkSize {
 // Returns the first boundary from `start` up to `end`, by whichever test applies.
 fn boundary_between(content: [u8], start: Int, end: Int) -> Size? {
   require start >= min_size, end <= content.size
+  claim has_no_boundary(content, start, result else end)
+  claim if result is some(size) { start <= size < end and is_boundary(content, size) }
 
   middle = max(start, min(normal_size, end))
   if start < middle and first_boundary(content, start, middle, strict_limit) is some(size) {
@@ -103,6 +169,7 @@ fn boundary_between(content: [u8], start: Int, end: Int) -> Size? {
 // Whether the first chunk of `content` has this size, supposing that it isn't shorter.
 pub fn can_end_at(content: [u8], size: Size) -> Bool {
   claim if result { is_allowed_size(size, content) }
+  claim if has_no_boundary(content, 0, size) { result == is_first_chunk(size, content) }
 
   if size > min(max_size, content.size) { return false }
   if size == min(max_size, content.size) { return true }
@@ -114,7 +181,7 @@ pub fn can_end_at(content: [u8], size: Size) -> Bool {
 // Each step of a hash has to wait for the one before, so this runs three hashes at once.
 fn strict_boundary(content: [u8]) -> Size? {
   require content.size >= normal_size
-  claim if result is some(size) { min_size <= size < normal_size }
+  claim is_first_below(result, content, min_size, normal_size, strict_limit)
 
   // The first position that a hash tests is the one after the next byte that it takes. An array of
   // the three wouldn't stay in registers.
@@ -124,6 +191,12 @@ fn strict_boundary(content: [u8]) -> Size? {
 
   var start: Size = 0
   while start + strict_group <= stretch {
+    invariant start % strict_group == 0 and start <= stretch
+    invariant first == hash_at(content, min_size + start - 1)
+    invariant second == hash_at(content, min_size + stretch + start - 1)
+    invariant third == hash_at(content, min_size + 2 * stretch + start - 1)
+    invariant are_searched(content, 3, start)
+
     var ahead = [first, second, third]
     if not may_have_boundary(content, start, edit ahead) {
       (first, second, third) = (ahead[0], ahead[1], ahead[2])
@@ -142,8 +215,17 @@ fn strict_boundary(content: [u8]) -> Size? {
 }
 
 inline fn boundary_in_group(content: [u8], part: Size, start: Size, edit hash: u64) -> Size? {
+  spec from = min_size + part * stretch + start
+  proved require hash == hash_at(content, from - 1)
+  claim is_first_below(result, content, from, from + strict_group, strict_limit)
+  claim if result is none { hash == hash_at(content, from + strict_group - 1) }
+
   position = min_size + part * stretch + start
   for at, byte in content[position - 1..][..strict_group] {
+    invariant hash == hash_at(content, position + at - 1)
+      and none_below(content, position, position + at, strict_limit)
+
+    proof rolling_moves_window(content, position + at - 1)
     hash = roll(hash, byte)
     if hash < strict_limit { return position + at }
   }
@@ -156,9 +238,34 @@ inline fn boundary_in_group(content: [u8], part: Size, start: Size, edit hash: u
 // still rules out nearly every position.
 inline fn may_have_boundary(content: [u8], start: Size, edit hashes: [u64; 3]) -> Bool {
   require start + strict_group <= stretch, content.size >= normal_size
+  proved require every part in 0..3 {
+    hashes[part] == hash_at(content, min_size + part * stretch + start - 1)
+  }
+
+  claim if not result {
+    every part in 0..3 {
+      from = min_size + part * stretch + start
+      none_below(content, from, from + strict_group, strict_limit)
+        and hashes[part] == hash_at(content, from + strict_group - 1)
+    }
+  }
 
   for step in 0..strict_group {
+    invariant every part in 0..3 {
+      is_partway(content, min_size + part * stretch + start, step, hashes[part])
+    }
+
     for part in 0..3 {
+      invariant every each in 0..3 {
+        is_partway(
+          content,
+          min_size + each * stretch + start,
+          step + Int(each < part),
+          hashes[each],
+        )
+      }
+
+      proof one_more_step(content, min_size + part * stretch + start, step, hashes[part])
       byte = content[start + (min_size + part * stretch + step - 1)]
       if step % stride == 0 { hashes[part] = hashes[part] <<% stride }
       hashes[part] = hashes[part] +% stride_gear[step % stride][Int(byte)]
@@ -172,9 +279,13 @@ inline fn may_have_boundary(content: [u8], start: Size, edit hashes: [u64; 3]) -
 // Searches what's left of the stretches before this one.
 fn in_earlier_stretch(content: [u8], part: Size, searched: Size) -> Size? {
   require part < 3, searched < stretch, content.size >= normal_size
-  claim if result is some(size) { min_size <= size < normal_size }
+  proved require are_searched(content, part, searched)
+  claim is_first_below(result, content, min_size, min_size + part * stretch, strict_limit)
 
   for start in min_size..min_size + part * stretch by stretch {
+    invariant (start - min_size) % stretch == 0
+      and none_below(content, min_size, start, strict_limit)
+
     if first_boundary(content, start + searched, start + stretch, strict_limit) is some(size) {
       return size
     }
@@ -186,23 +297,37 @@ fn in_earlier_stretch(content: [u8], part: Size, searched: Size) -> Size? {
 // Returns the first position from `start` up to `end` where the hash is below the limit.
 fn first_boundary(content: [u8], start: Size, end: Size, limit: u64) -> Size? {
   require window <= start <= end <= content.size
-  claim if result is some(size) { start <= size < end }
+  claim is_first_below(result, content, start, end, limit)
 
   var hash = hash_before(content, start)
-  start + try find_boundary(content[start..end], limit, edit hash)
+  start + try find_boundary(
+    content[start..end],
+    limit,
+    edit hash,
+    proof_only(content),
+    proof_only(start),
+  )
 }
 
 inline fn hash_before(content: [u8], end: Size) -> u64 {
   require window <= end <= content.size
+  claim result == hash_at(content, end)
 
   var hash = u64(0)
+  spec var done = end - window
   for start in end - window..end by stride {
+    invariant start == done
+      and (end - done) % stride == 0
+      and hash == rolled(content, end - window, done) % (1 << 64)
+
     var added = u64(0)
     for step in 0..stride {
       added = added +% stride_gear[step][Int(content[start + step])]
     }
 
+    proof one_more_stride(content, end - window, start, hash, added)
     hash = (hash <<% stride) +% added
+    spec done += stride
   }
 
   hash
@@ -211,29 +336,73 @@ inline fn hash_before(content: [u8], end: Size) -> u64 {
 inline fn roll(hash: u64, byte: u8) -> u64 { (hash <<% 1) +% gear[Int(byte)] }
 
 // Rolls bytes into the hash until it's below the limit, and returns how many that took.
-inline fn find_boundary(content: [u8], limit: u64, edit hash: u64) -> Size? {
+// For proofs, `content` is at this offset in `whole`.
+inline fn find_boundary(
+  content: [u8],
+  limit: u64,
+  edit hash: u64,
+  whole: ProofOnly<List<u8>>,
+  offset: ProofOnly<Size>,
+) -> Size? {
+  proved require is_within(content, whole, offset) and hash == hash_at(whole, offset)
+  claim none_below(whole, offset, offset + (result else content.size), limit)
+  claim if result is some(size) {
+    size < content.size and hash_at(whole, offset + size) < limit
+  }
+
   // Each step has to wait for the one before, so this takes two at once, and works out the hash
   // between them on the side. The plain loop below finds the boundary within the last group.
   var start: Size = 0
   while start + group_size <= content.size {
+    invariant start <= content.size
+      and hash == hash_at(whole, offset + start)
+      and none_below(whole, offset, offset + start, limit)
+
     var ahead = hash
-    if has_boundary(content[start..start + group_size], limit, edit ahead) { break }
+    if has_boundary(
+      content[start..start + group_size],
+      limit,
+      edit ahead,
+      whole,
+      proof_only(offset + start),
+    ) {
+      break
+    }
+
     hash = ahead
     start += group_size
   }
 
   for at, byte in content[start..] {
+    invariant hash == hash_at(whole, offset + start + at)
+      and none_below(whole, offset, offset + start + at, limit)
+
     if hash < limit { return start + at }
+    proof rolling_moves_window(whole, offset + start + at)
     hash = roll(hash, byte)
   }
 
   none
 }
 
-inline fn has_boundary(group: [u8], limit: u64, edit hash: u64) -> Bool {
+inline fn has_boundary(
+  group: [u8],
+  limit: u64,
+  edit hash: u64,
+  whole: ProofOnly<List<u8>>,
+  offset: ProofOnly<Size>,
+) -> Bool {
   require group.size == group_size
+  proved require is_within(group, whole, offset) and hash == hash_at(whole, offset)
+  claim result
+    or (none_below(whole, offset, offset + group_size, limit)
+      and hash == hash_at(whole, offset + group_size))
 
   for pair in 0..group_size / 2 {
+    invariant hash == hash_at(whole, offset + 2 * pair)
+      and none_below(whole, offset, offset + 2 * pair, limit)
+
+    proof rolling_two_at_once(whole, offset + 2 * pair, hash)
     first = gear[Int(group[2 * pair])]
     second = gear[Int(group[2 * pair + 1])]
     if hash < limit or (hash <<% 1) +% first < limit { return true }
