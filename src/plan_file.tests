@@ -118,6 +118,57 @@ test "so does a file of many pages, with a tie that's split in the middle of one
   expect read_survival(Source.open("plan"), []) fails Unreadable.damaged
 }
 
+test "damage to any section of a file of many pages is refused, and so are pages that changed places" {
+  set_time_limit(120s)
+  plan = Plan.restore(large_catalog(145), 5, 1 << 40, Policy { floor: 1 }) else panic("it fits")
+  content = content_of(plan)
+  sections = Front.read(:memory(content)).sections
+  expect sections.size >= pages_worth_sharing
+
+  // The last byte of a name or a digest is one that only the checksum can vouch for.
+  for section in sections {
+    var flipped = copy content
+    flipped[section.offset + section.size - 1] ^= 1
+    expect read_survival(:memory(flipped), []) fails Unreadable.damaged
+  }
+
+  (first, second) = (sections[1], sections[2])
+  swapped = concat([
+    content[..first.offset],
+    content[second.offset..][..second.size],
+    content[first.offset..][..first.size],
+    content[second.offset + second.size..],
+  ])
+
+  expect refusal(swapped) == :damaged
+}
+
+// The proofs say nothing of a plan that's refused, and the last page is where that could go wrong.
+test "a plan that ends at or beside the end of a page is accepted" {
+  set_time_limit(120s)
+  count = pages.page_size + each(-1, 0, 1)
+  var builder = Builder.new()
+  for release in 0..2 {
+    pieces = List.filled_by(count - release, at => Piece { id: u32(at), size: chunker.max_size })
+    builder.add_release(7, pieces)
+  }
+
+  bars: List<Bar> = [Bar { weight: 14, position: pages.page_size - 2 }]
+  plan =
+    Plan.restore(builder.finish().0, 3, 1 << 40, Policy { floor: 0, bars }) else panic("it fits")
+  check_read_back(plan, :memory(content_of(plan)), [[1], [0, 2]])
+}
+
+test "a plan is accepted at its budget, and refused at one byte less" {
+  plan = small_plan()
+  spent = plan.layout.overhead(plan.catalog, plan.drives)
+  shortfall = each(0, 1)
+  var content = content_of(plan)
+  content.store_le64(header_size - 16, u64(spent - shortfall))
+  reseal(edit content)
+  expect (refusal(content) is none) == (shortfall == 0)
+}
+
 test "a plan that's cut short, runs on or has a flipped bit is refused" {
   set_time_limit(120s)
   content = content_of(small_plan())
