@@ -118,8 +118,6 @@ pub proof fn rules_hold_of_pieces(
     prove every release, pieces in releases {
       includes(whole.chunks[at].releases, release) == has_id(pieces, id)
     }
-
-    unfold total_of(whole.chunks[at].releases, catalog.downloads)
   }
 
   // A release survives exactly when each of its pieces is a chunk that can be read or rebuilt.

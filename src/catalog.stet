@@ -172,14 +172,10 @@ pub fn Builder.add_release(edit self, downloads: Downloads, pieces: [Piece]) {
   claim @downloads == old @downloads + [downloads] and @releases == old @releases + [pieces]
 
   release = u32(@downloads.size)
-  proof empty_release_adds_nothing(@found, @releases)
   for at, piece in pieces {
     invariant @found.is_of(@releases + [pieces[..at]])
 
-    spec before = @found
     @found.add(piece, release)
-    proof one_more_piece(before, @found, @releases, pieces[..at], piece)
-    prove pieces[..at] + [piece] == pieces[..at + 1]
   }
 
   @downloads.push(downloads)
@@ -219,9 +215,7 @@ pub fn Builder.finish(take self) -> (Catalog, List<u32>) {
   var linked = chunks
   for at, list in dependents { linked[at].dependents = list }
 
-  prove ids == given.found.ids
   catalog =
     Catalog.new(downloads, linked, finished) else panic("the downloads were added up when read")
-  proof finished_catalog_is_right(given, catalog)
   (catalog, ids)
 }

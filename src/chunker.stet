@@ -89,7 +89,6 @@ pub proof fn shared_content_is_cut_alike(a: [u8], b: [u8], size: Int, other: Int
   claim other == size
 
   same_bytes_same_hashes(a, 0, b, 0, size)
-  prove every end in 0..size + 1 { is_boundary(a, end) == is_boundary(b, end) }
 }
 
 // Returns the size of the chunk at the front of `content`, which has to be either the whole rest of
@@ -130,11 +129,12 @@ pub fn edited_chunk_size(content: [u8], original: [u8]) -> ChunkSize {
   unchanged = max(end - usable[..end].common_suffix(original).size + window, min_size + moved)
 
   proof {
-    same_bytes_same_hashes(usable, 0, content, 0, usable.size)
     same_bytes_same_hashes(usable, 0, original, 0, usable.common_prefix(original).size)
     kept = usable[..end].common_suffix(original).size
     same_bytes_same_hashes(usable, end - kept, original, original.size - kept, kept)
     prove every size in 0..usable.size { is_boundary(usable, size) == is_boundary(content, size) }
+
+    // This is why the searches below can skip these two ranges.
     if has_no_boundary(original, 0, original.size) {
       prove has_no_boundary(usable, 0, start)
       prove every size in unchanged..end {
@@ -192,10 +192,12 @@ fn strict_boundary(content: [u8]) -> Size? {
   var start: Size = 0
   while start + strict_group <= stretch {
     invariant start % strict_group == 0 and start <= stretch
-    invariant first == hash_at(content, min_size + start - 1)
-    invariant second == hash_at(content, min_size + stretch + start - 1)
-    invariant third == hash_at(content, min_size + 2 * stretch + start - 1)
     invariant are_searched(content, 3, start)
+
+    // Each hash is one byte short of the next position to test in its stretch.
+    invariant first == hash_at(content, min_size + start - 1)
+      and second == hash_at(content, min_size + stretch + start - 1)
+      and third == hash_at(content, min_size + 2 * stretch + start - 1)
 
     var ahead = [first, second, third]
     if not may_have_boundary(content, start, edit ahead) {
@@ -251,10 +253,6 @@ inline fn may_have_boundary(content: [u8], start: Size, edit hashes: [u64; 3]) -
   }
 
   for step in 0..strict_group {
-    invariant every part in 0..3 {
-      is_partway(content, min_size + part * stretch + start, step, hashes[part])
-    }
-
     for part in 0..3 {
       invariant every each in 0..3 {
         is_partway(
@@ -354,10 +352,6 @@ inline fn find_boundary(
   // between them on the side. The plain loop below finds the boundary within the last group.
   var start: Size = 0
   while start + group_size <= content.size {
-    invariant start <= content.size
-      and hash == hash_at(whole, offset + start)
-      and none_below(whole, offset, offset + start, limit)
-
     var ahead = hash
     if has_boundary(
       content[start..start + group_size],

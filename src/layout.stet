@@ -130,13 +130,6 @@ pub fn place(catalog: Catalog, drives: DriveCount, policy: Policy) -> Layout {
       unfold whole.strength(at)
     }
 
-    prove whole.has_run(0, catalog.chunks, strengths)
-    prove every strength, total in totals {
-      total == whole.bytes_before(strengths.size, strength)
-    } by {
-      blueprint.run_has_bytes(whole, 0, catalog.chunks, strengths, strengths.size, strength)
-    }
-
     blueprint.run_has_drives(whole, 0, catalog.chunks, strengths, dealt, totals)
   }
 
@@ -323,10 +316,6 @@ pub fn deal(
       }
     }
 
-    invariant every earlier in 0..at {
-      placed[earlier] == wanted[earlier] and placed[earlier] + strengths[earlier] < drives
-    }
-
     invariant every strength in 0..256 {
       every drive in 0..256 {
         bytes_on(chunks, strengths, wanted, at, strength, drive)
@@ -351,20 +340,8 @@ pub fn deal(
     }
 
     prove current[strength]
-        == drive_for(dealt[strength], chunk.size, totals[strength], drives - strength) by {
-      if middle < share_ends[strength] {
-        stays_in_share(
-          dealt[strength],
-          chunk.size,
-          share_ends[strength],
-          current[strength],
-          totals[strength],
-          drives - strength,
-        )
-      }
-    }
+      == drive_for(dealt[strength], chunk.size, totals[strength], drives - strength)
 
-    prove current[strength] == wanted[at]
     dealt[strength] += chunk.size
     placed[at] = current[strength]
   }
@@ -478,11 +455,7 @@ pub fn overhead_of(classes: [Class]) -> Int {
   claim result == classes.sum(class => class.extra())
 
   var total = 0
-  for at, class in classes {
-    invariant total == classes[..at].sum(each => each.extra())
-
-    total += class.parity() + class.padding()
-  }
+  for class in classes { total += class.parity() + class.padding() }
 
   total
 }

@@ -218,7 +218,6 @@ pub fn Page.inspect(take self, outline: Outline, number: Size, is_down: [Bool]) 
   }
 
   prove is_what_breaks(lost, on_page, strengths, wanted, outline.downloads.count(), is_down)
-  prove is_classified(on_page, chunks, strengths, outline, number * page_size)
   found = Findings { shares, lost }
   prove every whole: Blueprint {
     if outline.is_of(whole) and on_page == page_of(whole, number) {

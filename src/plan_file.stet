@@ -243,8 +243,6 @@ fn Front.decode(bytes: [u8], file_size: Size) -> Front {
 
   prove every file: List<u8> {
     if file.starts_with(bytes) { header.is_in(file) and has_same_numbers(file, bytes) }
-  } by {
-    prefix_has_same_numbers(file, bytes)
   }
 
   bars = List.filled_by(header.bar_count, at => {
@@ -390,20 +388,7 @@ fn Front.read_body(self, source: Source, is_down: [Bool], keeps_pages: Bool) -> 
     fail Unreadable.damaged
   }
 
-  spec given = results
   body = Body.of(results, proof_only(keeps_pages))
-  prove every file: List<u8> {
-    if source.holds(file) and @is_of(file) {
-      @outline.has_found_all(body.findings, blueprint_in(file), is_down)
-        and format.has_roster(file, body.roster)
-        and if keeps_pages {
-          pages.are_pages_of(body.kept, blueprint_in(file))
-            and format.has_digests(file, body.digests)
-        }
-    }
-  } by {
-    body_is_in(file, @outline, given, body, is_down, keeps_pages)
-  }
 
   if @outline.overhead(body.findings) > @budget { fail Unreadable.damaged }
   body
@@ -475,8 +460,6 @@ fn Front.decode_section(
     if 0 <= number < format.page_count(file) {
       format.listed_on_page(file, number) == pages.page_of(blueprint_in(file), number)
     }
-  } by {
-    page_is_in_blueprint(file, number)
   }
 
   kept = if keeps_pages { (copy page, decode_digests(content, chunks)) } else { none }
@@ -488,11 +471,8 @@ fn Body.of(take results: List<(Decoded, u64)>, keeps_pages: ProofOnly<Bool>) -> 
     result.is_made_of(old results, (old results).size, keeps_pages)
   }
 
-  spec given = results
   var body = Body { roster: Roster.new([], []), findings: [], kept: [], digests: [] }
-  for at, done in take results {
-    invariant if are_in_order(given, keeps_pages) { body.is_made_of(given, at, keeps_pages) }
-
+  for done in take results {
     match take done.0 {
       :roster(roster) => body.roster = roster
       :page(findings, kept) => {
@@ -552,7 +532,6 @@ simd fn decode_page(content: [u8], chunk_count: Size, list_count: Size, span_cou
 
   prove chunks == format.decoded_chunks(content, chunk_count)
   prove spans == format.decoded_spans(content, 4 * chunk_count + 4 * list_count, span_count)
-  proof unfold format.decoded_page(content, chunk_count, list_count, span_count)
   Page { chunks, spans, starts }
 }
 

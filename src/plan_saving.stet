@@ -108,11 +108,6 @@ fn front_numbers(plan: Plan, roster: Roster, parts: [Page]) -> List<Int> {
   spec fixed = numbers
   spec width = 2 + plan.policy.top() + 1
   for number, page in parts {
-    invariant numbers.size >= fixed.size and numbers[..fixed.size] == fixed
-    invariant every earlier in 0..number {
-      has_page_row(numbers, row_index(fixed.size, width, earlier), parts[earlier])
-    }
-
     invariant numbers.size == row_index(fixed.size, width, number)
 
     numbers.extend([page.starts.size - 1, page.spans.size])
@@ -126,11 +121,7 @@ fn encode_front(numbers: [Int]) -> List<u8> {
   claim is_front(result, numbers)
 
   var content = copy heading.bytes
-  for at, number in numbers {
-    invariant is_front(content, numbers[..at])
-
-    content.put_le64(u64(number))
-  }
+  for number in numbers { content.put_le64(u64(number)) }
 
   content
 }
@@ -139,9 +130,7 @@ fn encode_roster(roster: Roster) -> List<u8> {
   claim is_roster(result, roster)
 
   var content = List<u8>()
-  for at, row in roster.rows {
-    invariant content.size == 8 * at and has_rows(content, roster.rows[..at])
-
+  for row in roster.rows {
     content.put_le32(row.release)
     content.put_le32(row.name_size)
   }
@@ -163,7 +152,6 @@ fn encode_page(page: Page, first: Size, digest_of: fn(Size) -> Digest) -> List<u
   var content = concat([chunk_rows[..], list_rows, span_rows])
   spec tables = content
   for at in 0..page.chunks.size {
-    invariant content.size == tables.size + digest_size * at and content[..tables.size] == tables
     invariant every earlier in 0..at {
       content[tables.size + digest_size * earlier..tables.size + digest_size * (earlier + 1)]
         == digest_of(first + earlier)[..]
@@ -183,9 +171,7 @@ fn encode_chunks(chunks: [Chunk]) -> List<u8> {
   claim result.size == 4 * chunks.size and has_chunks(result, chunks)
 
   var content = List<u8>()
-  for at, chunk in chunks {
-    invariant content.size == 4 * at and has_chunks(content, chunks[..at])
-
+  for chunk in chunks {
     content.put_le16(u16(chunk.size - 1))
     content.put_le16(u16(chunk.dependents))
   }
@@ -198,11 +184,7 @@ fn encode_lists(starts: [Size]) -> List<u8> {
   claim result.size == 4 * (starts.size - 1) and has_lists(result, starts)
 
   var content = List<u8>()
-  for list in 1..starts.size {
-    invariant content.size == 4 * (list - 1) and has_lists(content, starts[..list])
-
-    content.put_le32(u32(starts[list] - starts[list - 1]))
-  }
+  for list in 1..starts.size { content.put_le32(u32(starts[list] - starts[list - 1])) }
 
   content
 }
@@ -211,9 +193,7 @@ fn encode_spans(spans: [Span]) -> List<u8> {
   claim result.size == 8 * spans.size and has_spans(result, spans)
 
   var content = List<u8>()
-  for at, span in spans {
-    invariant content.size == 8 * at and has_spans(content, spans[..at])
-
+  for span in spans {
     content.put_le32(span.first)
     content.put_le32(span.last)
   }

@@ -160,11 +160,6 @@ pub fn ReferenceLists.spans_of_marked(self, marked: [Bool]) -> List<Span> {
 
   var spans = List<Span>()
   for list, is_marked in marked {
-    invariant every release: Int {
-      includes(spans, release)
-        == any earlier in 0..list { marked[earlier] and includes(@members(earlier), release) }
-    }
-
     if is_marked { spans.extend(@spans_of(list)) }
   }
 

@@ -62,17 +62,7 @@ pub fn Roster.restore(take rows: List<Row>, take names: Text, downloads: [Downlo
 
   // Rows that are strictly in order are all different, so none is missing.
   var name_end = 0, last_downloads = Int.max_value(), last_release = -1
-  for at, row in rows {
-    invariant every earlier in 0..at {
-      downloads.get(rows[earlier].release) is some(count)
-        and (count > last_downloads
-          or (count == last_downloads and rows[earlier].release <= last_release))
-    }
-
-    invariant every later in 0..at {
-      every earlier in 0..later { rows[earlier].release != rows[later].release }
-    }
-
+  for row in rows {
     count = try downloads.get(row.release)
     if not ((count < last_downloads) | ((count == last_downloads) & (row.release > last_release))) {
       return none

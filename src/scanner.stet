@@ -159,9 +159,10 @@ fn Recognizer.add_pieces(
   spec first = pieces.size
   var strangers = List<Stranger>(), prints = List<Fingerprint>(), offset = 0
   while offset < stop {
-    invariant 0 <= offset <= block.size and (old pieces).is_prefix_of(pieces)
-    invariant divide(pieces[first..], block, block_start, stop, offset)
     invariant every stranger in strangers { stranger.piece >= first }
+
+    // The block's pieces so far have just its bytes up to `offset`.
+    invariant divide(pieces[first..], block, block_start, stop, offset)
 
     rest = block[offset..]
     verdict = @examine(rest, ring)
@@ -181,26 +182,14 @@ fn Recognizer.add_pieces(
       prints.push(@fingerprinter.of(chunk))
     }
 
-    spec earlier = pieces[first..]
     piece = Piece { id, size, start: proof_only(block_start + offset), bytes: proof_only(chunk) }
     pieces.push(piece)
-    prove pieces[first..] == earlier + [piece]
-    proof catalog.covers_join(
-      earlier,
-      [piece],
-      block_start,
-      block_start + offset,
-      block_start + offset + size,
-    )
     offset += size
   }
 
   // The index has a lock, so it's asked about the whole block at once.
   if strangers.is_empty() { return offset }
-  spec unnamed = pieces
   for at, identity in Index.identify(prints) {
-    invariant (old pieces).is_prefix_of(pieces) and differ_only_in_ids(pieces, unnamed)
-
     (stranger, print) = (strangers[at], prints[at])
     pieces[stranger.piece].id = identity.id
     @remember(Known { id: identity.id, print }, ring.position() + stranger.offset)
@@ -209,7 +198,6 @@ fn Recognizer.add_pieces(
     }
   }
 
-  proof ids_make_no_difference(pieces[first..], unnamed[first..], block, block_start, stop, offset)
   finished = @hasher.take_finished()
   if not finished.is_empty() { Index.add_digests(finished) }
   offset

@@ -264,12 +264,6 @@ fn Joined.add_part(edit self, sample: Sample, stretch: Stretch) {
         stretch.pieces[at - 1].start + stretch.pieces[at - 1].size
       }
 
-    proof catalog.cover_ascends(
-      stretch.pieces,
-      stretch.part.start,
-      scanner.end_of(stretch.pieces),
-      at,
-    )
     if @end == start { @add([piece]) }
     start += piece.size
     if @end < start {
@@ -282,7 +276,6 @@ fn Joined.add(edit self, pieces: [Piece]) {
   proved require scanner.are_from(pieces, @end, scanner.end_of(pieces), @size)
   claim @size == old @size and @end == scanner.end_of(pieces)
 
-  proof catalog.covers_join(@pieces, pieces, 0, @end, scanner.end_of(pieces))
   proof catalog.cover_adds_up(pieces, @end, scanner.end_of(pieces))
   @pieces.extend(pieces)
   @end += pieces.sum(piece => piece.size)

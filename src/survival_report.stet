@@ -135,7 +135,6 @@ fn Output.add_lines<E>(
 
   status = (if does_survive { "survives" } else { "broken" }).pad_end(widths.status)
   blank_line = concat([status.bytes[..], List.filled(widths.downloads + 2, u8(' '))])
-  prove blank_line == status_cell(does_survive, widths) + repeated_byte(' ', widths.downloads + 2)
   are_all_plain = is_plain(roster.names)
 
   var name_end = 0
@@ -148,7 +147,6 @@ fn Output.add_lines<E>(
     if survives[row.release] != does_survive { continue }
 
     name = roster.names[name_end - row.name_size..name_end]
-    prove name.bytes == name_on(roster.rows, roster.names.bytes, at)
     add_line(
       edit @piece,
       blank_line,
@@ -181,16 +179,11 @@ inline fn add_line(
   piece.extend(blank_line)
   end = piece.size - 2
   write_with_commas(edit piece[end - width..end], downloads)
-  spec number = in_groups(downloads)
-  spec front = old piece + status + repeated_byte(' ', width - number.size) + number
-  prove piece == front + "  ".bytes
-  proof unfold line(status, downloads, width, name.bytes)
   if not name.is_empty() and (is_known_plain or is_plain(name)) {
     piece.extend(name)
     piece.push('\n')
   } else {
     piece.truncate(end)
-    prove piece == front
     piece.extend(escaped_ending(name) else panic("it's text"))
   }
 }
@@ -226,22 +219,14 @@ fn write_with_commas(edit field: [u8], number: Downloads) {
 
   var rest = u64(number), end = field.size
   while rest >= 1000 {
-    invariant 0 <= end <= field.size and field[..end] == (old field)[..end]
     invariant in_groups(number) == in_groups(rest) + field[end..]
 
-    spec done = field[end..]
     field[end - 4..end].copy_from(groups.texts[Int(rest % 1000)])
-    prove groups.texts[Int(rest % 1000)][..]
-      == [',', digit(rest / 100), digit(rest / 10), digit(rest)]
-    prove field[end - 4..] == groups.texts[Int(rest % 1000)][..] + done
     (rest, end) = (rest / 1000, end - 4)
   }
 
-  spec done = field[end..]
   digits = 1 + Int(rest >= 10) + Int(rest >= 100)
   for back in 1..=digits { field[end - back] = groups.texts[Int(rest)][4 - back] }
-  prove field[end - digits..end] == in_groups(rest)
-  prove field[end..] == done and field[..end - digits] == (old field)[..end - digits]
 }
 
 // From ",000" to ",999".

@@ -48,8 +48,6 @@ pub proof fn run_has_drives(
   spec drives = layout.drives_for(chunks, strengths, before, totals, whole.drives)
   claim every at in 0..chunks.size { drives[at] == whole.drive(first + at) } by {
     run_has_bytes(whole, first, chunks, strengths, at, strengths[at])
-    unfold whole.drive(first + at)
-    unfold whole.strength(first + at)
   }
 }
 
@@ -118,8 +116,5 @@ pub proof fn placements_add_up(whole: Blueprint, end: Int, strength: Int, drive:
   claim layout.load(whole.placements()[..end], strength, drive)
     == whole.load_before(end, strength, drive)
 
-  if end > 0 {
-    placements_add_up(whole, end - 1, strength, drive)
-    prove whole.placements()[..end] == whole.placements()[..end - 1] + [whole.placements()[end - 1]]
-  }
+  if end > 0 { placements_add_up(whole, end - 1, strength, drive) }
 }

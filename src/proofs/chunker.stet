@@ -52,8 +52,6 @@ proof fn rolling_moves_window(content: [u8], end: Int) {
     == (2 * hash_at(content, end) + gear[Int(content[end])]) % (1 << 64)
 
   oldest_byte_is_highest(content, end - window, end + 1)
-  unfold hash_at(content, end)
-  unfold hash_at(content, end + 1)
 }
 
 proof fn rolling_two_at_once(content: [u8], end: Int, hash: u64) {
@@ -65,7 +63,6 @@ proof fn rolling_two_at_once(content: [u8], end: Int, hash: u64) {
   claim hash_at(content, end + 2) == (hash <<% 2) +% ((first <<% 1) +% second)
 
   rolling_moves_window(content, end)
-  rolling_moves_window(content, end + 1)
 }
 
 proof fn one_more_stride(content: [u8], start: Int, end: Int, hash: u64, added: u64) {
@@ -81,8 +78,6 @@ proof fn one_more_stride(content: [u8], start: Int, end: Int, hash: u64, added: 
   gears_are_shifted(content[end])
   gears_are_shifted(content[end + 1])
   gears_are_shifted(content[end + 2])
-  gears_are_shifted(content[end + 3])
-  unfold rolled(content, start, end + stride) 4
 }
 
 // Whether the first `steps` positions from `from` aren't boundaries, and this is the hash after
@@ -111,7 +106,6 @@ proof fn one_more_step(content: [u8], from: Int, step: Int, hash: u64) {
 
   gears_are_shifted(content[from + step - 1])
   rolling_moves_window(content, from + step - 1)
-  cases step % stride
 }
 
 proof fn same_bytes_roll_alike(a: [u8], a_start: Int, b: [u8], b_start: Int, size: Int) {
@@ -130,7 +124,5 @@ proof fn same_bytes_same_hashes(a: [u8], a_start: Int, b: [u8], b_start: Int, si
     hash_at(a, end) == hash_at(b, end - a_start + b_start)
   } by {
     same_bytes_roll_alike(a, end - window, b, end - a_start + b_start - window, window)
-    unfold hash_at(a, end)
-    unfold hash_at(b, end - a_start + b_start)
   }
 }

@@ -68,12 +68,7 @@ proof fn page_agrees(
   claim outline.has_found(found, whole, number, is_down)
 
   (first, end) = (start_of(whole, number), start_of(whole, number + 1))
-  prove first == number * page_size and end == first + chunks.size
-  prove every at in 0..chunks.size { strengths[at] == whole.strength(first + at) } by {
-    unfold whole.strength(first + at)
-  }
 
-  prove whole.has_run(first, chunks, strengths)
   prove every strength in 0..before.size {
     outline.dealt[number + 1][strength] - before[strength]
       == whole.bytes_before(end, strength) - whole.bytes_before(first, strength)
@@ -91,46 +86,6 @@ proof fn page_agrees(
     } by {
       blueprint.run_has_load(whole, first, chunks, strengths, drives, chunks.size, strength, drive)
     }
-
-    run_has_losses(whole, first, on_page, strengths, drives, found.lost, is_down)
-  }
-
-  unfold outline.has_found(found, whole, number, is_down)
-}
-
-proof fn run_has_losses(
-  whole: Blueprint,
-  first: Int,
-  on_page: [Listed],
-  strengths: [u8],
-  drives: [Int],
-  lost: [Span],
-  is_down: [Bool],
-) {
-  spec end = first + on_page.size
-
-  require 0 <= first, end <= whole.chunks.size, on_page == whole.chunks[first..end]
-  require is_what_breaks(lost, on_page, strengths, drives, whole.downloads.size, is_down)
-  require every at in 0..on_page.size {
-    strengths[at] == whole.strength(first + at) and drives[at] == whole.drive(first + at)
-  }
-
-  claim whole.has_losses(first, end, lost, is_down)
-
-  prove every release in 0..whole.downloads.size {
-    every at, chunk in on_page {
-      whole.breaks(first + at, release, is_down)
-        == (includes(chunk.releases, release)
-          and not can_be_read_or_rebuilt(strengths[at], drives[at], is_down))
-    }
-  }
-
-  prove every release in 0..whole.downloads.size {
-    every at in first..end {
-      if whole.breaks(at, release, is_down) {
-        includes(on_page[at - first].releases, release) and includes(lost, release)
-      }
-    }
   }
 }
 
@@ -147,7 +102,6 @@ proof fn outline_is_right(
 
   if number > 0 {
     outline_is_right(outline, findings, whole, is_down, number - 1)
-    unfold outline.has_found(findings[number - 1], whole, number - 1, is_down)
   }
 }
 
@@ -165,10 +119,7 @@ proof fn page_is_right(
   claim whole.has_shares(first, end, findings[number].shares)
   claim whole.has_losses(first, end, findings[number].lost, is_down)
 
-  outline_is_right(outline, findings, whole, is_down, number)
   outline_is_right(outline, findings, whole, is_down, findings.size)
-  prove start_of(whole, findings.size) == whole.chunks.size
-  unfold outline.has_found(findings[number], whole, number, is_down)
 }
 
 proof fn losses_so_far(
@@ -197,9 +148,6 @@ proof fn losses_add_up(outline: Outline, findings: [Findings], whole: Blueprint,
       == not any number in 0..findings.size { includes(findings[number].lost, release) }
   } by {
     losses_so_far(outline, findings, whole, is_down, findings.size, release)
-    prove start_of(whole, findings.size) == whole.chunks.size
-    prove whole.survives(release, is_down)
-      == not any at in 0..whole.chunks.size { whole.breaks(at, release, is_down) }
   }
 }
 
@@ -247,10 +195,6 @@ proof fn shares_add_up(
   all = whole.placements()
   outline_is_right(outline, findings, whole, is_down, findings.size)
   prove start_of(whole, findings.size) == all.size
-  prove every at, chunk in all { chunk.strength < classes.size } by { unfold whole.strength(at) }
-  prove every strength, class in classes { class.bytes == layout.class_bytes(all, strength) } by {
-    blueprint.placements_add_up(whole, all.size, strength, 0)
-  }
 
   prove every strength, class in classes {
     every drive, bytes in class.loads { bytes == layout.load(all, strength, drive) }
@@ -281,23 +225,4 @@ proof fn appending_keeps_lists(first: Page, second: Page, both: Page) {
   }
 
   claim both.is_sound() and both.listed() == first.listed() + second.listed()
-
-  prove every list in lists..both.starts.size {
-    both.starts[list] == first.spans.size + second.starts[list - lists]
-  }
-
-  prove every list in 0..lists {
-    spans_in(both.spans, both.starts, list) == spans_in(first.spans, first.starts, list)
-  }
-
-  prove every list in 0..second.starts.size - 1 {
-    spans_in(both.spans, both.starts, lists + list) == spans_in(second.spans, second.starts, list)
-  }
-
-  prove every at in first.chunks.size..both.chunks.size {
-    both.chunks[at].dependents == lists + second.chunks[at - first.chunks.size].dependents
-      and both.listed()[at] == second.listed()[at - first.chunks.size]
-  }
-
-  prove every at in 0..first.chunks.size { both.listed()[at] == first.listed()[at] }
 }

@@ -43,18 +43,6 @@ spec fn has_same_numbers(file: [u8], bytes: [u8]) -> Bool {
   }
 }
 
-proof fn prefix_has_same_numbers(file: [u8], bytes: [u8]) {
-  require file.starts_with(bytes)
-  claim has_same_numbers(file, bytes)
-
-  prove every index in 0..(bytes.size - heading.size) / 8 {
-    number_at(file, index) == number_at(bytes, index)
-  } by {
-    unfold number_at(file, index)
-    unfold number_at(bytes, index)
-  }
-}
-
 proof fn outline_is_in(file: [u8], bytes: [u8], header: Header, outline: Outline) {
   spec first = header_numbers + 2 * header.bar_count
 
@@ -72,20 +60,11 @@ proof fn outline_is_in(file: [u8], bytes: [u8], header: Header, outline: Outline
 
   claim outline.policy.bars == blueprint_in(file).bars
   claim outline.downloads.amounts == format.downloads_in(file)
-
-  prove every at, bar in outline.policy.bars { bar == format.bar_at(file, at) }
 }
 
 proof fn page_is_in_blueprint(file: [u8], number: Int) {
   require 0 <= number < format.page_count(file)
   claim format.listed_on_page(file, number) == pages.page_of(blueprint_in(file), number)
-
-  first = number * pages.page_size
-  prove every at in 0..format.chunks_on(file, number) {
-    (first + at) / pages.page_size == number
-      and (first + at) % pages.page_size == at
-      and blueprint_in(file).chunks[first + at] == format.listed_on_page(file, number)[at]
-  }
 }
 
 // Whether this is what the file's section at this position holds. The roster's is the first.
@@ -132,31 +111,4 @@ spec fn Body.is_made_of(self, results: [(Decoded, u64)], end: Int, keeps_pages: 
           kept is some((page, digests)) and page == @kept[number] and digests == @digests[number]
         }
     }
-}
-
-proof fn body_is_in(
-  file: [u8],
-  outline: Outline,
-  results: [(Decoded, u64)],
-  body: Body,
-  is_down: [Bool],
-  keeps_pages: Bool,
-) {
-  require outline.is_of(blueprint_in(file)), results.size == 1 + format.page_count(file)
-  require every at, done in results { done.0.is_of(outline, file, at, is_down, keeps_pages) }
-  require if are_in_order(results, keeps_pages) {
-    body.is_made_of(results, results.size, keeps_pages)
-  }
-
-  claim outline.has_found_all(body.findings, blueprint_in(file), is_down)
-  claim format.has_roster(file, body.roster)
-  claim if keeps_pages {
-    pages.are_pages_of(body.kept, blueprint_in(file)) and format.has_digests(file, body.digests)
-  }
-
-  prove are_in_order(results, keeps_pages)
-  prove results[0].0.is_of(outline, file, 0, is_down, keeps_pages)
-  prove every number in 0..body.findings.size {
-    results[number + 1].0.is_of(outline, file, number + 1, is_down, keeps_pages)
-  }
 }

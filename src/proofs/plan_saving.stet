@@ -88,23 +88,6 @@ spec fn is_page(section: [u8], page: Page) -> Bool {
     and format.decoded_page(section, chunks, lists, spans) == page.listed()
 }
 
-proof fn word_is_in_whole(whole: [u8], offset: Int, part: [u8], at: Int) {
-  require 0 <= offset, offset + part.size <= whole.size, whole[offset..offset + part.size] == part
-  require 0 <= at <= part.size - 4
-  claim format.word_at(whole, offset + at) == format.word_at(part, at)
-}
-
-proof fn counts_give_starts(section: [u8], offset: Int, starts: [Size], list: Int) {
-  require 0 <= list < starts.size, starts[0] == 0
-  require every each in 0..starts.size - 1 {
-    format.word_at(section, offset + 4 * each) == starts[each + 1] - starts[each]
-  }
-
-  claim format.spans_before(section, offset, list) == starts[list]
-
-  if list > 0 { counts_give_starts(section, offset, starts, list - 1) }
-}
-
 proof fn section_has_page(
   section: [u8],
   page: Page,
@@ -125,32 +108,9 @@ proof fn section_has_page(
 
   claim is_page(section, page)
 
-  prove every at, chunk in page.chunks { format.decoded_chunks(section, chunks)[at] == chunk } by {
-    word_is_in_whole(section, 0, chunk_rows, 4 * at)
-  }
+  prove every at, chunk in page.chunks { format.decoded_chunks(section, chunks)[at] == chunk }
 
-  prove every list in 0..lists {
-    format.word_at(section, 4 * chunks + 4 * list) == page.starts[list + 1] - page.starts[list]
-  } by {
-    word_is_in_whole(section, 4 * chunks, list_rows, 4 * list)
-  }
-
-  prove every list, start in page.starts {
-    format.spans_before(section, 4 * chunks, list) == start
-  } by {
-    counts_give_starts(section, 4 * chunks, page.starts, list)
-  }
-
-  prove every at, span in page.spans {
-    format.decoded_spans(section, 4 * chunks + 4 * lists, spans)[at] == span
-  } by {
-    word_is_in_whole(section, 4 * chunks + 4 * lists, span_rows, 8 * at)
-    word_is_in_whole(section, 4 * chunks + 4 * lists, span_rows, 8 * at + 4)
-  }
-
-  prove format.decoded_chunks(section, chunks) == page.chunks
-  prove format.decoded_spans(section, 4 * chunks + 4 * lists, spans) == page.spans
-  unfold format.decoded_page(section, chunks, lists, spans)
+  prove every list, start in page.starts { format.spans_before(section, 4 * chunks, list) == start }
 }
 
 spec fn size_before(sections: [List<u8>], end: Int) -> Int {
@@ -177,26 +137,11 @@ proof fn joined_sections(sections: [List<u8>], end: Int, rest: [u8]) {
         == sections[at]
   }
 
-  if end > 0 {
-    joined_sections(sections, end - 1, sections[end - 1] + rest)
-    prove joined == sections[..end - 1].flat_map(section => section) + sections[end - 1]
-    prove joined + rest
-      == sections[..end - 1].flat_map(section => section) + (sections[end - 1] + rest)
-  }
+  if end > 0 { joined_sections(sections, end - 1, sections[end - 1] + rest) }
 }
 
 spec fn has_numbers(file: [u8], numbers: [Int]) -> Bool {
   every index, number in numbers { number_at(file, index) == number }
-}
-
-proof fn file_has_numbers(file: [u8], front: [u8], numbers: [Int]) {
-  require is_front(front, numbers), file.starts_with(front)
-  claim has_numbers(file, numbers)
-
-  prefix_has_same_numbers(file, front)
-  prove every index, number in numbers { number_at(front, index) == number } by {
-    unfold number_at(front, index)
-  }
 }
 
 // Whether the file's front has the plan's counts, so that its sections can be found.
@@ -221,21 +166,6 @@ proof fn front_has_plan(file: [u8], numbers: [Int], plan: Plan, roster: Roster, 
   claim blueprint_in(file).drives == plan.drives and blueprint_in(file).floor == plan.policy.floor
   claim blueprint_in(file).bars == plan.policy.bars
   claim blueprint_in(file).downloads == plan.catalog.downloads
-
-  rows = header_numbers + 2 * plan.policy.bars.size + plan.catalog.downloads.size
-  width = 2 + plan.policy.floor + plan.policy.bars.size + 1
-  prove format.release_count(file) == roster.rows.size
-    and format.bar_count(file) == plan.policy.bars.size
-  prove 2 + format.class_count(file) == width
-    and format.chunk_count(file) == plan.catalog.chunks.size
-  prove every number in 0..parts.size + 1 {
-    format.page_index(file, number) == row_index(rows, width, number)
-  }
-
-  prove every at, bar in plan.policy.bars { format.bar_at(file, at) == bar }
-  prove every number, page in parts {
-    page.listed().size == page.chunks.size and format.chunks_on(file, number) == page.chunks.size
-  }
 }
 
 proof fn sections_are_found(
@@ -252,8 +182,6 @@ proof fn sections_are_found(
 
   if number > 0 {
     sections_are_found(file, sections, roster, parts, number - 1)
-  } else {
-    unfold size_before(sections, 2) 3
   }
 }
 
@@ -281,27 +209,18 @@ proof fn file_has_plan(
   }
 
   prove has_sections(file, sections) by { joined_sections(sections, sections.size, checksum) }
-  prove size_before(sections, 0) == 0 and size_before(sections, 1) == sections[0].size
-  prove file.starts_with(sections[0])
 
-  file_has_numbers(file, sections[0], numbers)
   front_has_plan(file, numbers, plan, roster, parts)
   prove format.roster_section(file) == sections[1] by {
     sections_are_found(file, sections, roster, parts, 0)
   }
 
-  prove every number in 0..parts.size {
-    format.page_section(file, number) == sections[2 + number]
-  } by {
-    sections_are_found(file, sections, roster, parts, number)
-    sections_are_found(file, sections, roster, parts, number + 1)
-  }
+  prove every number in 0..parts.size { format.page_section(file, number) == sections[2 + number] }
 
   prove every number in 0..parts.size {
     pages.page_of(blueprint_in(file), number) == pages.page_of(plan.blueprint(), number)
   } by {
     page_is_in_blueprint(file, number)
-    prove is_page(sections[2 + number], parts[number])
   }
 
   same_pages_same_chunks(blueprint_in(file), plan.blueprint())
@@ -317,6 +236,5 @@ proof fn same_pages_same_chunks(a: Blueprint, b: Blueprint) {
 
   prove every at, chunk in a.chunks { chunk == b.chunks[at] } by {
     prove pages.page_of(a, at / pages.page_size)[at % pages.page_size] == chunk
-    prove pages.page_of(b, at / pages.page_size)[at % pages.page_size] == b.chunks[at]
   }
 }

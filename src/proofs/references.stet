@@ -19,13 +19,6 @@ proof fn total_before_is_a_sum(spans: [Span], amounts: [Amount], end: Int) {
   })
 }
 
-proof fn earlier_spans_end_first(spans: [Span], release_count: Int, at: Int) {
-  require is_ascending(spans, release_count), 0 <= at < spans.size
-  claim every earlier in 0..at { spans[earlier].last < spans[at].first }
-
-  if at > 0 { earlier_spans_end_first(spans, release_count, at - 1) }
-}
-
 proof fn one_more_span(spans: [Span], next: Span, amounts: [Amount], end: Int) {
   require 0 <= end <= amounts.size, next.first <= next.last
   require every span in spans { span.last < next.first }
@@ -34,11 +27,7 @@ proof fn one_more_span(spans: [Span], next: Span, amounts: [Amount], end: Int) {
       + amounts[..min(end, next.last + 1)].sum()
       - amounts[..min(end, next.first)].sum()
 
-  if end > 0 {
-    one_more_span(spans, next, amounts, end - 1)
-    prove includes(spans + [next], end - 1)
-      == (includes(spans, end - 1) or next.first <= end - 1 <= next.last)
-  }
+  if end > 0 { one_more_span(spans, next, amounts, end - 1) }
 }
 
 // Spans that ascend don't overlap, so adding up their totals counts no release twice.
@@ -51,11 +40,9 @@ proof fn spans_add_up(spans: [Span], running: RunningTotals) {
   total_before_is_a_sum(spans, running.amounts, count)
   if spans.last() is some(last) {
     earlier = spans[..spans.size - 1]
-    earlier_spans_end_first(spans, count, earlier.size)
     spans_add_up(earlier, running)
     total_before_is_a_sum(earlier, running.amounts, count)
     one_more_span(earlier, last, running.amounts, count)
-    prove earlier + [last] == spans
   }
 }
 
@@ -94,7 +81,4 @@ proof fn spans_are_owned(
     includes(spans, release)
       == (latest.first <= release <= latest.last or is_owned(earlier, owner, release))
   }
-
-  prove every at in first..end { spans[at - first] == earlier[at].span }
-  prove spans[end - first] == latest
 }
