@@ -14,6 +14,10 @@ grep -Eq '^ +1 +3\+1 ' summary
 "$PROGRAM" survivors plan 2 | grep -q '^surviving releases: 2 of 2$'
 "$PROGRAM" survivors plan 0 1 2 3 | grep -q '^surviving releases: 0 of 2$'
 
+# A plan that comes through a pipe can't be read in sections, but gives the same report.
+"$PROGRAM" survivors plan 0 1 > report
+cat plan | "$PROGRAM" survivors /dev/stdin 0 1 | cmp - report
+
 "$PROGRAM" chunks plan | sed -n 2p | grep -q ',2,1000,'
 
 # Output that can't be written has its own exit code.
