@@ -77,30 +77,62 @@ bytes, or by a 128-bit fingerprint whose key is drawn at random for each run. Wh
 hold, the chance that it takes two given chunks for one is about 2^-90 at most.
 
 ## What's proved
-These hold for every plan that `plan` makes or `chunks` lists:
-- Its parity and padding together don't exceed its budget in bytes.
+The proofs are about calls that succeed. They don't rule out a panic, or that a good plan or sample
+is refused. Those about a file suppose that it doesn't change while it's being read.
+src/blueprint.stet defines a plan's weights, strengths, drives and survivors, and
+src/file_format.stet says which plan a file's bytes stand for.
+
+**Every plan that `plan` makes or `chunks` lists**
+- Its parity and padding together don't exceed its budget. For `plan`, that's the size that was
+  asked for, or that percentage of the distinct chunks' bytes, rounded down.
 - A chunk with greater download weight is never in a weaker class than one with less.
-- A chunk's weight is the sum of the downloads of the releases in its reference list, and no list
-  has a release twice.
+- A chunk's weight is the downloads of the releases in its reference list, each counted once.
 
-For a plan that's held whole in memory, a release is found to survive exactly when every chunk that
-lists it is on a working drive, or is in a class that has enough working drives to rebuild it.
-`survivors` does that for a plan in the first file format. It reads any later one a page of chunks
-at a time. It then uses the same proved functions for a page's weights, strengths and lost chunks,
-but putting the pages together is only tested.
+**Survivors**
+- A release is found to survive exactly when every chunk that lists it is on a working drive, or is
+  in a class that has enough working drives to rebuild it. That's proved of what the command calls,
+  from the file's bytes to the answer, a page at a time and on any number of cores. For a plan in
+  the first format, it's proved from the decoded plan on.
+- The pages give each chunk the strength and the drive that it has in the plan that `chunks` lists.
+  No file in the second format is accepted if its parity and padding exceed its budget, even if it
+  was forged.
+- The report has one line for each release, with that release's own status, downloads and name. A
+  name that's empty, or has a space or anything but printable ASCII, is left to the library's table.
 
-The proofs are about calls that return, so they don't rule out a panic.
+**Saving**
+- The bytes that `plan` encodes hold its plan: the drives, budget, policy and downloads, each
+  chunk's size, releases and digest, and each release's name. If they're read back, that's the plan
+  that `survivors` and `chunks` get.
+
+**Scanning**
+- A release's pieces cover each of its bytes once, across blocks and the seams of its parts. Each is
+  at most 64 KiB, and only the last can be under 2 KiB.
+- The catalog has one chunk for each id among the pieces. Its reference list has just the releases
+  that have a piece with that id. So the rules above are about all of a release's own chunks.
+- The search for a chunk's end finds the first boundary of the plain rolling hash, and two releases
+  that start a chunk at the same place in shared content end it alike. The shortcuts for a known or
+  an edited chunk give that same end, if the earlier chunk that they're given has no boundary in it.
+
+## What's checked on every run
+- Each time a plan is read, all of it is checked against its checksum, and it's refused if that
+  fails or if its parts don't fit together.
+- The scan stops with a panic unless the releases reach the catalog in the CSV file's order, with
+  none left out.
 
 ## What's only tested
-- Finding the chunks, their digests and their reference lists, against plain versions.
-- That reading a plan by pages gives the survivors, parity and padding of the whole plan.
+- That pieces get the same id exactly when they have the same bytes, and each chunk its SHA-256.
+  Also that the scan opens the right file for each release, and gives the shortcuts a real chunk.
+  The whole scan is compared with a plain one.
+- That a good plan is accepted, and that the checksum catches damage. Plans that earlier builds
+  saved in both formats still give the same reports, and a sample still gives the same bytes.
+- Passing the encoded plan to the disk and the report to the terminal, and that a save is all or
+  nothing.
 - That the rule for rebuilding is true of real parity. A test fills drives with Reed-Solomon
   stripes, measures them against the budget, and tries to recover each release after every possible
   failure of up to six drives.
 - That the budget is spent well. The choice of classes is a heuristic. Tests find it the same as a
   plain planner's, no worse than giving all chunks one strength, and within 10% of an exhaustive
   search on small samples.
-- Reading the CSV file and the budget, saving and reading a plan, and printing the reports.
-
-Each time a plan is read, all of it is checked against its checksum and its budget, and it's refused
-if it fails or if its parts don't fit together.
+- Reading the CSV file, the budget's text and a plan in the first format.
+- Printing `plan`'s summary, the list of chunks and the heading of the survival report, and that the
+  report has the most downloaded first.
