@@ -109,9 +109,10 @@ src/file_format.stet says which plan a file's bytes stand for.
   at most 64 KiB, and only the last can be under 2 KiB.
 - The catalog has one chunk for each id among the pieces. Its reference list has just the releases
   that have a piece with that id. So the rules above are about all of a release's own chunks.
-- The search for a chunk's end finds the first boundary of the plain rolling hash, and two releases
-  that start a chunk at the same place in shared content end it alike. The shortcuts for a known or
-  an edited chunk give that same end, if the earlier chunk that they're given has no boundary in it.
+- The search for a chunk's end finds the first boundary of the plain rolling hash. So where a chunk
+  starts with all the bytes of another that isn't its release's last, it's that chunk. The shortcuts
+  for a known or an edited chunk give the same end, if the chunk that they're given has no
+  boundary in it.
 
 ## What's checked on every run
 - Each time a plan is read, all of it is checked against its checksum, and it's refused if that
@@ -121,8 +122,9 @@ src/file_format.stet says which plan a file's bytes stand for.
 
 ## What's only tested
 - That pieces get the same id exactly when they have the same bytes, and each chunk its SHA-256.
-  Also that the scan opens the right file for each release, and gives the shortcuts a real chunk.
-  The whole scan is compared with a plain one.
+  Also that the scan opens the right file for each release, gives the shortcuts a real chunk, and
+  cuts in the same places whatever its blocks and parts. The whole scan is compared with a plain
+  one.
 - That a good plan is accepted, and that the checksum catches damage. Plans that earlier builds
   saved in both formats still give the same reports, and a sample still gives the same bytes.
 - Passing the encoded plan to the disk and the report to the terminal, and that a save is all or

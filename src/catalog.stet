@@ -118,7 +118,11 @@ pub fn Catalog.list_sizes(self) -> List<Int> {
 }
 
 // The space that the chunks take when each is stored once.
-pub fn Catalog.stored_bytes(self) -> Size { @chunks.sum(chunk => Int(chunk.size)) }
+pub fn Catalog.stored_bytes(self) -> Size {
+  claim result == @chunks.sum(chunk => chunk.size)
+
+  @chunks.sum(chunk => Int(chunk.size))
+}
 
 pub spec fn has_id(pieces: [Piece], id: Int) -> Bool {
   any piece in pieces { piece.id == id }

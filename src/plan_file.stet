@@ -64,6 +64,12 @@ pub fn read_survival(source: Source, failed_drives: [Int]) -> Survival {
     }
   }
 
+  claim if succeeds {
+    every Source.read_first_format(_) returned decoded {
+      result.is_of(decoded.0.blueprint(), failed_drives) and result.roster == decoded.1
+    }
+  }
+
   if source.is_in_first_format() {
     (plan, roster, _) = source.read_first_format()
     return Survival.of(plan, roster, failed_drives)
@@ -82,7 +88,7 @@ pub fn read_survival(source: Source, failed_drives: [Int]) -> Survival {
 }
 
 fn Survival.of(plan: Plan, take roster: Roster, failed_drives: [Int]) -> Survival {
-  claim result.is_of(plan.blueprint(), failed_drives)
+  claim result.is_of(plan.blueprint(), failed_drives) and result.roster == roster
 
   survives = plan.survivors(drives_down(plan.drives, failed_drives))
   Survival { drives: plan.drives, downloads: plan.catalog.downloads, roster, survives }
