@@ -189,6 +189,46 @@ test "a plan that's emptied while it's being read doesn't crash the tool" with s
   })
 }
 
+test "whenever a plan is overwritten, its report is a whole plan's, or it's refused"
+    with scenarios {
+  set_time_limit(120s)
+  plans = [first_format_plan, second_format_plan]
+  (format, command) = (each(0, 1), each("survivors p 0 2", "chunks p"))
+  with_tool(() => {
+    var allowed: List<CommandResult> = [
+      refusal(1, "p: the plan is damaged"),
+      refusal(1, "p: it isn't a plan that this version can read"),
+    ]
+
+    for content in plans {
+      write_file("p", content)
+      allowed.push(run_command(command))
+    }
+
+    // A copy in progress has written nothing, a part or all of the new plan.
+    for content in plans {
+      for written in [0, 7, 100, content.size - 1, content.size] {
+        for operation in 1..100 {
+          write_file("p", plans[format])
+          (result, change) = sim.pause_at_file_operation(
+            operation,
+            1m,
+            () => run_command(command),
+            _ => write_file("p", content[..written]),
+          )
+
+          if change is none {
+            expect result == allowed[2 + format] and result.exit_code == 0
+            break
+          }
+
+          expect allowed.has(result)
+        }
+      }
+    }
+  })
+}
+
 fn numbered_lines(first: Int, last: Int) -> Text {
   var text = ""
   for number in first..=last { text.add("{number}\n") }
