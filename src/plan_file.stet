@@ -181,6 +181,7 @@ data Front {
   downloads: List<Downloads>,
   sections: List<Section>,  // They're the ones that follow, and take up the rest of the file.
   checksum: u64,
+  checksum_offset: Size,  // Where the whole file's checksum is.
 }
 
 data Section { offset: Size, size: Size, holds: Holds }
@@ -274,7 +275,14 @@ fn Front.decode(bytes: [u8], file_size: Size) -> Front {
     outline_is_in(file, bytes, header, outline)
   }
 
-  Front { outline, budget: header.budget, downloads, sections, checksum: crc.crc64(0, bytes) }
+  Front {
+    outline,
+    budget: header.budget,
+    downloads,
+    sections,
+    checksum: crc.crc64(0, bytes),
+    checksum_offset: file_size - checksum_size,
+  }
 }
 
 // Returns each class's bytes before each page, and in all.
@@ -390,9 +398,7 @@ fn Front.read_body(self, source: Source, is_down: [Bool], keeps_pages: Bool) -> 
 
   results = @read_sections(source, is_down, keeps_pages)
   checksums = [@checksum] + results.map(result => result.1)
-  if source.read(source.size() - checksum_size, checksum_size) != combine(checksums) {
-    fail Unreadable.damaged
-  }
+  if source.read(@checksum_offset, checksum_size) != combine(checksums) { fail Unreadable.damaged }
 
   body = Body.of(results, proof_only(keeps_pages))
 
