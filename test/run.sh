@@ -18,6 +18,10 @@ grep -Eq '^ +1 +3\+1 ' summary
 "$PROGRAM" survivors plan 0 1 > report
 cat plan | "$PROGRAM" survivors /dev/stdin 0 1 | cmp - report
 
+# So does one that comes straight from `plan`.
+"$PROGRAM" plan in --downloads downloads.csv --drives 4 --budget 40% -o /dev/stdout 2> /dev/null \
+  | "$PROGRAM" survivors /dev/stdin 0 1 | cmp - report
+
 "$PROGRAM" chunks plan | sed -n 2p | grep -q ',2,1000,'
 
 # Output that can't be written has its own exit code.
