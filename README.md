@@ -36,7 +36,8 @@ bytes.
 
 A class of strength 3 can be rebuilt after any 3 drives fail. It's one Reed-Solomon stripe across
 all the drives: here 5 hold its chunks, padded to the same height, and the last 3 hold parity.
-Strength 0 has no parity. `lightest` and `heaviest` are download weights.
+Strength 0 has no parity. `lightest` and `heaviest` are download weights. With `-o /dev/stdout`, the
+plan can be piped, and this summary goes to standard error.
 
 **`survivors`** takes the drives that have failed, numbered from 0. It needs only the plan.
 

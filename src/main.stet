@@ -75,6 +75,21 @@ fn make_plan(folder: Path, options: PlanOptions) -> Text {
   reports.summary(plan, bytes)
 }
 
+// The summary mustn't end up in the plan, so it goes to standard error if they'd share a file.
+fn plan_and_summarize(folder: Path, options: PlanOptions) {
+  // This has to be asked first, since saving puts a new file in the old one's place. A file that
+  // can't be looked at can't be saved to either.
+  is_shared = io.is_same_file(
+    options.out.path(),
+    "/dev/stdout",
+  ) catch io.Error { reason: :denied, .. } {
+    false
+  }
+
+  summary = make_plan(folder, options)
+  if is_shared { io.print_error(summary.trim_suffix("\n")) } else { print(summary) }
+}
+
 fn is_input(out: Path, downloads: Path, releases: [io.Stat?]) -> Bool {
   existing = io.stat(out) else return false
   io.is_same_file(out, downloads)
@@ -120,7 +135,7 @@ fn print(text: Str) { print_with(add => add(text)) }
 
 fn run(command: Command) {
   match command {
-    :plan(folder, options) => print(make_plan(folder.path(), options))
+    :plan(folder, options) => plan_and_summarize(folder.path(), options)
     :survivors(file, drives) => print_survivors(file, drives)
     :chunks(file) => {
       contents = read_plan(file, plan_file.read_contents)
