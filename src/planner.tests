@@ -43,6 +43,12 @@ test "chunks with no downloads get what's left over" {
   expect planned(demands, 4, 100).all(chunk => chunk.strength == 1)
 }
 
+// Seven of these fill a row of eight drives, so they take less padding than five or ten would.
+test "a larger budget still buys what a smaller one did" {
+  demands = List.filled_by(20, at => Demand { size: 100, weight: 1000 - at })
+  expect planned(demands, 8, each(101, 150)).count(chunk => chunk.strength == 1) == 7
+}
+
 test "a plan fits, is in order, and is no worse than any single class that fits" (
   pairs: List<(SmallSize, u16)>,
   drives: Drives,
