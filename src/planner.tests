@@ -66,6 +66,34 @@ test "a plan fits, is in order, and is no worse than any single class that fits"
   }
 }
 
+// Tries giving each strength to each number of the heaviest chunks, and no parity to the rest.
+fn check_against_one_class(demands: [Demand], drives: DriveCount, budget: Size) {
+  risk = plain.risk(planned(demands, drives, budget))
+  for position, demand in demands {
+    for strength in 1..drives {
+      bars = List.filled(strength, Bar { weight: demand.weight, position })
+      if plain.risk_if_affordable(demands, drives, budget, Policy { floor: 0, bars })
+          is some(left) {
+        expect risk <= left
+      }
+    }
+  }
+}
+
+test "a plan is no worse than any that protects the heaviest chunks in one class" (
+  pairs: [(SmallSize, u16); 14],
+  drives: Drives,
+  budget: u8,
+) {
+  check_against_one_class(pairs.map(((size, weight)) => Demand { size, weight }), drives, budget)
+}
+
+test "nor is it on many drives, where most of the budget goes on padding" {
+  set_time_limit(120s)
+  drives = each(12, 24)
+  check_against_one_class(long_tail(each(0..3), 60), drives, drives * each(6000, 9000, 14_000))
+}
+
 // Chunks stay whole, so one more in a class can raise its height by a chunk on every drive.
 test "less than one chunk for each drive is left unspent" {
   demands = long_tail(2, 3000)
