@@ -21,6 +21,9 @@ pub type Forecast {
   catalog: read Catalog,
 }
 
+// The chunks whose ranks are from `first` up to `end`, and how many drives they're dealt to.
+data Class { first: u32, end: u32, bytes: Size, shares: DriveCount }
+
 pub fn Forecast.new(catalog: Catalog, ranked: Ranking) -> Forecast {
   var ranks = List.filled(catalog.chunks.size, u32(0))
   var stakes_before = List.filled(ranks.size + 1, 0.0), stake = 0.0
@@ -75,31 +78,57 @@ pub fn Forecast.overhead(self, policy: Policy, drives: DriveCount) -> Int {
     (first, end) = (ends[strength + 1], ends[strength])
     bytes = @ranked.bytes_before[end] - @ranked.bytes_before[first]
     if bytes > 0 {
-      total += drives * @height(u32(first), u32(end), bytes, drives - strength) - bytes
+      class = Class { first: u32(first), end: u32(end), bytes, shares: drives - strength }
+      total += drives * class.height(@ranks, @sizes, limit: bytes) - bytes
     }
   }
 
   total
 }
 
-// Deals out the chunks with these ranks as `layout.deal` would, and returns the largest share.
-simd fn Forecast.height(self, first: u32, end: u32, bytes: Size, shares: DriveCount) -> Size {
+// Returns how many of the heaviest chunks are in the largest class of this strength that fits the
+// budget. Its padding rises and falls as chunks join it, so every count has to be tried.
+pub fn Forecast.largest_class(self, strength: u8, drives: DriveCount, budget: Size) -> Size {
+  most = @ranked.count_within(budget, strength)
+
+  // There may be thousands of passes, so they leave out the chunks that are too light for any.
+  var ranks = List<u32>(), sizes = List<u32>()
+  for at, rank in @ranks {
+    if rank >= most { continue }
+    ranks.push(rank)
+    sizes.push(@sizes[at])
+  }
+
+  for count in reverse 1..=most {
+    bytes = @ranked.bytes_before[count]
+    class = Class { first: 0, end: u32(count), bytes, shares: drives - strength }
+    limit = (budget + bytes) / drives
+    if class.height(ranks, sizes, limit) <= limit { return count }
+  }
+
+  0
+}
+
+// Deals out its chunks as `layout.deal` would, and returns the largest share, or else the first
+// that's over the limit.
+simd fn Class.height(self, all_ranks: [u32], all_sizes: [u32], limit: Int) -> Size {
   var dealt = 0, share_start = 0, share_end = 0, tallest = 0
-  for start in 0..@ranks.size by block_size {
-    ranks = @ranks[start..].first_items(block_size)
-    sizes = @sizes[start..][..ranks.size]
-    in_block = bytes_between(ranks, sizes, first, end)
+  for start in 0..all_ranks.size by block_size {
+    ranks = all_ranks[start..].first_items(block_size)
+    sizes = all_sizes[start..][..ranks.size]
+    in_block = bytes_between(ranks, sizes, @first, @end)
     if dealt + in_block <= share_end {
       dealt += in_block
       continue
     }
 
     for at, rank in ranks {
-      if not first <= rank < end { continue }
+      if not @first <= rank < @end { continue }
       middle = dealt + sizes[at] / 2
       if middle >= share_end {
         (tallest, share_start) = (max(tallest, dealt - share_start), dealt)
-        share_end = layout.end_of_share(layout.share_of(middle, bytes, shares), bytes, shares)
+        if tallest > limit { return tallest }
+        share_end = layout.end_of_share(layout.share_of(middle, @bytes, @shares), @bytes, @shares)
       }
 
       dealt += sizes[at]

@@ -235,6 +235,9 @@ fn numbered_lines(first: Int, last: Int) -> Text {
   text
 }
 
+// It has the same chunks, in the classes that the planner now chooses.
+const replanned: [u8] = embed "fixtures/replanned.plan"
+
 test "its sample still gives the same plan, byte for byte" with scenarios {
   with_tool(() => {
     write_file("in/a", numbered_lines(1, 4000))
@@ -244,7 +247,7 @@ test "its sample still gives the same plan, byte for byte" with scenarios {
     write_file("in/empty", "")
     write_file("d.csv", "release,downloads\na,900\nb,100\né,1200\nc,0\nempty,5\n")
     expect run_command(plan_command.replace("12", "150%")).exit_code == 0
-    expect read_file_bytes("p") == second_format_plan
+    expect read_file_bytes("p") == replanned
   })
 }
 

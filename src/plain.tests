@@ -69,6 +69,18 @@ pub fn choose_policy(demands: [Demand], drives: DriveCount, budget: Size) -> Pol
     }
   }
 
+  // Each strength is then tried alone, on fewer and fewer of the heaviest chunks.
+  ranked = Ranking.new(demands, drives)
+  for strength in 1..drives {
+    for rank, bar in reverse ranked.bars {
+      if ranked.bytes_before[rank + 1] * strength / (drives - strength) > budget { continue }
+      policy = Policy { floor: 0, bars: List.filled(strength, bar) }
+      placements = place(demands, drives, policy)
+      if risk(placements) >= least_risk { break }
+      if overhead(placements, drives) <= budget { (best, least_risk) = (policy, risk(placements)) }
+    }
+  }
+
   best
 }
 

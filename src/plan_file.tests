@@ -76,6 +76,14 @@ test "a plan reads back the same" (samples: List<Sample>, drives: DriveCount, bu
   check_read_back(plan, :memory(content_of(plan)), [[0]])
 }
 
+const earlier_plan: [u8] = embed "fixtures/second-format.plan"
+
+test "a plan that an earlier build saved is still written as the same bytes" {
+  Contents { plan, digests } = read_contents(:memory(earlier_plan))
+  roster = read_survival(:memory(earlier_plan), []).roster
+  expect encoded(plan, roster, at => digests[0][at]) == earlier_plan
+}
+
 type FewDrives = Int where 1 <= it <= 5
 
 test "its survivors are the same after any failure" (

@@ -34,8 +34,8 @@ pub fn choose(catalog: Catalog, drives: DriveCount, budget: Size) -> (Policy, La
 }
 
 // Each class has its own padding, so a plan with fewer classes can be the better one. This proposes
-// the best plan with a single class, and one for each stronger class that could be on top. Those
-// that leave the least at risk come first.
+// the best plan with a single class, one for each stronger class that could be on top, and any that
+// could beat those with parity for only one class. Those that leave the least at risk come first.
 fn proposals(catalog: Catalog, drives: DriveCount, budget: Size) -> List<Policy> {
   ranked = Ranking.new(catalog, drives)
   forecast = Forecast.new(catalog, ranked)
@@ -49,8 +49,29 @@ fn proposals(catalog: Catalog, drives: DriveCount, budget: Size) -> List<Policy>
     best_with_top(ranked, forecast, drives, budget, u8(even.floor + above + 1))
   })
 
-  rated = ([no_parity, even] + stronger).map(policy => (forecast.risk(policy), copy policy))
+  var rated = ([no_parity, even] + stronger).map(policy => (forecast.risk(policy), copy policy))
+  least_risk = rated.min_by(pair => pair.0)?.0 else panic("no parity is always proposed")
+  narrower = parallel.filled_by(drives - 1, below => {
+    best_with_one_class(ranked, forecast, drives, budget, u8(below + 1), least_risk)
+  })
+
+  for policy in narrower { rated.push((forecast.risk(policy), copy policy)) }
   rated.sorted_by(pair => pair.0).map(pair => copy pair.1)
+}
+
+// Where most of the budget goes on padding, bisection can pass over every class that fits. This
+// misses none, unless it couldn't beat this risk even with no padding.
+fn best_with_one_class(
+  ranked: Ranking,
+  forecast: Forecast,
+  drives: DriveCount,
+  budget: Size,
+  strength: u8,
+  risk_to_beat: F64,
+) -> Policy {
+  unpadded = ranked.one_class(ranked.count_within(budget, strength), strength)
+  if forecast.risk(unpadded) >= risk_to_beat { return no_parity }
+  ranked.one_class(forecast.largest_class(strength, drives, budget), strength)
 }
 
 // Lowers the allowance for parity until the padding fits in the budget too.

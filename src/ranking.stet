@@ -83,6 +83,23 @@ pub fn Ranking.policy_for(self, allowance: Size, top: u8) -> Policy {
   }
 }
 
+// Returns how many of the heaviest chunks could have this strength, if there were no padding.
+pub fn Ranking.count_within(self, allowance: Size, strength: u8) -> Size {
+  require strength < @drives
+
+  @bytes_before[1..].partition_point(
+    bytes => (bytes * strength).ceil_div(@drives - strength) <= allowance
+  )
+}
+
+// Gives this strength to this many of the heaviest chunks, and no parity to the rest.
+pub fn Ranking.one_class(self, count: Size, strength: u8) -> Policy {
+  Policy {
+    floor: 0,
+    bars: if count == 0 { [] } else { List.filled(strength, @bar_for(count - 1)) },
+  }
+}
+
 // The bar that just lets the chunk of this rank through.
 fn Ranking.bar_for(self, rank: Size) -> Bar {
   position = @positions[rank]
