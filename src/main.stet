@@ -77,17 +77,15 @@ fn make_plan(folder: Path, options: PlanOptions) -> Text {
 
 // The summary mustn't end up in the plan, so it goes to standard error if they'd share a file.
 fn plan_and_summarize(folder: Path, options: PlanOptions) {
-  // This has to be asked first, since saving puts a new file in the old one's place. A file that
-  // can't be looked at can't be saved to either.
-  is_shared = io.is_same_file(
-    options.out.path(),
-    "/dev/stdout",
-  ) catch io.Error { reason: :denied, .. } {
-    false
-  }
-
+  // This has to be asked first, since saving puts a new file in the old one's place.
+  is_shared = is_stdout(options.out.path())
   summary = make_plan(folder, options)
   if is_shared { io.print_error(summary.trim_suffix("\n")) } else { print(summary) }
+}
+
+// A file that can't be looked at can't be saved to either.
+fn is_stdout(out: Path) -> Bool {
+  io.is_same_file(out, "/dev/stdout") catch io.Error { reason: :denied, .. } { false }
 }
 
 fn is_input(out: Path, downloads: Path, releases: [io.Stat?]) -> Bool {
