@@ -127,15 +127,17 @@ src/file_format.stet says which plan a file's bytes stand for.
   cuts in the same places whatever its blocks and parts. The whole scan is compared with a plain
   one.
 - That a good plan is accepted, and that the checksum catches damage. Plans that earlier builds
-  saved in both formats still give the same reports, and a sample still gives the same bytes.
+  saved in both formats still give the same reports, and one in the second is written back as the
+  same bytes. A plan that's overwritten while it's being read gives no crash and no mixed report.
 - Passing the encoded plan to the disk and the report to the terminal, and that a save is all or
-  nothing.
+  nothing and never has the summary in it.
 - That the rule for rebuilding is true of real parity. A test fills drives with Reed-Solomon
   stripes, measures them against the budget, and tries to recover each release after every possible
   failure of up to six drives.
 - That the budget is spent well. The choice of classes is a heuristic. Tests find it the same as a
-  plain planner's, no worse than giving all chunks one strength, and within 10% of an exhaustive
-  search on small samples.
+  plain planner's, and no worse than giving one strength to any number of the heaviest chunks. On a
+  few small samples for three drives, it's within 10% of an exhaustive search. It can be further off
+  where padding takes much of the budget, as NOTES.md says.
 - Reading the CSV file, the budget's text and a plan in the first format.
 - Printing `plan`'s summary, the list of chunks and the heading of the survival report, and that the
   report has the most downloaded first.
