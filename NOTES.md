@@ -1,19 +1,16 @@
 # Notes
 
 ## Open questions
-- **Should the command write parity, or only plan it?** The spec speaks of sample releases and of
-  reports, so it plans: it says which drive each chunk goes on and how much parity guards it, and
-  writes no drive images.
-- **Is the unprotected class allowed?** The spec doesn't promise every chunk some parity. If the
-  budget is short, the lightest chunks get none, and the report says how many.
-- **Does the choice of classes have to be the best one?** It's a quick search, and where padding
-  takes much of the budget, it can miss a better plan that has several classes. So a slightly larger
-  budget can give a worse plan. On the demo's sample with 48 drives, 10,706,327 bytes leave 1.9
-  times the risk that 10,496,399 do. Trying every division would be far slower.
-- **Should shorter shared content be found?** Only whole chunks are shared. In trials on random
-  bytes at different offsets, two releases shared none of a common 4 KB, about 40% of 32 KB, and 98%
-  of 1 MB. What's missed is stored for each release, and weighs only that release's downloads.
-  Smaller chunks would find more, but make a larger plan.
+- **Should `restore` use the padding of a drive that's gone?** Padding is known to be zeros, so it
+  could. But `check` has to agree with both `restore` and `survivors`, so it doesn't. `repair` does,
+  and can therefore bring back a release that `check` called broken.
+- **Should `repair` notice a disk that's mounted in the wrong place, or not at all?** A drive's file
+  has no label, so two swapped disks look like two damaged ones. `repair` then writes over them,
+  which can destroy chunks that swapping them back would have saved. If a disk isn't mounted, it
+  makes a new file in the empty folder. Check the mounts first.
+- **May a drive's folder be a link to another disk?** The ticket speaks only of mounted disks. The
+  program follows no link out of STORE, so such a drive is refused by `store`, and is `missing` to
+  the others.
 
 ## Rules that must always hold
 1. Parity and padding together never exceed my budget.
@@ -22,10 +19,20 @@
 4. A chunk's weight is the downloads of the releases that contain it, each counted once.
 5. Content that releases share is found wherever it sits in them, from the first boundary that they
    have in common to the last, and no byte is left out.
-6. A damaged plan is refused, and never gives me a wrong report.
+6. A damaged plan is refused, and never gives me a wrong report. So is a damaged index.
+7. `restore` gives a release's exact bytes or fails, whatever has happened to the drives.
+8. The drives' files add up to exactly the summary's distinct bytes, parity and padding.
+9. `repair`, even if it's killed partway, never loses a release that could be restored before it.
+10. A chunk comes back if its own bytes are intact, or if no more drives than its strength are
+    missing or damaged in its class within 128 KiB of its offsets.
+11. `check` reports as surviving just the releases that `restore` can give. When the only harm is
+    missing drives, those are the ones that `survivors` reports.
+12. `store` replaces nothing, and leaves an index only once the drives are complete. `restore` and
+    `check` change nothing, and `repair` doesn't write to a drive that's ok.
 
 ## Other rules
 - Chunks are 2 to 64 KiB, and about 9 KiB on average. A release's last chunk may be smaller.
+- Only whole chunks are shared, so a short stretch that releases have in common is stored for each.
 - A chunk's protection is its class's strength: how many drives can fail without losing it. A
   lighter chunk can still outlast a heavier one by being on a drive that didn't fail.
 - A failed drive counts against every class's strength, even one that has only padding on it.
@@ -34,6 +41,7 @@
 - The budget is spent to lower the risk, which is the sum of each chunk's weight times its chance of
   being lost. Each further drive being down at once is taken to be ten times rarer. So the heaviest
   chunks may get several drives of parity while the lightest get none.
+- The classes are chosen by a quick search, so a slightly larger budget can give a worse plan.
 - In sharing out the budget, a chunk with no downloads counts as having one.
 - Chunks of equal weight may be in different classes. The one that was seen first gets the stronger.
 - Each chunk lies whole on one drive, so every protected class has some padding. A class with fewer
@@ -56,3 +64,16 @@
 - Plans are saved in the second file format, which earlier builds refuse. Those in the first format
   still open, though `survivors` is slower on them.
 - A drive that's named twice to `survivors` counts as one failure.
+- A plan doesn't give the order of a release's chunks, or how often each comes. `store` takes those
+  from the file, and refuses a release that has a chunk too many or too few.
+- A failed `store` removes its files, even if all that failed was printing its two lines, but leaves
+  the folders. A killed one leaves the drives' files, which have to be removed before another try.
+- Damage is found a chunk at a time, and in parity and padding 8 KiB at a time. Each of those is
+  used, and put back, whole or not at all.
+- A drive whose `data` isn't a regular file is `missing`. Running out of file handles says nothing
+  about a drive, so it exits with 2. So does an index that's missing.
+- `restore` reads a large release twice, so as to know that it's whole before writing any. If it
+  breaks in between, the output stops short and the exit code is 4.
+- `repair` gives each drive's file its right length, even if some of its chunks are lost.
+- If `repair` can't write to a drive, it says why on standard error, and goes on with the others.
+  That drive isn't `repaired`. Nor will it write to a file that's also another drive or the index.
