@@ -2,7 +2,7 @@
 // program's rule for what survives: it just tries to solve for the missing bytes.
 
 // Arithmetic is in the field of 256 elements, where adding is XOR.
-fn times(a: u8, b: u8) -> u8 {
+pub fn times(a: u8, b: u8) -> u8 {
   var product = u8(0), shifted = a
   for bit in 0..8 {
     if (b >> bit) & 1 == 1 { product ^= shifted }
