@@ -418,7 +418,7 @@ pub fn Layout.classes(self, catalog: Catalog, drives: DriveCount) -> List<Class>
   found
 }
 
-fn Class.height(self) -> Size { @loads.max() else 0 }
+pub fn Class.height(self) -> Size { @loads.max() else 0 }
 
 pub spec fn Class.extra(self) -> Int {
   if @strength == 0 { 0 } else { @loads.size * (@loads.max() else 0) - @bytes }
