@@ -101,7 +101,12 @@ fn drives_down(drives: DriveCount, failed_drives: [Int]) -> List<Bool> {
 }
 
 // The digests are a list for each page.
-pub data Contents { plan: Plan, digests: List<List<Digest>> }
+pub data Contents { plan: Plan, roster: Roster, digests: List<List<Digest>> }
+
+// Takes a chunk's position in the catalog.
+pub fn Contents.digest_of(self, position: Size) -> Digest {
+  @digests[position / pages.page_size][position % pages.page_size]
+}
 
 pub fn read_contents(source: Source) -> Contents {
   claim never uses files except [files.read]
@@ -109,23 +114,28 @@ pub fn read_contents(source: Source) -> Contents {
     if succeeds and source.holds(file) and not file.starts_with(first_format.heading) {
       result.plan.blueprint() == blueprint_in(file)
         and result.plan.budget == budget_in(file)
+        and format.has_roster(file, result.roster)
         and format.has_digests(file, result.digests)
     }
   }
 
   if source.is_in_first_format() {
-    (plan, _, digests) = source.read_first_format()
-    return Contents { plan, digests: digests.chunks(pages.page_size).map(page => copy page) }
+    (plan, roster, digests) = source.read_first_format()
+    return Contents {
+      plan,
+      roster,
+      digests: digests.chunks(pages.page_size).map(page => copy page),
+    }
   }
 
   front = Front.read(source)
-  Body { kept, digests, .. } =
+  Body { roster, kept, digests, .. } =
     front.read_body(source, drives_down(front.outline.drives, []), keeps_pages: true)
   Page { chunks, spans, starts } = pages.join(kept)
   catalog = Catalog.restore(front.downloads, chunks, spans, starts) else fail Unreadable.damaged
   plan = Plan.restore(catalog, front.outline.drives, front.budget, front.outline.policy)
     else fail Unreadable.damaged
-  Contents { plan, digests }
+  Contents { plan, roster, digests }
 }
 
 // A pipe can't be read in sections, so its bytes are kept.

@@ -55,6 +55,7 @@ fn check_read_back(plan: Plan, source: Source, failures: [List<Int>]) {
   expect placements_of(contents.plan) == placements_of(plan)
   expect contents.plan.catalog.downloads == plan.catalog.downloads
   expect read_survival(source, []).roster.names == roster_of(plan).names
+  expect contents.roster.names == roster_of(plan).names
   expect contents.digests.flatten() == List.filled_by(plan.catalog.chunks.size, made_up_digest)
   expect content_of(contents.plan) == content_of(plan)
 
@@ -79,7 +80,7 @@ test "a plan reads back the same" (samples: List<Sample>, drives: DriveCount, bu
 const earlier_plan: [u8] = embed "fixtures/second-format.plan"
 
 test "a plan that an earlier build saved is still written as the same bytes" {
-  Contents { plan, digests } = read_contents(:memory(earlier_plan))
+  Contents { plan, digests, .. } = read_contents(:memory(earlier_plan))
   roster = read_survival(:memory(earlier_plan), []).roster
   expect encoded(plan, roster, at => digests[0][at]) == earlier_plan
 }

@@ -11,7 +11,7 @@ pub fn save(path: Path, plan: Plan, roster: Roster, digest_of: fn(Size) -> Diges
   }
 }
 
-fn encoded(plan: Plan, roster: Roster, digest_of: fn(Size) -> Digest) -> List<u8> {
+pub fn encoded(plan: Plan, roster: Roster, digest_of: fn(Size) -> Digest) -> List<u8> {
   var content = List<u8>()
   _ = encode(plan, roster, digest_of, bytes => content.extend(bytes))
   content

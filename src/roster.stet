@@ -75,3 +75,14 @@ pub fn Roster.restore(take rows: List<Row>, take names: Text, downloads: [Downlo
 
   if name_end == names.size { Roster { rows, names } } else { none }
 }
+
+// Returns each release's name, in the CSV file's order.
+pub fn Roster.names_by_release(self) -> List<Str> {
+  var found: List<Str> = List.filled(@rows.size, ""), start = 0
+  for row in @rows {
+    found[row.release] = @names[start..start + row.name_size]
+    start += row.name_size
+  }
+
+  found
+}
