@@ -12,7 +12,7 @@ pub fn times(a: u8, b: u8) -> u8 {
   product
 }
 
-const inverses: List<u8> = List.filled_by(256, a => inverse_by_search(u8(a)))
+pub const inverses: List<u8> = List.filled_by(256, a => inverse_by_search(u8(a)))
 
 fn inverse_by_search(a: u8) -> u8 {
   for b in 1..256 {

@@ -1,0 +1,120 @@
+// Reads cells from a store's drives, and rebuilds those that are missing or damaged.
+import io
+import ./drive_map { Cell }
+import ./parity
+import ./store_index { StoreIndex }
+
+pub fn folder_of(store: Path, drive: Size) -> Path { "{store}/{drive}" }
+pub fn file_of(store: Path, drive: Size) -> Path { "{store}/{drive}/data" }
+pub fn index_of(store: Path) -> Path { "{store}/index" }
+
+// Returns each drive's file for reading, or none if it's missing.
+pub fn open(store: Path, count: Size) -> List<io.File?> {
+  List.filled_by(count, drive => open_one(file_of(store, drive)) catch e {
+    // Running out of handles is no fault of the drive's.
+    if e.reason is :too_many { fail e }
+    none
+  })
+}
+
+fn open_one(path: Path) -> io.File? {
+  file = io.open(path)
+  if file.stat().kind == :file { file } else { none }
+}
+
+// It keeps each cell that it checks or rebuilds from, since neighbors are rebuilt from the same
+// ones. So make a new one for each few megabytes.
+pub type Reader {
+  pub readonly index: read StoreIndex,
+  files: [io.File?],
+  knows_padding: Bool,
+  seen: Map<(u8, Size), List<u8>?>,  // It's by drive and offset, and has none for a damaged cell.
+}
+
+// With `knows_padding`, padding helps to rebuild other cells even if it's missing or damaged.
+pub fn Reader.new(index: StoreIndex, files: [io.File?], knows_padding: Bool = false) -> Reader {
+  Reader { index, files, knows_padding, seen: Map() }
+}
+
+// Returns the cell's bytes, if they're intact or can be rebuilt.
+pub fn Reader.fetch(edit self, cell: Cell) -> List<u8>? { @read(cell) else @rebuild(cell) }
+
+// Whether the cell's own bytes can be read, and are right.
+pub fn Reader.is_intact(edit self, cell: Cell) -> Bool {
+  key = (cell.drive, cell.offset)
+  if not @seen.has(key) { @seen[key] = @read(cell) }
+  @seen.get(key) is some(some(_))
+}
+
+// Each cell is read by itself, so that a bad sector takes no other with it.
+fn Reader.read(self, cell: Cell) -> List<u8>? {
+  file = try @files[cell.drive]
+  content = try (file.read_exact(cell.offset, cell.size) catch _ { none })
+  if @index.is_right(cell, content) { content } else { none }
+}
+
+// Returns the cell's bytes without reading its own drive.
+pub fn Reader.rebuild(edit self, cell: Cell) -> List<u8>? {
+  content = if cell.holds is :padding { List.filled(cell.size, u8(0)) } else { try @work_out(cell) }
+  if @index.is_right(cell, content) { content } else { none }
+}
+
+// Returns what the other drives say is in the cell, or none if too few of them are intact at some
+// offset. They needn't be the same ones all the way along.
+pub fn Reader.work_out(edit self, cell: Cell) -> List<u8>? {
+  if cell.strength == 0 { return none }
+
+  var content = List.filled(cell.size, u8(0)), start = cell.offset
+  while start < cell.end() {
+    (sources, end) = try @sources_for(cell, start)
+    edit stretch = content[start - cell.offset..end - cell.offset]
+    for at, factor in parity.factors(sources, cell.drive) {
+      @add_multiple(edit stretch, factor, sources[at], start)
+    }
+
+    start = end
+  }
+
+  content
+}
+
+// Returns just enough other drives that are known at `start`, and where in the cell that stops.
+fn Reader.sources_for(edit self, cell: Cell, start: Size) -> (List<u8>, Size)? {
+  var sources = List<u8>(), end = cell.end()
+  for drive in 0..@files.size {
+    if drive == cell.drive { continue }
+    known = @known_until(u8(drive), start, end)
+    if known <= start { continue }
+
+    sources.push(u8(drive))
+    end = known
+    if sources.size == @index.map.data_drives(cell.strength) { return (sources, end) }
+  }
+
+  none
+}
+
+fn Reader.known_until(edit self, drive: u8, start: Size, end: Size) -> Size {
+  index = @index
+  for cell in index.map.overlapping(drive, start, end) {
+    is_known = (@knows_padding and cell.holds is :padding) or @is_intact(cell)
+    if not is_known { return cell.offset }
+  }
+
+  end
+}
+
+// Adds a multiple of a drive's bytes from `start` on, which have to be known.
+fn Reader.add_multiple(self, edit sum: [u8], factor: u8, drive: u8, start: Size) {
+  end = start + sum.size
+  for cell in @index.map.overlapping(drive, start, end) {
+    if cell.holds is :padding { continue }
+    some(some(content)) = @seen.get((drive, cell.offset)) else panic("it was found intact")
+    (from, to) = (max(start, cell.offset), min(end, cell.end()))
+    parity.add_multiple(
+      edit sum[from - start..to - start],
+      factor,
+      content[from - cell.offset..to - cell.offset],
+    )
+  }
+}
