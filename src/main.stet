@@ -10,12 +10,14 @@ import ./plan_file { Source }
 import ./reports
 import ./roster { Roster, name_on }
 import ./scanning { Scanned }
+import ./storing
 
 // Spends a parity budget on the chunks whose loss would break the most downloads.
 type Command =
   | plan(folder: cli.File, PlanOptions)  // divide the releases in a folder into parity classes
   | survivors(plan: cli.File, drives: List<Int>)  // list what survives when these drives fail
   | chunks(plan: cli.File)  // list each chunk as CSV, heaviest first
+  | store(plan: cli.File, folder: cli.File, StoreOptions)  // write the releases and their parity
 
 data PlanOptions {
   downloads: cli.File,  // a CSV file with the columns release and downloads
@@ -24,7 +26,12 @@ data PlanOptions {
   out: cli.File,        // where to save the plan
 }
 
+data StoreOptions {
+  out: cli.File,  // the folder for the index and the drives' folders
+}
+
 Command is cli.Cli
+StoreOptions is cli.Cli { out as "-o --out STORE" }
 
 PlanOptions is cli.Cli {
   downloads as "--downloads CSV", budget as "--budget SIZE", out as "-o --out PLAN"
@@ -125,6 +132,20 @@ fn print_survivors(file: cli.File, failed_drives: [Int]) {
   })
 }
 
+fn store_releases(plan: cli.File, folder: Path, store: Path) {
+  storing.write(read_plan(plan, plan_file.read_contents), folder, store, index => {
+    print(reports.stored(index.recipes.size, index.map.sizes.sum()))
+  }) catch storing.Problem(problem) {
+    fail match problem {
+      :other_chunks(release) =>
+        Failure.bad_content("\"{release}\" doesn't have the chunks that the plan gives it")
+      :outside_folder(release) =>
+        Failure.bad_content("{plan}: \"{release}\" isn't a name inside the folder")
+      :not_read_back => Failure.bad_argument("the drives didn't give back what was written to them")
+    }
+  }
+}
+
 fn print_with(fill: fn(fn([u8]) fails io.Error) fails io.Error) {
   io.with_stdout(fill) catch e { fail Failure.lost_output("the output is incomplete: {e}") }
 }
@@ -139,6 +160,7 @@ fn run(command: Command) {
       contents = read_plan(file, plan_file.read_contents)
       print_with(add => reports.list_chunks(contents.plan, contents.digests, add))
     }
+    :store(plan, folder, options) => store_releases(plan, folder.path(), options.out.path())
   }
 }
 

@@ -57,6 +57,10 @@ fn class_row(plan: Plan, class: layout.Class) -> List<Text> {
     + numbers.map(number => number.with_commas())
 }
 
+pub fn stored(releases: Size, bytes: Int) -> Text {
+  "releases stored: {releases.with_commas()}\nbytes on drives: {bytes.with_commas()}\n"
+}
+
 // There can be millions of rows, so the cores make this many pieces at a time.
 const pieces_at_once = 32
 const rows_in_piece = 512

@@ -1,0 +1,47 @@
+// A small store on a simulated machine, for tests that run the real main.
+//
+//   drive        0       1         2
+//   strength 1   core-1  web-2, 0  parity
+//   strength 0   toy-1   relic-3   notes-1
+import server/scenarios { CommandResult, read_file_bytes, run_command }
+import ./main
+
+pub const releases: List<(Text, Text)> = [
+  ("core-1", "core library, v1\n"),
+  ("core-copy", "core library, v1\n"),
+  ("web-2", "a web framework\n"),
+  ("toy-1", "an old toy, seldom fetched\n"),
+  ("relic-3", "a relic that few remember\n"),
+  ("notes-1", "the notes of one author\n"),
+]
+
+const downloads =
+  "release,downloads\ncore-1,9000\ncore-copy,500\nweb-2,4000\n" + "toy-1,3\nrelic-3,2\nnotes-1,1\n"
+
+pub const store_command = "store p in -o st"
+
+// The releases are in the folder `in`, and their plan is `p`.
+pub fn with_plan(scene: fn()) {
+  files = releases.map(((name, text)) => ("in/{name}", copy text)) + [("d.csv", copy downloads)]
+  scenarios.run(main.main, autostart: false, files: files.map(x => (x.0[..], x.1.bytes)), () => {
+    expect run_command("plan in --downloads d.csv --drives 3 --budget 20 -o p").exit_code == 0
+    scene()
+  })
+}
+
+pub fn refusal(exit_code: u8, message: Str) -> CommandResult {
+  CommandResult { exit_code, stderr: "chunkguard: {message}\n" }
+}
+
+pub fn drive_files() -> List<List<u8>?> {
+  List.filled_by(3, drive => read_file_bytes("st/{drive}/data"))
+}
+
+// Every file in the store.
+pub fn stored_files() -> List<(Text, List<u8>)> {
+  all = scenarios.main_host().edit_disk(disk => disk.files.entry_list())
+  all
+    .filter(file => file.key.starts_with("st/"))
+    .map(file => (copy file.key, copy file.value))
+    .sorted_by(file => file.0[..])
+}

@@ -1,0 +1,86 @@
+import sim
+import server/scenarios {
+  CommandResult, check_concurrent, main_host, read_file_bytes, remove_file, run_command,
+  start_command, write_file,
+}
+import ./example { drive_files, refusal, store_command, stored_files, with_plan }
+
+test "each drive gets its share of each class, strongest first" with scenarios {
+  with_plan(() => {
+    write_file("st/1/lost+found/other", "It's a mounted disk.")
+    expect run_command(store_command)
+      == CommandResult { stdout: "releases stored: 6\nbytes on drives: 128\n" }
+
+    [some(first), some(second), some(third)] = drive_files() else panic("a drive is missing")
+    expect first == "core library, v1\nan old toy, seldom fetched\n".bytes
+    expect second == concat(["a web framework\n", [0], "a relic that few remember\n"])
+    expect third.size == 41 and third[17..] == "the notes of one author\n".bytes
+    expect stored_files().map(file => copy file.0)
+      == ["st/0/data", "st/1/data", "st/1/lost+found/other", "st/2/data", "st/index"]
+  })
+}
+
+test "nothing changes if the index or any drive's file exists" with scenarios {
+  with_plan(() => {
+    path = each("st/index", "st/0/data", "st/2/data")
+    write_file(path, "")
+    expect run_command(store_command) == refusal(2, "\"{path}\": it already exists")
+    expect stored_files() == [(copy path, [])]
+    expect not main_host().edit_disk(disk => disk.is_folder("st/1"))
+  })
+}
+
+test "a release that isn't as planned is named, and no file is left" with scenarios {
+  with_plan(() => {
+    write_file("in/notes-1", each("the notes of two authors\n", "a web framework\n", ""))
+    expect run_command(store_command)
+      == refusal(1, `"notes-1" doesn't have the chunks that the plan gives it`)
+    expect stored_files().is_empty()
+
+    remove_file("in/notes-1")
+    expect run_command(store_command) == refusal(2, `"in/notes-1": no such file or folder`)
+    expect stored_files().is_empty()
+  })
+}
+
+test "whatever fails, an index means a whole store, and a failed run leaves no file"
+    with scenarios {
+  with_plan(() => {
+    expect run_command(store_command).exit_code == 0
+    whole = stored_files()
+    for (path, _) in whole { remove_file(path) }
+
+    result = simulate(() => run_command(store_command))
+    if result.exit_code == 0 { scenarios.power_loss() }
+    if result.exit_code == 0 or read_file_bytes("st/index") is not none {
+      expect whole.all(file => stored_files().has(file))
+    }
+
+    // A disk that goes on failing may not let a file be removed.
+    if result.exit_code is not 0 | 137 and not result.stderr.contains("couldn't remove") {
+      expect stored_files().is_empty()
+    }
+  })
+}
+
+test "of two runs at once, one makes the store and the other changes nothing" with scenarios {
+  with_plan(() => {
+    expect run_command(store_command).exit_code == 0
+    whole = stored_files()
+    for operation in 1..200 {
+      for (path, _) in whole { remove_file(path) }
+      (first, second) = sim.pause_at_file_operation(
+        operation,
+        1m,
+        () => run_command(store_command),
+        _ => run_command(store_command),
+      )
+
+      expect stored_files() == whole
+      other = second else return
+      expect [first.exit_code, other.exit_code].sorted() == [0, 2]
+    }
+
+    panic("it has more operations than that")
+  })
+}
