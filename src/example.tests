@@ -29,6 +29,14 @@ pub fn with_plan(scene: fn()) {
   })
 }
 
+// Its store is `st`.
+pub fn with_store(scene: fn()) {
+  with_plan(() => {
+    expect run_command(store_command).exit_code == 0
+    scene()
+  })
+}
+
 pub fn refusal(exit_code: u8, message: Str) -> CommandResult {
   CommandResult { exit_code, stderr: "chunkguard: {message}\n" }
 }

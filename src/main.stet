@@ -3,13 +3,16 @@ import cli
 import io
 import system
 import ./budget { Budget }
+import ./drives
 import ./layout { DriveCount }
 import ./manifest
 import ./plan { Plan }
 import ./plan_file { Source }
 import ./reports
+import ./restoring
 import ./roster { Roster, name_on }
 import ./scanning { Scanned }
+import ./store_index { StoreIndex }
 import ./storing
 
 // Spends a parity budget on the chunks whose loss would break the most downloads.
@@ -18,6 +21,7 @@ type Command =
   | survivors(plan: cli.File, drives: List<Int>)  // list what survives when these drives fail
   | chunks(plan: cli.File)  // list each chunk as CSV, heaviest first
   | store(plan: cli.File, folder: cli.File, StoreOptions)  // write the releases and their parity
+  | restore(store: cli.File, release: Text)  // write a release to standard output
 
 data PlanOptions {
   downloads: cli.File,  // a CSV file with the columns release and downloads
@@ -38,7 +42,7 @@ PlanOptions is cli.Cli {
 }
 
 // Each case holds the message for the user.
-type Failure = bad_content(Text) | bad_argument(Text) | lost_output(Text)
+type Failure = bad_content(Text) | bad_argument(Text) | lost_output(Text) | broken(Text)
 
 fn make_plan(folder: Path, options: PlanOptions) -> Text {
   // What's saved is a plan of the scanned releases, for the drives and the budget that were asked
@@ -146,8 +150,29 @@ fn store_releases(plan: cli.File, folder: Path, store: Path) {
   }
 }
 
-fn print_with(fill: fn(fn([u8]) fails io.Error) fails io.Error) {
-  io.with_stdout(fill) catch e { fail Failure.lost_output("the output is incomplete: {e}") }
+fn read_index(store: Path) -> StoreIndex {
+  path = drives.index_of(store)
+  StoreIndex.decode(io.read(path)) catch store_index.Damaged {} {
+    fail Failure.bad_content("{path}: the index is damaged")
+  }
+}
+
+fn restore_release(store: Path, name: Str) {
+  index = read_index(store)
+  release = index.contents.roster.names_by_release().find(name)
+    else fail Failure.bad_argument("the store has no release \"{name}\"")
+  files = drives.open(store, index.contents.plan.drives)
+  print_with(add => {
+    restoring.restore(index, files, index.recipes[release], add) catch restoring.Broken {} {
+      fail Failure.broken("\"{name}\" is broken: one of its chunks can't be read or rebuilt")
+    }
+  })
+}
+
+fn print_with<E>(fill: fn(fn([u8]) fails io.Error) fails E | io.Error) {
+  io.with_stdout(fill) catch io.Error(e) {
+    fail Failure.lost_output("the output is incomplete: {e}")
+  }
 }
 
 fn print(text: Str) { print_with(add => add(text)) }
@@ -161,6 +186,7 @@ fn run(command: Command) {
       print_with(add => reports.list_chunks(contents.plan, contents.digests, add))
     }
     :store(plan, folder, options) => store_releases(plan, folder.path(), options.out.path())
+    :restore(store, release) => restore_release(store.path(), release)
   }
 }
 
@@ -175,6 +201,7 @@ fn main() -> u8 {
       Failure(:bad_content(message)) => report_error(1, message)
       Failure(:bad_argument(message)) => report_error(2, message)
       Failure(:lost_output(message)) => report_error(3, message)
+      Failure(:broken(message)) => report_error(4, message)
       io.Error(reason) => report_error(2, "{reason}")
     }
   }

@@ -1,0 +1,76 @@
+import random
+import server/scenarios {
+  CommandResult, read_file_bytes, remove_file, run_command, start_command, write_file,
+}
+import ./example { refusal, releases, store_command, stored_files, with_plan, with_store }
+
+test "every release comes back from the store alone" with scenarios {
+  with_store(() => {
+    remove_file("p")
+    for (name, _) in releases { remove_file("in/{name}") }
+    for (name, text) in releases {
+      expect run_command("restore st {name}") == CommandResult { stdout: text }
+    }
+  })
+}
+
+test "a damaged chunk is rebuilt, and nothing changes" with scenarios {
+  with_store(() => {
+    write_file("st/0/data", "core library, v7\nan old toy, seldom fetched\n")
+    before = stored_files()
+    expect run_command("restore st core-copy") == CommandResult { stdout: "core library, v1\n" }
+    expect stored_files() == before
+  })
+}
+
+fn broken(name: Str) -> CommandResult {
+  refusal(4, "\"{name}\" is broken: one of its chunks can't be read or rebuilt")
+}
+
+test "an emptied drive breaks only what has no parity" with scenarios {
+  with_store(() => {
+    write_file("st/1/data", "")
+    expect run_command("restore st web-2") == CommandResult { stdout: "a web framework\n" }
+    expect run_command("restore st relic-3") == broken("relic-3")
+  })
+}
+
+test "an unknown name, a damaged index and a missing one are refused" with scenarios {
+  with_store(() => {
+    expect run_command("restore st core") == refusal(2, `the store has no release "core"`)
+    write_file("st/index", each("", "chunkguard index 1\nand then nonsense"))
+    expect run_command("restore st web-2") == refusal(1, "st/index: the index is damaged")
+    remove_file("st/index")
+    expect run_command("restore st web-2") == refusal(2, `"st/index": no such file or folder`)
+  })
+}
+
+test "whichever call to the disk fails, it gives the exact bytes or none" with scenarios {
+  with_store(() => {
+    write_file("st/0/data", "core library, v7\n")
+    call = each(0..30)
+    scenarios.main_host().edit_disk(disk => disk.failing_calls = [call])
+    result = run_command("restore st core-1")
+    expect result.stdout == "core library, v1\n" or (result.stdout == "" and result.exit_code != 0)
+  })
+}
+
+test "a release of several batches gives nothing if its last chunk is lost" with scenarios {
+  set_time_limit(120s)
+  var rng = random.new(1)
+  content = rng.bytes(6_000_000)
+  with_plan(() => {
+    write_file("in/large", content)
+    write_file("d.csv", "release,downloads\nlarge,1\n")
+    expect run_command("plan in --downloads d.csv --drives 2 --budget 0 -o p").exit_code == 0
+    expect run_command("chunks p").stdout.lines().size > 1 + batch_size
+    expect run_command(store_command).exit_code == 0
+
+    process = start_command("restore st large")
+    expect process.wait_for_exit(1m) == 0 and process.stdout_bytes() == content
+
+    held = read_file_bytes("st/1/data") else panic("it was stored")
+    write_file("st/1/data", held[..held.size - 1])
+    expect run_command("restore st large") == broken("large")
+  })
+}
