@@ -53,3 +53,37 @@ pub fn stored_files() -> List<(Text, List<u8>)> {
     .map(file => (copy file.key, copy file.value))
     .sorted_by(file => file.0[..])
 }
+
+// The lines that `check` and `repair` begin with.
+pub fn drive_lines(conditions: [Str]) -> Text {
+  List.filled_by(conditions.size, drive => "drive {drive}: {conditions[drive]}\n").join("") + "\n"
+}
+
+// Leaves a drive as it is, removes it, empties it, lengthens it or changes one of its bytes.
+pub fn harm(drive: Size, choice: Int) {
+  path = "st/{drive}/data"
+  var content = read_file_bytes(path) else panic("it was stored")
+  match choice {
+    0 => return
+    1 => return scenarios.remove_file(path)
+    2 => content.clear()
+    3 => content.push(0)
+    4 => content[3] ^= 1
+    5 => content[16] ^= 1  // On drive 1, this is padding.
+    else => content[30] ^= 1
+  }
+
+  scenarios.write_file(path, content)
+}
+
+pub const harms = 7
+
+// The releases that `restore` gives. It has to give each one exactly, or call it broken.
+pub fn restorable() -> List<Text> {
+  releases.filter_map(((name, text)) => {
+    result = run_command("restore st {name}")
+    expect (result.exit_code, result.stdout[..]) == (0, text[..])
+      or (result.exit_code == 4 and result.stdout == "")
+    if result.exit_code == 0 { copy name } else { none }
+  })
+}

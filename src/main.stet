@@ -3,6 +3,7 @@ import cli
 import io
 import system
 import ./budget { Budget }
+import ./checking { Health }
 import ./drives
 import ./layout { DriveCount }
 import ./manifest
@@ -22,6 +23,7 @@ type Command =
   | chunks(plan: cli.File)  // list each chunk as CSV, heaviest first
   | store(plan: cli.File, folder: cli.File, StoreOptions)  // write the releases and their parity
   | restore(store: cli.File, release: Text)  // write a release to standard output
+  | check(store: cli.File)  // list the damaged drives, and the releases that survive
 
 data PlanOptions {
   downloads: cli.File,  // a CSV file with the columns release and downloads
@@ -169,6 +171,18 @@ fn restore_release(store: Path, name: Str) {
   })
 }
 
+// Returns the exit code.
+fn print_health(index: StoreIndex, health: Health) -> u8 {
+  print_with(add => {
+    for drive, condition in health.drives { add("drive {drive}: {condition.name}\n") }
+    add("\n")
+    contents = index.contents
+    _ = reports.survival(contents.roster, contents.plan.catalog.downloads, health.survives, add)
+  })
+
+  if health.is_whole() { 0 } else { 4 }
+}
+
 fn print_with<E>(fill: fn(fn([u8]) fails io.Error) fails E | io.Error) {
   io.with_stdout(fill) catch io.Error(e) {
     fail Failure.lost_output("the output is incomplete: {e}")
@@ -177,7 +191,8 @@ fn print_with<E>(fill: fn(fn([u8]) fails io.Error) fails E | io.Error) {
 
 fn print(text: Str) { print_with(add => add(text)) }
 
-fn run(command: Command) {
+// Returns the exit code.
+fn run(command: Command) -> u8 {
   match command {
     :plan(folder, options) => plan_and_summarize(folder.path(), options)
     :survivors(file, drives) => print_survivors(file, drives)
@@ -187,7 +202,13 @@ fn run(command: Command) {
     }
     :store(plan, folder, options) => store_releases(plan, folder.path(), options.out.path())
     :restore(store, release) => restore_release(store.path(), release)
+    :check(store) => {
+      index = read_index(store.path())
+      return print_health(index, checking.check(index, store.path()))
+    }
   }
+
+  0
 }
 
 fn report_error(exit_code: u8, message: Str) -> u8 {
@@ -197,7 +218,7 @@ fn report_error(exit_code: u8, message: Str) -> u8 {
 fn main() -> u8 {
   command = cli.read<Command>("chunkguard") catch e { return cli.report(e) }
   run(command) catch e {
-    return match e {
+    match e {
       Failure(:bad_content(message)) => report_error(1, message)
       Failure(:bad_argument(message)) => report_error(2, message)
       Failure(:lost_output(message)) => report_error(3, message)
@@ -205,6 +226,4 @@ fn main() -> u8 {
       io.Error(reason) => report_error(2, "{reason}")
     }
   }
-
-  0
 }
