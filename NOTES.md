@@ -11,6 +11,11 @@
 - **May a drive's folder be a link to another disk?** The ticket speaks only of mounted disks. The
   program follows no link out of STORE, so such a drive is refused by `store`, and is `missing` to
   the others.
+- **Does `plan` have to follow a link that leads out of its FOLDER to the CSV file or to `--out`?**
+  It used to. The limits can only let `repair` edit STORE by letting every command edit its first
+  operand, and they follow no link out of such a folder. So name the link's target instead. Listing
+  the 256 drives' folders in package.stet would avoid this, but it made every run 2 ms slower, which
+  nearly doubles `survivors`.
 
 ## Rules that must always hold
 1. Parity and padding together never exceed my budget.

@@ -9,6 +9,7 @@ import ./layout { DriveCount }
 import ./manifest
 import ./plan { Plan }
 import ./plan_file { Source }
+import ./repairing
 import ./reports
 import ./restoring
 import ./roster { Roster, name_on }
@@ -24,6 +25,7 @@ type Command =
   | store(plan: cli.File, folder: cli.File, StoreOptions)  // write the releases and their parity
   | restore(store: cli.File, release: Text)  // write a release to standard output
   | check(store: cli.File)  // list the damaged drives, and the releases that survive
+  | repair(store: cli.File)  // put back all that can be worked out, and then check
 
 data PlanOptions {
   downloads: cli.File,  // a CSV file with the columns release and downloads
@@ -172,6 +174,19 @@ fn restore_release(store: Path, name: Str) {
 }
 
 // Returns the exit code.
+fn repair_store(store: Path) -> u8 {
+  index = read_index(store)
+  repaired = repairing.repair(index, store)
+  for drive, problem in repaired.problems {
+    if problem is some(reason) {
+      io.print_error("chunkguard: can't repair drive {drive}: {reason}")
+    }
+  }
+
+  print_health(index, repaired.health)
+}
+
+// Returns the exit code.
 fn print_health(index: StoreIndex, health: Health) -> u8 {
   print_with(add => {
     for drive, condition in health.drives { add("drive {drive}: {condition.name}\n") }
@@ -206,6 +221,7 @@ fn run(command: Command) -> u8 {
       index = read_index(store.path())
       return print_health(index, checking.check(index, store.path()))
     }
+    :repair(store) => return repair_store(store.path())
   }
 
   0

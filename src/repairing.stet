@@ -1,0 +1,118 @@
+// Puts back all that can be worked out of a store's drives.
+//
+// It works in place, and writes only the bytes that belong where it writes them. So it can stop at
+// any moment, and every cell that was intact still is.
+import cores
+import io
+import ./checking { Condition, Health }
+import ./drive_map { Band, Cell }
+import ./drives { Reader, file_of, folder_of, index_of }
+import ./store_index { StoreIndex }
+
+// `problems` has the first reason why a drive couldn't be written to, if there was one.
+pub data Repaired { health: Health, problems: List<Text?> }
+
+pub fn repair(index: StoreIndex, store: Path) -> Repaired {
+  before = checking.check(index, store)
+  var problems: List<Text?> = List.filled(before.drives.size, none)
+
+  // A run that was killed may have made a drive whole, and not synced it.
+  for drive, condition in before.drives {
+    if not condition.is_whole { continue }
+    _ = io.sync(file_of(store, drive)) catch e { note(edit problems[drive], "{e}") }
+  }
+
+  if before.is_whole() { return Repaired { health: before, problems } }
+
+  var targets = List<io.File?>()
+  for drive, condition in before.drives {
+    targets.push(if condition.is_whole { none } else { open(store, drive, edit problems[drive]) })
+  }
+
+  drop_shared(store, edit targets, edit problems)
+  for drive, target in targets {
+    file = target else continue
+    _ = set_size(file, index.map.sizes[drive]) catch e { note(edit problems[drive], "{e}") }
+  }
+
+  for (drive, problem) in mend(index, store, targets, before.damaged_bands) {
+    note(edit problems[drive], problem)
+  }
+
+  for drive, target in targets {
+    file = target else continue
+    _ = file.sync() catch e { note(edit problems[drive], "{e}") }
+  }
+
+  var health = checking.check(index, store)
+  for drive, condition in before.drives {
+    // What wasn't synced may read back well, though it never reached the disk.
+    if condition.is_whole or not health.drives[drive].is_whole { continue }
+    health.drives[drive] = if problems[drive] is none { :repaired } else { :damaged }
+  }
+
+  Repaired { health, problems }
+}
+
+fn note(edit first: Text?, problem: Str) {
+  if first is none { first = problem }
+}
+
+fn open(store: Path, drive: Size, edit problem: Text?) -> io.File? {
+  {
+    io.make_folders(folder_of(store, drive))
+    some(io.open_to_write(file_of(store, drive)))
+  } catch e {
+    note(edit problem, "{e}")
+    none
+  }
+}
+
+// If a link or a second mount makes a drive's file another's too, mending one would ruin the other.
+fn drop_shared(store: Path, edit targets: [io.File?], edit problems: [Text?]) {
+  found = List.filled_by(targets.size + 1, at => {
+    io.stat(if at < targets.size { file_of(store, at) } else { index_of(store) }) catch _ { none }
+  })
+
+  for drive in 0..targets.size {
+    if targets[drive] is none { continue }
+    is_alone = found[drive] is some(own)
+      and found.count(other => other is some(file) and file.is_same_file(own)) == 1
+    if is_alone { continue }
+
+    targets[drive] = none
+    note(edit problems[drive], "its file may also be another drive's, or the index")
+  }
+}
+
+fn set_size(file: io.File, size: Size) {
+  if file.size() != size { file.resize(size) }
+}
+
+// Returns the first write that failed on each drive in each band.
+fn mend(index: StoreIndex, store: Path, targets: [io.File?], bands: [Band]) -> List<(u8, Text)> {
+  sources = drives.open(store, targets.size)
+  cores.map(bands, band => mend_band(index, sources, targets, band)).flatten()
+}
+
+// One pass is enough. A cell is only rebuilt where enough drives are known already, so it adds
+// nothing that could help with another.
+fn mend_band(
+  index: StoreIndex,
+  sources: [io.File?],
+  targets: [io.File?],
+  band: Band,
+) -> List<(u8, Text)> {
+  var reader = Reader.new(index, sources, knows_padding: true), failures = List<(u8, Text)>()
+  for cell in index.map.cells_in(band) {
+    file = targets[cell.drive] else continue
+    if reader.is_intact(cell) { continue }
+
+    content = reader.rebuild(cell) else continue
+    _ = file.write_at(cell.offset, content) catch e {
+      if failures.last()?.0 != cell.drive { failures.push((cell.drive, "{e}")) }
+    }
+  }
+
+  failures
+}

@@ -1,0 +1,164 @@
+import sim
+import server/scenarios {
+  CommandResult, main_host, read_file, read_file_bytes, remove_file, run_command, write_file,
+}
+import ./example {
+  drive_files, drive_lines, harm, harms, refusal, releases, restorable, store_command, stored_files,
+  with_plan, with_store,
+}
+
+test "a damaged drive is made whole" with scenarios {
+  report = """
+    drive 0: repaired
+    drive 1: ok
+    drive 2: ok
+
+    surviving releases: 6 of 6
+    broken downloads: 0 of 13,506
+
+    status    downloads  release
+    survives      9,000  core-1
+    survives      4,000  web-2
+    survives        500  core-copy
+    survives          3  toy-1
+    survives          2  relic-3
+    survives          1  notes-1
+
+    """
+
+  with_store(() => {
+    whole = stored_files()
+    write_file("st/0/data", "core library, v7\nan old toy, seldom fetched\n")
+    expect run_command("repair st") == CommandResult { stdout: report }
+    expect stored_files() == whole
+  })
+}
+
+test "a drive with a lost chunk stays damaged, but its classes are protected again" with scenarios {
+  with_store(() => {
+    remove_file("st/2/data")
+    result = run_command("repair st")
+    expect result.exit_code == 4 and result.stdout.starts_with(drive_lines(["ok", "ok", "damaged"]))
+
+    remove_file("st/0/data")
+    expect restorable() == ["core-1", "core-copy", "web-2", "relic-3"]
+  })
+}
+
+test "whatever the harm, it loses nothing, leaves nothing to do and reports as check does"
+    with scenarios {
+  set_time_limit(120s)
+  with_store(() => {
+    whole = drive_files()
+    for drive in 0..3 { harm(drive, each(0..harms)) }
+    (harmed, given) = (drive_files(), restorable())
+
+    result = run_command("repair st")
+    (mended, still_given) = (drive_files(), restorable())
+    expect given.all(name => still_given.has(name))
+    expect mended.map(file => file?.size) == whole.map(file => file?.size)
+    expect given.size < releases.size or mended == whole
+
+    conditions = List.filled_by(3, drive => {
+      if harmed[drive] == whole[drive] {
+        "ok"
+      } else if mended[drive] == whole[drive] {
+        "repaired"
+      } else {
+        "damaged"
+      }
+    })
+
+    expect result.stdout.starts_with(drive_lines(conditions))
+    checked = CommandResult { ..result, stdout: result.stdout.replace("repaired", "ok") }
+    expect run_command("check st") == checked
+    expect run_command("repair st") == checked and drive_files() == mended
+  })
+}
+
+test "padding on a missing drive helps, though check can't count on it" with scenarios {
+  with_plan(() => {
+    // All have one drive of parity, and `small` lies beside the padding after `last`.
+    write_file("in/first", "a".repeat(10))
+    write_file("in/small", "b".repeat(3))
+    write_file("in/last", "c".repeat(10))
+    write_file("d.csv", "release,downloads\nfirst,1\nsmall,1\nlast,1\n")
+    expect run_command("plan in --downloads d.csv --drives 3 --budget 20 -o p").exit_code == 0
+    expect run_command(store_command).exit_code == 0
+    expect read_file("st/0/data") == "aaaaaaaaaabbb"
+
+    remove_file("st/0/data")
+    remove_file("st/1/data")
+    expect run_command("check st").stdout.contains("surviving releases: 0 of 3")
+    expect run_command("repair st").stdout.contains("surviving releases: 1 of 3")
+    expect run_command("restore st small") == CommandResult { stdout: "bbb" }
+  })
+}
+
+test "whatever fails, it loses no release, and another run finishes the work" with scenarios {
+  with_store(() => {
+    whole = drive_files()
+    harm(0, each(1, 4))
+    harm(1, 3)
+    harm(2, 6)
+    given = restorable()
+
+    result = simulate(() => run_command("repair st"))
+    still_given = restorable()
+    expect given.all(name => still_given.has(name))
+    if result.stdout.contains("drive 1: repaired") {
+      scenarios.power_loss()
+      expect drive_files()[1] == whole[1]
+    }
+
+    expect run_command("repair st").stdout.contains("surviving releases: {given.size} of")
+    expect drive_files()[1] == whole[1]
+    expect read_file_bytes("st/0/data")?.starts_with("core library, v1\n") == true
+  })
+}
+
+test "another repair or a restore may run at any point in it" with scenarios {
+  set_time_limit(120s)
+  command = each("repair st", "restore st core-1")
+  with_store(() => {
+    whole = stored_files()
+    for operation in 1..300 {
+      harm(0, 4)
+      harm(1, 3)
+      (first, second) = sim.pause_at_file_operation(
+        operation,
+        1m,
+        () => run_command("repair st"),
+        _ => run_command(command),
+      )
+
+      expect first.exit_code == 0 and stored_files() == whole
+      other = second else return
+      expect other.exit_code == 0
+    }
+
+    panic("it has more operations than that")
+  })
+}
+
+test "a drive that can't be written to doesn't stop the others" with scenarios {
+  with_store(() => {
+    harm(0, 3)
+    remove_file("st/1/data")
+    write_file("st/1/data/other", "")
+    harm(2, 3)
+    result = run_command("repair st")
+    expect result.stdout.starts_with(drive_lines(["repaired", "missing", "repaired"]))
+    expect result.exit_code == 4 and result.stderr.starts_with("chunkguard: can't repair drive 1: ")
+  })
+}
+
+test "a damaged index is refused, and nothing changes" with scenarios {
+  with_store(() => {
+    harm(0, 4)
+    write_file("st/index", "")
+    before = stored_files()
+    expect run_command("repair st") == refusal(1, "st/index: the index is damaged")
+    expect stored_files() == before
+  })
+}
