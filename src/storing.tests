@@ -84,3 +84,32 @@ test "of two runs at once, one makes the store and the other changes nothing" wi
     panic("it has more operations than that")
   })
 }
+
+fn write_numbers(name: Str, first: Int, last: Int, heading: Str = "") {
+  var text = copy heading
+  for number in first..=last { text.add("{number}\n") }
+  write_file("in/{name}", text)
+}
+
+const first_format_plan: [u8] = embed "fixtures/first-format.plan"
+
+// It has the digests of the parity, so it also holds later builds to the same drives' files.
+const earlier_index: [u8] = embed "fixtures/first-format.index"
+
+test "a plan in the first format gives the store that it always did" with scenarios {
+  with_plan(() => {
+    write_file("p", first_format_plan)
+    write_numbers("a", 1, 5000)
+    write_numbers("é", 1, 5000)
+    write_numbers("b", 1, 6000, heading: "x\n")
+    write_numbers("c", 7000, 9000)
+    write_file("in/empty", "")
+    expect run_command(store_command).exit_code == 0
+    expect read_file_bytes("st/index") == earlier_index
+
+    remove_file("st/0/data")
+    remove_file("st/1/data")
+    expect run_command("restore st é").stdout.bytes == read_file_bytes("in/é")
+    expect run_command("restore st empty") == CommandResult {}
+  })
+}
