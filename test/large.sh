@@ -1,5 +1,5 @@
 #!/bin/sh
-# Plans 1.3 GB of releases, and checks the rules from the program's output alone.
+# Plans and stores 1.3 GB of releases, and checks the rules from the program's output alone.
 set -eu
 
 # There are 2,000 releases with the same library at different offsets, and one very large one.
@@ -53,3 +53,14 @@ cmp plan alone
 "$PROGRAM" survivors plan 5 > report
 grep -Eq '^broken +7  large$' report
 grep -Eq '^survives +2,000,000  r1$' report
+
+# A store of them loses to a missing drive just what the plan said, and keeps the rest exactly.
+"$PROGRAM" store plan in -o store > /dev/null
+rm -r store/5
+"$PROGRAM" check store | tail -n +14 | cmp - report
+"$PROGRAM" repair store | tail -n +14 | cmp - report
+
+# Its rebuilt classes are protected again.
+rm -r store/0
+"$PROGRAM" restore store r1 | cmp - in/r1
+[ -z "$("$PROGRAM" restore store large 2> /dev/null | head -c 1)" ]
