@@ -25,6 +25,8 @@ pub fn Health.is_whole(self) -> Bool { @drives.all(drive => drive.is_whole) }
 data Findings { band: Band, damaged_drives: List<u8> = [], lost: List<u32> = [] }
 
 pub fn check(index: StoreIndex, store: Path) -> Health {
+  claim never uses files except [files.read]
+
   files = drives.open(store, index.map.sizes.size)
   var conditions =
     List.filled_by(files.size, drive => by_size(files[drive], index.map.sizes[drive]))

@@ -7,8 +7,10 @@
 // The files are divided into *cells*, each a chunk or a block of parity or padding. Damage is found
 // and mended a cell at a time. Stores depend on all of this, so a change to it is a change to their
 // format.
+part proofs/drive_map
+
 import ./catalog { NarrowSize }
-import ./layout { Class }
+import ./layout { Class, Placement, are_classes_of, class_bytes, extra_space, load }
 import ./plan { Plan }
 
 // Rebuilding a cell takes the cells beside it on other drives. Since none is larger than a chunk,
@@ -37,23 +39,43 @@ pub type DriveMap {
   slots: List<Slot>,        // There's one for each chunk.
 }
 
-data Slot { drive: u8, index: u32 }
+data Slot { drive: u8, strength: u8, offset: Size, size: NarrowSize }
+
+spec fn chunk_bytes(plan: Plan) -> Int { plan.catalog.chunks.sum(chunk => chunk.size) }
 
 // Returns the length of each drive's file.
-fn file_sizes(classes: [Class]) -> List<Size> {
+fn file_sizes(plan: Plan, classes: [Class]) -> List<Size> {
+  spec placements = plan.layout.placements(plan.catalog)
+  proved require classes.size == plan.drives and are_classes_of(classes, placements, plan.drives)
+  claim result.size == plan.drives
+  claim result.sum() == chunk_bytes(plan) + extra_space(placements, plan.drives)
+
+  proof files_add_up(classes, placements, plan.drives)
   protected = classes[1..].sum(class => class.height())
   classes[0].loads.map(load => Size(protected + load))
 }
 
 pub fn DriveMap.of(plan: Plan) -> DriveMap {
+  // The files have the distinct chunks' bytes and the parity and padding, and so keep to the
+  // budget.
+  claim result.sizes.size == plan.drives
+  claim result.sizes.sum()
+    == chunk_bytes(plan) + extra_space(plan.layout.placements(plan.catalog), plan.drives)
+  claim result.sizes.sum() <= chunk_bytes(plan) + plan.budget
+
   classes = plan.layout.classes(plan.catalog, plan.drives)
   var members = List.filled(plan.drives, List<u32>())
   for position, strength in plan.layout.strengths { members[strength].push(u32(position)) }
 
   var map = DriveMap {
-    sizes: file_sizes(classes),
+    sizes: file_sizes(plan, classes),
     cells: List.filled(plan.drives, List<Cell>()),
-    slots: List.filled(plan.catalog.chunks.size, Slot { drive: 0, index: 0 }),
+    slots: List.filled(plan.catalog.chunks.size, Slot {
+      drive: 0,
+      strength: 0,
+      offset: 0,
+      size: 1,
+    }),
   }
 
   for class in reverse classes {
@@ -73,9 +95,10 @@ pub fn DriveMap.of(plan: Plan) -> DriveMap {
 fn DriveMap.end_of(self, drive: u8) -> Size { @cells[drive].last()?.end() else 0 }
 
 fn DriveMap.add_chunk(edit self, plan: Plan, position: u32) {
-  drive = plan.layout.drives[position]
-  @slots[position] = Slot { drive, index: u32(@cells[drive].size) }
-  @add(drive, plan.layout.strengths[position], plan.catalog.chunks[position].size, :chunk(position))
+  (drive, strength) = (plan.layout.drives[position], plan.layout.strengths[position])
+  size = plan.catalog.chunks[position].size
+  @slots[position] = Slot { drive, strength, offset: @end_of(drive), size }
+  @add(drive, strength, size, :chunk(position))
 }
 
 // Fills the rest of a drive's share of a class.
@@ -99,8 +122,8 @@ fn DriveMap.add(edit self, drive: u8, strength: u8, size: NarrowSize, holds: Hol
 pub fn DriveMap.data_drives(self, strength: u8) -> Size { @sizes.size - strength }
 
 pub fn DriveMap.chunk(self, position: u32) -> Cell {
-  slot = @slots[position]
-  @cells[slot.drive][slot.index]
+  Slot { drive, strength, offset, size } = @slots[position]
+  Cell { drive, strength, offset, size, holds: :chunk(position) }
 }
 
 // Returns the drive's cells that have any byte from `start` up to `end`.

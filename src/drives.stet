@@ -37,7 +37,11 @@ pub fn Reader.new(index: StoreIndex, files: [io.File?], knows_padding: Bool = fa
 }
 
 // Returns the cell's bytes, if they're intact or can be rebuilt.
-pub fn Reader.fetch(edit self, cell: Cell) -> List<u8>? { @read(cell) else @rebuild(cell) }
+pub fn Reader.fetch(edit self, cell: Cell) -> List<u8>? {
+  claim if result is some(content) { @index.is_right(cell, content) }
+
+  @read(cell) else @rebuild(cell)
+}
 
 // Whether the cell's own bytes can be read, and are right.
 pub fn Reader.is_intact(edit self, cell: Cell) -> Bool {
@@ -55,6 +59,8 @@ fn Reader.read(self, cell: Cell) -> List<u8>? {
 
 // Returns the cell's bytes without reading its own drive.
 pub fn Reader.rebuild(edit self, cell: Cell) -> List<u8>? {
+  claim if result is some(content) { @index.is_right(cell, content) }
+
   content = if cell.holds is :padding { List.filled(cell.size, u8(0)) } else { try @work_out(cell) }
   if @index.is_right(cell, content) { content } else { none }
 }

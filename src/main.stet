@@ -162,12 +162,14 @@ fn read_index(store: Path) -> StoreIndex {
 }
 
 fn restore_release(store: Path, name: Str) {
+  claim never uses files except [files.read]
+
   index = read_index(store)
   release = index.contents.roster.names_by_release().find(name)
     else fail Failure.bad_argument("the store has no release \"{name}\"")
   files = drives.open(store, index.contents.plan.drives)
   print_with(add => {
-    restoring.restore(index, files, index.recipes[release], add) catch restoring.Broken {} {
+    _ = restoring.restore(index, files, index.recipes[release], add) catch restoring.Broken {} {
       fail Failure.broken("\"{name}\" is broken: one of its chunks can't be read or rebuilt")
     }
   })

@@ -103,6 +103,13 @@ fn mend_band(
   targets: [io.File?],
   band: Band,
 ) -> List<(u8, Text)> {
+  // What's written is a whole cell's own bytes, at its own offset.
+  claim before io.File.write_at(_, offset, content) {
+    any Reader.rebuild(_, cell) returned _ {
+      offset == cell.offset and index.is_right(cell, content)
+    }
+  }
+
   var reader = Reader.new(index, sources, knows_padding: true), failures = List<(u8, Text)>()
   for cell in index.map.cells_in(band) {
     file = targets[cell.drive] else continue

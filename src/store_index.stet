@@ -27,10 +27,15 @@ SavedIndex is Bytes { is_saved = true }
 
 pub data Damaged {}
 
+// Whether these bytes have the SHA-256 that the plan gives the chunk at this position.
+pub fn StoreIndex.is_chunk(self, position: u32, content: [u8]) -> Bool {
+  sha256.sha256(content) == @contents.digest_of(position)
+}
+
 // Whether these are the bytes that belong in the cell.
 pub fn StoreIndex.is_right(self, cell: Cell, content: [u8]) -> Bool {
   content.size == cell.size and match cell.holds {
-    :chunk(position) => sha256.sha256(content) == @contents.digest_of(position)
+    :chunk(position) => @is_chunk(position, content)
     :parity(number) => sha256.sha256(content) == @parity[number]
     :padding => content.all(byte => byte == 0)
   }
