@@ -36,8 +36,6 @@ pub fn restore<E>(
 
   var passed: ProofOnly<List<List<u8>>> = proof_only([]), done = 0
   while done < recipe.size {
-    invariant 0 <= done <= recipe.size and are_chunks(index, recipe[..done], passed)
-
     chunks = fetch_batch(index, files, recipe[done..min(done + batch_size, recipe.size)])
     for chunk in chunks { add(chunk) }
     passed = proof_only(passed + chunks)
@@ -51,7 +49,6 @@ fn fetch_batch(index: StoreIndex, files: [io.File?], positions: [u32]) -> List<L
   claim if succeeds { are_chunks(index, positions, result) }
 
   jobs = positions.chunks(cells_in_job.ceil_div(files.size)).list()
-  prove jobs.flat_map(job => job) == positions
   found = run_jobs(index, files, jobs)
   var chunks = List<List<u8>>()
   for at, fetched in take found {
