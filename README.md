@@ -3,7 +3,8 @@
 A registry that stores repeated content once can lose thousands of releases to one bad chunk.
 chunkguard divides sample releases into chunks, weights each chunk by the downloads that depend on
 it, and spends a parity budget on the heaviest. It then reports which releases survive any set of
-failed drives. It makes a plan for a store to follow, and doesn't write the parity itself.
+failed drives. It can also store the releases with that parity, get them back, and repair the
+drives.
 
 ## Try it
 
@@ -55,9 +56,42 @@ plan can be piped, and this summary goes to standard error.
     sha256,bytes,releases,weight,strength,drive
     2089175f4f1985c3b6a0885c3c16dccebb693624db9cb704276178c5d8197f27,8195,70,2450130,3,0
 
-The exit code is 0 for a report, even one with broken releases. It's 1 for a mistake in the CSV file
-or a damaged plan, 2 for a wrong argument or a file that can't be read or saved, and 3 if the output
-couldn't be written.
+**`store`** writes the plan's releases to a file for each drive: `STORE/0/data`, `STORE/1/data` and
+so on. Those folders may be mounted disks. All else goes in `STORE/index`. **Back that up,** since no
+parity protects it, and nothing can be restored without it. It won't replace a store.
+
+    $ tmp/chunkguard store tmp/sample/plan tmp/sample/releases -o tmp/sample/store
+    releases stored: 200
+    bytes on drives: 32,252,735
+
+**`restore`** writes a release to standard output, and rebuilds what's missing or damaged. For a
+broken release it writes nothing.
+
+    $ rm -r tmp/sample/store/2
+    $ tmp/chunkguard restore tmp/sample/store package1-5.0 | cmp - tmp/sample/releases/package1-5.0
+
+**`check`** reads every drive, and says whether it's `ok`, `missing` or `damaged`. It then lists the
+releases as `survivors` does. Damage counts only where it lies, so every drive can be damaged in a
+different place and no protected chunk be lost.
+
+    $ tmp/chunkguard check tmp/sample/store | sed -n '2,4p;10p'
+    drive 1: ok
+    drive 2: missing
+    drive 3: ok
+    surviving releases: 188 of 200
+
+**`repair`** puts back all that can be worked out, and then reports as `check` does. A drive that it
+made whole is `repaired`. One that has lost a chunk for good stays `damaged`, as drive 2 would here,
+but its rebuilt classes are protected again. It's safe to kill. See that each disk is mounted in its
+own place first.
+
+| Exit code | Meaning |
+|-|-|
+| 0 | It worked. A report from `survivors` may still have broken releases. |
+| 1 | A mistake in the CSV file, a damaged plan or index, or a release that isn't as planned. |
+| 2 | A wrong argument, a file that can't be read or saved, or a store that already exists. |
+| 3 | The output couldn't be written. |
+| 4 | The release to restore is broken, or `check` or `repair` ended with a drive that isn't whole. |
 
 ## Speed
 `bench/make-load.py` makes 20,000 releases of 8.9 GB in all, with 2 GB in 210,000 distinct chunks,
@@ -69,11 +103,19 @@ already in the system's cache:
 | `plan`, for 12 drives and 10% | 1.3 s | 38 MB |
 | `survivors`, from the 9 MB plan | 6 ms | 5 MB |
 | `chunks` | 40 ms | 22 MB |
+| `store`, which writes 2.2 GB and a 13 MB index | 5 s | 70 MB |
+| `restore`, of a small release | 30 ms | 35 MB |
+| `restore`, of 130 MB with a drive missing | 0.4 s | 50 MB |
+| `check` | 0.5 s | 50 MB |
+| `repair`, of a missing drive | 1.5 s | 60 MB |
+
+The last five were timed by hand. They hold the index in memory, but only a few megabytes of the
+drives or the releases, so an 8 GB release takes under 200 MB.
 
 `plan` is quickest if a package's versions are listed together. With them shuffled, it takes about
 2 s.
 
-It takes the SHA-256 of each distinct chunk only once. It recognizes a repeat by comparing the
+`plan` takes the SHA-256 of each distinct chunk only once. It recognizes a repeat by comparing the
 bytes, or by a 128-bit fingerprint whose key is drawn at random for each run. Whatever the releases
 hold, the chance that it takes two given chunks for one is about 2^-90 at most.
 
@@ -115,11 +157,22 @@ src/file_format.stet says which plan a file's bytes stand for.
   for a known or an edited chunk give the same end, if the chunk that they're given has no
   boundary in it.
 
+**Stores**
+- The lengths that are worked out for the drives' files add up to exactly the distinct chunks' bytes
+  and the plan's parity and padding, and so keep within its budget.
+- `restore` and `check` change no file.
+
 ## What's checked on every run
 - Each time a plan is read, all of it is checked against its checksum, and it's refused if that
   fails or if its parts don't fit together.
 - The scan stops with a panic unless the releases reach the catalog in the CSV file's order, with
   none left out.
+- `restore` checks each chunk against the plan's SHA-256, whether it was read or rebuilt. It's proved
+  that one that succeeds has fetched such a chunk for each that the index lists, in that order.
+- `repair` checks each chunk and block against its SHA-256, or that padding is zeros. It's proved to
+  write only bytes that have passed, at their own offset.
+- `store` checks each release's chunks against the plan, and each command checks the whole index
+  against its checksum.
 
 ## What's only tested
 - That pieces get the same id exactly when they have the same bytes, and each chunk its SHA-256.
@@ -134,6 +187,14 @@ src/file_format.stet says which plan a file's bytes stand for.
 - That the rule for rebuilding is true of real parity. A test fills drives with Reed-Solomon
   stripes, measures them against the budget, and tries to recover each release after every possible
   failure of up to six drives.
+- That `store` writes files of the right lengths, puts each byte in its place, and lists each
+  release's chunks in their order, and that `restore` prints the chunks that it fetched. The layout
+  and the parity are compared with plain ones, and an index with one that an earlier build saved.
+- That a chunk comes back whenever the damage near it is within its strength, and that `check`
+  agrees with `restore`, and with `survivors` if drives are only missing.
+- That `repair` writes to the right drives, puts back all that it can and loses no release, and that
+  a failed or killed `store` leaves no index. Both are tried with a kill, a power cut or a failing
+  disk at each write, and beside a second run.
 - That the budget is spent well. The choice of classes is a heuristic. Tests find it the same as a
   plain planner's, and no worse than giving one strength to any number of the heaviest chunks. On a
   few small samples for three drives, it's within 10% of an exhaustive search. It can be further off
