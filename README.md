@@ -170,7 +170,7 @@ src/file_format.stet says which plan a file's bytes stand for.
 - `restore` checks each chunk against the plan's SHA-256, whether it was read or rebuilt. It's proved
   that one that succeeds has fetched such a chunk for each that the index lists, in that order.
 - `repair` checks each chunk and block against its SHA-256, or that padding is zeros. It's proved to
-  write only bytes that have passed, at their own offset.
+  write only bytes that have passed, at their own offset. Setting a file's length is only tested.
 - `store` checks each release's chunks against the plan, and each command checks the whole index
   against its checksum.
 
@@ -193,8 +193,8 @@ src/file_format.stet says which plan a file's bytes stand for.
 - That a chunk comes back whenever the damage near it is within its strength, and that `check`
   agrees with `restore`, and with `survivors` if drives are only missing.
 - That `repair` writes to the right drives, puts back all that it can and loses no release, and that
-  a failed or killed `store` leaves no index. Both are tried with a kill, a power cut or a failing
-  disk at each write, and beside a second run.
+  `store` leaves an index only with whole drives. Both are tried with a kill, a power cut or a
+  failing disk at each write, and beside a second run.
 - That the budget is spent well. The choice of classes is a heuristic. Tests find it the same as a
   plain planner's, and no worse than giving one strength to any number of the heaviest chunks. On a
   few small samples for three drives, it's within 10% of an exhaustive search. It can be further off
