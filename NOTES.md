@@ -1,21 +1,11 @@
 # Notes
 
 ## Open questions
-- **Should `restore` use the padding of a drive that's gone?** Padding is known to be zeros, so it
-  could. But `check` has to agree with both `restore` and `survivors`, so it doesn't. `repair` does,
-  and can therefore bring back a release that `check` called broken.
-- **Should `repair` notice a disk that's mounted in the wrong place, or not at all?** A drive's file
-  has no label, so two swapped disks look like two damaged ones. `repair` then writes over them,
-  which can destroy chunks that swapping them back would have saved. If a disk isn't mounted, it
-  makes a new file in the empty folder. Check the mounts first.
-- **May a drive's folder be a link to another disk?** The ticket speaks only of mounted disks. The
-  program follows no link out of STORE, so such a drive is refused by `store`, and is `missing` to
-  the others.
-- **Does `plan` have to follow a link that leads out of its FOLDER to the CSV file or to `--out`?**
-  It used to. The limits can only let `repair` edit STORE by letting every command edit its first
-  operand, and they follow no link out of such a folder. So name the link's target instead. Listing
-  the 256 drives' folders in package.stet would avoid this, but it made every run 2 ms slower, which
-  nearly doubles `survivors`.
+- **May `--protect` put a release ahead of others of exactly the same weight?** It doesn't. A saved
+  plan can only divide a tie in the order that the chunks were first seen, so the tied chunks that
+  come earlier are protected too, and the budget that `plan` asks for covers them. That matters if
+  many releases have the same downloads, such as none. To avoid it, list the named release before
+  them in the CSV file.
 
 ## Rules that must always hold
 1. Parity and padding together never exceed my budget.
@@ -34,6 +24,9 @@
     missing drives, those are the ones that `survivors` reports.
 12. `store` replaces nothing, and leaves an index only once the drives are complete. `restore` and
     `check` change nothing, and `repair` doesn't write to a drive that's ok.
+13. A release that I protect survives the loss of any one drive, both in `survivors` and in a store.
+14. Without `--protect`, every plan and report is what it was before that option, byte for byte. So
+    is a plan with it, if the plan without it already protects the named releases.
 
 ## Other rules
 - Chunks are 2 to 64 KiB, and about 9 KiB on average. A release's last chunk may be smaller.
@@ -49,6 +42,12 @@
 - The classes are chosen by a quick search, so a slightly larger budget can give a worse plan.
 - In sharing out the budget, a chunk with no downloads counts as having one.
 - Chunks of equal weight may be in different classes. The one that was seen first gets the stronger.
+- Rule 2 holds with `--protect` too, so protecting a release protects every chunk that's heavier
+  than its lightest. That can take strength from the heaviest chunks.
+- When `--protect` doesn't fit, the budget that `plan` gives is the least that any single class with
+  all those chunks takes. Now and then, several classes happen to need a little less padding.
+- `--protect` takes a name exactly as the CSV file spells it. The first that isn't listed is refused
+  before any release is read.
 - Each chunk lies whole on one drive, so every protected class has some padding. A class with fewer
   chunks than drives pads the empty drives too. A budget buys nothing only if no single class of the
   heaviest chunks fits in it.
@@ -61,6 +60,8 @@
 - `plan` fails if a release changes while it's being read, or if `--out` is one of its inputs. It
   replaces an earlier plan whole or not at all. A large release is read in parts, and mustn't change
   from when `plan` starts until its last part has been read.
+- The CSV file and `--out` may be links to anywhere, even from inside FOLDER. A release may not be a
+  link out of FOLDER.
 - The summary goes to standard error whenever `--out` and standard output are the same file. A named
   pipe or `>(command)` is refused as `--out`.
 - A plan that's overwritten while it's being read gives the old plan's report or the new one's, or
@@ -80,6 +81,13 @@
   about a drive, so it exits with 2. So does an index that's missing.
 - `restore` reads a large release twice, so as to know that it's whole before writing any. If it
   breaks in between, the output stops short and the exit code is 4.
+- No link out of STORE is followed. A drive whose folder is one is refused by `store`, and is
+  `missing` to the others.
+- `restore` and `check` don't use the padding of a drive that's gone. `repair` does, and can
+  therefore bring back a release that `check` called broken.
+- **Check the mounts before `repair`.** A drive's file has no label, so two swapped disks look like
+  two damaged ones. `repair` then writes over them, which can destroy chunks that swapping them back
+  would have saved. If a disk isn't mounted, it makes a new file in the empty folder.
 - `repair` gives each drive's file its right length, even if some of its chunks are lost.
 - If `repair` can't write to a drive, it says why on standard error, and goes on with the others.
   That drive isn't `repaired`. Nor will it write to a file that's also another drive or the index.
