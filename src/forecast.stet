@@ -50,9 +50,12 @@ fn Forecast.class_ends(self, policy: Policy) -> List<Size> {
   ends
 }
 
-// The downloads that each chunk's loss would break, times how likely that loss is.
+// The downloads that each chunk's loss would break, times how likely that loss is. Nothing makes up
+// for leaving a required chunk without parity, so that risk is infinite.
 pub fn Forecast.risk(self, policy: Policy) -> F64 {
   ends = @class_ends(policy)
+  if ends[1] < @ranked.required { return F64.infinity() }
+
   var stakes = List.filled(ends.size - 1, 0.0), total = 0.0
   if @stakes_before[@ranks.size] < F64(exact_floats) {
     for strength in 0..stakes.size {
@@ -87,7 +90,8 @@ pub fn Forecast.overhead(self, policy: Policy, drives: DriveCount) -> Int {
 }
 
 // Returns how many of the heaviest chunks are in the largest class of this strength that fits the
-// budget. Its padding rises and falls as chunks join it, so every count has to be tried.
+// budget, or 0 if none with all the required chunks does. Its padding rises and falls as chunks
+// join it, so every count has to be tried.
 pub fn Forecast.largest_class(self, strength: u8, drives: DriveCount, budget: Size) -> Size {
   most = @ranked.count_within(budget, strength)
 
@@ -99,7 +103,7 @@ pub fn Forecast.largest_class(self, strength: u8, drives: DriveCount, budget: Si
     sizes.push(@sizes[at])
   }
 
-  for count in reverse 1..=most {
+  for count in reverse max(@ranked.required, 1)..=most {
     bytes = @ranked.bytes_before[count]
     class = Class { first: 0, end: u32(count), bytes, shares: drives - strength }
     limit = (budget + bytes) / drives

@@ -58,11 +58,21 @@ pub fn overhead(placements: [Placement], drives: DriveCount) -> Int {
 
 const no_parity = Policy { floor: 0 }
 
-pub fn choose_policy(demands: [Demand], drives: DriveCount, budget: Size) -> Policy {
-  unprotected = place(demands, drives, no_parity)
+// Whether this many of the heaviest chunks all get some parity.
+pub fn protects(policy: Policy, demands: [Demand], required: Size) -> Bool {
+  ranks(demands)[..required].all(bar => strength_of(policy, bar.weight, bar.position) >= 1)
+}
 
-  var best = no_parity, least_risk = risk(unprotected)
-  for policy in proposals(demands, drives, budget) {
+// Returns no parity if it finds nothing that fits and protects the required chunks.
+pub fn choose_policy(
+  demands: [Demand],
+  drives: DriveCount,
+  budget: Size,
+  required: Size = 0,
+) -> Policy {
+  var best = no_parity, least_risk = F64.infinity()
+  for policy in [no_parity] + proposals(demands, drives, budget, required) {
+    if not protects(policy, demands, required) { continue }
     if risk_if_affordable(demands, drives, budget, policy) is some(left) and left < least_risk {
       best = policy
       least_risk = left
@@ -70,9 +80,10 @@ pub fn choose_policy(demands: [Demand], drives: DriveCount, budget: Size) -> Pol
   }
 
   // Each strength is then tried alone, on fewer and fewer of the heaviest chunks.
-  ranked = Ranking.new(demands, drives)
+  ranked = Ranking.new(demands, drives, required)
   for strength in 1..drives {
     for rank, bar in reverse ranked.bars {
+      if rank + 1 < required { break }
       if ranked.bytes_before[rank + 1] * strength / (drives - strength) > budget { continue }
       policy = Policy { floor: 0, bars: List.filled(strength, bar) }
       placements = place(demands, drives, policy)
@@ -101,8 +112,8 @@ pub fn risk_if_affordable(
   if overhead(placements, drives) <= budget { risk(placements) } else { none }
 }
 
-fn proposals(demands: [Demand], drives: DriveCount, budget: Size) -> List<Policy> {
-  ranked = Ranking.new(demands, drives)
+fn proposals(demands: [Demand], drives: DriveCount, budget: Size, required: Size) -> List<Policy> {
+  ranked = Ranking.new(demands, drives, required)
   ideal = ranked.policy_for(budget, u8(drives - 1))
 
   var even = Policy { floor: u8(min(Int(ideal.floor) + 1, drives - 1)) }
@@ -142,7 +153,15 @@ fn best_with_top(
 
 data Run { end: Size, stake: F64, bytes: Size }
 
-type Ranking { drives: DriveCount, bars: List<Bar>, bytes_before: List<Size>, runs: List<Run> }
+// The first step is only a choice for the chunks that aren't required, so it has its own runs.
+type Ranking {
+  drives: DriveCount,
+  bars: List<Bar>,
+  bytes_before: List<Size>,
+  required: Size,
+  runs: List<Run>,
+  first_step_runs: List<Run>,
+}
 
 fn stake(weight: Int) -> F64 { F64(max(weight, 1)) }
 
@@ -150,15 +169,29 @@ fn exposure(strength: u8) -> F64 { 10.0.powi(-Int(strength)) }
 
 fn Run.density(self) -> F64 { @stake / F64(@bytes) }
 
-fn Ranking.new(demands: [Demand], drives: DriveCount) -> Ranking {
+// Returns a bar for each chunk, heaviest first.
+pub fn ranks(demands: [Demand]) -> List<Bar> {
   var bars = List.filled_by(demands.size, at => Bar { weight: demands[at].weight, position: at })
   bars.sort_by_int(bar => -bar.weight)
+  bars
+}
 
-  var bytes_before: List<Size> = [0], runs = List<Run>()
+fn Ranking.new(demands: [Demand], drives: DriveCount, required: Size) -> Ranking {
+  bars = ranks(demands)
+  var bytes_before: List<Size> = [0]
   for rank, bar in bars {
-    size = demands[bar.position].size
-    bytes_before.push(bytes_before[rank] + size)
+    bytes_before.push(bytes_before[rank] + demands[bar.position].size)
+  }
 
+  (runs, first_step_runs) = (runs_of(demands, 0), runs_of(demands, required))
+  Ranking { drives, bars, bytes_before, required, runs, first_step_runs }
+}
+
+fn runs_of(demands: [Demand], skipped: Size) -> List<Run> {
+  var runs = List<Run>()
+  for rank, bar in ranks(demands) {
+    if rank < skipped { continue }
+    size = demands[bar.position].size
     var run = Run { end: rank + 1, stake: stake(bar.weight), bytes: size }
     while runs.last() is some(previous) and previous.density() <= run.density() {
       run.stake += previous.stake
@@ -169,7 +202,7 @@ fn Ranking.new(demands: [Demand], drives: DriveCount) -> Ranking {
     runs.push(run)
   }
 
-  Ranking { drives, bars, bytes_before, runs }
+  runs
 }
 
 fn Ranking.policy_for(self, allowance: Size, top: u8) -> Policy {
@@ -201,8 +234,10 @@ fn Ranking.step_cost(self, from: Size) -> F64 {
 fn Ranking.counts_at(self, price: F64, top: u8) -> List<Size> {
   List.filled_by(top, from => {
     worth = exposure(u8(from)) / @step_cost(from)
-    bought = @runs.partition_point(run => run.density() * worth >= price)
-    if bought == 0 { 0 } else { @runs[bought - 1].end }
+    runs = if from == 0 { @first_step_runs[..] } else { @runs[..] }
+    bought = runs.partition_point(run => run.density() * worth >= price)
+    count = if bought == 0 { 0 } else { runs[bought - 1].end }
+    if from == 0 { max(count, @required) } else { count }
   })
 }
 

@@ -14,7 +14,13 @@ const bisections = 12
 
 const no_parity = Policy { floor: 0 }
 
-pub fn choose(catalog: Catalog, drives: DriveCount, budget: Size) -> (Policy, Layout) {
+// The `required` heaviest chunks all get parity, unless no plan that gives them it is found to fit.
+pub fn choose(
+  catalog: Catalog,
+  drives: DriveCount,
+  budget: Size,
+  required: Size = 0,
+) -> (Policy, Layout) {
   claim result.0.suits(drives)
   claim result.1.strengths.size == catalog.chunks.size
     and result.1.drives.size == catalog.chunks.size
@@ -23,7 +29,7 @@ pub fn choose(catalog: Catalog, drives: DriveCount, budget: Size) -> (Policy, La
   claim heavier_is_never_weaker(result.1.placements(catalog))
   claim extra_space(result.1.placements(catalog), drives) <= budget
 
-  for policy in proposals(catalog, drives, budget) {
+  for policy in proposals(catalog, drives, budget, required) {
     placed = layout.place(catalog, drives, policy)
     if placed.overhead(catalog, drives) <= budget { return (policy, placed) }
   }
@@ -36,8 +42,8 @@ pub fn choose(catalog: Catalog, drives: DriveCount, budget: Size) -> (Policy, La
 // Each class has its own padding, so a plan with fewer classes can be the better one. This proposes
 // the best plan with a single class, one for each stronger class that could be on top, and any that
 // could beat those with parity for only one class. Those that leave the least at risk come first.
-fn proposals(catalog: Catalog, drives: DriveCount, budget: Size) -> List<Policy> {
-  ranked = Ranking.new(catalog, drives)
+fn proposals(catalog: Catalog, drives: DriveCount, budget: Size, required: Size) -> List<Policy> {
+  ranked = Ranking.new(catalog, drives, required)
   forecast = Forecast.new(catalog, ranked)
   ideal = ranked.policy_for(budget, u8(drives - 1))
 

@@ -7,10 +7,15 @@ type Drives = Int where 1 <= it <= 7
 type SmallSize = Int where 1 <= it <= 50
 type SmallBudget = Int where 0 <= it <= 3000
 
-fn planned(demands: [Demand], drives: DriveCount, budget: Size) -> List<Placement> {
+fn planned(
+  demands: [Demand],
+  drives: DriveCount,
+  budget: Size,
+  required: Size = 0,
+) -> List<Placement> {
   catalog = catalog_with(demands)
-  (policy, placed) = choose(catalog, drives, budget)
-  expect policy == plain.choose_policy(demands, drives, budget)
+  (policy, placed) = choose(catalog, drives, budget, required)
+  expect policy == plain.choose_policy(demands, drives, budget, required)
   placements_in(catalog, placed)
 }
 
@@ -102,13 +107,14 @@ test "less than one chunk for each drive is left unspent" {
 }
 
 // Tries every way of dividing the ranking among strengths 0 to 2.
-fn least_possible_risk(demands: [Demand], budget: Size) -> F64 {
+fn least_possible_risk(demands: [Demand], budget: Size, required: Size = 0) -> F64 {
   var bars = List.filled_by(demands.size, at => Bar { weight: demands[at].weight, position: at })
   bars.sort_by(bar => -bar.weight)
   bars.insert(0, Bar { weight: Int.max_value(), position: 0 })
 
   var least = F64.infinity()
   for at, first in bars {
+    if at < required { continue }
     for second in bars[..at + 1] {
       policy = Policy { floor: 0, bars: [first, second] }
       if plain.risk_if_affordable(demands, 3, budget, policy) is some(left) {
@@ -133,4 +139,39 @@ test "the choice is the plain one's even where adding up the weights rounds them
   budget: SmallBudget,
 ) {
   _ = planned(pairs.map(((size, bits)) => Demand { size, weight: Int(bits >> 5) }), drives, budget)
+}
+
+type SeveralDrives = Int where 2 <= it <= 7
+
+fn protects(placements: [Placement], demands: [Demand], required: Size) -> Bool {
+  plain.ranks(demands)[..required].all(bar => placements[bar.position].strength >= 1)
+}
+
+test "required chunks are protected if any one class with them fits, and at no more risk" (
+  pairs: [(SmallSize, u8); 10],
+  drives: SeveralDrives,
+  budget: u8,
+) {
+  demands = pairs.map(((size, weight)) => Demand { size, weight })
+  required = each(1, 4, 10)
+  placements = planned(demands, drives, budget, required)
+  expect plain.overhead(placements, drives) <= budget
+  for bar in plain.ranks(demands)[required - 1..] {
+    for strength in 1..drives {
+      policy = Policy { floor: 0, bars: List.filled(strength, bar) }
+      left = plain.risk_if_affordable(demands, drives, budget, policy) else continue
+      expect protects(placements, demands, required) and plain.risk(placements) <= left
+    }
+  }
+}
+
+// Trying every division can be lucky with its padding, so it gets a chunk less for each drive.
+test "what the required chunks leave is spent as well as trying every division" {
+  set_time_limit(120s)
+  demands = long_tail(each(0..4), 80)
+  budget = demands.sum(demand => demand.size) * each(56, 65) / 100
+  placements = planned(demands, 3, budget, required: 70)
+  expect protects(placements, demands, 70)
+  least = least_possible_risk(demands, budget - 3 * 16_000, required: 70)
+  expect plain.risk(placements) <= least < F64.infinity()
 }

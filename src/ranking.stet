@@ -3,6 +3,7 @@
 // Raising a chunk's strength by one is a *step*. Heavier chunks have to go first, so each step is
 // bought for a prefix of the chunks in order of weight. A step is bought wherever the risk that it
 // removes for each byte of parity is above some price, and that price is found by bisection.
+// Some of the heaviest chunks may be *required* to take the first step, whatever the price.
 import ./catalog { Catalog }
 import ./layout { Bar, DriveCount, Policy }
 
@@ -22,7 +23,9 @@ pub type Ranking {
   pub readonly positions: List<u32>,  // For each rank, where that chunk is in the catalog.
   // For each rank and for the end, the size of all the earlier chunks.
   pub readonly bytes_before: List<Size>,
-  runs: List<Run>,  // Each has less at stake for its size than the one before.
+  pub readonly required: Size,  // This many of the heaviest chunks have to get some parity.
+  runs: List<Run>,              // Each has less at stake for its size than the one before.
+  optional_runs: List<Run>,     // The same, for just the chunks that aren't required.
 }
 
 // A chunk that nobody has downloaded yet is still worth protecting, so it counts as one download.
@@ -33,14 +36,26 @@ pub fn exposure(strength: u8) -> F64 { rarity.powi(-Int(strength)) }
 
 fn Run.density(self) -> F64 { @stake / F64(@bytes) }
 
-pub fn Ranking.new(catalog: Catalog, drives: DriveCount) -> Ranking {
-  positions = catalog.heaviest_first()
+pub fn Ranking.new(catalog: Catalog, drives: DriveCount, required: Size = 0) -> Ranking {
+  require required <= catalog.chunks.size, required == 0 or drives > 1
 
-  var bytes_before: List<Size> = [0], runs = List<Run>()
+  positions = catalog.heaviest_first()
+  var bytes_before: List<Size> = [0]
   bytes_before.reserve(positions.size)
   for rank, position in positions {
+    bytes_before.push(bytes_before[rank] + catalog.chunks[position].size)
+  }
+
+  runs = runs_from(0, catalog, positions)
+  optional_runs = if required == 0 { copy runs } else { runs_from(required, catalog, positions) }
+  Ranking { drives, catalog, positions, bytes_before, required, runs, optional_runs }
+}
+
+fn runs_from(first_rank: Size, catalog: Catalog, positions: [u32]) -> List<Run> {
+  var runs = List<Run>()
+  for rank in first_rank..positions.size {
+    position = positions[rank]
     size = Int(catalog.chunks[position].size)
-    bytes_before.push(bytes_before[rank] + size)
 
     // A small chunk can be a better buy than a heavier one, but can only be reached through it.
     var run = Run { end: rank + 1, stake: stake(catalog.weight_at(position)), bytes: size }
@@ -53,11 +68,11 @@ pub fn Ranking.new(catalog: Catalog, drives: DriveCount) -> Ranking {
     runs.push(run)
   }
 
-  Ranking { drives, catalog, positions, bytes_before, runs }
+  runs
 }
 
 // Returns the best policy that has no class stronger than `top`, and needs about `allowance` bytes
-// of parity at most.
+// of parity at most. The required chunks get theirs even if that takes more.
 pub fn Ranking.policy_for(self, allowance: Size, top: u8) -> Policy {
   require top < @drives
 
@@ -115,8 +130,9 @@ fn Ranking.step_cost(self, from: Size) -> F64 {
 fn Ranking.counts_at(self, price: F64, top: u8) -> List<Size> {
   List.filled_by(top, from => {
     worth = exposure(u8(from)) / @step_cost(from)
-    bought = @runs.partition_point(run => run.density() * worth >= price)
-    if bought == 0 { 0 } else { @runs[bought - 1].end }
+    (given, runs) = if from == 0 { (@required, @optional_runs[..]) } else { (0, @runs[..]) }
+    bought = runs.partition_point(run => run.density() * worth >= price)
+    if bought == 0 { given } else { runs[bought - 1].end }
   })
 }
 

@@ -2,9 +2,15 @@ import ./chunker { ChunkSize }
 import ./plain { Demand }
 import ./samples { catalog_with }
 
-fn strengths(pairs: [(Int, Int)], drives: DriveCount, allowance: Size, top: u8) -> List<u8> {
+fn strengths(
+  pairs: [(Int, Int)],
+  drives: DriveCount,
+  allowance: Size,
+  top: u8,
+  required: Size = 0,
+) -> List<u8> {
   catalog = catalog_with(pairs.map(((size, weight)) => Demand { size, weight }))
-  policy = Ranking.new(catalog, drives).policy_for(allowance, top)
+  policy = Ranking.new(catalog, drives, required).policy_for(allowance, top)
   layout.place(catalog, drives, policy).strengths
 }
 
@@ -30,6 +36,19 @@ test "a tie is split in the catalog's order" {
 test "small chunks make it worth reaching past a large one" {
   small_ones = List.filled(10, (6, 9))
   expect strengths([(60, 500), (60, 10)] + small_ones, 4, 61, 3) == List.filled(12, u8(1))
+}
+
+test "a required chunk takes its first step before any other takes a second" {
+  chunks = [(60, 1), (60, 30)]
+  expect strengths(chunks, 4, 0, 3, required: 2) == [1, 1]
+  expect strengths(chunks, 4, 61, 3, required: 2) == [1, 1]
+  expect strengths(chunks, 4, 81, 3, required: 2) == [1, 2]
+}
+
+// With the large chunk's bytes counted against it, the last would lose to the first's second step.
+test "what a required chunk costs isn't held against the lighter ones" {
+  chunks = [(6, 20), (600, 10), (12, 9)]
+  expect strengths(chunks, 4, 207, 3, required: 2) == [1, 1, 1]
 }
 
 test "the parity stays within the allowance" (
