@@ -94,15 +94,7 @@ pub fn Forecast.overhead(self, policy: Policy, drives: DriveCount) -> Int {
 // join it, so every count has to be tried.
 pub fn Forecast.largest_class(self, strength: u8, drives: DriveCount, budget: Size) -> Size {
   most = @ranked.count_within(budget, strength)
-
-  // There may be thousands of passes, so they leave out the chunks that are too light for any.
-  var ranks = List<u32>(), sizes = List<u32>()
-  for at, rank in @ranks {
-    if rank >= most { continue }
-    ranks.push(rank)
-    sizes.push(@sizes[at])
-  }
-
+  (ranks, sizes) = @heaviest(most)
   for count in reverse max(@ranked.required, 1)..=most {
     bytes = @ranked.bytes_before[count]
     class = Class { first: 0, end: u32(count), bytes, shares: drives - strength }
@@ -111,6 +103,41 @@ pub fn Forecast.largest_class(self, strength: u8, drives: DriveCount, budget: Si
   }
 
   0
+}
+
+// Returns the least overhead of any one class that has all the required chunks. More chunks, or
+// even more parity, can take less by leaving less padding.
+pub fn Forecast.cheapest_class(self, drives: DriveCount) -> Size {
+  require @ranked.required > 0
+
+  var least = @overhead(@ranked.one_class(@ranked.required, 1), drives)
+  for strength in 1..drives {
+    most = @ranked.count_within(least, u8(strength))
+    (ranks, sizes) = @heaviest(most)
+    for count in @ranked.required..=most {
+      bytes = @ranked.bytes_before[count]
+      class = Class { first: 0, end: u32(count), bytes, shares: drives - strength }
+
+      // A height that's cut short by this limit is already too much to be the least.
+      height = class.height(ranks, sizes, limit: (least + bytes) / drives)
+      least = min(least, drives * height - bytes)
+    }
+  }
+
+  least
+}
+
+// Returns the ranks and sizes of this many of the heaviest chunks. A search may make thousands of
+// passes, so it leaves out the chunks that are too light for any.
+fn Forecast.heaviest(self, count: Size) -> (List<u32>, List<u32>) {
+  var ranks = List<u32>(), sizes = List<u32>()
+  for at, rank in @ranks {
+    if rank >= count { continue }
+    ranks.push(rank)
+    sizes.push(@sizes[at])
+  }
+
+  (ranks, sizes)
 }
 
 // Deals out its chunks as `layout.deal` would, and returns the largest share, or else the first

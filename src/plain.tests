@@ -95,6 +95,19 @@ pub fn choose_policy(
   best
 }
 
+// Tries each strength on the required chunks, with each number of the next heaviest.
+pub fn cheapest_class(demands: [Demand], drives: DriveCount, required: Size) -> Int {
+  var least = Int.max_value()
+  for bar in ranks(demands)[required - 1..] {
+    for strength in 1..drives {
+      policy = Policy { floor: 0, bars: List.filled(strength, bar) }
+      least = min(least, overhead(place(demands, drives, policy), drives))
+    }
+  }
+
+  least
+}
+
 pub fn risk(placements: [Placement]) -> F64 {
   var stakes = [0.0; 256], total = 0.0
   for chunk in placements { stakes[chunk.strength] += stake(chunk.weight) }

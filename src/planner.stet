@@ -39,6 +39,13 @@ pub fn choose(
   (no_parity, unprotected)
 }
 
+// Returns a budget with which `choose` protects the required chunks. It's the least that any one
+// class with them takes, and `choose` misses no such class.
+pub fn budget_for(catalog: Catalog, drives: DriveCount, required: Size) -> Size {
+  ranked = Ranking.new(catalog, drives, required)
+  Forecast.new(catalog, ranked).cheapest_class(drives)
+}
+
 // Each class has its own padding, so a plan with fewer classes can be the better one. This proposes
 // the best plan with a single class, one for each stronger class that could be on top, and any that
 // could beat those with parity for only one class. Those that leave the least at risk come first.

@@ -175,3 +175,36 @@ test "what the required chunks leave is spent as well as trying every division" 
   least = least_possible_risk(demands, budget - 3 * 16_000, required: 70)
   expect plain.risk(placements) <= least < F64.infinity()
 }
+
+test "the budget for required chunks counts on lighter ones to fill their padding" {
+  demands = List.filled_by(20, at => Demand { size: 100, weight: 1000 - at })
+  expect budget_for(catalog_with(demands), 8, each(1, 7)) == 100
+  expect budget_for(catalog_with(demands), 8, each(8, 14)) == 200
+  expect budget_for(catalog_with(demands), 8, 15) == 400
+}
+
+fn check_budget_for(demands: [Demand], drives: DriveCount, required: Size) {
+  budget = budget_for(catalog_with(demands), drives, required)
+  expect budget == plain.cheapest_class(demands, drives, required)
+  for spare in [0, 1, budget / 10] {
+    expect protects(planned(demands, drives, budget + spare, required), demands, required)
+  }
+
+  // No plan at all could do with less than their parity, and the rest is only padding.
+  sizes = plain.ranks(demands)[..required].map(bar => Int(demands[bar.position].size))
+  parity = sizes.sum().ceil_div(drives - 1)
+  expect parity <= budget <= parity + drives * (sizes.max() else 0)
+}
+
+test "that budget or a larger one is enough, and no one class takes less" (
+  pairs: [(SmallSize, u8); 10],
+  drives: SeveralDrives,
+) {
+  demands = pairs.map(((size, weight)) => Demand { size, weight })
+  check_budget_for(demands, drives, each(1, 4, 10))
+}
+
+test "so it is with many chunks, and on many drives" {
+  set_time_limit(120s)
+  check_budget_for(long_tail(each(0, 1), 300), each(3, 24), each(1, 40, 280))
+}
