@@ -95,6 +95,19 @@ pub spec fn Blueprint.survives(self, release: Int, is_down: [Bool]) -> Bool {
   }
 }
 
+// Whether each of a release's chunks has some parity.
+pub spec fn Blueprint.protects(self, release: Int) -> Bool {
+  every at, chunk in @chunks {
+    if includes(chunk.releases, release) { @strength(at) >= 1 }
+  }
+}
+
+// Whichever drive is lost, a release that's protected isn't lost with it.
+pub proof fn protected_release_survives(whole: Blueprint, release: Int, is_down: [Bool]) {
+  require whole.protects(release), is_down.count(down => down) <= 1
+  claim whole.survives(release, is_down)
+}
+
 // The rules on weight and survival, in terms of the pieces that were found in each release, and
 // not of reference lists.
 pub proof fn rules_hold_of_pieces(

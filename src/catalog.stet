@@ -112,6 +112,17 @@ pub fn Catalog.heaviest_first(self) -> List<u32> {
   order
 }
 
+// Returns, for each chunk, whether it's in any of these releases.
+pub fn Catalog.chunks_in(self, releases: [Size]) -> List<Bool> {
+  claim result.size == @chunks.size
+  claim every at, chunk in @chunks {
+    result[at] == any release in releases { includes(@lists.members(chunk.dependents), release) }
+  }
+
+  found = @lists.having_any(releases)
+  @chunks.map(chunk => found[chunk.dependents])
+}
+
 // Returns how many releases each list has.
 pub fn Catalog.list_sizes(self) -> List<Int> {
   @lists.totals(RunningTotals.of(List.filled(@downloads.size, 1)) else panic("it's a size"))

@@ -28,6 +28,46 @@ pub fn Plan.new(take catalog: Catalog, drives: DriveCount, budget: Size) -> Plan
   Plan { catalog, drives, budget, policy, layout: placed }
 }
 
+// `enough` is a budget with which the releases would be protected.
+pub type Unprotectable = one_drive | over_budget(enough: Size)
+
+// Returns a plan in which every chunk of these releases has parity. If this is one, it's unchanged.
+pub fn Plan.protecting(take self, releases: [Size]) -> Plan {
+  spec given = old self
+  claim if succeeds {
+    result.budget == given.budget
+      and result.drives == given.drives
+      and result.catalog == given.catalog
+      and every release in releases { result.blueprint().protects(release) }
+  }
+
+  claim if releases.all(release => given.blueprint().protects(release)) {
+    succeeds and result == given
+  }
+
+  is_needed = @catalog.chunks_in(releases)
+  if has_parity(@layout, is_needed) { return self }
+  if @drives == 1 { fail Unprotectable.one_drive }
+
+  // A heavier chunk is never weaker, so all that rank above the last needed one are required too.
+  last = @catalog.heaviest_first().find_last_where(position => is_needed[position])
+    else panic("a needed chunk had no parity")
+  (policy, placed) = planner.choose(@catalog, @drives, @budget, required: last + 1)
+  if not has_parity(placed, is_needed) {
+    fail Unprotectable.over_budget(planner.budget_for(@catalog, @drives, required: last + 1))
+  }
+
+  Plan { ..self, policy, layout: placed }
+}
+
+fn has_parity(placed: Layout, is_needed: [Bool]) -> Bool {
+  for at, strength in placed.strengths {
+    if is_needed[at] and strength == 0 { return false }
+  }
+
+  true
+}
+
 // Lays out a saved policy again. Returns none if it doesn't fit the drives and the budget.
 pub fn Plan.restore(
   take catalog: Catalog,

@@ -116,3 +116,49 @@ test "so they are with a class of every strength" {
   expect placements_of(plan).map(chunk => chunk.strength) == [5, 5, 4, 4, 3, 3, 2, 2, 1, 1, 0, 0]
   drill(samples, plan)
 }
+
+fn strengths_protecting(samples: [Sample], budget: Size, releases: [Size]) -> List<u8> {
+  Plan.new(catalog_of(samples), 2, budget).protecting(releases).layout.strengths
+}
+
+// On two drives a chunk's parity is a copy. Chunks 0 to 3 have 1, 15, 6 and 20 bytes.
+test "protecting a release takes the heavier chunks too, and the ties that were seen first" {
+  samples = [
+    Sample { downloads: 0, chunks: [0] },
+    Sample { downloads: 0, chunks: [1, 2] },
+    Sample { downloads: 0, chunks: [3] },
+    Sample { downloads: 9, chunks: [2] },
+  ]
+
+  expect strengths_protecting(samples, 5, [3]) fails :over_budget(6)
+  expect strengths_protecting(samples, 5, [0]) fails :over_budget(7)
+  expect strengths_protecting(samples, 21, [1, 0, 1]) fails :over_budget(22)
+  expect strengths_protecting(samples, 22, [1, 0, 1]) == [1, 1, 1, 0]
+}
+
+test "protected releases come back from real parity, with this budget or the one that's asked for" (
+  samples: [Sample; 4],
+  is_named: [Bool; 4],
+  drives: FewDrives,
+  budget: u8,
+) {
+  releases: List<Size> = [0, 1, 2, 3].filter(at => is_named[at]).map(at => Size(at))
+  usual = Plan.new(catalog_of(samples), drives, budget)
+  is_done = releases.all(release => samples[release].chunks.all(name => {
+    usual.layout.strengths[names_in(samples).find(name) else panic("it's in the catalog")] >= 1
+  }))
+
+  plan = usual.protecting(releases) catch Unprotectable(reason) {
+    expect not is_done and (reason is :one_drive) == (drives == 1)
+    :over_budget(enough) = reason else return
+    expect enough > budget
+    Plan.new(catalog_of(samples), drives, enough).protecting(releases)
+  }
+
+  if is_done { expect plan == usual }
+  drill(samples, plan)
+  for lost in 0..drives {
+    survives = plan.survivors(List.filled_by(drives, drive => drive == lost))
+    expect releases.all(release => survives[release])
+  }
+}

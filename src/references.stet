@@ -140,6 +140,21 @@ pub fn ReferenceLists.totals(self, running: RunningTotals) -> List<Int> {
   })
 }
 
+// Returns, for each list, whether it has any of these releases.
+pub fn ReferenceLists.having_any(self, releases: [Size]) -> List<Bool> {
+  claim result.size == @count()
+  claim every list, is_found in result {
+    is_found == any release in releases { includes(@members(list), release) }
+  }
+
+  var is_wanted = List.filled(@release_count, false)
+  for release in releases { is_wanted[release] = true }
+
+  List.filled_by(@count(), list => {
+    @spans_of(list).any(span => is_wanted[span.first..Int(span.last) + 1].has(true))
+  })
+}
+
 // Returns, for each release, whether it's in any of the marked lists.
 pub fn ReferenceLists.union(self, marked: [Bool], release_count: Size) -> List<Bool> {
   require marked.size == @count()
