@@ -7,7 +7,7 @@ import ./checking { Health }
 import ./drives
 import ./layout { DriveCount }
 import ./manifest
-import ./plan { Plan }
+import ./plan { Plan, Unprotectable }
 import ./plan_file { Source }
 import ./repairing
 import ./reports
@@ -31,6 +31,7 @@ data PlanOptions {
   downloads: cli.File,  // a CSV file with the columns release and downloads
   drives: DriveCount,   // how many drives hold the chunks
   budget: Budget,       // space for parity and padding, as a size or a percentage
+  protect: List<Text>,  // a release that has to survive the loss of any one drive
   out: cli.File,        // where to save the plan
 }
 
@@ -42,7 +43,10 @@ Command is cli.Cli
 StoreOptions is cli.Cli { out as "-o --out STORE" }
 
 PlanOptions is cli.Cli {
-  downloads as "--downloads CSV", budget as "--budget SIZE", out as "-o --out PLAN"
+  downloads as "--downloads CSV"
+  budget as "--budget SIZE"
+  protect as "--protect RELEASE"
+  out as "-o --out PLAN"
 }
 
 // Each case holds the message for the user.
@@ -66,8 +70,23 @@ fn make_plan(folder: Path, options: PlanOptions) -> Text {
     }
   }
 
+  // Each name that was given to --protect is that of a release whose chunks all have parity.
+  claim before plan_file.save(_, plan, _, _) {
+    any scanning.scan(_, entries, _, _) returned _ {
+      every name in options.protect {
+        any release, entry in entries {
+          entry.release == name and plan.blueprint().protects(release)
+        }
+      }
+    }
+  }
+
   entries = manifest.parse(io.read(options.downloads.path())) catch manifest.Problem(problem) {
     fail Failure.bad_content("{options.downloads}: {problem}")
+  }
+
+  named = manifest.positions_of(entries, options.protect) catch manifest.NotListed { release } {
+    fail Failure.bad_argument("can't protect \"{release}\": {options.downloads} doesn't list it")
   }
 
   files = scanning.survey(folder, entries)
@@ -85,7 +104,15 @@ fn make_plan(folder: Path, options: PlanOptions) -> Text {
   budget = options.budget.in_bytes(catalog.stored_bytes())
     else fail Failure.bad_argument("--budget is too large")
   roster = Roster.new(entries.map(entry => entry.release[..]), catalog.downloads)
-  plan = Plan.new(catalog, options.drives, budget)
+  plan = Plan.new(catalog, options.drives, budget).protecting(named) catch Unprotectable(reason) {
+    fail Failure.bad_argument(match reason {
+      :one_drive => "a release can't be protected with only one drive"
+      :over_budget(enough) =>
+        "the budget is too small to protect those releases and all heavier chunks: "
+          + "{enough} bytes would do"
+    })
+  }
+
   plan_file.save(options.out.path(), plan, roster, at => digests.of(at))
   reports.summary(plan, bytes)
 }

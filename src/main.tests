@@ -304,3 +304,147 @@ test "a reader that goes away ends the tool with 141" with scenarios {
     expect process.wait_for_exit(1m) == 141
   })
 }
+
+// The usual plan for 3 drives and 34 bytes spends it all on core-1.
+fn with_audit(scene: fn()) {
+  files = [
+    ("in/core-1", "core library, v1\n"),
+    ("in/audit-2", "the audit trail\n"),
+    (
+      "in/toy-1",
+      "an old toy that is seldom fetched, and far too long for any parity in this budget\n",
+    ),
+    ("in/empty-0", ""),
+    ("d.csv", "release,downloads\ncore-1,900000\naudit-2,40\ntoy-1,3\nempty-0,1\n"),
+  ]
+
+  scenarios.run(main, autostart: false, files: files.map(x => (x.0, x.1.bytes)), scene)
+}
+
+fn plan_with(options: Str) -> CommandResult {
+  run_command("plan in --downloads d.csv -o p {options}")
+}
+
+const audit_totals = """
+  releases                        4
+  downloads                 900,044
+  bytes in releases             115
+  distinct chunks                 3
+  bytes in distinct chunks      115
+  drives                          3
+  budget                         34
+
+  """
+
+test "if the usual plan protects the named releases, it's the one that's saved" with scenarios {
+  spending = """
+      parity                       34
+      padding                       0
+      unspent                       0
+
+    strength  data+parity  chunks  lightest  heaviest  bytes  parity  padding
+           2          1+2       1   900,000   900,000     17      34        0
+           0          3+0       2         3        40     98       0        0
+
+    """
+
+  with_audit(() => {
+    expect plan_with("--drives 3 --budget 34").exit_code == 0
+    usual = read_file_bytes("p")
+    write_file("p", "")
+    expect plan_with("--drives 3 --budget 34 --protect core-1 --protect empty-0 --protect core-1")
+      == CommandResult { stdout: audit_totals + spending }
+    expect read_file_bytes("p") == usual
+  })
+}
+
+test "a protected release survives the loss of any drive, in the plan and in a store"
+    with scenarios {
+  spending = """
+      parity                       17
+      padding                       1
+      unspent                      16
+
+    strength  data+parity  chunks  lightest  heaviest  bytes  parity  padding
+           1          2+1       2        40   900,000     33      17        1
+           0          3+0       1         3         3     82       0        0
+
+    """
+
+  report = """
+    surviving releases: 3 of 4
+    broken downloads: 3 of 900,044
+
+    status    downloads  release
+    broken            3  toy-1
+    survives    900,000  core-1
+    survives         40  audit-2
+    survives          1  empty-0
+
+    """
+
+  with_audit(() => {
+    expect plan_with("--drives 3 --budget 34 --protect audit-2")
+      == CommandResult { stdout: audit_totals + spending }
+    expect run_command("survivors p 1") == CommandResult { stdout: report }
+    expect run_command("store p in -o st")
+      == CommandResult { stdout: "releases stored: 4\nbytes on drives: 133\n" }
+
+    lost = each(0..3)
+    expect run_command("survivors p {lost}").stdout.contains("survives         40  audit-2\n")
+    if each(true, false) {
+      write_file("st/{lost}/data", "")
+    } else {
+      scenarios.remove_file("st/{lost}/data")
+    }
+
+    expect run_command("restore st audit-2") == CommandResult { stdout: "the audit trail\n" }
+  })
+}
+
+fn too_small(enough: Int) -> Text {
+  "the budget is too small to protect those releases and all heavier chunks: {enough} bytes would do"
+}
+
+test "if a release can't be protected, nothing is saved" with scenarios {
+  (options, message) = each(
+    (
+      "--drives 3 --budget 34 --protect audit-3",
+      "can't protect \"audit-3\": d.csv doesn't list it",
+    ),
+    (
+      "--drives 1 --budget 1000 --protect core-1",
+      "a release can't be protected with only one drive",
+    ),
+    ("--drives 3 --budget 10 --protect core-1", too_small(18)),
+  )
+
+  with_audit(() => {
+    expect plan_with(options) == refusal(2, message)
+    expect read_file_bytes("p") is none
+    write_file("p", "an earlier plan")
+    expect plan_with("--protect empty-0 {options} --protect empty-0") == refusal(2, message)
+    expect read_file_bytes("p") == "an earlier plan".bytes
+  })
+}
+
+test "the budget that's asked for is just enough, and has no commas to take out" with scenarios {
+  with_audit(() => {
+    write_file("in/toy-1", "x".repeat(2000))
+    (options, enough) =
+      each(("--drives 3 --protect audit-2", 18), ("--drives 2 --protect toy-1", 2033))
+    for budget in ["0%", "{enough - 1}"] {
+      expect plan_with("{options} --budget {budget}") == refusal(2, too_small(enough))
+    }
+
+    expect plan_with("{options} --budget {enough}").exit_code == 0
+  })
+}
+
+test "an empty release needs neither a budget nor a second drive" with scenarios {
+  with_audit(() => {
+    options = "--drives {each(1, 3)} --budget 0"
+    usual = plan_with(options)
+    expect usual.exit_code == 0 and plan_with("{options} --protect empty-0") == usual
+  })
+}

@@ -32,3 +32,19 @@ pub fn parse(content: [u8]) -> List<Entry> fails Problem {
 
   entries
 }
+
+pub data NotListed { release: Text }
+
+// Returns the position of each name's entry.
+pub fn positions_of(entries: [Entry], names: [Text]) -> List<Size> {
+  claim if succeeds {
+    result.size == names.size
+      and every at, found in result { found < entries.size and entries[found].release == names[at] }
+  }
+
+  if names.is_empty() { return [] }
+
+  var positions = Map<Str, Size>()
+  for at, entry in entries { positions[entry.release] = at }
+  names.map(name => positions.get(name) else fail NotListed { release: name })
+}
