@@ -64,3 +64,26 @@ rm -r store/5
 rm -r store/0
 "$PROGRAM" restore store r1 | cmp - in/r1
 [ -z "$("$PROGRAM" restore store large 2> /dev/null | head -c 1)" ]
+rm -r store
+
+# Protecting the large release takes parity for nearly everything, and little more than that.
+protect_large() {
+  "$PROGRAM" plan in --downloads downloads.csv --drives 12 --budget "$1" --protect large -o plan
+}
+
+! protect_large $budget 2> refusal || exit 1
+cmp plan alone
+enough=$(grep -Eo '[0-9]+' refusal)
+parity=$(tail -n +2 chunks.csv | awk -F, '$4 >= 7 { n += $2 } END { printf "%d", n / 11 }')
+[ "$enough" -ge "$parity" ]
+[ "$enough" -le $((parity + 12 * 65536)) ]
+
+protect_large "$enough" > /dev/null
+for drive in $(seq 0 11); do
+  "$PROGRAM" survivors plan "$drive" > report
+  grep -Eq '^survives +7  large$' report
+done
+
+"$PROGRAM" store plan in -o store > /dev/null
+rm -r store/5
+"$PROGRAM" restore store large | cmp - in/large
