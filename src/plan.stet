@@ -46,6 +46,14 @@ pub fn Plan.protecting(take self, releases: [Size]) -> Plan {
   }
 
   is_needed = @catalog.chunks_in(releases)
+  prove every at, strength in @layout.strengths { strength == @blueprint().strength(at) } by {
+    prove @layout.placements(@catalog)[at] == @blueprint().placements()[at]
+  }
+
+  prove every at, chunk in @blueprint().chunks {
+    is_needed[at] == any release in releases { includes(chunk.releases, release) }
+  }
+
   if has_parity(@layout, is_needed) { return self }
   if @drives == 1 { fail Unprotectable.one_drive }
 
@@ -61,6 +69,9 @@ pub fn Plan.protecting(take self, releases: [Size]) -> Plan {
 }
 
 fn has_parity(placed: Layout, is_needed: [Bool]) -> Bool {
+  claim result
+    == every at, strength in placed.strengths { is_needed.get(at) != true or strength >= 1 }
+
   for at, strength in placed.strengths {
     if is_needed[at] and strength == 0 { return false }
   }

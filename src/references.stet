@@ -148,7 +148,11 @@ pub fn ReferenceLists.having_any(self, releases: [Size]) -> List<Bool> {
   }
 
   var is_wanted = List.filled(@release_count, false)
-  for release in releases { is_wanted[release] = true }
+  for at, release in releases {
+    invariant every other, is_marked in is_wanted { is_marked == releases[..at].has(other) }
+
+    is_wanted[release] = true
+  }
 
   List.filled_by(@count(), list => {
     @spans_of(list).any(span => is_wanted[span.first..Int(span.last) + 1].has(true))
