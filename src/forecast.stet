@@ -110,17 +110,20 @@ pub fn Forecast.largest_class(self, strength: u8, drives: DriveCount, budget: Si
 pub fn Forecast.cheapest_class(self, drives: DriveCount) -> Size {
   require @ranked.required > 0
 
+  largest = @heaviest(@ranked.required).1.max() else panic("a chunk is required")
   var least = @overhead(@ranked.one_class(@ranked.required, 1), drives)
   for strength in 1..drives {
     most = @ranked.count_within(least, u8(strength))
     (ranks, sizes) = @heaviest(most)
     for count in @ranked.required..=most {
       bytes = @ranked.bytes_before[count]
-      class = Class { first: 0, end: u32(count), bytes, shares: drives - strength }
 
-      // A height that's cut short by this limit is already too much to be the least.
-      height = class.height(ranks, sizes, limit: (least + bytes) / drives)
-      least = min(least, drives * height - bytes)
+      // A class that's taller than this can't be the least, and none is shorter than a chunk in it.
+      limit = (least + bytes) / drives
+      if largest > limit { continue }
+
+      class = Class { first: 0, end: u32(count), bytes, shares: drives - strength }
+      least = min(least, drives * class.height(ranks, sizes, limit) - bytes)
     }
   }
 
