@@ -60,8 +60,9 @@
 - `plan` fails if a release changes while it's being read, or if `--out` is one of its inputs. It
   replaces an earlier plan whole or not at all. A large release is read in parts, and mustn't change
   from when `plan` starts until its last part has been read.
-- The CSV file and `--out` may be links to anywhere, even from inside FOLDER. A release may not be a
-  link out of FOLDER.
+- The CSV file and `--out` may be links to anywhere, even from inside FOLDER. The one exception is a
+  link inside a folder that has the name of a drive's file, from `FOLDER/0/data/` to
+  `FOLDER/255/data/`. A release may not be a link out of FOLDER.
 - The summary goes to standard error whenever `--out` and standard output are the same file. A named
   pipe or `>(command)` is refused as `--out`.
 - A plan that's overwritten while it's being read gives the old plan's report or the new one's, or

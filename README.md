@@ -40,6 +40,15 @@ all the drives: here 5 hold its chunks, padded to the same height, and the last 
 Strength 0 has no parity. `lightest` and `heaviest` are download weights. With `-o /dev/stdout`, the
 plan can be piped, and this summary goes to standard error.
 
+**`--protect RELEASE`**, which may be repeated, makes `plan` give each of that release's chunks a
+strength of at least 1, so that it survives the loss of any one drive. A heavier chunk is never
+weaker, so all of those get parity too, and the rest of the budget is spent as usual. If that doesn't
+fit, `plan` saves nothing, and gives a budget that would.
+
+    $ tmp/chunkguard plan tmp/sample/releases --downloads tmp/sample/downloads.csv \
+        --drives 8 --budget 5% --protect package29-5.0 -o tmp/sample/plan
+    chunkguard: the budget is too small to protect those releases and all heavier chunks: 3655878 bytes would do
+
 **`survivors`** takes the drives that have failed, numbered from 0. It needs only the plan.
 
     $ tmp/chunkguard survivors tmp/sample/plan 2 | head -6
@@ -89,7 +98,7 @@ own place first.
 |-|-|
 | 0 | It worked. A report from `survivors` may still have broken releases. |
 | 1 | A mistake in the CSV file, a damaged plan or index, or a release that isn't as planned. |
-| 2 | A wrong argument, a file that can't be read or saved, or a store that already exists. |
+| 2 | A wrong argument, a file that can't be read or saved, a release that can't be protected, or a store that already exists. |
 | 3 | The output couldn't be written. |
 | 4 | The release to restore is broken, or `check` or `repair` ended with a drive that isn't whole. |
 
@@ -101,7 +110,7 @@ already in the system's cache:
 | Command | Time | Memory |
 |-|-|-|
 | `plan`, for 12 drives and 10% | 1.3 s | 38 MB |
-| `survivors`, from the 9 MB plan | 6 ms | 5 MB |
+| `survivors`, from the 9 MB plan | 9 ms | 5 MB |
 | `chunks` | 40 ms | 22 MB |
 | `store`, which writes 2.2 GB and a 13 MB index | 5 s | 70 MB |
 | `restore`, of a small release | 30 ms | 35 MB |
@@ -130,6 +139,13 @@ src/file_format.stet says which plan a file's bytes stand for.
   asked for, or that percentage of the distinct chunks' bytes, rounded down.
 - A chunk with greater download weight is never in a weaker class than one with less.
 - A chunk's weight is the downloads of the releases in its reference list, each counted once.
+
+**Protecting a release**
+- `plan` saves a plan only if each name given to `--protect` is that of a scanned release, and every
+  chunk of that release has a strength of at least 1. Such a release survives the loss of any one
+  drive, by the rule below.
+- If the usual plan already protects the named releases, protecting them succeeds and leaves it as
+  it is. That the saved file is then the same is only tested.
 
 **Survivors**
 - A release is found to survive exactly when every chunk that lists it is on a working drive, or is
@@ -199,6 +215,10 @@ src/file_format.stet says which plan a file's bytes stand for.
   plain planner's, and no worse than giving one strength to any number of the heaviest chunks. On a
   few small samples for three drives, it's within 10% of an exhaustive search. It can be further off
   where padding takes much of the budget, as NOTES.md says.
+- That a protected release can be restored from a store that has lost a drive. Also that `--protect`
+  finds a plan whenever a single class of the heaviest chunks, down to the release's lightest, fits
+  the budget, and that a refusal gives the least budget at which one does.
+- Which links are followed.
 - Reading the CSV file, the budget's text and a plan in the first format.
 - Printing `plan`'s summary, the list of chunks and the heading of the survival report, and that the
   report has the most downloaded first.
