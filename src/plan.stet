@@ -46,10 +46,7 @@ pub fn Plan.protecting(take self, releases: [Size]) -> Plan {
   }
 
   is_needed = @catalog.chunks_in(releases)
-  prove every at, strength in @layout.strengths { strength == @blueprint().strength(at) } by {
-    prove @layout.placements(@catalog)[at] == @blueprint().placements()[at]
-  }
-
+  prove every at, strength in @layout.strengths { strength == @blueprint().strength(at) }
   prove every at, chunk in @blueprint().chunks {
     is_needed[at] == any release in releases { includes(chunk.releases, release) }
   }
