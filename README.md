@@ -138,45 +138,49 @@ src/file_format.stet says which plan a file's bytes stand for.
 - Its parity and padding together don't exceed its budget. For `plan`, that's the size that was
   asked for, or that percentage of the distinct chunks' bytes, rounded down.
 - A chunk with greater download weight is never in a weaker class than one with less.
-- A chunk's weight is the downloads of the releases in its reference list, each counted once.
+- A chunk's weight is the downloads of the releases that the plan lists for it, each counted once.
+
+A plan with no parity would meet these rules. That the budget buys any is only tested.
 
 **Protecting a release**
-- `plan` saves a plan only if each name given to `--protect` is that of a scanned release, and every
-  chunk of that release has a strength of at least 1. Such a release survives the loss of any one
-  drive, by the rule below.
-- If the usual plan already protects the named releases, protecting them succeeds and leaves it as
-  it is. That the saved file is then the same is only tested.
+- `plan` saves a plan only if every chunk of each release named by `--protect` has a strength of at
+  least 1. That's checked on every run, and `plan` gives up otherwise. Finding such a plan, and the
+  budget that a refusal gives, are only tested.
+- Such a release survives the loss of any one drive, by the rule below.
+- If the usual plan already protects the named releases, it's kept. That the saved file is then the
+  same is only tested.
 
 **Survivors**
-- A release is found to survive exactly when every chunk that lists it is on a working drive, or is
-  in a class that has enough working drives to rebuild it. That's proved of what the command calls,
-  from the file's bytes to the answer, a page at a time and on any number of cores. For a plan in
-  the first format, it's proved from the decoded plan on.
-- The pages give each chunk the strength and the drive that it has in the plan that `chunks` lists.
-  No file in the second format is accepted if its parity and padding exceed its budget, even if it
-  was forged.
-- The report has one line for each release, with that release's own status, downloads and name. A
-  name that's empty, or has a space or anything but printable ASCII, is left to the library's table.
+- `survivors` finds that a release survives exactly when each of its chunks is on a working drive, or
+  is in a class that has enough working drives to rebuild it. That's proved from the plan's bytes to
+  the answer, except that reading a plan in the older, first format is only tested.
+- It gives each chunk the same strength and drive as `chunks` does, and accepts no plan whose parity
+  and padding exceed its budget, even a forged one.
+- The report has one line for each release, with that release's own status, downloads and name. How
+  a name is shown is only tested if it's empty, or has a space or anything but printable ASCII.
 
 **Saving**
-- The bytes that `plan` encodes hold its plan: the drives, budget, policy and downloads, each
-  chunk's size, releases and digest, and each release's name. If they're read back, that's the plan
-  that `survivors` and `chunks` get.
+- If the bytes that `plan` saves are read back, `survivors` and `chunks` get the same plan: its
+  drives, budget and classes, each release's name and downloads, and each chunk's size, releases and
+  SHA-256.
 
-**Scanning**
-- A release's pieces cover each of its bytes once, across blocks and the seams of its parts. Each is
-  at most 64 KiB, and only the last can be under 2 KiB.
-- The catalog has one chunk for each id among the pieces. Its reference list has just the releases
-  that have a piece with that id. So the rules above are about all of a release's own chunks.
-- The search for a chunk's end finds the first boundary of the plain rolling hash. So where a chunk
-  starts with all the bytes of another that isn't its release's last, it's that chunk. The shortcuts
-  for a known or an edited chunk give the same end, if the chunk that they're given has no
-  boundary in it.
+**Dividing releases into chunks**
+- A release's chunks cover each of its bytes once. Each is at most 64 KiB, and only the last can be
+  under 2 KiB.
+- Chunks that are taken for the same are listed once, with just the releases that have them. That
+  they're taken for the same exactly when their bytes are is only tested.
+- Once two releases have a boundary at the same place in content that they share, the search for
+  boundaries cuts that content alike, apart from a release's last chunk. That the whole scan cuts
+  where this search says, even when it recognizes a chunk that it has seen, is only tested.
 
 **Stores**
 - The lengths that are worked out for the drives' files add up to exactly the distinct chunks' bytes
   and the plan's parity and padding, and so keep within its budget.
 - `restore` and `check` change no file.
+
+That a store really gives back a release that `survivors` says survives, even a protected one, is
+only tested. So is that `repair` loses nothing. Both suppose that the index is the store's own:
+nothing checks that, and `repair` with another store's index destroys data (see REVIEWS.md).
 
 ## What's checked on every run
 - Each time a plan is read, all of it is checked against its checksum, and it's refused if that
@@ -187,14 +191,13 @@ src/file_format.stet says which plan a file's bytes stand for.
   that one that succeeds has fetched such a chunk for each that the index lists, in that order.
 - `repair` checks each chunk and block against its SHA-256, or that padding is zeros. It's proved to
   write only bytes that have passed, at their own offset. Setting a file's length is only tested.
-- `store` checks each release's chunks against the plan, and each command checks the whole index
-  against its checksum.
+- `store` checks that each release has just the chunks that the plan gives it, though not their order
+  or how often each comes.
+- Each time an index is read, all of it is checked against its checksum.
 
 ## What's only tested
-- That pieces get the same id exactly when they have the same bytes, and each chunk its SHA-256.
-  Also that the scan opens the right file for each release, gives the shortcuts a real chunk, and
-  cuts in the same places whatever its blocks and parts. The whole scan is compared with a plain
-  one.
+- That the scan gives each release its own file and downloads, cuts it in the right places, tells
+  which chunks are the same, and gives each its SHA-256. The whole scan is compared with a plain one.
 - That a good plan is accepted, and that the checksum catches damage. Plans that earlier builds
   saved in both formats still give the same reports, and one in the second is written back as the
   same bytes. A plan that's overwritten while it's being read gives no crash and no mixed report.
@@ -217,7 +220,8 @@ src/file_format.stet says which plan a file's bytes stand for.
   where padding takes much of the budget, as NOTES.md says.
 - That a protected release can be restored from a store that has lost a drive. Also that `--protect`
   finds a plan whenever a single class of the heaviest chunks, down to the release's lightest, fits
-  the budget, and that a refusal gives the least budget at which one does.
+  the budget, and that a refusal gives the least budget at which one does. With few chunks, several
+  classes can need less than half of that (see REVIEWS.md).
 - Which links are followed.
 - Reading the CSV file, the budget's text and a plan in the first format.
 - Printing `plan`'s summary, the list of chunks and the heading of the survival report, and that the
