@@ -72,3 +72,86 @@ Smaller things, which aren't bugs: `plan -o STORE/index` replaces a store's inde
 - Odd names, CSV files and budgets. Links, loops, pipes and folders in place of files. A plan piped
   into `store`, a plan and an index cut short, a release changed during `plan`, two `store`s and two
   `repair`s at once, and too few file handles.
+
+## 2027-01-07, a second review, of 5567e78
+
+The code hasn't changed since the review above, so its bugs stand. These are further ones.
+
+### Bugs, worst first
+
+All three start from these files. The first two depend on timing, and each happened in 5 tries of 5
+on four cores. A larger store leaves more time for them.
+
+    mkdir in; head -c 1G /dev/urandom > in/a; head -c 20M /dev/urandom > in/b
+    printf 'release,downloads\na,9\n' > a.csv
+    printf 'release,downloads\nb,9\n' > b.csv
+    printf 'release,downloads\na,9\nb,5\n' > ab.csv
+    for s in a b ab; do
+      chunkguard plan in --downloads $s.csv --drives 12 --budget 5% -o $s.plan
+    done
+
+**1. A `store` that fails can delete every drive of another run's finished store.** The owner starts
+with the wrong plan, clears the folder and stores again, while the first run is still going.
+
+    chunkguard store a.plan in -o s & sleep 0.2
+    rm -r s; chunkguard store b.plan in -o s; chunkguard check s
+    wait; chunkguard check s
+
+- *Right:* the first run fails, and the second store stays whole. NOTES.md says that `store` replaces
+  nothing, and that a failed one removes "its files". It didn't write these.
+- *Seen:* the second `store` exited with 0, and `check` found 12 drives ok. The first run then exited
+  with 2, saying only that "the drives didn't give back what was written to them". After that all 12
+  drives were `missing`, only the index was left, and 0 of 1 releases survived.
+
+**2. If a new store is moved into place during `repair`, it loses a release for good.** `store` won't
+replace a store, so building one beside it and renaming is a natural way to add a release.
+
+    chunkguard store a.plan in -o live; rm live/3/data
+    chunkguard store ab.plan in -o next; chunkguard check next
+    chunkguard repair live & sleep 0.1
+    mv live old; mv next live
+    wait; chunkguard check live
+
+- *Right:* the new store keeps both releases, whether `repair` goes on with the old one or gives up.
+  By rule 9, it never loses a release that could be restored before it. Unlike in the first review's
+  bug 1, each store had its own index throughout.
+- *Seen:* `repair` cut the new store's healthy drive 3 from 95,784,655 bytes to 93,955,217, and exited
+  with 4. That store went from 2 of 2 releases to 1 of 2, and another `repair` didn't bring `a` back.
+  The same happened when STORE was a link that was switched with `ln -sfn`.
+
+**3. With very many drives and one missing, `restore` takes minutes where two seconds would do.** The
+release here is a blank disk image.
+
+    truncate -s 1G in/img; head -c 300M /dev/urandom > in/c
+    printf 'release,downloads\nimg,9\nc,9\n' > img.csv
+    chunkguard plan in --downloads img.csv --drives 256 --budget 10% -o img.plan
+    chunkguard store img.plan in -o wide; rm -r wide/0
+    time chunkguard restore wide img | cmp - in/img
+
+- *Right:* a few seconds. On the same store, `repair` takes 0.5 s, and `restore` after it 1.2 s.
+- *Seen:* 167 s, with no output for the first 86 s. The bytes were right. It took 12 s on 60 drives,
+  and only 2 s on 12, which is what the owner has.
+- Content with no repeats is slow too if many drives are gone. With 64 of 256 missing, 300 MB took
+  22 s, against 3 s for `repair` and then `restore`.
+
+### Gaps that could hurt, for the owner to decide
+- **`check` doesn't notice that two mirrored drives are one file.** On 2 drives at 100%, both files
+  have the same bytes. After `ln -f STORE/0/data STORE/1/data`, as a tool that merges duplicates would
+  do, it calls both `ok` and exits with 0, though only one copy is left.
+- **The index can't be a link to a safer disk,** since no link out of STORE is followed. `restore` and
+  `check` exit with 2, and advise editing package.stet, which a user of the built command can't do.
+
+### What I tried, and found right
+- 4,642 random samples with releases of up to several megabytes: zeros, periodic content, and edited,
+  cut or joined copies of each other, all protected, on 2 to 40 drives. Each plan was the same on
+  fewer cores. Each store was damaged to its weakest class's full strength, on drives that changed
+  along its length. Every release came back exactly, with `repair` started beside the `restore`s, and
+  the repaired files were as stored.
+- 39,082 damaged indexes and plans, in both formats. All were refused with 1, with no panic or report.
+- Budgets from 20 KB to 28 MB on the demo's sample, on 2 to 256 drives, with and without `--protect`.
+  A larger budget never left more than about 1% more risk. With up to 300,000 tiny releases and a few
+  large chunks, no plan or refusal took over 7 s.
+- A drive's file of over 4 GiB, cut short and repaired. A store of a store, inside it. Drives' folders
+  that are links within STORE, 24 ways to name STORE, and releases named like options.
+- Closed standard streams, a limit on file size, pipes that stall for two minutes, and CSV files with
+  stray quotes, commas or headers.
