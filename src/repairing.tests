@@ -162,3 +162,23 @@ test "a damaged index is refused, and nothing changes" with scenarios {
     expect stored_files() == before
   })
 }
+
+fn refusal_of(suspects: [Size]) -> CommandResult {
+  named = suspects.map(drive => "drive {drive}").join(", ")
+  advice = "Check the index and the mounts, or use --force to repair anyway."
+  refusal(2, "the index doesn't match {named}, so nothing was changed. {advice}")
+}
+
+test "with an old backup of the index, it refuses to touch the healthy drives" with scenarios {
+  with_store(() => {
+    write_file("d.csv", "release,downloads\nweb-2,1\n")
+    expect run_command("plan in --downloads d.csv --drives 3 --budget 0 -o p").exit_code == 0
+    expect run_command("store p in -o old").exit_code == 0
+    write_file("st/index", read_file_bytes("old/index") else panic("it was stored"))
+
+    before = stored_files()
+    result = run_command("repair st")
+    expect stored_files() == before
+    expect result == refusal_of([0, 1, 2])
+  })
+}
