@@ -1,11 +1,7 @@
 # Notes
 
 ## Open questions
-- **May `--protect` put a release ahead of others of exactly the same weight?** It doesn't. A saved
-  plan can only divide a tie in the order that the chunks were first seen, so the tied chunks that
-  come earlier are protected too, and the budget that `plan` asks for covers them. That matters if
-  many releases have the same downloads, such as none. To avoid it, list the named release before
-  them in the CSV file.
+None.
 
 ## Rules that must always hold
 1. Parity and padding together never exceed my budget.
@@ -27,6 +23,7 @@
 13. A release that I protect survives the loss of any one drive, both in `survivors` and in a store.
 14. Without `--protect`, every plan and report is what it was before that option, byte for byte. So
     is a plan with it, if the plan without it already protects the named releases.
+15. Unless I force it, `repair` changes nothing in a store that has a suspect drive.
 
 ## Other rules
 - Chunks are 2 to 64 KiB, and about 9 KiB on average. A release's last chunk may be smaller.
@@ -42,6 +39,9 @@
 - The classes are chosen by a quick search, so a slightly larger budget can give a worse plan.
 - In sharing out the budget, a chunk with no downloads counts as having one.
 - Chunks of equal weight may be in different classes. The one that was seen first gets the stronger.
+  That holds with `--protect` too, so the tied chunks that come earlier are protected as well, and
+  the budget that `plan` asks for covers them. To avoid that, list the named release before the
+  others with the same downloads in the CSV file.
 - Rule 2 holds with `--protect` too, so protecting a release protects every chunk that's heavier
   than its lightest. That can take strength from the heaviest chunks.
 - When `--protect` doesn't fit, the budget that `plan` gives is the least that any single class with
@@ -86,9 +86,10 @@
   `missing` to the others.
 - `restore` and `check` don't use the padding of a drive that's gone. `repair` does, and can
   therefore bring back a release that `check` called broken.
-- **Check the mounts before `repair`.** A drive's file has no label, so two swapped disks look like
-  two damaged ones. `repair` then writes over them, which can destroy chunks that swapping them back
-  would have saved. If a disk isn't mounted, it makes a new file in the empty folder.
+- If a disk isn't mounted, `repair` makes a new file in the empty folder.
+- In judging whether a drive is suspect, a chunk or block with a read error counts as unreadable as a
+  whole. The part of one that's left where a file was cut short counts as read, and not intact.
+- `repair` leaves a lost chunk's bytes as they are, so a drive can still be suspect after `--force`.
 - `repair` gives each drive's file its right length, even if some of its chunks are lost.
 - If `repair` can't write to a drive, it says why on standard error, and goes on with the others.
   That drive isn't `repaired`. Nor will it write to a file that's also another drive or the index.

@@ -91,14 +91,21 @@ different place and no protected chunk be lost.
 
 **`repair`** puts back all that can be worked out, and then reports as `check` does. A drive that it
 made whole is `repaired`. One that has lost a chunk for good stays `damaged`, as drive 2 would here,
-but its rebuilt classes are protected again. It's safe to kill. See that each disk is mounted in its
-own place first.
+but its rebuilt classes are protected again. It's safe to kill.
+
+The drives have no labels, so swapped disks, or the wrong index, look like damage. A drive is
+*suspect* if its file is longer than the index says, or if more than half of the non-zero bytes that
+can be read from it lie outside intact chunks and intact blocks of parity. If any is, `repair` names
+them, changes nothing and exits with 2. Check the index and the mounts, and if they're right, use
+**`--force`**. **This rule can miss a mix-up,** such as an index of a store that's mostly the same,
+and `repair` then writes over healthy data. So see that the index is the store's own, and that each
+disk is mounted in its own place, even if it doesn't refuse.
 
 | Exit code | Meaning |
 |-|-|
 | 0 | It worked. A report from `survivors` may still have broken releases. |
 | 1 | A mistake in the CSV file, a damaged plan or index, or a release that isn't as planned. |
-| 2 | A wrong argument, a file that can't be read or saved, a release that can't be protected, or a store that already exists. |
+| 2 | A wrong argument, a file that can't be read or saved, a release that can't be protected, a store that already exists, or a suspect drive. |
 | 3 | The output couldn't be written. |
 | 4 | The release to restore is broken, or `check` or `repair` ended with a drive that isn't whole. |
 
@@ -177,10 +184,12 @@ A plan with no parity would meet these rules. That the budget buys any is only t
 - The lengths that are worked out for the drives' files add up to exactly the distinct chunks' bytes
   and the plan's parity and padding, and so keep within its budget.
 - `restore` and `check` change no file.
+- Without `--force`, `repair` changes no file until it has looked for suspect drives and found none.
+  That it finds just the suspect ones is only tested.
 
 That a store really gives back a release that `survivors` says survives, even a protected one, is
 only tested. So is that `repair` loses nothing. Both suppose that the index is the store's own:
-nothing checks that, and `repair` with another store's index destroys data (see REVIEWS.md).
+the rule for suspect drives catches most other indexes, but not all.
 
 ## What's checked on every run
 - Each time a plan is read, all of it is checked against its checksum, and it's refused if that

@@ -24,10 +24,9 @@ pub fn Health.is_whole(self) -> Bool { @drives.all(drive => drive.is_whole) }
 // What's wrong in one band. `lost` has the chunks' positions in the catalog.
 data Findings { band: Band, damaged_drives: List<u8> = [], lost: List<u32> = [] }
 
-pub fn check(index: StoreIndex, store: Path) -> Health {
+pub fn check(index: StoreIndex, files: [io.File?]) -> Health {
   claim never uses files except [files.read]
 
-  files = drives.open(store, index.map.sizes.size)
   var conditions =
     List.filled_by(files.size, drive => by_size(files[drive], index.map.sizes[drive]))
   var is_lost = List.filled(index.contents.plan.catalog.chunks.size, false)

@@ -25,7 +25,7 @@ type Command =
   | store(plan: cli.File, folder: cli.File, StoreOptions)  // write the releases and their parity
   | restore(store: cli.File, release: Text)  // write a release to standard output
   | check(store: cli.File)  // list the damaged drives, and the releases that survive
-  | repair(store: cli.File)  // put back all that can be worked out, and then check
+  | repair(store: cli.File, RepairOptions)  // put back all that can be worked out, and then check
 
 data PlanOptions {
   downloads: cli.File,  // a CSV file with the columns release and downloads
@@ -39,7 +39,12 @@ data StoreOptions {
   out: cli.File,  // the folder for the index and the drives' folders
 }
 
+data RepairOptions {
+  force: Bool,  // go ahead even if a drive doesn't seem to match the index
+}
+
 Command is cli.Cli
+RepairOptions is cli.Cli
 StoreOptions is cli.Cli { out as "-o --out STORE" }
 
 PlanOptions is cli.Cli {
@@ -203,9 +208,24 @@ fn restore_release(store: Path, name: Str) {
 }
 
 // Returns the exit code.
-fn repair_store(store: Path) -> u8 {
+fn check_store(store: Path) -> u8 {
+  claim never uses files except [files.read]
+
   index = read_index(store)
-  repaired = repairing.repair(index, store)
+  print_health(index, checking.check(index, drives.open(store, index.contents.plan.drives)))
+}
+
+// Returns the exit code.
+fn repair_store(store: Path, is_forced: Bool) -> u8 {
+  index = read_index(store)
+  repaired = repairing.repair(index, store, is_forced) catch repairing.Refused { suspects } {
+    named = suspects.map(drive => "drive {drive}").join(", ")
+    fail Failure.bad_argument(
+      "the index doesn't match {named}, so nothing was changed. "
+        + "Check the index and the mounts, or use --force to repair anyway."
+    )
+  }
+
   for drive, problem in repaired.problems {
     if problem is some(reason) {
       io.print_error("chunkguard: can't repair drive {drive}: {reason}")
@@ -246,11 +266,8 @@ fn run(command: Command) -> u8 {
     }
     :store(plan, folder, options) => store_releases(plan, folder.path(), options.out.path())
     :restore(store, release) => restore_release(store.path(), release)
-    :check(store) => {
-      index = read_index(store.path())
-      return print_health(index, checking.check(index, store.path()))
-    }
-    :repair(store) => return repair_store(store.path())
+    :check(store) => return check_store(store.path())
+    :repair(store, options) => return repair_store(store.path(), options.force)
   }
 
   0

@@ -8,12 +8,34 @@ import ./checking { Condition, Health }
 import ./drive_map { Band, Cell }
 import ./drives { Reader, file_of, folder_of, index_of }
 import ./store_index { StoreIndex }
+import ./suspects
 
 // `problems` has the first reason why a drive couldn't be written to, if there was one.
 pub data Repaired { health: Health, problems: List<Text?> }
 
-pub fn repair(index: StoreIndex, store: Path) -> Repaired {
-  before = checking.check(index, store)
+pub data Refused { suspects: List<Size> }
+
+pub fn repair(index: StoreIndex, store: Path, is_forced: Bool) -> Repaired {
+  // Unless it's forced, it only reads until it has found that no drive is suspect.
+  claim never uses files except [files.read, put_back]
+  claim before put_back(_, _, _) {
+    is_forced or any suspects.find(_, _, _, _) returned found { found.is_empty() }
+  }
+
+  put_back(index, store, examine(index, store, is_forced))
+}
+
+fn examine(index: StoreIndex, store: Path, is_forced: Bool) -> Health {
+  files = drives.open(store, index.map.sizes.size)
+  health = checking.check(index, files)
+  if is_forced { return health }
+
+  found = suspects.find(index, store, files, health.drives)
+  if not found.is_empty() { fail Refused { suspects: found } }
+  health
+}
+
+fn put_back(index: StoreIndex, store: Path, before: Health) -> Repaired {
   var problems: List<Text?> = List.filled(before.drives.size, none)
 
   // A run that was killed may have made a drive whole, and not synced it.
@@ -44,7 +66,7 @@ pub fn repair(index: StoreIndex, store: Path) -> Repaired {
     _ = file.sync() catch e { note(edit problems[drive], "{e}") }
   }
 
-  var health = checking.check(index, store)
+  var health = checking.check(index, drives.open(store, targets.size))
   for drive, condition in before.drives {
     // What wasn't synced may read back well, though it never reached the disk.
     if condition.is_whole or not health.drives[drive].is_whole { continue }

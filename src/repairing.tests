@@ -53,7 +53,7 @@ test "whatever the harm, it loses nothing, leaves nothing to do and reports as c
     for drive in 0..3 { harm(drive, each(0..harms)) }
     (harmed, given) = (drive_files(), restorable())
 
-    result = run_command("repair st")
+    result = run_command("repair st --force")
     (mended, still_given) = (drive_files(), restorable())
     expect given.all(name => still_given.has(name))
     expect mended.map(file => file?.size) == whole.map(file => file?.size)
@@ -72,7 +72,7 @@ test "whatever the harm, it loses nothing, leaves nothing to do and reports as c
     expect result.stdout.starts_with(drive_lines(conditions))
     checked = CommandResult { ..result, stdout: result.stdout.replace("repaired", "ok") }
     expect run_command("check st") == checked
-    expect run_command("repair st") == checked and drive_files() == mended
+    expect run_command("repair st --force") == checked and drive_files() == mended
   })
 }
 
@@ -103,7 +103,7 @@ test "whatever fails, it loses no release, and another run finishes the work" wi
     harm(2, 6)
     given = restorable()
 
-    result = simulate(() => run_command("repair st"))
+    result = simulate(() => run_command("repair st --force"))
     still_given = restorable()
     expect given.all(name => still_given.has(name))
     if result.stdout.contains("drive 1: repaired") {
@@ -111,7 +111,7 @@ test "whatever fails, it loses no release, and another run finishes the work" wi
       expect drive_files()[1] == whole[1]
     }
 
-    expect run_command("repair st").stdout.contains("surviving releases: {given.size} of")
+    expect run_command("repair st --force").stdout.contains("surviving releases: {given.size} of")
     expect drive_files()[1] == whole[1]
     expect read_file_bytes("st/0/data")?.starts_with("core library, v1\n") == true
   })
@@ -119,7 +119,7 @@ test "whatever fails, it loses no release, and another run finishes the work" wi
 
 test "another repair or a restore may run at any point in it" with scenarios {
   set_time_limit(120s)
-  command = each("repair st", "restore st core-1")
+  command = each("repair st --force", "restore st core-1")
   with_store(() => {
     whole = stored_files()
     for operation in 1..300 {
@@ -128,7 +128,7 @@ test "another repair or a restore may run at any point in it" with scenarios {
       (first, second) = sim.pause_at_file_operation(
         operation,
         1m,
-        () => run_command("repair st"),
+        () => run_command("repair st --force"),
         _ => run_command(command),
       )
 
@@ -147,7 +147,7 @@ test "a drive that can't be written to doesn't stop the others" with scenarios {
     remove_file("st/1/data")
     write_file("st/1/data/other", "")
     harm(2, 3)
-    result = run_command("repair st")
+    result = run_command("repair st --force")
     expect result.stdout.starts_with(drive_lines(["repaired", "missing", "repaired"]))
     expect result.exit_code == 4 and result.stderr.starts_with("chunkguard: can't repair drive 1: ")
   })
@@ -180,6 +180,26 @@ test "with an old backup of the index, it refuses to touch the healthy drives" w
     result = run_command("repair st")
     expect stored_files() == before
     expect result == refusal_of([0, 1, 2])
+  })
+}
+
+test "a drive is suspect once just over half of its non-zero bytes are astray" with scenarios {
+  with_store(() => {
+    write_file("st/1/data", "a web framework\n" + "#".repeat(17))
+    expect run_command("repair st") == refusal_of([1])
+    write_file("st/1/data", "a web framework\n" + "#".repeat(16))
+    expect run_command("repair st").stdout.starts_with(drive_lines(["ok", "damaged", "ok"]))
+  })
+}
+
+test "a file that's too long is suspect, whichever call to the disk fails" with scenarios {
+  with_store(() => {
+    harm(0, 4)
+    harm(1, 3)
+    before = stored_files()
+    call = each(0..40)
+    main_host().edit_disk(disk => disk.failing_calls = [call])
+    expect run_command("repair st").exit_code == 2 and stored_files() == before
   })
 }
 
