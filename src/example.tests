@@ -46,10 +46,10 @@ pub fn drive_files() -> List<List<u8>?> {
 }
 
 // Every file in the store.
-pub fn stored_files() -> List<(Text, List<u8>)> {
+pub fn stored_files(store: Str = "st") -> List<(Text, List<u8>)> {
   all = scenarios.main_host().edit_disk(disk => disk.files.entry_list())
   all
-    .filter(file => file.key.starts_with("st/"))
+    .filter(file => file.key.starts_with("{store}/"))
     .map(file => (copy file.key, copy file.value))
     .sorted_by(file => file.0[..])
 }
