@@ -24,6 +24,7 @@ None.
 14. Without `--protect`, every plan and report is what it was before that option, byte for byte. So
     is a plan with it, if the plan without it already protects the named releases.
 15. Unless I force it, `repair` changes nothing in a store that has a suspect drive.
+16. No run writes to, cuts or removes the files of a store that has taken its own store's place.
 
 ## Other rules
 - Chunks are 2 to 64 KiB, and about 9 KiB on average. A release's last chunk may be smaller.
@@ -90,6 +91,9 @@ None.
 - In judging whether a drive is suspect, a chunk or block with a read error counts as unreadable as a
   whole. The part of one that's left where a file was cut short counts as read, and not intact.
 - `repair` leaves a lost chunk's bytes as they are, so a drive can still be suspect after `--force`.
+- `repair` gives up, with no report and exit code 2, if it finds that the index has been moved,
+  replaced or modified, or that a drive to mend has another file than the one that it checked.
+  `--force` doesn't skip that. What it has put back by then stays.
 - `repair` gives each drive's file its right length, even if some of its chunks are lost.
 - If `repair` can't write to a drive, it says why on standard error, and goes on with the others.
   That drive isn't `repaired`. Nor will it write to a file that's also another drive or the index.

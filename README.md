@@ -101,11 +101,18 @@ them, changes nothing and exits with 2. Check the index and the mounts, and if t
 and `repair` then writes over healthy data. So see that the index is the store's own, and that each
 disk is mounted in its own place, even if it doesn't refuse.
 
+**If another store takes STORE's place during a run,** by a rename, a switched link or being stored
+afresh, its files are left alone.
+- `repair` finishes the store that it began with, or gives up with 2. It looks at the index just
+  before and after it opens a drive, so an instant remains. A switch just then can leave an empty
+  folder or file where the newer store had none, and a switch there and back isn't noticed. Nor is a
+  store that's copied over the old one's own files, as by `cp`, while they're being mended.
+
 | Exit code | Meaning |
 |-|-|
 | 0 | It worked. A report from `survivors` may still have broken releases. |
 | 1 | A mistake in the CSV file, a damaged plan or index, or a release that isn't as planned. |
-| 2 | A wrong argument, a file that can't be read or saved, a release that can't be protected, a store that already exists, or a suspect drive. |
+| 2 | A wrong argument, a file that can't be read or saved, a release that can't be protected, a store that already exists or was replaced during the run, or a suspect drive. |
 | 3 | The output couldn't be written. |
 | 4 | The release to restore is broken, or `check` or `repair` ended with a drive that isn't whole. |
 

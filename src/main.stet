@@ -5,6 +5,7 @@ import system
 import ./budget { Budget }
 import ./checking { Health }
 import ./drives
+import ./held_store { HeldStore, Replaced }
 import ./layout { DriveCount }
 import ./manifest
 import ./plan { Plan, Unprotectable }
@@ -186,10 +187,11 @@ fn store_releases(plan: cli.File, folder: Path, store: Path) {
   }
 }
 
-fn read_index(store: Path) -> StoreIndex {
-  path = drives.index_of(store)
-  StoreIndex.decode(io.read(path)) catch store_index.Damaged {} {
-    fail Failure.bad_content("{path}: the index is damaged")
+fn read_index(store: Path) -> StoreIndex { decode_index(store, io.read(drives.index_of(store))) }
+
+fn decode_index(store: Path, take content: List<u8>) -> StoreIndex {
+  StoreIndex.decode(content) catch store_index.Damaged {} {
+    fail Failure.bad_content("{drives.index_of(store)}: the index is damaged")
   }
 }
 
@@ -216,8 +218,9 @@ fn check_store(store: Path) -> u8 {
 }
 
 // Returns the exit code.
-fn repair_store(store: Path, is_forced: Bool) -> u8 {
-  index = read_index(store)
+fn repair_store(path: Path, is_forced: Bool) -> u8 {
+  store = HeldStore.open(path)
+  index = decode_index(path, store.read_index())
   repaired = repairing.repair(index, store, is_forced) catch repairing.Refused { suspects } {
     named = suspects.map(drive => "drive {drive}").join(", ")
     fail Failure.bad_argument(
@@ -285,6 +288,8 @@ fn main() -> u8 {
       Failure(:bad_argument(message)) => report_error(2, message)
       Failure(:lost_output(message)) => report_error(3, message)
       Failure(:broken(message)) => report_error(4, message)
+      Replaced(_) =>
+        report_error(2, "the store was moved or replaced meanwhile, so this run gave up")
       io.Error(reason) => report_error(2, "{reason}")
     }
   }

@@ -6,7 +6,8 @@ import cores
 import io
 import ./checking { Condition, Health }
 import ./drive_map { Band, Cell }
-import ./drives { Reader, file_of, folder_of, index_of }
+import ./drives { Reader, file_of, index_of }
+import ./held_store { HeldStore, Replaced }
 import ./store_index { StoreIndex }
 import ./suspects
 
@@ -15,43 +16,50 @@ pub data Repaired { health: Health, problems: List<Text?> }
 
 pub data Refused { suspects: List<Size> }
 
-pub fn repair(index: StoreIndex, store: Path, is_forced: Bool) -> Repaired {
+pub fn repair(index: StoreIndex, store: HeldStore, is_forced: Bool) -> Repaired {
   // Unless it's forced, it only reads until it has found that no drive is suspect.
   claim never uses files except [files.read, put_back]
-  claim before put_back(_, _, _) {
+  claim before put_back(_, _, _, _) {
     is_forced or any suspects.find(_, _, _, _) returned found { found.is_empty() }
   }
 
-  put_back(index, store, examine(index, store, is_forced))
+  files = store.open_drives(index.map.sizes.size)
+  before = checking.check(index, files)
+  if not is_forced {
+    found = suspects.find(index, store.path, files, before.drives)
+    store.fail_if_replaced()
+    if not found.is_empty() { fail Refused { suspects: found } }
+  }
+
+  put_back(index, store, files, before)
 }
 
-fn examine(index: StoreIndex, store: Path, is_forced: Bool) -> Health {
-  files = drives.open(store, index.map.sizes.size)
-  health = checking.check(index, files)
-  if is_forced { return health }
-
-  found = suspects.find(index, store, files, health.drives)
-  if not found.is_empty() { fail Refused { suspects: found } }
-  health
-}
-
-fn put_back(index: StoreIndex, store: Path, before: Health) -> Repaired {
+fn put_back(
+  index: StoreIndex,
+  store: HeldStore,
+  take checked: List<io.File?>,
+  before: Health,
+) -> Repaired {
   var problems: List<Text?> = List.filled(before.drives.size, none)
 
   // A run that was killed may have made a drive whole, and not synced it.
   for drive, condition in before.drives {
     if not condition.is_whole { continue }
-    _ = io.sync(file_of(store, drive)) catch e { note(edit problems[drive], "{e}") }
+    _ = io.sync(file_of(store.path, drive)) catch e { note(edit problems[drive], "{e}") }
   }
 
   if before.is_whole() { return Repaired { health: before, problems } }
 
   var targets = List<io.File?>()
-  for drive, condition in before.drives {
-    targets.push(if condition.is_whole { none } else { open(store, drive, edit problems[drive]) })
+  for drive, file in take checked {
+    is_whole = before.drives[drive].is_whole
+    targets.push(
+      if is_whole { none } else { open(index, store, drive, file, edit problems[drive]) }
+    )
   }
 
-  drop_shared(store, edit targets, edit problems)
+  drop_shared(store.path, edit targets, edit problems)
+  store.fail_if_replaced()
   for drive, target in targets {
     file = target else continue
     _ = set_size(file, index.map.sizes[drive]) catch e { note(edit problems[drive], "{e}") }
@@ -66,7 +74,7 @@ fn put_back(index: StoreIndex, store: Path, before: Health) -> Repaired {
     _ = file.sync() catch e { note(edit problems[drive], "{e}") }
   }
 
-  var health = checking.check(index, drives.open(store, targets.size))
+  var health = checking.check(index, store.open_drives(targets.size))
   for drive, condition in before.drives {
     // What wasn't synced may read back well, though it never reached the disk.
     if condition.is_whole or not health.drives[drive].is_whole { continue }
@@ -80,11 +88,25 @@ fn note(edit first: Text?, problem: Str) {
   if first is none { first = problem }
 }
 
-fn open(store: Path, drive: Size, edit problem: Text?) -> io.File? {
+// It has to be the file that was checked. If there was none, another repair may have made one
+// since, but a suspect one is from elsewhere.
+fn open(
+  index: StoreIndex,
+  store: HeldStore,
+  drive: Size,
+  checked: read io.File?,
+  edit problem: Text?,
+) -> io.File? {
   {
-    io.make_folders(folder_of(store, drive))
-    some(io.open_to_write(file_of(store, drive)))
-  } catch e {
+    file = store.open_to_write(drive)
+    is_own = match checked {
+      some(earlier) => file.stat().is_same_file(earlier.stat())
+      none => not suspects.is_suspect(index, drive, file)
+    }
+
+    if not is_own { fail Replaced {} }
+    some(file)
+  } catch io.Error(e) {
     note(edit problem, "{e}")
     none
   }
@@ -112,8 +134,13 @@ fn set_size(file: io.File, size: Size) {
 }
 
 // Returns the first write that failed on each drive in each band.
-fn mend(index: StoreIndex, store: Path, targets: [io.File?], bands: [Band]) -> List<(u8, Text)> {
-  sources = drives.open(store, targets.size)
+fn mend(
+  index: StoreIndex,
+  store: HeldStore,
+  targets: [io.File?],
+  bands: [Band],
+) -> List<(u8, Text)> {
+  sources = store.open_drives(targets.size)
   cores.map(bands, band => mend_band(index, sources, targets, band)).flatten()
 }
 

@@ -141,6 +141,29 @@ test "another repair or a restore may run at any point in it" with scenarios {
   })
 }
 
+test "two repairs at once may both make a missing drive" with scenarios {
+  set_time_limit(120s)
+  with_store(() => {
+    harm(1, 1)
+    (alone, mended) = (run_command("repair st"), stored_files())
+    for operation in 1..300 {
+      harm(1, 1)
+      (first, second) = sim.pause_at_file_operation(
+        operation,
+        1m,
+        () => run_command("repair st"),
+        _ => run_command("repair st"),
+      )
+
+      expect first == alone and stored_files() == mended
+      other = second else return
+      expect other == alone
+    }
+
+    panic("it has more operations than that")
+  })
+}
+
 test "a drive that can't be written to doesn't stop the others" with scenarios {
   with_store(() => {
     harm(0, 3)

@@ -48,9 +48,10 @@ fn replace_store(way: Way) -> Str {
       file_details.make_symlink("next", "st")
     })
     :folder_removed => on_disk(() => io.remove_tree("st"))
-    :files_removed => for name in ["index", "0/data", "1/data", "2/data"] {
-      scenarios.remove_file("st/{name}")
-    }
+    :files_removed => on_disk(() => {
+      io.remove("st/index")
+      for drive in 0..3 { io.remove("st/{drive}/data") }
+    })
   }
 
   store_newer("st")

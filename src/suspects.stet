@@ -28,7 +28,7 @@ pub fn find(
   })
 }
 
-fn is_suspect(index: StoreIndex, drive: Size, file: io.File) -> Bool {
+pub fn is_suspect(index: StoreIndex, drive: Size, file: io.File) -> Bool {
   size = file.size() catch _ { index.map.sizes[drive] }
   if size > index.map.sizes[drive] { return true }
 
