@@ -135,3 +135,16 @@ test "nor does it touch a drive that's replaced under the same index" with scena
     if replaced is not none { expect read_file_bytes("st/0/data") == newer }
   })
 }
+
+test "a store that fails leaves alone the one that has been made in its folder" with scenarios {
+  with_plan(() => {
+    (result, placed) = sim.pause_at_file_operation(
+      40,
+      1m,
+      () => run_command(store_command),
+      _ => { stored_files(replace_store(:folder_removed)) },
+    )
+
+    expect result.exit_code == 2 and placed == stored_files()
+  })
+}
