@@ -2,7 +2,7 @@
 import file_details
 import io
 import sim
-import server/scenarios { CommandResult, main_host, read_file_bytes, run_command }
+import server/scenarios { CommandResult, main_host, read_file_bytes, run_command, write_file }
 import ./example { drive_lines, harm, store_command, stored_files, with_plan, with_store }
 
 // It has the same releases as the example, in longer files.
@@ -17,20 +17,20 @@ fn on_disk(change: fn() fails io.Error) {
 
 fn rename(from: Path, to: Path) { on_disk(() => io.rename(from, to)) }
 
+// Makes the change just before this file operation of the command's, if it has that many.
+fn interrupt<T>(command: Str, operation: Int, change: concurrent fn() -> T) -> (CommandResult, T?) {
+  sim.pause_at_file_operation(operation, 1m, () => run_command(command), _ => change())
+}
+
 test "repair leaves alone a store that's renamed into place" with scenarios {
   with_store(() => {
     harm(0, 1)
     store_newer("next")
-    (_, placed) = sim.pause_at_file_operation(
-      each(1..=30),
-      1m,
-      () => run_command("repair st"),
-      _ => {
-        rename("st", "old")
-        rename("next", "st")
-        stored_files()
-      },
-    )
+    (_, placed) = interrupt("repair st", each(1..=30), () => {
+      rename("st", "old")
+      rename("next", "st")
+      stored_files()
+    })
 
     expect placed == stored_files()
   })
@@ -58,60 +58,60 @@ fn replace_store(way: Way) -> Str {
   if way is :link_switched { "next" } else { "st" }
 }
 
-// Replaces the store before each of the command's file operations in turn, in every way.
-fn check_newer_is_untouched(command: Str, prepare: fn(), judge: fn(CommandResult)) {
-  way = each(Way.all)
+// Replaces the store before each of the command's file operations in turn, and expects the newer
+// one to stay as it is. Without its index, that one is still being stored.
+fn run_while_replaced(command: Str, way: Way, has_index: Bool = true) -> List<CommandResult> {
+  var results = List<CommandResult>()
   for operation in 1..300 {
-    on_disk(() => {
-      for name in ["st", "old", "next"] { io.remove_tree("./{name}") }
-      io.make_folders("st")
+    start_afresh(way, is_stored: command.starts_with("repair"))
+    (result, replaced) = interrupt(command, operation, () => {
+      folder = replace_store(way)
+      if not has_index { on_disk(() => io.remove("st/index")) }
+      (copy folder, stored_files(folder))
     })
 
-    prepare()
-    if way is :link_switched {
-      rename("st", "old")
-      on_disk(() => file_details.make_symlink("old", "st"))
-    }
-
-    (result, replaced) = sim.pause_at_file_operation(
-      operation,
-      1m,
-      () => run_command(command),
-      _ => {
-        folder = replace_store(way)
-        (copy folder, stored_files(folder))
-      },
-    )
-
-    (folder, placed) = replaced else return
-    expect placed.size >= 4 and stored_files(folder) == placed
-    judge(result)
+    (folder, placed) = replaced else return results
+    expect placed.size >= 3 and stored_files(folder) == placed.filter(file => not is_draft(file.0))
+    results.push(result)
   }
 
   panic("it has more operations than that")
 }
 
+// The interrupted run's own draft may still be in the folder.
+fn is_draft(path: Str) -> Bool { path.contains("/.index.draft") }
+
+fn start_afresh(way: Way, is_stored: Bool) {
+  on_disk(() => {
+    for name in ["st", "old", "next"] { io.remove_tree("./{name}") }
+    io.make_folders("st")
+  })
+
+  if is_stored {
+    expect run_command(store_command).exit_code == 0
+    harm(0, 4)
+    harm(1, 1)
+  }
+
+  if way is :link_switched {
+    rename("st", "old")
+    on_disk(() => file_details.make_symlink("old", "st"))
+  }
+}
+
 test "whenever and however its store is replaced, repair leaves the newer one alone"
     with scenarios {
   set_time_limit(120s)
-  command = each("repair st", "repair st --force")
-  with_plan(
-    () => check_newer_is_untouched(
-      command,
-      () => {
-        expect run_command(store_command).exit_code == 0
-        harm(0, 4)
-        harm(1, 1)
-      },
-      result => {
-        // It may have begun with the newer store, or have finished the older one.
-        expect (result.exit_code == 2 and result.stdout == "")
-          or (result.exit_code == 0 and result.stdout.starts_with(drive_lines(["ok", "ok", "ok"])))
-          or (result.exit_code == 4
-            and result.stdout.starts_with(drive_lines(["damaged", "damaged", "ok"])))
-      },
-    )
-  )
+  with_plan(() => {
+    for result in run_while_replaced(each("repair st", "repair st --force"), each(Way.all)) {
+      // It may have begun with the newer store, or have finished the older one.
+      expect match result.exit_code {
+        0 => result.stdout.starts_with(drive_lines(["ok", "ok", "ok"]))
+        4 => result.stdout.starts_with(drive_lines(["damaged", "damaged", "ok"]))
+        else => result.exit_code == 2 and result.stdout == ""
+      }
+    }
+  })
 }
 
 test "nor does it touch a drive that's replaced under the same index" with scenarios {
@@ -121,15 +121,10 @@ test "nor does it touch a drive that's replaced under the same index" with scena
     store_newer("next")
     newer = read_file_bytes("next/0/data")
     operation = each(1..=100)
-    (_, replaced) = sim.pause_at_file_operation(
-      operation,
-      1m,
-      () => run_command("repair st"),
-      _ => {
-        rename("st/0", "old")
-        rename("next/0", "st/0")
-      },
-    )
+    (_, replaced) = interrupt("repair st", operation, () => {
+      rename("st/0", "old")
+      rename("next/0", "st/0")
+    })
 
     if operation == 100 { expect replaced is none }
     if replaced is not none { expect read_file_bytes("st/0/data") == newer }
@@ -138,13 +133,27 @@ test "nor does it touch a drive that's replaced under the same index" with scena
 
 test "a store that fails leaves alone the one that has been made in its folder" with scenarios {
   with_plan(() => {
-    (result, placed) = sim.pause_at_file_operation(
-      40,
-      1m,
-      () => run_command(store_command),
-      _ => { stored_files(replace_store(:folder_removed)) },
-    )
-
+    (result, placed) =
+      interrupt(store_command, 40, () => stored_files(replace_store(:folder_removed)))
     expect result.exit_code == 2 and placed == stored_files()
+  })
+}
+
+test "whenever and however its store is replaced, store leaves the newer one alone" with scenarios {
+  set_time_limit(120s)
+  with_plan(() => {
+    results = run_while_replaced(store_command, each(Way.all), has_index: each(true, false))
+    expect results.all(result => result.exit_code == 2 and result.stdout == "")
+  })
+}
+
+// No call removes a file only if it's still the same one. So if just the files are exchanged, in
+// the instant after it has looked at one, no program could tell. README.md says so.
+test "so it does while it's cleaning up after another failure" with scenarios {
+  set_time_limit(120s)
+  with_plan(() => {
+    write_file("other/core-1", "not as planned")
+    way = each(Way.renamed, Way.link_switched, Way.folder_removed)
+    expect run_while_replaced("store p other -o st", way).last()?.exit_code == 1
   })
 }
