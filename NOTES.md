@@ -76,7 +76,9 @@ None.
   from the file, and refuses a release that has a chunk too many or too few.
 - A failed `store` removes its files, even if all that failed was printing its two lines, but leaves
   the folders. A killed one leaves the drives' files, which have to be removed before another try.
+  It may also leave a file `.index.draft.*`, which no later run minds or removes.
   A closed pipe ends it with 141 once the store is complete, and that store stays.
+- `store` fails with 2 if its files are moved or replaced before it ends. It leaves any that were moved.
 - Damage is found a chunk at a time, and in parity and padding 8 KiB at a time. Each of those is
   used, and put back, whole or not at all.
 - A drive whose `data` isn't a regular file is `missing`. Running out of file handles says nothing

@@ -107,6 +107,9 @@ afresh, its files are left alone.
   before and after it opens a drive, so an instant remains. A switch just then can leave an empty
   folder or file where the newer store had none, and a switch there and back isn't noticed. Nor is a
   store that's copied over the old one's own files, as by `cp`, while they're being mended.
+- `store` fails with 2, and removes only the files that it made. It makes sure of each just before it
+  removes it, so here too an instant remains. If a file is removed just then, and another is given
+  its name in the very same folder, that one goes.
 
 | Exit code | Meaning |
 |-|-|

@@ -56,8 +56,8 @@ test "whatever fails, an index means a whole store, and a failed run leaves no f
       expect whole.all(file => stored_files().has(file))
     }
 
-    // A disk that goes on failing may not let a file be removed.
-    if result.exit_code is not 0 | 137 and not result.stderr.contains("couldn't remove") {
+    // SIGKILL and SIGTERM end it at once, and a disk that goes on failing may not let a file go.
+    if result.exit_code is not 0 | 137 | 143 and not result.stderr.contains("couldn't remove") {
       expect stored_files().is_empty()
     }
   })

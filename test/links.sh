@@ -62,7 +62,16 @@ exits 4 repair st
 [ "$(grep -c '^drive [12]: missing$' out)" = 2 ]
 [ "$(cat outside/data)" = untouched ]
 
-echo "It can write to every drive that a store may have."
+echo "A drive's folder may be a link within STORE, and a failed store cleans up through it."
+mkdir -p linked/disk
+ln -s disk linked/1
+exits 2 store plan outside -o linked
+[ -z "$(find linked -type f)" ]
+exits 0 store plan in -o linked
+rm linked/disk/data
+exits 0 repair linked
+
+echo "Repair can write to every drive that a store may have."
 echo small > in/a
 exits 0 plan in --downloads downloads.csv --drives 256 --budget 1MB -o plan
 exits 0 store plan in -o wide
