@@ -448,3 +448,26 @@ test "an empty release needs neither a budget nor a second drive" with scenarios
     expect usual.exit_code == 0 and plan_with("{options} --protect empty-0") == usual
   })
 }
+
+// Each release is one chunk. On five drives, no single class of them all takes under 88 bytes.
+fn with_ten_releases(scene: fn()) {
+  sizes = [5, 7, 5, 2, 14, 5, 3, 17, 20, 19]
+  downloads = [900_000, 400_000, 400_000, 200_000, 100_000, 70_000, 7000, 2000, 100, 1]
+  with_tool(() => {
+    var listing = "release,downloads\n"
+    for at, letter in "abcdefghij".char_list() {
+      write_file("in/{letter}", "{letter}".repeat(sizes[at]))
+      listing.add("{letter},{downloads[at]}\n")
+    }
+
+    write_file("d.csv", listing)
+    scene()
+  })
+}
+
+test "a budget is enough even if only several classes fit in it" with scenarios {
+  with_ten_releases(() => {
+    expect plan_with("--drives 5 --protect j --budget {each(38, 40, 63, 86, 88)}").exit_code == 0
+    expect plan_with("--drives 5 --protect j --budget 37") == refusal(2, too_small(38))
+  })
+}
