@@ -108,6 +108,23 @@ pub fn cheapest_class(demands: [Demand], drives: DriveCount, required: Size) -> 
   least
 }
 
+// Returns the overhead and the risk of every choice of classes that protects the required chunks.
+pub fn every_choice(demands: [Demand], drives: DriveCount, required: Size) -> List<(Int, F64)> {
+  bars = ranks(demands)
+  var found = List<(Int, F64)>()
+
+  // A choice has the rank of the last chunk that reaches each strength from 1 up.
+  var waiting: List<List<Int>> = List.filled_by(bars.size + 1 - required, at => [required - 1 + at])
+  while waiting.pop() is some(choice) {
+    placements = place(demands, drives, Policy { floor: 0, bars: choice.map(rank => bars[rank]) })
+    found.push((overhead(placements, drives), risk(placements)))
+    if choice.size == drives - 1 { continue }
+    for rank in 0..=choice[choice.size - 1] { waiting.push(choice + [rank]) }
+  }
+
+  found
+}
+
 pub fn risk(placements: [Placement]) -> F64 {
   var stakes = [0.0; 256], total = 0.0
   for chunk in placements { stakes[chunk.strength] += stake(chunk.weight) }

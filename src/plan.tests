@@ -1,7 +1,9 @@
 import random
 import ./erasure
-import ./plain
-import ./samples { ChunkName, Sample, catalog_of, names_in, piece_named, placements_of }
+import ./plain { Demand }
+import ./samples {
+  ChunkName, Sample, catalog_of, catalog_with, names_in, piece_named, placements_of,
+}
 
 type SmallBudget = Int where 0 <= it <= 400
 
@@ -161,4 +163,48 @@ test "protected releases come back from real parity, with this budget or the one
     survives = plan.survivors(List.filled_by(drives, drive => drive == lost))
     expect releases.all(release => survives[release])
   }
+}
+
+fn budget_asked(take plan: Plan, release: Size) -> Size? {
+  _ = plan.protecting([release]) catch Unprotectable(:over_budget(enough)) { return enough }
+  none
+}
+
+// The quick search's plan stands if it protects the release. Otherwise the safest that fits does,
+// to within rounding.
+fn check_protection(demands: [Demand], drives: DriveCount, release: Size) {
+  catalog = catalog_with(demands)
+  is_needed = catalog.chunks_in([release])
+  last =
+    plain.ranks(demands).find_last_where(bar => is_needed[bar.position]) else panic("it has one")
+  choices = plain.every_choice(demands, drives, last + 1)
+  budgets = Set.of(choices.map(choice => Size(choice.0))).keys().sorted()
+
+  for budget in [0, budgets[0] - 1] {
+    expect budget_asked(Plan.new(catalog, drives, budget), release) == budgets[0]
+  }
+
+  for budget in budgets.first_items(5) {
+    plan = Plan.new(catalog, drives, budget).protecting([release])
+    quick = [0, last + 1]
+      .map(required => plain.choose_policy(demands, drives, budget, required))
+      .filter(policy => plain.protects(policy, demands, last + 1))
+    if quick.first() is some(policy) {
+      expect plan.policy == policy
+    } else {
+      risk = plain.risk(placements_of(plan))
+      expect choices.all(((overhead, other)) => overhead > budget or risk <= other * (1.0 + 1e-12))
+    }
+  }
+}
+
+test "with few chunks, a release is protected just when some choice of classes fits" {
+  set_time_limit(120s)
+  var rng = random.new(each(0..150))
+  demands = List.filled_by(rng.between(4, 11), _ => {
+    weight = rng.between(0, 12)
+    Demand { size: rng.between(1, if weight > 6 { 8 } else { 22 }), weight }
+  })
+
+  check_protection(demands, rng.between(3, 6), rng.below(catalog_with(demands).downloads.size))
 }
