@@ -45,8 +45,8 @@ None.
   others with the same downloads in the CSV file.
 - Rule 2 holds with `--protect` too, so protecting a release protects every chunk that's heavier
   than its lightest. That can take strength from the heaviest chunks.
-- When `--protect` doesn't fit, the budget that `plan` gives is the least that any single class with
-  all those chunks takes. Now and then, several classes happen to need a little less padding.
+- With up to 20 distinct chunks, every choice of classes is only tried if the quick search finds none
+  that protects the named releases. `plan` then saves the one that fits with the least risk.
 - `--protect` takes a name exactly as the CSV file spells it. The first that isn't listed is refused
   before any release is read.
 - Each chunk lies whole on one drive, so every protected class has some padding. A class with fewer

@@ -49,6 +49,12 @@ fit, `plan` saves nothing, and gives a budget that would.
         --drives 8 --budget 5% --protect package29-5.0 -o tmp/sample/plan
     chunkguard: the budget is too small to protect those releases and all heavier chunks: 3655878 bytes would do
 
+On a sample of **up to 20 distinct chunks**, it refuses only if no choice of classes fits, and gives
+the least budget that does. On a larger one, it gives the least that any single class with those
+chunks takes. Several classes can need less padding, so there it may refuse a budget that's enough.
+Chunks of equal weight keep the order in which they were first seen, so list the release before
+others with the same downloads, or theirs have to be protected too.
+
 **`survivors`** takes the drives that have failed, numbered from 0. It needs only the plan.
 
     $ tmp/chunkguard survivors tmp/sample/plan 2 | head -6
@@ -239,8 +245,8 @@ the rule for suspect drives catches most other indexes, but not all.
   where padding takes much of the budget, as NOTES.md says.
 - That a protected release can be restored from a store that has lost a drive. Also that `--protect`
   finds a plan whenever a single class of the heaviest chunks, down to the release's lightest, fits
-  the budget, and that a refusal gives the least budget at which one does. With few chunks, several
-  classes can need less than half of that (see REVIEWS.md).
+  the budget, and that a refusal gives the least budget at which one does. For up to 20 chunks, its
+  refusals and budgets are compared with trying every choice of classes, on up to six drives.
 - Which links are followed.
 - Reading the CSV file, the budget's text and a plan in the first format.
 - Printing `plan`'s summary, the list of chunks and the heading of the survival report, and that the

@@ -41,6 +41,13 @@ pub fn refusal(exit_code: u8, message: Str) -> CommandResult {
   CommandResult { exit_code, stderr: "chunkguard: {message}\n" }
 }
 
+// How `repair` refuses a store in which these drives are suspect.
+pub fn suspicion(suspects: [Size]) -> CommandResult {
+  named = suspects.map(drive => "drive {drive}").join(", ")
+  advice = "Check the index and the mounts, or use --force to repair anyway."
+  refusal(2, "the index doesn't match {named}, so nothing was changed. {advice}")
+}
+
 pub fn drive_files() -> List<List<u8>?> {
   List.filled_by(3, drive => read_file_bytes("st/{drive}/data"))
 }

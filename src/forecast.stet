@@ -78,15 +78,30 @@ pub fn Forecast.overhead(self, policy: Policy, drives: DriveCount) -> Int {
   ends = @class_ends(policy)
   var total = 0
   for strength in 1..ends.size - 1 {
-    (first, end) = (ends[strength + 1], ends[strength])
-    bytes = @ranked.bytes_before[end] - @ranked.bytes_before[first]
-    if bytes > 0 {
-      class = Class { first: u32(first), end: u32(end), bytes, shares: drives - strength }
-      total += drives * class.height(@ranks, @sizes, limit: bytes) - bytes
-    }
+    total += @class_overhead(ends[strength + 1], ends[strength], u8(strength), drives)
   }
 
   total
+}
+
+// The same, for one class of the ranks from `first` up to `end`.
+pub fn Forecast.class_overhead(
+  self,
+  first: Size,
+  end: Size,
+  strength: u8,
+  drives: DriveCount,
+) -> Size {
+  bytes = @ranked.bytes_before[end] - @ranked.bytes_before[first]
+  if strength == 0 or bytes <= 0 { return 0 }
+
+  class = Class { first: u32(first), end: u32(end), bytes, shares: drives - strength }
+  drives * class.height(@ranks, @sizes, limit: bytes) - bytes
+}
+
+// It's added up afresh, since a difference of two sums could round light chunks away.
+pub fn Forecast.stake_between(self, first: Size, end: Size) -> F64 {
+  @ranked.positions[first..end].sum(position => ranking.stake(@catalog.weight_at(position)))
 }
 
 // Returns how many of the heaviest chunks are in the largest class of this strength that fits the

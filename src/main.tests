@@ -4,6 +4,7 @@ import server/scenarios {
   CommandResult, check_all_or_nothing, check_concurrent, read_file_bytes, run_command,
   start_command, write_file,
 }
+import ./example { stored_files, suspicion }
 
 // Each of these releases is a single chunk, and the two versions of "app" are the same one.
 fn with_tool(scene: fn()) {
@@ -469,5 +470,73 @@ test "a budget is enough even if only several classes fit in it" with scenarios 
   with_ten_releases(() => {
     expect plan_with("--drives 5 --protect j --budget {each(38, 40, 63, 86, 88)}").exit_code == 0
     expect plan_with("--drives 5 --protect j --budget 37") == refusal(2, too_small(38))
+  })
+}
+
+test "that plan can be stored, and its drives are repaired unless they're suspect" with scenarios {
+  summary = """
+    releases                         10
+    downloads                 2,079,101
+    bytes in releases                97
+    distinct chunks                  10
+    bytes in distinct chunks         97
+    drives                            5
+    budget                           40
+      parity                         34
+      padding                         4
+      unspent                         2
+
+    strength  data+parity  chunks  lightest  heaviest  bytes  parity  padding
+           2          3+2       4   200,000   900,000     19      14        2
+           1          4+1       6         1   100,000     78      20        2
+
+    """
+
+  report = """
+    drive 0: ok
+    drive 1: repaired
+    drive 2: ok
+    drive 3: ok
+    drive 4: ok
+
+    surviving releases: 10 of 10
+    broken downloads: 0 of 2,079,101
+
+    status    downloads  release
+    survives    900,000  a
+    survives    400,000  b
+    survives    400,000  c
+    survives    200,000  d
+    survives    100,000  e
+    survives     70,000  f
+    survives      7,000  g
+    survives      2,000  h
+    survives        100  i
+    survives          1  j
+
+    """
+
+  (one, two) = ("bbbbbbbggghhhhhhhhhhhhhhhhh", "cccccddiiiiiiiiiiiiiiiiiiii")
+  with_ten_releases(() => {
+    expect plan_with("--drives 5 --budget 40 --protect j") == CommandResult { stdout: summary }
+    expect run_command("store p in -o st")
+      == CommandResult { stdout: "releases stored: 10\nbytes on drives: 135\n" }
+
+    write_file("st/1/data", two)
+    write_file("st/2/data", one)
+    swapped = stored_files()
+    expect run_command("repair st") == suspicion([1, 2]) and stored_files() == swapped
+
+    write_file("st/1/data", one + "kkk")
+    write_file("st/2/data", two)
+    lengthened = stored_files()
+    expect run_command("repair st") == suspicion([1]) and stored_files() == lengthened
+    expect run_command("check st")
+      == CommandResult { exit_code: 4, stdout: report.replace("repaired", "damaged") }
+    expect run_command("repair st --force") == CommandResult { stdout: report }
+
+    // Exactly half of its non-zero bytes are in intact chunks.
+    write_file("st/1/data", concat([one[..20], [u8(0); 7]]))
+    expect run_command("repair st") == CommandResult { stdout: report }
   })
 }

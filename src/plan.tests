@@ -200,7 +200,7 @@ fn check_protection(demands: [Demand], drives: DriveCount, release: Size) {
 
 test "with few chunks, a release is protected just when some choice of classes fits" {
   set_time_limit(120s)
-  var rng = random.new(each(0..150))
+  var rng = random.new(each(0..600))
   demands = List.filled_by(rng.between(4, 11), _ => {
     weight = rng.between(0, 12)
     Demand { size: rng.between(1, if weight > 6 { 8 } else { 22 }), weight }

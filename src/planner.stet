@@ -6,6 +6,7 @@ import parallel
 import ./blueprint
 import ./catalog { Catalog }
 import ./forecast { Forecast }
+import ./full_search
 import ./layout { DriveCount, Layout, Policy, extra_space, heavier_is_never_weaker }
 import ./ranking { Ranking }
 
@@ -39,11 +40,14 @@ pub fn choose(
   (no_parity, unprotected)
 }
 
-// Returns a budget with which `choose` protects the required chunks. It's the least that any one
-// class with them takes, and `choose` misses no such class.
+// Returns a budget with which `choose` protects the required chunks. For a few chunks, it's the
+// least there is. Otherwise it's the least that any one class with them takes, and `choose` misses
+// none.
 pub fn budget_for(catalog: Catalog, drives: DriveCount, required: Size) -> Size {
   ranked = Ranking.new(catalog, drives, required)
-  Forecast.new(catalog, ranked).cheapest_class(drives)
+  forecast = Forecast.new(catalog, ranked)
+  if catalog.chunks.size > full_search.max_chunks { return forecast.cheapest_class(drives) }
+  full_search.cheapest(ranked, forecast, drives).overhead
 }
 
 // Each class has its own padding, so a plan with fewer classes can be the better one. This proposes
@@ -69,6 +73,13 @@ fn proposals(catalog: Catalog, drives: DriveCount, budget: Size, required: Size)
   })
 
   for policy in narrower { rated.push((forecast.risk(policy), copy policy)) }
+
+  // Several classes may still fit the required chunks. That's a last resort, since a sample that
+  // has a plan without it has to keep that plan.
+  if catalog.chunks.size <= full_search.max_chunks and rated.all(pair => pair.0 == F64.infinity()) {
+    if full_search.safest(ranked, forecast, drives, budget) is some(policy) { return [policy] }
+  }
+
   rated.sorted_by(pair => pair.0).map(pair => copy pair.1)
 }
 

@@ -15,7 +15,13 @@ fn planned(
 ) -> List<Placement> {
   catalog = catalog_with(demands)
   (policy, placed) = choose(catalog, drives, budget, required)
-  expect policy == plain.choose_policy(demands, drives, budget, required)
+
+  // What the full search adds is compared with every choice of classes in plan.tests.
+  quick = plain.choose_policy(demands, drives, budget, required)
+  is_rescued = demands.size <= 20
+    and not plain.protects(quick, demands, required)
+    and plain.protects(policy, demands, required)
+  expect policy == quick or is_rescued
   placements_in(catalog, placed)
 }
 
@@ -185,7 +191,8 @@ test "the budget for required chunks counts on lighter ones to fill their paddin
 
 fn check_budget_for(demands: [Demand], drives: DriveCount, required: Size) {
   budget = budget_for(catalog_with(demands), drives, required)
-  expect budget == plain.cheapest_class(demands, drives, required)
+  one_class = plain.cheapest_class(demands, drives, required)
+  expect if demands.size <= 20 { budget <= one_class } else { budget == one_class }
   for spare in [0, 1, budget / 10] {
     expect protects(planned(demands, drives, budget + spare, required), demands, required)
   }
@@ -207,4 +214,21 @@ test "that budget or a larger one is enough, and no one class takes less" (
 test "so it is with many chunks, and on many drives" {
   set_time_limit(120s)
   check_budget_for(long_tail(each(0, 1), 300), each(3, 24), each(1, 40, 280))
+}
+
+test "every choice of classes is tried for up to 20 chunks" {
+  set_time_limit(120s)
+  var cheaper = 0
+  for seed in 0..40 {
+    var rng = random.new(seed)
+    demands =
+      List.filled_by(20, at => Demand { size: rng.between(1, 2 + at * at), weight: 20 - at })
+    least =
+      plain.every_choice(demands, 5, 20).map(choice => choice.0).min() else panic("there is one")
+    expect budget_for(catalog_with(demands), 5, 20) == least
+    expect protects(planned(demands, 5, least, 20), demands, 20)
+    cheaper += Int(least < plain.cheapest_class(demands, 5, 20))
+  }
+
+  expect cheaper > 0
 }

@@ -92,6 +92,11 @@ pub fn Ranking.policy_for(self, allowance: Size, top: u8) -> Policy {
     limit = counts[from]
   }
 
+  @policy_of(counts)
+}
+
+// `counts` has, for each strength from 0 up, how many of the heaviest chunks are above it.
+pub fn Ranking.policy_of(self, counts: [Size]) -> Policy {
   Policy {
     floor: u8(counts.count(count => count > 0 and count == @positions.size)),
     bars: counts.filter(count => 0 < count < @positions.size).map(count => @bar_for(count - 1)),

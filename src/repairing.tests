@@ -4,7 +4,7 @@ import server/scenarios {
 }
 import ./example {
   drive_files, drive_lines, harm, harms, refusal, releases, restorable, store_command, stored_files,
-  with_plan, with_store,
+  suspicion, with_plan, with_store,
 }
 
 test "a damaged drive is made whole" with scenarios {
@@ -186,12 +186,6 @@ test "a damaged index is refused, and nothing changes" with scenarios {
   })
 }
 
-fn refusal_of(suspects: [Size]) -> CommandResult {
-  named = suspects.map(drive => "drive {drive}").join(", ")
-  advice = "Check the index and the mounts, or use --force to repair anyway."
-  refusal(2, "the index doesn't match {named}, so nothing was changed. {advice}")
-}
-
 test "with an old backup of the index, it refuses to touch the healthy drives" with scenarios {
   with_store(() => {
     write_file("d.csv", "release,downloads\nweb-2,1\n")
@@ -202,14 +196,14 @@ test "with an old backup of the index, it refuses to touch the healthy drives" w
     before = stored_files()
     result = run_command("repair st")
     expect stored_files() == before
-    expect result == refusal_of([0, 1, 2])
+    expect result == suspicion([0, 1, 2])
   })
 }
 
 test "a drive is suspect once just over half of its non-zero bytes are astray" with scenarios {
   with_store(() => {
     write_file("st/1/data", "a web framework\n" + "#".repeat(17))
-    expect run_command("repair st") == refusal_of([1])
+    expect run_command("repair st") == suspicion([1])
     write_file("st/1/data", "a web framework\n" + "#".repeat(16))
     expect run_command("repair st").stdout.starts_with(drive_lines(["ok", "damaged", "ok"]))
   })
@@ -280,7 +274,7 @@ test "it refuses just when a drive is suspect, and then changes nothing unless i
     before = stored_files()
     var result = run_command("repair st")
     if not suspects.is_empty() {
-      expect result == refusal_of(suspects) and stored_files() == before
+      expect result == suspicion(suspects) and stored_files() == before
       result = run_command("repair st --force")
     }
 
