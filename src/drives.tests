@@ -15,7 +15,7 @@ with Fs, Disk, FileInfo, FileControl = FakeDisk.new()
 fn cells_of(map: DriveMap) -> List<Cell> { map.cells_in(Band { start: 0, end: 1 << 40 }) }
 
 // Makes up the chunks' bytes, and returns the index and the drives' files.
-fn store_for(take plan: Plan) -> (StoreIndex, List<List<u8>>) {
+pub fn store_for(take plan: Plan) -> (StoreIndex, List<List<u8>>) {
   var rng = random.new(1)
   chunks = plan.catalog.chunks.map(chunk => rng.bytes(chunk.size))
   (files, map) = (plain_files(plan, chunks), DriveMap.of(plan))
@@ -34,7 +34,7 @@ fn store_for(take plan: Plan) -> (StoreIndex, List<List<u8>>) {
   (StoreIndex { contents, map, recipes: [], parity: digests }, files)
 }
 
-fn put_on_disk(files: [List<u8>?]) -> List<io.File?> {
+pub fn put_on_disk(files: [List<u8>?]) -> List<io.File?> {
   for drive, file in files {
     io.make_folders(folder_of("st", drive))
     io.remove(file_of("st", drive))

@@ -2,7 +2,13 @@ import random
 import server/scenarios {
   CommandResult, read_file_bytes, remove_file, run_command, start_command, write_file,
 }
+import system { FakeDisk }
+import ./drives { put_on_disk, store_for }
 import ./example { refusal, releases, store_command, stored_files, with_plan, with_store }
+import ./layout { Policy }
+import ./plain { Demand }
+import ./plan { Plan }
+import ./samples { catalog_with }
 
 test "every release comes back from the store alone" with scenarios {
   with_store(() => {
@@ -73,4 +79,43 @@ test "a release of several batches gives nothing if its last chunk is lost" with
     write_file("st/1/data", held[..held.size - 1])
     expect run_command("restore st large") == broken("large")
   })
+}
+
+// A store of one class, a release that may repeat its chunks, and what that has to come to.
+data Drawn { index: StoreIndex, files: List<List<u8>?>, recipe: List<u32>, content: List<u8> }
+
+// No more drives are missing or overwritten than the class can bear.
+fn draw_store(seed: Int) -> Drawn {
+  var rng = random.new(seed)
+  drive_count = rng.between(2, 40)
+  strength = rng.between(1, drive_count / 2)
+  demands = List.filled_by(120, _ => Demand { size: rng.between(20, 60), weight: 1 })
+  plan = Plan.restore(catalog_with(demands), drive_count, 1 << 40, Policy { floor: u8(strength) })
+  (index, whole) = store_for(plan else panic("it fits"))
+
+  var files = whole.map(file => some(copy file))
+  for _ in 0..strength {
+    drive = rng.below(drive_count)
+    files[drive] = if rng.below(2) == 0 { none } else { rng.bytes(whole[drive].size) }
+  }
+
+  variety = rng.between(1, demands.size)
+  recipe = List.filled_by(rng.between(1, 2 * batch_size), _ => u32(rng.below(variety)))
+  cells = recipe.map(position => index.map.chunk(position))
+  content = cells.flat_map(cell => whole[cell.drive][cell.offset..cell.end()])
+  Drawn { index, files, recipe, content }
+}
+
+fn bytes_read() -> Int {
+  Disk.read_at.calls.sum(call => if call.result is :ok(count) { count } else { 0 })
+}
+
+test "whatever is lost or repeated, it reads no more than the store twice and the release once"
+    with Fs, Disk, FileInfo, FileControl = FakeDisk.new() {
+  set_time_limit(120s)
+  Drawn { index, files, recipe, content } = draw_store(each(0..40))
+  var given = List<u8>()
+  _ = restore(index, put_on_disk(files), recipe, chunk => given.extend(chunk))
+  expect given == content
+  expect 0 < bytes_read() <= 2 * index.map.sizes.sum() + content.size
 }
