@@ -83,7 +83,7 @@ None.
   used, and put back, whole or not at all.
 - A drive whose `data` isn't a regular file is `missing`. Running out of file handles says nothing
   about a drive, so it exits with 2. So does an index that's missing.
-- `restore` reads a large release twice, so as to know that it's whole before writing any. If it
+- `restore` reads a release twice, so as to know that it's whole before writing any. If it
   breaks in between, the output stops short and the exit code is 4.
 - No link out of STORE is followed. A drive whose folder is one is refused by `store`, and is
   `missing` to the others.

@@ -141,8 +141,21 @@ already in the system's cache:
 | `check` | 0.5 s | 50 MB |
 | `repair`, of a missing drive | 1.5 s | 60 MB |
 
-The last five were timed by hand. They hold the index in memory, but only a few megabytes of the
-drives or the releases, so an 8 GB release takes under 200 MB.
+The last five were timed by hand. They hold the index in memory, but only a small part of the
+drives or the releases, so an 8 GB release on 12 drives takes under 200 MB.
+
+With drives missing, `restore` takes about as long as `repair` and then `restore`, or less. On 256
+drives:
+
+| Release | Missing | `restore` | Memory | `repair`, then `restore` |
+|-|-|-|-|-|
+| 1 GiB of zeros | 1 | 0.3 s | 55 MB | 0.6 s |
+| 300 MiB of random bytes | 64 | 1.5 s | 100 MB | 2.6 s |
+| 4 GiB of random bytes | 64 | 27 s | 150 MB | 30 s |
+| The same 300 MiB eight times over | 64 | 7 s | 100 MB | 3.2 s |
+
+The last is slower because it keeps only 32 MiB of rebuilt chunks, the most repeated, and rebuilds
+the others each time that they come.
 
 `plan` is quickest if a package's versions are listed together. With them shuffled, it takes about
 2 s.

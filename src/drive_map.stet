@@ -29,6 +29,11 @@ pub data Cell { drive: u8, strength: u8, offset: Size, size: NarrowSize, holds: 
 
 pub fn Cell.end(self) -> Size { @offset + @size }
 
+// A cell's drive and offset, which no other cell has.
+pub type Place = (u8, Size)
+
+pub fn Cell.place(self) -> Place { (@drive, @offset) }
+
 // Some offsets of all the drives, which is what one core works on at a time.
 pub data Band { start: Size, end: Size }
 

@@ -1,6 +1,6 @@
 // Reads cells from a store's drives, and rebuilds those that are missing or damaged.
 import io
-import ./drive_map { Cell }
+import ./drive_map { Cell, Place }
 import ./parity
 import ./store_index { StoreIndex }
 
@@ -31,12 +31,26 @@ pub type Reader {
   pub readonly index: read StoreIndex,
   files: [io.File?],
   knows_padding: Bool,
-  seen: Map<(u8, Size), List<u8>?>,  // It's by drive and offset, and has none for a damaged cell.
+  seen: Map<Place, List<u8>?>,  // It has none for a damaged cell.
+  known_damage: read Set<Place>? = none,
 }
 
 // With `knows_padding`, padding helps to rebuild other cells even if it's missing or damaged.
 pub fn Reader.new(index: StoreIndex, files: [io.File?], knows_padding: Bool = false) -> Reader {
   Reader { index, files, knows_padding, seen: Map() }
+}
+
+// This one rebuilds from any cell that isn't in `damage`, without checking it, and so reads only
+// the bytes that it needs. What it rebuilds is still checked.
+pub fn Reader.trusting(index: StoreIndex, files: [io.File?], damage: Set<Place>) -> Reader {
+  Reader { index, files, knows_padding: false, seen: Map(), known_damage: damage }
+}
+
+// Returns the damaged cells that it has come across, apart from those on missing drives.
+pub fn Reader.damage_found(self) -> List<Place> {
+  @seen.filter_map((place, content) => {
+    if content is none and @files[place.0] is not none { place } else { none }
+  })
 }
 
 // Returns the cell's bytes, if they're intact or can be rebuilt.
@@ -48,16 +62,20 @@ pub fn Reader.fetch(edit self, cell: Cell) -> List<u8>? {
 
 // Whether the cell's own bytes can be read, and are right.
 pub fn Reader.is_intact(edit self, cell: Cell) -> Bool {
-  key = (cell.drive, cell.offset)
+  key = cell.place()
   if not @seen.has(key) { @seen[key] = @read(cell) }
   @seen.get(key) is some(some(_))
 }
 
 // Each cell is read by itself, so that a bad sector takes no other with it.
-fn Reader.read(self, cell: Cell) -> List<u8>? {
-  file = try @files[cell.drive]
-  content = try (file.read_exact(cell.offset, cell.size) catch _ { none })
+pub fn Reader.read(self, cell: Cell) -> List<u8>? {
+  content = try @read_unchecked(cell.drive, cell.offset, cell.size)
   if @index.is_right(cell, content) { content } else { none }
+}
+
+fn Reader.read_unchecked(self, drive: u8, offset: Size, size: Size) -> List<u8>? {
+  file = try @files[drive]
+  file.read_exact(offset, size) catch _ { none }
 }
 
 // Returns the cell's bytes without reading its own drive.
@@ -78,7 +96,12 @@ pub fn Reader.work_out(edit self, cell: Cell) -> List<u8>? {
     (sources, end) = try @sources_for(cell, start)
     edit stretch = content[start - cell.offset..end - cell.offset]
     for at, factor in parity.factors(sources, cell.drive) {
-      @add_multiple(edit stretch, factor, sources[at], start)
+      if @known_damage is none {
+        @add_multiple(edit stretch, factor, sources[at], start)
+      } else {
+        unchecked = try @read_unchecked(sources[at], start, stretch.size)
+        parity.add_multiple(edit stretch, factor, unchecked)
+      }
     }
 
     start = end
@@ -106,11 +129,18 @@ fn Reader.sources_for(edit self, cell: Cell, start: Size) -> (List<u8>, Size)? {
 fn Reader.known_until(edit self, drive: u8, start: Size, end: Size) -> Size {
   index = @index
   for cell in index.map.overlapping(drive, start, end) {
-    is_known = (@knows_padding and cell.holds is :padding) or @is_intact(cell)
-    if not is_known { return cell.offset }
+    if not @is_known(cell) { return cell.offset }
   }
 
   end
+}
+
+fn Reader.is_known(edit self, cell: Cell) -> Bool {
+  if @known_damage is some(damage) {
+    return @files[cell.drive] is not none and not damage.has(cell.place())
+  }
+
+  (@knows_padding and cell.holds is :padding) or @is_intact(cell)
 }
 
 // Adds a multiple of a drive's bytes from `start` on, which have to be known.

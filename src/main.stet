@@ -17,6 +17,7 @@ import ./roster { Roster, name_on }
 import ./scanning { Scanned }
 import ./store_index { StoreIndex }
 import ./storing
+import ./trial
 
 // Spends a parity budget on the chunks whose loss would break the most downloads.
 type Command =
@@ -203,7 +204,7 @@ fn restore_release(store: Path, name: Str) {
     else fail Failure.bad_argument("the store has no release \"{name}\"")
   files = drives.open(store, index.contents.plan.drives)
   print_with(add => {
-    _ = restoring.restore(index, files, index.recipes[release], add) catch restoring.Broken {} {
+    _ = restoring.restore(index, files, index.recipes[release], add) catch trial.Broken {} {
       fail Failure.broken("\"{name}\" is broken: one of its chunks can't be read or rebuilt")
     }
   })

@@ -1,17 +1,16 @@
 // Puts a release together from its chunks.
 import cores
 import io
-import ./drives { Reader }
 import ./store_index { StoreIndex }
+import ./trial { Broken, Trial }
 
 // This many chunks are in memory at once, which is 32 MiB at most.
 const batch_size = 512
 
-// Rebuilding a chunk reads most of the drives, so the more there are, the fewer chunks a core
-// takes.
-const cells_in_job = 256
+const chunks_in_job = 8
 
-pub data Broken {}
+// Up to this many bytes of lost chunks are rebuilt only once. Any others are rebuilt again.
+const usual_room = 32 * 1024 * 1024
 
 // Whether these have the digests of the chunks at these positions, one for one and in order.
 spec fn are_chunks(index: StoreIndex, positions: [u32], chunks: [List<u8>]) -> Bool {
@@ -25,18 +24,15 @@ pub fn restore<E>(
   index: StoreIndex,
   files: [io.File?],
   recipe: [u32],
+  room: Size = usual_room,
   add: fn([u8]) fails E,
 ) -> ProofOnly<List<List<u8>>> {
   claim if succeeds { are_chunks(index, recipe, result) }
 
-  // The first batch is fetched whole before any of it is passed on, so it needs no trial.
-  for batch in recipe[min(batch_size, recipe.size)..].chunks(batch_size) {
-    _ = fetch_batch(index, files, batch)
-  }
-
+  tried = Trial.run(index, files, recipe, room)
   var passed: ProofOnly<List<List<u8>>> = proof_only([]), done = 0
   while done < recipe.size {
-    chunks = fetch_batch(index, files, recipe[done..min(done + batch_size, recipe.size)])
+    chunks = fetch_batch(index, files, tried, recipe[done..min(done + batch_size, recipe.size)])
     for chunk in chunks { add(chunk) }
     passed = proof_only(passed + chunks)
     done += chunks.size
@@ -45,11 +41,16 @@ pub fn restore<E>(
   passed
 }
 
-fn fetch_batch(index: StoreIndex, files: [io.File?], positions: [u32]) -> List<List<u8>> {
+fn fetch_batch(
+  index: StoreIndex,
+  files: [io.File?],
+  tried: Trial,
+  positions: [u32],
+) -> List<List<u8>> {
   claim if succeeds { are_chunks(index, positions, result) }
 
-  jobs = positions.chunks(cells_in_job.ceil_div(files.size)).list()
-  found = run_jobs(index, files, jobs)
+  jobs = positions.chunks(chunks_in_job).list()
+  found = run_jobs(index, files, tried, jobs)
   var chunks = List<List<u8>>()
   for at, fetched in take found {
     invariant are_chunks(index, jobs[..at].flat_map(job => job), chunks)
@@ -60,22 +61,32 @@ fn fetch_batch(index: StoreIndex, files: [io.File?], positions: [u32]) -> List<L
   chunks
 }
 
-fn run_jobs(index: StoreIndex, files: [io.File?], jobs: [[u32]]) -> List<List<List<u8>>> {
+fn run_jobs(
+  index: StoreIndex,
+  files: [io.File?],
+  tried: Trial,
+  jobs: [[u32]],
+) -> List<List<List<u8>>> {
   claim if succeeds {
     result.size == jobs.size and every at, chunks in result { are_chunks(index, jobs[at], chunks) }
   }
 
-  cores.map(jobs, job => fetch_each(index, files, job))
+  cores.map(jobs, job => fetch_each(index, files, tried, job))
 }
 
-fn fetch_each(index: StoreIndex, files: [io.File?], positions: [u32]) -> List<List<u8>> {
+fn fetch_each(
+  index: StoreIndex,
+  files: [io.File?],
+  tried: Trial,
+  positions: [u32],
+) -> List<List<u8>> {
   claim if succeeds { are_chunks(index, positions, result) }
 
-  var reader = Reader.new(index, files), chunks = List<List<u8>>()
+  var chunks = List<List<u8>>()
   for at, position in positions {
     invariant are_chunks(index, positions[..at], chunks)
 
-    chunks.push(reader.fetch(index.map.chunk(position)) else fail Broken {})
+    chunks.push(tried.fetch(index, files, position) else fail Broken {})
   }
 
   chunks

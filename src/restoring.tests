@@ -119,3 +119,41 @@ test "whatever is lost or repeated, it reads no more than the store twice and th
   expect given == content
   expect 0 < bytes_read() <= 2 * index.map.sizes.sum() + content.size
 }
+
+test "a lost chunk that there's no room for takes just its own size from each drive"
+    with Fs, Disk, FileInfo, FileControl = FakeDisk.new() {
+  set_time_limit(120s)
+  Drawn { index, files, recipe, content } = draw_store(each(0..20))
+  var given = List<u8>()
+  _ = restore(index, put_on_disk(files), recipe, room: each(0, 200), chunk => given.extend(chunk))
+  expect given == content
+
+  lost = recipe.map(position => index.map.chunk(position)).filter(cell => {
+    not (files[cell.drive] is some(held) and index.is_right(cell, held[cell.offset..cell.end()]))
+  })
+
+  rebuilding = lost.sum(cell => cell.size * index.map.data_drives(cell.strength))
+  expect bytes_read() <= 2 * index.map.sizes.sum() + content.size + rebuilding
+}
+
+test "drives that go bad after the trial are rebuilt around, or else the output stops short"
+    with Fs, Disk, FileInfo, FileControl = FakeDisk.new() {
+  demands = List.filled(2, Demand { size: 30, weight: 1 })
+  plan = Plan.restore(catalog_with(demands), 4, 1 << 40, Policy { floor: 2 })
+  (index, whole) = store_for(plan else panic("it fits"))
+  files = put_on_disk([none, whole[1], whole[2], whole[3]])
+  last_bad = each(1, 2)
+
+  var given = 0
+  _ = restore(index, files, List.filled(batch_size + 1, u32(0)), room: 0, chunk => {
+    expect chunk == whole[0]
+    given += 1
+    if given > 1 { return }
+    for drive in 1..=last_bad { io.open_to_write("st/{drive}/data").write_at(0, "damage") }
+  }) catch Broken {} {
+    expect last_bad == 2 and given == batch_size
+    return
+  }
+
+  expect last_bad == 1 and given == batch_size + 1
+}
