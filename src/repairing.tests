@@ -96,6 +96,7 @@ test "padding on a missing drive helps, though check can't count on it" with sce
 }
 
 test "whatever fails, it loses no release, and another run finishes the work" with scenarios {
+  set_time_limit(120s)
   with_store(() => {
     whole = drive_files()
     harm(0, each(1, 4))
