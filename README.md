@@ -218,7 +218,7 @@ A plan with no parity would meet these rules. That the budget buys any is only t
 
 That a store really gives back a release that `survivors` says survives, even a protected one, is
 only tested. So is that `repair` loses nothing. Both suppose that the index is the store's own:
-the rule for suspect drives catches most other indexes, but not all.
+the rule for suspect drives doesn't catch every other index.
 
 ## What's checked on every run
 - Each time a plan is read, all of it is checked against its checksum, and it's refused if that
@@ -252,6 +252,10 @@ the rule for suspect drives catches most other indexes, but not all.
 - That `repair` writes to the right drives, puts back all that it can and loses no release, and that
   `store` leaves an index only with whole drives. Both are tried with a kill, a power cut or a
   failing disk at each write, and beside a second run.
+- Which drives are suspect, which is compared with a plain statement of the rule.
+- That `repair` and `store` leave alone a store that takes their own's place. It's tried before each
+  of their file operations.
+- How much `restore` reads, and how long it takes, with drives missing.
 - That the budget is spent well. The choice of classes is a heuristic. Tests find it the same as a
   plain planner's, and no worse than giving one strength to any number of the heaviest chunks. On a
   few small samples for three drives, it's within 10% of an exhaustive search. It can be further off
