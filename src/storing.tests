@@ -59,9 +59,7 @@ test "whatever fails, an index means a whole store, and a failed run leaves no f
     // SIGKILL and SIGTERM end it at once, and a disk that goes on failing may not let a file go.
     // It then has to warn, though that write may fail too.
     has_warned = Stderr.write.calls.any(call => call.args.bytes.contains("couldn't remove"))
-    if result.exit_code is not 0 | 137 | 143 and not has_warned {
-      expect stored_files().is_empty()
-    }
+    if result.exit_code is not 0 | 137 | 143 and not has_warned { expect stored_files().is_empty() }
   })
 }
 
