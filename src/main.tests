@@ -252,6 +252,75 @@ test "its sample still gives the same plan, byte for byte" with scenarios {
   })
 }
 
+test "a name may have a folder or a space in it, from the plan through to the store"
+    with scenarios {
+  summary = """
+    releases                      5
+    downloads                 2,005
+    bytes in releases            63
+    distinct chunks               3
+    bytes in distinct chunks     51
+    drives                        3
+    budget                       12
+      parity                     12
+      padding                     0
+      unspent                     0
+
+    strength  data+parity  chunks  lightest  heaviest  bytes  parity  padding
+           1          2+1       2       800     1,200     24      12        0
+           0          3+0       1         0         0     27       0        0
+
+    """
+
+  listing = """
+    sha256,bytes,releases,weight,strength,drive
+    7a774c9729660afa6f2a0f67f60120a010a1f802a336d8c7ad87bec0de1e7ebc,12,2,1200,1,0
+    292e9256e7172afc763955062bc0b4b2ff6f842c0afd7d9c570817f9638544b2,12,1,800,1,1
+    f7b094f095d35594d5c3a5d4e7b252cfc5f72273f80ee07aff33f6e8b669d356,27,1,0,0,1
+
+    """
+
+  report = """
+    surviving releases: 4 of 5
+    broken downloads: 0 of 2,005
+
+    status    downloads  release
+    broken            0  old one
+    survives        800  cli-1
+    survives        700  lib/zlib-1
+    survives        500  lib/zlib-2
+    survives          5  empty-0
+
+    """
+
+  command = "plan in --downloads d.csv --drives 3 --budget 25% -o p"
+  with_tool(() => {
+    write_file("in/lib/zlib-1", "zlib source\n")
+    write_file("in/lib/zlib-2", "zlib source\n")
+    write_file("in/cli-1", "a small cli\n")
+    write_file("in/old one", "an old tool, never fetched\n")
+    write_file("in/empty-0", "")
+    write_file(
+      "d.csv",
+      "release,downloads\nlib/zlib-1,700\nlib/zlib-2,500\ncli-1,800\nold one,0\nempty-0,5\n",
+    )
+
+    expect run_command(command) == CommandResult { stdout: summary }
+    expect run_command("chunks p") == CommandResult { stdout: listing }
+    expect run_command("survivors p 1 1") == CommandResult { stdout: report }
+    expect run_command("survivors p 3") == refusal(2, "there's no drive 3: the plan has 0 to 2")
+
+    expect run_command("store p in -o st")
+      == CommandResult { stdout: "releases stored: 5\nbytes on drives: 63\n" }
+    expect run_command("store p in -o st") == refusal(2, `"st/index": it already exists`)
+    write_file("st/index", "not an index\n")
+    expect run_command("check st") == refusal(1, "st/index: the index is damaged")
+
+    write_file("d.csv", "release,downloads\ncli-1,800\ncli-1,5\n")
+    expect run_command(command) == refusal(1, "d.csv: cli-1 is listed twice")
+  })
+}
+
 test "a sample may have no releases" with scenarios {
   with_tool(() => {
     write_file("d.csv", "release,downloads\n")
