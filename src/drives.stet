@@ -3,13 +3,7 @@ import io
 import ./drive_map { Cell, Place }
 import ./parity
 import ./store_index { StoreIndex }
-
-pub const file_name = "data"
-pub const index_name = "index"
-
-pub fn folder_of(store: Path, drive: Size) -> Path { "{store}/{drive}" }
-pub fn file_of(store: Path, drive: Size) -> Path { "{store}/{drive}/{file_name}" }
-pub fn index_of(store: Path) -> Path { "{store}/{index_name}" }
+import ./store_paths { file_of }
 
 // Returns each drive's file for reading, or none if it's missing.
 pub fn open(store: Path, count: Size) -> List<io.File?> {

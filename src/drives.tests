@@ -9,6 +9,7 @@ import ./plan { Plan }
 import ./plan_file { Contents }
 import ./roster { Roster }
 import ./samples { Sample, catalog_of, catalog_with }
+import ./store_paths { folder_of }
 
 with Fs, Disk, FileInfo, FileControl = FakeDisk.new()
 

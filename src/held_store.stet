@@ -6,7 +6,8 @@
 // An io.Folder wouldn't do, since it follows no link inside the store, and the limits in
 // package.stet don't let `repair` open STORE itself to edit.
 import io
-import ./drives { file_of, folder_of, index_of }
+import ./drives
+import ./store_paths { file_of, folder_of, index_of }
 
 pub type HeldStore {
   pub readonly path: Path,

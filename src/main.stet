@@ -16,6 +16,7 @@ import ./restoring
 import ./roster { Roster, name_on }
 import ./scanning { Scanned }
 import ./store_index { StoreIndex }
+import ./store_paths { index_of }
 import ./storing
 import ./trial
 
@@ -188,11 +189,11 @@ fn store_releases(plan: cli.File, folder: Path, store: Path) {
   }
 }
 
-fn read_index(store: Path) -> StoreIndex { decode_index(store, io.read(drives.index_of(store))) }
+fn read_index(store: Path) -> StoreIndex { decode_index(store, io.read(index_of(store))) }
 
 fn decode_index(store: Path, take content: List<u8>) -> StoreIndex {
   StoreIndex.decode(content) catch store_index.Damaged {} {
-    fail Failure.bad_content("{drives.index_of(store)}: the index is damaged")
+    fail Failure.bad_content("{index_of(store)}: the index is damaged")
   }
 }
 

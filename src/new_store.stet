@@ -4,8 +4,8 @@
 // kept open, which stops any new file from getting it.
 import codec
 import io
-import ./drives { file_name, file_of, folder_of, index_name, index_of }
 import ./held_store { Replaced }
+import ./store_paths { file_name, file_of, folder_of, index_name, index_of }
 
 pub type NewStore {
   pub readonly path: Path,

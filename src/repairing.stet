@@ -6,9 +6,10 @@ import cores
 import io
 import ./checking { Condition, Health }
 import ./drive_map { Band, Cell }
-import ./drives { Reader, file_of, index_of }
+import ./drives { Reader }
 import ./held_store { HeldStore, Replaced }
 import ./store_index { StoreIndex }
+import ./store_paths { file_of, index_of }
 import ./suspects
 
 // `problems` has the first reason why a drive couldn't be written to, if there was one.

@@ -3,12 +3,13 @@ import cores
 import io
 import sha256
 import ./drive_map { Band, DriveMap }
-import ./drives { Reader, file_of, index_of }
+import ./drives { Reader }
 import ./hasher { Digest }
 import ./intake { Intake }
 import ./new_store { NewStore }
 import ./plan_file { Contents }
 import ./store_index { Recipe, StoreIndex }
+import ./store_paths { file_of, index_of }
 
 pub type Problem = other_chunks(release: Text) | outside_folder(release: Text) | not_read_back
 

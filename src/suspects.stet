@@ -7,8 +7,8 @@ import cores
 import io
 import ./checking { Condition }
 import ./drive_map { Cell }
-import ./drives { file_of }
 import ./store_index { StoreIndex }
+import ./store_paths { file_of }
 
 const cells_in_job = 256
 
