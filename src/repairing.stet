@@ -155,17 +155,17 @@ fn mend_band(
 ) -> List<(u8, Text)> {
   // What's written is a whole cell's own bytes, at its own offset.
   claim before io.File.write_at(_, offset, content) {
-    any Reader.rebuild(_, cell) returned _ {
+    any Reader.rebuild_with_padding(_, cell) returned _ {
       offset == cell.offset and index.is_right(cell, content)
     }
   }
 
-  var reader = Reader.new(index, sources, knows_padding: true), failures = List<(u8, Text)>()
+  var reader = Reader.new(index, sources), failures = List<(u8, Text)>()
   for cell in index.map.cells_in(band) {
     file = targets[cell.drive] else continue
     if reader.is_intact(cell) { continue }
 
-    content = reader.rebuild(cell) else continue
+    content = reader.rebuild_with_padding(cell) else continue
     _ = file.write_at(cell.offset, content) catch e {
       if failures.last()?.0 != cell.drive { failures.push((cell.drive, "{e}")) }
     }

@@ -80,7 +80,7 @@ fn write_band(
   files: [io.File],
   band: Band,
 ) -> List<(u32, Digest)> {
-  var reader = Reader.new(index, sources, knows_padding: true), digests = List<(u32, Digest)>()
+  var reader = Reader.new(index, sources), digests = List<(u32, Digest)>()
   for cell in index.map.cells_in(band) {
     :parity(number) = cell.holds else continue
     content = reader.work_out(cell) else fail Problem.not_read_back

@@ -50,8 +50,8 @@ fn most_repeated_first(recipe: [u32], chunk_count: Size) -> List<u32> {
 }
 
 fn unreadable(index: StoreIndex, files: [io.File?], positions: [u32]) -> List<Cell> {
-  reader = Reader.new(index, files)
-  positions.map(position => index.map.chunk(position)).filter(cell => reader.read(cell) is none)
+  cells = positions.map(position => index.map.chunk(position))
+  cells.filter(cell => drives.read_cell(index, files, cell) is none)
 }
 
 data Wanted { cell: Cell, is_kept: Bool }
@@ -80,7 +80,10 @@ pub fn Trial.fetch(self, index: StoreIndex, files: [io.File?], position: u32) ->
     return content
   }
 
-  // Trusting the other drives only fails if one of them has gone bad since.
-  var trusting = Reader.trusting(index, files, @damage), wary = Reader.new(index, files)
-  trusting.fetch(cell) else wary.rebuild(cell)
+  if drives.read_cell(index, files, cell) is some(content) { return content }
+  if drives.rebuild_around(index, files, @damage, cell) is some(content) { return content }
+
+  // Another drive has gone bad since the trial, so each has to be checked again.
+  var reader = Reader.new(index, files)
+  reader.rebuild(cell)
 }
