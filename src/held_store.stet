@@ -7,6 +7,7 @@
 // package.stet don't let `repair` open STORE itself to edit.
 import io
 import ./drives
+import ./replacement { Replaced }
 import ./store_paths { file_of, folder_of, index_of }
 
 pub type HeldStore {
@@ -14,8 +15,6 @@ pub type HeldStore {
   index_file: io.File,  // While it's open, no new file can get its identity.
   index_stat: io.Stat,
 }
-
-pub data Replaced {}
 
 pub fn HeldStore.open(take path: Path) -> HeldStore {
   index_file = io.open(index_of(path))

@@ -5,12 +5,13 @@ import system
 import ./budget { Budget }
 import ./checking { Health }
 import ./drives
-import ./held_store { HeldStore, Replaced }
+import ./held_store { HeldStore }
 import ./layout { DriveCount }
 import ./manifest
 import ./plan { Plan, Unprotectable }
 import ./plan_file { Source }
 import ./repairing
+import ./replacement { Replaced }
 import ./reports
 import ./restoring
 import ./roster { Roster, name_on }

@@ -1,10 +1,8 @@
 // The files that one run of `store` has made, which are the only ones that it may remove.
-//
-// Another store can take over their names at any time. So they're known by their identity, and are
-// kept open, which stops any new file from getting it.
+// They're kept open, for the reason that replacement.stet gives.
 import codec
 import io
-import ./held_store { Replaced }
+import ./replacement { Replaced, still_leads_to }
 import ./store_paths { file_name, file_of, folder_of, index_name, index_of }
 
 pub type NewStore {
@@ -60,8 +58,7 @@ fn NewStore.fail_if_first_replaced(self) {
 }
 
 fn fail_unless_at(path: Path, file: io.File) {
-  own = file.stat()
-  if io.stat(path)?.is_same_file(own) != true { fail Replaced {} }
+  if not still_leads_to(file, () => io.stat(path)) { fail Replaced {} }
 }
 
 // Removes those that are still in place. The index goes first.
@@ -78,8 +75,8 @@ pub fn NewStore.remove(self) {
 fn remove_or_warn(parent: Path, name: Str, file: io.File) -> Bool {
   {
     // With the folder open, no rename can lead the removal elsewhere after the look.
-    (folder, own) = (io.Folder.open_to_edit(parent), file.stat())
-    if folder.stat(name)?.is_same_file(own) == true { folder.remove(name) }
+    folder = io.Folder.open_to_edit(parent)
+    if still_leads_to(file, () => folder.stat(name)) { folder.remove(name) }
   } catch e {
     if e.reason is :missing { return true }
     io.print_error("chunkguard: couldn't remove {e}")

@@ -7,7 +7,8 @@ import io
 import ./checking { Condition, Health }
 import ./drive_map { Band, Cell }
 import ./drives { Reader }
-import ./held_store { HeldStore, Replaced }
+import ./held_store { HeldStore }
+import ./replacement { Replaced }
 import ./store_index { StoreIndex }
 import ./store_paths { file_of, index_of }
 import ./suspects

@@ -1,6 +1,5 @@
 // Another store takes the place of the one that a command is working on.
 import file_details
-import io
 import sim
 import server/scenarios { CommandResult, main_host, read_file_bytes, run_command, write_file }
 import ./example { drive_lines, harm, store_command, stored_files, with_plan, with_store }
