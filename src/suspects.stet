@@ -19,19 +19,36 @@ pub fn find(
   conditions: [Condition],
 ) -> List<Size> {
   List.filled_by(files.size, drive => Size(drive)).filter(drive => {
-    if conditions[drive].is_whole { return false }
-
-    // This is asked by name, since even a file that can't be opened may be too long.
-    found = io.stat(file_of(store, drive)) catch _ { none }
-    (found is some(stat) and stat.kind == :file and stat.size > index.map.sizes[drive])
-      or (files[drive] is some(file) and is_suspect(index, drive, file))
+    not conditions[drive].is_whole
+      and is_suspect(index, drive, files[drive], size_by_name(file_of(store, drive)))
   })
 }
 
-pub fn is_suspect(index: StoreIndex, drive: Size, file: io.File) -> Bool {
-  size = file.size() catch _ { index.map.sizes[drive] }
-  if size > index.map.sizes[drive] { return true }
+// Even a file that can't be opened has a size. This is 0 if no file can be found.
+fn size_by_name(path: Path) -> Int {
+  found = io.stat(path) catch _ { none }
+  if found is some(stat) and stat.kind == :file { stat.size } else { 0 }
+}
 
+// `file` is none if it couldn't be opened, and `named_size` is any size that was found by its name.
+pub fn is_suspect(
+  index: StoreIndex,
+  drive: Size,
+  file: read io.File?,
+  named_size: Int = 0,
+) -> Bool {
+  right_size = index.map.sizes[drive]
+  size = if file is some(opened) {
+    opened.size() catch _ { right_size }
+  } else {
+    0
+  }
+
+  is_too_long = max(size, named_size) > right_size
+  is_too_long or (file is some(opened) and is_mostly_stray(index, drive, opened, size))
+}
+
+fn is_mostly_stray(index: StoreIndex, drive: Size, file: io.File, size: Size) -> Bool {
   jobs = index.map.overlapping(u8(drive), 0, size).chunks(cells_in_job).list()
   counts = cores.map(jobs, cells => count_in(index, file, size, cells))
   counts.sum(count => count.stray) > counts.sum(count => count.intact)
