@@ -232,10 +232,9 @@ fn repair_store(path: Path, is_forced: Bool) -> u8 {
     )
   }
 
-  for drive, problem in repaired.problems {
-    if problem is some(reason) {
-      io.print_error("chunkguard: can't repair drive {drive}: {reason}")
-    }
+  for drive in 0..index.contents.plan.drives {
+    reason = repaired.problems.by_drive.get(drive) else continue
+    io.print_error("chunkguard: can't repair drive {drive}: {reason}")
   }
 
   print_health(index, repaired.health)

@@ -13,8 +13,17 @@ import ./store_index { StoreIndex }
 import ./store_paths { file_of, index_of }
 import ./suspects
 
-// `problems` has the first reason why a drive couldn't be written to, if there was one.
-pub data Repaired { health: Health, problems: List<Text?> }
+pub data Repaired { health: Health, problems: Problems }
+
+// Why drives couldn't be written to. Only the first reason is kept for each.
+pub data Problems { by_drive: Map<Size, Text> = Map() }
+
+fn Problems.note(edit self, drive: Size, reason: Str) {
+  if not @by_drive.has(drive) { @by_drive[drive] = reason }
+}
+
+// The file of each drive that's being mended, open for writing.
+type Targets = Map<Size, io.File>
 
 pub data Refused { suspects: List<Size> }
 
@@ -42,92 +51,111 @@ fn put_back(
   take checked: List<io.File?>,
   before: Health,
 ) -> Repaired {
-  var problems: List<Text?> = List.filled(before.drives.size, none)
-
-  // A run that was killed may have made a drive whole, and not synced it.
-  for drive, condition in before.drives {
-    if not condition.is_whole { continue }
-    _ = io.sync(file_of(store.path, drive)) catch e { note(edit problems[drive], "{e}") }
-  }
-
+  var problems = Problems {}
+  sync_whole_drives(store.path, before.drives, edit problems)
   if before.is_whole() { return Repaired { health: before, problems } }
 
-  var targets = List<io.File?>()
-  for drive, file in take checked {
-    is_whole = before.drives[drive].is_whole
-    targets.push(
-      if is_whole { none } else { open(index, store, drive, file, edit problems[drive]) }
-    )
-  }
+  targets = open_targets(index, store, checked, before.drives, edit problems)
+  mend(index, store, targets, before.damaged_bands, edit problems)
 
-  drop_shared(store.path, edit targets, edit problems)
-  store.fail_if_replaced()
-  for drive, target in targets {
-    file = target else continue
-    _ = set_size(file, index.map.sizes[drive]) catch e { note(edit problems[drive], "{e}") }
-  }
-
-  for (drive, problem) in mend(index, store, targets, before.damaged_bands) {
-    note(edit problems[drive], problem)
-  }
-
-  for drive, target in targets {
-    file = target else continue
-    _ = file.sync() catch e { note(edit problems[drive], "{e}") }
-  }
-
-  var health = checking.check(index, store.open_drives(targets.size))
-  for drive, condition in before.drives {
-    // What wasn't synced may read back well, though it never reached the disk.
-    if condition.is_whole or not health.drives[drive].is_whole { continue }
-    health.drives[drive] = if problems[drive] is none { :repaired } else { :damaged }
+  var health = checking.check(index, store.open_drives(before.drives.size))
+  for drive, earlier in before.drives {
+    health.drives[drive] = outcome(earlier, health.drives[drive], problems.by_drive.has(drive))
   }
 
   Repaired { health, problems }
 }
 
-fn note(edit first: Text?, problem: Str) {
-  if first is none { first = problem }
+// A run that was killed may have made a drive whole, and not synced it.
+fn sync_whole_drives(store: Path, conditions: [Condition], edit problems: Problems) {
+  for drive, condition in conditions {
+    if not condition.is_whole { continue }
+    _ = io.sync(file_of(store, drive)) catch e { problems.note(drive, "{e}") }
+  }
+}
+
+// What wasn't synced may read back well, though it never reached the disk. So a drive that had a
+// problem isn't repaired, even if it now looks whole.
+fn outcome(before: Condition, after: Condition, had_problem: Bool) -> Condition {
+  if before.is_whole or not after.is_whole { return after }
+  if had_problem { :damaged } else { :repaired }
+}
+
+// Opens each drive that isn't whole, unless it can't safely be written to. It closes the files that
+// were checked as it goes.
+fn open_targets(
+  index: StoreIndex,
+  store: HeldStore,
+  take checked: List<io.File?>,
+  conditions: [Condition],
+  edit problems: Problems,
+) -> Targets {
+  var targets: Targets = Map()
+  for drive, file in take checked {
+    if conditions[drive].is_whole { continue }
+    targets[drive] = open_target(index, store, drive, file) catch io.Error(e) {
+      problems.note(drive, "{e}")
+      continue
+    }
+  }
+
+  for drive in maybe_shared(store.path, conditions.size, targets.keys()) {
+    problems.note(drive, "its file may also be another drive's, or the index")
+  }
+
+  targets.retain((drive, _) => not problems.by_drive.has(drive))
+  store.fail_if_replaced()
+  targets
 }
 
 // It has to be the file that was checked. If there was none, another repair may have made one
 // since, but a suspect one is from elsewhere.
-fn open(
+fn open_target(
   index: StoreIndex,
   store: HeldStore,
   drive: Size,
   checked: read io.File?,
-  edit problem: Text?,
-) -> io.File? {
-  {
-    file = store.open_to_write(drive)
-    is_own = match checked {
-      some(earlier) => file.stat().is_same_file(earlier.stat())
-      none => not suspects.is_suspect(index, drive, file)
-    }
-
-    if not is_own { fail Replaced {} }
-    some(file)
-  } catch io.Error(e) {
-    note(edit problem, "{e}")
-    none
+) -> io.File {
+  file = store.open_to_write(drive)
+  is_own = match checked {
+    some(earlier) => file.stat().is_same_file(earlier.stat())
+    none => not suspects.is_suspect(index, drive, file)
   }
+
+  if not is_own { fail Replaced {} }
+  file
 }
 
 // If a link or a second mount makes a drive's file another's too, mending one would ruin the other.
-fn drop_shared(store: Path, edit targets: [io.File?], edit problems: [Text?]) {
-  found = List.filled_by(targets.size + 1, at => {
-    io.stat(if at < targets.size { file_of(store, at) } else { index_of(store) }) catch _ { none }
+// Returns those of these drives whose file isn't known to be theirs alone.
+fn maybe_shared(store: Path, drive_count: Size, drives: [Size]) -> List<Size> {
+  paths = List.filled_by(drive_count, drive => file_of(store, drive)) + [index_of(store)]
+  found = paths.map(path => io.stat(path) catch _ { none })
+  drives.filter(drive => {
+    own = found[drive] else return true
+    found.count(other => other is some(file) and file.is_same_file(own)) > 1
   })
+}
 
-  for drive in 0..targets.size {
-    if targets[drive] is none { continue }
-    is_alone = found[drive] is some(own)
-      and found.count(other => other is some(file) and file.is_same_file(own)) == 1
-    if is_alone { continue }
+// Gives each target its right length and all the cells that can be rebuilt, and syncs it.
+fn mend(
+  index: StoreIndex,
+  store: HeldStore,
+  targets: Targets,
+  bands: [Band],
+  edit problems: Problems,
+) {
+  for drive, file in targets {
+    _ = set_size(file, index.map.sizes[drive]) catch e { problems.note(drive, "{e}") }
+  }
 
-    targets[drive] = none
-    note(edit problems[drive], "its file may also be another drive's, or the index")
+  sources = store.open_drives(index.map.sizes.size)
+  for in_band in cores.map(bands, band => mend_band(index, sources, targets, band)) {
+    for drive, reason in in_band.by_drive { problems.note(drive, reason) }
+  }
+
+  for drive, file in targets {
+    _ = file.sync() catch e { problems.note(drive, "{e}") }
   }
 }
 
@@ -135,25 +163,9 @@ fn set_size(file: io.File, size: Size) {
   if file.size() != size { file.resize(size) }
 }
 
-// Returns the first write that failed on each drive in each band.
-fn mend(
-  index: StoreIndex,
-  store: HeldStore,
-  targets: [io.File?],
-  bands: [Band],
-) -> List<(u8, Text)> {
-  sources = store.open_drives(targets.size)
-  cores.map(bands, band => mend_band(index, sources, targets, band)).flatten()
-}
-
 // One pass is enough. A cell is only rebuilt where enough drives are known already, so it adds
 // nothing that could help with another.
-fn mend_band(
-  index: StoreIndex,
-  sources: [io.File?],
-  targets: [io.File?],
-  band: Band,
-) -> List<(u8, Text)> {
+fn mend_band(index: StoreIndex, sources: [io.File?], targets: Targets, band: Band) -> Problems {
   // What's written is a whole cell's own bytes, at its own offset.
   claim before io.File.write_at(_, offset, content) {
     any Reader.rebuild_with_padding(_, cell) returned _ {
@@ -161,16 +173,14 @@ fn mend_band(
     }
   }
 
-  var reader = Reader.new(index, sources), failures = List<(u8, Text)>()
+  var reader = Reader.new(index, sources), problems = Problems {}
   for cell in index.map.cells_in(band) {
-    file = targets[cell.drive] else continue
+    file = targets.get(cell.drive) else continue
     if reader.is_intact(cell) { continue }
 
     content = reader.rebuild_with_padding(cell) else continue
-    _ = file.write_at(cell.offset, content) catch e {
-      if failures.last()?.0 != cell.drive { failures.push((cell.drive, "{e}")) }
-    }
+    _ = file.write_at(cell.offset, content) catch e { problems.note(cell.drive, "{e}") }
   }
 
-  failures
+  problems
 }
