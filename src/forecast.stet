@@ -17,12 +17,12 @@ pub type Forecast {
   ranks: List<u32>,
   sizes: List<u32>,
   stakes_before: List<F64>,  // For each rank and for the end, the stake of all the earlier chunks.
-  ranked: read Ranking,
+  pub readonly ranked: read Ranking,
   catalog: read Catalog,
 }
 
 // The chunks whose ranks are from `first` up to `end`, and how many drives they're dealt to.
-data Class { first: u32, end: u32, bytes: Size, shares: DriveCount }
+data RankRange { first: u32, end: u32, bytes: Size, shares: DriveCount }
 
 pub fn Forecast.new(catalog: Catalog, ranked: Ranking) -> Forecast {
   var ranks = List.filled(catalog.chunks.size, u32(0))
@@ -74,29 +74,27 @@ pub fn Forecast.risk(self, policy: Policy) -> F64 {
 }
 
 // The bytes of parity and padding.
-pub fn Forecast.overhead(self, policy: Policy, drives: DriveCount) -> Int {
+pub fn Forecast.overhead(self, policy: Policy) -> Int {
   ends = @class_ends(policy)
   var total = 0
   for strength in 1..ends.size - 1 {
-    total += @class_overhead(ends[strength + 1], ends[strength], u8(strength), drives)
+    total += @class_overhead(ends[strength + 1], ends[strength], u8(strength))
   }
 
   total
 }
 
 // The same, for one class of the ranks from `first` up to `end`.
-pub fn Forecast.class_overhead(
-  self,
-  first: Size,
-  end: Size,
-  strength: u8,
-  drives: DriveCount,
-) -> Size {
-  bytes = @ranked.bytes_before[end] - @ranked.bytes_before[first]
-  if strength == 0 or bytes <= 0 { return 0 }
+pub fn Forecast.class_overhead(self, first: Size, end: Size, strength: u8) -> Size {
+  if strength == 0 or end <= first { return 0 }
 
-  class = Class { first: u32(first), end: u32(end), bytes, shares: drives - strength }
-  drives * class.height(@ranks, @sizes, limit: bytes) - bytes
+  range = @range(first, end, strength)
+  @ranked.drives * range.height(@ranks, @sizes, limit: range.bytes) - range.bytes
+}
+
+fn Forecast.range(self, first: Size, end: Size, strength: u8) -> RankRange {
+  bytes = @ranked.bytes_before[end] - @ranked.bytes_before[first]
+  RankRange { first: u32(first), end: u32(end), bytes, shares: @ranked.drives - strength }
 }
 
 // It's added up afresh, since a difference of two sums could round light chunks away.
@@ -107,14 +105,13 @@ pub fn Forecast.stake_between(self, first: Size, end: Size) -> F64 {
 // Returns how many of the heaviest chunks are in the largest class of this strength that fits the
 // budget, or 0 if none with all the required chunks does. Its padding rises and falls as chunks
 // join it, so every count has to be tried.
-pub fn Forecast.largest_class(self, strength: u8, drives: DriveCount, budget: Size) -> Size {
+pub fn Forecast.largest_class(self, strength: u8, budget: Size) -> Size {
   most = @ranked.count_within(budget, strength)
   (ranks, sizes) = @heaviest(most)
   for count in reverse max(@ranked.required, 1)..=most {
-    bytes = @ranked.bytes_before[count]
-    class = Class { first: 0, end: u32(count), bytes, shares: drives - strength }
-    limit = (budget + bytes) / drives
-    if class.height(ranks, sizes, limit) <= limit { return count }
+    range = @range(0, count, strength)
+    limit = (budget + range.bytes) / @ranked.drives
+    if range.height(ranks, sizes, limit) <= limit { return count }
   }
 
   0
@@ -122,11 +119,12 @@ pub fn Forecast.largest_class(self, strength: u8, drives: DriveCount, budget: Si
 
 // Returns the least overhead of any one class that has all the required chunks. More chunks, or
 // even more parity, can take less by leaving less padding.
-pub fn Forecast.cheapest_class(self, drives: DriveCount) -> Size {
+pub fn Forecast.cheapest_class(self) -> Size {
   require @ranked.required > 0
 
+  drives = @ranked.drives
   largest = @heaviest(@ranked.required).1.max() else panic("a chunk is required")
-  var least = @overhead(@ranked.one_class(@ranked.required, 1), drives)
+  var least = @overhead(@ranked.one_class(@ranked.required, 1))
   for strength in 1..drives {
     most = @ranked.count_within(least, u8(strength))
     (ranks, sizes) = @heaviest(most)
@@ -137,8 +135,8 @@ pub fn Forecast.cheapest_class(self, drives: DriveCount) -> Size {
       limit = (least + bytes) / drives
       if largest > limit { continue }
 
-      class = Class { first: 0, end: u32(count), bytes, shares: drives - strength }
-      least = min(least, drives * class.height(ranks, sizes, limit) - bytes)
+      height = @range(0, count, u8(strength)).height(ranks, sizes, limit)
+      least = min(least, drives * height - bytes)
     }
   }
 
@@ -160,7 +158,7 @@ fn Forecast.heaviest(self, count: Size) -> (List<u32>, List<u32>) {
 
 // Deals out its chunks as `layout.deal` would, and returns the largest share, or else the first
 // that's over the limit.
-simd fn Class.height(self, all_ranks: [u32], all_sizes: [u32], limit: Int) -> Size {
+simd fn RankRange.height(self, all_ranks: [u32], all_sizes: [u32], limit: Int) -> Size {
   var dealt = 0, share_start = 0, share_end = 0, tallest = 0
   for start in 0..all_ranks.size by block_size {
     ranks = all_ranks[start..].first_items(block_size)

@@ -12,7 +12,7 @@ fn check_forecast(demands: [Demand], drives: DriveCount, allowance: Size) {
   policy = ranked.policy_for(allowance, u8(drives - 1))
 
   placements = plain.place(demands, drives, policy)
-  expect forecast.overhead(policy, drives) == plain.overhead(placements, drives)
+  expect forecast.overhead(policy) == plain.overhead(placements, drives)
   expect forecast.risk(policy) == plain.risk(placements)
 }
 

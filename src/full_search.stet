@@ -4,8 +4,8 @@
 // are built up a strength at a time, from the strongest down. Of those that cover the same ranks,
 // one is dropped if another takes no more space and leaves no more at risk.
 import ./forecast { Forecast }
-import ./layout { DriveCount, Policy }
-import ./ranking { Ranking }
+import ./layout { Policy }
+import ./ranking
 
 pub const max_chunks = 20
 
@@ -13,31 +13,33 @@ pub const max_chunks = 20
 pub data Choice { overhead: Size, risk: F64, strengths: [u8; max_chunks] }
 
 // Returns the choice that takes the least space.
-pub fn cheapest(ranked: Ranking, forecast: Forecast, drives: DriveCount) -> Choice {
-  search(ranked, forecast, drives, 0)[0]
-}
+pub fn cheapest(forecast: Forecast) -> Choice { search(forecast, 0)[0] }
 
 // Returns the policy that leaves the least at risk, or none if no choice fits.
-pub fn safest(ranked: Ranking, forecast: Forecast, drives: DriveCount, budget: Size) -> Policy? {
-  if cheapest(ranked, forecast, drives).overhead > budget { return none }
+pub fn safest(forecast: Forecast, budget: Size) -> Policy? {
+  if cheapest(forecast).overhead > budget { return none }
 
-  choices = search(ranked, forecast, drives, budget)
+  choices = search(forecast, budget)
   strengths = choices[choices.size - 1].strengths
-  ranked.policy_of(List.filled_by(strengths[0], from => strengths.count(given => given > from)))
+  forecast.ranked.policy_of(
+    List.filled_by(strengths[0], from => strengths.count(given => given > from))
+  )
 }
 
-fn search(ranked: Ranking, forecast: Forecast, drives: DriveCount, budget: Size) -> List<Choice> {
-  require 0 < ranked.required <= ranked.positions.size <= max_chunks
+fn search(forecast: Forecast, budget: Size) -> List<Choice> {
+  require 0 < forecast.ranked.required <= forecast.ranked.positions.size <= max_chunks
+
+  ranked = forecast.ranked
 
   // Item n has the choices that protect just the n heaviest chunks.
   var covering = List.filled(ranked.positions.size + 1, List<Choice>())
   covering[0].push(Choice { overhead: 0, risk: 0.0, strengths: [0; max_chunks] })
-  for strength in reverse 1..drives {
+  for strength in reverse 1..ranked.drives {
     // Going backward, no choice gets two classes of this strength.
     for end in reverse 1..covering.size {
       var found = copy covering[end]
       for first in 0..end {
-        found.append(extended(covering[first], forecast, drives, first, end, u8(strength)))
+        found.append(extended(covering[first], forecast, first, end, u8(strength)))
       }
 
       covering[end] = worth_keeping(found, budget)
@@ -46,7 +48,7 @@ fn search(ranked: Ranking, forecast: Forecast, drives: DriveCount, budget: Size)
 
   var complete = List<Choice>()
   for first in ranked.required..covering.size {
-    complete.append(extended(covering[first], forecast, drives, first, ranked.positions.size, 0))
+    complete.append(extended(covering[first], forecast, first, ranked.positions.size, 0))
   }
 
   worth_keeping(complete, budget)
@@ -56,12 +58,11 @@ fn search(ranked: Ranking, forecast: Forecast, drives: DriveCount, budget: Size)
 fn extended(
   choices: [Choice],
   forecast: Forecast,
-  drives: DriveCount,
   first: Size,
   end: Size,
   strength: u8,
 ) -> List<Choice> {
-  overhead = forecast.class_overhead(first, end, strength, drives)
+  overhead = forecast.class_overhead(first, end, strength)
   risk = forecast.stake_between(first, end) * ranking.exposure(strength)
   choices.map(choice => {
     var strengths = choice.strengths

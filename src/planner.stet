@@ -46,8 +46,8 @@ pub fn choose(
 pub fn budget_for(catalog: Catalog, drives: DriveCount, required: Size) -> Size {
   ranked = Ranking.new(catalog, drives, required)
   forecast = Forecast.new(catalog, ranked)
-  if catalog.chunks.size > full_search.max_chunks { return forecast.cheapest_class(drives) }
-  full_search.cheapest(ranked, forecast, drives).overhead
+  if catalog.chunks.size > full_search.max_chunks { return forecast.cheapest_class() }
+  full_search.cheapest(forecast).overhead
 }
 
 // Each class has its own padding, so a plan with fewer classes can be the better one. This proposes
@@ -60,16 +60,16 @@ fn proposals(catalog: Catalog, drives: DriveCount, budget: Size, required: Size)
 
   // The ranking's rounding may have just missed a single class that fits exactly.
   var even = Policy { floor: u8(min(Int(ideal.floor) + 1, drives - 1)) }
-  while forecast.overhead(even, drives) > budget { even.floor -= 1 }
+  while forecast.overhead(even) > budget { even.floor -= 1 }
 
   stronger = parallel.filled_by(max(ideal.top() - even.floor, 0), above => {
-    best_with_top(ranked, forecast, drives, budget, u8(even.floor + above + 1))
+    best_with_top(forecast, budget, u8(even.floor + above + 1))
   })
 
   var rated = ([no_parity, even] + stronger).map(policy => (forecast.risk(policy), copy policy))
   least_risk = rated.min_by(pair => pair.0)?.0 else panic("no parity is always proposed")
   narrower = parallel.filled_by(drives - 1, below => {
-    best_with_one_class(ranked, forecast, drives, budget, u8(below + 1), least_risk)
+    best_with_one_class(forecast, budget, u8(below + 1), least_risk)
   })
 
   for policy in narrower { rated.push((forecast.risk(policy), copy policy)) }
@@ -77,7 +77,7 @@ fn proposals(catalog: Catalog, drives: DriveCount, budget: Size, required: Size)
   // Several classes may still fit the required chunks. That's a last resort, since a sample that
   // has a plan without it has to keep that plan.
   if catalog.chunks.size <= full_search.max_chunks and rated.all(pair => pair.0 == F64.infinity()) {
-    if full_search.safest(ranked, forecast, drives, budget) is some(policy) { return [policy] }
+    if full_search.safest(forecast, budget) is some(policy) { return [policy] }
   }
 
   rated.sorted_by(pair => pair.0).map(pair => copy pair.1)
@@ -86,31 +86,24 @@ fn proposals(catalog: Catalog, drives: DriveCount, budget: Size, required: Size)
 // Where most of the budget goes on padding, bisection can pass over every class that fits. This
 // misses none, unless it couldn't beat this risk even with no padding.
 fn best_with_one_class(
-  ranked: Ranking,
   forecast: Forecast,
-  drives: DriveCount,
   budget: Size,
   strength: u8,
   risk_to_beat: F64,
 ) -> Policy {
+  ranked = forecast.ranked
   unpadded = ranked.one_class(ranked.count_within(budget, strength), strength)
   if forecast.risk(unpadded) >= risk_to_beat { return no_parity }
-  ranked.one_class(forecast.largest_class(strength, drives, budget), strength)
+  ranked.one_class(forecast.largest_class(strength, budget), strength)
 }
 
 // Lowers the allowance for parity until the padding fits in the budget too.
-fn best_with_top(
-  ranked: Ranking,
-  forecast: Forecast,
-  drives: DriveCount,
-  budget: Size,
-  top: u8,
-) -> Policy {
+fn best_with_top(forecast: Forecast, budget: Size, top: u8) -> Policy {
   var best = no_parity, least_risk = F64.infinity()
   var fits = 0, too_much = budget, allowance = budget
   for _ in 0..=bisections {
-    policy = ranked.policy_for(allowance, top)
-    if forecast.overhead(policy, drives) <= budget {
+    policy = forecast.ranked.policy_for(allowance, top)
+    if forecast.overhead(policy) <= budget {
       left = forecast.risk(policy)
       if left < least_risk { (best, least_risk) = (policy, left) }
       fits = allowance

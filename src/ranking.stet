@@ -18,7 +18,7 @@ const highest_price = 1e30
 data Run { end: Size, stake: F64, bytes: Size }
 
 pub type Ranking {
-  drives: DriveCount,
+  pub readonly drives: DriveCount,
   catalog: read Catalog,
   pub readonly positions: List<u32>,  // For each rank, where that chunk is in the catalog.
   // For each rank and for the end, the size of all the earlier chunks.
