@@ -50,12 +50,17 @@ fn Forecast.class_ends(self, policy: Policy) -> List<Size> {
   ends
 }
 
+// Whether the policy gives parity to all the required chunks.
+pub fn Forecast.protects_required(self, policy: Policy) -> Bool {
+  @class_ends(policy)[1] >= @ranked.required
+}
+
 // The downloads that each chunk's loss would break, times how likely that loss is. Nothing makes up
 // for leaving a required chunk without parity, so that risk is infinite.
 pub fn Forecast.risk(self, policy: Policy) -> F64 {
-  ends = @class_ends(policy)
-  if ends[1] < @ranked.required { return F64.infinity() }
+  if not @protects_required(policy) { return F64.infinity() }
 
+  ends = @class_ends(policy)
   var stakes = List.filled(ends.size - 1, 0.0), total = 0.0
   if @stakes_before[@ranks.size] < F64(exact_floats) {
     for strength in 0..stakes.size {

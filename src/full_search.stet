@@ -7,23 +7,27 @@ import ./forecast { Forecast }
 import ./layout { Policy }
 import ./ranking
 
-pub const max_chunks = 20
+const max_chunks = 20
 
 // `strengths` is by rank.
-pub data Choice { overhead: Size, risk: F64, strengths: [u8; max_chunks] }
+data Choice { overhead: Size, risk: F64, strengths: [u8; max_chunks] }
 
-// Returns the choice that takes the least space.
-pub fn cheapest(forecast: Forecast) -> Choice { search(forecast, 0)[0] }
+// Returns the least space that any choice takes, or none if there are too many chunks to tell.
+pub fn least_overhead(forecast: Forecast) -> Size? {
+  if forecast.ranked.positions.size > max_chunks { return none }
+  search(forecast, 0)[0].overhead
+}
 
-// Returns the policy that leaves the least at risk, or none if no choice fits.
+// Returns the policy that leaves the least at risk, or none if there are too many chunks or no
+// choice fits.
 pub fn safest(forecast: Forecast, budget: Size) -> Policy? {
-  if cheapest(forecast).overhead > budget { return none }
+  least = try least_overhead(forecast)
+  if least > budget { return none }
 
   choices = search(forecast, budget)
   strengths = choices[choices.size - 1].strengths
-  forecast.ranked.policy_of(
-    List.filled_by(strengths[0], from => strengths.count(given => given > from))
-  )
+  counts = List.filled_by(strengths[0], from => Size(strengths.count(given => given > from)))
+  forecast.ranked.policy_of(counts)
 }
 
 fn search(forecast: Forecast, budget: Size) -> List<Choice> {

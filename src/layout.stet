@@ -23,6 +23,8 @@ pub data Bar { weight: Int, position: Size }
 // Every chunk gets the strength `floor`, and one more for each bar that it clears in turn.
 pub data Policy { floor: u8, bars: List<Bar> = [] }
 
+pub const no_parity = Policy { floor: 0 }
+
 // All that the rules say about a chunk.
 pub spec data Placement { size: Int, weight: Int, strength: Int, drive: Int }
 
