@@ -66,7 +66,8 @@ pub fn ChunkIndex.add_digests(edit self, finished: [Hashed]) {
   for hashed in finished { @digests.at(hashed.tag) = hashed.digest }
 }
 
-// Returns the digests by id, and frees the rest.
+// Returns the digests by id, and frees the rest. They can't be kept as a `Digests`, since the cores
+// hash chunks without waiting to learn their positions in the catalog.
 pub fn ChunkIndex.finish(edit self) -> Shelves<Digest> {
   finished = replace(edit self, ChunkIndex.new())
   take finished.digests

@@ -1,6 +1,7 @@
 import random
 import sha256
 import system { FakeDisk }
+import ./digests { Digests }
 import ./drive_map { Band, DriveMap }
 import ./layout { Bar, Policy }
 import ./plain { Demand }
@@ -29,7 +30,7 @@ pub fn store_for(take plan: Plan) -> (StoreIndex, List<List<u8>>) {
   contents = Contents {
     plan,
     roster: Roster.new([], []),
-    digests: [chunks.map(chunk => sha256.sha256(chunk))],
+    digests: Digests.filled_by(chunks.size, at => sha256.sha256(chunks[at])),
   }
 
   (StoreIndex { contents, map, recipes: [], parity: digests }, files)

@@ -20,6 +20,7 @@
 // plan_file.stet are each proved against them.
 import ./blueprint { Blueprint, Listed }
 import ./catalog { Chunk, Downloads }
+import ./digests { Digests }
 import ./hasher { Digest }
 import ./layout { Bar }
 import ./pages { page_size }
@@ -51,10 +52,9 @@ pub spec fn has_roster(file: [u8], roster: Roster) -> Bool {
   roster.rows == rows_in(file) and roster.names.bytes == names_in(file)
 }
 
-// The digests are a list for each page.
-pub spec fn has_digests(file: [u8], digests: [List<Digest>]) -> Bool {
-  digests.size == page_count(file)
-    and every number, page in digests { has_page_digests(file, number, page) }
+pub spec fn has_digests(file: [u8], digests: Digests) -> Bool {
+  digests.by_page.size == page_count(file)
+    and every number, page in digests.by_page { has_page_digests(file, number, page) }
 }
 
 // ## The front

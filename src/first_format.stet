@@ -4,6 +4,7 @@ import bytes { Bytes }
 import crc
 import ./catalog { Catalog, Downloads }
 import ./chunker { ChunkSize }
+import ./digests { Digests }
 import ./hasher { Digest }
 import ./layout { DriveCount, Policy }
 import ./plan { Plan }
@@ -32,14 +33,14 @@ data SavedPlan {
 SavedPlan is Bytes { is_saved = true }
 
 // Returns the plan, its releases' names and its chunks' digests, or none if it's damaged.
-pub fn decode(content: [u8]) -> (Plan, Roster, List<Digest>)? {
+pub fn decode(content: [u8]) -> (Plan, Roster, Digests)? {
   end = content.size - checksum_size
   if end < heading.size or content.le64(end) != crc.crc64(0, content[..end]) { return none }
 
   saved = try bytes.try_decode<SavedPlan>(content[heading.size..end])
   plan = try Plan.restore(try saved.catalog(), saved.drives, saved.budget, saved.policy)
   roster = Roster.new(saved.releases.map(release => release.name[..]), plan.catalog.downloads)
-  (plan, roster, saved.chunks.map(chunk => chunk.digest))
+  (plan, roster, Digests.filled_by(saved.chunks.size, at => saved.chunks[at].digest))
 }
 
 fn SavedPlan.catalog(self) -> Catalog? {

@@ -23,7 +23,7 @@ pub fn Intake.new(contents: Contents) -> Intake {
   catalog = contents.plan.catalog
   var positions = Map<Digest, u32>(), uses = List.filled(catalog.lists.count(), 0)
   for position, chunk in catalog.chunks {
-    positions[contents.digest_of(position)] = u32(position)
+    positions[contents.digests.at(position)] = u32(position)
     uses[chunk.dependents] += 1
   }
 

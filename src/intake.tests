@@ -18,8 +18,7 @@ fn contents_for(releases: [List<u8>]) -> Contents {
   for at, content in releases { Fs.files["in/r{at}"] = content }
   files = scanning.survey("in", entries)
   Scanned { catalog, digests, .. } = scanning.scan("in", entries, files, Tuning.for_sample(files))
-  page = List.filled_by(catalog.chunks.size, at => digests.of(at))
-  Contents { plan: Plan.new(catalog, 1, 0), roster: Roster.new([], []), digests: [page] }
+  Contents { plan: Plan.new(catalog, 1, 0), roster: Roster.new([], []), digests }
 }
 
 fn file_with(content: [u8]) -> io.File {

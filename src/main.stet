@@ -122,7 +122,7 @@ fn make_plan(folder: Path, options: PlanOptions) -> Text {
     })
   }
 
-  plan_file.save(options.out.path(), plan, roster, at => digests.of(at))
+  plan_file.save(options.out.path(), plan, roster, digests)
   reports.summary(plan, bytes)
 }
 

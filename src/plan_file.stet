@@ -7,6 +7,7 @@ import io
 import ./blueprint { Blueprint }
 import ./catalog { Catalog, Chunk, Downloads }
 import ./chunker
+import ./digests { Digests }
 import ./file_format as format {
   blueprint_in, budget_in, checksum_size, digest_size, header_numbers, header_size, heading,
   number_at,
@@ -100,13 +101,7 @@ fn drives_down(drives: DriveCount, failed_drives: [Int]) -> List<Bool> {
   List.filled_by(drives, drive => failed_drives.has(drive))
 }
 
-// The digests are a list for each page.
-pub data Contents { plan: Plan, roster: Roster, digests: List<List<Digest>> }
-
-// Takes a chunk's position in the catalog.
-pub fn Contents.digest_of(self, position: Size) -> Digest {
-  @digests[position / pages.page_size][position % pages.page_size]
-}
+pub data Contents { plan: Plan, roster: Roster, digests: Digests }
 
 pub fn read_contents(source: Source) -> Contents {
   claim never uses files except [files.read]
@@ -121,11 +116,7 @@ pub fn read_contents(source: Source) -> Contents {
 
   if source.is_in_first_format() {
     (plan, roster, digests) = source.read_first_format()
-    return Contents {
-      plan,
-      roster,
-      digests: digests.chunks(pages.page_size).map(page => copy page),
-    }
+    return Contents { plan, roster, digests }
   }
 
   front = Front.read(source)
@@ -181,7 +172,7 @@ fn Source.is_in_first_format(self) -> Bool {
   @read(0, min(@size(), first_format.heading.size)) == first_format.heading.bytes
 }
 
-fn Source.read_first_format(self) -> (Plan, Roster, List<Digest>) {
+fn Source.read_first_format(self) -> (Plan, Roster, Digests) {
   first_format.decode(@read(0, @size())) else fail Unreadable.damaged
 }
 
@@ -383,12 +374,7 @@ fn size_at(bytes: [u8], index: Size) -> Size {
 }
 
 // The last two are empty unless the pages are kept.
-data Body {
-  roster: Roster,
-  findings: List<Findings>,
-  kept: List<Page>,
-  digests: List<List<Digest>>,
-}
+data Body { roster: Roster, findings: List<Findings>, kept: List<Page>, digests: Digests }
 
 type Decoded = roster(Roster) | page(Findings, kept: (Page, List<Digest>)?)
 
@@ -493,7 +479,13 @@ fn Body.of(take results: List<(Decoded, u64)>, keeps_pages: ProofOnly<Bool>) -> 
     result.is_made_of(old results, (old results).size, keeps_pages)
   }
 
-  var body = Body { roster: Roster.new([], []), findings: [], kept: [], digests: [] }
+  var body = Body {
+    roster: Roster.new([], []),
+    findings: [],
+    kept: [],
+    digests: Digests { by_page: [] },
+  }
+
   for done in take results {
     match take done.0 {
       :roster(roster) => body.roster = roster
@@ -501,7 +493,7 @@ fn Body.of(take results: List<(Decoded, u64)>, keeps_pages: ProofOnly<Bool>) -> 
         body.findings.push(findings)
         (page, digests) = take kept else continue
         body.kept.push(page)
-        body.digests.push(digests)
+        body.digests.by_page.push(digests)
       }
     }
   }

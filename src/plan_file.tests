@@ -21,13 +21,15 @@ fn made_up_digest(position: Size) -> Digest {
   digest
 }
 
+fn digests_of(plan: Plan) -> Digests { Digests.filled_by(plan.catalog.chunks.size, made_up_digest) }
+
 // The releases are named r0, r1 and so on.
 fn roster_of(plan: Plan) -> Roster {
   names = List.filled_by(plan.catalog.downloads.size, at => "r{at}")
   Roster.new(names.map(name => name[..]), plan.catalog.downloads)
 }
 
-fn content_of(plan: Plan) -> List<u8> { encoded(plan, roster_of(plan), made_up_digest) }
+fn content_of(plan: Plan) -> List<u8> { encoded(plan, roster_of(plan), digests_of(plan)) }
 
 // Both commands have to refuse a plan for the same reason, or neither.
 fn refusal(content: [u8]) -> Unreadable? {
@@ -56,7 +58,8 @@ fn check_read_back(plan: Plan, source: Source, failures: [List<Int>]) {
   expect contents.plan.catalog.downloads == plan.catalog.downloads
   expect read_survival(source, []).roster.names == roster_of(plan).names
   expect contents.roster.names == roster_of(plan).names
-  expect contents.digests.flatten() == List.filled_by(plan.catalog.chunks.size, made_up_digest)
+  expect contents.digests.by_page.flatten()
+    == List.filled_by(plan.catalog.chunks.size, made_up_digest)
   expect content_of(contents.plan) == content_of(plan)
 
   front = Front.read(source)
@@ -82,7 +85,7 @@ const earlier_plan: [u8] = embed "fixtures/second-format.plan"
 test "a plan that an earlier build saved is still written as the same bytes" {
   Contents { plan, digests, .. } = read_contents(:memory(earlier_plan))
   roster = read_survival(:memory(earlier_plan), []).roster
-  expect encoded(plan, roster, at => digests[0][at]) == earlier_plan
+  expect encoded(plan, roster, digests) == earlier_plan
 }
 
 type FewDrives = Int where 1 <= it <= 5
@@ -117,7 +120,7 @@ test "so does a file of many pages, with a tie that's split in the middle of one
   bars: List<Bar> = [Bar { weight: 1, position: 9000 }, Bar { weight: 243, position: 3000 }]
   plan =
     Plan.restore(large_catalog(145), 5, 1 << 40, Policy { floor: 0, bars }) else panic("it fits")
-  save("plan", plan, roster_of(plan), made_up_digest)
+  save("plan", plan, roster_of(plan), digests_of(plan))
   expect Front.read(Source.open("plan")).sections.size >= pages_worth_sharing
   check_read_back(plan, Source.open("plan"), [[3], [0, 4], [0, 1, 2]])
 

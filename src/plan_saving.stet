@@ -1,19 +1,18 @@
 // Writes a plan as bytes, a section at a time.
 part of plan_file
 
-// `digest_of` takes a chunk's position in the catalog.
-pub fn save(path: Path, plan: Plan, roster: Roster, digest_of: fn(Size) -> Digest) {
+pub fn save(path: Path, plan: Plan, roster: Roster, digests: Digests) {
   io.save_with(path, add => {
-    _ = encode(plan, roster, digest_of, add)
+    _ = encode(plan, roster, digests, add)
   }) catch io.Error { reason: :invalid, .. } {
     // A device only takes a whole file at once.
-    io.save(path, encoded(plan, roster, digest_of))
+    io.save(path, encoded(plan, roster, digests))
   }
 }
 
-pub fn encoded(plan: Plan, roster: Roster, digest_of: fn(Size) -> Digest) -> List<u8> {
+pub fn encoded(plan: Plan, roster: Roster, digests: Digests) -> List<u8> {
   var content = List<u8>()
-  _ = encode(plan, roster, digest_of, bytes => content.extend(bytes))
+  _ = encode(plan, roster, digests, bytes => content.extend(bytes))
   content
 }
 
@@ -21,7 +20,7 @@ pub fn encoded(plan: Plan, roster: Roster, digest_of: fn(Size) -> Digest) -> Lis
 fn encode<E>(
   plan: Plan,
   roster: Roster,
-  digest_of: fn(Size) -> Digest,
+  digests: Digests,
   add: fn([u8]) fails E,
 ) -> ProofOnly<List<u8>> {
   require roster.rows.size == plan.catalog.downloads.size
@@ -38,7 +37,7 @@ fn encode<E>(
   claim if succeeds {
     every number in 0..format.page_count(result) {
       every at in 0..format.chunks_on(result, number) {
-        format.digest_in(result, number, at) == digest_of(number * pages.page_size + at)[..]
+        format.digest_in(result, number, at) == digests.at(number * pages.page_size + at)[..]
       }
     }
   }
@@ -57,11 +56,11 @@ fn encode<E>(
       count = parts[earlier].chunks.size
       every at in 0..count {
         format.decoded_digest(output.sections[2 + earlier], count, at)
-          == digest_of(earlier * pages.page_size + at)[..]
+          == digests.at(earlier * pages.page_size + at)[..]
       }
     }
 
-    output.add_section(encode_page(page, number * pages.page_size, digest_of), add)
+    output.add_section(encode_page(page, number * pages.page_size, digests), add)
   }
 
   checksum = combine(output.checksums)
@@ -140,10 +139,10 @@ fn encode_roster(roster: Roster) -> List<u8> {
 }
 
 // `first` is the position of the page's first chunk in the catalog.
-fn encode_page(page: Page, first: Size, digest_of: fn(Size) -> Digest) -> List<u8> {
+fn encode_page(page: Page, first: Size, digests: Digests) -> List<u8> {
   claim if page.is_sound() { is_page(result, page) }
   claim every at in 0..page.chunks.size {
-    format.decoded_digest(result, page.chunks.size, at) == digest_of(first + at)[..]
+    format.decoded_digest(result, page.chunks.size, at) == digests.at(first + at)[..]
   }
 
   chunk_rows = encode_chunks(page.chunks)
@@ -154,10 +153,10 @@ fn encode_page(page: Page, first: Size, digest_of: fn(Size) -> Digest) -> List<u
   for at in 0..page.chunks.size {
     invariant every earlier in 0..at {
       content[tables.size + digest_size * earlier..tables.size + digest_size * (earlier + 1)]
-        == digest_of(first + earlier)[..]
+        == digests.at(first + earlier)[..]
     }
 
-    content.extend(digest_of(first + at))
+    content.extend(digests.at(first + at))
   }
 
   proof if page.is_sound() {

@@ -4,9 +4,8 @@ part survival_report
 import parallel
 import unicode
 import ./catalog { Downloads }
-import ./hasher { Digest }
+import ./digests { Digests }
 import ./layout
-import ./pages { page_size }
 import ./plan { Plan }
 import ./roster { Roster, name_on, name_start }
 
@@ -65,8 +64,7 @@ pub fn stored(releases: Size, bytes: Int) -> Text {
 const pieces_at_once = 32
 const rows_in_piece = 512
 
-// `digests` has a list for each page of chunks.
-pub fn list_chunks<E>(plan: Plan, digests: [List<Digest>], add: fn([u8]) fails E) {
+pub fn list_chunks<E>(plan: Plan, digests: Digests, add: fn([u8]) fails E) {
   list_sizes = plan.catalog.list_sizes()
   order = plan.catalog.heaviest_first()
 
@@ -82,19 +80,14 @@ pub fn list_chunks<E>(plan: Plan, digests: [List<Digest>], add: fn([u8]) fails E
   }
 }
 
-simd fn chunk_rows(
-  plan: Plan,
-  digests: [List<Digest>],
-  list_sizes: [Int],
-  positions: [u32],
-) -> List<u8> {
-  for at in positions { digests[at / page_size].prefetch(at % page_size) }
+simd fn chunk_rows(plan: Plan, digests: Digests, list_sizes: [Int], positions: [u32]) -> List<u8> {
+  for at in positions { digests.prefetch(at) }
 
   var rows = List<u8>()
   rows.reserve(100 * positions.size)
   for at in positions {
     var hex = [u8(0); 64]
-    for place, byte in digests[at / page_size][at % page_size] {
+    for place, byte in digests.at(at) {
       hex[2 * place] = hex_digit(byte >> 4)
       hex[2 * place + 1] = hex_digit(byte & 15)
     }

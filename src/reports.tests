@@ -78,7 +78,7 @@ test "a listing of several pieces is the plain one" {
 
   list_chunks(
     plan,
-    digests.chunks(page_size).map(page => copy page),
+    Digests.filled_by(digests.size, at => digests[at]),
     piece => printed.extend(piece),
   )
   expect printed.utf8() == expected

@@ -3,11 +3,11 @@ import cores
 import io
 import ./catalog { Builder, Catalog, Piece, cover }
 import ./chunk_index { ChunkIndex, Index }
+import ./digests { Digests }
 import ./fingerprints { Fingerprinter }
-import ./hasher { Digest }
+import ./hasher
 import ./manifest { Entry }
 import ./scanner { Scanner }
-import ./shelves { Shelves }
 
 // A core is given a *job* at a time. That's part of a large release, or else neighboring releases,
 // which tend to be versions of one package and to have the same chunks. Large jobs keep more of
@@ -24,19 +24,16 @@ const cost_of_opening = 16 * 1024
 
 pub data NameOutsideFolder { release: Text }
 
-// `bytes` is the size of all the releases. For proofs, it has each one's pieces and size too.
+// `bytes` is the size of all the releases. For proofs, it has each one's pieces and size too, and
+// the id that the pieces give each of the catalog's chunks.
 pub data Scanned {
   catalog: Catalog,
   digests: Digests,
   bytes: Size,
   releases: ProofOnly<List<List<Piece>>>,
   sizes: ProofOnly<List<Size>>,
+  ids: ProofOnly<List<u32>>,
 }
-
-pub type Digests { by_id: Shelves<Digest>, pub readonly ids: List<u32> }
-
-// Takes a chunk's position in the catalog.
-pub fn Digests.of(self, position: Size) -> Digest { @by_id.at(@ids[position]) }
 
 // What every job needs.
 data Sample { folder: read Path, entries: [Entry], fingerprinter: Fingerprinter, uses_lanes: Bool }
@@ -112,7 +109,7 @@ pub fn scan(folder: Path, entries: [Entry], take files: List<io.Stat?>, tuning: 
   claim if succeeds {
     cover_files(result.releases, result.sizes)
       and result.bytes == result.sizes.sum()
-      and result.catalog.is_of(result.releases, result.digests.ids)
+      and result.catalog.is_of(result.releases, result.ids)
   }
 
   jobs = jobs_for(files, tuning.job_size)
@@ -142,10 +139,11 @@ pub fn scan(folder: Path, entries: [Entry], take files: List<io.Stat?>, tuning: 
     (catalog, ids) = (take progress.builder).finish()
     Scanned {
       catalog,
-      digests: Digests { by_id, ids },
+      digests: Digests.filled_by(ids.size, position => by_id.at(ids[position])),
       bytes: progress.bytes,
       releases,
       sizes: progress.sizes,
+      ids: proof_only(ids),
     }
   }
 }

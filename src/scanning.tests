@@ -46,7 +46,7 @@ fn check_against_plain(releases: [List<u8>], job_size: Size = smallest_job) {
     scan("samples", entries, survey("samples", entries), Tuning { job_size, uses_lanes: true })
   weights = weights_of(catalog)
   rows = List.filled_by(weights.size, at => {
-    Row { digest: digests.of(at), size: catalog.chunks[at].size, weight: weights[at] }
+    Row { digest: digests.at(at), size: catalog.chunks[at].size, weight: weights[at] }
   })
 
   expect rows == plain_rows(releases)

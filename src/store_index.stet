@@ -29,7 +29,7 @@ pub data Damaged {}
 
 // Whether these bytes have the SHA-256 that the plan gives the chunk at this position.
 pub fn StoreIndex.is_chunk(self, position: u32, content: [u8]) -> Bool {
-  sha256.sha256(content) == @contents.digest_of(position)
+  sha256.sha256(content) == @contents.digests.at(position)
 }
 
 // Whether these are the bytes that belong in the cell.
@@ -42,7 +42,7 @@ pub fn StoreIndex.is_right(self, cell: Cell, content: [u8]) -> Bool {
 }
 
 pub fn StoreIndex.encode(self) -> List<u8> {
-  plan = plan_file.encoded(@contents.plan, @contents.roster, at => @contents.digest_of(at))
+  plan = plan_file.encoded(@contents.plan, @contents.roster, @contents.digests)
   saved = SavedIndex { plan, recipes: @recipes, parity: @parity }
   var content = concat([heading, bytes.encode(saved)])
   content.put_le64(crc.crc64(0, content))

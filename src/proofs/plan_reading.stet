@@ -102,13 +102,15 @@ spec fn Body.is_made_of(self, results: [(Decoded, u64)], end: Int, keeps_pages: 
   0 <= end <= results.size
     and @findings.size == max(end - 1, 0)
     and @kept.size == (if keeps_pages { @findings.size } else { 0 })
-    and @digests.size == @kept.size
+    and @digests.by_page.size == @kept.size
     and (end == 0 or results[0].0 == :roster(@roster))
     and every number, found in @findings {
       results[number + 1].0 is :page(findings, kept)
         and findings == found
         and if keeps_pages {
-          kept is some((page, digests)) and page == @kept[number] and digests == @digests[number]
+          kept is some((page, digests))
+            and page == @kept[number]
+            and digests == @digests.by_page[number]
         }
     }
 }
