@@ -40,11 +40,12 @@ pub data Band { start: Size, end: Size }
 pub type DriveMap {
   pub readonly sizes: List<Size>,  // The length of each drive's file.
   pub readonly parity_count: u32 = 0,
-  cells: List<List<Cell>>,  // Each drive's are in order, with no gaps.
-  slots: List<Slot>,        // There's one for each chunk.
+  cells: List<List<Cell>>,    // Each drive's are in order, with no gaps.
+  chunk_cells: List<CellId>,  // There's one for each chunk.
 }
 
-data Slot { drive: u8, strength: u8, offset: Size, size: NarrowSize }
+// Which of a drive's cells is meant, counting from 0.
+data CellId { drive: u8, number: Size }
 
 spec fn chunk_bytes(plan: Plan) -> Int { plan.catalog.chunks.sum(chunk => chunk.size) }
 
@@ -75,12 +76,7 @@ pub fn DriveMap.of(plan: Plan) -> DriveMap {
   var map = DriveMap {
     sizes: file_sizes(plan, classes),
     cells: List.filled(plan.drives, List<Cell>()),
-    slots: List.filled(plan.catalog.chunks.size, Slot {
-      drive: 0,
-      strength: 0,
-      offset: 0,
-      size: 1,
-    }),
+    chunk_cells: List.filled(plan.catalog.chunks.size, CellId { drive: 0, number: 0 }),
   }
 
   for class in reverse classes {
@@ -102,7 +98,7 @@ fn DriveMap.end_of(self, drive: u8) -> Size { @cells[drive].last()?.end() else 0
 fn DriveMap.add_chunk(edit self, plan: Plan, position: u32) {
   (drive, strength) = (plan.layout.drives[position], plan.layout.strengths[position])
   size = plan.catalog.chunks[position].size
-  @slots[position] = Slot { drive, strength, offset: @end_of(drive), size }
+  @chunk_cells[position] = CellId { drive, number: @cells[drive].size }
   @add(drive, strength, size, :chunk(position))
 }
 
@@ -127,8 +123,11 @@ fn DriveMap.add(edit self, drive: u8, strength: u8, size: NarrowSize, holds: Hol
 pub fn DriveMap.data_drives(self, strength: u8) -> Size { @sizes.size - strength }
 
 pub fn DriveMap.chunk(self, position: u32) -> Cell {
-  Slot { drive, strength, offset, size } = @slots[position]
-  Cell { drive, strength, offset, size, holds: :chunk(position) }
+  // Whichever cell is found, its bytes are then checked against this chunk's digest.
+  claim result.holds == :chunk(position)
+
+  id = @chunk_cells[position]
+  Cell { ..@cells[id.drive][id.number], holds: :chunk(position) }
 }
 
 // Returns the drive's cells that have any byte from `start` up to `end`.
