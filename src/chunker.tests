@@ -1,9 +1,4 @@
-import random
-
-fn noise(seed: Int, size: Size) -> List<u8> {
-  var rng = random.new(seed)
-  rng.bytes(size)
-}
+import ./fixtures { noise }
 
 fn split(content: [u8]) -> List<List<u8>> {
   var chunks = List<List<u8>>(), at = 0

@@ -1,11 +1,10 @@
+import ./fixtures { first_format_plan }
 import ./samples { weights_of }
 
-// The program wrote this before there was a second format. It has 5 releases and 8 chunks.
-const old_plan: [u8] = embed "fixtures/first-format.plan"
-
 fn old_parts() -> SavedPlan {
-  bytes.try_decode<SavedPlan>(old_plan[heading.size..old_plan.size - checksum_size])
-    else panic("it's intact")
+  bytes.try_decode<SavedPlan>(
+    first_format_plan[heading.size..first_format_plan.size - checksum_size]
+  ) else panic("it's intact")
 }
 
 fn seal(saved: SavedPlan) -> List<u8> {
@@ -16,10 +15,10 @@ fn seal(saved: SavedPlan) -> List<u8> {
 }
 
 test "a plan that's cut short or has a flipped bit is refused" {
-  for at in 0..old_plan.size {
-    var flipped = copy old_plan
+  for at in 0..first_format_plan.size {
+    var flipped = copy first_format_plan
     flipped[at] ^= u8(1) << (at % 8)
-    expect decode(flipped) is none and decode(old_plan[..at]) is none
+    expect decode(flipped) is none and decode(first_format_plan[..at]) is none
   }
 }
 
@@ -60,7 +59,7 @@ test "any list of links keeps its releases" (memberships: List<[Bool; 6]>) {
 }
 
 test "a forged plan is refused or can be used" (position: u8, byte: u8, is_down: [Bool; 256]) {
-  var content = copy old_plan[..old_plan.size - checksum_size]
+  var content = copy first_format_plan[..first_format_plan.size - checksum_size]
   at = Int(position) * content.size / 256
   content[at] = byte
   content.put_le64(crc.crc64(0, content))

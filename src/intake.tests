@@ -1,16 +1,11 @@
-import random
 import system { FakeDisk }
+import ./fixtures { noise }
 import ./manifest { Entry }
 import ./plan { Plan }
 import ./roster { Roster }
 import ./scanning { Scanned, Tuning }
 
 with Fs, Disk, FileInfo, FileControl = FakeDisk.new()
-
-fn noise(seed: Int, size: Size) -> List<u8> {
-  var rng = random.new(seed)
-  rng.bytes(size)
-}
 
 // Scans the releases as `plan` does.
 fn contents_for(releases: [List<u8>]) -> Contents {

@@ -4,7 +4,8 @@ import server/scenarios {
   CommandResult, check_all_or_nothing, check_concurrent, read_file_bytes, run_command,
   start_command, write_file,
 }
-import ./example { stored_files, suspicion }
+import ./example { refusal, stored_files, suspicion }
+import ./fixtures { first_format_plan, numbered_lines, replanned, second_format_plan }
 
 // Each of these releases is a single chunk, and the two versions of "app" are the same one.
 fn with_tool(scene: fn()) {
@@ -21,10 +22,6 @@ fn with_tool(scene: fn()) {
 }
 
 const plan_command = "plan in --downloads d.csv --drives 3 --budget 12 -o p"
-
-fn refusal(exit_code: u8, message: Str) -> CommandResult {
-  CommandResult { exit_code, stderr: "chunkguard: {message}\n" }
-}
 
 test "plan spends the budget on the heaviest chunks" with scenarios {
   summary = """
@@ -105,8 +102,6 @@ test "survivors refuses a drive that doesn't exist, and a file that isn't a plan
   })
 }
 
-const first_format_plan: [u8] = embed "fixtures/first-format.plan"
-
 test "a plan in the first format gives the reports that it always did" with scenarios {
   listing = """
     sha256,bytes,releases,weight,strength,drive
@@ -140,10 +135,6 @@ test "a plan in the first format gives the reports that it always did" with scen
     expect run_command("survivors p 0 2") == CommandResult { stdout: report }
   })
 }
-
-// The proofs only tie the reader and the writer to each other, so both could change together, or
-// chunks could be cut or dealt another way. A store that followed a saved plan would be misled.
-const second_format_plan: [u8] = embed "fixtures/second-format.plan"
 
 test "a plan in the second format gives the reports that it always did" with scenarios {
   listing = """
@@ -229,15 +220,6 @@ test "whenever a plan is overwritten, its report is a whole plan's, or it's refu
     }
   })
 }
-
-fn numbered_lines(first: Int, last: Int) -> Text {
-  var text = ""
-  for number in first..=last { text.add("{number}\n") }
-  text
-}
-
-// It has the same chunks, in the classes that the planner now chooses.
-const replanned: [u8] = embed "fixtures/replanned.plan"
 
 test "its sample still gives the same plan, byte for byte" with scenarios {
   with_tool(() => {

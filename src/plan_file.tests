@@ -1,6 +1,7 @@
 import random
 import system { FakeDisk }
 import ./catalog { Builder, Piece }
+import ./fixtures { second_format_plan }
 import ./samples { Sample, catalog_of, placements_of }
 
 with Fs, Disk, FileInfo, FileControl = FakeDisk.new()
@@ -32,7 +33,7 @@ fn roster_of(plan: Plan) -> Roster {
 fn content_of(plan: Plan) -> List<u8> { encoded(plan, roster_of(plan), digests_of(plan)) }
 
 // Both commands have to refuse a plan for the same reason, or neither.
-fn refusal(content: [u8]) -> Unreadable? {
+fn why_refused(content: [u8]) -> Unreadable? {
   var first: Unreadable? = none, second: Unreadable? = none
   _ = read_survival(:memory(content), [0]) catch Unreadable(reason) { first = reason }
   _ = read_contents(:memory(content)) catch Unreadable(reason) { second = reason }
@@ -80,12 +81,10 @@ test "a plan reads back the same" (samples: List<Sample>, drives: DriveCount, bu
   check_read_back(plan, :memory(content_of(plan)), [[0]])
 }
 
-const earlier_plan: [u8] = embed "fixtures/second-format.plan"
-
 test "a plan that an earlier build saved is still written as the same bytes" {
-  Contents { plan, digests, .. } = read_contents(:memory(earlier_plan))
-  roster = read_survival(:memory(earlier_plan), []).roster
-  expect encoded(plan, roster, digests) == earlier_plan
+  Contents { plan, digests, .. } = read_contents(:memory(second_format_plan))
+  roster = read_survival(:memory(second_format_plan), []).roster
+  expect encoded(plan, roster, digests) == second_format_plan
 }
 
 type FewDrives = Int where 1 <= it <= 5
@@ -152,7 +151,7 @@ test "damage to any section of a file of many pages is refused, and so are pages
     content[second.offset + second.size..],
   ])
 
-  expect refusal(swapped) == :damaged
+  expect why_refused(swapped) == :damaged
 }
 
 // The proofs say nothing of a plan that's refused, and the last page is where that could go wrong.
@@ -178,7 +177,7 @@ test "a plan is accepted at its budget, and refused at one byte less" {
   var content = content_of(plan)
   content.store_le64(header_size - 16, u64(spent - shortfall))
   reseal(edit content)
-  expect (refusal(content) is none) == (shortfall == 0)
+  expect (why_refused(content) is none) == (shortfall == 0)
 }
 
 test "a plan that's cut short, runs on or has a flipped bit is refused" {
@@ -188,16 +187,16 @@ test "a plan that's cut short, runs on or has a flipped bit is refused" {
     expected: Unreadable = if at < heading.size { :not_a_plan } else { :damaged }
     var flipped = copy content
     flipped[at] ^= u8(1) << (at % 8)
-    expect refusal(flipped) == expected and refusal(content[..at]) == expected
+    expect why_refused(flipped) == expected and why_refused(content[..at]) == expected
   }
 
-  expect refusal(content + [0]) == :damaged
+  expect why_refused(content + [0]) == :damaged
 }
 
 test "parts that don't fit together are refused, even with the right checksum" {
   var content = content_of(small_plan())
   reseal(edit content)
-  expect refusal(content) is none
+  expect why_refused(content) is none
 
   downloads = header_size + 16 * small_plan().policy.bars.size
   (rows, chunks) = (small_sections()[0].offset, small_sections()[1].offset)
@@ -225,7 +224,7 @@ test "parts that don't fit together are refused, even with the right checksum" {
   }
 
   reseal(edit content)
-  expect refusal(content) == :damaged
+  expect why_refused(content) == :damaged
 }
 
 test "a forged plan is refused, or gives both commands the same story" (
@@ -236,7 +235,7 @@ test "a forged plan is refused, or gives both commands the same story" (
   var content = content_of(small_plan())
   content[Int(position) * (content.size - 7 * digest_size) / 256] = byte
   reseal(edit content)
-  if refusal(content) is not none { return }
+  if why_refused(content) is not none { return }
 
   plan = read_contents(:memory(content)).plan
   drives = failed.map(drive => drive - 1)

@@ -1,16 +1,11 @@
-import random
 import sha256
 import system { FakeDisk }
 import ./chunker
+import ./fixtures { noise }
 import ./hasher { Digest }
 import ./samples { weights_of }
 
 with Fs, Disk, FileInfo, FileControl = FakeDisk.new()
-
-fn noise(seed: Int, size: Size) -> List<u8> {
-  var rng = random.new(seed)
-  rng.bytes(size)
-}
 
 fn scanned(entries: [Entry], job_size: Size = smallest_job) -> Catalog {
   scan("samples", entries, survey("samples", entries), Tuning {

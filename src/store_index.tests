@@ -1,11 +1,10 @@
 import system { FakeDisk }
+import ./fixtures { second_format_plan }
 
 with Fs, Disk, FileInfo, FileControl = FakeDisk.new()
 
-const saved_plan: [u8] = embed "fixtures/second-format.plan"
-
 fn small_index() -> StoreIndex {
-  contents = plan_file.read_contents(:memory(copy saved_plan))
+  contents = plan_file.read_contents(:memory(copy second_format_plan))
   map = DriveMap.of(contents.plan)
   parity = List.filled_by(map.parity_count, number => [u8(number); 32])
   StoreIndex { contents, map, recipes: [[0, 1], [0, 2], [0, 1], [3, 4, 3], []], parity }

@@ -4,6 +4,7 @@ import server/scenarios {
   start_command, write_file,
 }
 import ./example { drive_files, refusal, store_command, stored_files, with_plan }
+import ./fixtures { first_format_index, first_format_plan, numbered_lines }
 
 test "each drive gets its share of each class, strongest first" with scenarios {
   with_plan(() => {
@@ -85,27 +86,16 @@ test "of two runs at once, one makes the store and the other changes nothing" wi
   })
 }
 
-fn write_numbers(name: Str, first: Int, last: Int, heading: Str = "") {
-  var text = copy heading
-  for number in first..=last { text.add("{number}\n") }
-  write_file("in/{name}", text)
-}
-
-const first_format_plan: [u8] = embed "fixtures/first-format.plan"
-
-// It has the digests of the parity, so it also holds later builds to the same drives' files.
-const earlier_index: [u8] = embed "fixtures/first-format.index"
-
 test "a plan in the first format gives the store that it always did" with scenarios {
   with_plan(() => {
     write_file("p", first_format_plan)
-    write_numbers("a", 1, 5000)
-    write_numbers("é", 1, 5000)
-    write_numbers("b", 1, 6000, heading: "x\n")
-    write_numbers("c", 7000, 9000)
+    write_file("in/a", numbered_lines(1, 5000))
+    write_file("in/é", numbered_lines(1, 5000))
+    write_file("in/b", "x\n" + numbered_lines(1, 6000))
+    write_file("in/c", numbered_lines(7000, 9000))
     write_file("in/empty", "")
     expect run_command(store_command).exit_code == 0
-    expect read_file_bytes("st/index") == earlier_index
+    expect read_file_bytes("st/index") == first_format_index
 
     remove_file("st/0/data")
     remove_file("st/1/data")

@@ -1,14 +1,7 @@
 #!/bin/sh
 # Which links are followed depends on the limits in package.stet, so this tries the built program.
 set -eu
-
-# exits CODE ARGUMENTS... runs the program, with its output in `out` and its errors in `errors`.
-exits() {
-  expected=$1 code=0
-  shift
-  "$PROGRAM" "$@" > out 2> errors || code=$?
-  [ "$code" = "$expected" ] || { echo "$* exited with $code"; cat errors; exit 1; }
-}
+. "$(dirname "$0")/helpers.sh"
 
 # plan_exits CODE CSV OUT
 plan_exits() { exits "$1" plan in --downloads "$2" --drives 3 --budget 200% -o "$3"; }

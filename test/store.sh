@@ -1,14 +1,7 @@
 #!/bin/sh
 # Stores, damages and repairs real files, with the links, pipes and kills that a fake disk lacks.
 set -eu
-
-# exits CODE ARGUMENTS... runs the program, with its output in `out` and its errors in `errors`.
-exits() {
-  expected=$1 code=0
-  shift
-  "$PROGRAM" "$@" > out 2> errors || code=$?
-  [ "$code" = "$expected" ] || { echo "$* exited with $code"; cat errors; exit 1; }
-}
+. "$(dirname "$0")/helpers.sh"
 
 # scribble DRIVE OFFSET
 scribble() { printf damage | dd of="st/$1/data" bs=1 seek="$2" conv=notrunc 2> /dev/null; }
