@@ -1,6 +1,6 @@
 import server/scenarios { CommandResult, remove_file, run_command, write_file }
 import ./example {
-  drive_files, drive_lines, harm, harms, refusal, releases, restorable, stored_files, with_store,
+  Harm, drive_files, drive_lines, harm, refusal, releases, restorable, stored_files, with_store,
 }
 
 test "it lists the drives, and then the releases" with scenarios {
@@ -49,19 +49,19 @@ test "whatever the harm, it finds each drive's, agrees with restore and changes 
     with scenarios {
   set_time_limit(120s)
   with_store(() => {
-    choices = List.filled_by(3, _ => each(0..harms))
+    choices = List.filled_by(3, _ => each(Harm.all))
     for drive, choice in choices { harm(drive, choice) }
     before = stored_files()
 
     result = run_command("check st")
     conditions = choices.map(choice => match choice {
-      0 => "ok"
-      1 => "missing"
+      :leave_alone => "ok"
+      :remove => "missing"
       else => "damaged"
     })
 
     expect result.stdout.starts_with(drive_lines(conditions))
-    expect result.exit_code == if choices == [0, 0, 0] { 0 } else { 4 }
+    expect result.exit_code == if choices.all(choice => choice is :leave_alone) { 0 } else { 4 }
 
     given = restorable()
     for (name, _) in releases {

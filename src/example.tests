@@ -66,24 +66,30 @@ pub fn drive_lines(conditions: [Str]) -> Text {
   List.filled_by(conditions.size, drive => "drive {drive}: {conditions[drive]}\n").join("") + "\n"
 }
 
-// Leaves a drive as it is, removes it, empties it, lengthens it or changes one of its bytes.
-pub fn harm(drive: Size, choice: Int) {
+pub type Harm =
+  | leave_alone
+  | remove
+  | empty
+  | lengthen
+  | flip_protected       // a bit of its chunk of strength 1, or of the parity
+  | flip_last_protected  // a bit of that class's last byte, which is padding on drive 1
+  | flip_unprotected     // a bit of its chunk of strength 0
+
+pub fn harm(drive: Size, how: Harm) {
   path = "st/{drive}/data"
   var content = read_file_bytes(path) else panic("it was stored")
-  match choice {
-    0 => return
-    1 => return scenarios.remove_file(path)
-    2 => content.clear()
-    3 => content.push(0)
-    4 => content[3] ^= 1
-    5 => content[16] ^= 1  // On drive 1, this is padding.
-    else => content[30] ^= 1
+  match how {
+    :leave_alone => return
+    :remove => return scenarios.remove_file(path)
+    :empty => content.clear()
+    :lengthen => content.push(0)
+    :flip_protected => content[3] ^= 1
+    :flip_last_protected => content[16] ^= 1
+    :flip_unprotected => content[30] ^= 1
   }
 
   scenarios.write_file(path, content)
 }
-
-pub const harms = 7
 
 // The releases that `restore` gives. It has to give each one exactly, or call it broken.
 pub fn restorable() -> List<Text> {

@@ -3,7 +3,7 @@ import server/scenarios {
   CommandResult, main_host, read_file, read_file_bytes, remove_file, run_command, write_file,
 }
 import ./example {
-  drive_files, drive_lines, harm, harms, refusal, releases, restorable, store_command, stored_files,
+  Harm, drive_files, drive_lines, harm, refusal, releases, restorable, store_command, stored_files,
   suspicion, with_plan, with_store,
 }
 
@@ -50,7 +50,7 @@ test "whatever the harm, it loses nothing, leaves nothing to do and reports as c
   set_time_limit(120s)
   with_store(() => {
     whole = drive_files()
-    for drive in 0..3 { harm(drive, each(0..harms)) }
+    for drive in 0..3 { harm(drive, each(Harm.all)) }
     (harmed, given) = (drive_files(), restorable())
 
     result = run_command("repair st --force")
@@ -99,9 +99,9 @@ test "whatever fails, it loses no release, and another run finishes the work" wi
   set_time_limit(120s)
   with_store(() => {
     whole = drive_files()
-    harm(0, each(1, 4))
-    harm(1, 3)
-    harm(2, 6)
+    harm(0, each(Harm.remove, Harm.flip_protected))
+    harm(1, :lengthen)
+    harm(2, :flip_unprotected)
     given = restorable()
 
     result = simulate(() => run_command("repair st --force"))
@@ -124,8 +124,8 @@ test "another repair or a restore may run at any point in it" with scenarios {
   with_store(() => {
     whole = stored_files()
     for operation in 1..300 {
-      harm(0, 4)
-      harm(1, 3)
+      harm(0, :flip_protected)
+      harm(1, :lengthen)
       (first, second) = sim.pause_at_file_operation(
         operation,
         1m,
@@ -145,10 +145,10 @@ test "another repair or a restore may run at any point in it" with scenarios {
 test "two repairs at once may both make a missing drive" with scenarios {
   set_time_limit(120s)
   with_store(() => {
-    harm(1, 1)
+    harm(1, :remove)
     (alone, mended) = (run_command("repair st"), stored_files())
     for operation in 1..300 {
-      harm(1, 1)
+      harm(1, :remove)
       (first, second) = sim.pause_at_file_operation(
         operation,
         1m,
@@ -167,10 +167,10 @@ test "two repairs at once may both make a missing drive" with scenarios {
 
 test "a drive that can't be written to doesn't stop the others" with scenarios {
   with_store(() => {
-    harm(0, 3)
+    harm(0, :lengthen)
     remove_file("st/1/data")
     write_file("st/1/data/other", "")
-    harm(2, 3)
+    harm(2, :lengthen)
     result = run_command("repair st --force")
     expect result.stdout.starts_with(drive_lines(["repaired", "missing", "repaired"]))
     expect result.exit_code == 4 and result.stderr.starts_with("chunkguard: can't repair drive 1: ")
@@ -179,7 +179,7 @@ test "a drive that can't be written to doesn't stop the others" with scenarios {
 
 test "a damaged index is refused, and nothing changes" with scenarios {
   with_store(() => {
-    harm(0, 4)
+    harm(0, :flip_protected)
     write_file("st/index", "")
     before = stored_files()
     expect run_command("repair st") == refusal(1, "st/index: the index is damaged")
@@ -212,8 +212,8 @@ test "a drive is suspect once just over half of its non-zero bytes are astray" w
 
 test "a file that's too long is suspect, whichever call to the disk fails" with scenarios {
   with_store(() => {
-    harm(0, 4)
-    harm(1, 3)
+    harm(0, :flip_protected)
+    harm(1, :lengthen)
     before = stored_files()
     call = each(0..40)
     main_host().edit_disk(disk => disk.failing_calls = [call])

@@ -2,7 +2,7 @@
 import file_details
 import sim
 import server/scenarios { CommandResult, main_host, read_file_bytes, run_command, write_file }
-import ./example { drive_lines, harm, store_command, stored_files, with_plan, with_store }
+import ./example { Harm, drive_lines, harm, store_command, stored_files, with_plan, with_store }
 
 // It has the same releases as the example, in longer files.
 fn store_newer(folder: Str) {
@@ -23,7 +23,7 @@ fn interrupt<T>(command: Str, operation: Int, change: concurrent fn() -> T) -> (
 
 test "repair leaves alone a store that's renamed into place" with scenarios {
   with_store(() => {
-    harm(0, 1)
+    harm(0, :remove)
     store_newer("next")
     (_, placed) = interrupt("repair st", each(1..=30), () => {
       rename("st", "old")
@@ -88,8 +88,8 @@ fn start_afresh(way: Way, is_stored: Bool) {
 
   if is_stored {
     expect run_command(store_command).exit_code == 0
-    harm(0, 4)
-    harm(1, 1)
+    harm(0, :flip_protected)
+    harm(1, :remove)
   }
 
   if way is :link_switched {
@@ -116,7 +116,7 @@ test "whenever and however its store is replaced, repair leaves the newer one al
 test "nor does it touch a drive that's replaced under the same index" with scenarios {
   set_time_limit(120s)
   with_store(() => {
-    harm(0, each(1, 4))
+    harm(0, each(Harm.remove, Harm.flip_protected))
     store_newer("next")
     newer = read_file_bytes("next/0/data")
     operation = each(1..=100)
