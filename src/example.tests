@@ -4,6 +4,7 @@
 //   strength 1   core-1  web-2, 0  parity
 //   strength 0   toy-1   relic-3   notes-1
 import server/scenarios { CommandResult, read_file_bytes, run_command }
+import ./commands { refusal }
 import ./main
 
 pub const releases: List<(Text, Text)> = [
@@ -35,10 +36,6 @@ pub fn with_store(scene: fn()) {
     expect run_command(store_command).exit_code == 0
     scene()
   })
-}
-
-pub fn refusal(exit_code: u8, message: Str) -> CommandResult {
-  CommandResult { exit_code, stderr: "chunkguard: {message}\n" }
 }
 
 // How `repair` refuses a store in which these drives are suspect.

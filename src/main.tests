@@ -4,7 +4,8 @@ import server/scenarios {
   CommandResult, check_all_or_nothing, check_concurrent, read_file_bytes, run_command,
   start_command, write_file,
 }
-import ./example { refusal, stored_files, suspicion }
+import ./commands { interrupt_each_operation, refusal }
+import ./example { stored_files, suspicion }
 import ./fixtures { first_format_plan, numbered_lines, replanned, second_format_plan }
 
 // Each of these releases is a single chunk, and the two versions of "app" are the same one.
@@ -200,22 +201,17 @@ test "whenever a plan is overwritten, its report is a whole plan's, or it's refu
     // A copy in progress has written nothing, a part or all of the new plan.
     for content in plans {
       for written in [0, 7, 100, content.size - 1, content.size] {
-        for operation in 1..100 {
-          write_file("p", plans[format])
-          (result, change) = sim.pause_at_file_operation(
-            operation,
-            1m,
-            () => run_command(command),
-            _ => write_file("p", content[..written]),
-          )
-
-          if change is none {
-            expect result == allowed[2 + format] and result.exit_code == 0
-            break
-          }
-
-          expect allowed.has(result)
-        }
+        _ = interrupt_each_operation(
+          command,
+          prepare: () => write_file("p", plans[format]),
+          change: () => write_file("p", content[..written]),
+          check: (result, changed) => {
+            expect allowed.has(result)
+            if changed is none {
+              expect result == allowed[2 + format] and result.exit_code == 0
+            }
+          },
+        )
       }
     }
   })

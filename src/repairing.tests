@@ -1,9 +1,9 @@
-import sim
 import server/scenarios {
   CommandResult, main_host, read_file, read_file_bytes, remove_file, run_command, write_file,
 }
+import ./commands { interrupt_each_operation, refusal }
 import ./example {
-  Harm, drive_files, drive_lines, harm, refusal, releases, restorable, store_command, stored_files,
+  Harm, drive_files, drive_lines, harm, releases, restorable, store_command, stored_files,
   suspicion, with_plan, with_store,
 }
 
@@ -123,22 +123,18 @@ test "another repair or a restore may run at any point in it" with scenarios {
   command = each("repair st --force", "restore st core-1")
   with_store(() => {
     whole = stored_files()
-    for operation in 1..300 {
-      harm(0, :flip_protected)
-      harm(1, :lengthen)
-      (first, second) = sim.pause_at_file_operation(
-        operation,
-        1m,
-        () => run_command("repair st --force"),
-        _ => run_command(command),
-      )
-
-      expect first.exit_code == 0 and stored_files() == whole
-      other = second else return
-      expect other.exit_code == 0
-    }
-
-    panic("it has more operations than that")
+    _ = interrupt_each_operation(
+      "repair st --force",
+      prepare: () => {
+        harm(0, :flip_protected)
+        harm(1, :lengthen)
+      },
+      change: () => run_command(command),
+      check: (first, second) => {
+        expect first.exit_code == 0 and stored_files() == whole
+        if second is some(other) { expect other.exit_code == 0 }
+      },
+    )
   })
 }
 
@@ -147,21 +143,15 @@ test "two repairs at once may both make a missing drive" with scenarios {
   with_store(() => {
     harm(1, :remove)
     (alone, mended) = (run_command("repair st"), stored_files())
-    for operation in 1..300 {
-      harm(1, :remove)
-      (first, second) = sim.pause_at_file_operation(
-        operation,
-        1m,
-        () => run_command("repair st"),
-        _ => run_command("repair st"),
-      )
-
-      expect first == alone and stored_files() == mended
-      other = second else return
-      expect other == alone
-    }
-
-    panic("it has more operations than that")
+    _ = interrupt_each_operation(
+      "repair st",
+      prepare: () => harm(1, :remove),
+      change: () => run_command("repair st"),
+      check: (first, second) => {
+        expect first == alone and stored_files() == mended
+        if second is some(other) { expect other == alone }
+      },
+    )
   })
 }
 

@@ -1,7 +1,7 @@
 // Another store takes the place of the one that a command is working on.
 import file_details
-import sim
 import server/scenarios { CommandResult, main_host, read_file_bytes, run_command, write_file }
+import ./commands { interrupt, interrupt_each_operation }
 import ./example { Harm, drive_lines, harm, store_command, stored_files, with_plan, with_store }
 
 // It has the same releases as the example, in longer files.
@@ -15,11 +15,6 @@ fn on_disk(change: fn() fails io.Error) {
 }
 
 fn rename(from: Path, to: Path) { on_disk(() => io.rename(from, to)) }
-
-// Makes the change just before this file operation of the command's, if it has that many.
-fn interrupt<T>(command: Str, operation: Int, change: concurrent fn() -> T) -> (CommandResult, T?) {
-  sim.pause_at_file_operation(operation, 1m, () => run_command(command), _ => change())
-}
 
 test "repair leaves alone a store that's renamed into place" with scenarios {
   with_store(() => {
@@ -60,21 +55,20 @@ fn replace_store(way: Way) -> Str {
 // Replaces the store before each of the command's file operations in turn, and expects the newer
 // one to stay as it is. Without its index, that one is still being stored.
 fn run_while_replaced(command: Str, way: Way, has_index: Bool = true) -> List<CommandResult> {
-  var results = List<CommandResult>()
-  for operation in 1..300 {
-    start_afresh(way, is_stored: command.starts_with("repair"))
-    (result, replaced) = interrupt(command, operation, () => {
+  interrupt_each_operation(
+    command,
+    prepare: () => start_afresh(way, is_stored: command.starts_with("repair")),
+    change: () => {
       folder = replace_store(way)
       if not has_index { on_disk(() => io.remove("st/index")) }
       (copy folder, stored_files(folder))
-    })
-
-    (folder, placed) = replaced else return results
-    expect placed.size >= 3 and stored_files(folder) == placed.filter(file => not is_draft(file.0))
-    results.push(result)
-  }
-
-  panic("it has more operations than that")
+    },
+    check: (_, replaced) => {
+      (folder, placed) = replaced else return
+      expect placed.size >= 3
+      expect stored_files(folder) == placed.filter(file => not is_draft(file.0))
+    },
+  )
 }
 
 // The interrupted run's own draft may still be in the folder.

@@ -3,8 +3,9 @@ import server/scenarios {
   CommandResult, read_file_bytes, remove_file, run_command, start_command, write_file,
 }
 import system { FakeDisk }
+import ./commands { refusal }
 import ./drives { put_on_disk, store_for }
-import ./example { refusal, releases, store_command, stored_files, with_plan, with_store }
+import ./example { releases, store_command, stored_files, with_plan, with_store }
 import ./layout { Policy }
 import ./plain { Demand }
 import ./plan { Plan }

@@ -1,9 +1,9 @@
-import sim
 import server/scenarios {
   CommandResult, check_concurrent, main_host, read_file_bytes, remove_file, run_command,
   start_command, write_file,
 }
-import ./example { drive_files, refusal, store_command, stored_files, with_plan }
+import ./commands { interrupt_each_operation, refusal }
+import ./example { drive_files, store_command, stored_files, with_plan }
 import ./fixtures { first_format_index, first_format_plan, numbered_lines }
 
 test "each drive gets its share of each class, strongest first" with scenarios {
@@ -68,21 +68,17 @@ test "of two runs at once, one makes the store and the other changes nothing" wi
   with_plan(() => {
     expect run_command(store_command).exit_code == 0
     whole = stored_files()
-    for operation in 1..200 {
-      for (path, _) in whole { remove_file(path) }
-      (first, second) = sim.pause_at_file_operation(
-        operation,
-        1m,
-        () => run_command(store_command),
-        _ => run_command(store_command),
-      )
-
-      expect stored_files() == whole
-      other = second else return
-      expect [first.exit_code, other.exit_code].sorted() == [0, 2]
-    }
-
-    panic("it has more operations than that")
+    _ = interrupt_each_operation(
+      store_command,
+      prepare: () => {
+        for (path, _) in whole { remove_file(path) }
+      },
+      change: () => run_command(store_command),
+      check: (first, second) => {
+        expect stored_files() == whole
+        if second is some(other) { expect [first.exit_code, other.exit_code].sorted() == [0, 2] }
+      },
+    )
   })
 }
 

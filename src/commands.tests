@@ -1,0 +1,41 @@
+// Helpers for tests that run the real main on a simulated machine.
+import sim
+import server/scenarios { CommandResult, run_command }
+
+pub fn refusal(exit_code: u8, message: Str) -> CommandResult {
+  CommandResult { exit_code, stderr: "chunkguard: {message}\n" }
+}
+
+// Makes the change just before this file operation of the command's, if it has that many.
+pub fn interrupt<T>(
+  command: Str,
+  operation: Int,
+  change: concurrent fn() -> T,
+) -> (CommandResult, T?) {
+  sim.pause_at_file_operation(operation, 1m, () => run_command(command), _ => change())
+}
+
+// Runs the command once for each of its file operations, with the change made just before that one,
+// and last with no change. `prepare` comes before each run, and `check` is given what `interrupt`
+// returned. Returns the results of the runs that were interrupted.
+pub fn interrupt_each_operation<T>(
+  command: Str,
+  prepare: fn(),
+  change: concurrent fn() -> T,
+  check: fn(CommandResult, read T?),
+) -> List<CommandResult> {
+  var results = List<CommandResult>()
+  for operation in 1..300 {
+    prepare()
+    (result, changed) = interrupt(command, operation, change)
+    check(result, changed)
+    if changed is none {
+      expect not results.is_empty()
+      return results
+    }
+
+    results.push(result)
+  }
+
+  panic("it has more operations than that")
+}
