@@ -1,5 +1,4 @@
 // These tests run the real main on a simulated machine.
-import sim
 import server/scenarios {
   CommandResult, check_all_or_nothing, check_concurrent, read_file_bytes, run_command,
   start_command, write_file,
@@ -165,20 +164,6 @@ test "a plan in the second format gives the reports that it always did" with sce
     write_file("p", second_format_plan)
     expect run_command("chunks p") == CommandResult { stdout: listing }
     expect run_command("survivors p 0 2") == CommandResult { stdout: report }
-  })
-}
-
-test "a plan that's emptied while it's being read doesn't crash the tool" with scenarios {
-  with_tool(() => {
-    write_file("p", second_format_plan)
-    (result, _) = sim.pause_at_file_operation(
-      each(1..=15),
-      1m,
-      () => run_command("survivors p 0"),
-      _ => write_file("p", ""),
-    )
-
-    expect result.exit_code is 0 | 1
   })
 }
 

@@ -16,26 +16,18 @@ fn on_disk(change: fn() fails io.Error) {
 
 fn rename(from: Path, to: Path) { on_disk(() => io.rename(from, to)) }
 
-test "repair leaves alone a store that's renamed into place" with scenarios {
-  with_store(() => {
-    harm(0, :remove)
-    store_newer("next")
-    (_, placed) = interrupt("repair st", each(1..=30), () => {
-      rename("st", "old")
-      rename("next", "st")
-      stored_files()
-    })
-
-    expect placed == stored_files()
-  })
-}
-
-type Way = renamed | link_switched | folder_removed | files_removed
+type Way = renamed | renamed_into_place | link_switched | folder_removed | files_removed
 
 // Puts the newer store at `st`, and returns the folder that it's really in.
 fn replace_store(way: Way) -> Str {
   match way {
     :renamed => rename("st", "old")
+    :renamed_into_place => {
+      store_newer("next")
+      rename("st", "old")
+      rename("next", "st")
+      return "st"
+    }
     :link_switched => on_disk(() => {
       io.make_folders("next")
       io.remove("st")
@@ -121,14 +113,6 @@ test "nor does it touch a drive that's replaced under the same index" with scena
 
     if operation == 100 { expect replaced is none }
     if replaced is not none { expect read_file_bytes("st/0/data") == newer }
-  })
-}
-
-test "a store that fails leaves alone the one that has been made in its folder" with scenarios {
-  with_plan(() => {
-    (result, placed) =
-      interrupt(store_command, 40, () => stored_files(replace_store(:folder_removed)))
-    expect result.exit_code == 2 and placed == stored_files()
   })
 }
 
