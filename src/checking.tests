@@ -65,9 +65,9 @@ test "whatever the harm, it finds each drive's, agrees with restore and changes 
     expect result.exit_code == if choices.all(choice => choice is :leave_alone) { 0 } else { 4 }
 
     given = restorable()
-    for (name, _) in releases {
-      line = result.stdout.lines().first_where(line => line.ends_with("  {name}"))
-      expect line?.starts_with("survives") == given.has(name)
+    for release in releases {
+      line = result.stdout.lines().first_where(line => line.ends_with("  {release.name}"))
+      expect line?.starts_with("survives") == given.has(release.name)
     }
 
     expect stored_files() == before

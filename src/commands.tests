@@ -1,6 +1,23 @@
 // Helpers for tests that run the real main on a simulated machine.
 import sim
 import server/scenarios { CommandResult, run_command }
+import ./main
+
+pub data Release { name: Text, downloads: Int, content: Text }
+
+// The releases are in the folder `in`, and `d.csv` lists them in this order.
+pub fn with_releases(releases: [Release], scene: fn()) {
+  listing =
+    "release,downloads\n" + releases.map(release => "{release.name},{release.downloads}\n").join("")
+  files =
+    releases.map(release => ("in/{release.name}", copy release.content)) + [("d.csv", listing)]
+  scenarios.run(main.main, autostart: false, files: files.map(x => (x.0[..], x.1.bytes)), scene)
+}
+
+// Plans those releases, into the file `p`.
+pub fn plan_with(options: Str) -> CommandResult {
+  run_command("plan in --downloads d.csv -o p {options}")
+}
 
 pub fn refusal(exit_code: u8, message: Str) -> CommandResult {
   CommandResult { exit_code, stderr: "chunkguard: {message}\n" }

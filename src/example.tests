@@ -4,28 +4,23 @@
 //   strength 1   core-1  web-2, 0  parity
 //   strength 0   toy-1   relic-3   notes-1
 import server/scenarios { CommandResult, read_file_bytes, run_command }
-import ./commands { refusal }
-import ./main
+import ./commands { Release, plan_with, refusal, with_releases }
 
-pub const releases: List<(Text, Text)> = [
-  ("core-1", "core library, v1\n"),
-  ("core-copy", "core library, v1\n"),
-  ("web-2", "a web framework\n"),
-  ("toy-1", "an old toy, seldom fetched\n"),
-  ("relic-3", "a relic that few remember\n"),
-  ("notes-1", "the notes of one author\n"),
+pub const releases: List<Release> = [
+  Release { name: "core-1", downloads: 9000, content: "core library, v1\n" },
+  Release { name: "core-copy", downloads: 500, content: "core library, v1\n" },
+  Release { name: "web-2", downloads: 4000, content: "a web framework\n" },
+  Release { name: "toy-1", downloads: 3, content: "an old toy, seldom fetched\n" },
+  Release { name: "relic-3", downloads: 2, content: "a relic that few remember\n" },
+  Release { name: "notes-1", downloads: 1, content: "the notes of one author\n" },
 ]
-
-const downloads =
-  "release,downloads\ncore-1,9000\ncore-copy,500\nweb-2,4000\n" + "toy-1,3\nrelic-3,2\nnotes-1,1\n"
 
 pub const store_command = "store p in -o st"
 
 // The releases are in the folder `in`, and their plan is `p`.
 pub fn with_plan(scene: fn()) {
-  files = releases.map(((name, text)) => ("in/{name}", copy text)) + [("d.csv", copy downloads)]
-  scenarios.run(main.main, autostart: false, files: files.map(x => (x.0[..], x.1.bytes)), () => {
-    expect run_command("plan in --downloads d.csv --drives 3 --budget 20 -o p").exit_code == 0
+  with_releases(releases, () => {
+    expect plan_with("--drives 3 --budget 20").exit_code == 0
     scene()
   })
 }
@@ -90,10 +85,10 @@ pub fn harm(drive: Size, how: Harm) {
 
 // The releases that `restore` gives. It has to give each one exactly, or call it broken.
 pub fn restorable() -> List<Text> {
-  releases.filter_map(((name, text)) => {
-    result = run_command("restore st {name}")
-    expect (result.exit_code, result.stdout[..]) == (0, text[..])
+  releases.filter_map(release => {
+    result = run_command("restore st {release.name}")
+    expect (result.exit_code, result.stdout[..]) == (0, release.content[..])
       or (result.exit_code == 4 and result.stdout == "")
-    if result.exit_code == 0 { copy name } else { none }
+    if result.exit_code == 0 { copy release.name } else { none }
   })
 }

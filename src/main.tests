@@ -3,23 +3,18 @@ import server/scenarios {
   CommandResult, check_all_or_nothing, check_concurrent, read_file_bytes, run_command,
   start_command, write_file,
 }
-import ./commands { interrupt_each_operation, refusal }
+import ./commands { Release, interrupt_each_operation, plan_with, refusal, with_releases }
 import ./example { stored_files, suspicion }
 import ./fixtures { first_format_plan, numbered_lines, replanned, second_format_plan }
 
 // Each of these releases is a single chunk, and the two versions of "app" are the same one.
-fn with_tool(scene: fn()) {
-  files = [
-    ("in/app-1", "0123456789"),
-    ("in/app-2", "0123456789"),
-    ("in/cli", "abcdefghij"),
-    ("in/toy", "ABCDEFGHIJ"),
-    ("in/old", "klmnopqrst"),
-    ("d.csv", "release,downloads\ntoy,3\napp-1,600\napp-2,500\ncli,700\nold,0\n"),
-  ]
-
-  scenarios.run(main, autostart: false, files: files.map(x => (x.0, x.1.bytes)), scene)
-}
+const five_releases: List<Release> = [
+  Release { name: "toy", downloads: 3, content: "ABCDEFGHIJ" },
+  Release { name: "app-1", downloads: 600, content: "0123456789" },
+  Release { name: "app-2", downloads: 500, content: "0123456789" },
+  Release { name: "cli", downloads: 700, content: "abcdefghij" },
+  Release { name: "old", downloads: 0, content: "klmnopqrst" },
+]
 
 const plan_command = "plan in --downloads d.csv --drives 3 --budget 12 -o p"
 
@@ -42,7 +37,7 @@ test "plan spends the budget on the heaviest chunks" with scenarios {
 
     """
 
-  with_tool(() => {
+  with_releases(five_releases, () => {
     expect run_command(plan_command) == CommandResult { stdout: summary }
     expect run_command(plan_command.replace("12", "30%")) == CommandResult { stdout: summary }
   })
@@ -58,7 +53,7 @@ test "chunks lists the heaviest first" with scenarios {
 
     """
 
-  with_tool(() => {
+  with_releases(five_releases, () => {
     expect run_command(plan_command).exit_code == 0
     expect run_command("chunks p") == CommandResult { stdout: listing }
   })
@@ -78,7 +73,7 @@ test "survivors lists what's broken first" with scenarios {
 
     """
 
-  with_tool(() => {
+  with_releases(five_releases, () => {
     expect run_command(plan_command).exit_code == 0
     expect run_command("survivors p").stdout.starts_with("surviving releases: 5 of 5\n")
 
@@ -90,7 +85,7 @@ test "survivors lists what's broken first" with scenarios {
 }
 
 test "survivors refuses a drive that doesn't exist, and a file that isn't a plan" with scenarios {
-  with_tool(() => {
+  with_releases(five_releases, () => {
     expect run_command(plan_command).exit_code == 0
     drive = each(3, -1)
     expect run_command("survivors p {drive}")
@@ -129,7 +124,7 @@ test "a plan in the first format gives the reports that it always did" with scen
 
     """
 
-  with_tool(() => {
+  with_releases([], () => {
     write_file("p", first_format_plan)
     expect run_command("chunks p") == CommandResult { stdout: listing }
     expect run_command("survivors p 0 2") == CommandResult { stdout: report }
@@ -160,7 +155,7 @@ test "a plan in the second format gives the reports that it always did" with sce
 
     """
 
-  with_tool(() => {
+  with_releases([], () => {
     write_file("p", second_format_plan)
     expect run_command("chunks p") == CommandResult { stdout: listing }
     expect run_command("survivors p 0 2") == CommandResult { stdout: report }
@@ -172,7 +167,7 @@ test "whenever a plan is overwritten, its report is a whole plan's, or it's refu
   set_time_limit(120s)
   plans = [first_format_plan, second_format_plan]
   (format, command) = (each(0, 1), each("survivors p 0 2", "chunks p"))
-  with_tool(() => {
+  with_releases([], () => {
     var allowed: List<CommandResult> = [
       refusal(1, "p: the plan is damaged"),
       refusal(1, "p: it isn't a plan that this version can read"),
@@ -203,14 +198,16 @@ test "whenever a plan is overwritten, its report is a whole plan's, or it's refu
 }
 
 test "its sample still gives the same plan, byte for byte" with scenarios {
-  with_tool(() => {
-    write_file("in/a", numbered_lines(1, 4000))
-    write_file("in/b", numbered_lines(1, 4500))
-    write_file("in/é", numbered_lines(1, 4000))
-    write_file("in/c", numbered_lines(7000, 9000))
-    write_file("in/empty", "")
-    write_file("d.csv", "release,downloads\na,900\nb,100\né,1200\nc,0\nempty,5\n")
-    expect run_command(plan_command.replace("12", "150%")).exit_code == 0
+  releases = [
+    Release { name: "a", downloads: 900, content: numbered_lines(1, 4000) },
+    Release { name: "b", downloads: 100, content: numbered_lines(1, 4500) },
+    Release { name: "é", downloads: 1200, content: numbered_lines(1, 4000) },
+    Release { name: "c", downloads: 0, content: numbered_lines(7000, 9000) },
+    Release { name: "empty", downloads: 5, content: "" },
+  ]
+
+  with_releases(releases, () => {
+    expect plan_with("--drives 3 --budget 150%").exit_code == 0
     expect read_file_bytes("p") == replanned
   })
 }
@@ -256,19 +253,16 @@ test "a name may have a folder or a space in it, from the plan through to the st
 
     """
 
-  command = "plan in --downloads d.csv --drives 3 --budget 25% -o p"
-  with_tool(() => {
-    write_file("in/lib/zlib-1", "zlib source\n")
-    write_file("in/lib/zlib-2", "zlib source\n")
-    write_file("in/cli-1", "a small cli\n")
-    write_file("in/old one", "an old tool, never fetched\n")
-    write_file("in/empty-0", "")
-    write_file(
-      "d.csv",
-      "release,downloads\nlib/zlib-1,700\nlib/zlib-2,500\ncli-1,800\nold one,0\nempty-0,5\n",
-    )
+  releases = [
+    Release { name: "lib/zlib-1", downloads: 700, content: "zlib source\n" },
+    Release { name: "lib/zlib-2", downloads: 500, content: "zlib source\n" },
+    Release { name: "cli-1", downloads: 800, content: "a small cli\n" },
+    Release { name: "old one", downloads: 0, content: "an old tool, never fetched\n" },
+    Release { name: "empty-0", downloads: 5, content: "" },
+  ]
 
-    expect run_command(command) == CommandResult { stdout: summary }
+  with_releases(releases, () => {
+    expect plan_with("--drives 3 --budget 25%") == CommandResult { stdout: summary }
     expect run_command("chunks p") == CommandResult { stdout: listing }
     expect run_command("survivors p 1 1") == CommandResult { stdout: report }
     expect run_command("survivors p 3") == refusal(2, "there's no drive 3: the plan has 0 to 2")
@@ -280,12 +274,12 @@ test "a name may have a folder or a space in it, from the plan through to the st
     expect run_command("check st") == refusal(1, "st/index: the index is damaged")
 
     write_file("d.csv", "release,downloads\ncli-1,800\ncli-1,5\n")
-    expect run_command(command) == refusal(1, "d.csv: cli-1 is listed twice")
+    expect plan_with("--drives 3 --budget 25%") == refusal(1, "d.csv: cli-1 is listed twice")
   })
 }
 
 test "a sample may have no releases" with scenarios {
-  with_tool(() => {
+  with_releases(five_releases, () => {
     write_file("d.csv", "release,downloads\n")
     result = run_command(plan_command)
     expect result.exit_code == 0 and result.stdout.contains("distinct chunks            0\n")
@@ -293,7 +287,7 @@ test "a sample may have no releases" with scenarios {
 }
 
 test "a mistake in the downloads is named" with scenarios {
-  with_tool(() => {
+  with_releases(five_releases, () => {
     write_file("d.csv", "release,downloads\ncli,1\ncli,2\n")
     expect run_command(plan_command) == refusal(1, "d.csv: cli is listed twice")
     write_file("d.csv", "release,downloads\n../d.csv,1\n")
@@ -305,7 +299,7 @@ test "a mistake in the downloads is named" with scenarios {
 }
 
 test "an option that's out of range is refused" with scenarios {
-  with_tool(() => {
+  with_releases(five_releases, () => {
     (right, wrong) = each(("drives 3", "drives 0"), ("drives 3", "drives 257"), ("12", "lots"))
     result = run_command(plan_command.replace(right, wrong))
     expect result.exit_code == 2 and result.stdout == "" and result.stderr.contains("must be")
@@ -313,25 +307,28 @@ test "an option that's out of range is refused" with scenarios {
 }
 
 test "the plan can't replace an input" with scenarios {
-  with_tool(() => {
+  with_releases(five_releases, () => {
     expect run_command(plan_command.replace("-o p", each("-o d.csv", "-o in/../in/cli")))
       == refusal(2, "--out would replace one of the inputs")
   })
 }
 
 test "whatever fails, the saved plan is the old one or the new one" with scenarios {
-  with_tool(() => {
+  with_releases(five_releases, () => {
     expect run_command(plan_command.replace("12", "0")).exit_code == 0
     check_all_or_nothing(plan_command)
   })
 }
 
 test "two runs that save the same plan act as if one ran after the other" with scenarios {
-  with_tool(() => check_concurrent(plan_command, plan_command.replace("12", "0")))
+  with_releases(
+    five_releases,
+    () => check_concurrent(plan_command, plan_command.replace("12", "0")),
+  )
 }
 
 test "a reader that goes away ends the tool with 141" with scenarios {
-  with_tool(() => {
+  with_releases(five_releases, () => {
     process = start_command(plan_command)
     process.close_output()
     expect process.wait_for_exit(1m) == 141
@@ -339,24 +336,16 @@ test "a reader that goes away ends the tool with 141" with scenarios {
 }
 
 // The usual plan for 3 drives and 34 bytes spends it all on core-1.
-fn with_audit(scene: fn()) {
-  files = [
-    ("in/core-1", "core library, v1\n"),
-    ("in/audit-2", "the audit trail\n"),
-    (
-      "in/toy-1",
-      "an old toy that is seldom fetched, and far too long for any parity in this budget\n",
-    ),
-    ("in/empty-0", ""),
-    ("d.csv", "release,downloads\ncore-1,900000\naudit-2,40\ntoy-1,3\nempty-0,1\n"),
-  ]
-
-  scenarios.run(main, autostart: false, files: files.map(x => (x.0, x.1.bytes)), scene)
-}
-
-fn plan_with(options: Str) -> CommandResult {
-  run_command("plan in --downloads d.csv -o p {options}")
-}
+const audit_releases: List<Release> = [
+  Release { name: "core-1", downloads: 900_000, content: "core library, v1\n" },
+  Release { name: "audit-2", downloads: 40, content: "the audit trail\n" },
+  Release {
+    name: "toy-1",
+    downloads: 3,
+    content: "an old toy that is seldom fetched, and far too long for any parity in this budget\n",
+  },
+  Release { name: "empty-0", downloads: 1, content: "" },
+]
 
 const audit_totals = """
   releases                        4
@@ -381,7 +370,7 @@ test "if the usual plan protects the named releases, it's the one that's saved" 
 
     """
 
-  with_audit(() => {
+  with_releases(audit_releases, () => {
     expect plan_with("--drives 3 --budget 34").exit_code == 0
     usual = read_file_bytes("p")
     write_file("p", "")
@@ -416,7 +405,7 @@ test "a protected release survives the loss of any drive, in the plan and in a s
 
     """
 
-  with_audit(() => {
+  with_releases(audit_releases, () => {
     expect plan_with("--drives 3 --budget 34 --protect audit-2")
       == CommandResult { stdout: audit_totals + spending }
     expect run_command("survivors p 1") == CommandResult { stdout: report }
@@ -452,7 +441,7 @@ test "if a release can't be protected, nothing is saved" with scenarios {
     ("--drives 3 --budget 10 --protect core-1", too_small(18)),
   )
 
-  with_audit(() => {
+  with_releases(audit_releases, () => {
     expect plan_with(options) == refusal(2, message)
     expect read_file_bytes("p") is none
     write_file("p", "an earlier plan")
@@ -462,7 +451,7 @@ test "if a release can't be protected, nothing is saved" with scenarios {
 }
 
 test "the budget that's asked for is just enough, and has no commas to take out" with scenarios {
-  with_audit(() => {
+  with_releases(audit_releases, () => {
     write_file("in/toy-1", "x".repeat(2000))
     (options, enough) =
       each(("--drives 3 --protect audit-2", 18), ("--drives 2 --protect toy-1", 2033))
@@ -475,7 +464,7 @@ test "the budget that's asked for is just enough, and has no commas to take out"
 }
 
 test "an empty release needs neither a budget nor a second drive" with scenarios {
-  with_audit(() => {
+  with_releases(audit_releases, () => {
     options = "--drives {each(1, 3)} --budget 0"
     usual = plan_with(options)
     expect usual.exit_code == 0 and plan_with("{options} --protect empty-0") == usual
@@ -483,23 +472,21 @@ test "an empty release needs neither a budget nor a second drive" with scenarios
 }
 
 // Each release is one chunk. On five drives, no single class of them all takes under 88 bytes.
-fn with_ten_releases(scene: fn()) {
-  sizes = [5, 7, 5, 2, 14, 5, 3, 17, 20, 19]
-  downloads = [900_000, 400_000, 400_000, 200_000, 100_000, 70_000, 7000, 2000, 100, 1]
-  with_tool(() => {
-    var listing = "release,downloads\n"
-    for at, letter in "abcdefghij".char_list() {
-      write_file("in/{letter}", "{letter}".repeat(sizes[at]))
-      listing.add("{letter},{downloads[at]}\n")
-    }
-
-    write_file("d.csv", listing)
-    scene()
-  })
-}
+const ten_releases: List<Release> = [
+  Release { name: "a", downloads: 900_000, content: "a".repeat(5) },
+  Release { name: "b", downloads: 400_000, content: "b".repeat(7) },
+  Release { name: "c", downloads: 400_000, content: "c".repeat(5) },
+  Release { name: "d", downloads: 200_000, content: "d".repeat(2) },
+  Release { name: "e", downloads: 100_000, content: "e".repeat(14) },
+  Release { name: "f", downloads: 70_000, content: "f".repeat(5) },
+  Release { name: "g", downloads: 7000, content: "g".repeat(3) },
+  Release { name: "h", downloads: 2000, content: "h".repeat(17) },
+  Release { name: "i", downloads: 100, content: "i".repeat(20) },
+  Release { name: "j", downloads: 1, content: "j".repeat(19) },
+]
 
 test "a budget is enough even if only several classes fit in it" with scenarios {
-  with_ten_releases(() => {
+  with_releases(ten_releases, () => {
     expect plan_with("--drives 5 --protect j --budget {each(38, 40, 63, 86, 88)}").exit_code == 0
     expect plan_with("--drives 5 --protect j --budget 37") == refusal(2, too_small(38))
   })
@@ -549,7 +536,7 @@ test "that plan can be stored, and its drives are repaired unless they're suspec
     """
 
   (one, two) = ("bbbbbbbggghhhhhhhhhhhhhhhhh", "cccccddiiiiiiiiiiiiiiiiiiii")
-  with_ten_releases(() => {
+  with_releases(ten_releases, () => {
     expect plan_with("--drives 5 --budget 40 --protect j") == CommandResult { stdout: summary }
     expect run_command("store p in -o st")
       == CommandResult { stdout: "releases stored: 10\nbytes on drives: 135\n" }

@@ -1,7 +1,7 @@
 import server/scenarios {
   CommandResult, main_host, read_file, read_file_bytes, remove_file, run_command, write_file,
 }
-import ./commands { interrupt_each_operation, refusal }
+import ./commands { interrupt_each_operation, plan_with, refusal }
 import ./example {
   Harm, drive_files, drive_lines, harm, releases, restorable, store_command, stored_files,
   suspicion, with_plan, with_store,
@@ -83,7 +83,7 @@ test "padding on a missing drive helps, though check can't count on it" with sce
     write_file("in/small", "b".repeat(3))
     write_file("in/last", "c".repeat(10))
     write_file("d.csv", "release,downloads\nfirst,1\nsmall,1\nlast,1\n")
-    expect run_command("plan in --downloads d.csv --drives 3 --budget 20 -o p").exit_code == 0
+    expect plan_with("--drives 3 --budget 20").exit_code == 0
     expect run_command(store_command).exit_code == 0
     expect read_file("st/0/data") == "aaaaaaaaaabbb"
 
@@ -180,7 +180,7 @@ test "a damaged index is refused, and nothing changes" with scenarios {
 test "with an old backup of the index, it refuses to touch the healthy drives" with scenarios {
   with_store(() => {
     write_file("d.csv", "release,downloads\nweb-2,1\n")
-    expect run_command("plan in --downloads d.csv --drives 3 --budget 0 -o p").exit_code == 0
+    expect plan_with("--drives 3 --budget 0").exit_code == 0
     expect run_command("store p in -o old").exit_code == 0
     write_file("st/index", read_file_bytes("old/index") else panic("it was stored"))
 

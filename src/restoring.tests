@@ -3,7 +3,7 @@ import server/scenarios {
   CommandResult, read_file_bytes, remove_file, run_command, start_command, write_file,
 }
 import system { FakeDisk }
-import ./commands { refusal }
+import ./commands { plan_with, refusal }
 import ./drives { put_on_disk, store_for }
 import ./example { releases, store_command, stored_files, with_plan, with_store }
 import ./layout { Policy }
@@ -14,9 +14,9 @@ import ./samples { catalog_with }
 test "every release comes back from the store alone" with scenarios {
   with_store(() => {
     remove_file("p")
-    for (name, _) in releases { remove_file("in/{name}") }
-    for (name, text) in releases {
-      expect run_command("restore st {name}") == CommandResult { stdout: text }
+    for release in releases { remove_file("in/{release.name}") }
+    for release in releases {
+      expect run_command("restore st {release.name}") == CommandResult { stdout: release.content }
     }
   })
 }
@@ -69,7 +69,7 @@ test "a release of several batches gives nothing if its last chunk is lost" with
   with_plan(() => {
     write_file("in/large", content)
     write_file("d.csv", "release,downloads\nlarge,1\n")
-    expect run_command("plan in --downloads d.csv --drives 2 --budget 0 -o p").exit_code == 0
+    expect plan_with("--drives 2 --budget 0").exit_code == 0
     expect run_command("chunks p").stdout.lines().size > 1 + batch_size
     expect run_command(store_command).exit_code == 0
 
