@@ -5,6 +5,15 @@ import ./main
 
 pub data Release { name: Text, downloads: Int, content: Text }
 
+// Each of these releases is a single chunk, and the two versions of "app" are the same one.
+pub const five_releases: List<Release> = [
+  Release { name: "toy", downloads: 3, content: "ABCDEFGHIJ" },
+  Release { name: "app-1", downloads: 600, content: "0123456789" },
+  Release { name: "app-2", downloads: 500, content: "0123456789" },
+  Release { name: "cli", downloads: 700, content: "abcdefghij" },
+  Release { name: "old", downloads: 0, content: "klmnopqrst" },
+]
+
 // The releases are in the folder `in`, and `d.csv` lists them in this order.
 pub fn with_releases(releases: [Release], scene: fn()) {
   listing =

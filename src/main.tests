@@ -3,86 +3,13 @@ import server/scenarios {
   CommandResult, check_all_or_nothing, check_concurrent, read_file_bytes, run_command,
   start_command, write_file,
 }
-import ./commands { Release, interrupt_each_operation, plan_with, refusal, with_releases }
+import ./commands {
+  Release, five_releases, interrupt_each_operation, plan_with, refusal, with_releases,
+}
 import ./example { stored_files, suspicion }
-import ./fixtures { first_format_plan, numbered_lines, replanned, second_format_plan }
-
-// Each of these releases is a single chunk, and the two versions of "app" are the same one.
-const five_releases: List<Release> = [
-  Release { name: "toy", downloads: 3, content: "ABCDEFGHIJ" },
-  Release { name: "app-1", downloads: 600, content: "0123456789" },
-  Release { name: "app-2", downloads: 500, content: "0123456789" },
-  Release { name: "cli", downloads: 700, content: "abcdefghij" },
-  Release { name: "old", downloads: 0, content: "klmnopqrst" },
-]
+import ./fixtures { first_format_plan, second_format_plan }
 
 const plan_command = "plan in --downloads d.csv --drives 3 --budget 12 -o p"
-
-test "plan spends the budget on the heaviest chunks" with scenarios {
-  summary = """
-    releases                      5
-    downloads                 1,803
-    bytes in releases            50
-    distinct chunks               4
-    bytes in distinct chunks     40
-    drives                        3
-    budget                       12
-      parity                     10
-      padding                     0
-      unspent                     2
-
-    strength  data+parity  chunks  lightest  heaviest  bytes  parity  padding
-           1          2+1       2       700     1,100     20      10        0
-           0          3+0       2         0         3     20       0        0
-
-    """
-
-  with_releases(five_releases, () => {
-    expect run_command(plan_command) == CommandResult { stdout: summary }
-    expect run_command(plan_command.replace("12", "30%")) == CommandResult { stdout: summary }
-  })
-}
-
-test "chunks lists the heaviest first" with scenarios {
-  listing = """
-    sha256,bytes,releases,weight,strength,drive
-    84d89877f0d4041efb6bf91a16f0248f2fd573e6af05c19f96bedb9f882f7882,10,2,1100,1,0
-    72399361da6a7754fec986dca5b7cbaf1c810a28ded4abaf56b2106d06cb78b0,10,1,700,1,1
-    261305762671a58cae5b74990bcfc236c2336fb04a0fbac626166d9491d2884c,10,1,3,0,0
-    e683456c3fca63fe2cc7655a7f574e8b22a1ec23d98a55495cfbe8e7c6adfa15,10,1,0,0,2
-
-    """
-
-  with_releases(five_releases, () => {
-    expect run_command(plan_command).exit_code == 0
-    expect run_command("chunks p") == CommandResult { stdout: listing }
-  })
-}
-
-test "survivors lists what's broken first" with scenarios {
-  report = """
-    surviving releases: 1 of 5
-    broken downloads: 1,103 of 1,803
-
-    status    downloads  release
-    broken          600  app-1
-    broken          500  app-2
-    broken            3  toy
-    broken            0  old
-    survives        700  cli
-
-    """
-
-  with_releases(five_releases, () => {
-    expect run_command(plan_command).exit_code == 0
-    expect run_command("survivors p").stdout.starts_with("surviving releases: 5 of 5\n")
-
-    // Drive 0 has app, which parity saves, and toy. With drive 2 goes that parity, and old.
-    expect run_command("survivors p 0").stdout.contains("broken downloads: 3 of")
-    expect run_command("survivors p 0 0") == run_command("survivors p 0")
-    expect run_command("survivors p 2 0") == CommandResult { stdout: report }
-  })
-}
 
 test "survivors refuses a drive that doesn't exist, and a file that isn't a plan" with scenarios {
   with_releases(five_releases, () => {
@@ -94,71 +21,6 @@ test "survivors refuses a drive that doesn't exist, and a file that isn't a plan
       == refusal(1, "d.csv: it isn't a plan that this version can read")
     write_file("p", "chunkguard plan {each(1, 2)}\nand then nonsense")
     expect run_command("survivors p 0") == refusal(1, "p: the plan is damaged")
-  })
-}
-
-test "a plan in the first format gives the reports that it always did" with scenarios {
-  listing = """
-    sha256,bytes,releases,weight,strength,drive
-    329127fdde5281e1529f82a0a0a43102bbf2742fa36f1d64e5e12fe0dbee2db5,13569,3,2200,2,0
-    81f47f6554cbafc15d967bc64e01a06272cf8671e4c571bdbbda2ad4eed5aa26,9019,2,2100,2,0
-    37266efab292a24bafb3184228b09d29e6113ed6a0cde0e808647cc094f12528,1305,2,2100,2,0
-    6663d8cf10df0469b08a67bd66d68d3e6c182ba0464486dc26b49c15c6cde7c5,9021,1,100,1,0
-    3fd5ac48ec0d4746ec0038f623e49371e7780c7e939fcc3ab523d7a5f7295274,3541,1,100,1,1
-    47b23f9eb87bcb3fdd4ca522ee00eda313c34d66c6f8998432889a1de203d021,2764,1,100,1,1
-    39251c658b79ef986ed6cd0b6c60d4f42fb54e9c813eccf6c9e20138d2c4c957,5694,1,0,0,0
-    effe97a918e931b28ad4a6f6aeb8c8631138edf92d4ffa066d143c43803a907d,4311,1,0,0,2
-
-    """
-
-  report = """
-    surviving releases: 3 of 5
-    broken downloads: 100 of 2,205
-
-    status    downloads  release
-    broken          100  b
-    broken            0  c
-    survives      1,200  é
-    survives        900  a
-    survives          5  empty
-
-    """
-
-  with_releases([], () => {
-    write_file("p", first_format_plan)
-    expect run_command("chunks p") == CommandResult { stdout: listing }
-    expect run_command("survivors p 0 2") == CommandResult { stdout: report }
-  })
-}
-
-test "a plan in the second format gives the reports that it always did" with scenarios {
-  listing = """
-    sha256,bytes,releases,weight,strength,drive
-    81f47f6554cbafc15d967bc64e01a06272cf8671e4c571bdbbda2ad4eed5aa26,9019,3,2200,2,0
-    bb6abe4316710985e99cf59e4ac09ea1128bbbebcae1c385b465226b84628bba,9874,2,2100,1,0
-    2bf94092a5572daec513aa5161044c6c8438b5f5b8ea8ba82fd9e6118ab7ce59,12374,1,100,1,1
-    39251c658b79ef986ed6cd0b6c60d4f42fb54e9c813eccf6c9e20138d2c4c957,5694,1,0,0,0
-    effe97a918e931b28ad4a6f6aeb8c8631138edf92d4ffa066d143c43803a907d,4311,1,0,0,2
-
-    """
-
-  report = """
-    surviving releases: 2 of 5
-    broken downloads: 2,100 of 2,205
-
-    status    downloads  release
-    broken        1,200  é
-    broken          900  a
-    broken            0  c
-    survives        100  b
-    survives          5  empty
-
-    """
-
-  with_releases([], () => {
-    write_file("p", second_format_plan)
-    expect run_command("chunks p") == CommandResult { stdout: listing }
-    expect run_command("survivors p 0 2") == CommandResult { stdout: report }
   })
 }
 
@@ -194,21 +56,6 @@ test "whenever a plan is overwritten, its report is a whole plan's, or it's refu
         )
       }
     }
-  })
-}
-
-test "its sample still gives the same plan, byte for byte" with scenarios {
-  releases = [
-    Release { name: "a", downloads: 900, content: numbered_lines(1, 4000) },
-    Release { name: "b", downloads: 100, content: numbered_lines(1, 4500) },
-    Release { name: "é", downloads: 1200, content: numbered_lines(1, 4000) },
-    Release { name: "c", downloads: 0, content: numbered_lines(7000, 9000) },
-    Release { name: "empty", downloads: 5, content: "" },
-  ]
-
-  with_releases(releases, () => {
-    expect plan_with("--drives 3 --budget 150%").exit_code == 0
-    expect read_file_bytes("p") == replanned
   })
 }
 

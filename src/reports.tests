@@ -1,7 +1,75 @@
 import codec
 import random
+import server/scenarios { CommandResult, run_command }
 import ./catalog { Builder, Piece }
+import ./commands { five_releases, plan_with, with_releases }
 import ./samples { placements_of }
+
+test "plan spends the budget on the heaviest chunks" with scenarios {
+  summary = """
+    releases                      5
+    downloads                 1,803
+    bytes in releases            50
+    distinct chunks               4
+    bytes in distinct chunks     40
+    drives                        3
+    budget                       12
+      parity                     10
+      padding                     0
+      unspent                     2
+
+    strength  data+parity  chunks  lightest  heaviest  bytes  parity  padding
+           1          2+1       2       700     1,100     20      10        0
+           0          3+0       2         0         3     20       0        0
+
+    """
+
+  with_releases(five_releases, () => {
+    expect plan_with("--drives 3 --budget 12") == CommandResult { stdout: summary }
+    expect plan_with("--drives 3 --budget 30%") == CommandResult { stdout: summary }
+  })
+}
+
+test "chunks lists the heaviest first" with scenarios {
+  listing = """
+    sha256,bytes,releases,weight,strength,drive
+    84d89877f0d4041efb6bf91a16f0248f2fd573e6af05c19f96bedb9f882f7882,10,2,1100,1,0
+    72399361da6a7754fec986dca5b7cbaf1c810a28ded4abaf56b2106d06cb78b0,10,1,700,1,1
+    261305762671a58cae5b74990bcfc236c2336fb04a0fbac626166d9491d2884c,10,1,3,0,0
+    e683456c3fca63fe2cc7655a7f574e8b22a1ec23d98a55495cfbe8e7c6adfa15,10,1,0,0,2
+
+    """
+
+  with_releases(five_releases, () => {
+    expect plan_with("--drives 3 --budget 12").exit_code == 0
+    expect run_command("chunks p") == CommandResult { stdout: listing }
+  })
+}
+
+test "survivors lists what's broken first" with scenarios {
+  report = """
+    surviving releases: 1 of 5
+    broken downloads: 1,103 of 1,803
+
+    status    downloads  release
+    broken          600  app-1
+    broken          500  app-2
+    broken            3  toy
+    broken            0  old
+    survives        700  cli
+
+    """
+
+  with_releases(five_releases, () => {
+    expect plan_with("--drives 3 --budget 12").exit_code == 0
+    expect run_command("survivors p").stdout.starts_with("surviving releases: 5 of 5\n")
+
+    // Drive 0 has app, which parity saves, and toy. With drive 2 goes that parity, and old.
+    expect run_command("survivors p 0").stdout.contains("broken downloads: 3 of")
+    expect run_command("survivors p 0 0") == run_command("survivors p 0")
+    expect run_command("survivors p 2 0") == CommandResult { stdout: report }
+  })
+}
 
 // This leaves the widths and the unprintable characters to the library's table.
 fn plain_survival(releases: [(Text, Downloads, Bool)]) -> Text {

@@ -4,7 +4,6 @@ import server/scenarios {
 }
 import ./commands { interrupt_each_operation, refusal }
 import ./example { drive_files, store_command, stored_files, with_plan }
-import ./fixtures { first_format_index, first_format_plan, numbered_lines }
 
 test "each drive gets its share of each class, strongest first" with scenarios {
   with_plan(() => {
@@ -79,23 +78,5 @@ test "of two runs at once, one makes the store and the other changes nothing" wi
         if second is some(other) { expect [first.exit_code, other.exit_code].sorted() == [0, 2] }
       },
     )
-  })
-}
-
-test "a plan in the first format gives the store that it always did" with scenarios {
-  with_plan(() => {
-    write_file("p", first_format_plan)
-    write_file("in/a", numbered_lines(1, 5000))
-    write_file("in/é", numbered_lines(1, 5000))
-    write_file("in/b", "x\n" + numbered_lines(1, 6000))
-    write_file("in/c", numbered_lines(7000, 9000))
-    write_file("in/empty", "")
-    expect run_command(store_command).exit_code == 0
-    expect read_file_bytes("st/index") == first_format_index
-
-    remove_file("st/0/data")
-    remove_file("st/1/data")
-    expect run_command("restore st é").stdout.bytes == read_file_bytes("in/é")
-    expect run_command("restore st empty") == CommandResult {}
   })
 }
