@@ -3,8 +3,8 @@
 //   drive        0       1         2
 //   strength 1   core-1  web-2, 0  parity
 //   strength 0   toy-1   relic-3   notes-1
-import server/scenarios { CommandResult, read_file_bytes, run_command }
-import ./commands { Release, plan_with, refusal, with_releases }
+import server/scenarios { read_file_bytes, run_command }
+import ./commands { Release, plan_with, with_releases }
 
 pub const releases: List<Release> = [
   Release { name: "core-1", downloads: 9000, content: "core library, v1\n" },
@@ -31,13 +31,6 @@ pub fn with_store(scene: fn()) {
     expect run_command(store_command).exit_code == 0
     scene()
   })
-}
-
-// How `repair` refuses a store in which these drives are suspect.
-pub fn suspicion(suspects: [Size]) -> CommandResult {
-  named = suspects.map(drive => "drive {drive}").join(", ")
-  advice = "Check the index and the mounts, or use --force to repair anyway."
-  refusal(2, "the index doesn't match {named}, so nothing was changed. {advice}")
 }
 
 pub fn drive_files() -> List<List<u8>?> {

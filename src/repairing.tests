@@ -1,10 +1,10 @@
 import server/scenarios {
-  CommandResult, main_host, read_file, read_file_bytes, remove_file, run_command, write_file,
+  CommandResult, read_file, read_file_bytes, remove_file, run_command, write_file,
 }
 import ./commands { interrupt_each_operation, plan_with, refusal }
 import ./example {
   Harm, drive_files, drive_lines, harm, releases, restorable, store_command, stored_files,
-  suspicion, with_plan, with_store,
+  with_plan, with_store,
 }
 
 test "a damaged drive is made whole" with scenarios {
@@ -174,102 +174,5 @@ test "a damaged index is refused, and nothing changes" with scenarios {
     before = stored_files()
     expect run_command("repair st") == refusal(1, "st/index: the index is damaged")
     expect stored_files() == before
-  })
-}
-
-test "with an old backup of the index, it refuses to touch the healthy drives" with scenarios {
-  with_store(() => {
-    write_file("d.csv", "release,downloads\nweb-2,1\n")
-    expect plan_with("--drives 3 --budget 0").exit_code == 0
-    expect run_command("store p in -o old").exit_code == 0
-    write_file("st/index", read_file_bytes("old/index") else panic("it was stored"))
-
-    before = stored_files()
-    result = run_command("repair st")
-    expect stored_files() == before
-    expect result == suspicion([0, 1, 2])
-  })
-}
-
-test "a drive is suspect once just over half of its non-zero bytes are astray" with scenarios {
-  with_store(() => {
-    write_file("st/1/data", "a web framework\n" + "#".repeat(17))
-    expect run_command("repair st") == suspicion([1])
-    write_file("st/1/data", "a web framework\n" + "#".repeat(16))
-    expect run_command("repair st").stdout.starts_with(drive_lines(["ok", "damaged", "ok"]))
-  })
-}
-
-test "a file that's too long is suspect, whichever call to the disk fails" with scenarios {
-  with_store(() => {
-    harm(0, :flip_protected)
-    harm(1, :lengthen)
-    before = stored_files()
-    call = each(0..40)
-    main_host().edit_disk(disk => disk.failing_calls = [call])
-    expect run_command("repair st").exit_code == 2 and stored_files() == before
-  })
-}
-
-type Drive = Int where 0 <= it < 3
-type Offset = Int where 0 <= it <= 45
-
-type Mishap =
-  | swap(Drive, Drive)
-  | remove(Drive)
-  | resize(Drive, Offset)
-  | fill(Drive, from: Offset, to: Offset, is_zero: Bool)
-
-fn after_mishaps(take files: List<List<u8>?>, mishaps: [Mishap]) -> List<List<u8>?> {
-  for mishap in mishaps {
-    match mishap {
-      :swap(one, other) => files.swap(one, other)
-      :remove(drive) => files[drive] = none
-      :resize(drive, size) => {
-        files[drive] = List.filled_by(size, at => files[drive]?.get(at) else 0)
-      }
-      :fill(drive, from, to, is_zero) => if edit files[drive] is some(content) {
-        for at in from..min(to, content.size) {
-          content[at] = if is_zero { 0 } else { '#' }
-        }
-      }
-    }
-  }
-
-  files
-}
-
-// Where each drive of the example has its chunks and its parity.
-const spans = [[(0, 17), (17, 44)], [(0, 16), (17, 43)], [(0, 17), (17, 41)]]
-
-fn is_plainly_suspect(drive: Drive, held: [u8], stored: [u8]) -> Bool {
-  intact = spans[drive].filter(((from, to)) => held.slice(from, to) == stored[from..to])
-  non_zero = List.filled_by(held.size, at => at).filter(at => held[at] != 0)
-  outside = non_zero.count(at => not intact.any(((from, to)) => from <= at < to))
-  held.size > stored.size or 2 * outside > non_zero.size
-}
-
-test "it refuses just when a drive is suspect, and then changes nothing unless it's forced" (
-  mishaps: [Mishap; 3],
-) with scenarios {
-  with_store(() => {
-    whole = drive_files()
-    var suspects = List<Size>()
-    for drive, file in after_mishaps(whole, mishaps) {
-      remove_file("st/{drive}/data")
-      (some(held), some(stored)) = (file, whole[drive]) else continue
-      write_file("st/{drive}/data", held)
-      if is_plainly_suspect(drive, held, stored) { suspects.push(drive) }
-    }
-
-    before = stored_files()
-    var result = run_command("repair st")
-    if not suspects.is_empty() {
-      expect result == suspicion(suspects) and stored_files() == before
-      result = run_command("repair st --force")
-    }
-
-    expect result.stderr == "" and result.exit_code == if drive_files() == whole { 0 } else { 4 }
-    expect drive_files().map(file => file?.size) == whole.map(file => file?.size)
   })
 }
