@@ -1,8 +1,6 @@
 import server/scenarios { CommandResult, remove_file, run_command, write_file }
 import ./commands { refusal }
-import ./example {
-  Harm, drive_files, drive_lines, harm, releases, restorable, stored_files, with_store,
-}
+import ./example { Harm, drive_lines, harm, releases, restorable, stored_files, with_store }
 
 test "it lists the drives, and then the releases" with scenarios {
   report = """

@@ -1,7 +1,7 @@
 // A catalog with a place for each chunk, and what survives in it when drives fail.
 import ./blueprint { Blueprint, can_be_read_or_rebuilt }
 import ./catalog { Catalog, Chunk }
-import ./layout { DriveCount, Layout, Placement, Policy, extra_space, heavier_is_never_weaker }
+import ./layout { DriveCount, Layout, Policy, extra_space, heavier_is_never_weaker }
 import ./planner
 import ./references { includes }
 

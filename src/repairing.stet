@@ -5,7 +5,7 @@
 import cores
 import io
 import ./checking { Condition, Health }
-import ./drive_map { Band, Cell }
+import ./drive_map { Band }
 import ./drives { Reader }
 import ./held_store { HeldStore }
 import ./replacement { Replaced }

@@ -1,6 +1,5 @@
 import server/scenarios {
-  CommandResult, check_concurrent, main_host, read_file_bytes, remove_file, run_command,
-  start_command, write_file,
+  CommandResult, main_host, read_file_bytes, remove_file, run_command, write_file,
 }
 import ./commands { interrupt_each_operation, refusal }
 import ./example { drive_files, store_command, stored_files, with_plan }
