@@ -101,8 +101,8 @@ None.
 - If a disk isn't mounted, `repair` makes a new file in the empty folder.
 - `repair` gives each drive's file its right length, but leaves a lost chunk's bytes as they are, so
   a drive can still be suspect after `--force`.
-- In judging whether a drive is suspect, a chunk or block with a read error counts as unreadable as a
-  whole. The part of one that's left where a file was cut short counts as read, and not intact.
+- In judging whether a drive is suspect, a chunk or block with a read error counts as unreadable as
+  a whole. The part of one that's left where a file was cut short counts as read, and not intact.
 - `repair` gives up, with no report and exit code 2, if it finds that the index has been moved,
   replaced or modified, or that a drive to mend has another file than the one that it checked.
   `--force` doesn't skip that. What it has put back by then stays.
