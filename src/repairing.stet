@@ -175,6 +175,9 @@ fn mend_band(index: StoreIndex, sources: [io.File?], targets: Targets, band: Ban
 
   var reader = Reader.new(index, sources), problems = Problems {}
   for cell in index.map.cells_in(band) {
+    // The reader checks each cell against its own index.
+    invariant reader.index == index
+
     file = targets.get(cell.drive) else continue
     if reader.is_intact(cell) { continue }
 
