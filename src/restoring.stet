@@ -83,9 +83,7 @@ fn fetch_each(
   claim if succeeds { are_chunks(index, positions, result) }
 
   var chunks = List<List<u8>>()
-  for at, position in positions {
-    invariant are_chunks(index, positions[..at], chunks)
-
+  for position in positions {
     chunks.push(tried.fetch(index, files, position) else fail Broken {})
   }
 

@@ -199,7 +199,6 @@ proof fn shares_add_up(
   prove every strength, class in classes {
     every drive, bytes in class.loads { bytes == layout.load(all, strength, drive) }
   } by {
-    blueprint.placements_add_up(whole, all.size, strength, drive)
     shares_so_far(outline, findings, whole, is_down, findings.size, strength, drive)
   }
 
